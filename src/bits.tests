@@ -1,0 +1,71 @@
+// This is enough for three pages, and ends partway through a word.
+const part_count = 9000
+
+// Parts come in runs, so that generated sets are sometimes dense, and often overlap.
+data Run { start: Int where 0 <= it < part_count, size: Int where 0 <= it <= 3000, step: Step }
+type Step = Int where 1 <= it <= 200
+
+fn flags_of(runs: [Run]) -> List<Bool> {
+  var flags = List.filled(part_count, false)
+  for run in runs.first_items(4) {
+    for part in run.start..min(run.start + run.size, part_count) by run.step { flags[part] = true }
+  }
+
+  flags
+}
+
+fn selection_where(has: fn(Int) -> Bool) -> Selection {
+  var selection = Selection()
+  for part in 0..part_count {
+    if has(part) { selection.add(part) }
+  }
+
+  selection
+}
+
+fn column_where(has: fn(Int) -> Bool) -> Column { Column(selection_where(has), part_count) }
+
+fn Selection.list(self) -> List<Int> {
+  var parts = List<Int>()
+  for i, position in @positions {
+    for bit in 0..64 {
+      if (@words[i] >> bit) & 1 == 1 { parts.push(64 * Int(position) + bit) }
+    }
+  }
+
+  parts
+}
+
+fn expect_intersection(in_left: fn(Int) -> Bool, in_right: fn(Int) -> Bool) {
+  expected = List.filled_by(part_count, part => part).filter(n => in_left(n) and in_right(n))
+  right = column_where(in_right)
+  for left in [selection_where(in_left), column_where(in_left).parts] {
+    var shared = selection_where(part => part % 100 == 0)  // None of this may be left over.
+    shared.set_to_shared(left, right)
+    expect shared.list() == expected
+    expect shared.count() == expected.size
+    expect left.count_shared(right) == expected.size
+  }
+}
+
+test "an intersection has the parts that are in both sets" (left: List<Run>, right: List<Run>) {
+  (in_left, in_right) = (flags_of(left), flags_of(right))
+  expect_intersection(part => in_left[part], part => in_right[part])
+}
+
+test "dense and sparse columns intersect in every pairing" {
+  (left_step, right_step) = (each(1, 3, 63, 700, 4096), each(1, 2, 65, 1400, 8999))
+  expect_intersection(part => part % left_step == 0, part => part % right_step == 0)
+}
+
+test "a rare circumstance keeps only the words that it needs" {
+  expect column_where(part => part % 4000 == 0).parts.words.size == 3
+  expect column_where(part => part % 100 == 0).is_dense()
+}
+
+test "appending joins a word that the two halves share" {
+  middle = each(0, 63, 64, 100, part_count)
+  var joined = selection_where(part => part % 3 == 0 and part < middle)
+  joined.append(selection_where(part => part % 3 == 0 and part >= middle))
+  expect joined == selection_where(part => part % 3 == 0)
+}
