@@ -1,0 +1,65 @@
+// Describes each row by its outcome and its attributes' cells.
+fn rows_of(text: Str, layout: Layout = Layout {}) -> List<Text> {
+  sheet = Sheet.open(text, layout)
+  var rows = List<Text>()
+  for chunk in 0..sheet.chunk_count() {
+    sheet.each_row(chunk, (outcome, cells) => {
+      named = sheet.headings.map(heading => "{heading.name}={cells[heading.cell]}")
+      rows.push("{outcome?.name else "no result"}: {named.join(" ")}")
+    })
+  }
+
+  rows
+}
+
+test "the result can be in any column, and may be missing" {
+  expect rows_of("a, Result ,b\n1,pass,2\n3,fail,4\n5,,6")
+    == ["passed: a=1 b=2", "failed: a=3 b=4", "no result: a=5 b=6"]
+}
+
+test "ignored and unnamed columns aren't attributes" {
+  layout = Layout { result: "leak", ignored: ["id"] }
+  expect rows_of(",id,a,leak,\n0,p1,1,fail,\n", layout) == ["failed: a=1"]
+}
+
+test "a spreadsheet's export is read" {
+  expect rows_of("\u{feff}a;result\r\n\"1;2\";fail\r\n") == ["failed: a=1;2"]
+  expect rows_of("a\tresult\n1,2\tpass\n") == ["passed: a=1,2"]
+  expect rows_of("\u{feff}" + "\r\n".repeat(50) + "a,result\n1,pass\n") == ["passed: a=1"]
+}
+
+test "a header that can't be used is refused" {
+  expect rows_of("") fails :no_header
+  expect rows_of("a,b\n") fails :no_such_column("result")
+  expect rows_of("a,result\n", Layout { ignored: ["b"] }) fails :no_such_column("b")
+  expect rows_of("result\npass\n") fails :no_attributes
+  expect rows_of("a,a ,result\n") fails :bad_row(1, :duplicate_column)
+}
+
+test "the first bad row is reported by its line, whichever chunk it's in" {
+  good_rows = each(0..40)
+  before = "a,result\n" + "\"two\nlines\",pass\n".repeat(good_rows)
+  after = "1,pass\n".repeat(20) + "1,worse\n"
+  (row, message) = each(
+    ("1,pass,2\n", "{csv.ErrorKind.wrong_cell_count.message()}"),
+    ("1\n", "{csv.ErrorKind.wrong_cell_count.message()}"),
+    ("5\" bolt,pass\n", "{csv.ErrorKind.bare_quote.message()}"),
+    ("1,bad\n", "unknown result \"bad\" (name it with --pass, --fail or --missing)"),
+  )
+  messages = rows_of(before + row + after) catch e { [e.message()] }
+  expect messages == ["line {2 + 2 * good_rows}: {message}"]
+}
+
+table Cell  | written: Str   | value: Str {
+  plain     | "x"            | "x"
+  empty     | ""             | ""
+  two_lines | "\"x\r\n\ny\"" | "x\r\n\ny"
+  quoted    | "\"x,\"\"\""   | "x,\""
+  marked    | "\u{feff}é"    | "\u{feff}é"
+}
+
+test "each row is read once, wherever the chunks end" (cells: List<Cell>, uses_cr: Bool) {
+  lines = ["a,result"] + cells.map(cell => "{cell.written},pass")
+  expect rows_of(lines.join(if uses_cr { "\r\n" } else { "\n" }))
+    == cells.map(cell => "passed: a={cell.value}")
+}

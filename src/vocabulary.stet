@@ -1,0 +1,67 @@
+// What a cell means. Spaces around a cell never matter, and the words here match in any ASCII case.
+import unicode
+
+pub type Outcome = failed | passed
+
+pub data Vocabulary {
+  failed: List<Text> = ["fail"],
+  passed: List<Text> = ["pass"],
+  missing: List<Text> = ["NA", "N/A", "NaN", "null", "unknown", "?", "-"],  // So is a blank cell.
+}
+
+pub data UnknownResult { word: Text }
+
+// Returns the value in a circumstance's cell, or none if the information is missing.
+pub fn Vocabulary.value(self, cell: Str) -> Str? {
+  from cell
+
+  // Missing information is never given a value that it could match by.
+  claim if result is some(value) { not value.is_empty() and not is_one_of(value, @missing) }
+
+  trimmed = unicode.trim(cell)
+  if trimmed.is_empty() or is_one_of(trimmed, @missing) { none } else { trimmed }
+}
+
+// Returns the outcome in a result's cell, or none if the part has no result. Any other word is
+// refused, since taking it for a pass would hide a defect.
+pub fn Vocabulary.outcome(self, cell: Str) -> Outcome? {
+  word = unicode.trim(cell)
+  if is_one_of(word, @passed) { return :passed }
+  if is_one_of(word, @failed) { return :failed }
+  if @value(cell) is none { return none }
+  fail UnknownResult { word }
+}
+
+// Returns a word that stands for both a pass and a failure, if there is one.
+pub fn Vocabulary.ambiguous_word(self) -> Text? {
+  @failed.first_where(word => is_one_of(word, @passed))
+}
+
+fn is_one_of(word: Str, words: [Text]) -> Bool {
+  words.any(other => word.equals_no_case_ascii(other))
+}
+
+test "a value is trimmed, and keeps its case" {
+  expect Vocabulary {}.value(" Lot 7\u{a0}") == "Lot 7"
+}
+
+test "a blank cell or a word for missing information has no value and no outcome" {
+  cell = each("", "  ", "\u{a0}", "NA", " n/a ", "NULL", "?", "-")
+  expect Vocabulary {}.value(cell) is none
+  expect Vocabulary {}.outcome(cell) is none
+}
+
+test "a result has to be a known word" {
+  expect Vocabulary {}.outcome("FAIL ") == :failed
+  expect Vocabulary {}.outcome("Pass") == :passed
+  expect Vocabulary {}.outcome("rework") fails UnknownResult { word: "rework" }
+}
+
+test "a word that's chosen for a result isn't missing there" {
+  expect Vocabulary { passed: ["", "-"] }.outcome(each("", "-")) == :passed
+}
+
+test "a word can't be both a pass and a failure" {
+  expect Vocabulary {}.ambiguous_word() is none
+  expect Vocabulary { failed: ["bad", "PASS"] }.ambiguous_word() == "PASS"
+}
