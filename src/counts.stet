@@ -1,4 +1,4 @@
-// How many parts of a group failed, and how many passed.
+// How many parts of a group failed and passed, and how strongly that ties the group to the defect.
 
 pub data Counts { failed: Size = 0, passed: Size = 0 }
 
@@ -8,9 +8,49 @@ pub fn Counts.plus(self, other: Counts) -> Counts {
   Counts { failed: @failed + other.failed, passed: @passed + other.passed }
 }
 
+pub fn Counts.minus(self, subset: Counts) -> Counts {
+  Counts { failed: @failed - subset.failed, passed: @passed - subset.passed }
+}
+
 // The smallest group that's worth reporting.
 pub data Minimum { parts: Size, failures: Size }
 
 pub fn Counts.meets(self, minimum: Minimum) -> Bool {
   @parts() >= minimum.parts and @failed >= minimum.failures
+}
+
+// Whether the group's failure rate is above that of all the parts, which include it.
+pub fn Counts.is_worse_than(self, total: Counts) -> Bool {
+  i128(@failed) * total.passed > i128(@passed) * total.failed
+}
+
+// The G statistic of the group against all the other parts. It's 0 if the two fail equally often,
+// and is highest for a group that has every failure and nothing else. Among groups that are worse
+// than the total, it rises with each failed part and falls with each passed one.
+pub fn Counts.strength(self, total: Counts) -> F64 {
+  2.0 * (surprise(self, total) + surprise(total.minus(self), total))
+}
+
+// The log of how much likelier a group's results are at its own failure rate than at the total's.
+fn surprise(group: Counts, total: Counts) -> F64 {
+  share = F64(group.parts()) / F64(total.parts())
+  log_ratio_term(group.failed, share * F64(total.failed))
+    + log_ratio_term(group.passed, share * F64(total.passed))
+}
+
+fn log_ratio_term(observed: Size, expected: F64) -> F64 {
+  if observed == 0 { 0.0 } else { F64(observed) * (F64(observed) / expected).ln() }
+}
+
+test "strength is the G statistic" {
+  total = Counts { failed: 50, passed: 50 }
+  expect Counts { failed: 30, passed: 10 }.strength(total).is_near(17.2609, 0.0001)
+  expect Counts { failed: 50, passed: 0 }.strength(total).is_near(138.6294, 0.0001)
+  expect Counts { failed: 10, passed: 10 }.strength(total).is_near(0.0, 0.0001)
+}
+
+test "a group that only equals the total's rate isn't worse" {
+  total = Counts { failed: 10, passed: 90 }
+  expect Counts { failed: 1, passed: 8 }.is_worse_than(total)
+  expect not each(Counts { failed: 1, passed: 9 }, total, Counts {}).is_worse_than(total)
 }

@@ -1,0 +1,73 @@
+// Keeps the strongest findings. Every finding gets into the report through here, so the minimum
+// sample size holds whatever the search does.
+import ./counts { Counts, Minimum }
+
+// Positions in the index's list of circumstances, in rising order.
+pub type Combination = List<Size>
+
+pub data Finding { combination: Combination, counts: Counts, strength: F64 }
+
+pub type Places = Size where it >= 1
+
+pub type Ranking {
+  pub readonly total: Counts,
+  pub readonly minimum: Minimum,
+  pub readonly places: Places,
+  // Every place is known to be filled by one at least this strong.
+  pub readonly floor: F64? = none,
+  findings: List<Finding> = [],  // These are unsorted, and may be too many, until `settle`.
+}
+  claim every finding in @findings { qualifies(finding.counts, @minimum, @total) }
+
+// The group has the chosen sample size, and fails more often than the parts outside it.
+pub spec fn qualifies(group: Counts, minimum: Minimum, total: Counts) -> Bool {
+  group.failed + group.passed >= minimum.parts
+    and group.failed >= minimum.failures
+    and group.failed * (total.passed - group.passed) > group.passed * (total.failed - group.failed)
+}
+
+pub fn Ranking.new(total: Counts, minimum: Minimum, places: Places) -> Ranking {
+  Ranking { total, minimum, places }
+}
+
+// Returns an empty ranking for one branch of a search, to be merged into this one afterward.
+pub fn Ranking.branch(self) -> Ranking {
+  Ranking { total: @total, minimum: @minimum, places: @places, floor: @floor }
+}
+
+// Whether a group with these counts could take a place.
+pub fn Ranking.admits(self, counts: Counts) -> Bool {
+  if not counts.meets(@minimum) or not counts.is_worse_than(@total) { return false }
+  floor = @floor else return true
+  counts.strength(@total) >= floor
+}
+
+pub fn Ranking.offer(edit self, take combination: Combination, counts: Counts) {
+  if not @admits(counts) { return }
+  @findings.push(Finding { combination, counts, strength: counts.strength(@total) })
+  if @findings.size >= 2 * @places { @settle() }
+}
+
+pub fn Ranking.merge(edit self, branches: [Ranking]) {
+  for branch in branches {
+    for finding in branch.findings { @offer(finding.combination, finding.counts) }
+  }
+
+  @settle()
+}
+
+// Returns the findings that have a place, strongest first.
+pub fn Ranking.finish(take self) -> List<Finding> {
+  claim every finding in result { qualifies(finding.counts, old @minimum, old @total) }
+  claim result.size <= old @places
+
+  @settle()
+  @findings
+}
+
+// A tie goes to the shorter combination, and then to the one whose circumstances come first.
+fn Ranking.settle(edit self) {
+  @findings.sort_by(found => (-found.strength, found.combination.size, found.combination[..]))
+  @findings.truncate(@places)
+  if @findings.size == @places { @floor = @findings[@places - 1].strength }
+}

@@ -1,0 +1,32 @@
+const total = Counts { failed: 100, passed: 900 }
+const minimum = Minimum { parts: 10, failures: 3 }
+
+test "a group needs both minimums, and a failure rate above the total's" {
+  ranking = Ranking(total, minimum, 1)
+  expect ranking.admits(Counts { failed: 3, passed: 7 })
+  expect not ranking.admits(Counts { failed: 9, passed: 0 })
+  expect not ranking.admits(Counts { failed: 2, passed: 8 })
+  expect not ranking.admits(Counts { failed: 3, passed: 27 })
+}
+
+test "a tie goes to the shorter combination, and then the earlier, even if it's offered last" {
+  var ranking = Ranking(total, minimum, 2)
+  offers: List<Combination> = [[1, 2, 3], [2, 3], [1, 4], [1, 5], [9], [1, 3]]
+  for combination in offers { ranking.offer(combination, Counts { failed: 10, passed: 0 }) }
+  expect ranking.finish().map(finding => finding.combination) == [[9], [1, 3]]
+}
+
+type Failures = Int where 0 <= it <= 100
+
+test "merged branches keep the strongest" (branches: List<List<Failures>>) {
+  places = each(1, 3)
+  var ranking = Ranking(total, minimum, places)
+  for offers in branches {
+    var branch = ranking.branch()
+    for failed in offers { branch.offer([failed], Counts { failed, passed: 5 }) }
+    ranking.merge([branch])
+  }
+
+  expected = branches.flatten().filter(failed => failed >= 5).sorted().reversed()
+  expect ranking.finish().map(finding => Int(finding.counts.failed)) == expected.first_items(places)
+}
