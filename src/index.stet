@@ -22,6 +22,24 @@ pub fn counts_of(group: Group) -> Counts {
   Counts { failed: group.failed.count(), passed: group.passed.count() }
 }
 
+// Counts the parts of a group that are also in the columns.
+pub fn shared_counts(group: Group, columns: Columns) -> Counts {
+  Counts {
+    failed: group.failed.count_shared(columns.failed),
+    passed: group.passed.count_shared(columns.passed),
+  }
+}
+
+// Replaces `shared` with the parts of a group that are also in the columns.
+pub fn intersect(edit shared: Group, group: Group, columns: Columns) {
+  shared.failed.set_to_shared(group.failed, columns.failed)
+  shared.passed.set_to_shared(group.passed, columns.passed)
+}
+
+pub fn group_of(columns: Columns) -> Group {
+  Group { failed: columns.failed.parts, passed: columns.passed.parts }
+}
+
 // `missing` has the parts whose cell gives no value. It's for comparisons, and isn't searched.
 pub data Attribute { name: Text, missing: Columns, missing_count: Int }
 
@@ -124,9 +142,10 @@ type Marks = List<List<Group>>
 
 fn mark_chunk(sheet: Sheet, chunk: Size, values: [Slots], parts_before: Counts) -> Marks {
   var marks = values.map(slots => List.filled_by(slots.size + 1, _ => empty_group()))
-  var next = parts_before
+  var seen = Counts {}
   sheet.each_row(chunk, (result, cells) => {
     outcome = result else return
+    next = parts_before.plus(seen)
     for attribute, heading in sheet.headings {
       slots = values[attribute]
       slot = match sheet.vocabulary.value(cells[heading.cell]) {
@@ -141,8 +160,8 @@ fn mark_chunk(sheet: Sheet, chunk: Size, values: [Slots], parts_before: Counts) 
     }
 
     match outcome {
-      :failed => next.failed += 1
-      :passed => next.passed += 1
+      :failed => seen.failed += 1
+      :passed => seen.passed += 1
     }
   })
 

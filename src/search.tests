@@ -1,0 +1,67 @@
+import ./model { Factory }
+import ./sheet { Layout, Sheet }
+
+const any_size = Minimum { parts: 1, failures: 1 }
+const everything = Goal { minimum: any_size, max_size: 4, places: 10_000 }
+
+fn found_in(text: Str, goal: Goal = everything) -> List<Text> {
+  index = Index.build(Sheet.open(text, Layout {}), goal.minimum)
+  strongest(index, goal).map(finding => {
+    names = finding.combination.map(position => {
+      circumstance = index.circumstances[position]
+      "{index.attributes[circumstance.attribute].name}={circumstance.value}"
+    })
+
+    "{names.join(" + ")}: {finding.counts.failed}/{finding.counts.parts()}"
+  })
+}
+
+type Small = Int where 1 <= it <= 12
+type Shortfall = Int where 0 <= it <= 3
+
+test "it finds what the plain version does, strongest first" (
+  factory: Factory,
+  parts: Small,
+  failures: Small,
+  shorter_by: Shortfall,
+) {
+  goal = Goal { ..everything, minimum: Minimum { parts, failures }, max_size: 4 - shorter_by }
+  strengths = Map.of(model.findings(factory.parts(), parts, failures, goal.max_size), found => {
+    ("{model.describe(found.conditions)}: {found.failed}/{found.parts}", found.strength)
+  })
+
+  found = found_in(model.csv_of(factory.parts()), goal)
+  expect found.sorted() == strengths.keys().sorted()
+  for i in 1..found.size { expect strengths[found[i - 1]] >= strengths[found[i]] - 1e-9 }
+}
+
+test "a short list is the start of the full one" (factory: Factory, parts: Small, places: Small) {
+  text = model.csv_of(factory.parts())
+  goal = Goal { ..everything, minimum: Minimum { parts, failures: 1 } }
+  expect found_in(text, Goal { ..goal, places }) == found_in(text, goal).first_items(places)
+}
+
+test "the order of the rows doesn't matter" (factory: Factory, places: Small) {
+  (parts, goal) = (factory.parts(), Goal { ..everything, places })
+  expect found_in(model.csv_of(parts), goal) == found_in(model.csv_of(parts.reversed()), goal)
+}
+
+test "it finds four circumstances that show nothing three at a time" {
+  var text = "a,b,c,d,result\n"
+  for n in 0..16 {
+    result = if u8(n).count_ones() % 2 == 0 { "fail" } else { "pass" }
+    text.add("{n / 8},{n / 4 % 2},{n / 2 % 2},{n % 2},{result}\n".repeat(10))
+  }
+
+  found = found_in(text)
+  expect found.size == 8 and found[0] == "a=0 + b=0 + c=0 + d=0: 10/10"
+}
+
+test "failures that share only missing information have nothing in common" {
+  expect found_in("a,b,result\n,NA,fail\n,NA,fail\n1,2,pass\n").is_empty()
+}
+
+test "nothing stands out if every part has the same result, or there are none" {
+  expect found_in("a,result\n" + each("", "1,\n", "1,pass\n2,pass\n", "1,fail\n2,fail\n"))
+    .is_empty()
+}
