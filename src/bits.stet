@@ -48,6 +48,14 @@ pub simd fn Selection.count_shared(self, column: Column) -> Size {
   count
 }
 
+pub simd fn Selection.is_within(self, column: Column) -> Bool {
+  for i, position in @positions {
+    if @words[i] & ~column.word_at(position) != 0 { return false }
+  }
+
+  true
+}
+
 // Replaces this selection with the parts that are in both of the others, and reuses its memory.
 pub simd fn Selection.set_to_shared(edit self, from: Selection, column: Column) {
   @positions.grow_to(from.words.size, 0)

@@ -45,6 +45,7 @@ fn expect_intersection(in_left: fn(Int) -> Bool, in_right: fn(Int) -> Bool) {
     expect shared.list() == expected
     expect shared.count() == expected.size
     expect left.count_shared(right) == expected.size
+    expect left.is_within(right) == (left.list() == expected)
   }
 }
 

@@ -102,6 +102,19 @@ pub fn Index.build(sheet: Sheet, minimum: Minimum) -> Index {
   }
 }
 
+// Returns the parts that have every one of these circumstances.
+pub fn Index.select(self, combination: [Size]) -> Group {
+  require not combination.is_empty()
+
+  var group = group_of(@circumstances[combination[0]].columns), narrowed = empty_group()
+  for circumstance in combination[1..] {
+    intersect(edit narrowed, group, @circumstances[circumstance].columns)
+    swap(edit group, edit narrowed)
+  }
+
+  group
+}
+
 // `failures[attribute]` says how many failed parts have each value.
 type Tally { failures: List<Map<Text, Int>>, counts: Counts = Counts {}, without_result: Size = 0 }
 

@@ -79,9 +79,11 @@ pub fn describe(conditions: [Condition]) -> Text {
 pub fn findings(all: [Part], min_parts: Int, min_failures: Int, max_size: Int) -> List<Expected> {
   parts = all.filter(part => part.has_failed is not none)
   all_failed = parts.count(part => part.has_failed == true)
-  var found = List<Expected>()
+  var found = List<Expected>(), fewest_conditions = Map<List<Int>, Int>()
   for conditions in combinations(parts, max_size) {
     rows = rows_matching(parts, conditions)
+    if fewest_conditions.get_or_insert(rows, conditions.size) < conditions.size { continue }
+
     failed = rows.count(row => parts[row].has_failed == true)
     (other_failed, other_parts) = (all_failed - failed, parts.size - rows.size)
     if rows.size < min_parts or failed < min_failures { continue }

@@ -7,6 +7,7 @@ import parallel
 import ./counts { Counts, Minimum }
 import ./index { Group, Index, counts_of, empty_group, group_of, intersect }
 import ./ranking { Finding, Places, Ranking }
+import ./redundancy { has_simpler_twin }
 
 pub type CombinationSize = Int where 1 <= it <= 4
 
@@ -24,7 +25,7 @@ pub fn strongest(index: Index, goal: Goal) -> List<Finding> {
       ranking: ranking.branch(),
     }
 
-    branch.offer(first.counts)
+    branch.offer(index, first.counts)
     if goal.max_size > 1 {
       branch.explore(index, group_of(first.columns), steps_after(steps, i))
     }
@@ -61,14 +62,18 @@ type Branch { size: CombinationSize, path: List<Size>, ranking: Ranking }
 // Extends the path, whose parts are `group`, by each of the candidates.
 fn Branch.explore(edit self, index: Index, group: Group, candidates: [Step]) {
   steps = @viable_steps(index, group, candidates)
+  group_counts = counts_of(group)
   var narrowed = empty_group()
   for i, step in steps {
     intersect(edit narrowed, group, index.circumstances[step.circumstance].columns)
     counts = counts_of(narrowed)
     if not counts.meets(@ranking.minimum) { continue }
 
+    // If a step rules out no part, everything below it has a simpler twin without it.
+    if counts == group_counts { continue }
+
     @path.push(step.circumstance)
-    @offer(counts)
+    @offer(index, counts)
     if @path.size < @size { @explore(index, narrowed, steps_after(steps, i)) }
     @path.pop()
   }
@@ -85,6 +90,8 @@ fn Branch.viable_steps(self, index: Index, group: Group, candidates: [Step]) -> 
   steps
 }
 
-fn Branch.offer(edit self, counts: Counts) {
-  if @ranking.admits(counts) { @ranking.offer(@path.sorted(), counts) }
+fn Branch.offer(edit self, index: Index, counts: Counts) {
+  if @ranking.admits(counts) and not has_simpler_twin(index, @path) {
+    @ranking.offer(@path.sorted(), counts)
+  }
 }

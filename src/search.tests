@@ -65,3 +65,37 @@ test "nothing stands out if every part has the same result, or there are none" {
   expect found_in("a,result\n" + each("", "1,\n", "1,pass\n2,pass\n", "1,fail\n2,fail\n"))
     .is_empty()
 }
+
+test "a circumstance that rules out no part isn't added" {
+  expect found_in("machine,plant,result\nM1,east,fail\nM2,east,pass\nM3,west,pass\n")
+    == ["machine=M1: 1/1", "plant=east: 1/2"]
+}
+
+const one_lot = """
+  machine,shift,lot,result
+  M1,night,L7,fail
+  M1,day,L8,pass
+  M2,night,L8,pass
+  M2,day,L8,pass
+
+  """
+
+test "a simpler twin counts even if it shares no circumstance" {
+  expect found_in(one_lot) == ["lot=L7: 1/1", "machine=M1: 1/2", "shift=night: 1/2"]
+}
+
+test "a twin has to have the same passed parts, and not just the same failures or counts" {
+  expect found_in(one_lot + "M2,day,L7,pass\n").has("machine=M1 + shift=night: 1/1")
+  expect found_in(one_lot + "M2,day,L7,pass\nM1,night,,pass\n").has("machine=M1 + shift=night: 1/2")
+}
+
+test "four circumstances give way to three others" {
+  passes = "0,1,1,1,0,1,1,pass\n1,0,1,1,1,0,1,pass\n1,1,0,1,1,1,0,pass\n1,1,1,0,1,1,0,pass\n"
+  found = found_in("a,b,c,d,x,y,z,result\n1,1,1,1,1,1,1,fail\n" + passes)
+  expect found.has("x=1 + y=1 + z=1: 1/1") and not found.has("a=1 + b=1 + c=1 + d=1: 1/1")
+}
+
+test "twins that are equally simple are both kept" {
+  expect found_in("machine,tool,result\nM1,T1,fail\nM2,T2,pass\n")
+    == ["machine=M1: 1/1", "tool=T1: 1/1"]
+}
