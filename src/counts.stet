@@ -13,7 +13,7 @@ pub fn Counts.minus(self, subset: Counts) -> Counts {
 }
 
 // The smallest group that's worth reporting.
-pub data Minimum { parts: Size, failures: Size }
+pub data Minimum { parts: Int, failures: Int }
 
 pub fn Counts.meets(self, minimum: Minimum) -> Bool {
   @parts() >= minimum.parts and @failed >= minimum.failures

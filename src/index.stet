@@ -138,7 +138,7 @@ fn tally_chunk(sheet: Sheet, chunk: Size) -> Tally {
 // Gives each of an attribute's values a slot, counting from 0.
 type Slots = Map<Text, Size>
 
-fn frequent_values(tallies: [Tally], attribute: Size, min_failures: Size) -> Slots {
+fn frequent_values(tallies: [Tally], attribute: Size, min_failures: Int) -> Slots {
   var failures = Map<Text, Int>(), slots = Slots()
   for tally in tallies {
     for value, count in tally.failures[attribute] { failures.get_or_insert(value, 0) += count }

@@ -7,7 +7,7 @@ pub type Combination = List<Size>
 
 pub data Finding { combination: Combination, counts: Counts, strength: F64 }
 
-pub type Places = Size where it >= 1
+pub type Places = Int where it >= 1
 
 pub type Ranking {
   pub readonly total: Counts,
@@ -45,7 +45,7 @@ pub fn Ranking.admits(self, counts: Counts) -> Bool {
 pub fn Ranking.offer(edit self, take combination: Combination, counts: Counts) {
   if not @admits(counts) { return }
   @findings.push(Finding { combination, counts, strength: counts.strength(@total) })
-  if @findings.size >= 2 * @places { @settle() }
+  if @findings.size / 2 >= @places { @settle() }
 }
 
 pub fn Ranking.merge(edit self, branches: [Ranking]) {

@@ -1,0 +1,93 @@
+// Writes the findings for a person to read.
+import printf { replace_control_chars }
+import unicode
+import ./counts { Counts, Minimum }
+import ./index { Index }
+import ./ranking { Finding }
+
+pub fn write(index: Index, findings: [Finding], minimum: Minimum) -> Text {
+  var report = summary(index)
+  for i, finding in findings { report.add("\n{i + 1}. {describe(index, finding)}") }
+
+  if findings.is_empty() {
+    parts = count_of(minimum.parts, "part")
+    failures = count_of(minimum.failures, "failure")
+    report.add("\nNo combination with at least {parts} and {failures} ")
+    report.add("fails more often than the other parts.\n")
+  }
+
+  report
+}
+
+fn summary(index: Index) -> Text {
+  total = index.total
+  var text = "{count_of(total.parts(), "part")}, {total.failed.with_commas()} failed"
+  text.add(if total.parts() > 0 { " ({percent(total)})\n" } else { "\n" })
+  if index.without_result > 0 {
+    text.add("Left out: {count_of(index.without_result, "part")} with no result\n")
+  }
+
+  for attribute in index.attributes {
+    if attribute.missing_count == 0 { continue }
+    name = replace_control_chars(attribute.name)
+    text.add("Missing {name}: {count_of(attribute.missing_count, "part")}\n")
+  }
+
+  text
+}
+
+fn describe(index: Index, finding: Finding) -> Text {
+  others = index.total.minus(finding.counts)
+  var rows: List<List<Text>> = [["", "failed", "parts", "rate"], row("these parts", finding.counts)]
+  rows.push(row("all other parts", others))
+
+  var text = "{title(index, finding)}\n"
+  text.add("   strength {finding.strength.to_fixed(1)}, {contrast(finding.counts, others)}\n")
+  for line in unicode.format_table(rows, [:left, :right, :right, :right]).lines() {
+    text.add("   {line}\n")
+  }
+
+  text
+}
+
+fn title(index: Index, finding: Finding) -> Text {
+  names = finding.combination.map(position => {
+    circumstance = index.circumstances[position]
+    "{index.attributes[circumstance.attribute].name}={circumstance.value}"
+  })
+
+  replace_control_chars(names.join(" + "))
+}
+
+fn contrast(group: Counts, others: Counts) -> Text {
+  if others.failed == 0 { return "and no other part failed" }
+  "{(rate(group) / rate(others)).to_fixed(2)} times the failure rate of all other parts"
+}
+
+fn row(label: Str, counts: Counts) -> List<Text> {
+  [label, counts.failed.with_commas(), counts.parts().with_commas(), percent(counts)]
+}
+
+fn rate(counts: Counts) -> F64 { F64(counts.failed) / F64(counts.parts()) }
+
+// A small rate gets more places, so that a few failures in a million don't read as none.
+fn percent(counts: Counts) -> Text {
+  if counts.parts() == 0 { return "-" }
+
+  percentage = 100.0 * rate(counts)
+  var places = 2
+  while counts.failed > 0 and percentage * 10.0.powi(places) < 9.5 { places += 1 }
+  "{percentage.to_fixed(places)}%"
+}
+
+fn count_of(count: Int, noun: Str) -> Text {
+  "{count.with_commas()} {noun}{if count == 1 { "" } else { "s" }}"
+}
+
+test "a rate keeps two significant digits, however small it is" {
+  expect percent(Counts { failed: 1, passed: 2 }) == "33.33%"
+  expect percent(Counts { failed: 1, passed: 999 }) == "0.10%"
+  expect percent(Counts { failed: 3, passed: 999_997 }) == "0.00030%"
+  expect percent(Counts { failed: 0, passed: 5 }) == "0.00%"
+  expect percent(Counts {}) == "-"
+}
