@@ -41,7 +41,7 @@ pub fn group_of(columns: Columns) -> Group {
 }
 
 // `missing` has the parts whose cell gives no value. It's for comparisons, and isn't searched.
-pub data Attribute { name: Text, missing: Columns, missing_count: Int }
+pub data Attribute { name: Text, missing: Columns, missing_counts: Counts }
 
 pub data Circumstance { attribute: Size, value: Text, columns: Columns, counts: Counts }
 
@@ -74,11 +74,11 @@ pub fn Index.build(sheet: Sheet, minimum: Minimum) -> Index {
   var attributes = List<Attribute>(), circumstances = List<Circumstance>()
   for attribute, heading in sheet.headings {
     missing = joined_group(marks, attribute, values[attribute].size)
-    missing_count = counts_of(missing).parts()
+    missing_counts = counts_of(missing)
     attributes.push(Attribute {
       name: heading.name,
       missing: columns_of(missing, total),
-      missing_count,
+      missing_counts,
     })
 
     for value, slot in values[attribute] {
@@ -113,6 +113,22 @@ pub fn Index.select(self, combination: [Size]) -> Group {
   }
 
   group
+}
+
+// Counts the parts that match a combination except for its circumstance `changed`, where they have
+// another value. A part whose value is missing there isn't known to differ, so it isn't counted.
+pub fn Index.count_differing_in(self, combination: [Size], changed: Size) -> Counts {
+  circumstance = @circumstances[changed]
+  attribute = @attributes[circumstance.attribute]
+  unchanged = combination.filter(other => other != changed)
+  if unchanged.is_empty() {
+    return @total.minus(circumstance.counts).minus(attribute.missing_counts)
+  }
+
+  group = @select(unchanged)
+  counts_of(group)
+    .minus(shared_counts(group, circumstance.columns))
+    .minus(shared_counts(group, attribute.missing))
 }
 
 // `failures[attribute]` says how many failed parts have each value.

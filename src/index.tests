@@ -27,7 +27,7 @@ test "each value with a failure gets columns, in order" {
 
 test "missing values and results are counted apart" {
   index = index_of(sample)
-  expect index.attributes.map(attribute => attribute.missing_count) == [0, 2]
+  expect index.attributes.map(attribute => attribute.missing_counts.parts()) == [0, 2]
   expect index.total == Counts { failed: 3, passed: 3 } and index.without_result == 1
 }
 

@@ -1,6 +1,7 @@
 // These tests run the real main on a simulated machine.
 import tasks
 import server/scenarios { CommandResult, run_command, start_command }
+import ./model { Factory }
 
 // M1 fails at night, and not otherwise.
 const sample = "machine,shift,result\n"
@@ -19,9 +20,11 @@ const sample_report = """
 
   1. machine=M1 + shift=night
      strength 53.5, 20.44 times the failure rate of all other parts
-                      failed  parts    rate
-     these parts          20     30  66.67%
-     all other parts       3     92   3.26%
+                           failed  parts    rate
+     these parts               20     30  66.67%
+     with another machine       1     50   2.00%
+     with another shift         0     40   0.00%
+     all other parts            3     92   3.26%
 
   """
 
@@ -45,6 +48,29 @@ test "it reports on a file or on standard input" with scenarios {
     expect run_command("--top 1", input: sample) == CommandResult { stdout: sample_report }
     expect run_command("--top 1 -", input: sample) == CommandResult { stdout: sample_report }
   })
+}
+
+// Reads a row of a finding's table back, as its failures and its parts.
+fn printed_counts(line: Str) -> (Int, Int) {
+  [.., failed, parts, _] = line.words().list() else panic("a row ends with three numbers")
+  (failed.to_int() else panic("it's a count"), parts.to_int() else panic("it's a count"))
+}
+
+test "every printed count is a direct count of the parts" (factory: Factory) {
+  parts = factory.parts()
+  conditions = Map.of(model.findings(parts, 1, 1, 4), found => {
+    (model.describe(found.conditions), found.conditions)
+  })
+
+  goal = Goal { minimum: Minimum { parts: 1, failures: 1 }, max_size: 4, places: 40 }
+  output = analyze(model.csv_of(parts), Layout {}, goal)
+  sections = output.split_text("\n\n").filter(section => section.contains("these parts"))
+  expect sections.size == min(conditions.size, goal.places)
+  for section in sections {
+    lines = section.lines()
+    title = lines[0].cut_text(". ").1 else panic("a finding is numbered")
+    expect lines[3..].map(printed_counts) == model.comparisons(parts, conditions[title])
+  }
 }
 
 test "a finding may equal each limit, but not pass it" with scenarios {

@@ -97,10 +97,33 @@ pub fn findings(all: [Part], min_parts: Int, min_failures: Int, max_size: Int) -
   found
 }
 
-pub fn rows_matching(parts: [Part], conditions: [Condition]) -> List<Int> {
+// Returns the failures and parts for each row of a finding's table: the parts that match, those
+// that differ in each condition in turn, and all that don't match.
+pub fn comparisons(all: [Part], conditions: [Condition]) -> List<(Int, Int)> {
+  var rows: List<(Int, Int)> = [tally(all, part => part.matches(conditions))]
+  for (column, value) in conditions {
+    others = conditions.filter(condition => condition.0 != column)
+    rows.push(tally(all, part => {
+      part.matches(others) and part.values[column] is some(own) and own != value
+    }))
+  }
+
+  rows + [tally(all, part => not part.matches(conditions))]
+}
+
+fn tally(all: [Part], is_wanted: fn(Part) -> Bool) -> (Int, Int) {
+  failed = all.count(part => part.has_failed == true and is_wanted(part))
+  (failed, all.count(part => part.has_failed is not none and is_wanted(part)))
+}
+
+fn Part.matches(self, conditions: [Condition]) -> Bool {
+  conditions.all(((column, value)) => @values[column] == value)
+}
+
+fn rows_matching(parts: [Part], conditions: [Condition]) -> List<Int> {
   var rows = List<Int>()
   for row, part in parts {
-    if conditions.all(((column, value)) => part.values[column] == value) { rows.push(row) }
+    if part.matches(conditions) { rows.push(row) }
   }
 
   rows

@@ -28,9 +28,10 @@ fn summary(index: Index) -> Text {
   }
 
   for attribute in index.attributes {
-    if attribute.missing_count == 0 { continue }
+    missing = attribute.missing_counts.parts()
+    if missing == 0 { continue }
     name = replace_control_chars(attribute.name)
-    text.add("Missing {name}: {count_of(attribute.missing_count, "part")}\n")
+    text.add("Missing {name}: {count_of(missing, "part")}\n")
   }
 
   text
@@ -39,6 +40,11 @@ fn summary(index: Index) -> Text {
 fn describe(index: Index, finding: Finding) -> Text {
   others = index.total.minus(finding.counts)
   var rows: List<List<Text>> = [["", "failed", "parts", "rate"], row("these parts", finding.counts)]
+  for changed in finding.combination {
+    name = index.attributes[index.circumstances[changed].attribute].name
+    rows.push(row("with another {name}", index.count_differing_in(finding.combination, changed)))
+  }
+
   rows.push(row("all other parts", others))
 
   var text = "{title(index, finding)}\n"
@@ -73,11 +79,11 @@ fn rate(counts: Counts) -> F64 { F64(counts.failed) / F64(counts.parts()) }
 // A small rate gets more places, so that a few failures in a million don't read as none.
 fn percent(counts: Counts) -> Text {
   if counts.parts() == 0 { return "-" }
+  if counts.failed == 0 { return "0.00%" }
 
-  percentage = 100.0 * rate(counts)
-  var places = 2
-  while counts.failed > 0 and percentage * 10.0.powi(places) < 9.5 { places += 1 }
-  "{percentage.to_fixed(places)}%"
+  one_in = u64((counts.parts() - 1) / counts.failed)
+  places = if one_in < 1000 { 2 } else { one_in.ilog10() }
+  "{(100.0 * rate(counts)).to_fixed(places)}%"
 }
 
 fn count_of(count: Int, noun: Str) -> Text {
