@@ -1,0 +1,80 @@
+#!/usr/bin/env python3
+"""Searches a million parts with the built program, $PROGRAM, and recounts all that it prints."""
+import collections
+import os
+import random
+import subprocess
+import time
+
+PARTS = 1_000_000
+VALUE_COUNTS = {"machine": 12, "shift": 3, "lot": 2000, "supplier": 6, "tool": 8, "operator": 60}
+COMMON_CAUSE = {"machine": "3", "shift": "2", "supplier": "5", "tool": "0"}
+RARE_CAUSE = {"lot": "1234"}  # A lot is small enough to get a sparse column.
+MAX_SECONDS = 30  # It takes under one, on an idle machine.
+
+
+def make_columns():
+    rng = random.Random(1)
+    columns = {"serial": [f"P{part}" for part in range(PARTS)]}
+    for name, count in VALUE_COUNTS.items():
+        values = [str(value) for value in range(count)]
+        columns[name] = rng.choices(values + [""], [99 / count] * count + [1], k=PARTS)
+
+    columns["result"] = rng.choices(["pass", "fail", ""], [97, 2, 1], k=PARTS)
+    for cause in COMMON_CAUSE, RARE_CAUSE:
+        wanted = tuple(cause.values())
+        for part, values in enumerate(zip(*(columns[name] for name in cause))):
+            if values == wanted and rng.random() < 0.6:
+                columns["result"][part] = "fail"
+    return columns
+
+
+def direct_counts(columns, finding):
+    """Returns the failures and the parts for each row of a finding's table."""
+    table = collections.defaultdict(lambda: [0, 0])
+    kinds = collections.Counter(zip(columns["result"], *(columns[name] for name in finding)))
+    for (result, *values), count in kinds.items():
+        if not result:
+            continue
+        unmatched = [(name, value) for name, value in zip(finding, values) if value != finding[name]]
+        labels = ["all other parts" if unmatched else "these parts"]
+        if len(unmatched) == 1:
+            labels += [f"with another {name}" for name, value in unmatched if value]
+        for label in labels:
+            table[label][0] += count if result == "fail" else 0
+            table[label][1] += count
+    return table
+
+
+def read_finding(section):
+    title, *lines = section.splitlines()
+    finding = dict(pair.split("=") for pair in title.split(". ")[1].split(" + "))
+    rows = [line.replace(",", "").strip().rsplit(None, 3) for line in lines if line.endswith("%")]
+    return finding, {label: [int(failed), int(parts)] for label, failed, parts, _ in rows}
+
+
+def search(**environment):
+    command = [os.environ["PROGRAM"], "parts.csv"]
+    return subprocess.check_output(
+        command, text=True, timeout=MAX_SECONDS, env={**os.environ, **environment}
+    )
+
+
+columns = make_columns()
+with open("parts.csv", "w") as file:
+    file.write(",".join(columns) + "\n")
+    file.writelines(",".join(row) + "\n" for row in zip(*columns.values()))
+
+start = time.monotonic()
+report = search()
+print(f"searched {PARTS:,} parts in {time.monotonic() - start:.2f} s")
+assert search(STET_CORES="1") == report, "one core gives a different report"
+
+findings = [read_finding(section) for section in report.split("\n\n")[1:]]
+assert len(findings) == 10, report
+strongest = [finding for finding, _ in findings[:2]]
+assert COMMON_CAUSE in strongest and RARE_CAUSE in strongest, report
+for finding, table in findings:
+    assert table == direct_counts(columns, finding), finding
+    failed, parts = table["these parts"]
+    assert failed >= 5 and parts >= 30, finding
