@@ -48,6 +48,17 @@ pub simd fn Selection.count_shared(self, column: Column) -> Size {
   count
 }
 
+// The same, but gives up and returns none once the count reaches the limit.
+pub simd fn Selection.count_shared_below(self, column: Column, limit: Size) -> Size? {
+  var count = 0
+  for i, position in @positions {
+    count += (@words[i] & column.word_at(position)).count_ones()
+    if count >= limit { break }
+  }
+
+  if count < limit { count } else { none }
+}
+
 pub simd fn Selection.is_within(self, column: Column) -> Bool {
   for i, position in @positions {
     if @words[i] & ~column.word_at(position) != 0 { return false }

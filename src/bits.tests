@@ -45,6 +45,8 @@ fn expect_intersection(in_left: fn(Int) -> Bool, in_right: fn(Int) -> Bool) {
     expect shared.list() == expected
     expect shared.count() == expected.size
     expect left.count_shared(right) == expected.size
+    expect left.count_shared_below(right, expected.size + 1) == expected.size
+    expect left.count_shared_below(right, expected.size) is none
     expect left.is_within(right) == (left.list() == expected)
   }
 }

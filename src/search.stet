@@ -1,11 +1,15 @@
 // Explores combinations depth first. Each step intersects the parts that are selected so far with
 // one more column, and a branch is abandoned as soon as it has too few failures or too few parts.
 //
+// There's a round for each size of combination, smallest first. The early rounds are cheap, and
+// what they find sets a cutoff that saves most of the work in the later ones.
+//
 // Each first circumstance starts a branch that shares nothing with the others, so branches run on
 // all cores, and the findings are the same on any number of them.
 import parallel
 import ./counts { Counts, Minimum }
-import ./index { Group, Index, counts_of, empty_group, group_of, intersect }
+import ./cutoff { Cutoff }
+import ./index { Columns, Group, Index, counts_of, empty_group, group_of, intersect }
 import ./ranking { Finding, Places, Ranking }
 import ./redundancy { has_simpler_twin }
 
@@ -17,21 +21,14 @@ pub data Goal { minimum: Minimum, max_size: CombinationSize, places: Places }
 pub fn strongest(index: Index, goal: Goal) -> List<Finding> {
   var ranking = Ranking(index.total, goal.minimum, goal.places)
   steps = first_steps(index)
-  ranking.merge(parallel.filled_by(steps.size, i => {
-    first = index.circumstances[steps[i].circumstance]
-    var branch = Branch {
-      size: goal.max_size,
-      path: [steps[i].circumstance],
-      ranking: ranking.branch(),
-    }
+  for size in 1..=goal.max_size {
+    round = Round { index, size, cutoff: Cutoff(ranking) }
+    branches = parallel.filled_by(steps.size, i => {
+      round.search_from(steps[i], steps_after(steps, i), ranking.branch())
+    })
 
-    branch.offer(index, first.counts)
-    if goal.max_size > 1 {
-      branch.explore(index, group_of(first.columns), steps_after(steps, i))
-    }
-
-    branch.ranking
-  }))
+    ranking.merge(branches)
+  }
 
   ranking.finish()
 }
@@ -56,42 +53,75 @@ fn steps_after(steps: [Step], i: Size) -> [Step] {
   rest[rest.partition_point(step => step.attribute == steps[i].attribute)..]
 }
 
-// `path` is the combination that's being explored, in the order of its steps.
-type Branch { size: CombinationSize, path: List<Size>, ranking: Ranking }
+// The search for combinations of exactly `size` circumstances.
+type Round { index: read Index, size: CombinationSize, cutoff: Cutoff }
 
-// Extends the path, whose parts are `group`, by each of the candidates.
-fn Branch.explore(edit self, index: Index, group: Group, candidates: [Step]) {
-  steps = @viable_steps(index, group, candidates)
-  group_counts = counts_of(group)
+// `path` is the combination that's being explored, in the order of its steps.
+type Branch { path: List<Size>, ranking: Ranking }
+
+fn Round.search_from(self, first: Step, candidates: [Step], take ranking: Ranking) -> Ranking {
+  circumstance = @index.circumstances[first.circumstance]
+  var branch = Branch { path: [], ranking }
+  if @size == 1 {
+    @offer(edit branch, first, circumstance.counts)
+  } else if first.failed >= @cutoff.min_failures {
+    branch.path.push(first.circumstance)
+    @explore(edit branch, group_of(circumstance.columns), circumstance.counts, candidates)
+  }
+
+  branch.ranking
+}
+
+// Extends the branch's path, whose parts are `group`, by each of the candidates.
+fn Round.explore(self, edit branch: Branch, group: Group, counts: Counts, candidates: [Step]) {
+  steps = @viable_steps(group, candidates)
+  if branch.path.size + 1 == @size {
+    for step in steps { @take_last_step(edit branch, group, step) }
+    return
+  }
+
   var narrowed = empty_group()
   for i, step in steps {
-    intersect(edit narrowed, group, index.circumstances[step.circumstance].columns)
-    counts = counts_of(narrowed)
-    if not counts.meets(@ranking.minimum) { continue }
+    later_steps = steps_after(steps, i)
+    if later_steps.is_empty() { break }
+
+    intersect(edit narrowed, group, @columns(step))
+    narrowed_counts = counts_of(narrowed)
+    if not narrowed_counts.meets(branch.ranking.minimum) { continue }
 
     // If a step rules out no part, everything below it has a simpler twin without it.
-    if counts == group_counts { continue }
+    if narrowed_counts == counts { continue }
 
-    @path.push(step.circumstance)
-    @offer(index, counts)
-    if @path.size < @size { @explore(index, narrowed, steps_after(steps, i)) }
-    @path.pop()
+    branch.path.push(step.circumstance)
+    @explore(edit branch, narrowed, narrowed_counts, later_steps)
+    branch.path.pop()
   }
 }
 
 // Keeps the candidates that leave enough failures. The others aren't tried again further down.
-fn Branch.viable_steps(self, index: Index, group: Group, candidates: [Step]) -> List<Step> {
+fn Round.viable_steps(self, group: Group, candidates: [Step]) -> List<Step> {
   var steps = List<Step>()
   for step in candidates {
-    failed = group.failed.count_shared(index.circumstances[step.circumstance].columns.failed)
-    if failed >= @ranking.minimum.failures { steps.push(Step { ..step, failed }) }
+    failed = group.failed.count_shared(@columns(step).failed)
+    if failed >= @cutoff.min_failures { steps.push(Step { ..step, failed }) }
   }
 
   steps
 }
 
-fn Branch.offer(edit self, index: Index, counts: Counts) {
-  if @ranking.admits(counts) and not has_simpler_twin(index, @path) {
-    @ranking.offer(@path.sorted(), counts)
-  }
+// The last intersection is only counted, and isn't stored.
+fn Round.take_last_step(self, edit branch: Branch, group: Group, step: Step) {
+  limit = @cutoff.passed_limit(step.failed)
+  passed = group.passed.count_shared_below(@columns(step).passed, limit) else return
+  @offer(edit branch, step, Counts { failed: step.failed, passed })
+}
+
+fn Round.offer(self, edit branch: Branch, last: Step, counts: Counts) {
+  if not branch.ranking.admits(counts) { return }
+  combination = (branch.path + [last.circumstance]).sorted()
+  if not has_simpler_twin(@index, combination) { branch.ranking.offer(combination, counts) }
+}
+
+fn Round.columns(self, step: Step) -> read Columns {
+  @index.circumstances[step.circumstance].columns
 }

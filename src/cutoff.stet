@@ -1,0 +1,42 @@
+// What a group needs to have any hope of a place in a ranking.
+//
+// With a given number of failures, each passed part makes a group weaker. So the search can stop
+// counting passed parts once there are too many, which is usually after a small share of them. The
+// cutoff errs toward counting on, and the ranking makes the exact decision.
+import ./counts { Counts }
+import ./ranking { Ranking }
+
+// Rounding moves a strength by far less than this for each part.
+const tolerance_per_part = 1e-12
+
+// A large limit may overshoot by one part in this many, which makes the table quick to fill.
+const resolution = 1024
+
+pub type Cutoff { pub readonly min_failures: Int, too_many_passed: List<Size> }
+
+// Returns a number of passed parts at which a group with this many failures can't take a place.
+pub fn Cutoff.passed_limit(self, failed: Size) -> Size { @too_many_passed[failed] }
+
+pub fn Cutoff.new(ranking: Ranking) -> Cutoff {
+  var too_many_passed = List<Size>(), passed = 0, min_failures = ranking.minimum.failures
+  for failed in 0..=ranking.total.failed {
+    while passed <= ranking.total.passed
+        and may_be_strong_enough(ranking, Counts { failed, passed }) {
+      passed += 1 + passed / resolution
+    }
+
+    too_many_passed.push(passed)
+
+    // Even the largest group that's strong enough may be below the minimum sample size.
+    is_hopeless = passed == 0 or failed + passed - 1 < ranking.minimum.parts
+    if is_hopeless { min_failures = max(min_failures, failed + 1) }
+  }
+
+  Cutoff { min_failures, too_many_passed }
+}
+
+fn may_be_strong_enough(ranking: Ranking, counts: Counts) -> Bool {
+  if not counts.is_worse_than(ranking.total) { return false }
+  floor = ranking.floor else return true
+  counts.strength(ranking.total) >= floor - tolerance_per_part * F64(ranking.total.parts())
+}

@@ -1,0 +1,35 @@
+import ./counts { Minimum }
+
+fn ranking_led_by(leader: Counts, total: Counts, min_parts: Int) -> Ranking {
+  var ranking = Ranking(total, Minimum { parts: min_parts, failures: 1 }, 1)
+  ranking.offer([0], leader)
+  ranking.merge([])
+  ranking
+}
+
+type Few = Int where 0 <= it <= 20
+
+test "no group that the ranking admits is cut off" (leader: [Few; 2], rest: [Few; 2], parts: Few) {
+  total = Counts { failed: leader[0] + rest[0], passed: leader[1] + rest[1] }
+  ranking = ranking_led_by(Counts { failed: leader[0], passed: leader[1] }, total, parts)
+  cutoff = Cutoff(ranking)
+  for failed in 0..=total.failed {
+    for passed in 0..=total.passed {
+      if not ranking.admits(Counts { failed, passed }) { continue }
+      expect failed >= cutoff.min_failures and passed < cutoff.passed_limit(failed)
+    }
+  }
+}
+
+test "among a million parts, the limits are safe and a tie is still counted" {
+  total = Counts { failed: 2000, passed: 998_000 }
+  leader = each(Counts { failed: 8, passed: 30 }, Counts { failed: 1001, passed: 499_498 })
+  ranking = ranking_led_by(leader, total, 1)
+  cutoff = Cutoff(ranking)
+  overshoot = cutoff.passed_limit(leader.failed) - leader.passed
+  expect 1 <= overshoot <= 1 + leader.passed / 500
+  for failed in 0..=total.failed {
+    passed = cutoff.passed_limit(failed)
+    expect passed > total.passed or not ranking.admits(Counts { failed, passed })
+  }
+}
