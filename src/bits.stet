@@ -5,6 +5,7 @@
 
 const word_bits = 64
 const page_words = 64
+const block_words = 256  // A vector loop counts this many words between tests of its limit.
 
 // A column keeps its empty words too, unless that would take over this many times as many words.
 const max_padding = 8
@@ -43,6 +44,8 @@ pub simd fn Selection.count(self) -> Size {
 
 // Counts the parts that are also in the column.
 pub simd fn Selection.count_shared(self, column: Column) -> Size {
+  if @lines_up_with(column) { return count_both(@words, column.parts.words) }
+
   var count = 0
   for i, position in @positions { count += (@words[i] & column.word_at(position)).count_ones() }
   count
@@ -51,12 +54,33 @@ pub simd fn Selection.count_shared(self, column: Column) -> Size {
 // The same, but gives up and returns none once the count reaches the limit.
 pub simd fn Selection.count_shared_below(self, column: Column, limit: Size) -> Size? {
   var count = 0
-  for i, position in @positions {
-    count += (@words[i] & column.word_at(position)).count_ones()
-    if count >= limit { break }
+  if @lines_up_with(column) {
+    for start in 0..@words.size by block_words {
+      end = min(start + block_words, @words.size)
+      count += count_both(@words[start..end], column.parts.words[start..end])
+      if count >= limit { break }
+    }
+  } else {
+    for i, position in @positions {
+      count += (@words[i] & column.word_at(position)).count_ones()
+      if count >= limit { break }
+    }
   }
 
   if count < limit { count } else { none }
+}
+
+// Whether both list every word, so that vector instructions can run along them side by side.
+inline fn Selection.lines_up_with(self, column: Column) -> Bool {
+  column.is_dense() and @words.size == column.parts.words.size
+}
+
+inline fn count_both(left: [u64], right: [u64]) -> Size {
+  require left.size == right.size
+
+  var count = 0
+  for i, word in left { count += (word & right[i]).count_ones() }
+  count
 }
 
 pub simd fn Selection.is_within(self, column: Column) -> Bool {
@@ -69,8 +93,24 @@ pub simd fn Selection.is_within(self, column: Column) -> Bool {
 
 // Replaces this selection with the parts that are in both of the others, and reuses its memory.
 pub simd fn Selection.set_to_shared(edit self, from: Selection, column: Column) {
-  @positions.grow_to(from.words.size, 0)
-  @words.grow_to(from.words.size, 0)
+  var room = from.words.size
+  if from.lines_up_with(column) {
+    count = count_both(from.words, column.parts.words)
+
+    // With a part for each word, it's quicker to keep the few empty words and stay lined up.
+    if count >= from.words.size {
+      @positions.clear()
+      @positions.extend(from.positions)
+      @words.clear()
+      for i, word in from.words { @words.push(word & column.parts.words[i]) }
+      return
+    }
+
+    room = count + 1
+  }
+
+  @positions.grow_to(room, 0)
+  @words.grow_to(room, 0)
 
   // An empty word is written and then overwritten, since a branch here would often be mispredicted.
   var kept = 0

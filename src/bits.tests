@@ -1,5 +1,5 @@
-// This is enough for three pages, and ends partway through a word.
-const part_count = 9000
+// This is more than one block and several pages, and ends partway through a word.
+const part_count = 17_000
 
 // Parts come in runs, so that generated sets are sometimes dense, and often overlap.
 data Run { start: Int where 0 <= it < part_count, size: Int where 0 <= it <= 3000, step: Step }
@@ -57,12 +57,12 @@ test "an intersection has the parts that are in both sets" (left: List<Run>, rig
 }
 
 test "dense and sparse columns intersect in every pairing" {
-  (left_step, right_step) = (each(1, 3, 63, 700, 4096), each(1, 2, 65, 1400, 8999))
+  (left_step, right_step) = (each(1, 3, 63, 700, 4096), each(1, 2, 65, 1400, 8999, part_count - 1))
   expect_intersection(part => part % left_step == 0, part => part % right_step == 0)
 }
 
 test "a rare circumstance keeps only the words that it needs" {
-  expect column_where(part => part % 4000 == 0).parts.words.size == 3
+  expect column_where(part => part % 4000 == 0).parts.words.size == part_count.ceil_div(4000)
   expect column_where(part => part % 100 == 0).is_dense()
 }
 
