@@ -55,7 +55,7 @@ fn Options.goal(self) -> Goal {
 
 fn analyze(text: Str, layout: Layout, goal: Goal) -> Text {
   index = Index.build(Sheet.open(text, layout), goal.minimum)
-  report.write(index, search.strongest(index, goal), goal.minimum)
+  report.write(index, search.strongest(index, goal), goal)
 }
 
 table Failure  | exit_code: u8 {

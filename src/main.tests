@@ -1,4 +1,5 @@
 // These tests run the real main on a simulated machine.
+import random
 import tasks
 import server/scenarios { CommandResult, run_command, start_command }
 import ./model { Factory }
@@ -67,10 +68,21 @@ test "every printed count is a direct count of the parts" (factory: Factory) {
   sections = output.split_text("\n\n").filter(section => section.contains("these parts"))
   expect sections.size == min(conditions.size, goal.places)
   for section in sections {
-    lines = section.lines()
+    lines = section.lines().filter(line => not line.ends_with("this could be chance."))
     title = lines[0].cut_text(". ").1 else panic("a finding is numbered")
     expect lines[3..].map(printed_counts) == model.comparisons(parts, conditions[title])
   }
+}
+
+test "when defects strike at random, each finding says that it could be chance" {
+  var rng = random.new(each(1, 2, 3)), text = "a,b,c,result\n"
+  for _ in 0..2000 {
+    result = if rng.below(10) == 0 { "fail" } else { "pass" }
+    text.add("{rng.below(6)},{rng.below(3)},{rng.below(4)},{result}\n")
+  }
+
+  goal = Goal { minimum: Minimum { parts: 20, failures: 5 }, max_size: 4, places: 10 }
+  expect analyze(text, Layout {}, goal).count("could be chance") == 10
 }
 
 test "a finding may equal each limit, but not pass it" with scenarios {

@@ -1,17 +1,24 @@
 // Writes the findings for a person to read.
 import printf { replace_control_chars }
 import unicode
-import ./counts { Counts, Minimum }
+import ./chance { could_be_luck }
+import ./counts { Counts }
 import ./index { Index }
 import ./ranking { Finding }
+import ./search { Goal }
 
-pub fn write(index: Index, findings: [Finding], minimum: Minimum) -> Text {
+pub fn write(index: Index, findings: [Finding], goal: Goal) -> Text {
   var report = summary(index)
-  for i, finding in findings { report.add("\n{i + 1}. {describe(index, finding)}") }
+  for i, finding in findings {
+    report.add("\n{i + 1}. {describe(index, finding)}")
+    if could_be_luck(finding.counts, index.total, index.attributes.size, goal.max_size) {
+      report.add("   In a search this wide, this could be chance.\n")
+    }
+  }
 
   if findings.is_empty() {
-    parts = count_of(minimum.parts, "part")
-    failures = count_of(minimum.failures, "failure")
+    parts = count_of(goal.minimum.parts, "part")
+    failures = count_of(goal.minimum.failures, "failure")
     report.add("\nNo combination with at least {parts} and {failures} ")
     report.add("fails more often than the other parts.\n")
   }
