@@ -10,7 +10,7 @@ import parallel
 import ./counts { Counts, Minimum }
 import ./cutoff { Cutoff }
 import ./index { Columns, Group, Index, counts_of, empty_group, group_of, intersect }
-import ./ranking { Finding, Places, Ranking }
+import ./ranking { Finding, Places, Ranking, qualifies }
 import ./redundancy { has_simpler_twin }
 
 pub type CombinationSize = Int where 1 <= it <= 4
@@ -19,6 +19,9 @@ pub data Goal { minimum: Minimum, max_size: CombinationSize, places: Places }
 
 // Returns the strongest combinations, in order.
 pub fn strongest(index: Index, goal: Goal) -> List<Finding> {
+  claim every finding in result { qualifies(finding.counts, goal.minimum, index.total) }
+  claim result.size <= goal.places
+
   var ranking = Ranking(index.total, goal.minimum, goal.places)
   steps = first_steps(index)
   for size in 1..=goal.max_size {

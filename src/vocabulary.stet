@@ -17,6 +17,9 @@ pub fn Vocabulary.value(self, cell: Str) -> Str? {
 
   // Missing information is never given a value that it could match by.
   claim if result is some(value) { not value.is_empty() and not is_one_of(value, @missing) }
+  claim (result is none)
+    == (unicode.trim(cell).is_empty()
+      or any word in @missing { unicode.trim(cell).equals_no_case_ascii(word) })
 
   trimmed = unicode.trim(cell)
   if trimmed.is_empty() or is_one_of(trimmed, @missing) { none } else { trimmed }
