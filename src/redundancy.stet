@@ -11,7 +11,7 @@ pub fn has_simpler_twin(index: Index, combination: [Size]) -> Bool {
   target = counts_of(group)
   if combination.size == 1 { return target == index.total }
 
-  covering = covering_circumstances(index, group)
+  covering = covering_circumstances(index, group, target)
   for i, first in covering {
     if index.circumstances[first].counts == target { return true }
     if can_narrow_to(
@@ -28,9 +28,13 @@ pub fn has_simpler_twin(index: Index, combination: [Size]) -> Bool {
   false
 }
 
-fn covering_circumstances(index: Index, group: Group) -> List<Size> {
+fn covering_circumstances(index: Index, group: Group, counts: Counts) -> List<Size> {
   var covering = List<Size>()
   for position, circumstance in index.circumstances {
+    // Most circumstances are too small, and this saves fetching their columns.
+    own = circumstance.counts
+    if own.failed < counts.failed or own.passed < counts.passed { continue }
+
     columns = circumstance.columns
     if group.failed.is_within(columns.failed) and group.passed.is_within(columns.passed) {
       covering.push(position)
