@@ -1,5 +1,5 @@
 #!/usr/bin/env python3
-"""Searches a million parts with the built program, $PROGRAM, and recounts all that it prints."""
+"""Searches a million parts with the built program, $PROGRAM, and recounts each finding."""
 import collections
 import os
 import random

@@ -22,6 +22,11 @@ printf 'machine,shift,result\nM1,night,fail\nM1,day,pass\nM2,night,pass\n' > par
 expect_exit 0 "$PROGRAM" --min-parts 1 --min-failures 1 parts.csv
 expect_text out '1. machine=M1 + shift=night'
 
+if [ -w /dev/full ]; then
+  expect_exit 3 sh -c '"$PROGRAM" parts.csv > /dev/full'
+  expect_text err 'the output is incomplete'
+fi
+
 printf 'machine,result\nM\377,fail\n' > latin1.csv
 expect_exit 1 "$PROGRAM" latin1.csv
 expect_text err "isn't UTF-8"
