@@ -7,6 +7,9 @@
 - **What is "simpler"?** It's taken to mean fewer circumstances, whichever they are. If lot L7 went
   to exactly the parts that machine M1 made at night, L7 is reported and the pair isn't. Two equally
   short combinations that select the same parts are both reported, as either could be the cause.
+- **Should near-copies of a finding be hidden?** A strong cause also lifts its wider and narrower
+  relatives, which can fill the list above a second, weaker cause. SPEC.md omits only exact twins, so
+  they stay. The comparisons show which circumstances add nothing, and `--top` shows more.
 
 ## Rules that must always hold
 1. Every count in the report is what I'd get by counting the parts myself.
@@ -15,3 +18,16 @@
 4. No finding has fewer parts, or fewer failures, than the minimum that I chose.
 5. No shortcut in the search costs me a finding: I get the strongest ones that there are.
 6. A file that can't be understood is refused, and no row is dropped without my being told.
+
+## Other rules
+- Spaces around a cell or a column's name don't matter. Values are otherwise compared exactly, as
+  text, so `m1` isn't `M1`, `7` isn't `7.0`, and measurements aren't grouped into ranges.
+- Words for results and for missing information, and columns named in options, match in any ASCII case.
+- In the result column, a word given to `--pass` or `--fail` is never missing. So `--pass ""` reads a
+  file in which only defects are written down. A word can't be both a pass and a failure.
+- Each row is a part, even if its serial number is repeated. A column with no name isn't searched.
+- A row with too many or too few cells, or a repeated column name, makes the whole file bad data.
+- Parts with no result are ignored in deciding whether two combinations select the same parts.
+- Of equally strong findings, the shorter comes first, and then the one whose columns and values do.
+  The report doesn't depend on the order of the rows or the number of cores.
+- Control characters in names and values are printed as U+FFFD.
