@@ -1,0 +1,174 @@
+// Bit columns, packed so that an attribute with 40 values takes 6 bits for each part and not 40.
+//
+// Each part has a small number, its code, for its value. Plane p has bit p of every part's code.
+// Intersecting the planes, or their complements, gives the bit column of any one code.
+import masks
+import cpu/simd512
+
+pub const vector_bits = 512
+const lanes = 16
+const lane_bits = 32
+
+// Planes are made for a few megabytes of text at a time. Even at this length, a count fits a lane.
+const max_length = 1 << 22
+
+// A bit for each of 512 parts.
+pub type Vector = [u32; lanes]
+
+pub const no_bits: Vector = [0; lanes]
+
+// Codes are packed half a vector at a time, since the text of that many rows fits the nearest
+// cache.
+pub const batch_size = 256
+
+pub type Batch = [u32; batch_size]
+
+// `vectors` has each of the `width` planes in turn. A plane is `length` vectors long, and any room
+// after the last part has code 0.
+pub data Planes { width: Size, length: Size, vectors: List<Vector> }
+
+// Planes that are still growing, in length and in width.
+pub type Packer { planes: List<List<Vector>> = [], part_count: Size = 0 }
+
+pub fn Packer.new() -> Packer { Packer {} }
+
+// Every code has to fit in `width` bits, which can't be fewer than in the batch before.
+pub simd fn Packer.add(edit self, codes: Batch, width: Size) {
+  require width <= lane_bits
+
+  simd512.enable()
+  position = @part_count / vector_bits
+  first_lane = @part_count / batch_size % 2 * (lanes / 2)
+  @planes.grow_to(width, [])
+
+  var bytes = [u8(0); batch_size]
+  for bit in 0..width {
+    if bit % 8 == 0 {
+      for i in 0..batch_size { bytes[i] = u8.wrap(codes[i] >> bit) }
+    }
+
+    edit plane = @planes[bit]
+    if plane.size <= position { plane.grow_to(position + 1, no_bits) }
+    edit vector = plane[position]
+    wanted = u8(1) << (bit % 8)
+    for i in 0..batch_size / 64 {
+      bits = masks.bitmask_x64(k => bytes[64 * i + k] & wanted != 0)
+      vector[first_lane + 2 * i] = u32.wrap(bits)
+      vector[first_lane + 2 * i + 1] = u32(bits >> lane_bits)
+    }
+  }
+
+  @part_count += batch_size
+}
+
+pub fn Packer.finish(self) -> Planes {
+  length = @part_count.ceil_div(vector_bits)
+  var vectors = List<Vector>()
+  vectors.reserve_exact(@planes.size * length)
+  for plane in @planes { vectors.extend(plane) }
+  Planes { width: @planes.size, length, vectors }
+}
+
+// Returns how many parts have each code below `code_count`, which all of them have to be.
+pub fn Planes.count_codes(self, code_count: Size) -> List<u32> {
+  var counts = List.filled(code_count, u32(0))
+  if @width > 7 {
+    for code in @codes() { counts[code] += 1 }
+  } else {
+    var columns = List.filled((@width + 1) * @length, [u32.max_value(); lanes])
+    @count_by_halves(edit counts, edit columns, @width, 0, @length * vector_bits)
+  }
+
+  counts
+}
+
+// `columns` begins with the `count` parts whose codes match `code` in all but the lowest
+// `bits_left` bits. The rest of it is scratch space.
+fn Planes.count_by_halves(
+  self,
+  edit counts: [u32],
+  edit columns: [Vector],
+  bits_left: Size,
+  code: Size,
+  count: Size,
+) {
+  if count == 0 { return }
+  if bits_left == 0 {
+    counts[code] = u32(count)
+    return
+  }
+
+  (bit, length) = (bits_left - 1, @length)
+  plane = @vectors.chunk(bit, length)
+  with_bit = intersect(edit columns[length..2 * length], columns[..length], plane)
+  @count_by_halves(edit counts, edit columns[length..], bit, code + (1 << bit), with_bit)
+  if bit > 0 and with_bit > 0 { subtract(edit columns[..length], plane) }
+  @count_by_halves(edit counts, edit columns, bit, code, count - with_bit)
+}
+
+// Fills `shared` with the parts that are in both columns, and counts them.
+simd fn intersect(edit shared: [Vector], left: [Vector], right: [Vector]) -> Size {
+  require left.size == shared.size, right.size == shared.size, shared.size <= max_length
+
+  var counts = no_bits
+  for i in 0..shared.size {
+    invariant every k in 0..lanes { counts[k] <= lane_bits * i }
+
+    var both = no_bits
+    for k in 0..lanes { both[k] = left[i][k] & right[i][k] }
+    for k in 0..lanes { counts[k] += u32(both[k].count_ones()) }
+    shared[i] = both
+  }
+
+  sum_of(counts)
+}
+
+simd fn subtract(edit column: [Vector], other: [Vector]) {
+  require other.size == column.size
+
+  for i in 0..column.size {
+    for k in 0..lanes { column[i][k] &= ~other[i][k] }
+  }
+}
+
+inline fn sum_of(counts: Vector) -> Size {
+  var sum = 0
+  for k in 0..lanes { sum += counts[k] }
+  sum
+}
+
+// Returns each part's code, in order.
+pub simd fn Planes.codes(self) -> List<u32> {
+  var codes = List.filled(@length * vector_bits, u32(0))
+  for position in 0..@length {
+    var square = [no_bits; lane_bits]
+    for bit in 0..@width { square[bit] = @vectors[bit * @length + position] }
+    transpose(edit square)
+    for part in 0..vector_bits {
+      codes[position * vector_bits + part] = square[part % lane_bits][part / lane_bits]
+    }
+  }
+
+  codes
+}
+
+// In each lane, swaps bit j of vector i with bit i of vector j. That turns 32 planes into a word
+// for each part, and back again.
+inline fn transpose(edit square: [Vector; lane_bits]) {
+  swap_corners<16>(edit square, 0x0000_ffff)
+  swap_corners<8>(edit square, 0x00ff_00ff)
+  swap_corners<4>(edit square, 0x0f0f_0f0f)
+  swap_corners<2>(edit square, 0x3333_3333)
+  swap_corners<1>(edit square, 0x5555_5555)
+}
+
+inline fn swap_corners<step>(edit square: [Vector; lane_bits], low_bits: u32) {
+  for pair in 0..lane_bits / 2 {
+    i = pair / step * 2 * step + pair % step
+    for k in 0..lanes {
+      (upper, lower) = (square[i][k], square[i + step][k])
+      square[i][k] = (upper & low_bits) | ((lower <<% step) & ~low_bits)
+      square[i + step][k] = ((upper >> step) & low_bits) | (lower & ~low_bits)
+    }
+  }
+}
