@@ -1,0 +1,161 @@
+// What's kept from one chunk of the sheet. Each attribute numbers the values that it meets there,
+// and packs those codes into planes. Code 0 is for missing information, and matches nothing.
+//
+// An attribute with too many values, such as a serial number, is *crowded*. It keeps no planes, but
+// only a fingerprint of each failed part's value. Those show whether any value fails often enough
+// to matter, and if one does, the chunk is read again with that value on the attribute's shortlist.
+import masks
+import ./counts { Counts }
+import ./planes { Batch, Packer, Planes, batch_size }
+import ./vocabulary { Outcome }
+
+// An attribute is crowded if it has more values than this in a chunk, or nearly one for each part.
+const max_values = 1024
+
+// The fingerprints of the only values that need a code of their own, or none if all may.
+pub type Shortlist = Set<u64>?
+
+// `failed_codes` has the code of each failed part, in order. Values are listed from code 1 on, and
+// an empty one stands for all that weren't on the shortlist. If the attribute became crowded, the
+// later failed parts are in `failed_fingerprints`, and the planes and their counts are incomplete.
+pub data Coded {
+  values: List<Text>,
+  planes: Planes,
+  part_counts: List<u32>,
+  failed_codes: List<u32>,
+  failed_fingerprints: List<u64>,
+  known: Size,  // how many parts have a value
+  is_crowded: Bool,
+}
+
+pub data Block { attributes: List<Coded>, counts: Counts, without_result: Size }
+
+// Equal values have the same fingerprint, and others rarely do. No answer depends on that.
+pub fn fingerprint(value: Str) -> u64 {
+  var hash = u64(value.size)
+  for piece in value.bytes.chunks(8) {
+    hash = (hash ^ piece.load_le64_padded()) *% 0x9e37_79b9_7f4a_7c15
+    hash ^= hash >> 32
+  }
+
+  hash
+}
+
+// One attribute of a block that's being built. `batch` has the codes of the rows being read.
+pub type Coder {
+  pub batch: Batch = [0; batch_size],
+  pub readonly is_crowded: Bool = false,
+  shortlist: read Shortlist,
+  codes: Map<Text, u32> = Map(),
+  packer: Packer = Packer(),
+  failed_codes: List<u32> = [],
+  failed_fingerprints: List<u64> = [],
+  known_while_crowded: Size = 0,
+}
+
+// A crowded attribute's code only says whether there's a value.
+pub fn Coder.code_of(edit self, value: Str?) -> u32 {
+  known = value else return 0
+  if @is_crowded { return 1 }
+  if @codes.get(known) is some(code) { return code }
+
+  is_left_out = @shortlist is some(wanted) and not wanted.has(fingerprint(known))
+  next_code = u32(@codes.size + 1)
+  @codes.get_or_insert(if is_left_out { "" } else { known }, next_code)
+}
+
+// A crowded attribute has to be told the value of each failed part.
+pub fn Coder.note_failure(edit self, value: Str?) {
+  if value is some(known) { @failed_fingerprints.push(fingerprint(known)) }
+}
+
+simd fn Coder.end_batch(edit self, failed_rows: [u8], rows_so_far: Size) {
+  if @is_crowded {
+    var known = 0
+    for code in @batch { known += code }
+    @known_while_crowded += known
+    return
+  }
+
+  @packer.add(@batch, u64(@codes.size).bit_width())
+  for row in failed_rows { @failed_codes.push(@batch[row]) }
+  @is_crowded =
+    @shortlist is none and @codes.size > min(max_values, max(rows_so_far, batch_size) * 9 / 10)
+}
+
+fn Coder.finish(take self) -> Coded {
+  planes = @packer.finish()
+  part_counts = planes.count_codes(@codes.size + 1)
+  Coded {
+    values: @codes.keys(),
+    planes,
+    known: part_counts[1..].sum(count => Int(count)) + @known_while_crowded,
+    part_counts,
+    failed_codes: @failed_codes,
+    failed_fingerprints: @failed_fingerprints,
+    is_crowded: @is_crowded,
+  }
+}
+
+// A batch's outcomes are numbers too, so that they can be read and compared as codes are.
+pub const no_result: u32 = 0
+pub const passed: u32 = 1
+pub const failed: u32 = 2
+
+pub fn outcome_code(outcome: Outcome?) -> u32 {
+  match outcome {
+    none => no_result
+    some(:passed) => passed
+    some(:failed) => failed
+  }
+}
+
+// To add some rows, fill in `outcomes` and each coder's batch, and then call `end_batch`.
+pub type Builder {
+  pub outcomes: Batch = [no_result; batch_size],
+  pub coders: List<Coder>,
+  counts: Counts = Counts {},
+  without_result: Size = 0,
+}
+
+// There's a shortlist for each attribute.
+pub fn Builder.new(shortlists: [Shortlist]) -> Builder {
+  var coders = List<Coder>()
+  for shortlist in shortlists { coders.push(Coder { shortlist }) }
+  Builder { coders }
+}
+
+pub fn Builder.end_batch(edit self, row_count: Size) {
+  @outcomes[row_count..].fill(no_result)
+
+  // A row with no result keeps its place in the planes, and has no values there.
+  left_out = rows_with(@outcomes, no_result)
+  failed_rows = rows_with(@outcomes, failed)
+  @counts.failed += failed_rows.size
+  @counts.passed += batch_size - failed_rows.size - left_out.size
+  @without_result += left_out.size - (batch_size - row_count)
+  for edit coder in @coders {
+    for row in left_out { coder.batch[row] = 0 }
+    coder.end_batch(failed_rows, @counts.parts() + @without_result)
+  }
+}
+
+pub simd fn rows_with(outcomes: Batch, outcome: u32) -> List<u8> {
+  var rows = List<u8>()
+  for first in 0..batch_size by 64 {
+    var found = masks.bitmask_x64(k => outcomes[first + k] == outcome)
+    while found != 0 {
+      rows.push(u8(first + masks.first_set_bit(found)))
+      found = masks.clear_first_set_bit(found)
+    }
+  }
+
+  rows
+}
+
+pub fn Builder.finish(take self) -> Block {
+  Builder { coders, counts, without_result, .. } = take self
+  var attributes = List<Coded>()
+  for coder in take coders { attributes.push(coder.finish()) }
+  Block { attributes, counts, without_result }
+}
