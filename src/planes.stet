@@ -106,8 +106,50 @@ fn Planes.count_by_halves(
   @count_by_halves(edit counts, edit columns, bit, code, count - with_bit)
 }
 
+// Fills `column` with the parts that have this code. `planes` are as long as it is.
+pub inline fn select_code(edit column: [Vector], planes: [Vector], width: Size, code: u32) {
+  for i in 0..column.size {
+    var differing = no_bits
+    for bit in 0..width {
+      wanted = u32(0) -% ((code >> bit) & 1)
+      plane = planes[bit * column.size + i]
+      for k in 0..lanes { differing[k] |= plane[k] ^ wanted }
+    }
+
+    for k in 0..lanes { column[i][k] = ~differing[k] }
+  }
+}
+
+// Fills `column` with the parts that have any code but 0.
+pub inline fn select_known(edit column: [Vector], planes: [Vector], width: Size) {
+  select_code(edit column, planes, width, 0)
+  for i in 0..column.size {
+    for k in 0..lanes { column[i][k] = ~column[i][k] }
+  }
+}
+
+// Counts the bits in `length` vectors, whose lanes are given by their position and their number.
+pub inline fn count_bits(length: Size, lane_at: fn(Size, Size) -> u32) -> Size {
+  require length <= max_length
+
+  var counts = no_bits
+  for i in 0..length {
+    invariant every k in 0..lanes { counts[k] <= lane_bits * i }
+
+    for k in 0..lanes { counts[k] += u32(lane_at(i, k).count_ones()) }
+  }
+
+  sum_of(counts)
+}
+
+pub inline fn is_empty(vector: Vector) -> Bool {
+  var any: u32 = 0
+  for k in 0..lanes { any |= vector[k] }
+  any == 0
+}
+
 // Fills `shared` with the parts that are in both columns, and counts them.
-simd fn intersect(edit shared: [Vector], left: [Vector], right: [Vector]) -> Size {
+pub simd fn intersect(edit shared: [Vector], left: [Vector], right: [Vector]) -> Size {
   require left.size == shared.size, right.size == shared.size, shared.size <= max_length
 
   var counts = no_bits

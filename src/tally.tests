@@ -1,0 +1,113 @@
+import random
+import ./planes { Packer, batch_size }
+
+// The last attribute runs in stretches. Each attribute's highest value isn't searched.
+const value_counts: List<Int> = [3, 40, 5, 700, 9, 300, 30]
+
+// `values[attribute][part]` is a circumstance, the term for what isn't searched, or none.
+data Plant { table: Table, values: List<List<Term?>> }
+
+fn random_plant(seed: u64, batch_counts: [Int]) -> Plant {
+  var rng = random.new(seed), attribute_of = List<Size>()
+  for attribute, count in value_counts { attribute_of.grow_by(count - 1, attribute) }
+  circumstance_count = attribute_of.size
+  attribute_of.append(List.filled_by(value_counts.size, attribute => attribute))
+
+  var blocks = List.filled(batch_counts.size, List<Packed>()), values = List<List<Term?>>()
+  var first = 0
+  for attribute, count in value_counts {
+    is_stretched = attribute == value_counts.size - 1
+    own = List<Term?>.filled_by(batch_counts.sum() * batch_size, part => {
+      value = if is_stretched {
+        part / 600 % count
+      } else {
+        min(rng.below(count), rng.below(count))
+      }
+
+      if rng.below(20) == 0 { return none }
+      Term(if value == count - 1 { attribute_of.size } else { first + value })
+    })
+
+    var start = 0
+    for block, batch_count in batch_counts {
+      blocks[block].push(pack(own[start..start + batch_count * batch_size], attribute_of.size))
+      start += batch_count * batch_size
+    }
+
+    values.push(own)
+    first += count - 1
+  }
+
+  Plant { table: Table { blocks, circumstance_count, attribute_of }, values }
+}
+
+fn pack(values: [Term?], unsearched: Size) -> Packed {
+  var codes = Map<Term, u32>(), packer = Packer(), batch = [u32(0); batch_size]
+  for some_of in values.chunks(batch_size) {
+    for row, value in some_of {
+      next_code = u32(codes.size + 1)
+      batch[row] = if value is some(term) { codes.get_or_insert(term, next_code) } else { 0 }
+    }
+
+    packer.add(batch, u64(codes.size).bit_width())
+  }
+
+  planes = packer.finish()
+  terms: List<Term> = [Term(unsearched)]
+  Packed { part_counts: planes.count_codes(codes.size + 1), planes, terms: terms + codes.keys() }
+}
+
+fn Plant.count(self, terms: [Term]) -> Size {
+  var count = 0
+  for part in 0..@values[0].size {
+    count += Int(terms.all(term => {
+      value = @values[@table.attribute_of[term]][part]
+      if term < @table.circumstance_count { value == term } else { value is not none }
+    }))
+  }
+
+  count
+}
+
+// Takes most terms from one part, so that the combination is seldom empty.
+fn Plant.random_terms(self, edit rng: random.Rng, first_attribute: Size) -> List<Term> {
+  part = rng.below(@values[0].size)
+  List.filled_by(1 + rng.below(4), i => {
+    attribute = if i == 0 { first_attribute } else { rng.below(value_counts.size) }
+    value = @values[attribute][if rng.below(8) == 0 { 0 } else { part }]
+    if value is some(term) and term < @table.circumstance_count and rng.below(6) != 0 {
+      return term
+    }
+
+    Term(@table.circumstance_count + attribute)
+  })
+}
+
+test "every combination's parts are counted" {
+  seed = u64(each(0..3))
+  plant = random_plant(seed, [5, 0, 1, 2])
+  var rng = random.new(seed)
+  combinations = List.filled_by(200, i => plant.random_terms(edit rng, i % value_counts.size))
+  expect plant.table.count_parts(combinations) == combinations.map(terms => plant.count(terms))
+}
+
+test "a query is dropped exactly when its parts use up its room" {
+  attribute = each(0..value_counts.size)
+  plant = random_plant(1, [5, 1, 2])
+  var rng = random.new(2)
+  combinations = List.filled_by(100, _ => plant.random_terms(edit rng, attribute))
+  var branches = plant.table.branches_by_attribute(combinations).flatten()
+  for edit branch in branches {
+    for edit query in branch.queries {
+      query.room = max(1, plant.count(combinations[query.tag]) + query.tag % 3 - 1)
+    }
+  }
+
+  plant.table.count_while_room(edit branches)
+  left = branches.flat_map(branch => branch.queries.map(query => (query.tag, query.room)))
+  expected = List
+    .filled_by(100, tag => (Size(tag), 1))
+    .filter(((tag, _)) => { tag % 3 == 2 or plant.count(combinations[tag]) == 0 })
+
+  expect left.sorted() == expected
+}
