@@ -5,7 +5,6 @@
 
 const word_bits = 64
 const page_words = 64
-const block_words = 256  // A vector loop counts this many words between tests of its limit.
 
 // A column keeps its empty words too, unless that would take over this many times as many words.
 const max_padding = 8
@@ -17,17 +16,9 @@ pub fn Selection.new() -> Selection { Selection {} }
 
 // Parts have to be added in rising order.
 pub fn Selection.add(edit self, part: Size) {
-  @add_word(u32(part / word_bits), u64(1) << (part % word_bits))
-}
+  require @positions.is_empty() or @positions[@positions.size - 1] <= part / word_bits
 
-// Adds the parts of `later`, which all have to come after those that are here.
-pub fn Selection.append(edit self, later: Selection) {
-  for i, position in later.positions { @add_word(position, later.words[i]) }
-}
-
-inline fn Selection.add_word(edit self, position: u32, word: u64) {
-  require @positions.is_empty() or @positions[@positions.size - 1] <= position
-
+  (position, word) = (u32(part / word_bits), u64(1) << (part % word_bits))
   if @positions.last() == position {
     @words[@words.size - 1] |= word
   } else {
@@ -42,32 +33,32 @@ pub simd fn Selection.count(self) -> Size {
   count
 }
 
-// Counts the parts that are also in the column.
-pub simd fn Selection.count_shared(self, column: Column) -> Size {
-  if @lines_up_with(column) { return count_both(@words, column.parts.words) }
-
-  var count = 0
-  for i, position in @positions { count += (@words[i] & column.word_at(position)).count_ones() }
-  count
+pub fn Selection.first(self) -> Size? {
+  i = try @words.find_where(word => word != 0)
+  Int(@positions[i]) * word_bits + @words[i].trailing_zeros()
 }
 
-// The same, but gives up and returns none once the count reaches the limit.
-pub simd fn Selection.count_shared_below(self, column: Column, limit: Size) -> Size? {
-  var count = 0
-  if @lines_up_with(column) {
-    for start in 0..@words.size by block_words {
-      end = min(start + block_words, @words.size)
-      count += count_both(@words[start..end], column.parts.words[start..end])
-      if count >= limit { break }
-    }
-  } else {
-    for i, position in @positions {
-      count += (@words[i] & column.word_at(position)).count_ones()
-      if count >= limit { break }
+// Returns the parts in rising order.
+pub simd fn Selection.list(self) -> List<Size> {
+  var parts = List<Size>()
+  for i, position in @positions {
+    var word = @words[i]
+    while word != 0 {
+      parts.push(Int(position) * word_bits + word.trailing_zeros())
+      word &= word - 1
     }
   }
 
-  if count < limit { count } else { none }
+  parts
+}
+
+// Whether the test holds for each word that's listed, given its position.
+pub inline fn Selection.all_words(self, test: fn(u32, u64) -> Bool) -> Bool {
+  for i, position in @positions {
+    if not test(position, @words[i]) { return false }
+  }
+
+  true
 }
 
 // Whether both list every word, so that vector instructions can run along them side by side.
@@ -162,7 +153,7 @@ fn sparse_column(take parts: Selection, word_count: Size) -> Column {
 
 inline fn Column.is_dense(self) -> Bool { @pages.is_empty() }
 
-inline fn Column.word_at(self, position: u32) -> u64 {
+pub inline fn Column.word_at(self, position: u32) -> u64 {
   if @is_dense() { return @parts.words[position] }
 
   page = @pages[position / page_words]

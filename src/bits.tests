@@ -1,4 +1,4 @@
-// This is more than one block and several pages, and ends partway through a word.
+// This is several pages, and ends partway through a word.
 const part_count = 17_000
 
 // Parts come in runs, so that generated sets are sometimes dense, and often overlap.
@@ -25,28 +25,15 @@ fn selection_where(has: fn(Int) -> Bool) -> Selection {
 
 fn column_where(has: fn(Int) -> Bool) -> Column { Column(selection_where(has), part_count) }
 
-fn Selection.list(self) -> List<Int> {
-  var parts = List<Int>()
-  for i, position in @positions {
-    for bit in 0..64 {
-      if (@words[i] >> bit) & 1 == 1 { parts.push(64 * Int(position) + bit) }
-    }
-  }
-
-  parts
-}
-
 fn expect_intersection(in_left: fn(Int) -> Bool, in_right: fn(Int) -> Bool) {
-  expected = List.filled_by(part_count, part => part).filter(n => in_left(n) and in_right(n))
+  expected = List<Size>.filled_by(part_count, part => part).filter(n => in_left(n) and in_right(n))
   right = column_where(in_right)
   for left in [selection_where(in_left), column_where(in_left).parts] {
     var shared = selection_where(part => part % 100 == 0)  // None of this may be left over.
     shared.set_to_shared(left, right)
     expect shared.list() == expected
     expect shared.count() == expected.size
-    expect left.count_shared(right) == expected.size
-    expect left.count_shared_below(right, expected.size + 1) == expected.size
-    expect left.count_shared_below(right, expected.size) is none
+    expect shared.first() == expected.first_items(1).min()
     expect left.is_within(right) == (left.list() == expected)
   }
 }
@@ -64,11 +51,4 @@ test "dense and sparse columns intersect in every pairing" {
 test "a rare circumstance keeps only the words that it needs" {
   expect column_where(part => part % 4000 == 0).parts.words.size == part_count.ceil_div(4000)
   expect column_where(part => part % 100 == 0).is_dense()
-}
-
-test "appending joins a word that the two halves share" {
-  middle = each(0, 63, 64, 100, part_count)
-  var joined = selection_where(part => part % 3 == 0 and part < middle)
-  joined.append(selection_where(part => part % 3 == 0 and part >= middle))
-  expect joined == selection_where(part => part % 3 == 0)
 }

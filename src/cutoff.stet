@@ -15,11 +15,21 @@ const resolution = 1024
 pub type Cutoff { pub readonly min_failures: Int, too_many_passed: List<Size> }
 
 // Returns a number of passed parts at which a group with this many failures can't take a place.
-pub fn Cutoff.passed_limit(self, failed: Size) -> Size { @too_many_passed[failed] }
+pub fn Cutoff.passed_limit(self, failed: Size) -> Size { @too_many_passed[row_of(failed)] }
+
+// Large numbers of failures share a row of the table, which has the limit of the largest.
+inline fn row_of(failed: Size) -> Size {
+  dropped_bits = u64(failed / (2 * resolution)).bit_width()
+  dropped_bits * resolution + (failed >> dropped_bits)
+}
 
 pub fn Cutoff.new(ranking: Ranking) -> Cutoff {
   var too_many_passed = List<Size>(), passed = 0, min_failures = ranking.minimum.failures
-  for failed in 0..=ranking.total.failed {
+  var least = 0
+  while least <= ranking.total.failed {
+    row_size = 1 << u64(least / (2 * resolution)).bit_width()
+    failed = min(least + row_size - 1, ranking.total.failed)
+    least += row_size
     while passed <= ranking.total.passed
         and may_be_strong_enough(ranking, Counts { failed, passed }) {
       passed += 1 + passed / resolution

@@ -22,8 +22,11 @@ test "no group that the ranking admits is cut off" (leader: [Few; 2], rest: [Few
 }
 
 test "among a million parts, the limits are safe and a tie is still counted" {
-  total = Counts { failed: 2000, passed: 998_000 }
-  leader = each(Counts { failed: 8, passed: 30 }, Counts { failed: 1001, passed: 499_498 })
+  (total, leader) = each(
+    (Counts { failed: 2000, passed: 998_000 }, Counts { failed: 8, passed: 30 }),
+    (Counts { failed: 2000, passed: 998_000 }, Counts { failed: 1001, passed: 499_498 }),
+    (Counts { failed: 20_001, passed: 980_000 }, Counts { failed: 8193, passed: 300_000 }),
+  )
   ranking = ranking_led_by(leader, total, 1)
   cutoff = Cutoff(ranking)
   overshoot = cutoff.passed_limit(leader.failed) - leader.passed

@@ -1,212 +1,194 @@
 // The bit columns of every circumstance, such as "machine is M3".
 //
-// Failed and passed parts are numbered separately, and each circumstance has a column of each.
-// Failures are usually rare, so their columns are short, and the search can abandon most branches
-// without looking at a part that passed.
-//
-// The sheet is read twice. The first reading finds the values that have enough failures to matter,
-// and the second sets their bits. So no row is stored, and a serial number never gets a column.
+// Each circumstance has two. One is of the failed parts alone. Failures are usually rare, so those
+// columns are short, and the search can abandon most branches without looking at a part that
+// passed. The other is of all the parts, and stays packed in the table until it's counted.
 import parallel
 import ./bits { Column, Selection }
+import ./block { Block }
 import ./counts { Counts, Minimum }
-import ./sheet { Sheet }
+import ./sheet { Heading }
+import ./tally { Packed, Table, Term }
+import ./planes
 
-pub data ByOutcome<T> { failed: T, passed: T }
-
-pub type Group = ByOutcome<Selection>
-pub type Columns = ByOutcome<Column>
-
-pub fn empty_group() -> Group { Group { failed: Selection(), passed: Selection() } }
-
-pub fn counts_of(group: Group) -> Counts {
-  Counts { failed: group.failed.count(), passed: group.passed.count() }
+pub data Attribute {
+  name: Text,
+  missing: Size,  // how many parts have no value
+  // Its circumstances are `first..first + circumstance_count`.
+  first: Size,
+  circumstance_count: Size,
+  // Each failed part's circumstance, counting from 1, or 0 if it has none that's searched.
+  failed_slots: List<u32>,
 }
 
-// Counts the parts of a group that are also in the columns.
-pub fn shared_counts(group: Group, columns: Columns) -> Counts {
-  Counts {
-    failed: group.failed.count_shared(columns.failed),
-    passed: group.passed.count_shared(columns.passed),
-  }
-}
-
-// Replaces `shared` with the parts of a group that are also in the columns.
-pub fn intersect(edit shared: Group, group: Group, columns: Columns) {
-  shared.failed.set_to_shared(group.failed, columns.failed)
-  shared.passed.set_to_shared(group.passed, columns.passed)
-}
-
-pub fn group_of(columns: Columns) -> Group {
-  Group { failed: columns.failed.parts, passed: columns.passed.parts }
-}
-
-// `missing` has the parts whose cell gives no value. It's for comparisons, and isn't searched.
-pub data Attribute { name: Text, missing: Columns, missing_counts: Counts }
-
-pub data Circumstance { attribute: Size, value: Text, columns: Columns, counts: Counts }
+pub data Circumstance { attribute: Size, value: Text, counts: Counts }
 
 // Circumstances are in order of attribute and then of value, whatever order the rows came in. A
 // part with no result is counted in `without_result`, and nowhere else.
 pub data Index {
   attributes: List<Attribute>,
   circumstances: List<Circumstance>,
+  failures: List<Column>,  // each term's failed parts
+  table: Table,
   total: Counts,
   without_result: Size,
 }
 
 // A circumstance that's below the minimum is left out, since no combination with it could meet it.
-pub fn Index.build(sheet: Sheet, minimum: Minimum) -> Index {
-  tallies = parallel.filled_by(sheet.chunk_count(), chunk => tally_chunk(sheet, chunk))
-  values = parallel.filled_by(sheet.headings.size, attribute => {
-    frequent_values(tallies, attribute, minimum.failures)
-  })
+pub fn Index.build(headings: [Heading], take blocks: List<Block>, minimum: Minimum) -> Index {
+  var total = Counts {}
+  for block in blocks { total = total.plus(block.counts) }
+  without_result = blocks.sum(block => block.without_result)
+  merged = parallel.filled_by(headings.size, attribute => merge(blocks, attribute, total, minimum))
 
-  var total = Counts {}, parts_before = List<Counts>()
-  for tally in tallies {
-    parts_before.push(total)
-    total = total.plus(tally.counts)
-  }
-
-  marks = parallel.filled_by(tallies.size, chunk => {
-    mark_chunk(sheet, chunk, values, parts_before[chunk])
-  })
-
+  circumstance_count = merged.sum(one => one.circumstances.size)
+  unsearched = Term(circumstance_count + headings.size)
   var attributes = List<Attribute>(), circumstances = List<Circumstance>()
-  for attribute, heading in sheet.headings {
-    missing = joined_group(marks, attribute, values[attribute].size)
-    missing_counts = counts_of(missing)
-    attributes.push(Attribute {
-      name: heading.name,
-      missing: columns_of(missing, total),
-      missing_counts,
-    })
-
-    for value, slot in values[attribute] {
-      group = joined_group(marks, attribute, slot)
-      counts = counts_of(group)
-      if not counts.meets(minimum) { continue }
-      circumstances.push(Circumstance {
-        attribute,
-        value,
-        columns: columns_of(group, total),
-        counts,
+  var failures = List<Column>(), known_failures = List<Column>()
+  var packed = List.filled(blocks.size, List<Packed>())
+  for attribute, one in take merged {
+    first = circumstances.size
+    for number, edit block in blocks {
+      edit coded = block.attributes[attribute]
+      packed[number].push(Packed {
+        planes: replace(edit coded.planes, planes.Planes {}),
+        terms: one.slots[number].map(slot => if slot == 0 {
+          unsearched
+        } else {
+          Term(first + slot - 1)
+        }),
+        part_counts: coded.part_counts.take(),
       })
     }
+
+    attributes.push(Attribute {
+      name: headings[attribute].name,
+      missing: total.parts() - one.known,
+      first,
+      circumstance_count: one.circumstances.size,
+      failed_slots: take one.failed_slots,
+    })
+
+    circumstances.append(take one.circumstances)
+    failures.append(take one.failures)
+    known_failures.push(take one.known_failures)
   }
 
-  Index {
-    attributes,
-    circumstances,
-    total,
-    without_result: tallies.sum(tally => tally.without_result),
-  }
+  failures.append(known_failures)
+  attribute_of = circumstances.map(found => found.attribute)
+    + List<Size>.filled_by(headings.size, attribute => attribute)
+  table = Table { blocks: packed, circumstance_count, attribute_of }
+  Index { attributes, circumstances, failures, table, total, without_result }
 }
 
-// Returns the parts that have every one of these circumstances.
-pub fn Index.select(self, combination: [Size]) -> Group {
-  require not combination.is_empty()
-
-  var group = group_of(@circumstances[combination[0]].columns), narrowed = empty_group()
-  for circumstance in combination[1..] {
-    intersect(edit narrowed, group, @circumstances[circumstance].columns)
-    swap(edit group, edit narrowed)
-  }
-
-  group
+// One attribute, over all the blocks. `slots[block][code]` is as in `Attribute.failed_slots`.
+type Merged {
+  circumstances: List<Circumstance> = [],
+  known: Size,
+  slots: List<List<u32>>,
+  failed_slots: List<u32> = [],
+  failures: List<Column> = [],
+  known_failures: Column,
 }
 
-// Counts the parts that match a combination except for its circumstance `changed`, where they have
-// another value. A part whose value is missing there isn't known to differ, so it isn't counted.
-pub fn Index.count_differing_in(self, combination: [Size], changed: Size) -> Counts {
-  circumstance = @circumstances[changed]
-  attribute = @attributes[circumstance.attribute]
-  unchanged = combination.filter(other => other != changed)
-  if unchanged.is_empty() {
-    return @total.minus(circumstance.counts).minus(attribute.missing_counts)
+fn merge(blocks: [Block], attribute: Size, total: Counts, minimum: Minimum) -> Merged {
+  known = blocks.sum(block => block.attributes[attribute].known)
+  circumstances = frequent_circumstances(blocks, attribute, minimum)
+  if circumstances.is_empty() {
+    return Merged { known, slots: blocks.map(_ => []), known_failures: Column(Selection(), 0) }
   }
 
-  group = @select(unchanged)
-  counts_of(group)
-    .minus(shared_counts(group, circumstance.columns))
-    .minus(shared_counts(group, attribute.missing))
-}
-
-// `failures[attribute]` says how many failed parts have each value.
-type Tally { failures: List<Map<Text, Int>>, counts: Counts = Counts {}, without_result: Size = 0 }
-
-fn tally_chunk(sheet: Sheet, chunk: Size) -> Tally {
-  var tally = Tally { failures: sheet.headings.map(_ => Map<Text, Int>()) }
-  sheet.each_row(chunk, (outcome, cells) => match outcome {
-    none => tally.without_result += 1
-    some(:passed) => tally.counts.passed += 1
-    some(:failed) => {
-      tally.counts.failed += 1
-      for attribute, heading in sheet.headings {
-        value = sheet.vocabulary.value(cells[heading.cell]) else continue
-        tally.failures[attribute].increment(value)
-      }
-    }
+  var slot_of = Map<Text, u32>()
+  for i, found in circumstances { slot_of[found.value] = u32(i + 1) }
+  slots = blocks.map(block => {
+    var by_code: List<u32> = [0]
+    for value in block.attributes[attribute].values { by_code.push(slot_of.get(value) else 0) }
+    by_code
   })
 
-  tally
-}
-
-// Gives each of an attribute's values a slot, counting from 0.
-type Slots = Map<Text, Size>
-
-fn frequent_values(tallies: [Tally], attribute: Size, min_failures: Int) -> Slots {
-  var failures = Map<Text, Int>(), slots = Slots()
-  for tally in tallies {
-    for value, count in tally.failures[attribute] { failures.get_or_insert(value, 0) += count }
+  var failed_slots = List<u32>(), with_value = Selection()
+  var selections = List.filled(circumstances.size + 1, Selection())
+  failed_slots.reserve_exact(total.failed)
+  for number, block in blocks {
+    for code in block.attributes[attribute].failed_codes {
+      (part, slot) = (failed_slots.size, slots[number][code])
+      failed_slots.push(slot)
+      selections[slot].add(part)
+      if code != 0 { with_value.add(part) }
+    }
   }
 
-  failures.retain((_, count) => count >= min_failures)
-  for slot, value in failures.keys().sorted() { slots[value] = slot }
-  slots
+  var failures = List<Column>()
+  for slot, selection in take selections {
+    if slot > 0 { failures.push(Column(selection, total.failed)) }
+  }
+
+  known_failures = Column(with_value, total.failed)
+  Merged { circumstances, known, slots, failed_slots, failures, known_failures }
 }
 
-// One chunk's parts, by attribute and then by slot. One more slot, at the end, is for missing
-// values.
-type Marks = List<List<Group>>
+fn frequent_circumstances(
+  blocks: [Block],
+  attribute: Size,
+  minimum: Minimum,
+) -> List<Circumstance> {
+  // An attribute is only left crowded if none of its values has enough failures.
+  if blocks.any(block => block.attributes[attribute].is_crowded) { return [] }
 
-fn mark_chunk(sheet: Sheet, chunk: Size, values: [Slots], parts_before: Counts) -> Marks {
-  var marks = values.map(slots => List.filled_by(slots.size + 1, _ => empty_group()))
-  var seen = Counts {}
-  sheet.each_row(chunk, (result, cells) => {
-    outcome = result else return
-    next = parts_before.plus(seen)
-    for attribute, heading in sheet.headings {
-      slots = values[attribute]
-      slot = match sheet.vocabulary.value(cells[heading.cell]) {
-        some(value) => slots.get(value) else continue
-        none => slots.size
-      }
-
-      match outcome {
-        :failed => marks[attribute][slot].failed.add(next.failed)
-        :passed => marks[attribute][slot].passed.add(next.passed)
-      }
+  var counts_of = Map<Text, Counts>()
+  for block in blocks {
+    coded = block.attributes[attribute]
+    var failed = List.filled(coded.part_counts.size, 0)
+    for code in coded.failed_codes { failed[code] += 1 }
+    for i, value in coded.values {
+      edit counts = counts_of.get_or_insert(value, Counts {})
+      counts.failed += failed[i + 1]
+      counts.passed += coded.part_counts[i + 1] - failed[i + 1]
     }
+  }
 
-    match outcome {
-      :failed => seen.failed += 1
-      :passed => seen.passed += 1
+  var frequent = List<Circumstance>()
+  for value, counts in counts_of {
+    if not value.is_empty() and counts.meets(minimum) {
+      frequent.push(Circumstance { attribute, value, counts })
     }
+  }
+
+  frequent.sort_by(found => found.value[..])
+  frequent
+}
+
+// Returns the term for the parts whose value of the attribute isn't missing.
+pub fn Index.known(self, attribute: Size) -> Size { @circumstances.size + attribute }
+
+// Returns the failed parts that have every one of these terms.
+pub fn Index.select_failed(self, terms: [Size]) -> Selection {
+  ordered = @rarest_first(terms)
+  var selected = copy @failures[ordered[0]].parts, narrowed = Selection()
+  for term in ordered[1..] {
+    narrowed.set_to_shared(selected, @failures[term])
+    swap(edit selected, edit narrowed)
+  }
+
+  selected
+}
+
+// Counts the failed and passed parts of each combination, which has from one to four terms.
+pub fn Index.count(self, combinations: [List<Size>]) -> List<Counts> {
+  var positions = Map<List<Term>, Size>()
+  wanted = combinations.map(terms => {
+    next = positions.size
+    Size(positions.get_or_insert(@rarest_first(terms), next))
   })
 
-  marks
+  distinct = positions.keys()
+  parts = @table.count_parts(distinct)
+  failed = parallel.map(distinct, terms => @select_failed(terms.map(term => Size(term))).count())
+  wanted.map(i => Counts { failed: failed[i], passed: parts[i] - failed[i] })
 }
 
-fn joined_group(chunks: [Marks], attribute: Size, slot: Size) -> Group {
-  var group = empty_group()
-  for marks in chunks {
-    group.failed.append(marks[attribute][slot].failed)
-    group.passed.append(marks[attribute][slot].passed)
-  }
-
-  group
-}
-
-fn columns_of(take group: Group, total: Counts) -> Columns {
-  Columns { failed: Column(group.failed, total.failed), passed: Column(group.passed, total.passed) }
+fn Index.rarest_first(self, terms: [Size]) -> List<Term> {
+  terms
+    .sorted_by(term => (@circumstances.get(term)?.counts.parts() else Int.max_value(), term))
+    .map(term => Term(term))
 }

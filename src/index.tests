@@ -1,7 +1,9 @@
-import ./sheet { Layout }
+import ./reading { read_blocks }
+import ./sheet { Layout, Sheet }
 
 fn index_of(text: Str, minimum: Minimum = Minimum { parts: 1, failures: 1 }) -> Index {
-  Index.build(Sheet.open(text, Layout {}), minimum)
+  sheet = Sheet.open(text, Layout {})
+  Index.build(sheet.headings, read_blocks(sheet, minimum.failures), minimum)
 }
 
 fn Index.summary(self) -> List<Text> {
@@ -27,7 +29,7 @@ test "each value with a failure gets columns, in order" {
 
 test "missing values and results are counted apart" {
   index = index_of(sample)
-  expect index.attributes.map(attribute => attribute.missing_counts.parts()) == [0, 2]
+  expect index.attributes.map(attribute => attribute.missing) == [0, 2]
   expect index.total == Counts { failed: 3, passed: 3 } and index.without_result == 1
 }
 
@@ -42,10 +44,7 @@ test "a part has the same bit in every column, across words and chunks" {
     text.add("{part % 2},{part % 5},{if part % 7 == 0 { "fail" } else { "pass" }}\n")
   }
 
-  index = index_of(text)
-  (a, b) = (index.circumstances[each(0..2)].columns, index.circumstances[each(2..7)].columns)
-  expect a.failed.parts.count_shared(b.failed) == 10
-  expect a.passed.parts.count_shared(b.passed) == 60
+  expect index_of(text).count([[each(0..2), each(2..7)]]) == [Counts { failed: 10, passed: 60 }]
 }
 
 test "a header alone is an index of no parts" { expect index_of("a,result\n").total == Counts {} }

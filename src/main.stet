@@ -7,6 +7,7 @@ import io
 import system
 import ./counts { Minimum }
 import ./index { Index }
+import ./reading
 import ./report
 import ./search { CombinationSize, Goal }
 import ./sheet { Layout, Sheet }
@@ -54,7 +55,9 @@ fn Options.goal(self) -> Goal {
 }
 
 fn analyze(text: Str, layout: Layout, goal: Goal) -> Text {
-  index = Index.build(Sheet.open(text, layout), goal.minimum)
+  sheet = Sheet.open(text, layout)
+  blocks = reading.read_blocks(sheet, goal.minimum.failures)
+  index = Index.build(sheet.headings, blocks, goal.minimum)
   report.write(index, search.strongest(index, goal), goal)
 }
 

@@ -25,7 +25,7 @@ pub type Batch = [u32; batch_size]
 
 // `vectors` has each of the `width` planes in turn. A plane is `length` vectors long, and any room
 // after the last part has code 0.
-pub data Planes { width: Size, length: Size, vectors: List<Vector> }
+pub data Planes { width: Size = 0, length: Size = 0, vectors: List<Vector> = [] }
 
 // Planes that are still growing, in length and in width.
 pub type Packer { planes: List<List<Vector>> = [], part_count: Size = 0 }
@@ -140,6 +140,11 @@ pub inline fn count_bits(length: Size, lane_at: fn(Size, Size) -> u32) -> Size {
   }
 
   sum_of(counts)
+}
+
+// Neighboring parts go in different lanes, so that setting one doesn't wait for the last.
+pub inline fn set_bit(edit column: [Vector], part: Size) {
+  column[part / vector_bits][part % lanes] |= u32(1) << (part / lanes % lane_bits)
 }
 
 pub inline fn is_empty(vector: Vector) -> Bool {

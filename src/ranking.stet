@@ -35,6 +35,8 @@ pub fn Ranking.branch(self) -> Ranking {
   Ranking { total: @total, minimum: @minimum, places: @places, floor: @floor }
 }
 
+pub fn Ranking.without_floor(self) -> Ranking { Ranking(@total, @minimum, @places) }
+
 // Whether a group with these counts could take a place.
 pub fn Ranking.admits(self, counts: Counts) -> Bool {
   if not counts.meets(@minimum) or not counts.is_worse_than(@total) { return false }
@@ -66,8 +68,13 @@ pub fn Ranking.finish(take self) -> List<Finding> {
 }
 
 // A tie goes to the shorter combination, and then to the one whose circumstances come first.
-fn Ranking.settle(edit self) {
-  @findings.sort_by(found => (-found.strength, found.combination.size, found.combination[..]))
+pub inline fn rank_key(finding: Finding) -> (F64, Size, [Size]) {
+  (-finding.strength, finding.combination.size, finding.combination[..])
+}
+
+// Drops the findings that have no place, and raises the floor if every place is filled.
+pub fn Ranking.settle(edit self) {
+  @findings.sort_by(found => rank_key(found))
   @findings.truncate(@places)
   if @findings.size == @places { @floor = @findings[@places - 1].strength }
 }

@@ -1,4 +1,5 @@
 // Writes the findings for a person to read.
+import parallel
 import printf { replace_control_chars }
 import unicode
 import ./chance { could_be_luck }
@@ -9,8 +10,10 @@ import ./search { Goal }
 
 pub fn write(index: Index, findings: [Finding], goal: Goal) -> Text {
   var report = summary(index)
+  differing = count_differing(index, findings)
+  descriptions = parallel.filled_by(findings.size, i => describe(index, findings[i], differing[i]))
   for i, finding in findings {
-    report.add("\n{i + 1}. {describe(index, finding)}")
+    report.add("\n{i + 1}. {descriptions[i]}")
     if could_be_luck(finding.counts, index.total, index.attributes.size, goal.max_size) {
       report.add("   In a search this wide, this could be chance.\n")
     }
@@ -35,7 +38,7 @@ fn summary(index: Index) -> Text {
   }
 
   for attribute in index.attributes {
-    missing = attribute.missing_counts.parts()
+    missing = attribute.missing
     if missing == 0 { continue }
     name = replace_control_chars(attribute.name)
     text.add("Missing {name}: {count_of(missing, "part")}\n")
@@ -44,12 +47,32 @@ fn summary(index: Index) -> Text {
   text
 }
 
-fn describe(index: Index, finding: Finding) -> Text {
+// For each circumstance of each finding, counts the parts that match the rest of the finding and
+// have another value there. A part whose value is missing isn't known to differ, so it isn't
+// counted.
+fn count_differing(index: Index, findings: [Finding]) -> List<List<Counts>> {
+  var widened = List<List<Size>>()
+  for finding in findings {
+    for changed in finding.combination {
+      known = index.known(index.circumstances[changed].attribute)
+      widened.push(finding.combination.map(own => if own == changed { known } else { own }))
+    }
+  }
+
+  counts = index.count(widened)
+  var end = 0
+  findings.map(finding => {
+    end += finding.combination.size
+    counts[end - finding.combination.size..end].map(wider => wider.minus(finding.counts))
+  })
+}
+
+fn describe(index: Index, finding: Finding, differing: [Counts]) -> Text {
   others = index.total.minus(finding.counts)
   var rows: List<List<Text>> = [["", "failed", "parts", "rate"], row("these parts", finding.counts)]
-  for changed in finding.combination {
+  for i, changed in finding.combination {
     name = index.attributes[index.circumstances[changed].attribute].name
-    rows.push(row("with another {name}", index.count_differing_in(finding.combination, changed)))
+    rows.push(row("with another {name}", differing[i]))
   }
 
   rows.push(row("all other parts", others))

@@ -1,21 +1,33 @@
-// Explores combinations depth first. Each step intersects the parts that are selected so far with
-// one more column, and a branch is abandoned as soon as it has too few failures or too few parts.
+// Explores combinations depth first among the failed parts. Each step intersects the failures that
+// are selected so far with one more column, and a branch is abandoned as soon as it has too few.
 //
-// There's a round for each size of combination, smallest first. The early rounds are cheap, and
-// what they find sets a cutoff that saves most of the work in the later ones.
+// The combinations that remain are counted among all the parts, many at a time, and each is dropped
+// once it has too many parts to take a place. Scouting sets the cutoff for that beforehand.
 //
-// Each first circumstance starts a branch that shares nothing with the others, so branches run on
-// all cores, and the findings are the same on any number of them.
+// A combination is explored from its rarest circumstance. Those branches are divided into jobs that
+// share nothing, so jobs run on all cores, and the findings are the same on any number of them.
 import parallel
+import cpu/simd512
 import ./counts { Counts, Minimum }
 import ./cutoff { Cutoff }
-import ./index { Columns, Group, Index, counts_of, empty_group, group_of, intersect }
+import ./index { Index }
+import ./planes { Vector, count_bits, no_bits, vector_bits }
 import ./ranking { Finding, Places, Ranking, qualifies }
-import ./redundancy { has_simpler_twin }
+import ./redundancy { offer_unless_redundant }
+import ./scouting
+import ./tally { Branch, Query, Term }
 
 pub type CombinationSize = Int where 1 <= it <= 4
 
-pub data Goal { minimum: Minimum, max_size: CombinationSize, places: Places }
+pub data Goal {
+  minimum: Minimum,
+  max_size: CombinationSize,
+  places: Places,
+  // A job counts its combinations once it has this many. It only affects time and memory.
+  batch_size: Size = 1 << 17,
+}
+
+const min_job_count = 12
 
 // Returns the strongest combinations, in order.
 pub fn strongest(index: Index, goal: Goal) -> List<Finding> {
@@ -23,108 +35,238 @@ pub fn strongest(index: Index, goal: Goal) -> List<Finding> {
   claim result.size <= goal.places
 
   var ranking = Ranking(index.total, goal.minimum, goal.places)
-  steps = first_steps(index)
-  for size in 1..=goal.max_size {
-    round = Round { index, size, cutoff: Cutoff(ranking) }
-    branches = parallel.filled_by(steps.size, i => {
-      round.search_from(steps[i], steps_after(steps, i), ranking.branch())
-    })
-
-    ranking.merge(branches)
-  }
-
+  ranking.merge(rank_by_size(index, goal))
   ranking.finish()
 }
 
-// A circumstance that can be added to a combination, and the failures that are left if it is.
-type Step { circumstance: Size, attribute: Size, failed: Size }
+// Returns a ranking of single circumstances, and one for each job's longer combinations.
+fn rank_by_size(index: Index, goal: Goal) -> List<Ranking> {
+  var singles = Ranking(index.total, goal.minimum, goal.places)
+  offer_unless_redundant(index, edit singles, scouting.singles(index, singles))
+  if goal.max_size == 1 { return [singles] }
 
-// Attributes with many values go first. They select few parts, which makes each later step cheap.
-fn first_steps(index: Index) -> List<Step> {
-  var steps = List<Step>(), value_counts = List.filled(index.attributes.size, 0)
-  for circumstance, found in index.circumstances {
-    steps.push(Step { circumstance, attribute: found.attribute, failed: found.counts.failed })
-    value_counts[found.attribute] += 1
+  empty = scouting.scout(index, singles, goal.max_size).branch()
+  (order, cutoff) = (Order(index), Cutoff(empty))
+  var rankings = parallel.map(jobs(index, order, cutoff), firsts => {
+    var job = Job { index, order, goal, ranking: copy empty, cutoff: copy cutoff }
+    for first in firsts { job.explore(first) }
+    job.count_pending()
+    job.ranking
+  })
+
+  rankings.push(singles)
+  rankings
+}
+
+// `ranks` puts the circumstances in order from the rarest, counting from 1. One that every part has
+// gets 0, and is never explored, since anything with it has a simpler twin without it.
+type Order {
+  ranks: List<Size>,
+  last_ranks: List<Size>,  // the highest of each attribute
+  attributes: List<Size>,  // those with the most values first
+}
+
+fn Order.new(index: Index) -> Order {
+  var by_size = List.filled_by(index.circumstances.size, circumstance => circumstance)
+  by_size.sort_by_int(circumstance => index.circumstances[circumstance].counts.parts())
+
+  var ranks = List<Size>.filled(by_size.size, 0)
+  var last_ranks = List<Size>.filled(index.attributes.size, 0)
+  for i, circumstance in by_size {
+    found = index.circumstances[circumstance]
+    if found.counts == index.total { continue }
+    ranks[circumstance] = i + 1
+    last_ranks[found.attribute] = i + 1
   }
 
-  steps.sorted_by(step => (-value_counts[step.attribute], step.attribute))
+  attributes = List<Size>
+    .filled_by(index.attributes.size, attribute => attribute)
+    .sorted_by(attribute => -index.attributes[attribute].circumstance_count)
+  Order { ranks, last_ranks, attributes }
+}
+
+// Lists each job's first circumstances. They're of one attribute, so they can be counted together.
+fn jobs(index: Index, order: Order, cutoff: Cutoff) -> List<List<Size>> {
+  var all = List<List<Size>>()
+  for position in order.attributes {
+    attribute = index.attributes[position]
+    firsts = List<Size>
+      .filled_by(attribute.circumstance_count, i => attribute.first + i)
+      .filter(first => {
+        order.ranks[first] > 0 and index.circumstances[first].counts.failed >= cutoff.min_failures
+      })
+
+    job_count = min(min_job_count.ceil_div(index.attributes.size), firsts.size)
+    for job in 0..job_count {
+      all.push(copy firsts[firsts.size * job / job_count..firsts.size * (job + 1) / job_count])
+    }
+  }
+
+  all
+}
+
+// A circumstance that can be added to a combination, and the failures that are left if it is.
+type Step { circumstance: Term, attribute: u32, column: Size, failed: Size }
+
+// The failed parts that have a branch's first circumstance, numbered afresh so that their columns
+// are short. Each column is `length` vectors long, and starts where its step says.
+type Failures { length: Size, vectors: List<Vector> = [], steps: List<Step> = [] }
+
+fn Failures.column(self, step: Step) -> [Vector] { @vectors[step.column..step.column + @length] }
+
+// `pending` has the combinations that have enough failures and haven't been counted yet. Each is
+// tagged with its failures.
+type Job {
+  index: read Index,
+  order: read Order,
+  goal: Goal,
+  ranking: Ranking,
+  cutoff: Cutoff,
+  pending: List<Branch> = [],
+  pending_count: Size = 0,
+  slot_counts: List<Size> = [],  // This scratch space is all zeros between uses.
+}
+
+// Makes columns for the commoner circumstances that share enough failures with the first.
+fn Job.failures_with(edit self, first: Size) -> Failures {
+  parts = @index.failures[first].parts.list()
+  rank = @order.ranks[first]
+  var failures = Failures { length: parts.size.ceil_div(vector_bits) }
+  var slots = List.filled(parts.size, u32(0)), seen = List.filled(parts.size + 1, u32(0))
+  failures.vectors.grow_by(failures.length, no_bits)  // This takes the bits that no step wants.
+  for position in @order.attributes {
+    if position == @index.circumstances[first].attribute or @order.last_ranks[position] <= rank {
+      continue
+    }
+
+    attribute = @index.attributes[position]
+    @slot_counts.grow_to(attribute.circumstance_count + 1, 0)
+    edit counts = @slot_counts[..]
+    var seen_count = 0
+    for i, part in parts {
+      slot = attribute.failed_slots[part]
+      slots[i] = slot
+      seen[seen_count] = slot
+      seen_count += Int(counts[slot] == 0)
+      counts[slot] += 1
+    }
+
+    // Each slot's count gives way to where its column starts.
+    step_count = failures.steps.size
+    for slot in seen[..seen_count] {
+      failed = replace(edit counts[slot], 0)
+      if slot == 0 or failed < @cutoff.min_failures { continue }
+      circumstance = attribute.first + slot - 1
+      if @order.ranks[circumstance] <= rank { continue }
+
+      column = failures.vectors.size
+      counts[slot] = column
+      failures.vectors.grow_by(failures.length, no_bits)
+      failures.steps.push(Step {
+        circumstance: Term(circumstance),
+        attribute: u32(position),
+        column,
+        failed,
+      })
+    }
+
+    if failures.steps.size == step_count { continue }
+    for i, slot in slots { planes.set_bit(edit failures.vectors[counts[slot]..], i) }
+    for slot in seen[..seen_count] { counts[slot] = 0 }
+  }
+
+  failures
+}
+
+fn Job.explore(edit self, first: Size) {
+  if @index.circumstances[first].counts.failed < @cutoff.min_failures { return }
+
+  failures = @failures_with(first)
+  var thirds = List<Step>(), fourths = List<Step>()
+  var shared = List.filled(failures.length, no_bits)
+  @pending.push(Branch { first: Term(first) })
+  for i, second in failures.steps {
+    @add_pending([second.circumstance; 3], second.failed)
+    if @goal.max_size == 2 { continue }
+
+    pair = failures.column(second)
+    failures.keep_viable(edit thirds, pair, steps_after(failures.steps, i), @cutoff.min_failures)
+    for j, third in thirds {
+      @add_pending([second.circumstance, third.circumstance, third.circumstance], third.failed)
+      candidates = steps_after(thirds, j)
+      if @goal.max_size == 3 or candidates.is_empty() { continue }
+
+      _ = planes.intersect(edit shared, pair, failures.column(third))
+      failures.keep_viable(edit fourths, shared, candidates, @cutoff.min_failures)
+      for fourth in fourths {
+        @add_pending([second.circumstance, third.circumstance, fourth.circumstance], fourth.failed)
+      }
+    }
+  }
+
+  @pending[@pending.size - 1].queries.shrink_to_fit()
 }
 
 // Skips the rest of a step's own attribute, since no part has two values of one.
-fn steps_after(steps: [Step], i: Size) -> [Step] {
+inline fn steps_after(steps: [Step], i: Size) -> [Step] {
   rest = steps[i..]
   rest[rest.partition_point(step => step.attribute == steps[i].attribute)..]
 }
 
-// The search for combinations of exactly `size` circumstances.
-type Round { index: read Index, size: CombinationSize, cutoff: Cutoff }
-
-// `path` is the combination that's being explored, in the order of its steps.
-type Branch { path: List<Size>, ranking: Ranking }
-
-fn Round.search_from(self, first: Step, candidates: [Step], take ranking: Ranking) -> Ranking {
-  circumstance = @index.circumstances[first.circumstance]
-  var branch = Branch { path: [], ranking }
-  if @size == 1 {
-    @offer(edit branch, first, circumstance.counts)
-  } else if first.failed >= @cutoff.min_failures {
-    branch.path.push(first.circumstance)
-    @explore(edit branch, group_of(circumstance.columns), circumstance.counts, candidates)
-  }
-
-  branch.ranking
-}
-
-// Extends the branch's path, whose parts are `group`, by each of the candidates.
-fn Round.explore(self, edit branch: Branch, group: Group, counts: Counts, candidates: [Step]) {
-  steps = @viable_steps(group, candidates)
-  if branch.path.size + 1 == @size {
-    for step in steps { @take_last_step(edit branch, group, step) }
-    return
-  }
-
-  var narrowed = empty_group()
-  for i, step in steps {
-    later_steps = steps_after(steps, i)
-    if later_steps.is_empty() { break }
-
-    intersect(edit narrowed, group, @columns(step))
-    narrowed_counts = counts_of(narrowed)
-    if not narrowed_counts.meets(branch.ranking.minimum) { continue }
-
-    // If a step rules out no part, everything below it has a simpler twin without it.
-    if narrowed_counts == counts { continue }
-
-    branch.path.push(step.circumstance)
-    @explore(edit branch, narrowed, narrowed_counts, later_steps)
-    branch.path.pop()
-  }
-}
-
 // Keeps the candidates that leave enough failures. The others aren't tried again further down.
-fn Round.viable_steps(self, group: Group, candidates: [Step]) -> List<Step> {
-  var steps = List<Step>()
+simd fn Failures.keep_viable(
+  self,
+  edit viable: List<Step>,
+  selected: [Vector],
+  candidates: [Step],
+  min_failures: Int,
+) {
+  require selected.size == @length
+
+  simd512.enable()
+  viable.clear()
+  viable.extend(candidates)
+  var kept = 0
   for step in candidates {
-    failed = group.failed.count_shared(@columns(step).failed)
-    if failed >= @cutoff.min_failures { steps.push(Step { ..step, failed }) }
+    column = @column(step)
+    failed = count_bits(@length, (i, k) => selected[i][k] & column[i][k])
+    viable[kept] = Step { ..step, failed }
+    kept += Int(failed >= min_failures)
   }
 
-  steps
+  viable.truncate(kept)
 }
 
-// The last intersection is only counted, and isn't stored.
-fn Round.take_last_step(self, edit branch: Branch, group: Group, step: Step) {
-  limit = @cutoff.passed_limit(step.failed)
-  passed = group.passed.count_shared_below(@columns(step).passed, limit) else return
-  @offer(edit branch, step, Counts { failed: step.failed, passed })
+// Adds a combination to the branch that's being explored.
+inline fn Job.add_pending(edit self, others: [Term; 3], failed: Size) {
+  if @pending_count >= @goal.batch_size {
+    first = @pending[@pending.size - 1].first
+    @count_pending()
+    @pending.push(Branch { first })
+  }
+
+  room = failed + @cutoff.passed_limit(failed)
+  @pending[@pending.size - 1].queries.push(Query { others, tag: failed, room })
+  @pending_count += 1
 }
 
-fn Round.offer(self, edit branch: Branch, last: Step, counts: Counts) {
-  if not branch.ranking.admits(counts) { return }
-  combination = (branch.path + [last.circumstance]).sorted()
-  if not has_simpler_twin(@index, combination) { branch.ranking.offer(combination, counts) }
-}
+fn Job.count_pending(edit self) {
+  @index.table.count_while_room(edit @pending)
+  var findings = List<Finding>()
+  for branch in @pending {
+    for query in branch.queries {
+      counts = Counts { failed: query.tag, passed: @cutoff.passed_limit(query.tag) - query.room }
+      if not @ranking.admits(counts) { continue }
 
-fn Round.columns(self, step: Step) -> read Columns {
-  @index.circumstances[step.circumstance].columns
+      var combination = (query.others.list() + [branch.first]).map(term => Size(term)).sorted()
+      combination.dedup()
+      findings.push(Finding { combination, counts, strength: counts.strength(@index.total) })
+    }
+  }
+
+  @pending.clear()
+  floor = @ranking.floor
+  offer_unless_redundant(@index, edit @ranking, findings)
+  if @pending_count >= @goal.batch_size and @ranking.floor != floor { @cutoff = Cutoff(@ranking) }
+  @pending_count = 0
 }

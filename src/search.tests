@@ -1,11 +1,13 @@
 import ./model { Factory }
+import ./reading { read_blocks }
 import ./sheet { Layout, Sheet }
 
 const any_size = Minimum { parts: 1, failures: 1 }
 const everything = Goal { minimum: any_size, max_size: 4, places: 10_000 }
 
 fn found_in(text: Str, goal: Goal = everything) -> List<Text> {
-  index = Index.build(Sheet.open(text, Layout {}), goal.minimum)
+  sheet = Sheet.open(text, Layout {})
+  index = Index.build(sheet.headings, read_blocks(sheet, goal.minimum.failures), goal.minimum)
   strongest(index, goal).map(finding => {
     names = finding.combination.map(position => {
       circumstance = index.circumstances[position]
@@ -39,6 +41,11 @@ test "a short list is the start of the full one" (factory: Factory, parts: Small
   text = model.csv_of(factory.parts())
   goal = Goal { ..everything, minimum: Minimum { parts, failures: 1 } }
   expect found_in(text, Goal { ..goal, places }) == found_in(text, goal).first_items(places)
+}
+
+test "counting a few combinations at a time changes nothing" (factory: Factory, places: Small) {
+  (text, goal) = (model.csv_of(factory.parts()), Goal { ..everything, places })
+  expect found_in(text, Goal { ..goal, batch_size: 7 }) == found_in(text, goal)
 }
 
 test "the order of the rows doesn't matter" (factory: Factory, places: Small) {
@@ -98,4 +105,9 @@ test "four circumstances give way to three others" {
 test "twins that are equally simple are both kept" {
   expect found_in("machine,tool,result\nM1,T1,fail\nM2,T2,pass\n")
     == ["machine=M1: 1/1", "tool=T1: 1/1"]
+}
+
+test "a combination with circumstances that every part has doesn't set the cutoff" {
+  text = "a,b,c,d,result\n0,0,1,1,fail\n0,0,0,1,pass\n0,0,1,0,pass\n0,0,0,0,pass\n"
+  expect found_in(text, Goal { ..everything, places: 2 }) == ["c=1 + d=1: 1/1", "c=1: 1/2"]
 }

@@ -6,6 +6,7 @@ import csv/split
 import ./vocabulary { Outcome, Vocabulary }
 
 const target_chunk_count = 16
+const max_chunk_bytes = 5 << 20
 
 // How to read a file. Every column with a name is an attribute, such as the machine or the shift,
 // unless it's the result or is ignored.
@@ -89,7 +90,7 @@ fn find_column(names: [Text], wanted: Str) -> Size {
 fn chunk_ends(text: Str) -> List<Size> {
   // The header has to be in the first chunk, however many blank lines come before it.
   header_start = text.size - text.trim_prefix("\u{feff}").trim_start().size
-  ends = split.split_offsets(text, text.size / target_chunk_count + 1)
+  ends = split.split_offsets(text, min(text.size / target_chunk_count + 1, max_chunk_bytes))
   ends.filter(end => header_start < end < text.size) + [text.size]
 }
 

@@ -1,0 +1,91 @@
+// Finds some strong combinations quickly, so that the full search starts with a high cutoff.
+//
+// It extends only the strongest few combinations of each size, and counts only the extensions that
+// look best. What it misses or misjudges costs time, and never changes the findings.
+import parallel
+import ./counts { Counts }
+import ./index { Index }
+import ./ranking { Combination, Finding, Ranking, rank_key }
+import ./redundancy { offer_unless_redundant }
+
+// Returns the single circumstances that the ranking admits.
+pub fn singles(index: Index, ranking: Ranking) -> List<Finding> {
+  var found = List<Finding>()
+  for position, circumstance in index.circumstances {
+    counts = circumstance.counts
+    if not ranking.admits(counts) { continue }
+    found.push(Finding { combination: [position], counts, strength: counts.strength(index.total) })
+  }
+
+  found
+}
+
+// Adds some longer combinations to a ranking of the single ones.
+pub fn scout(index: Index, take ranking: Ranking, max_size: Size) -> Ranking {
+  places = min(ranking.places, 1 << 20)
+  lead_count = 8 + places / 16
+  var leads = singles(index, ranking.without_floor())
+  for size in 2..=max_size {
+    leads.sort_by(lead => rank_key(lead))
+    leads.truncate(if size == 2 { 8 + places / 128 } else { lead_count })
+    try_count = 32 + if size == max_size { places } else { places / 2 }
+    tried = best_extensions(index, leads, ranking, try_count)
+    leads = []
+    for i, counts in index.count(tried) {
+      if not counts.meets(ranking.minimum) or not counts.is_worse_than(index.total) { continue }
+      leads.push(Finding { combination: tried[i], counts, strength: counts.strength(index.total) })
+    }
+
+    offer_unless_redundant(index, edit ranking, leads.filter(lead => ranking.admits(lead.counts)))
+  }
+
+  ranking
+}
+
+type Guess { lead: Size, added: Size, strength: F64 }
+
+fn best_extensions(
+  index: Index,
+  leads: [Finding],
+  ranking: Ranking,
+  count: Size,
+) -> List<Combination> {
+  var guesses = parallel
+    .filled_by(leads.size, lead => { guess_extensions(index, leads, lead, ranking) })
+    .flatten()
+  guesses.sort_by_int(guess => -Int(F32(guess.strength).bits()))
+
+  var best = Set<Combination>()
+  for guess in guesses {
+    if best.size == count { break }
+    best.add((leads[guess.lead].combination + [guess.added]).sorted())
+  }
+
+  best.keys()
+}
+
+// An extension's failures are counted, and its passed parts are guessed by assuming that the added
+// circumstance is as common among the lead's as it is among all.
+fn guess_extensions(index: Index, leads: [Finding], lead: Size, ranking: Ranking) -> List<Guess> {
+  (combination, counts) = (leads[lead].combination, leads[lead].counts)
+  parts = index.select_failed(combination).list()
+  passed_share = F64(counts.passed) / F64(index.total.passed)
+  var guesses = List<Guess>()
+  for position, attribute in index.attributes {
+    if attribute.circumstance_count == 0 { continue }
+    if combination.any(own => index.circumstances[own].attribute == position) { continue }
+
+    var failed = List<Size>.filled(attribute.circumstance_count + 1, 0)
+    for part in parts { failed[attribute.failed_slots[part]] += 1 }
+    for slot in 1..failed.size {
+      if failed[slot] < ranking.minimum.failures { continue }
+      added = attribute.first + slot - 1
+      passed = (passed_share * F64(index.circumstances[added].counts.passed)).to_int() else continue
+      guessed = Counts { failed: failed[slot], passed: min(passed, index.total.passed) }
+      if not guessed.meets(ranking.minimum) or not guessed.is_worse_than(index.total) { continue }
+      guesses.push(Guess { lead, added, strength: guessed.strength(index.total) })
+    }
+  }
+
+  guesses
+}
