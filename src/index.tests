@@ -2,7 +2,7 @@ import ./reading { read_blocks }
 import ./sheet { Layout, Sheet }
 
 fn index_of(text: Str, minimum: Minimum = Minimum { parts: 1, failures: 1 }) -> Index {
-  sheet = Sheet.open(text, Layout {})
+  sheet = Sheet.open(text, Layout {}, text.size / 16 + 1)
   Index.build(sheet.headings, read_blocks(sheet, minimum.failures), minimum)
 }
 

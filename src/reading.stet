@@ -2,20 +2,21 @@
 import parallel
 import ./block { Block, Builder, Shortlist, fingerprint, outcome_code }
 import ./planes { batch_size }
+import ./scanner
 import ./sheet { Sheet }
 
 // Every value with at least `min_failures` failures has a code in each block that it's in.
 pub fn read_blocks(sheet: Sheet, min_failures: Int) -> List<Block> {
   no_shortlists = List<Shortlist>.filled(sheet.headings.size, none)
   var blocks =
-    parallel.filled_by(sheet.chunk_count(), chunk => { read_rows(sheet, chunk, no_shortlists) })
+    parallel.filled_by(sheet.chunk_count(), chunk => { read_chunk(sheet, chunk, no_shortlists) })
 
   shortlists = parallel.filled_by(sheet.headings.size, attribute => {
     shortlist_for(blocks, attribute, min_failures)
   })
 
   blocks.parallel_each((chunk, edit block) => {
-    if is_incomplete(block, shortlists) { block = read_rows(sheet, chunk, shortlists) }
+    if is_incomplete(block, shortlists) { block = read_chunk(sheet, chunk, shortlists) }
   })
 
   blocks
@@ -53,6 +54,21 @@ fn is_incomplete(block: Block, shortlists: [Shortlist]) -> Bool {
   false
 }
 
+fn read_chunk(sheet: Sheet, chunk: Size, shortlists: [Shortlist]) -> Block {
+  text = sheet.chunk(chunk).bytes
+  scanned = scanner.scan(
+    sheet,
+    shortlists,
+    text.size,
+    scanner.default_piece_size,
+    (at, edit into) => { into.copy_from(text[at..at + into.size]) },
+  )
+
+  scanned else read_rows(sheet, chunk, shortlists)
+}
+
+// This is the plain way to read a chunk. It takes any valid CSV, and says what's wrong with the
+// rest.
 fn read_rows(sheet: Sheet, chunk: Size, shortlists: [Shortlist]) -> Block {
   var builder = Builder(shortlists), row = 0
   sheet.each_row(chunk, (outcome, cells) => {

@@ -1,3 +1,5 @@
+import ./counts { Counts }
+import ./samples { Export }
 import ./sheet { Layout }
 
 // Each part has its own serial number, except that every `repeat_every`th is called "again".
@@ -19,7 +21,7 @@ fn serials(part_count: Size, repeat_every: Size) -> Text {
 }
 
 fn blocks_of(text: Str, min_failures: Int) -> List<Block> {
-  read_blocks(Sheet.open(text, Layout {}), min_failures)
+  read_blocks(Sheet.open(text, Layout {}, text.size / 16), min_failures)
 }
 
 fn parts_with(blocks: [Block], value: Str) -> Int {
@@ -39,4 +41,80 @@ test "a value among serial numbers gets its codes if it has just enough failures
   blocks = blocks_of(serials(9000, 1000), 9)
   expect parts_with(blocks, "again") == 9 and parts_with(blocks, "2") == 0
   expect blocks.sum(block => block.attributes[0].known) == 9000 - 9000 / 101
+}
+
+fn scan_bytes(sheet: Sheet, shortlists: [Shortlist], rows: [u8], piece_size: Size) -> Block? {
+  scanner.scan(sheet, shortlists, rows.size, piece_size, (at, edit into) => {
+    into.copy_from(rows[at..at + into.size])
+  })
+}
+
+// What a block says, apart from where its batches were padded.
+fn contents(block: Block) -> (Counts, Size, List<(Size, List<u64>, List<Text>)>) {
+  attributes = block.attributes.map(coded => {
+    var failures = coded.failed_codes
+      .filter(code => code != 0)
+      .map(code => { fingerprint(coded.values[code - 1]) })
+
+    failures.extend(coded.failed_fingerprints)
+    codes = coded.planes.codes().filter(code => code != 0).first_items(100).list()
+    (coded.known, failures, codes.map(code => coded.values[code - 1]))
+  })
+
+  (block.counts, block.without_result, attributes)
+}
+
+type PieceSize = Int where 1 <= it <= 30_000
+
+test "the scanner reads what the CSV library does" (
+  export: Export,
+  piece_size: PieceSize,
+  has_shortlist: Bool,
+) {
+  text = export.text()
+  sheet = Sheet.open(text, Layout { ignored: export.ignored() }, text.size)
+  shortlist: Shortlist = if has_shortlist {
+    Set.of([fingerprint("again"), fingerprint("x")])
+  } else {
+    none
+  }
+
+  shortlists = List.filled(sheet.headings.size, shortlist)
+  for chunk in 0..sheet.chunk_count() {
+    plain = read_rows(sheet, chunk, shortlists)
+    scanned = scan_bytes(sheet, shortlists, sheet.chunk(chunk), piece_size) else panic("it gave up")
+    if export.has_blank_lines {
+      expect contents(scanned) == contents(plain)
+    } else {
+      expect scanned == plain
+    }
+  }
+}
+
+const damages: List<Text> = ["\"", ",", ";", "\n", "\r", "\r\n", "", " ", "z"]
+
+test "the scanner accepts no damage that the CSV library refuses" (export: Export, from_end: u8) {
+  whole = export.text()
+  layout = Layout { ignored: export.ignored() }
+  sheet = Sheet.open(whole, layout, whole.size)
+  if sheet.chunk_count() == 0 { return }
+
+  shortlists = List<Shortlist>.filled(sheet.headings.size, none)
+  rows = sheet.chunk(0).bytes
+  header = whole.bytes[..whole.size - rows.size]
+  at = rows.size - 1 - Int(from_end) % rows.size
+  for damage in damages.map(text => copy text.bytes) + [[0xff]] {
+    damaged = concat([rows[..at], damage, rows[at + 1..]])
+    scanned = scan_bytes(sheet, shortlists, damaged, 1 << 18) else continue
+    text = concat([header, damaged]).into_text() else panic("it isn't UTF-8")
+    if damaged.is_empty() { continue }
+    expect contents(scanned)
+      == contents(read_rows(Sheet.open(text, layout, text.size), 0, shortlists))
+  }
+}
+
+test "an extra cell is refused after a column that's only skipped" {
+  text = "a,result,id\n1,pass,{each("x", "xxxxxxxxx")}\n" + "1,pass,y\n".repeat(20) + "1,pass,y,z\n"
+  sheet = Sheet.open(text, Layout { ignored: ["id"] }, text.size)
+  expect read_blocks(sheet, 1) fails :bad_row(23, :wrong_cell_count)
 }

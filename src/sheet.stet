@@ -5,8 +5,8 @@ import unicode
 import csv/split
 import ./vocabulary { Outcome, Vocabulary }
 
-const target_chunk_count = 16
-const max_chunk_bytes = 5 << 20
+const default_chunk_size = 5 << 20
+const line_endings = ascii_set("\r\n")
 
 // How to read a file. Every column with a name is an attribute, such as the machine or the shift,
 // unless it's the result or is ignored.
@@ -40,15 +40,16 @@ pub data Heading { name: Text, cell: Size }
 pub type Sheet {
   pub readonly headings: List<Heading>,
   pub readonly vocabulary: Vocabulary,
+  pub readonly separator: csv.Separator,
+  pub readonly cell_count: Size,
+  pub readonly result_cell: Size,
   text: Str,
-  separator: csv.Separator,
-  cell_count: Size,
-  result_cell: Size,
-  chunk_ends: List<Size>,
+  chunk_bounds: List<Size>,  // where each chunk starts, and the last one ends
 }
 
 // Reads the header. The other rows aren't checked until they're visited.
-pub fn Sheet.open(text: Str, layout: Layout) -> Sheet {
+pub fn Sheet.open(text: Str, layout: Layout, chunk_size: Size = default_chunk_size) -> Sheet {
+  require chunk_size > 0
   from text
 
   separator = csv.guess_separator(text)
@@ -71,7 +72,7 @@ pub fn Sheet.open(text: Str, layout: Layout) -> Sheet {
     separator,
     cell_count: names.size,
     result_cell,
-    chunk_ends: chunk_ends(text),
+    chunk_bounds: chunk_bounds(text, chunk_size),
   }
 }
 
@@ -87,25 +88,43 @@ fn find_column(names: [Text], wanted: Str) -> Size {
     else fail Problem.no_such_column(wanted)
 }
 
-fn chunk_ends(text: Str) -> List<Size> {
-  // The header has to be in the first chunk, however many blank lines come before it.
-  header_start = text.size - text.trim_prefix("\u{feff}").trim_start().size
-  ends = split.split_offsets(text, min(text.size / target_chunk_count + 1, max_chunk_bytes))
-  ends.filter(end => header_start < end < text.size) + [text.size]
+// Returns where the rows after a valid header begin. Blank lines may come before it.
+fn header_end(text: Str) -> Size {
+  var at = text.size - text.trim_prefix("\u{feff}").trim_start_chars(line_endings).size
+  var is_quoted = false
+  for byte in text.bytes[at..] {
+    at += 1
+    if byte == '"' { is_quoted = not is_quoted }
+    if byte == '\n' and not is_quoted { break }
+  }
+
+  at
 }
 
-pub fn Sheet.chunk_count(self) -> Size { @chunk_ends.size }
+fn chunk_bounds(text: Str, chunk_size: Size) -> List<Size> {
+  start = header_end(text)
+  var bounds: List<Size> = [start]
+  for end in split.split_offsets(text.bytes[start..], chunk_size) { bounds.push(start + end) }
+  bounds.push(text.size)
+  bounds.dedup()
+  bounds
+}
+
+pub fn Sheet.chunk_count(self) -> Size { @chunk_bounds.size - 1 }
+
+pub fn Sheet.chunk(self, chunk: Size) -> Str {
+  @text[@chunk_bounds[chunk]..@chunk_bounds[chunk + 1]]
+}
 
 // Visits each row of a chunk in order, with its outcome if it has one.
 pub inline fn Sheet.each_row(self, chunk: Size, visit: fn(Outcome?, [Text])) {
-  // A later chunk begins with the line ending before it, which the reader skips as a blank line.
+  // A chunk begins with the line ending before it, which the reader skips as a blank line.
   // Otherwise it would drop a byte-order mark there, and a cell would depend on where chunks begin.
-  start = if chunk == 0 { 0 } else { @chunk_ends[chunk - 1] - 1 }
-  var reader = csv.reader(@text[start..@chunk_ends[chunk]], @separator), is_header = chunk == 0
+  start = @chunk_bounds[chunk] - 1
+  var reader = csv.reader(@text[start..@chunk_bounds[chunk + 1]], @separator)
   loop {
     has_row = reader.next() catch e { fail Problem.bad_row(@lines_before(start) + e.line, e.kind) }
     if not has_row { return }
-    if replace(edit is_header, false) { continue }
     if reader.row.size != @cell_count {
       fail Problem.bad_row(@lines_before(start) + reader.line, :wrong_cell_count)
     }

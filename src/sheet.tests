@@ -1,6 +1,6 @@
 // Describes each row by its outcome and its attributes' cells.
 fn rows_of(text: Str, layout: Layout = Layout {}) -> List<Text> {
-  sheet = Sheet.open(text, layout)
+  sheet = Sheet.open(text, layout, text.size / 16 + 1)
   var rows = List<Text>()
   for chunk in 0..sheet.chunk_count() {
     sheet.each_row(chunk, (outcome, cells) => {
