@@ -3,7 +3,7 @@ import ./sheet { Layout, Sheet }
 
 fn index_of(text: Str, minimum: Minimum = Minimum { parts: 1, failures: 1 }) -> Index {
   sheet = Sheet.open(text, Layout {}, text.size / 16 + 1)
-  Index.build(sheet.headings, read_blocks(sheet, minimum.failures), minimum)
+  Index.build(sheet.header.headings, read_blocks(sheet, minimum.failures), minimum)
 }
 
 fn Index.summary(self) -> List<Text> {

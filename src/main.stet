@@ -5,12 +5,13 @@
 import cli
 import io
 import system
+import ./block { Block }
 import ./counts { Minimum }
 import ./index { Index }
 import ./reading
 import ./report
 import ./search { CombinationSize, Goal }
-import ./sheet { Layout, Sheet }
+import ./sheet { Header, Layout, Problem, Sheet }
 import ./vocabulary { Vocabulary }
 
 type Positive = Int where it >= 1
@@ -56,9 +57,36 @@ fn Options.goal(self) -> Goal {
 
 fn analyze(text: Str, layout: Layout, goal: Goal) -> Text {
   sheet = Sheet.open(text, layout)
-  blocks = reading.read_blocks(sheet, goal.minimum.failures)
-  index = Index.build(sheet.headings, blocks, goal.minimum)
+  report_on(sheet.header, reading.read_blocks(sheet, goal.minimum.failures), goal)
+}
+
+fn report_on(header: Header, take blocks: List<Block>, goal: Goal) -> Text {
+  index = Index.build(header.headings, blocks, goal.minimum)
   report.write(index, search.strongest(index, goal), goal)
+}
+
+// Returns none for a pipe or the like, and for a file that can't be opened.
+fn open_file(path: Path?) -> io.File? {
+  {
+    named = path else return io.open_stdin()
+    if io.stat(named)?.kind == :file { some(io.open(named)) } else { none }
+  } catch _ {
+    none
+  }
+}
+
+type NotUtf8 {}
+
+fn analyze_input(path: Path?, layout: Layout, goal: Goal) -> Text {
+  file = open_file(path)
+  if file is some(opened)
+      and take reading.read_file(opened, layout, goal.minimum.failures) is some((header, blocks)) {
+    return report_on(header, blocks, goal)
+  }
+
+  reader = if file is some(opened) { opened.reader() } else { io.reader_or_stdin(path) }
+  input = reader.read_all()
+  analyze(input.utf8() else fail NotUtf8 {}, layout, goal)
 }
 
 table Failure  | exit_code: u8 {
@@ -78,13 +106,12 @@ fn main() -> u8 {
     return stop(:cannot_start, "\"{word}\" can't mean both a pass and a failure")
   }
 
-  input = io.reader_or_stdin(options.file?.path()).read_all() catch e {
-    return stop(:cannot_start, "{e}")
-  }
-
-  text = input.utf8() else return stop(:invalid_data, "the input isn't UTF-8 text")
-  output = analyze(text, layout, options.goal()) catch problem {
-    return stop(:invalid_data, problem.message())
+  output = analyze_input(options.file?.path(), layout, options.goal()) catch e {
+    return match e {
+      io.Error(error) => stop(:cannot_start, "{error}")
+      NotUtf8(_) => stop(:invalid_data, "the input isn't UTF-8 text")
+      Problem(problem) => stop(:invalid_data, problem.message())
+    }
   }
 
   io.with_stdout(add => add(output)) catch e {

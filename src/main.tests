@@ -165,3 +165,34 @@ test "damaged input doesn't hang or crash the program" (position: u16, new_byte:
     () => analyze(input.utf8_lossy(), Layout {}, goal) catch problem { problem.message() },
   )
 }
+
+// This is large enough to be read a chunk at a time. Its parts' notes may take several lines.
+fn large_file(note: Str, note_every: Size, last_row: Str) -> Text {
+  var text = "\u{feff}\r\nserial,note,\"the\nmachine\",result\n"
+  for part in 1..=9000 {
+    serial = if part % 1400 == 0 { "again" } else { "serial-number-{part.zero_pad(9)}" }
+    result = if part % 7 == 0 or (part % 5 == 1 and part % 3 == 0) { "fail" } else { "pass" }
+    text.add("{serial},{if part % note_every == 0 { note } else { "" }},M{part % 5},{result}\n")
+  }
+
+  text + last_row
+}
+
+test "a large file gets the same answer as it does from a pipe" with scenarios {
+  set_time_limit(120s)
+  (text, exit_code) = each(
+    (large_file("plain", 2, "x,,M1,fail"), 0),
+    (large_file("\"two\nlines\"", 5000, "\n\n"), 0),
+    (large_file("\"{"x,,M1,fail\n".repeat(30_000)}\"", 5000, ""), 0),
+    (large_file("plain", 2, "x,,M1,scrap\n"), 1),
+    (large_file("plain", 2, "x,,M1,fail\r"), 1),
+    (large_file("5\" bolt", 5000, ""), 1),
+  )
+
+  scenarios.run(main, autostart: false, files: [("large.csv", text)], () => {
+    piped = run_command("--min-parts 5", input: text)
+    expect piped.exit_code == exit_code
+      and piped.stdout.contains("serial=again") == (exit_code == 0)
+    expect run_command("--min-parts 5 large.csv") == piped
+  })
+}

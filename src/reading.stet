@@ -1,24 +1,108 @@
 // Turns the chunks of a sheet into blocks, on all cores.
+import cores
+import io
 import parallel
 import ./block { Block, Builder, Shortlist, fingerprint, outcome_code }
 import ./planes { batch_size }
-import ./scanner
-import ./sheet { Sheet }
+import ./scanner { default_piece_size, scan }
+import ./sheet { Header, Layout, Sheet }
 
 // Every value with at least `min_failures` failures has a code in each block that it's in.
 pub fn read_blocks(sheet: Sheet, min_failures: Int) -> List<Block> {
-  no_shortlists = List<Shortlist>.filled(sheet.headings.size, none)
-  var blocks =
-    parallel.filled_by(sheet.chunk_count(), chunk => { read_chunk(sheet, chunk, no_shortlists) })
+  read_completely(sheet.header, sheet.chunk_count(), min_failures, (chunks, shortlists) => {
+    parallel.map(chunks, chunk => read_chunk(sheet, chunk, shortlists))
+  })
+}
 
-  shortlists = parallel.filled_by(sheet.headings.size, attribute => {
+fn read_chunk(sheet: Sheet, chunk: Size, shortlists: [Shortlist]) -> Block {
+  text = sheet.chunk(chunk).bytes
+  scanned = scan(sheet.header, shortlists, text.size, default_piece_size, (at, edit into) => {
+    into.copy_from(text[at..at + into.size])
+  })
+
+  scanned else read_rows(sheet, chunk, shortlists)
+}
+
+// The header and the separator are read from this much of a file.
+const head_size = 1 << 18
+
+// The file has to be read whole, to say what's in it or what's wrong with it.
+type Unsure {}
+
+// Reads a large file without holding it in memory, or returns none if it has to be read whole.
+//
+// A chunk is taken to begin after a line ending. That's wrong if the line ending is inside quotes,
+// but then the chunk before it has a quote that isn't closed, so the mistake can't go unnoticed.
+pub fn read_file(file: io.File, layout: Layout, min_failures: Int) -> (Header, List<Block>)? {
+  file.fail_if_changed(() => {
+    size = file.size()
+    head = file.read_exact(0, head_size) else fail Unsure {}
+    lines = head.cut_last('\n').0.utf8() else fail Unsure {}
+    header = Header.of_head(lines, layout) else fail Unsure {}
+    chunk_size = sheet.chunk_size_for(lines, size)
+    chunk_count = (size - header.size).ceil_div(chunk_size)
+    blocks = read_completely(header, chunk_count, min_failures, (chunks, shortlists) => {
+      cores.map(chunks, chunk => {
+        from = header.size + chunk * chunk_size
+        start = line_start(file, from, size)
+        read_range(file, header, shortlists, start, line_start(file, from + chunk_size, size))
+      })
+    })
+
+    some((header, blocks))
+  }) catch _ {
+    none
+  }
+}
+
+// Returns where the first line that starts at or after this offset does, or else the file's size.
+fn line_start(file: io.File, from: Size, size: Size) -> Size {
+  var at = from - 1, buffer = [u8(0); 4096]
+  while at < size {
+    count = file.read_at(at, edit buffer)
+    if count == 0 { fail Unsure {} }
+    if buffer[..count].find('\n') is some(ending) { return at + ending + 1 }
+    at += count
+  }
+
+  size
+}
+
+fn read_range(
+  file: io.File,
+  header: Header,
+  shortlists: [Shortlist],
+  start: Size,
+  end: Size,
+) -> Block {
+  if end < start { fail Unsure {} }
+  scanned = scan(header, shortlists, end - start, default_piece_size, (at, edit into) => {
+    if file.read_at(start + at, edit into) < into.size { fail Unsure {} }
+  })
+
+  if take scanned is some(block) { return block }
+
+  bytes = file.read_exact(start - 1, end - start + 1) else fail Unsure {}
+  text = bytes.utf8() else fail Unsure {}
+  read_rows(Sheet.of_chunk(header, text), 0, shortlists)
+}
+
+// Reads every chunk, and then again those in which a crowded attribute has values that matter.
+inline fn read_completely<E>(
+  header: Header,
+  chunk_count: Size,
+  min_failures: Int,
+  read_chunks: fn([Size], [Shortlist]) -> List<Block> fails E,
+) -> List<Block> {
+  chunks = List<Size>.filled_by(chunk_count, chunk => chunk)
+  var blocks = read_chunks(chunks, List<Shortlist>.filled(header.headings.size, none))
+  shortlists = parallel.filled_by(header.headings.size, attribute => {
     shortlist_for(blocks, attribute, min_failures)
   })
 
-  blocks.parallel_each((chunk, edit block) => {
-    if is_incomplete(block, shortlists) { block = read_chunk(sheet, chunk, shortlists) }
-  })
-
+  incomplete = chunks.filter(chunk => is_incomplete(blocks[chunk], shortlists))
+  for chunk in incomplete { blocks[chunk].attributes.clear() }
+  for i, block in take read_chunks(incomplete, shortlists) { blocks[incomplete[i]] = block }
   blocks
 }
 
@@ -54,27 +138,14 @@ fn is_incomplete(block: Block, shortlists: [Shortlist]) -> Bool {
   false
 }
 
-fn read_chunk(sheet: Sheet, chunk: Size, shortlists: [Shortlist]) -> Block {
-  text = sheet.chunk(chunk).bytes
-  scanned = scanner.scan(
-    sheet,
-    shortlists,
-    text.size,
-    scanner.default_piece_size,
-    (at, edit into) => { into.copy_from(text[at..at + into.size]) },
-  )
-
-  scanned else read_rows(sheet, chunk, shortlists)
-}
-
 // This is the plain way to read a chunk. It takes any valid CSV, and says what's wrong with the
 // rest.
 fn read_rows(sheet: Sheet, chunk: Size, shortlists: [Shortlist]) -> Block {
   var builder = Builder(shortlists), row = 0
   sheet.each_row(chunk, (outcome, cells) => {
     builder.outcomes[row] = outcome_code(outcome)
-    for attribute, heading in sheet.headings {
-      value = sheet.vocabulary.value(cells[heading.cell])
+    for attribute, heading in sheet.header.headings {
+      value = sheet.header.vocabulary.value(cells[heading.cell])
       edit coder = builder.coders[attribute]
       coder.batch[row] = coder.code_of(value)
       if coder.is_crowded and outcome == :failed { coder.note_failure(value) }

@@ -1,3 +1,4 @@
+import system { FakeDisk }
 import ./counts { Counts }
 import ./samples { Export }
 import ./sheet { Layout }
@@ -44,7 +45,7 @@ test "a value among serial numbers gets its codes if it has just enough failures
 }
 
 fn scan_bytes(sheet: Sheet, shortlists: [Shortlist], rows: [u8], piece_size: Size) -> Block? {
-  scanner.scan(sheet, shortlists, rows.size, piece_size, (at, edit into) => {
+  scan(sheet.header, shortlists, rows.size, piece_size, (at, edit into) => {
     into.copy_from(rows[at..at + into.size])
   })
 }
@@ -79,7 +80,7 @@ test "the scanner reads what the CSV library does" (
     none
   }
 
-  shortlists = List.filled(sheet.headings.size, shortlist)
+  shortlists = List.filled(sheet.header.headings.size, shortlist)
   for chunk in 0..sheet.chunk_count() {
     plain = read_rows(sheet, chunk, shortlists)
     scanned = scan_bytes(sheet, shortlists, sheet.chunk(chunk), piece_size) else panic("it gave up")
@@ -99,7 +100,7 @@ test "the scanner accepts no damage that the CSV library refuses" (export: Expor
   sheet = Sheet.open(whole, layout, whole.size)
   if sheet.chunk_count() == 0 { return }
 
-  shortlists = List<Shortlist>.filled(sheet.headings.size, none)
+  shortlists = List<Shortlist>.filled(sheet.header.headings.size, none)
   rows = sheet.chunk(0).bytes
   header = whole.bytes[..whole.size - rows.size]
   at = rows.size - 1 - Int(from_end) % rows.size
@@ -117,4 +118,19 @@ test "an extra cell is refused after a column that's only skipped" {
   text = "a,result,id\n1,pass,{each("x", "xxxxxxxxx")}\n" + "1,pass,y\n".repeat(20) + "1,pass,y,z\n"
   sheet = Sheet.open(text, Layout { ignored: ["id"] }, text.size)
   expect read_blocks(sheet, 1) fails :bad_row(23, :wrong_cell_count)
+}
+
+fn disk_with(text: Str) -> FakeDisk {
+  var disk = FakeDisk.new()
+  disk.files["parts.csv"] = copy text.bytes
+  disk
+}
+
+test "an ordinary large file isn't read whole" {
+  text = serials(25_000, 1000)
+  with Fs, Disk, FileInfo, FileControl = disk_with(text) {
+    (_, blocks) = read_file(io.open("parts.csv"), Layout {}, 5) else panic("it gave up")
+    expect blocks.size > 1 and blocks.sum(block => block.counts.parts()) == 25_000
+    expect parts_with(blocks, "again") == 25
+  }
 }

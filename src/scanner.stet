@@ -7,7 +7,7 @@ import masks
 import ./block { Block, Builder, Shortlist, outcome_code, rows_with }
 import ./cells { Cache, Cutter, RowStarts, Suspects, find_lines, group_count, group_size }
 import ./planes { Batch, batch_size }
-import ./sheet { Sheet }
+import ./sheet { Header }
 
 // Text is loaded a piece at a time, which is small enough to stay in the processor's cache.
 pub const default_piece_size = 1 << 18
@@ -18,7 +18,7 @@ const max_chunk_size = 1 << 30
 // Reads a chunk of `size` bytes of whole rows, or returns none. `load` fills a buffer with the
 // bytes at an offset in the chunk.
 pub inline fn scan<E>(
-  sheet: Sheet,
+  header: Header,
   shortlists: [Shortlist],
   size: Size,
   piece_size: Size,
@@ -26,7 +26,7 @@ pub inline fn scan<E>(
 ) -> Block? {
   if size > max_chunk_size { return none }
 
-  var scanner = Scanner(sheet, shortlists)
+  var scanner = Scanner(header, shortlists)
   var buffer = List.filled(min(piece_size, size) + margin, u8(0)), held = 0, loaded = 0
   while loaded < size {
     if held == buffer.size - margin { buffer.grow_by(min(held, size - loaded), 0) }
@@ -49,23 +49,23 @@ type Role = result | attribute(Size) | ignored
 type Field { role: Role, cache: Cache, cutter: Cutter, starts: Batch = [0; batch_size] }
 
 type Scanner {
-  sheet: read Sheet,
+  header: read Header,
   builder: Builder,
   fields: List<Field>,
   suspects: Suspects,
   cell: Text = "",  // the last one that was read with plain code
 }
 
-fn Scanner.new(sheet: Sheet, shortlists: [Shortlist]) -> Scanner {
-  var fields = List.filled_by(sheet.cell_count, cell => {
-    terminator = if cell == sheet.cell_count - 1 { u8('\n') } else { u8(sheet.separator) }
+fn Scanner.new(header: Header, shortlists: [Shortlist]) -> Scanner {
+  var fields = List.filled_by(header.cell_count, cell => {
+    terminator = if cell == header.cell_count - 1 { u8('\n') } else { u8(header.separator) }
     Field { role: :ignored, cache: Cache(terminator), cutter: Cutter(terminator) }
   })
 
-  fields[sheet.result_cell].role = :result
-  for attribute, heading in sheet.headings { fields[heading.cell].role = :attribute(attribute) }
-  suspects = Suspects(u8(sheet.separator), sheet.vocabulary.missing)
-  Scanner { sheet, builder: Builder(shortlists), fields, suspects }
+  fields[header.result_cell].role = :result
+  for attribute, heading in header.headings { fields[heading.cell].role = :attribute(attribute) }
+  suspects = Suspects(u8(header.separator), header.vocabulary.missing)
+  Scanner { header, builder: Builder(shortlists), fields, suspects }
 }
 
 fn Scanner.finish(take self) -> Block { @builder.finish() }
@@ -110,8 +110,8 @@ fn Scanner.read_batch(edit self, text: [u8], starts: [u32]) -> Bool {
     if not coder.is_crowded { continue }
     for row in rows_with(@builder.outcomes, block.failed) {
       if row >= row_count { break }
-      _ = read_cell(text, field.starts[row], u8(@sheet.separator), edit @cell)
-      coder.note_failure(@sheet.vocabulary.value(@cell))
+      _ = read_cell(text, field.starts[row], u8(@header.separator), edit @cell)
+      coder.note_failure(@header.vocabulary.value(@cell))
     }
   }
 
@@ -173,19 +173,19 @@ fn Scanner.read_column(edit self, text: [u8], position: Size, edit cursors: Batc
       row = stop.group * group_size + masks.first_set_bit(unread)
       unread = masks.clear_first_set_bit(unread)
       start = cursors[row]
-      end = read_cell(text, start, u8(@sheet.separator), edit @cell) else return false
+      end = read_cell(text, start, u8(@header.separator), edit @cell) else return false
       if text[end] != field.cutter.terminator { return false }
 
       cursors[row] = u32(end + 1)
       code = match field.role {
         :result => {
-          outcome = @sheet.vocabulary.outcome(@cell) catch _ { return false }
+          outcome = @header.vocabulary.outcome(@cell) catch _ { return false }
           @builder.outcomes[row] = outcome_code(outcome)
           outcome_code(outcome)
         }
         :attribute(attribute) => {
           edit coder = @builder.coders[attribute]
-          coder.batch[row] = coder.code_of(@sheet.vocabulary.value(@cell))
+          coder.batch[row] = coder.code_of(@header.vocabulary.value(@cell))
           coder.batch[row]
         }
         :ignored => 0

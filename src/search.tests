@@ -7,7 +7,8 @@ const everything = Goal { minimum: any_size, max_size: 4, places: 10_000 }
 
 fn found_in(text: Str, goal: Goal = everything) -> List<Text> {
   sheet = Sheet.open(text, Layout {}, text.size / 16 + 1)
-  index = Index.build(sheet.headings, read_blocks(sheet, goal.minimum.failures), goal.minimum)
+  index =
+    Index.build(sheet.header.headings, read_blocks(sheet, goal.minimum.failures), goal.minimum)
   strongest(index, goal).map(finding => {
     names = finding.combination.map(position => {
       circumstance = index.circumstances[position]

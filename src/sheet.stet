@@ -5,7 +5,11 @@ import unicode
 import csv/split
 import ./vocabulary { Outcome, Vocabulary }
 
-const default_chunk_size = 5 << 20
+const rows_per_chunk = 1 << 16
+const min_chunk_count = 16
+const min_chunk_size = 1 << 16
+const max_chunk_size = 1 << 24
+const rows_to_be_sure = 32  // The separator is guessed from the first 20.
 const line_endings = ascii_set("\r\n")
 
 // How to read a file. Every column with a name is an attribute, such as the machine or the shift,
@@ -37,21 +41,16 @@ pub fn Problem.message(self) -> Text {
 // An attribute's name, and which cell of each row holds it.
 pub data Heading { name: Text, cell: Size }
 
-pub type Sheet {
+pub type Header {
   pub readonly headings: List<Heading>,
   pub readonly vocabulary: Vocabulary,
   pub readonly separator: csv.Separator,
   pub readonly cell_count: Size,
   pub readonly result_cell: Size,
-  text: Str,
-  chunk_bounds: List<Size>,  // where each chunk starts, and the last one ends
+  pub readonly size: Size,  // where the rows begin
 }
 
-// Reads the header. The other rows aren't checked until they're visited.
-pub fn Sheet.open(text: Str, layout: Layout, chunk_size: Size = default_chunk_size) -> Sheet {
-  require chunk_size > 0
-  from text
-
+fn Header.read(text: Str, layout: Layout) -> Header {
   separator = csv.guess_separator(text)
   names = column_names(text, separator) catch e { fail Problem.bad_row(e.line, e.kind) }
   if names.is_empty() { fail Problem.no_header }
@@ -65,15 +64,63 @@ pub fn Sheet.open(text: Str, layout: Layout, chunk_size: Size = default_chunk_si
   }
 
   if headings.is_empty() { fail Problem.no_attributes }
-  Sheet {
+  Header {
     headings,
     vocabulary: layout.vocabulary,
-    text,
     separator,
     cell_count: names.size,
     result_cell,
-    chunk_bounds: chunk_bounds(text, chunk_size),
+    size: header_end(text),
   }
+}
+
+// Reads the header from a file's first lines. Returns none if there's a mistake in it, or if there
+// are too few rows to be sure of the separator that the whole file would be given.
+pub fn Header.of_head(lines: Str, layout: Layout) -> Header? {
+  header = Header.read(lines, layout) catch _ { return none }
+  var reader = csv.reader(lines, header.separator)
+  for _ in 0..rows_to_be_sure {
+    has_row = reader.next() catch _ { false }
+    if not has_row { return none }
+  }
+
+  header
+}
+
+pub type Sheet {
+  pub readonly header: Header,
+  text: Str,
+  chunk_bounds: List<Size>,  // where each chunk starts, and the last one ends
+}
+
+// Reads the header. The other rows aren't checked until they're visited.
+pub fn Sheet.open(text: Str, layout: Layout, chunk_size: Size? = none) -> Sheet {
+  from text
+
+  header = Header.read(text, layout)
+  target_size = chunk_size else chunk_size_for(text, text.size)
+  var chunk_bounds: List<Size> = [header.size]
+  for end in split.split_offsets(text.bytes[header.size..], target_size) {
+    chunk_bounds.push(header.size + end)
+  }
+
+  chunk_bounds.push(text.size)
+  chunk_bounds.dedup()
+  Sheet { header, text, chunk_bounds }
+}
+
+// `text` is some rows of a file, after the line ending that comes before them.
+pub fn Sheet.of_chunk(header: Header, text: Str) -> Sheet {
+  from text
+
+  Sheet { header, text, chunk_bounds: [1, text.size] }
+}
+
+// A chunk's bit columns should fit the processor's cache, and each core should get several chunks.
+pub fn chunk_size_for(first_lines: Str, file_size: Size) -> Size {
+  sample = first_lines.first_bytes(min_chunk_size)
+  row_size = sample.size / (sample.count("\n") + 1)
+  min(row_size * rows_per_chunk, file_size / min_chunk_count).clamp(min_chunk_size, max_chunk_size)
 }
 
 fn column_names(text: Str, separator: csv.Separator) -> List<Text> {
@@ -101,15 +148,6 @@ fn header_end(text: Str) -> Size {
   at
 }
 
-fn chunk_bounds(text: Str, chunk_size: Size) -> List<Size> {
-  start = header_end(text)
-  var bounds: List<Size> = [start]
-  for end in split.split_offsets(text.bytes[start..], chunk_size) { bounds.push(start + end) }
-  bounds.push(text.size)
-  bounds.dedup()
-  bounds
-}
-
 pub fn Sheet.chunk_count(self) -> Size { @chunk_bounds.size - 1 }
 
 pub fn Sheet.chunk(self, chunk: Size) -> Str {
@@ -121,15 +159,15 @@ pub inline fn Sheet.each_row(self, chunk: Size, visit: fn(Outcome?, [Text])) {
   // A chunk begins with the line ending before it, which the reader skips as a blank line.
   // Otherwise it would drop a byte-order mark there, and a cell would depend on where chunks begin.
   start = @chunk_bounds[chunk] - 1
-  var reader = csv.reader(@text[start..@chunk_bounds[chunk + 1]], @separator)
+  var reader = csv.reader(@text[start..@chunk_bounds[chunk + 1]], @header.separator)
   loop {
     has_row = reader.next() catch e { fail Problem.bad_row(@lines_before(start) + e.line, e.kind) }
     if not has_row { return }
-    if reader.row.size != @cell_count {
+    if reader.row.size != @header.cell_count {
       fail Problem.bad_row(@lines_before(start) + reader.line, :wrong_cell_count)
     }
 
-    outcome = @vocabulary.outcome(reader.row[@result_cell]) catch e {
+    outcome = @header.vocabulary.outcome(reader.row[@header.result_cell]) catch e {
       fail Problem.unknown_result(@lines_before(start) + reader.line, e.word)
     }
 

@@ -4,7 +4,7 @@ fn rows_of(text: Str, layout: Layout = Layout {}) -> List<Text> {
   var rows = List<Text>()
   for chunk in 0..sheet.chunk_count() {
     sheet.each_row(chunk, (outcome, cells) => {
-      named = sheet.headings.map(heading => "{heading.name}={cells[heading.cell]}")
+      named = sheet.header.headings.map(heading => "{heading.name}={cells[heading.cell]}")
       rows.push("{outcome?.name else "no result"}: {named.join(" ")}")
     })
   }
