@@ -6,8 +6,8 @@ import masks
 import cpu/simd512
 
 pub const vector_bits = 512
-const lanes = 16
-const lane_bits = 32
+pub const lanes = 16
+pub const lane_bits = 32
 
 // Planes are made for a few megabytes of text at a time. Even at this length, a count fits a lane.
 const max_length = 1 << 22
@@ -67,6 +67,10 @@ pub fn Packer.finish(self) -> Planes {
   vectors.reserve_exact(@planes.size * length)
   for plane in @planes { vectors.extend(plane) }
   Planes { width: @planes.size, length, vectors }
+}
+
+pub fn Planes.each_plane(self) -> List<[Vector]> {
+  List.filled_by(@width, bit => @vectors[bit * @length..(bit + 1) * @length])
 }
 
 // Returns how many parts have each code below `code_count`, which all of them have to be.
@@ -201,7 +205,7 @@ pub simd fn Planes.codes(self) -> List<u32> {
 
 // In each lane, swaps bit j of vector i with bit i of vector j. That turns 32 planes into a word
 // for each part, and back again.
-inline fn transpose(edit square: [Vector; lane_bits]) {
+pub inline fn transpose(edit square: [Vector; lane_bits]) {
   swap_corners<16>(edit square, 0x0000_ffff)
   swap_corners<8>(edit square, 0x00ff_00ff)
   swap_corners<4>(edit square, 0x0f0f_0f0f)

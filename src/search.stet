@@ -184,7 +184,7 @@ fn Job.explore(edit self, first: Size) {
   failures = @failures_with(first)
   var thirds = List<Step>(), fourths = List<Step>()
   var shared = List.filled(failures.length, no_bits)
-  @pending.push(Branch { first: Term(first) })
+  @pending.push(Branch(Term(first)))
   for i, second in failures.steps {
     @add_pending([second.circumstance; 3], second.failed)
     if @goal.max_size == 2 { continue }
@@ -242,7 +242,7 @@ inline fn Job.add_pending(edit self, others: [Term; 3], failed: Size) {
   if @pending_count >= @goal.batch_size {
     first = @pending[@pending.size - 1].first
     @count_pending()
-    @pending.push(Branch { first })
+    @pending.push(Branch(first))
   }
 
   room = failed + @cutoff.passed_limit(failed)

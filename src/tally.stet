@@ -2,7 +2,8 @@
 // are unpacked from its planes as they're needed, and are intersected while they're in the cache.
 import parallel
 import cpu/simd512
-import ./planes { Planes, Vector, count_bits, no_bits, select_code, select_known }
+import ./narrowing { Sorter }
+import ./planes { Planes, Vector, count_bits, no_bits, select_code, select_known, vector_bits }
 
 // Anything that has a bit column. The circumstances come first. Then each attribute has a term for
 // the parts whose value of it is known, and the last term is for values that aren't searched.
@@ -22,7 +23,15 @@ pub data Table {
 // repeated. Each part uses up some `room`. The `tag` is for the caller.
 pub data Query { others: [Term; 3], tag: Size, room: Int }
 
-pub data Branch { first: Term, queries: List<Query> = [] }
+// `terms` has all the other terms of the queries, as they were when there were `listed_count`.
+pub type Branch {
+  pub readonly first: Term,
+  pub queries: List<Query> = [],
+  terms: List<Term> = [],
+  listed_count: Size = 0,
+}
+
+pub fn Branch.new(first: Term) -> Branch { Branch { first } }
 
 // Counts every query's parts, and drops those that run out of room. The first terms all have to be
 // of one attribute.
@@ -63,7 +72,7 @@ fn Table.branches_by_attribute(self, combinations: [List<Term>]) -> List<List<Br
   for tag, terms in combinations {
     last = terms.size - 1
     others = [terms[min(1, last)], terms[min(2, last)], terms[last]]
-    edit branch = branches.get_or_insert(terms[0], Branch { first: terms[0] })
+    edit branch = branches.get_or_insert(terms[0], Branch(terms[0]))
     branch.queries.push(Query { others, tag, room: unlimited })
   }
 
@@ -127,14 +136,28 @@ simd fn Columns.make(edit self, term: Term, code: u32, planes: [Vector], width: 
   }
 }
 
-// `codes` has each term's code in the current block, and `coded` lists those that were set.
-type Counter { table: read Table, codes: List<u32>, coded: List<Term> = [], whole: Columns }
+type Counter {
+  table: read Table,
+  codes: List<u32>,        // each term's code in the current block
+  coded: List<Term> = [],  // the terms whose codes were set
+  is_listed: List<Bool>,   // This scratch space is all false between uses.
+  whole: Columns,
+  sorter: Sorter = Sorter(),
+  narrowed_planes: List<Vector> = [],
+  narrowed: Columns,
+}
 
 fn Counter.new(table: Table) -> Counter {
   term_count = table.attribute_of.size + 1
   var codes = List.filled(term_count, absent)
   codes[table.circumstance_count..term_count - 1].fill(any_value)
-  Counter { table, codes, whole: Columns { offsets: List.filled(term_count, 0) } }
+  Counter {
+    table,
+    codes,
+    is_listed: List.filled(term_count, false),
+    whole: Columns { offsets: List.filled(term_count, 0) },
+    narrowed: Columns { offsets: List.filled(term_count, 0) },
+  }
 }
 
 fn Counter.start_block(edit self, block: [Packed]) {
@@ -149,14 +172,96 @@ fn Counter.start_block(edit self, block: [Packed]) {
 }
 
 fn Counter.count(edit self, block: [Packed], edit branches: [Branch]) {
-  for edit branch in branches {
+  var present = List<Size>()
+  for i, edit branch in branches {
     if @codes[branch.first] == absent { continue }
-    @unpack(block, branch.first)
-    for query in branch.queries {
-      for term in query.others { @unpack(block, term) }
+    present.push(i)
+    @list_terms(edit branch)
+  }
+
+  if @is_worth_narrowing(block, branches, present) {
+    @count_narrowed(block, edit branches, present)
+    return
+  }
+
+  for i in present {
+    @unpack(block, branches[i].first)
+    for term in branches[i].terms { @unpack(block, term) }
+    count_in_whole(@whole, edit branches[i])
+  }
+}
+
+// It takes a pass over the queries, so it waits until a good share of them have been dropped.
+fn Counter.list_terms(edit self, edit branch: Branch) {
+  if branch.listed_count > 0 and 2 * branch.queries.size > branch.listed_count { return }
+
+  branch.terms.clear()
+  branch.listed_count = branch.queries.size
+  for query in branch.queries {
+    for term in query.others {
+      if not replace(edit @is_listed[term], true) { branch.terms.push(term) }
+    }
+  }
+
+  for term in branch.terms { @is_listed[term] = false }
+}
+
+// Sorting a block takes about as long as counting this many queries in all of it, and unpacking a
+// column as long as counting this many.
+const queries_per_sort = 500
+const queries_per_column = 3
+
+fn Counter.is_worth_narrowing(
+  edit self,
+  block: [Packed],
+  branches: [Branch],
+  present: [Size],
+) -> Bool {
+  if present.any(i => @codes[branches[i].first] == any_value) { return false }
+  if present.sum(i => branches[i].queries.size + queries_per_column) <= queries_per_sort {
+    return false
+  }
+
+  var saved = queries_per_column * present.size * @whole.length
+  for i in present {
+    if saved > queries_per_sort * @whole.length { return true }
+
+    first = branches[i].first
+    @unpack(block, first)
+    part_count = Int(block[@table.attribute_of[first]].part_counts[@codes[first]])
+    saved += branches[i].queries.size
+      * (@whole.stretch_of(first).1 - part_count.ceil_div(vector_bits))
+  }
+
+  saved > queries_per_sort * @whole.length
+}
+
+fn Counter.count_narrowed(edit self, block: [Packed], edit branches: [Branch], present: [Size]) {
+  key = @table.attribute_of[branches[present[0]].first]
+  var first_planes = List<Size?>.filled(block.size, none), others = List<[Vector]>()
+  first_planes[key] = 0
+  for i in present {
+    for term in branches[i].terms {
+      attribute = @table.attribute_of[term]
+      if first_planes[attribute] is not none { continue }
+      first_planes[attribute] = block[key].planes.width + others.size
+      others.append(block[attribute].planes.each_plane())
+    }
+  }
+
+  @sorter.sort(block[key].planes, block[key].part_counts, others)
+  for i in present {
+    edit branch = branches[i]
+    length = @sorter.narrow(@codes[branch.first], edit @narrowed_planes)
+    @narrowed.reset(length)
+    for term in branch.terms {
+      attribute = @table.attribute_of[term]
+      first_plane = first_planes[attribute] else panic("its planes were sorted")
+      width = block[attribute].planes.width
+      @narrowed.make(term, @codes[term], @narrowed_planes[first_plane * length..], width)
     }
 
-    count_in_whole(@whole, edit branch)
+    count_in_narrowed(@narrowed, edit branch)
   }
 }
 
@@ -190,6 +295,20 @@ simd fn count_in_whole(columns: Columns, edit branch: Branch) {
       columns.part_of(others[2], start, length),
     )
     count_bits(length, (i, k) => first[i][k] & a[i][k] & b[i][k] & c[i][k])
+  })
+}
+
+// Every part here has the branch's first term.
+simd fn count_in_narrowed(columns: Columns, edit branch: Branch) {
+  simd512.enable()
+  length = columns.length
+  use_room(edit branch.queries, others => {
+    (a, b, c) = (
+      columns.part_of(others[0], 0, length),
+      columns.part_of(others[1], 0, length),
+      columns.part_of(others[2], 0, length),
+    )
+    count_bits(length, (i, k) => a[i][k] & b[i][k] & c[i][k])
   })
 }
 

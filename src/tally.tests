@@ -91,6 +91,17 @@ test "every combination's parts are counted" {
   expect plant.table.count_parts(combinations) == combinations.map(terms => plant.count(terms))
 }
 
+test "so are those of branches that are worth narrowing to" {
+  attribute = each(0..value_counts.size)
+  plant = random_plant(3, [7, 1])
+  var rng = random.new(4)
+  distinct = List
+    .filled_by(60, _ => plant.random_terms(edit rng, attribute))
+    .filter(terms => terms[0] < plant.table.circumstance_count)
+  counts = distinct.map(terms => plant.count(terms))
+  expect plant.table.count_parts(distinct.repeat(100)) == counts.repeat(100)
+}
+
 test "a query is dropped exactly when its parts use up its room" {
   attribute = each(0..value_counts.size)
   plant = random_plant(1, [5, 1, 2])
