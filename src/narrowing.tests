@@ -12,15 +12,16 @@ fn planes_of(codes: [u32], width: Size) -> Planes {
 }
 
 test "a value's planes have the codes of just its parts, in one layer or several" {
-  (key_width, other_width) = (each(1, 4), each(0, 5, 28, 32))
+  (key_width, other_width) = (each(1, 4, 7), each(0, 5, 28, 32))
   var rng = random.new(1)
   keys = List.filled_by(5 * batch_size, _ => u32(rng.below(1 << key_width)))
   codes = List.filled_by(keys.size, _ => u32(rng.below(1 << other_width)))
   (key, other) = (planes_of(keys, key_width), planes_of(codes, other_width))
   var sorter = Sorter(), vectors = List<Vector>()
-  sorter.sort(key, key.count_codes(1 << key_width), other.each_plane() + other.each_plane())
-  for code in 1..1 << key_width {
-    length = sorter.narrow(u32(code), edit vectors)
+  wanted = List.filled_by(1 << key_width, code => u32(code)).filter(code => code % 5 != 0)
+  sorter.sort(key, key.count_codes(1 << key_width), wanted, other.each_plane().repeat(2))
+  for code in wanted {
+    length = sorter.narrow(code, edit vectors)
     read_back = [
       (0, key_width),
       (key_width, other_width),

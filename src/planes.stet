@@ -112,16 +112,42 @@ fn Planes.count_by_halves(
 
 // Fills `column` with the parts that have this code. `planes` are as long as it is.
 pub inline fn select_code(edit column: [Vector], planes: [Vector], width: Size, code: u32) {
-  for i in 0..column.size {
-    var differing = no_bits
-    for bit in 0..width {
-      wanted = u32(0) -% ((code >> bit) & 1)
-      plane = planes[bit * column.size + i]
-      for k in 0..lanes { differing[k] |= plane[k] ^ wanted }
-    }
-
-    for k in 0..lanes { column[i][k] = ~differing[k] }
+  if width == 0 {
+    column.fill([if code == 0 { u32.max_value() } else { 0 }; lanes])
+    return
   }
+
+  match_four_planes(edit column, planes, 0, width, code, true)
+  for first in 4..width by 4 {
+    match_four_planes(edit column, planes, first, width, code, false)
+  }
+}
+
+// The last plane is repeated if there are fewer than four left.
+inline fn match_four_planes(
+  edit column: [Vector],
+  planes: [Vector],
+  first: Size,
+  width: Size,
+  code: u32,
+  is_fresh: Bool,
+) {
+  length = column.size
+  (a, a_flip) = plane_for(planes, length, first, code)
+  (b, b_flip) = plane_for(planes, length, min(first + 1, width - 1), code)
+  (c, c_flip) = plane_for(planes, length, min(first + 2, width - 1), code)
+  (d, d_flip) = plane_for(planes, length, min(first + 3, width - 1), code)
+  for i in 0..length {
+    for k in 0..lanes {
+      matching = (a[i][k] ^ a_flip) & (b[i][k] ^ b_flip) & (c[i][k] ^ c_flip) & (d[i][k] ^ d_flip)
+      column[i][k] = if is_fresh { matching } else { matching & column[i][k] }
+    }
+  }
+}
+
+// Returns a plane, and the bits to flip in it to get the parts that agree with the code there.
+inline fn plane_for(planes: [Vector], length: Size, bit: Size, code: u32) -> ([Vector], u32) {
+  (planes.chunk(bit, length), ((code >> bit) & 1) -% 1)
 }
 
 // Fills `column` with the parts that have any code but 0.

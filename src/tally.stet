@@ -208,7 +208,7 @@ fn Counter.list_terms(edit self, edit branch: Branch) {
 
 // Sorting a block takes about as long as counting this many queries in all of it, and unpacking a
 // column as long as counting this many.
-const queries_per_sort = 500
+const queries_per_sort = 250
 const queries_per_column = 3
 
 fn Counter.is_worth_narrowing(
@@ -249,7 +249,8 @@ fn Counter.count_narrowed(edit self, block: [Packed], edit branches: [Branch], p
     }
   }
 
-  @sorter.sort(block[key].planes, block[key].part_counts, others)
+  wanted = present.map(i => @codes[branches[i].first]).sorted()
+  @sorter.sort(block[key].planes, block[key].part_counts, wanted, others)
   for i in present {
     edit branch = branches[i]
     length = @sorter.narrow(@codes[branch.first], edit @narrowed_planes)
@@ -312,13 +313,19 @@ simd fn count_in_narrowed(columns: Columns, edit branch: Branch) {
   })
 }
 
-// A query that's dropped is written and then overwritten, since a branch would often be
-// mispredicted.
 inline fn use_room(edit queries: List<Query>, count: fn([Term; 3]) -> Size) {
+  var least_room = unlimited
+  for edit query in queries {
+    query.room -= count(query.others)
+    least_room = min(least_room, query.room)
+  }
+
+  if least_room > 0 { return }
+
+  // One that's dropped is written and then overwritten, since a branch would often be mispredicted.
   var kept = 0
   for i in 0..queries.size {
-    var query = queries[i]
-    query.room -= count(query.others)
+    query = queries[i]
     queries[kept] = query
     kept += Int(query.room > 0)
   }
