@@ -133,6 +133,17 @@ pub fn Column.new(take parts: Selection, part_count: Size) -> Column {
   }
 }
 
+// Returns the column of all the parts but some.
+pub fn Column.without(left_out: Selection, part_count: Size) -> Column {
+  var column = dense_column(left_out, part_count.ceil_div(word_bits))
+  for edit word in column.parts.words { word = ~word }
+  if part_count % word_bits != 0 {
+    column.parts.words[part_count / word_bits] &= (u64(1) << (part_count % word_bits)) - 1
+  }
+
+  column
+}
+
 fn dense_column(parts: Selection, word_count: Size) -> Column {
   var words = List.filled(word_count, u64(0))
   for i, position in parts.positions { words[position] = parts.words[i] }
@@ -160,4 +171,40 @@ pub inline fn Column.word_at(self, position: u32) -> u64 {
   bit = u64(1) << (position % page_words)
   if page.listed & bit == 0 { return 0 }
   @parts.words[page.listed_before + (page.listed & (bit - 1)).count_ones()]
+}
+
+// Deals parts out in order, each to one of several columns. `words` has each column's bits for the
+// latest parts, and `started` lists the columns that have any.
+pub type Dealer {
+  selections: List<Selection>,
+  words: List<u64>,
+  started: [u32; word_bits] = [0; word_bits],
+  started_count: Size = 0,
+  part_count: Size = 0,
+}
+
+pub fn Dealer.new(column_count: Size) -> Dealer {
+  Dealer { selections: List.filled(column_count, Selection()), words: List.filled(column_count, 0) }
+}
+
+pub inline fn Dealer.deal(edit self, column: u32) {
+  @started[@started_count] = column
+  @started_count += Int(@words[column] == 0)
+  @words[column] |= u64(1) << (@part_count % word_bits)
+  @part_count += 1
+  if @part_count % word_bits == 0 { @end_words() }
+}
+
+fn Dealer.end_words(edit self) {
+  for column in @started[..replace(edit @started_count, 0)] {
+    @selections[column].positions.push(u32((@part_count - 1) / word_bits))
+    @selections[column].words.push(replace(edit @words[column], 0))
+  }
+}
+
+pub fn Dealer.finish(take self) -> List<Column> {
+  @end_words()
+  var columns = List<Column>()
+  for selection in take @selections { columns.push(Column(selection, @part_count)) }
+  columns
 }

@@ -52,3 +52,15 @@ test "a rare circumstance keeps only the words that it needs" {
   expect column_where(part => part % 4000 == 0).parts.words.size == part_count.ceil_div(4000)
   expect column_where(part => part % 100 == 0).is_dense()
 }
+
+test "dealt parts end up in their columns, and a column can leave some out" {
+  count = each(0, 1, 64, 1000)
+  var dealer = Dealer(70)
+  for part in 0..count { dealer.deal(u32(part * part % 70)) }
+  parts = List<Size>.filled_by(count, part => part)
+  for number, column in dealer.finish() {
+    expect column.parts.list() == parts.filter(part => part * part % 70 == number)
+    others = Column.without(column.parts, count).parts.list()
+    expect others == parts.filter(part => part * part % 70 != number)
+  }
+}

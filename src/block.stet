@@ -5,6 +5,7 @@
 // only a fingerprint of each failed part's value. Those show whether any value fails often enough
 // to matter, and if one does, the chunk is read again with that value on the attribute's shortlist.
 import masks
+import ./codes { Codes }
 import ./counts { Counts }
 import ./planes { Batch, Packer, Planes, batch_size }
 import ./vocabulary { Outcome }
@@ -22,7 +23,7 @@ pub data Coded {
   values: List<Text>,
   planes: Planes,
   part_counts: List<u32>,
-  failed_codes: List<u32>,
+  failed_codes: Codes,
   failed_fingerprints: List<u64>,
   known: Size,  // how many parts have a value
   is_crowded: Bool,
@@ -48,7 +49,7 @@ pub type Coder {
   shortlist: read Shortlist,
   codes: Map<Text, u32> = Map(),
   packer: Packer = Packer(),
-  failed_codes: List<u32> = [],
+  failed_codes: Codes = Codes(),
   failed_fingerprints: List<u64> = [],
   known_while_crowded: Size = 0,
 }
@@ -85,6 +86,7 @@ simd fn Coder.end_batch(edit self, failed_rows: [u8], rows_so_far: Size) {
 
 fn Coder.finish(take self) -> Coded {
   planes = @packer.finish()
+  @failed_codes.shrink_to_fit()
   part_counts = planes.count_codes(@codes.size + 1)
   Coded {
     values: @codes.keys(),

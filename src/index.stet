@@ -4,8 +4,9 @@
 // columns are short, and the search can abandon most branches without looking at a part that
 // passed. The other is of all the parts, and stays packed in the table until it's counted.
 import parallel
-import ./bits { Column, Selection }
+import ./bits { Column, Dealer, Selection }
 import ./block { Block }
+import ./codes { Codes }
 import ./counts { Counts, Minimum }
 import ./sheet { Heading }
 import ./tally { Packed, Table, Term }
@@ -18,7 +19,7 @@ pub data Attribute {
   first: Size,
   circumstance_count: Size,
   // Each failed part's circumstance, counting from 1, or 0 if it has none that's searched.
-  failed_slots: List<u32>,
+  failed_slots: Codes,
 }
 
 pub data Circumstance { attribute: Size, value: Text, counts: Counts }
@@ -86,7 +87,7 @@ type Merged {
   circumstances: List<Circumstance> = [],
   known: Size,
   slots: List<List<u32>>,
-  failed_slots: List<u32> = [],
+  failed_slots: Codes = Codes(),
   failures: List<Column> = [],
   known_failures: Column,
 }
@@ -106,24 +107,22 @@ fn merge(blocks: [Block], attribute: Size, total: Counts, minimum: Minimum) -> M
     by_code
   })
 
-  var failed_slots = List<u32>(), with_value = Selection()
-  var selections = List.filled(circumstances.size + 1, Selection())
-  failed_slots.reserve_exact(total.failed)
+  var failed_slots = Codes(), dealer = Dealer(circumstances.size + 1), missing = Selection()
+  var part = 0
   for number, block in blocks {
-    for code in block.attributes[attribute].failed_codes {
-      (part, slot) = (failed_slots.size, slots[number][code])
+    for code in block.attributes[attribute].failed_codes.list() {
+      slot = slots[number][code]
       failed_slots.push(slot)
-      selections[slot].add(part)
-      if code != 0 { with_value.add(part) }
+      dealer.deal(slot)
+      if code == 0 { missing.add(part) }
+      part += 1
     }
   }
 
-  var failures = List<Column>()
-  for slot, selection in take selections {
-    if slot > 0 { failures.push(Column(selection, total.failed)) }
-  }
-
-  known_failures = Column(with_value, total.failed)
+  failed_slots.shrink_to_fit()
+  var failures = dealer.finish()
+  failures.remove(0)
+  known_failures = Column.without(missing, total.failed)
   Merged { circumstances, known, slots, failed_slots, failures, known_failures }
 }
 
@@ -139,7 +138,7 @@ fn frequent_circumstances(
   for block in blocks {
     coded = block.attributes[attribute]
     var failed = List.filled(coded.part_counts.size, 0)
-    for code in coded.failed_codes { failed[code] += 1 }
+    for code in coded.failed_codes.list() { failed[code] += 1 }
     for i, value in coded.values {
       edit counts = counts_of.get_or_insert(value, Counts {})
       counts.failed += failed[i + 1]

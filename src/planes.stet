@@ -172,11 +172,6 @@ pub inline fn count_bits(length: Size, lane_at: fn(Size, Size) -> u32) -> Size {
   sum_of(counts)
 }
 
-// Neighboring parts go in different lanes, so that setting one doesn't wait for the last.
-pub inline fn set_bit(edit column: [Vector], part: Size) {
-  column[part / vector_bits][part % lanes] |= u32(1) << (part / lanes % lane_bits)
-}
-
 pub inline fn is_empty(vector: Vector) -> Bool {
   var any: u32 = 0
   for k in 0..lanes { any |= vector[k] }

@@ -114,7 +114,7 @@ fn shortlist_for(blocks: [Block], attribute: Size, min_failures: Int) -> Shortli
   for block in blocks {
     coded = block.attributes[attribute]
     failures.extend(coded.failed_fingerprints)
-    for code in coded.failed_codes {
+    for code in coded.failed_codes.list() {
       if code != 0 { failures.push(fingerprint(coded.values[code - 1])) }
     }
   }

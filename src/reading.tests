@@ -53,7 +53,7 @@ fn scan_bytes(sheet: Sheet, shortlists: [Shortlist], rows: [u8], piece_size: Siz
 // What a block says, apart from where its batches were padded.
 fn contents(block: Block) -> (Counts, Size, List<(Size, List<u64>, List<Text>)>) {
   attributes = block.attributes.map(coded => {
-    var failures = coded.failed_codes
+    var failures = coded.failed_codes.list()
       .filter(code => code != 0)
       .map(code => { fingerprint(coded.values[code - 1]) })
 

@@ -64,8 +64,8 @@ fn covering_failures(index: Index, finding: Finding) -> List<Size> {
   part = failed.first() else panic("a finding has failures")
   var covering = List<Size>()
   for attribute in index.attributes {
-    if attribute.circumstance_count == 0 or attribute.failed_slots[part] == 0 { continue }
-    circumstance = attribute.first + attribute.failed_slots[part] - 1
+    if attribute.circumstance_count == 0 or attribute.failed_slots.at(part) == 0 { continue }
+    circumstance = attribute.first + attribute.failed_slots.at(part) - 1
     is_universal = index.circumstances[circumstance].counts == index.total
     if finding.combination.has(circumstance)
         or (not is_universal and failed.is_within(index.failures[circumstance])) {

@@ -70,13 +70,14 @@ fn guess_extensions(index: Index, leads: [Finding], lead: Size, ranking: Ranking
   (combination, counts) = (leads[lead].combination, leads[lead].counts)
   parts = index.select_failed(combination).list()
   passed_share = F64(counts.passed) / F64(index.total.passed)
-  var guesses = List<Guess>()
+  var guesses = List<Guess>(), slots = List.filled(parts.size, u32(0))
   for position, attribute in index.attributes {
     if attribute.circumstance_count == 0 { continue }
     if combination.any(own => index.circumstances[own].attribute == position) { continue }
 
     var failed = List<Size>.filled(attribute.circumstance_count + 1, 0)
-    for part in parts { failed[attribute.failed_slots[part]] += 1 }
+    attribute.failed_slots.pick(parts, edit slots)
+    for slot in slots { failed[slot] += 1 }
     for slot in 1..failed.size {
       if failed[slot] < ranking.minimum.failures { continue }
       added = attribute.first + slot - 1

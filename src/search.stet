@@ -7,11 +7,11 @@
 // A combination is explored from its rarest circumstance. Those branches are divided into jobs that
 // share nothing, so jobs run on all cores, and the findings are the same on any number of them.
 import parallel
-import cpu/simd512
 import ./counts { Counts, Minimum }
 import ./cutoff { Cutoff }
+import ./failures { Failures, Step }
 import ./index { Index }
-import ./planes { Vector, count_bits, no_bits, vector_bits }
+import ./planes { no_bits }
 import ./ranking { Finding, Places, Ranking, qualifies }
 import ./redundancy { offer_unless_redundant }
 import ./scouting
@@ -49,7 +49,8 @@ fn rank_by_size(index: Index, goal: Goal) -> List<Ranking> {
   (order, cutoff) = (Order(index), Cutoff(empty))
   var rankings = parallel.map(jobs(index, order, cutoff), firsts => {
     var job = Job { index, order, goal, ranking: copy empty, cutoff: copy cutoff }
-    for first in firsts { job.explore(first) }
+    var failures = Failures()
+    for first in firsts { job.explore(first, edit failures) }
     job.count_pending()
     job.ranking
   })
@@ -105,15 +106,6 @@ fn jobs(index: Index, order: Order, cutoff: Cutoff) -> List<List<Size>> {
   all
 }
 
-// A circumstance that can be added to a combination, and the failures that are left if it is.
-type Step { circumstance: Term, attribute: u32, column: Size, failed: Size }
-
-// The failed parts that have a branch's first circumstance, numbered afresh so that their columns
-// are short. Each column is `length` vectors long, and starts where its step says.
-type Failures { length: Size, vectors: List<Vector> = [], steps: List<Step> = [] }
-
-fn Failures.column(self, step: Step) -> [Vector] { @vectors[step.column..step.column + @length] }
-
 // `pending` has the combinations that have enough failures and haven't been counted yet. Each is
 // tagged with its failures.
 type Job {
@@ -124,64 +116,22 @@ type Job {
   cutoff: Cutoff,
   pending: List<Branch> = [],
   pending_count: Size = 0,
-  slot_counts: List<Size> = [],  // This scratch space is all zeros between uses.
 }
 
-// Makes columns for the commoner circumstances that share enough failures with the first.
-fn Job.failures_with(edit self, first: Size) -> Failures {
-  parts = @index.failures[first].parts.list()
-  rank = @order.ranks[first]
-  var failures = Failures { length: parts.size.ceil_div(vector_bits) }
-  var slots = List.filled(parts.size, u32(0)), seen = List.filled(parts.size + 1, u32(0))
-  failures.vectors.grow_by(failures.length, no_bits)  // This takes the bits that no step wants.
-  for position in @order.attributes {
-    if position == @index.circumstances[first].attribute or @order.last_ranks[position] <= rank {
-      continue
-    }
-
-    attribute = @index.attributes[position]
-    @slot_counts.grow_to(attribute.circumstance_count + 1, 0)
-    edit counts = @slot_counts[..]
-    var seen_count = 0
-    for i, part in parts {
-      slot = attribute.failed_slots[part]
-      slots[i] = slot
-      seen[seen_count] = slot
-      seen_count += Int(counts[slot] == 0)
-      counts[slot] += 1
-    }
-
-    // Each slot's count gives way to where its column starts.
-    step_count = failures.steps.size
-    for slot in seen[..seen_count] {
-      failed = replace(edit counts[slot], 0)
-      if slot == 0 or failed < @cutoff.min_failures { continue }
-      circumstance = attribute.first + slot - 1
-      if @order.ranks[circumstance] <= rank { continue }
-
-      column = failures.vectors.size
-      counts[slot] = column
-      failures.vectors.grow_by(failures.length, no_bits)
-      failures.steps.push(Step {
-        circumstance: Term(circumstance),
-        attribute: u32(position),
-        column,
-        failed,
-      })
-    }
-
-    if failures.steps.size == step_count { continue }
-    for i, slot in slots { planes.set_bit(edit failures.vectors[counts[slot]..], i) }
-    for slot in seen[..seen_count] { counts[slot] = 0 }
-  }
-
-  failures
-}
-
-fn Job.explore(edit self, first: Size) {
+fn Job.explore(edit self, first: Size, edit failures: Failures) {
   if @index.circumstances[first].counts.failed < @cutoff.min_failures { return }
 
-  failures = @failures_with(first)
+  rank = @order.ranks[first]
+  failures.start(@index.failures[first].parts.list())
+  for position in @order.attributes {
+    is_own = position == @index.circumstances[first].attribute
+    if is_own or @order.last_ranks[position] <= rank { continue }
+    failures.add_steps(position, @index.attributes[position], @cutoff.min_failures, other => {
+      @order.ranks[other] > rank
+    })
+  }
+
+  // A step that leaves too few failures isn't tried again further down.
   var thirds = List<Step>(), fourths = List<Step>()
   var shared = List.filled(failures.length, no_bits)
   @pending.push(Branch(Term(first)))
@@ -211,30 +161,6 @@ fn Job.explore(edit self, first: Size) {
 inline fn steps_after(steps: [Step], i: Size) -> [Step] {
   rest = steps[i..]
   rest[rest.partition_point(step => step.attribute == steps[i].attribute)..]
-}
-
-// Keeps the candidates that leave enough failures. The others aren't tried again further down.
-simd fn Failures.keep_viable(
-  self,
-  edit viable: List<Step>,
-  selected: [Vector],
-  candidates: [Step],
-  min_failures: Int,
-) {
-  require selected.size == @length
-
-  simd512.enable()
-  viable.clear()
-  viable.extend(candidates)
-  var kept = 0
-  for step in candidates {
-    column = @column(step)
-    failed = count_bits(@length, (i, k) => selected[i][k] & column[i][k])
-    viable[kept] = Step { ..step, failed }
-    kept += Int(failed >= min_failures)
-  }
-
-  viable.truncate(kept)
 }
 
 // Adds a combination to the branch that's being explored.

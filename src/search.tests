@@ -1,4 +1,5 @@
-import ./model { Factory }
+import random
+import ./model { Factory, Part }
 import ./reading { read_blocks }
 import ./sheet { Layout, Sheet }
 
@@ -36,6 +37,23 @@ test "it finds what the plain version does, strongest first" (
   found = found_in(model.csv_of(factory.parts()), goal)
   expect found.sorted() == strengths.keys().sorted()
   for i in 1..found.size { expect strengths[found[i - 1]] >= strengths[found[i]] - 1e-9 }
+}
+
+// These are too many to be compared one by one, and the failures take several vectors.
+test "so it does if attributes have many values" {
+  set_time_limit(120s)
+  var rng = random.new(1)
+  parts = List.filled_by(1500, _ => Part {
+    values: [rng.below(52), rng.below(50), rng.below(2), none, rng.below(1)],
+    has_failed: rng.below(10) < 8,
+  })
+
+  goal = Goal { ..everything, minimum: Minimum { parts: 2, failures: 2 }, max_size: 3 }
+  expected = model.findings(parts, 2, 2, 3).map(found => {
+    "{model.describe(found.conditions)}: {found.failed}/{found.parts}"
+  })
+
+  expect found_in(model.csv_of(parts), goal).sorted() == expected.sorted()
 }
 
 test "a short list is the start of the full one" (factory: Factory, parts: Small, places: Small) {
