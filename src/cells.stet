@@ -3,14 +3,13 @@
 // Each row has a cursor at the start of its next cell. A cell is loaded as one or more words, and
 // is cut at its terminator. Only the most ordinary cells are read here. For any other the loop
 // stops, so that the scanner can read that one with plain code.
-import hint
 import masks
 import cpu/simd
 import cpu/simd512
 import ./planes { Batch, batch_size }
 
-pub const group_size = 8  // The rows in one vector.
-pub const group_count = batch_size / group_size
+const group_size = 8  // The rows in one vector.
+const group_count = batch_size / group_size
 
 // A cell that doesn't end within this many words is never ordinary. So many bytes can be loaded
 // past the last row.
@@ -22,9 +21,11 @@ const top_bits = 0x80 * each_byte
 
 type Lanes = [u64; group_size]
 
-// The group of rows at which a loop stopped, and a bit for each of its rows that wasn't read. Their
-// cursors haven't moved. The group is `group_count` if the batch is finished.
-pub data Stop { group: Size, unread: u32 }
+// Where a loop stopped. `unread` has a bit for each row from `row` to `next` that wasn't read, and
+// whose cursor hasn't moved.
+pub data Stop { row: Size, unread: u32, next: Size }
+
+pub const finished = Stop { row: batch_size, unread: 0, next: batch_size }
 
 // Where a column's cells end, and how many words the longest so far has taken, with its terminator.
 pub type Cutter { pub readonly terminator: u8, words: Size = 1 }
@@ -45,12 +46,13 @@ inline fn through_zero_byte(word: u64) -> u64 {
 }
 
 // `words` has each cell's bytes, exclusive-ored with the terminator so that none is 0, and then
-// zeros. So the last byte of all is 0 only if the cell has ended. `ends` is just past the
-// terminator.
-type Cut<n> { words: [Lanes; n], ends: Lanes }
+// zeros. So the last byte of all is 0 only if the cell has ended. `sizes` include the terminator.
+type Cut<n> { words: [Lanes; n], sizes: Lanes }
 
 inline fn cut<n>(text: [u8], starts: Lanes, terminator: u8) -> Cut<n> {
-  var words = [[u64(0); group_size]; n], ends = starts, open = [u64.max_value(); group_size]
+  var words = [[u64(0); group_size]; n]
+  var sizes = [u64(0); group_size]
+  var open = [u64.max_value(); group_size]
   for w in 0..n {
     var loaded = [u64(0); group_size]
     for k in 0..group_size { loaded[k] = text.load_le64(Int(starts[k]) + 8 * w) }
@@ -58,12 +60,12 @@ inline fn cut<n>(text: [u8], starts: Lanes, terminator: u8) -> Cut<n> {
       word = loaded[k] ^ (u64(terminator) * each_byte)
       mask = through_zero_byte(word) & open[k]
       words[w][k] = word & mask
-      ends[k] = ends[k] + (u64(mask.count_ones()) >> 3)
+      sizes[k] += u64(mask.count_ones()) >> 3
       open[k] = if words[w][k] >> 56 != 0 { u64.max_value() } else { 0 }
     }
   }
 
-  Cut { words, ends }
+  Cut { words, sizes }
 }
 
 inline fn load_group(cursors: Batch, group: Size) -> Lanes {
@@ -72,22 +74,22 @@ inline fn load_group(cursors: Batch, group: Size) -> Lanes {
   starts
 }
 
-// Moves the cursors of the rows that have no doubts, and returns a bit for each of the others.
-inline fn advance(edit cursors: Batch, group: Size, ends: Lanes, doubts: Lanes) -> u32 {
+// Moves a group's cursors past their cells, unless they're in doubt. Returns a bit for each that
+// is.
+inline fn advance(
+  edit cursors: Batch,
+  group: Size,
+  starts: Lanes,
+  sizes: Lanes,
+  doubts: Lanes,
+) -> u32 {
   var unread: u32 = 0
   for k in 0..group_size {
     unread |= if doubts[k] != 0 { u32(1) << k } else { 0 }
   }
 
-  if unread == 0 {
-    for k in 0..group_size { cursors[group * group_size + k] = u32(ends[k]) }
-    return 0
-  }
-
-  hint.cold_path()
   for k in 0..group_size {
-    edit cursor = cursors[group * group_size + k]
-    cursor = if doubts[k] == 0 { u32(ends[k]) } else { cursor }
+    cursors[group * group_size + k] = u32(starts[k] + if doubts[k] != 0 { 0 } else { sizes[k] })
   }
 
   unread
@@ -152,7 +154,7 @@ fn Cache.clear(edit self) {
   (@filled, @replaced) = (0, 0)
 }
 
-// Reads the cells that it remembers, from a group on, and writes their codes.
+// Reads the cells that it remembers, from a row on, and writes their codes.
 pub simd fn Cache.read(
   self,
   text: [u8],
@@ -177,8 +179,9 @@ inline fn Cache.read_words<n>(
   first: Size,
 ) -> Stop {
   (slots, multiplier, terminator) = (@slots[..n], @multiplier, @cutter.terminator)
-  for group in first..group_count {
-    cells = cut<n>(text, load_group(cursors, group), terminator)
+  for group in first / group_size..group_count {
+    starts = load_group(cursors, group)
+    cells = cut<n>(text, starts, terminator)
     var hashes = [u64(0); group_size], doubts = [u64(0); group_size], found = [u64(0); group_size]
     for w in 0..n {
       for k in 0..group_size { hashes[k] = mix(hashes[k], cells.words[w][k], multiplier) }
@@ -192,11 +195,12 @@ inline fn Cache.read_words<n>(
     }
 
     for k in 0..group_size { codes[group * group_size + k] = u32(found[k] >> code_shift) }
-    unread = advance(edit cursors, group, cells.ends, doubts)
-    if unread != 0 { return Stop { group, unread } }
+    row = group * group_size
+    unread = advance(edit cursors, group, starts, cells.sizes, doubts)
+    if unread != 0 { return Stop { row, unread, next: row + group_size } }
   }
 
-  Stop { group: group_count, unread: 0 }
+  finished
 }
 
 // What a cell that's skipped mustn't be. `missing` has a bit for each word for missing information,
@@ -207,7 +211,7 @@ pub fn Suspects.new(separator: u8, missing_words: [Text]) -> Suspects {
   var missing: u64 = 0
   for word in missing_words {
     if not word.is_empty() {
-      missing |= u64(1) << signature(word.bytes[0], u64(word.size))
+      missing |= u64(1) << signature(word.bytes[0], u64(word.size + 1))
     }
   }
 
@@ -218,7 +222,7 @@ inline fn signature(first_byte: u64, size: u64) -> Int {
   Int(((first_byte & 31) + 9 * (size & 63)) & 63)
 }
 
-// Passes over the cells that surely have a value, from a group on, and writes code 1 for them. They
+// Passes over the cells that surely have a value, from a row on, and writes code 1 for them. They
 // have only ASCII after the quote, which leaves out spaces and line endings too, and they can't be
 // a word for missing information.
 pub simd fn Cutter.skip(
@@ -248,14 +252,14 @@ inline fn Cutter.skip_words<n>(
 ) -> Stop {
   terminator = @terminator
   (terminators, separators) = (u64(terminator) * each_byte, u64(suspects.separator) * each_byte)
-  for group in first..group_count {
+  for group in first / group_size..group_count {
     starts = load_group(cursors, group)
     cells = cut<n>(text, starts, terminator)
     var doubts = [u64(0); group_size]
     for k in 0..group_size {
-      size = cells.ends[k] - starts[k] - 1
+      size = cells.sizes[k]
       could_be_missing = (suspects.missing >> signature(cells.words[0][k] ^ terminators, size)) & 1
-      doubts[k] = could_be_missing | (cells.words[n - 1][k] >> 56) | (if size == 0 { 1 } else { 0 })
+      doubts[k] = could_be_missing | (cells.words[n - 1][k] >> 56) | (if size == 1 { 1 } else { 0 })
     }
 
     for w in 0..n {
@@ -265,11 +269,12 @@ inline fn Cutter.skip_words<n>(
     }
 
     for k in 0..group_size { codes[group * group_size + k] = 1 }
-    unread = advance(edit cursors, group, cells.ends, doubts)
-    if unread != 0 { return Stop { group, unread } }
+    row = group * group_size
+    unread = advance(edit cursors, group, starts, cells.sizes, doubts)
+    if unread != 0 { return Stop { row, unread, next: row + group_size } }
   }
 
-  Stop { group: group_count, unread: 0 }
+  finished
 }
 
 // It isn't 0 if a cut word has a byte that's a separator, is beyond ASCII, or is a quote or less.
@@ -298,15 +303,11 @@ pub simd fn find_lines(text: [u8], start: Size, end: Size, edit starts: RowStart
     var endings = masks.bitmask_x64(k => text[at + k] == '\n')
     found = endings.count_ones()
 
-    // The first two are written even if they aren't there, which saves a mispredicted branch.
-    for i in 1..=2 {
-      starts[count + i] = u32(at + masks.first_set_bit(endings) + 1)
+    // The first is written even if it isn't there, which saves a mispredicted branch.
+    starts[count + 1] = u32(at + masks.first_set_bit(endings) + 1)
+    for i in 2..=found {
       endings = masks.clear_first_set_bit(endings)
-    }
-
-    for i in 3..=found {
       starts[count + i] = u32(at + masks.first_set_bit(endings) + 1)
-      endings = masks.clear_first_set_bit(endings)
     }
 
     count += found

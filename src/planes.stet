@@ -11,6 +11,7 @@ pub const lane_bits = 32
 
 // Planes are made for a few megabytes of text at a time. Even at this length, a count fits a lane.
 const max_length = 1 << 22
+const usual_length = 144
 
 // A bit for each of 512 parts.
 pub type Vector = [u32; lanes]
@@ -48,7 +49,7 @@ pub simd fn Packer.add(edit self, codes: Batch, width: Size) {
     }
 
     edit plane = @planes[bit]
-    if plane.size <= position { plane.grow_to(position + 1, no_bits) }
+    if plane.size <= position { lengthen(edit plane, position + 1) }
     edit vector = plane[position]
     wanted = u8(1) << (bit % 8)
     for i in 0..batch_size / 64 {
@@ -59,6 +60,11 @@ pub simd fn Packer.add(edit self, codes: Batch, width: Size) {
   }
 
   @part_count += batch_size
+}
+
+inline fn lengthen(edit plane: List<Vector>, length: Size) {
+  if plane.is_empty() { plane.reserve_exact(usual_length) }
+  while plane.size < length { plane.push(no_bits) }
 }
 
 pub fn Packer.finish(self) -> Planes {

@@ -1,7 +1,7 @@
 // Generates CSV files that are written in every way that the format allows.
 import random
 
-pub type Kind = short | long | odd | serial | many | ignored
+pub type Kind = short | medium | long | odd | serial | many | ignored
 
 pub data Export {
   seed: u64,
@@ -65,9 +65,14 @@ pub fn Export.text(self) -> Text {
 }
 
 fn random_cell(edit rng: random.Rng, kind: Kind, row: Int) -> Text {
-  if kind == :odd or rng.below(40) == 0 { return odd_cells[rng.below(odd_cells.size)] }
+  if kind == :odd or rng.below(40) == 0 {
+    cell = odd_cells[rng.below(odd_cells.size)]
+    if (kind != :short or cell.size < 4) and (kind != :medium or cell.size < 8) { return cell }
+  }
+
   match kind {
-    :short | :odd => "M{rng.below(4)}"
+    :short | :odd => "M{rng.below(2 + row / 8)}"
+    :medium => "{["", "a", "bb", "ccc", "dddd", "eeeee"][rng.below(6)]}{rng.below(1 + row / 50)}"
     :many => "{rng.below(400)}"
     :serial | :ignored => if rng.below(50) == 0 { "again" } else { "P{"0".repeat(row / 20)}{row}" }
 

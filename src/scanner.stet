@@ -5,9 +5,10 @@
 // or has only ordinary characters.
 import masks
 import ./block { Block, Builder, Shortlist, outcome_code, rows_with }
-import ./cells { Cache, Cutter, RowStarts, Suspects, find_lines, group_count, group_size }
+import ./cells { Cache, Cutter, RowStarts, Suspects, find_lines }
 import ./planes { Batch, batch_size }
 import ./sheet { Header }
+import ./short_cells { ShortCache }
 
 // Text is loaded a piece at a time, which is small enough to stay in the processor's cache.
 pub const default_piece_size = 1 << 18
@@ -46,7 +47,18 @@ pub inline fn scan<E>(
 type Role = result | attribute(Size) | ignored
 
 // One cell of every row. A crowded or ignored one is only skipped, and doesn't use the cache.
-type Field { role: Role, cache: Cache, cutter: Cutter, starts: Batch = [0; batch_size] }
+type Field { role: Role, cache: AnyCache, cutter: Cutter, starts: Batch = [0; batch_size] }
+
+type AnyCache = short(ShortCache) | general(Cache)
+
+fn Field.remember(edit self, written: [u8], code: u32) {
+  if edit @cache is :short(short) {
+    if short.remember(written, code) { return }
+    @cache = :general(Cache(@cutter.terminator))
+  }
+
+  if edit @cache is :general(general) { general.remember(written, code) }
+}
 
 type Scanner {
   header: read Header,
@@ -59,7 +71,7 @@ type Scanner {
 fn Scanner.new(header: Header, shortlists: [Shortlist]) -> Scanner {
   var fields = List.filled_by(header.cell_count, cell => {
     terminator = if cell == header.cell_count - 1 { u8('\n') } else { u8(header.separator) }
-    Field { role: :ignored, cache: Cache(terminator), cutter: Cutter(terminator) }
+    Field { role: :ignored, cache: :short(ShortCache(terminator)), cutter: Cutter(terminator) }
   })
 
   fields[header.result_cell].role = :result
@@ -152,25 +164,23 @@ fn Scanner.read_column(edit self, text: [u8], position: Size, edit cursors: Batc
   }
 
   if is_skipped { field.starts = cursors }
-  var group = 0
-  loop {
+  var next = 0
+  while next < batch_size {
     edit codes = match field.role {
       :result => @builder.outcomes
       :attribute(attribute) => @builder.coders[attribute].batch
       :ignored => field.starts
     }
 
-    stop = if is_skipped {
-      field.cutter.skip(text, edit cursors, edit codes, group, @suspects)
-    } else {
-      field.cache.read(text, edit cursors, edit codes, group)
+    stop = match field.cache {
+      _ if is_skipped => field.cutter.skip(text, edit cursors, edit codes, next, @suspects)
+      :short(cache) => cache.read(text, edit cursors, edit codes, next)
+      :general(cache) => cache.read(text, edit cursors, edit codes, next)
     }
-
-    if stop.group == group_count { return true }
 
     var unread = u64(stop.unread)
     while unread != 0 {
-      row = stop.group * group_size + masks.first_set_bit(unread)
+      row = stop.row + masks.first_set_bit(unread)
       unread = masks.clear_first_set_bit(unread)
       start = cursors[row]
       end = read_cell(text, start, u8(@header.separator), edit @cell) else return false
@@ -194,12 +204,14 @@ fn Scanner.read_column(edit self, text: [u8], position: Size, edit cursors: Batc
       if is_skipped {
         _ = field.cutter.widen_for(end - start)
       } else {
-        field.cache.remember(text[start..end], code)
+        field.remember(text[start..end], code)
       }
     }
 
-    group = stop.group + 1
+    next = stop.next
   }
+
+  true
 }
 
 // Puts the cell that begins at `start` in `cell`, without its quotes, and returns where the
