@@ -2,6 +2,7 @@
 //
 // A search intersects one small set with many others. So the small one, a Selection, lists just the
 // words that it has parts in, and each of the others, a Column, finds any word in constant time.
+import cpu/simd512
 
 const word_bits = 64
 const page_words = 64
@@ -28,10 +29,13 @@ pub fn Selection.add(edit self, part: Size) {
 }
 
 pub simd fn Selection.count(self) -> Size {
+  simd512.enable()
   var count = 0
   for word in @words { count += word.count_ones() }
   count
 }
+
+pub fn Selection.word_count(self) -> Size { @words.size }
 
 pub fn Selection.first(self) -> Size? {
   i = try @words.find_where(word => word != 0)
@@ -66,14 +70,6 @@ inline fn Selection.lines_up_with(self, column: Column) -> Bool {
   column.is_dense() and @words.size == column.parts.words.size
 }
 
-inline fn count_both(left: [u64], right: [u64]) -> Size {
-  require left.size == right.size
-
-  var count = 0
-  for i, word in left { count += (word & right[i]).count_ones() }
-  count
-}
-
 pub simd fn Selection.is_within(self, column: Column) -> Bool {
   for i, position in @positions {
     if @words[i] & ~column.word_at(position) != 0 { return false }
@@ -82,31 +78,18 @@ pub simd fn Selection.is_within(self, column: Column) -> Bool {
   true
 }
 
-// Replaces this selection with the parts that are in both of the others, and reuses its memory.
-pub simd fn Selection.set_to_shared(edit self, from: Selection, column: Column) {
-  var room = from.words.size
-  if from.lines_up_with(column) {
-    count = count_both(from.words, column.parts.words)
-
-    // With a part for each word, it's quicker to keep the few empty words and stay lined up.
-    if count >= from.words.size {
-      @positions.clear()
-      @positions.extend(from.positions)
-      @words.clear()
-      for i, word in from.words { @words.push(word & column.parts.words[i]) }
-      return
-    }
-
-    room = count + 1
+// Drops the parts that aren't in the column.
+pub simd fn Selection.keep_shared(edit self, column: Column) {
+  if @lines_up_with(column) {
+    for i, edit word in @words { word &= column.parts.words[i] }
+    return
   }
-
-  @positions.grow_to(room, 0)
-  @words.grow_to(room, 0)
 
   // An empty word is written and then overwritten, since a branch here would often be mispredicted.
   var kept = 0
-  for i, position in from.positions {
-    word = from.words[i] & column.word_at(position)
+  for i in 0..@words.size {
+    position = @positions[i]
+    word = @words[i] & column.word_at(position)
     @positions[kept] = position
     @words[kept] = word
     kept += Int(word != 0)

@@ -29,8 +29,8 @@ fn expect_intersection(in_left: fn(Int) -> Bool, in_right: fn(Int) -> Bool) {
   expected = List<Size>.filled_by(part_count, part => part).filter(n => in_left(n) and in_right(n))
   right = column_where(in_right)
   for left in [selection_where(in_left), column_where(in_left).parts] {
-    var shared = selection_where(part => part % 100 == 0)  // None of this may be left over.
-    shared.set_to_shared(left, right)
+    var shared = copy left
+    shared.keep_shared(right)
     expect shared.list() == expected
     expect shared.count() == expected.size
     expect shared.first() == expected.first_items(1).min()

@@ -162,11 +162,10 @@ pub fn Index.known(self, attribute: Size) -> Size { @circumstances.size + attrib
 
 // Returns the failed parts that have every one of these terms.
 pub fn Index.select_failed(self, terms: [Size]) -> Selection {
-  ordered = @rarest_first(terms)
-  var selected = copy @failures[ordered[0]].parts, narrowed = Selection()
-  for term in ordered[1..] {
-    narrowed.set_to_shared(selected, @failures[term])
-    swap(edit selected, edit narrowed)
+  shortest = terms.min_by(term => @failures[term].parts.word_count()) else panic("there's a term")
+  var selected = copy @failures[shortest].parts
+  for term in terms {
+    if term != shortest { selected.keep_shared(@failures[term]) }
   }
 
   selected

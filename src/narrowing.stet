@@ -22,7 +22,11 @@ pub fn Sorter.new() -> Sorter { Sorter {} }
 
 fn Sorter.others_per_layer(self) -> Size { lane_bits - @key_width }
 
-fn Sorter.layer_count(self) -> Size { max(1, @other_count.ceil_div(@others_per_layer())) }
+fn Sorter.layer_count(self) -> Size { layer_count(@key_width, @other_count) }
+
+pub fn layer_count(key_width: Size, other_count: Size) -> Size {
+  max(1, other_count.ceil_div(lane_bits - key_width))
+}
 
 // `part_counts` has the number of parts with each of the key's codes, and `wanted` the codes to
 // sort out, in rising order. `others` are single planes.

@@ -116,33 +116,41 @@ fn Planes.count_by_halves(
   @count_by_halves(edit counts, edit columns, bit, code, count - with_bit)
 }
 
-// Fills `column` with the parts that have this code. `planes` are as long as it is.
-pub inline fn select_code(edit column: [Vector], planes: [Vector], width: Size, code: u32) {
-  if width == 0 {
+// Part of some planes, which begin `stride` vectors apart.
+pub data View { vectors: [Vector], width: Size, stride: Size }
+
+pub fn Planes.view_from(self, position: Size) -> View {
+  View {
+    vectors: if @width == 0 { [] } else { @vectors[position..] },
+    width: @width,
+    stride: @length,
+  }
+}
+
+// Fills `column` with the first parts that have this code.
+pub inline fn View.select_code(self, edit column: [Vector], code: u32) {
+  if @width == 0 {
     column.fill([if code == 0 { u32.max_value() } else { 0 }; lanes])
     return
   }
 
-  match_four_planes(edit column, planes, 0, width, code, true)
-  for first in 4..width by 4 {
-    match_four_planes(edit column, planes, first, width, code, false)
-  }
+  @match_four_planes(edit column, 0, code, true)
+  for first in 4..@width by 4 { @match_four_planes(edit column, first, code, false) }
 }
 
 // The last plane is repeated if there are fewer than four left.
-inline fn match_four_planes(
+inline fn View.match_four_planes(
+  self,
   edit column: [Vector],
-  planes: [Vector],
   first: Size,
-  width: Size,
   code: u32,
   is_fresh: Bool,
 ) {
-  length = column.size
-  (a, a_flip) = plane_for(planes, length, first, code)
-  (b, b_flip) = plane_for(planes, length, min(first + 1, width - 1), code)
-  (c, c_flip) = plane_for(planes, length, min(first + 2, width - 1), code)
-  (d, d_flip) = plane_for(planes, length, min(first + 3, width - 1), code)
+  (length, last) = (column.size, @width - 1)
+  (a, a_flip) = @plane_for(first, length, code)
+  (b, b_flip) = @plane_for(min(first + 1, last), length, code)
+  (c, c_flip) = @plane_for(min(first + 2, last), length, code)
+  (d, d_flip) = @plane_for(min(first + 3, last), length, code)
   for i in 0..length {
     for k in 0..lanes {
       matching = (a[i][k] ^ a_flip) & (b[i][k] ^ b_flip) & (c[i][k] ^ c_flip) & (d[i][k] ^ d_flip)
@@ -152,15 +160,16 @@ inline fn match_four_planes(
 }
 
 // Returns a plane, and the bits to flip in it to get the parts that agree with the code there.
-inline fn plane_for(planes: [Vector], length: Size, bit: Size, code: u32) -> ([Vector], u32) {
-  (planes.chunk(bit, length), ((code >> bit) & 1) -% 1)
+inline fn View.plane_for(self, bit: Size, length: Size, code: u32) -> ([Vector], u32) {
+  start = bit * @stride
+  (@vectors[start..start + length], ((code >> bit) & 1) -% 1)
 }
 
-// Fills `column` with the parts that have any code but 0.
-pub inline fn select_known(edit column: [Vector], planes: [Vector], width: Size) {
-  select_code(edit column, planes, width, 0)
-  for i in 0..column.size {
-    for k in 0..lanes { column[i][k] = ~column[i][k] }
+// Fills `column` with the first parts that have any code but 0.
+pub inline fn View.select_known(self, edit column: [Vector]) {
+  @select_code(edit column, 0)
+  for edit vector in column {
+    for k in 0..lanes { vector[k] = ~vector[k] }
   }
 }
 
@@ -178,27 +187,14 @@ pub inline fn count_bits(length: Size, lane_at: fn(Size, Size) -> u32) -> Size {
   sum_of(counts)
 }
 
-pub inline fn is_empty(vector: Vector) -> Bool {
-  var any: u32 = 0
-  for k in 0..lanes { any |= vector[k] }
-  any == 0
-}
-
 // Fills `shared` with the parts that are in both columns, and counts them.
 pub simd fn intersect(edit shared: [Vector], left: [Vector], right: [Vector]) -> Size {
-  require left.size == shared.size, right.size == shared.size, shared.size <= max_length
+  require left.size == shared.size, right.size == shared.size
 
-  var counts = no_bits
-  for i in 0..shared.size {
-    invariant every k in 0..lanes { counts[k] <= lane_bits * i }
-
-    var both = no_bits
-    for k in 0..lanes { both[k] = left[i][k] & right[i][k] }
-    for k in 0..lanes { counts[k] += u32(both[k].count_ones()) }
-    shared[i] = both
-  }
-
-  sum_of(counts)
+  count_bits(shared.size, (i, k) => {
+    shared[i][k] = left[i][k] & right[i][k]
+    shared[i][k]
+  })
 }
 
 simd fn subtract(edit column: [Vector], other: [Vector]) {
@@ -210,7 +206,9 @@ simd fn subtract(edit column: [Vector], other: [Vector]) {
 }
 
 inline fn sum_of(counts: Vector) -> Size {
-  var sum = 0
+  require every k in 0..lanes { counts[k] <= lane_bits * max_length }
+
+  var sum: u32 = 0
   for k in 0..lanes { sum += counts[k] }
   sum
 }

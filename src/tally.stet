@@ -1,9 +1,10 @@
 // Counts the parts in many combinations at once, a block of parts at a time. A block's bit columns
 // are unpacked from its planes as they're needed, and are intersected while they're in the cache.
+import masks
 import parallel
 import cpu/simd512
 import ./narrowing { Sorter }
-import ./planes { Planes, Vector, count_bits, no_bits, select_code, select_known, vector_bits }
+import ./planes { Planes, Vector, View, count_bits, no_bits, vector_bits }
 
 // Anything that has a bit column. The circumstances come first. Then each attribute has a term for
 // the parts whose value of it is known, and the last term is for values that aren't searched.
@@ -33,14 +34,13 @@ pub type Branch {
 
 pub fn Branch.new(first: Term) -> Branch { Branch { first } }
 
-// Counts every query's parts, and drops those that run out of room. The first terms all have to be
-// of one attribute.
+// Counts every query's parts, and drops those that run out of room. It's quickest if the branches
+// of each attribute are together.
 pub fn Table.count_while_room(self, edit branches: List<Branch>) {
   var counter = Counter(self)
   for block in @blocks {
     branches.retain(branch => not branch.queries.is_empty())
     if branches.is_empty() { return }
-    counter.start_block(block)
     counter.count(block, edit branches)
   }
 }
@@ -54,11 +54,11 @@ const unlimited = Int.max_value()
 pub fn Table.count_parts(self, combinations: [List<Term>]) -> List<Size> {
   var counts = List<Size>()
   for some_of in combinations.chunks(max_combinations_at_once) {
-    groups = @branches_by_attribute(some_of)
+    branches = @branches_of(some_of)
     share_count = min(max_shares, @blocks.size)
     shares = parallel.filled_by(share_count, share => {
       (start, end) = (@blocks.size * share / share_count, @blocks.size * (share + 1) / share_count)
-      @count_share(@blocks[start..end], groups, some_of.size)
+      @count_share(@blocks[start..end], branches, some_of.size)
     })
 
     for i in 0..some_of.size { counts.push(shares.sum(share => share[i])) }
@@ -67,7 +67,7 @@ pub fn Table.count_parts(self, combinations: [List<Term>]) -> List<Size> {
   counts
 }
 
-fn Table.branches_by_attribute(self, combinations: [List<Term>]) -> List<List<Branch>> {
+fn Table.branches_of(self, combinations: [List<Term>]) -> List<Branch> {
   var branches = Map<Term, Branch>()
   for tag, terms in combinations {
     last = terms.size - 1
@@ -76,25 +76,21 @@ fn Table.branches_by_attribute(self, combinations: [List<Term>]) -> List<List<Br
     branch.queries.push(Query { others, tag, room: unlimited })
   }
 
-  branches.values().group_by(branch => @attribute_of[branch.first]).values()
+  // Neighbors then share columns, which stay in the nearest cache.
+  for _, edit branch in branches { branch.queries.sort_by(query => query.others[..]) }
+  branches.values().sorted_by(branch => @attribute_of[branch.first])
 }
 
 fn Table.count_share(
   self,
   blocks: [List<Packed>],
-  take groups: List<List<Branch>>,
+  take branches: List<Branch>,
   query_count: Size,
 ) -> List<Size> {
   var counter = Counter(self), counts = List<Size>.filled(query_count, 0)
-  for block in blocks {
-    counter.start_block(block)
-    for edit branches in groups { counter.count(block, edit branches) }
-  }
-
-  for branches in groups {
-    for branch in branches {
-      for query in branch.queries { counts[query.tag] = unlimited - query.room }
-    }
+  for block in blocks { counter.count(block, edit branches) }
+  for branch in branches {
+    for query in branch.queries { counts[query.tag] = unlimited - query.room }
   }
 
   counts
@@ -103,7 +99,7 @@ fn Table.count_share(
 // The bit columns that have been unpacked for one set of parts. Each is `length` vectors long, and
 // starts at its term's offset. An offset is 0 until its column has been made.
 type Columns {
-  offsets: List<Size>,
+  offsets: List<u32>,
   made: List<Term> = [],
   length: Size = 0,
   end: Size = 1,
@@ -120,31 +116,37 @@ fn Columns.reset(edit self, length: Size) {
 const absent: u32 = 0
 const any_value = u32.max_value()
 
-simd fn Columns.make(edit self, term: Term, code: u32, planes: [Vector], width: Size) {
-  simd512.enable()
+inline fn Columns.make(edit self, term: Term, code: u32, planes: View) {
   start = @end
   @end += @length
   @vectors.grow_to(@end, no_bits)
-  @offsets[term] = start
+  @offsets[term] = u32(start)
   @made.push(term)
 
   edit column = @vectors[start..@end]
-  match code {
-    tally.absent => column.fill(no_bits)
-    tally.any_value => select_known(edit column, planes, width)
-    else => select_code(edit column, planes, width, code)
+  if code == absent {
+    column.fill(no_bits)
+  } else if code == any_value {
+    planes.select_known(edit column)
+  } else {
+    planes.select_code(edit column, code)
   }
+}
+
+inline fn Columns.part_of(self, term: Term, start: Size, length: Size) -> [Vector] {
+  at = @offsets[term] + start
+  @vectors[at..at + length]
 }
 
 type Counter {
   table: read Table,
   codes: List<u32>,        // each term's code in the current block
   coded: List<Term> = [],  // the terms whose codes were set
-  is_listed: List<Bool>,   // This scratch space is all false between uses.
-  whole: Columns,
+  columns: Columns,
+  stretches: List<u64>,  // for each term that has a column in the current tile
   sorter: Sorter = Sorter(),
   narrowed_planes: List<Vector> = [],
-  narrowed: Columns,
+  is_listed: List<Bool>,  // This scratch space is all false between uses.
 }
 
 fn Counter.new(table: Table) -> Counter {
@@ -154,13 +156,13 @@ fn Counter.new(table: Table) -> Counter {
   Counter {
     table,
     codes,
+    columns: Columns { offsets: List.filled(term_count, 0) },
+    stretches: List.filled(term_count, 0),
     is_listed: List.filled(term_count, false),
-    whole: Columns { offsets: List.filled(term_count, 0) },
-    narrowed: Columns { offsets: List.filled(term_count, 0) },
   }
 }
 
-fn Counter.start_block(edit self, block: [Packed]) {
+fn Counter.count(edit self, block: [Packed], edit branches: [Branch]) {
   for term in @coded { @codes[term] = absent }
   @coded.clear()
   for packed in block {
@@ -168,32 +170,31 @@ fn Counter.start_block(edit self, block: [Packed]) {
     for code, term in packed.terms { @codes[term] = u32(code) }
   }
 
-  @whole.reset(block.map(packed => packed.planes.length).max() else 0)
-}
-
-fn Counter.count(edit self, block: [Packed], edit branches: [Branch]) {
-  var present = List<Size>()
+  var present = List<Size>(), unnarrowed = List<Size>()
   for i, edit branch in branches {
-    if @codes[branch.first] == absent { continue }
+    if @codes[branch.first] == absent or branch.queries.is_empty() { continue }
     present.push(i)
     @list_terms(edit branch)
   }
 
-  if @is_worth_narrowing(block, branches, present) {
-    @count_narrowed(block, edit branches, present)
-    return
+  for siblings in present.chunks_by(i => @table.attribute_of[branches[i].first]) {
+    if @is_worth_narrowing(block, branches, siblings) {
+      @count_narrowed(block, edit branches, siblings)
+    } else {
+      unnarrowed.extend(siblings)
+    }
   }
 
-  for i in present {
-    @unpack(block, branches[i].first)
-    for term in branches[i].terms { @unpack(block, term) }
-    count_in_whole(@whole, edit branches[i])
+  length = block.map(packed => packed.planes.length).max() else 0
+  for start in 0..length by tile_length {
+    @columns.reset(min(tile_length, length - start))
+    for i in unnarrowed { @count_tile(block, start, edit branches[i]) }
   }
 }
 
 // It takes a pass over the queries, so it waits until a good share of them have been dropped.
 fn Counter.list_terms(edit self, edit branch: Branch) {
-  if branch.listed_count > 0 and 2 * branch.queries.size > branch.listed_count { return }
+  if branch.listed_count > 0 and 3 * branch.queries.size > branch.listed_count { return }
 
   branch.terms.clear()
   branch.listed_count = branch.queries.size
@@ -206,41 +207,95 @@ fn Counter.list_terms(edit self, edit branch: Branch) {
   for term in branch.terms { @is_listed[term] = false }
 }
 
-// Sorting a block takes about as long as counting this many queries in all of it, and unpacking a
-// column as long as counting this many.
-const queries_per_sort = 250
-const queries_per_column = 3
+// A block that isn't narrowed is counted a tile at a time, so that all its columns fit the cache. A
+// day, a shift or a lot is in only some stretches of a tile, and the others are skipped.
+const tile_length = 48
+const stretch_length = 2
 
-fn Counter.is_worth_narrowing(
-  edit self,
-  block: [Packed],
-  branches: [Branch],
-  present: [Size],
-) -> Bool {
-  if present.any(i => @codes[branches[i].first] == any_value) { return false }
-  if present.sum(i => branches[i].queries.size + queries_per_column) <= queries_per_sort {
-    return false
+simd fn Counter.count_tile(edit self, block: [Packed], tile_start: Size, edit branch: Branch) {
+  simd512.enable()
+  first = branch.first
+  @unpack(block, tile_start, first)
+  if @stretches[first] == 0 { return }
+  for term in branch.terms {
+    if @columns.offsets[term] == 0 { @unpack(block, tile_start, term) }
   }
 
-  var saved = queries_per_column * present.size * @whole.length
-  for i in present {
-    if saved > queries_per_sort * @whole.length { return true }
+  (columns, stretches) = (@columns, @stretches[..])
+  use_room(edit branch.queries, others => {
+    var left = stretches[first] & stretches[others[0]] & stretches[others[1]] & stretches[others[2]]
+    var count = 0
+    while left != 0 {
+      // Adding the lowest bit carries past the run of stretches that it begins.
+      carried = left + (u64(1) << left.trailing_zeros())
+      start = left.trailing_zeros() * stretch_length
+      length = min(carried.trailing_zeros() * stretch_length, columns.length) - start
+      left &= carried
 
-    first = branches[i].first
-    @unpack(block, first)
-    part_count = Int(block[@table.attribute_of[first]].part_counts[@codes[first]])
-    saved += branches[i].queries.size
-      * (@whole.stretch_of(first).1 - part_count.ceil_div(vector_bits))
-  }
+      a = columns.part_of(first, start, length)
+      b = columns.part_of(others[0], start, length)
+      c = columns.part_of(others[1], start, length)
+      d = columns.part_of(others[2], start, length)
+      count += count_bits(length, (i, k) => a[i][k] & b[i][k] & c[i][k] & d[i][k])
+    }
 
-  saved > queries_per_sort * @whole.length
+    count
+  })
 }
 
-fn Counter.count_narrowed(edit self, block: [Packed], edit branches: [Branch], present: [Size]) {
-  key = @table.attribute_of[branches[present[0]].first]
+// Makes a term's column in the current tile, and sets a bit for each stretch in which it has parts.
+simd fn Counter.unpack(edit self, block: [Packed], tile_start: Size, term: Term) {
+  simd512.enable()
+  if @columns.offsets[term] != 0 { return }
+
+  @columns.make(term, @codes[term], block[@table.attribute_of[term]].planes.view_from(tile_start))
+  column = @columns.part_of(term, 0, @columns.length)
+  var stretches: u64 = 0
+  for start in reverse 0..column.size.ceil_div(stretch_length) {
+    (a, b) =
+      (column[stretch_length * start], column[min(stretch_length * start + 1, column.size - 1)])
+    stretches = 2 * stretches + u64(masks.bitmask_x16(k => a[k] | b[k] != 0) != 0)
+  }
+
+  @stretches[term] = stretches
+}
+
+// Each pass of a sort takes about as long as counting this many queries in the whole block, and
+// unpacking a column as long as counting this many.
+const queries_per_pass = 100
+const queries_per_column = 2
+
+fn Counter.is_worth_narrowing(self, block: [Packed], branches: [Branch], siblings: [Size]) -> Bool {
+  if siblings.any(i => @codes[branches[i].first] == any_value) { return false }
+
+  key = block[@table.attribute_of[branches[siblings[0]].first]]
+  saved = siblings.sum(i => {
+    part_count = Int(key.part_counts[@codes[branches[i].first]])
+    skipped = key.planes.length - part_count.ceil_div(vector_bits)
+    branches[i].queries.size * skipped / key.planes.length + queries_per_column
+  })
+
+  layer_cost = (3 + u64(siblings.size).bit_width()) * queries_per_pass
+  if saved <= layer_cost { return false }
+
+  (_, others) = @planes_to_sort(block, branches, siblings)
+  saved > layer_cost * narrowing.layer_count(key.planes.width, others.size)
+}
+
+// Returns where each attribute's planes will begin once they're narrowed, and all those planes but
+// the key's.
+fn Counter.planes_to_sort(
+  self,
+  block: [Packed],
+  branches: [Branch],
+  siblings: [Size],
+) -> (List<Size?>, List<[Vector]>) {
+  from block
+
+  key = @table.attribute_of[branches[siblings[0]].first]
   var first_planes = List<Size?>.filled(block.size, none), others = List<[Vector]>()
   first_planes[key] = 0
-  for i in present {
+  for i in siblings {
     for term in branches[i].terms {
       attribute = @table.attribute_of[term]
       if first_planes[attribute] is not none { continue }
@@ -249,66 +304,44 @@ fn Counter.count_narrowed(edit self, block: [Packed], edit branches: [Branch], p
     }
   }
 
-  wanted = present.map(i => @codes[branches[i].first]).sorted()
-  @sorter.sort(block[key].planes, block[key].part_counts, wanted, others)
-  for i in present {
+  (first_planes, others)
+}
+
+simd fn Counter.count_narrowed(
+  edit self,
+  block: [Packed],
+  edit branches: [Branch],
+  siblings: [Size],
+) {
+  simd512.enable()
+  key = block[@table.attribute_of[branches[siblings[0]].first]]
+  (first_planes, others) = @planes_to_sort(block, branches, siblings)
+  wanted = siblings.map(i => @codes[branches[i].first]).sorted()
+  @sorter.sort(key.planes, key.part_counts, wanted, others)
+  for i in siblings {
     edit branch = branches[i]
     length = @sorter.narrow(@codes[branch.first], edit @narrowed_planes)
-    @narrowed.reset(length)
+    @columns.reset(length)
     for term in branch.terms {
       attribute = @table.attribute_of[term]
       first_plane = first_planes[attribute] else panic("its planes were sorted")
-      width = block[attribute].planes.width
-      @narrowed.make(term, @codes[term], @narrowed_planes[first_plane * length..], width)
+      vectors = @narrowed_planes[first_plane * length..]
+      view = View { vectors, width: block[attribute].planes.width, stride: length }
+      @columns.make(term, @codes[term], view)
     }
 
-    count_in_narrowed(@narrowed, edit branch)
+    count_all_of(@columns, edit branch.queries)
   }
 }
 
-inline fn Counter.unpack(edit self, block: [Packed], term: Term) {
-  if @whole.offsets[term] != 0 { return }
-  planes = block[@table.attribute_of[term]].planes
-  @whole.make(term, @codes[term], planes.vectors, planes.width)
-}
-
-// A day or a lot is in only a short stretch of a block, so the vectors around that are skipped.
-inline fn Columns.stretch_of(self, term: Term) -> (Size, Size) {
-  column = @vectors[@offsets[term]..][..@length]
-  start = column.find_where(vector => not planes.is_empty(vector)) else return (0, 0)
-  last = column.find_last_where(vector => not planes.is_empty(vector)) else start
-  (start, last + 1 - start)
-}
-
-inline fn Columns.part_of(self, term: Term, start: Size, length: Size) -> [Vector] {
-  at = @offsets[term] + start
-  @vectors[at..at + length]
-}
-
-simd fn count_in_whole(columns: Columns, edit branch: Branch) {
-  simd512.enable()
-  (start, length) = columns.stretch_of(branch.first)
-  first = columns.part_of(branch.first, start, length)
-  use_room(edit branch.queries, others => {
-    (a, b, c) = (
-      columns.part_of(others[0], start, length),
-      columns.part_of(others[1], start, length),
-      columns.part_of(others[2], start, length),
-    )
-    count_bits(length, (i, k) => first[i][k] & a[i][k] & b[i][k] & c[i][k])
-  })
-}
-
 // Every part here has the branch's first term.
-simd fn count_in_narrowed(columns: Columns, edit branch: Branch) {
+simd fn count_all_of(columns: Columns, edit queries: List<Query>) {
   simd512.enable()
   length = columns.length
-  use_room(edit branch.queries, others => {
-    (a, b, c) = (
-      columns.part_of(others[0], 0, length),
-      columns.part_of(others[1], 0, length),
-      columns.part_of(others[2], 0, length),
-    )
+  use_room(edit queries, others => {
+    a = columns.part_of(others[0], 0, length)
+    b = columns.part_of(others[1], 0, length)
+    c = columns.part_of(others[2], 0, length)
     count_bits(length, (i, k) => a[i][k] & b[i][k] & c[i][k])
   })
 }

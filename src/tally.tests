@@ -91,6 +91,13 @@ test "every combination's parts are counted" {
   expect plant.table.count_parts(combinations) == combinations.map(terms => plant.count(terms))
 }
 
+test "so are those in a block of several tiles" {
+  plant = random_plant(5, [2 * tile_length + 5])
+  var rng = random.new(6)
+  combinations = List.filled_by(28, i => plant.random_terms(edit rng, i % value_counts.size))
+  expect plant.table.count_parts(combinations) == combinations.map(terms => plant.count(terms))
+}
+
 test "so are those of branches that are worth narrowing to" {
   attribute = each(0..value_counts.size)
   plant = random_plant(3, [7, 1])
@@ -107,7 +114,7 @@ test "a query is dropped exactly when its parts use up its room" {
   plant = random_plant(1, [5, 1, 2])
   var rng = random.new(2)
   combinations = List.filled_by(100, _ => plant.random_terms(edit rng, attribute))
-  var branches = plant.table.branches_by_attribute(combinations).flatten()
+  var branches = plant.table.branches_of(combinations)
   for edit branch in branches {
     for edit query in branch.queries {
       query.room = max(1, plant.count(combinations[query.tag]) + query.tag % 3 - 1)
