@@ -5,9 +5,10 @@ import unicode
 import csv/split
 import ./vocabulary { Outcome, Vocabulary }
 
-const rows_per_chunk = 1 << 16
+const min_chunk_rows = 4096
+const max_chunk_rows = 64_000
 const min_chunk_count = 16
-const min_chunk_size = 1 << 16
+const sample_size = 1 << 16
 const max_chunk_size = 1 << 24
 const rows_to_be_sure = 32  // The separator is guessed from the first 20.
 const line_endings = ascii_set("\r\n")
@@ -116,11 +117,13 @@ pub fn Sheet.of_chunk(header: Header, text: Str) -> Sheet {
   Sheet { header, text, chunk_bounds: [1, text.size] }
 }
 
-// A chunk's bit columns should fit the processor's cache, and each core should get several chunks.
+// A chunk's bit columns should fill several vectors and still fit the processor's cache, and each
+// core should get several chunks.
 pub fn chunk_size_for(first_lines: Str, file_size: Size) -> Size {
-  sample = first_lines.first_bytes(min_chunk_size)
-  row_size = sample.size / (sample.count("\n") + 1)
-  min(row_size * rows_per_chunk, file_size / min_chunk_count).clamp(min_chunk_size, max_chunk_size)
+  sample = first_lines.first_bytes(sample_size)
+  row_size = sample.size.ceil_div(sample.count("\n") + 1)
+  even_share = file_size / min_chunk_count
+  even_share.clamp(row_size * min_chunk_rows, row_size * max_chunk_rows).clamp(1, max_chunk_size)
 }
 
 fn column_names(text: Str, separator: csv.Separator) -> List<Text> {
