@@ -8,9 +8,9 @@ import ./bits { Column, Dealer, Selection }
 import ./block { Block }
 import ./codes { Codes }
 import ./counts { Counts, Minimum }
+import ./planes { Planes }
 import ./sheet { Heading }
 import ./tally { Packed, Table, Term }
-import ./planes
 
 pub data Attribute {
   name: Text,
@@ -48,16 +48,13 @@ pub fn Index.build(headings: [Heading], take blocks: List<Block>, minimum: Minim
   var failures = List<Column>(), known_failures = List<Column>()
   var packed = List.filled(blocks.size, List<Packed>())
   for attribute, one in take merged {
-    first = circumstances.size
+    first = Term(circumstances.size)
     for number, edit block in blocks {
       edit coded = block.attributes[attribute]
+      terms = one.slots[number].map(slot => if slot == 0 { unsearched } else { first + slot - 1 })
       packed[number].push(Packed {
-        planes: replace(edit coded.planes, planes.Planes {}),
-        terms: one.slots[number].map(slot => if slot == 0 {
-          unsearched
-        } else {
-          Term(first + slot - 1)
-        }),
+        planes: replace(edit coded.planes, Planes {}),
+        terms,
         part_counts: coded.part_counts.take(),
       })
     }
@@ -171,7 +168,7 @@ pub fn Index.select_failed(self, terms: [Size]) -> Selection {
   selected
 }
 
-// Counts the failed and passed parts of each combination, which has from one to four terms.
+// Counts the failed and passed parts of each combination, which has from one to five terms.
 pub fn Index.count(self, combinations: [List<Size>]) -> List<Counts> {
   var positions = Map<List<Term>, Size>()
   wanted = combinations.map(terms => {

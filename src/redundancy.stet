@@ -29,30 +29,71 @@ pub fn offer_unless_redundant(index: Index, edit ranking: Ranking, take findings
   ranking.settle()
 }
 
-// Says so for each finding.
+// Says so for each finding. A rival is a choice among the circumstances that cover the finding, so
+// it selects at least the same parts, and selects exactly them if its counts are the same.
 fn have_simpler_twins(index: Index, findings: [Finding]) -> List<Bool> {
-  covering = parallel.map(findings, found => covering_failures(index, found))
-  var has_twin = findings.map(found => found.counts == index.total)
+  covering = covering_circumstances(index, findings)
+  var has_twin = List.filled_by(findings.size, i => {
+    counts = findings[i].counts
+    counts == index.total or covering[i].any(rival => index.circumstances[rival].counts == counts)
+  })
 
-  // A twin stays one if it's joined by any of the finding's own circumstances, so it's enough to
-  // try rivals with one fewer than the finding. But single ones are few, and settle the tiny
-  // findings that have the most rivals.
-  mark_twins(index, findings, edit has_twin, parallel.filled_by(findings.size, i => {
-    found = findings[i]
-    if found.combination.size == 1 { return [] }
-    covering[i]
-      .filter(rival => index.circumstances[rival].counts == found.counts)
-      .map(rival => [rival])
-  }))
+  // A twin stays one if it's joined by the finding's own circumstances, so it's enough to try
+  // rivals with one fewer than the finding. A tiny finding has a great many, so they're tried in
+  // rounds.
+  var rivals = List<Rival>()
+  most_covering = covering.map(own => own.size).max() else 0
+  for last in 0..most_covering {
+    for i, finding in findings {
+      size = finding.combination.size
+      if has_twin[i] or size <= 2 or last >= covering[i].size { continue }
+      for earlier in take choices(covering[i][..last], size - 2) {
+        combination = earlier + [covering[i][last]]
+        if has_no_other_failure(index, combination, finding.combination) {
+          rivals.push(Rival { finding: i, combination })
+        }
+      }
 
-  mark_twins(index, findings, edit has_twin, parallel.filled_by(findings.size, i => {
-    combination = findings[i].combination
-    if has_twin[i] or combination.size <= 2 { return [] }
-    choices(covering[i], combination.size - 1)
-      .into_filtered(rival => { has_no_other_failure(index, rival, combination) })
-  }))
+      if rivals.size >= max_checked_at_once {
+        mark_twins(index, findings, rivals.take(), edit has_twin)
+      }
+    }
+  }
 
+  mark_twins(index, findings, rivals, edit has_twin)
   has_twin
+}
+
+type Rival { finding: Size, combination: Combination }
+
+fn mark_twins(index: Index, findings: [Finding], rivals: [Rival], edit has_twin: [Bool]) {
+  for i, counts in index.count(rivals.map(rival => rival.combination)) {
+    finding = rivals[i].finding
+    if counts == findings[finding].counts { has_twin[finding] = true }
+  }
+}
+
+// Returns the circumstances that all of each finding's parts have, but none for a single one.
+fn covering_circumstances(index: Index, findings: [Finding]) -> List<List<Size>> {
+  var covering = parallel.map(findings, finding => covering_failures(index, finding))
+  var extended = List<Combination>()
+  for i, finding in findings {
+    for other in covering[i] {
+      if not finding.combination.has(other) { extended.push(finding.combination + [other]) }
+    }
+  }
+
+  counts = index.count(extended)
+  var next = 0
+  for i, finding in findings {
+    covering[i].retain(other => {
+      if finding.combination.has(other) { return true }
+      next += 1
+      counts[next - 1] == finding.counts
+    })
+  }
+
+  covering
 }
 
 // Returns the circumstances that all of a finding's failed parts have. One that every part has
@@ -101,36 +142,4 @@ inline fn narrow_word(index: Index, combination: [Size], position: u32, word: u6
   var shared = word
   for circumstance in combination { shared &= index.failures[circumstance].word_at(position) }
   shared
-}
-
-// A rival is a twin if it has the finding's counts, and so has it with any one of the finding's
-// circumstances added. For then its parts are all among the finding's, and are as many.
-fn mark_twins(
-  index: Index,
-  findings: [Finding],
-  edit has_twin: [Bool],
-  rivals: [List<Combination>],
-) {
-  rival_counts = index.count(rivals.flatten())
-  var next = 0, checks = List<Combination>(), claims = List<(Size, Size)>()
-  for i, finding in findings {
-    for rival in rivals[i] {
-      next += 1
-      if rival_counts[next - 1] != finding.counts { continue }
-
-      added = finding.combination.filter(own => not rival.has(own))
-      for own in added { checks.push(rival + [own]) }
-      claims.push((i, added.size))
-    }
-  }
-
-  check_counts = index.count(checks)
-  next = 0
-  for (i, check_count) in claims {
-    if check_counts[next..next + check_count].all(counts => counts == findings[i].counts) {
-      has_twin[i] = true
-    }
-
-    next += check_count
-  }
 }

@@ -8,6 +8,11 @@ import ./index { Index }
 import ./ranking { Combination, Finding, Ranking, rank_key }
 import ./redundancy { offer_unless_redundant }
 
+const max_places = 1 << 20  // It doesn't try to fill more than this many.
+const min_leads = 8
+const min_tries = 32
+const max_guesses_per_lead = 256
+
 // Returns the single circumstances that the ranking admits.
 pub fn singles(index: Index, ranking: Ranking) -> List<Finding> {
   var found = List<Finding>()
@@ -22,13 +27,14 @@ pub fn singles(index: Index, ranking: Ranking) -> List<Finding> {
 
 // Adds some longer combinations to a ranking of the single ones.
 pub fn scout(index: Index, take ranking: Ranking, max_size: Size) -> Ranking {
-  places = min(ranking.places, 1 << 20)
-  lead_count = 8 + places / 16
+  places = min(ranking.places, max_places)
   var leads = singles(index, ranking.without_floor())
   for size in 2..=max_size {
     leads.sort_by(lead => rank_key(lead))
-    leads.truncate(if size == 2 { 8 + places / 128 } else { lead_count })
-    try_count = 32 + if size == max_size { places } else { places / 2 }
+
+    // A single circumstance has many more failures to go through than a longer lead does.
+    leads.truncate(min_leads + places / (if size == 2 { 128 } else { 16 }))
+    try_count = min_tries + if size == max_size { places } else { places / 2 }
     tried = best_extensions(index, leads, ranking, try_count)
     leads = []
     for i, counts in index.count(tried) {
@@ -50,10 +56,9 @@ fn best_extensions(
   ranking: Ranking,
   count: Size,
 ) -> List<Combination> {
-  var guesses = parallel
-    .filled_by(leads.size, lead => { guess_extensions(index, leads, lead, ranking) })
-    .flatten()
-  guesses.sort_by_int(guess => -Int(F32(guess.strength).bits()))
+  by_lead = parallel.filled_by(leads.size, lead => guess_extensions(index, leads, lead, ranking))
+  var guesses = by_lead.flatten()
+  sort_best_first(edit guesses)
 
   var best = Set<Combination>()
   for guess in guesses {
@@ -88,5 +93,11 @@ fn guess_extensions(index: Index, leads: [Finding], lead: Size, ranking: Ranking
     }
   }
 
-  guesses
+  sort_best_first(edit guesses)
+  copy guesses.first_items(max_guesses_per_lead)
+}
+
+// The bits of a positive number sort as it does.
+fn sort_best_first(edit guesses: [Guess]) {
+  guesses.sort_by_int(guess => -Int(F32(guess.strength).bits()))
 }

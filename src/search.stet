@@ -27,7 +27,7 @@ pub data Goal {
   batch_size: Size = 1 << 17,
 }
 
-const min_job_count = 12
+const min_job_count = 12  // If there are fewer attributes, each has several jobs.
 
 // Returns the strongest combinations, in order.
 pub fn strongest(index: Index, goal: Goal) -> List<Finding> {
@@ -35,12 +35,12 @@ pub fn strongest(index: Index, goal: Goal) -> List<Finding> {
   claim result.size <= goal.places
 
   var ranking = Ranking(index.total, goal.minimum, goal.places)
-  ranking.merge(rank_by_size(index, goal))
+  ranking.merge(search_all(index, goal))
   ranking.finish()
 }
 
 // Returns a ranking of single circumstances, and one for each job's longer combinations.
-fn rank_by_size(index: Index, goal: Goal) -> List<Ranking> {
+fn search_all(index: Index, goal: Goal) -> List<Ranking> {
   var singles = Ranking(index.total, goal.minimum, goal.places)
   offer_unless_redundant(index, edit singles, scouting.singles(index, singles))
   if goal.max_size == 1 { return [singles] }
@@ -136,21 +136,19 @@ fn Job.explore(edit self, first: Size, edit failures: Failures) {
   var shared = List.filled(failures.length, no_bits)
   @pending.push(Branch(Term(first)))
   for i, second in failures.steps {
-    @add_pending([second.circumstance; 3], second.failed)
+    @add_pending(second, second, second)
     if @goal.max_size == 2 { continue }
 
     pair = failures.column(second)
     failures.keep_viable(edit thirds, pair, steps_after(failures.steps, i), @cutoff.min_failures)
     for j, third in thirds {
-      @add_pending([second.circumstance, third.circumstance, third.circumstance], third.failed)
+      @add_pending(second, third, third)
       candidates = steps_after(thirds, j)
       if @goal.max_size == 3 or candidates.is_empty() { continue }
 
       _ = planes.intersect(edit shared, pair, failures.column(third))
       failures.keep_viable(edit fourths, shared, candidates, @cutoff.min_failures)
-      for fourth in fourths {
-        @add_pending([second.circumstance, third.circumstance, fourth.circumstance], fourth.failed)
-      }
+      for fourth in fourths { @add_pending(second, third, fourth) }
     }
   }
 
@@ -163,16 +161,17 @@ inline fn steps_after(steps: [Step], i: Size) -> [Step] {
   rest[rest.partition_point(step => step.attribute == steps[i].attribute)..]
 }
 
-// Adds a combination to the branch that's being explored.
-inline fn Job.add_pending(edit self, others: [Term; 3], failed: Size) {
+// Adds a combination to the branch that's being explored. A short one repeats its last step.
+inline fn Job.add_pending(edit self, second: Step, third: Step, last: Step) {
   if @pending_count >= @goal.batch_size {
     first = @pending[@pending.size - 1].first
     @count_pending()
     @pending.push(Branch(first))
   }
 
-  room = failed + @cutoff.passed_limit(failed)
-  @pending[@pending.size - 1].queries.push(Query { others, tag: failed, room })
+  others = [second.circumstance, third.circumstance, last.circumstance, last.circumstance]
+  room = last.failed + @cutoff.passed_limit(last.failed)
+  @pending[@pending.size - 1].queries.push(Query { others, tag: last.failed, room })
   @pending_count += 1
 }
 

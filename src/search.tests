@@ -6,10 +6,13 @@ import ./sheet { Layout, Sheet }
 const any_size = Minimum { parts: 1, failures: 1 }
 const everything = Goal { minimum: any_size, max_size: 4, places: 10_000 }
 
-fn found_in(text: Str, goal: Goal = everything) -> List<Text> {
+fn index_of(text: Str, minimum: Minimum) -> Index {
   sheet = Sheet.open(text, Layout {}, text.size / 16 + 1)
-  index =
-    Index.build(sheet.header.headings, read_blocks(sheet, goal.minimum.failures), goal.minimum)
+  Index.build(sheet.header.headings, read_blocks(sheet, minimum.failures), minimum)
+}
+
+fn found_in(text: Str, goal: Goal = everything) -> List<Text> {
+  index = index_of(text, goal.minimum)
   strongest(index, goal).map(finding => {
     names = finding.combination.map(position => {
       circumstance = index.circumstances[position]
@@ -129,4 +132,23 @@ test "twins that are equally simple are both kept" {
 test "a combination with circumstances that every part has doesn't set the cutoff" {
   text = "a,b,c,d,result\n0,0,1,1,fail\n0,0,0,1,pass\n0,0,1,0,pass\n0,0,0,0,pass\n"
   expect found_in(text, Goal { ..everything, places: 2 }) == ["c=1 + d=1: 1/1", "c=1: 1/2"]
+}
+
+test "a finding with thousands of rivals is omitted if only the last is its twin" {
+  // The first 32 columns agree with the failure in every row but the last. The rest come in a
+  // group of four and one of three, and each group singles out the failure.
+  names = List.filled_by(32, i => "n{i}").join(",")
+  rows = [
+    "1,1,1,1,1,1,1,fail", "0,1,1,1,0,1,1,pass", "1,0,1,1,1,0,1,pass", "1,1,0,1,1,1,0,pass",
+    "1,1,1,0,1,1,0,pass",
+  ]
+  var text = "{names},a,b,c,d,x,y,z,result\n"
+  for row in rows { text.add("{"1,".repeat(32)}{row}\n") }
+  text.add("{"0,".repeat(39)}pass\n")
+
+  index = index_of(text, any_size)
+  finding = Finding { combination: [32, 33, 34, 35], counts: Counts { failed: 1 }, strength: 1.0 }
+  var ranking = Ranking(index.total, any_size, 1)
+  offer_unless_redundant(index, edit ranking, [finding])
+  expect ranking.finish().is_empty()
 }

@@ -22,7 +22,7 @@ pub data Table {
 
 // Counts the parts that have its branch's first term and all of these others, which may be
 // repeated. Each part uses up some `room`. The `tag` is for the caller.
-pub data Query { others: [Term; 3], tag: Size, room: Int }
+pub data Query { others: [Term; 4], tag: Size, room: Int }
 
 // `terms` has all the other terms of the queries, as they were when there were `listed_count`.
 pub type Branch {
@@ -30,6 +30,7 @@ pub type Branch {
   pub queries: List<Query> = [],
   terms: List<Term> = [],
   listed_count: Size = 0,
+  has_fifth_term: Bool = false,
 }
 
 pub fn Branch.new(first: Term) -> Branch { Branch { first } }
@@ -50,7 +51,7 @@ const max_shares = 12
 const max_combinations_at_once = 1 << 14
 const unlimited = Int.max_value()
 
-// A combination has from one to four terms. It's quickest if the rarest comes first.
+// A combination has from one to five terms. It's quickest if the rarest comes first.
 pub fn Table.count_parts(self, combinations: [List<Term>]) -> List<Size> {
   var counts = List<Size>()
   for some_of in combinations.chunks(max_combinations_at_once) {
@@ -71,7 +72,7 @@ fn Table.branches_of(self, combinations: [List<Term>]) -> List<Branch> {
   var branches = Map<Term, Branch>()
   for tag, terms in combinations {
     last = terms.size - 1
-    others = [terms[min(1, last)], terms[min(2, last)], terms[last]]
+    others = [terms[min(1, last)], terms[min(2, last)], terms[min(3, last)], terms[last]]
     edit branch = branches.get_or_insert(terms[0], Branch(terms[0]))
     branch.queries.push(Query { others, tag, room: unlimited })
   }
@@ -198,6 +199,7 @@ fn Counter.list_terms(edit self, edit branch: Branch) {
 
   branch.terms.clear()
   branch.listed_count = branch.queries.size
+  branch.has_fifth_term = branch.queries.any(query => query.others[3] != query.others[2])
   for query in branch.queries {
     for term in query.others {
       if not replace(edit @is_listed[term], true) { branch.terms.push(term) }
@@ -236,7 +238,12 @@ simd fn Counter.count_tile(edit self, block: [Packed], tile_start: Size, edit br
       b = columns.part_of(others[0], start, length)
       c = columns.part_of(others[1], start, length)
       d = columns.part_of(others[2], start, length)
-      count += count_bits(length, (i, k) => a[i][k] & b[i][k] & c[i][k] & d[i][k])
+      if others[3] == others[2] {
+        count += count_bits(length, (i, k) => a[i][k] & b[i][k] & c[i][k] & d[i][k])
+      } else {
+        e = columns.part_of(others[3], start, length)
+        count += count_bits(length, (i, k) => a[i][k] & b[i][k] & c[i][k] & d[i][k] & e[i][k])
+      }
     }
 
     count
@@ -266,7 +273,9 @@ const queries_per_pass = 100
 const queries_per_column = 2
 
 fn Counter.is_worth_narrowing(self, block: [Packed], branches: [Branch], siblings: [Size]) -> Bool {
-  if siblings.any(i => @codes[branches[i].first] == any_value) { return false }
+  if siblings.any(i => @codes[branches[i].first] == any_value or branches[i].has_fifth_term) {
+    return false
+  }
 
   key = block[@table.attribute_of[branches[siblings[0]].first]]
   saved = siblings.sum(i => {
@@ -334,7 +343,7 @@ simd fn Counter.count_narrowed(
   }
 }
 
-// Every part here has the branch's first term.
+// Every part here has the branch's first term, and no query has a fifth.
 simd fn count_all_of(columns: Columns, edit queries: List<Query>) {
   simd512.enable()
   length = columns.length
@@ -346,7 +355,7 @@ simd fn count_all_of(columns: Columns, edit queries: List<Query>) {
   })
 }
 
-inline fn use_room(edit queries: List<Query>, count: fn([Term; 3]) -> Size) {
+inline fn use_room(edit queries: List<Query>, count: fn([Term; 4]) -> Size) {
   var least_room = unlimited
   for edit query in queries {
     query.room -= count(query.others)

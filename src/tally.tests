@@ -72,7 +72,7 @@ fn Plant.count(self, terms: [Term]) -> Size {
 // Takes most terms from one part, so that the combination is seldom empty.
 fn Plant.random_terms(self, edit rng: random.Rng, first_attribute: Size) -> List<Term> {
   part = rng.below(@values[0].size)
-  List.filled_by(1 + rng.below(4), i => {
+  List.filled_by(1 + rng.below(5), i => {
     attribute = if i == 0 { first_attribute } else { rng.below(value_counts.size) }
     value = @values[attribute][if rng.below(8) == 0 { 0 } else { part }]
     if value is some(term) and term < @table.circumstance_count and rng.below(6) != 0 {
@@ -99,12 +99,12 @@ test "so are those in a block of several tiles" {
 }
 
 test "so are those of branches that are worth narrowing to" {
-  attribute = each(0..value_counts.size)
+  (attribute, max_size) = (each(0..value_counts.size), each(4, 5))
   plant = random_plant(3, [7, 1])
   var rng = random.new(4)
   distinct = List
     .filled_by(60, _ => plant.random_terms(edit rng, attribute))
-    .filter(terms => terms[0] < plant.table.circumstance_count)
+    .filter(terms => terms[0] < plant.table.circumstance_count and terms.size <= max_size)
   counts = distinct.map(terms => plant.count(terms))
   expect plant.table.count_parts(distinct.repeat(100)) == counts.repeat(100)
 }
