@@ -8,6 +8,7 @@ import ./index { Index }
 import ./ranking { Combination, Finding, Ranking, rank_key }
 
 const max_checked_at_once = 4096
+const max_quickly_checked = 8  // covering circumstances
 
 // Offers the findings that have no simpler twin. Those that are too weak to get a place after the
 // others have been offered aren't checked.
@@ -73,9 +74,14 @@ fn mark_twins(index: Index, findings: [Finding], rivals: [Rival], edit has_twin:
   }
 }
 
-// Returns the circumstances that all of each finding's parts have, but none for a single one.
+// Returns the circumstances that all of each finding's parts have, or none if it surely has no
+// twin.
 fn covering_circumstances(index: Index, findings: [Finding]) -> List<List<Size>> {
-  var covering = parallel.map(findings, finding => covering_failures(index, finding))
+  var covering = parallel.map(findings, finding => {
+    candidates = covering_failures(index, finding)
+    if may_have_twin(index, finding.combination, candidates) { candidates } else { [] }
+  })
+
   var extended = List<Combination>()
   for i, finding in findings {
     for other in covering[i] {
@@ -94,6 +100,12 @@ fn covering_circumstances(index: Index, findings: [Finding]) -> List<List<Size>>
   }
 
   covering
+}
+
+// If there are few rivals, their failures nearly always rule them all out, with nothing to count.
+fn may_have_twin(index: Index, combination: [Size], covering: [Size]) -> Bool {
+  covering.size > max_quickly_checked or choices(covering, combination.size - 1)
+    .any(rival => { has_no_other_failure(index, rival, combination) })
 }
 
 // Returns the circumstances that all of a finding's failed parts have. One that every part has
