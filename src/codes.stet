@@ -5,8 +5,6 @@ pub type Codes { narrow: List<u8> = [], wide: List<u32> = [] }
 
 pub fn Codes.new() -> Codes { Codes {} }
 
-pub fn Codes.size(self) -> Size { @narrow.size + @wide.size }
-
 pub inline fn Codes.at(self, i: Size) -> u32 {
   if @wide.is_empty() { @narrow[i] } else { @wide[i] }
 }
@@ -47,5 +45,5 @@ test "codes are kept, whatever their size" (small: List<u8>, any: List<u32>) {
   for code in expected { codes.push(code) }
   codes.pick(List<Size>.filled_by(expected.size, i => i).reversed(), edit picked)
   expect codes.list() == expected and picked == expected.reversed()
-  expect List.filled_by(codes.size(), i => codes.at(i)) == expected
+  expect List.filled_by(expected.size, i => codes.at(i)) == expected
 }

@@ -160,7 +160,7 @@ inline fn ShortCache.read_with<word_count, table_count>(
       for k in 0..group_size { slots[k] = hashes[k] >> (32 - slot_bits) }
       for w in 0..word_count {
         own = @tables[t][w]
-        for k in 0..group_size { last[k] = own[slots[k] % slot_count] }
+        for k in 0..group_size { last[k] = own[slots[k]] }
         for k in 0..group_size {
           differences[k] |= words[w][k]
             ^ (if w == word_count - 1 { last[k] & key_bits } else { last[k] })

@@ -53,10 +53,10 @@ def read_finding(section):
     return finding, {label: [int(failed), int(parts)] for label, failed, parts, _ in rows}
 
 
-def search(**environment):
-    command = [os.environ["PROGRAM"], "parts.csv"]
+def search(arguments="parts.csv", before="", **environment):
     return subprocess.check_output(
-        command, text=True, timeout=MAX_SECONDS, env={**os.environ, **environment}
+        f'{before} "$PROGRAM" {arguments}',
+        shell=True, text=True, timeout=MAX_SECONDS, env={**os.environ, **environment},
     )
 
 
@@ -69,6 +69,15 @@ start = time.monotonic()
 report = search()
 print(f"searched {PARTS:,} parts in {time.monotonic() - start:.2f} s")
 assert search(STET_CORES="1") == report, "one core gives a different report"
+assert search("< parts.csv") == report, "a redirected file gives a different report"
+assert search("", before="cat parts.csv |") == report, "a pipe gives a different report"
+
+# A long list has a low cutoff, so there are enough combinations to narrow the blocks for.
+long_report = search("parts.csv --top 1000")
+assert long_report.startswith(report), "a long list starts differently"
+for section in long_report.split("\n\n")[100::300]:
+    finding, table = read_finding(section)
+    assert table == direct_counts(columns, finding), finding
 
 findings = [read_finding(section) for section in report.split("\n\n")[1:]]
 assert len(findings) == 10, report

@@ -22,6 +22,15 @@ printf 'machine,shift,result\nM1,night,fail\nM1,day,pass\nM2,night,pass\n' > par
 expect_exit 0 "$PROGRAM" --min-parts 1 --min-failures 1 parts.csv
 expect_text out '1. machine=M1 + shift=night'
 
+# A named pipe can only be opened once, and a redirected file has no name to be opened by.
+mv out from_file
+mkfifo pipe
+cat parts.csv > pipe &
+expect_exit 0 "$PROGRAM" --min-parts 1 --min-failures 1 pipe
+cmp out from_file
+expect_exit 0 "$PROGRAM" --min-parts 1 --min-failures 1 < parts.csv
+cmp out from_file
+
 if [ -w /dev/full ]; then
   expect_exit 3 sh -c '"$PROGRAM" parts.csv > /dev/full'
   expect_text err 'the output is incomplete'
