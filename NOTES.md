@@ -31,3 +31,4 @@
 - Of equally strong findings, the shorter comes first, and then the one whose columns and values do.
   The report doesn't depend on the order of the rows or the number of cores.
 - Control characters in names and values are printed as U+FFFD.
+- A file that changes while it's being read in pieces is read again, whole.

@@ -179,6 +179,7 @@ pub inline fn count_bits(length: Size, lane_at: fn(Size, Size) -> u32) -> Size {
 
   var counts = no_bits
   for i in 0..length {
+    // This shows that a lane can't overflow, so the hottest loops need no test for it.
     invariant every k in 0..lanes { counts[k] <= lane_bits * i }
 
     for k in 0..lanes { counts[k] += u32(lane_at(i, k).count_ones()) }
