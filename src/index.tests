@@ -1,3 +1,4 @@
+import random
 import ./reading { read_blocks }
 import ./sheet { Layout, Sheet }
 
@@ -48,3 +49,69 @@ test "a part has the same bit in every column, across words and chunks" {
 }
 
 test "a header alone is an index of no parts" { expect index_of("a,result\n").total == Counts {} }
+
+// What the lots of some consecutive parts are like. Those that are mostly unique crowd a chunk.
+type Lots = few | hundreds | unique_and_few | all_unique | all_missing
+
+data Stretch { lots: Lots, failure_tenths: Int where 0 <= it <= 3 }
+data Part { lot: Text?, shift: Int, has_failed: Bool }
+
+fn parts_in(stretches: [Stretch], seed: u64) -> List<Part> {
+  var rng = random.new(seed), parts = List<Part>()
+  for stretch in stretches {
+    for _ in 0..1200 {
+      (common, own) = ("L{rng.below(3)}", "U{parts.size}")
+      lot: Text? = match stretch.lots {
+        :few => common
+        :hundreds => "L{rng.below(200)}"
+        :unique_and_few => if rng.below(40) == 0 { common } else { own }
+        :all_unique => own
+        :all_missing => none
+      }
+
+      parts.push(Part {
+        lot: if rng.below(50) == 0 { none } else { lot },
+        shift: rng.below(2),
+        has_failed: rng.below(10) < stretch.failure_tenths,
+      })
+    }
+  }
+
+  parts
+}
+
+fn count_where(parts: [Part], is_wanted: fn(Part) -> Bool) -> Counts {
+  failed = parts.count(part => part.has_failed and is_wanted(part))
+  Counts { failed, passed: parts.count(is_wanted) - failed }
+}
+
+type FewFailures = Int where 1 <= it <= 8
+
+test "lots are counted exactly, whichever chunks are crowded" (
+  stretches: [Stretch; 4],
+  seed: u64,
+  failures: FewFailures,
+) {
+  parts = parts_in(stretches, seed)
+  var text = "lot,shift,result\n", lots = Map<Text, Counts>()
+  for part in parts {
+    text.add("{part.lot else ""},{part.shift},{if part.has_failed { "fail" } else { "pass" }}\n")
+    edit counts = lots.get_or_insert(part.lot else continue, Counts {})
+    if part.has_failed { counts.failed += 1 } else { counts.passed += 1 }
+  }
+
+  index = index_of(text, Minimum { parts: 1, failures })
+  found = index.circumstances.filter(one => one.attribute == 0).map(one => (one.value, one.counts))
+  lots.retain((_, counts) => counts.failed >= failures)
+  expect Map.of_pairs(found) == lots and found.size == lots.size
+  expect index.attributes[0].missing == parts.count(part => part.lot is none)
+
+  // The columns agree too, and a lot that's too rare to search is still another lot.
+  shift = index.circumstances.find_where(one => one.attribute == 1 and one.value == "1") else return
+  for position, (lot, _) in found.first_items(3) {
+    expect index.count([[position, shift], [index.known(0), shift]]) == [
+      count_where(parts, part => part.lot == lot and part.shift == 1),
+      count_where(parts, part => part.lot is not none and part.shift == 1),
+    ]
+  }
+}

@@ -53,7 +53,8 @@ test "it reports on a file or on standard input" with scenarios {
 
 // Reads a row of a finding's table back, as its failures and its parts.
 fn printed_counts(line: Str) -> (Int, Int) {
-  [.., failed, parts, _] = line.words().list() else panic("a row ends with three numbers")
+  [.., failed, parts, _] =
+    line.replace(",", "").words().list() else panic("a row ends with three numbers")
   (failed.to_int() else panic("it's a count"), parts.to_int() else panic("it's a count"))
 }
 
@@ -195,4 +196,29 @@ test "a large file gets the same answer as it does from a pipe" with scenarios {
       and piped.stdout.contains("serial=again") == (exit_code == 0)
     expect run_command("--min-parts 5 large.csv") == piped
   })
+}
+
+// The first parts alternate between two lots in runs of 100, and every tenth of L1's fails. The
+// later ones have so many lots that their chunks are crowded.
+fn report_on_lots(early_count: Size, later_row: fn(Size) -> Text) -> Text {
+  var text = "lot,result\n"
+  for part in 0..early_count {
+    lot = part / 100 % 2
+    text.add("L{lot},{if lot == 1 and part % 10 == 0 { "fail" } else { "pass" }}\n")
+  }
+
+  for part in early_count..100_000 { text.add(later_row(part)) }
+  goal = Goal { minimum: Minimum { parts: 30, failures: 5 }, max_size: 4, places: 10 }
+  analyze(text, Layout {}, goal)
+}
+
+test "a lot is counted in crowded chunks, even if it only fails in others" {
+  lines = report_on_lots(25_000, part => "L{if part % 100 == 0 { 1 } else { part }},pass\n").lines()
+  expect lines[2] == "1. lot=L1" and lines.size == 8
+  expect lines[5..].map(printed_counts) == [(1250, 13_250), (0, 86_750), (0, 86_750)]
+}
+
+test "lots that are too rare to search don't add up to a finding" {
+  output = report_on_lots(50_000, part => "L{part},{if part % 5 == 0 { "fail" } else { "pass" }}\n")
+  expect output.starts_with("100,000 parts, 12,500 failed (12.50%)\n\nNo combination ")
 }
