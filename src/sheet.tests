@@ -63,3 +63,25 @@ test "each row is read once, wherever the chunks end" (cells: List<Cell>, uses_c
   expect rows_of(lines.join(if uses_cr { "\r\n" } else { "\n" }))
     == cells.map(cell => "passed: a={cell.value}")
 }
+
+// The header can be split either way, and suggests commas. So do the rows, until one has none.
+fn ambiguous_file(rows_with_commas: Size) -> Text {
+  "a,result,b;result\n" + "x,fail,y;pass\n".repeat(rows_with_commas) + "y;pass\n".repeat(40)
+}
+
+test "a header that's read from a file's first lines has the whole file's separator" {
+  text = ambiguous_file(each(0..40))
+  whole = Header.read(text, Layout {})
+  var head = ""
+  for line in text.lines() {
+    head.add("{line}\n")
+    if Header.of_head(head, Layout {}) is some(header) { expect header == whole }
+  }
+
+  expect Header.of_head(head, Layout {}) == whole
+}
+
+test "the first lines of those files do mislead" {
+  expect Header.read("a,result,b;result\n", Layout {}).separator == ','
+  expect Header.read(ambiguous_file(18), Layout {}).separator == ';'
+}
