@@ -1,10 +1,12 @@
 #!/usr/bin/env python3
-"""Searches a million parts with the built program, $PROGRAM, and recounts each finding."""
+"""Searches a million parts with the built program, $PROGRAM, and checks its whole report."""
 import collections
 import os
 import random
 import subprocess
 import time
+
+import plain
 
 PARTS = 1_000_000
 VALUE_COUNTS = {"machine": 12, "shift": 3, "lot": 2000, "supplier": 6, "tool": 8, "operator": 60}
@@ -78,6 +80,8 @@ assert long_report.startswith(report), "a long list starts differently"
 for section in long_report.split("\n\n")[100::300]:
     finding, table = read_finding(section)
     assert table == direct_counts(columns, finding), finding
+
+plain.expect_report(long_report, plain.Parts(columns).report(top=1000), "a million parts")
 
 findings = [read_finding(section) for section in report.split("\n\n")[1:]]
 assert len(findings) == 10, report
