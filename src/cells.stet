@@ -3,9 +3,12 @@
 // Each row has a cursor at the start of its next cell. A cell is loaded as one or more words, and
 // is cut at its terminator. Only the most ordinary cells are read here. For any other the loop
 // stops, so that the scanner can read that one with plain code.
+part proofs/cells
+
 import masks
 import cpu/simd
 import cpu/simd512
+import ./keys { cell_at, has_key_bytes, key_byte, spans_cell }
 import ./planes { Batch, batch_size }
 
 const group_size = 8  // The rows in one vector.
@@ -24,6 +27,29 @@ type Lanes = [u64; group_size]
 // Where a loop stopped. `unread` has a bit for each row from `row` to `next` that wasn't read, and
 // whose cursor hasn't moved.
 pub data Stop { row: Size, unread: u32, next: Size }
+
+// Whether a loop that began at `first` read this row.
+pub spec fn Stop.has_read(self, first: Int, row: Int) -> Bool {
+  first <= row < @next and not has_bit32(@unread, row - @row)
+}
+
+// Whether a loop that began at `first` stopped after a whole group, moved only the cursors of the
+// rows that it read, and kept the codes of the rows before it.
+pub spec fn Stop.is_tidy(
+  self,
+  first: Int,
+  rows_per_group: Int,
+  cursors: (Batch, Batch),
+  codes: (Batch, Batch),
+) -> Bool {
+  first <= @row <= @next <= batch_size
+    and @next % rows_per_group == 0
+    and (every k in 0..32 { @row + k < @next or not has_bit32(@unread, k) })
+    and every row in 0..batch_size {
+      (@has_read(first, row) or cursors.0[row] == cursors.1[row])
+        and (row >= first or codes.0[row] == codes.1[row])
+    }
+}
 
 pub const finished = Stop { row: batch_size, unread: 0, next: batch_size }
 
@@ -50,13 +76,32 @@ inline fn through_zero_byte(word: u64) -> u64 {
 type Cut<n> { words: [Lanes; n], sizes: Lanes }
 
 inline fn cut<n>(text: [u8], starts: Lanes, terminator: u8) -> Cut<n> {
+  proved require 1 <= n <= max_words
+  claim every k in 0..group_size {
+    starts[k] + 8 * n <= text.size
+      and is_cut(result.words, result.sizes, k, n, cell_at(text, starts[k], terminator), terminator)
+  }
+
   var words = [[u64(0); group_size]; n]
   var sizes = [u64(0); group_size]
   var open = [u64.max_value(); group_size]
   for w in 0..n {
+    invariant every j in 0..group_size {
+      cell = cell_at(text, starts[j], terminator)
+      (w == 0 or starts[j] + 8 * w <= text.size)
+        and is_cut(words, sizes, j, w, cell, terminator)
+        and open[j] == open_after(cell, w)
+    }
+
     var loaded = [u64(0); group_size]
     for k in 0..group_size { loaded[k] = text.load_le64(Int(starts[k]) + 8 * w) }
     for k in 0..group_size {
+      invariant every j in 0..group_size {
+        (cell, done) = (cell_at(text, starts[j], terminator), if j < k { w + 1 } else { w })
+        is_cut(words, sizes, j, done, cell, terminator) and open[j] == open_after(cell, done)
+      }
+
+      proof cuts_word(text, starts[k], terminator, w)
       word = loaded[k] ^ (u64(terminator) * each_byte)
       mask = through_zero_byte(word) & open[k]
       words[w][k] = word & mask
@@ -69,6 +114,8 @@ inline fn cut<n>(text: [u8], starts: Lanes, terminator: u8) -> Cut<n> {
 }
 
 inline fn load_group(cursors: Batch, group: Size) -> Lanes {
+  claim every k in 0..group_size { result[k] == cursors[group * group_size + k] }
+
   var starts = [u64(0); group_size]
   for k in 0..group_size { starts[k] = cursors[group * group_size + k] }
   starts
@@ -83,8 +130,22 @@ inline fn advance(
   sizes: Lanes,
   doubts: Lanes,
 ) -> u32 {
+  proved require group < group_count
+  claim every k in 0..32 { has_bit32(result, k) == (k < group_size and doubts[k] != 0) }
+  claim every row in 0..batch_size {
+    k = row - group * group_size
+    cursors[row]
+      == if 0 <= k < group_size {
+        starts[k] + if doubts[k] != 0 { 0 } else { sizes[k] }
+      } else {
+        (old cursors)[row]
+      }
+  }
+
   var unread: u32 = 0
   for k in 0..group_size {
+    invariant every j in 0..32 { has_bit32(unread, j) == (j < k and doubts[j] != 0) }
+
     unread |= if doubts[k] != 0 { u32(1) << k } else { 0 }
   }
 
@@ -205,11 +266,15 @@ inline fn Cache.read_words<n>(
 
 // What a cell that's skipped mustn't be. `missing` has a bit for each word for missing information,
 // which is chosen by the word's size and its first letter in any case.
-pub type Suspects { separator: u8, missing: u64 }
+pub type Suspects { pub readonly separator: u8, missing: u64 }
 
 pub fn Suspects.new(separator: u8, missing_words: [Text]) -> Suspects {
+  claim result.separator == separator and result.include(missing_words)
+
   var missing: u64 = 0
-  for word in missing_words {
+  for i, word in missing_words {
+    invariant Suspects { separator, missing }.include(missing_words[..i])
+
     if not word.is_empty() {
       missing |= u64(1) << signature(word.bytes[0], u64(word.size + 1))
     }
@@ -218,8 +283,41 @@ pub fn Suspects.new(separator: u8, missing_words: [Text]) -> Suspects {
   Suspects { separator, missing }
 }
 
+pub spec fn Suspects.include(self, missing_words: [Text]) -> Bool {
+  every word in missing_words { word.is_empty() or @could_be_missing(word.bytes) }
+}
+
+spec fn Suspects.could_be_missing(self, cell: [u8]) -> Bool {
+  cell.size > 0 and has_bit(@missing, (Int(cell[0] & 31) + 9 * (cell.size + 1)) % 64)
+}
+
+// Whether a cell may be skipped.
+pub spec fn Suspects.rule_out(self, cell: [u8]) -> Bool {
+  cell.size > 0
+    and not @could_be_missing(cell)
+    and every byte in cell { '"' < byte < 128 and byte != @separator }
+}
+
+// No cell that may be skipped is a word for missing information, in any case.
+pub proof fn is_no_missing_word(suspects: Suspects, missing_words: [Text], cell: [u8]) {
+  require suspects.include(missing_words), suspects.rule_out(cell)
+  claim every word in missing_words { not cell.equals_no_case_ascii(word.bytes) }
+
+  prove every word in missing_words { not cell.equals_no_case_ascii(word.bytes) } by {
+    prove cell[0].lower_ascii() == word.bytes[0].lower_ascii()
+    prove cell[0] & 31 == word.bytes[0] & 31
+  }
+}
+
 inline fn signature(first_byte: u64, size: u64) -> Int {
+  claim result == (Int(first_byte & 31) + 9 * size) % 64
+
   Int(((first_byte & 31) + 9 * (size & 63)) & 63)
+}
+
+pub spec fn Cutter.may_skip(self, text: [u8], start: Int, next: Int, suspects: Suspects) -> Bool {
+  spans_cell(text, start, next, @terminator)
+    and suspects.rule_out(cell_at(text, start, @terminator))
 }
 
 // Passes over the cells that surely have a value, from a row on, and writes code 1 for them. They
@@ -233,6 +331,14 @@ pub simd fn Cutter.skip(
   first: Size,
   suspects: Suspects,
 ) -> Stop {
+  proved require first % group_size == 0 and first < batch_size
+  claim result.is_tidy(first, group_size, (old cursors, cursors), (old codes, codes))
+  claim every row in 0..batch_size {
+    if result.has_read(first, row) {
+      @may_skip(text, (old cursors)[row], cursors[row], suspects) and codes[row] == 1
+    }
+  }
+
   simd512.enable()
   simd.enable_gathers()
   match @words {
@@ -250,22 +356,31 @@ inline fn Cutter.skip_words<n>(
   first: Size,
   suspects: Suspects,
 ) -> Stop {
+  proved require first % group_size == 0 and first < batch_size and 1 <= n <= max_words
+  claim result.is_tidy(first, group_size, (old cursors, cursors), (old codes, codes))
+  claim every row in 0..batch_size {
+    if result.has_read(first, row) {
+      @may_skip(text, (old cursors)[row], cursors[row], suspects) and codes[row] == 1
+    }
+  }
+
   terminator = @terminator
-  (terminators, separators) = (u64(terminator) * each_byte, u64(suspects.separator) * each_byte)
   for group in first / group_size..group_count {
-    starts = load_group(cursors, group)
-    cells = cut<n>(text, starts, terminator)
-    var doubts = [u64(0); group_size]
-    for k in 0..group_size {
-      size = cells.sizes[k]
-      could_be_missing = (suspects.missing >> signature(cells.words[0][k] ^ terminators, size)) & 1
-      doubts[k] = could_be_missing | (cells.words[n - 1][k] >> 56) | (if size == 1 { 1 } else { 0 })
+    invariant every row in 0..batch_size {
+      if first <= row < group * group_size {
+        @may_skip(text, (old cursors)[row], cursors[row], suspects) and codes[row] == 1
+      } else {
+        cursors[row] == (old cursors)[row] and codes[row] == (old codes)[row]
+      }
     }
 
-    for w in 0..n {
-      for k in 0..group_size {
-        doubts[k] |= unusual_bytes(cells.words[w][k], terminators, separators)
-      }
+    starts = load_group(cursors, group)
+    cells = cut<n>(text, starts, terminator)
+    doubts = suspects.doubts_about(cells, terminator)
+    prove every k in 0..group_size {
+      doubts[k] != 0 or @may_skip(text, starts[k], starts[k] + cells.sizes[k], suspects)
+    } by {
+      is_ruled_out(cells, k, cell_at(text, starts[k], terminator), terminator, suspects)
     }
 
     for k in 0..group_size { codes[group * group_size + k] = 1 }
@@ -277,14 +392,52 @@ inline fn Cutter.skip_words<n>(
   finished
 }
 
+// A lane is 0 only if its cell may be skipped.
+inline fn Suspects.doubts_about<n>(self, cells: Cut<n>, terminator: u8) -> Lanes {
+  proved require 1 <= n
+  claim every k in 0..group_size {
+    result[k] != 0 or looks_ordinary(cells, k, n, terminator, self)
+  }
+
+  (terminators, separators) = (u64(terminator) * each_byte, u64(@separator) * each_byte)
+  var doubts = [u64(0); group_size]
+  for k in 0..group_size {
+    invariant every j in 0..k {
+      doubts[j] != 0 or looks_ordinary(cells, j, 0, terminator, self)
+    }
+
+    size = cells.sizes[k]
+    could_be_missing = (@missing >> signature(cells.words[0][k] ^ terminators, size)) & 1
+    doubts[k] = could_be_missing | (cells.words[n - 1][k] >> 56) | (if size == 1 { 1 } else { 0 })
+  }
+
+  for w in 0..n {
+    invariant every j in 0..group_size {
+      doubts[j] != 0 or looks_ordinary(cells, j, w, terminator, self)
+    }
+
+    for k in 0..group_size {
+      invariant every j in 0..group_size {
+        doubts[j] != 0 or looks_ordinary(cells, j, if j < k { w + 1 } else { w }, terminator, self)
+      }
+
+      doubts[k] |= unusual_bytes(cells.words[w][k], terminators, separators)
+    }
+  }
+
+  doubts
+}
+
 // It isn't 0 if a cut word has a byte that's a separator, is beyond ASCII, or is a quote or less.
 inline fn unusual_bytes(word: u64, terminators: u64, separators: u64) -> u64 {
-  in_cell = (((word & ~top_bits) +% ~top_bits) | word) & top_bits
   written = word ^ terminators
   is_low = written -% (u64('"') + 1) * each_byte
   is_separator = (written ^ separators) -% each_byte
-  (written | is_low | is_separator) & in_cell
+  (written | is_low | is_separator) & nonzero_bytes(word)
 }
+
+// Sets the top bit of each byte that isn't 0.
+inline fn nonzero_bytes(word: u64) -> u64 { (((word & ~top_bits) +% ~top_bits) | word) & top_bits }
 
 // Finding rows may write this many starts more than a batch needs.
 pub const spare_starts = 66

@@ -1,0 +1,146 @@
+part of cells
+
+// Whether lane k has the first `count` words of a cell's key, and its size as far as those go.
+spec fn is_cut(
+  words: [Lanes],
+  sizes: Lanes,
+  k: Int,
+  count: Int,
+  cell: [u8],
+  terminator: u8,
+) -> Bool {
+  0 <= k < group_size
+    and count <= words.size
+    and sizes[k] == min(cell.size + 1, 8 * count)
+    and every w in 0..count { has_key_bytes(words[w][k], 8, cell, terminator, 8 * w) }
+}
+
+spec fn open_after(cell: [u8], word_count: Int) -> u64 {
+  if cell.size >= 8 * word_count { u64.max_value() } else { 0 }
+}
+
+proof fn finds_zero_byte(word: u64, zero: Int) {
+  require 0 <= zero <= 8
+  require every b in 0..8 { b > zero or (byte_of(word, b) == 0) == (b == zero) }
+
+  spec mask = through_zero_byte(word)
+  claim every b in 0..8 {
+    byte_of(word & mask, b) == if b < zero { byte_of(word, b) } else { 0 }
+  } by bits
+
+  claim u64(mask.count_ones()) >> 3 == min(zero + 1, 8) by bits
+  claim ((word & mask) >> 56 != 0) == (zero == 8) by bits
+}
+
+proof fn flips_each_byte(word: u64, byte: u8) {
+  claim every b in 0..8 {
+    byte_of(word ^ (u64(byte) * each_byte), b) == byte_of(word, b) ^ byte
+  } by bits
+}
+
+proof fn cuts_word(text: [u8], start: Int, terminator: u8, w: Int) {
+  require 0 <= start, 0 <= w < max_words, start + 8 * w + 8 <= text.size
+
+  spec cell = cell_at(text, start, terminator)
+  spec word = text.load_le64(start + 8 * w) ^ (u64(terminator) * each_byte)
+  spec mask = through_zero_byte(word) & open_after(cell, w)
+  claim has_key_bytes(word & mask, 8, cell, terminator, 8 * w)
+  claim min(cell.size + 1, 8 * w) + (u64(mask.count_ones()) >> 3) == min(cell.size + 1, 8 * w + 8)
+  claim ((word & mask) >> 56 != 0) == (cell.size >= 8 * w + 8)
+
+  if cell.size >= 8 * w {
+    loaded_word_has_bytes(text, start + 8 * w)
+    flips_each_byte(text.load_le64(start + 8 * w), terminator)
+    prove every b in 0..8 { byte_of(word, b) == text[start + 8 * w + b] ^ terminator }
+    prove every b in 0..8 {
+      8 * w + b >= cell.size or byte_of(word, b) == cell[8 * w + b] ^ terminator
+    }
+
+    prove every b in 0..8 { 8 * w + b >= cell.size or byte_of(word, b) != 0 }
+    finds_zero_byte(word, min(cell.size - 8 * w, 8))
+    prove mask == through_zero_byte(word)
+  } else {
+    prove mask == 0
+  }
+}
+
+spec fn is_usual(word: u64, terminator: u8, separator: u8) -> Bool {
+  unusual_bytes(word, u64(terminator) * each_byte, u64(separator) * each_byte) == 0
+}
+
+// Whether lane k passes the tests of a whole cell, and those of its first `count` words.
+spec fn looks_ordinary<n>(
+  cells: Cut<n>,
+  k: Int,
+  count: Int,
+  terminator: u8,
+  suspects: Suspects,
+) -> Bool {
+  require 0 <= k < group_size, 1 <= n, count <= n
+
+  first_byte = cells.words[0][k] ^ (u64(terminator) * each_byte)
+  not has_bit(suspects.missing, signature(first_byte, cells.sizes[k]))
+    and cells.words[n - 1][k] >> 56 == 0
+    and cells.sizes[k] != 1
+    and every w in 0..count { is_usual(cells.words[w][k], terminator, suspects.separator) }
+}
+
+proof fn marks_bytes(word: u64) {
+  claim every b in 0..8 {
+    byte_of(word, b) > '"' or byte_of(word -% 0x23 * each_byte, b) >= 128
+  } by bits
+
+  claim every b in 0..8 { byte_of(word, b) > 0 or byte_of(word -% each_byte, b) >= 128 } by bits
+  claim every b in 0..8 {
+    byte_of(word, b) == 0 or byte_of(nonzero_bytes(word), b) == 128
+  } by bits
+}
+
+proof fn shares_no_mark(x: u64, y: u64, z: u64, marks: u64) {
+  require (x | y | z) & marks == 0
+  claim every b in 0..8 {
+    byte_of(marks, b) != 128
+      or (byte_of(x, b) < 128 and byte_of(y, b) < 128 and byte_of(z, b) < 128)
+  } by bits
+}
+
+proof fn has_usual_byte(word: u64, b: Int, terminator: u8, separator: u8) {
+  require is_usual(word, terminator, separator), 0 <= b < 8, byte_of(word, b) != 0
+
+  spec byte = byte_of(word, b) ^ terminator
+  claim '"' < byte < 128 and byte != separator
+
+  spec written = word ^ (u64(terminator) * each_byte)
+  spec differing = written ^ (u64(separator) * each_byte)
+  flips_each_byte(word, terminator)
+  flips_each_byte(written, separator)
+  marks_bytes(word)
+  marks_bytes(written)
+  marks_bytes(differing)
+  shares_no_mark(written, written -% 0x23 * each_byte, differing -% each_byte, nonzero_bytes(word))
+  prove byte_of(written, b) == byte and byte_of(differing, b) == byte ^ separator
+  prove byte_of(differing, b) != 0
+}
+
+proof fn is_ruled_out<n>(cells: Cut<n>, k: Int, cell: [u8], terminator: u8, suspects: Suspects) {
+  require 1 <= n <= max_words, not cell.has(terminator)
+  require is_cut(cells.words, cells.sizes, k, n, cell, terminator)
+  require looks_ordinary(cells, k, n, terminator, suspects)
+  claim 0 < cell.size < 8 * n and suspects.rule_out(cell)
+
+  prove byte_of(cells.words[n - 1][k], 7) == 0
+  prove key_byte(cell, terminator, 8 * n - 1) == 0
+
+  keys.ends_at_zero(cell, terminator, 8 * n - 1)
+  prove 0 < cell.size < 8 * n
+  prove every i in 0..cell.size { '"' < cell[i] < 128 and cell[i] != suspects.separator } by {
+    keys.ends_at_zero(cell, terminator, i)
+    prove byte_of(cells.words[i / 8][k], i % 8) == key_byte(cell, terminator, i)
+    has_usual_byte(cells.words[i / 8][k], i % 8, terminator, suspects.separator)
+  }
+
+  flips_each_byte(cells.words[0][k], terminator)
+  spec first_byte = cells.words[0][k] ^ (u64(terminator) * each_byte)
+  prove byte_of(first_byte, 0) == cell[0]
+  prove first_byte & 31 == cell[0] & 31
+}
