@@ -8,7 +8,7 @@ part proofs/cells
 import masks
 import cpu/simd
 import cpu/simd512
-import ./keys { cell_at, has_key_bytes, key_byte, spans_cell }
+import ./keys { Known, cell_at, has_key_bytes, is_known, key_byte, spans_cell }
 import ./planes { Batch, batch_size }
 
 const group_size = 8  // The rows in one vector.
@@ -55,6 +55,7 @@ pub const finished = Stop { row: batch_size, unread: 0, next: batch_size }
 
 // Where a column's cells end, and how many words the longest so far has taken, with its terminator.
 pub type Cutter { pub readonly terminator: u8, words: Size = 1 }
+  claim @words == 1 or @words == 2 or @words == max_words
 
 pub fn Cutter.new(terminator: u8) -> Cutter { Cutter { terminator } }
 
@@ -173,7 +174,10 @@ pub type Cache {
   multiplier: u64 = 0x9e37_79b9_7f4a_7c15,
   filled: Size = 0,
   replaced: Size = 0,
+  pub readonly known: ProofOnly<List<Known>> = proof_only([]),  // all that it has been told
 }
+  claim @slots.size == @cutter.words
+  claim every slot in 0..slot_count { is_accounted_for(@slots, slot, @known, @cutter.terminator) }
 
 pub fn Cache.new(terminator: u8) -> Cache { Cache { cutter: Cutter(terminator) } }
 
@@ -181,24 +185,33 @@ inline fn mix(hash: u64, word: u64, multiplier: u64) -> u64 {
   (hash.rotate_left(32) ^ word) *% multiplier
 }
 
+inline fn slot_of(hash: u64) -> Int { Int(hash >> (64 - slot_bits)) }
+
 pub fn Cache.remember(edit self, written: [u8], code: u32) {
+  claim @cutter.terminator == old @cutter.terminator
+  claim @known == old @known + [Known { written, code }]
+
+  @known = proof_only(@known + [Known { written, code }])
   if code > u8.max_value() or written.size >= max_cell_bytes { return }
   if written.has(@cutter.terminator) { return }
-  if @cutter.widen_for(written.size) { @clear() }
-  if @replaced > 4 + @filled / 4 {
-    @multiplier = (@multiplier *% 0xd134_2543_de82_ef95 +% 0x1405_7b7e_f767_814e) | 1
-    @clear()
+
+  has_widened = @cutter.widen_for(written.size)
+  if has_widened or @replaced > 4 + @filled / 4 {
+    if not has_widened {
+      @multiplier = (@multiplier *% 0xd134_2543_de82_ef95 +% 0x1405_7b7e_f767_814e) | 1
+    }
+
+    @slots.grow_to(@cutter.words, [0; slot_count])
+    @slots[0].fill(vacant)
+    (@filled, @replaced) = (0, 0)
   }
 
-  var words = [u64(0); max_words], hash: u64 = 0
-  for i, byte in written {
-    words[i / 8] |= u64(byte ^ @cutter.terminator) << (8 * (i % 8))
-  }
-
+  var words = key_of(written, @cutter.terminator), hash: u64 = 0
   for word in words[..@cutter.words] { hash = mix(hash, word, @multiplier) }
+  proof adds_code(words[@cutter.words - 1], code)
   words[@cutter.words - 1] |= u64(code) << code_shift
 
-  slot = Int(hash >> (64 - slot_bits))
+  slot = slot_of(hash)
   if @slots[0][slot] == vacant {
     @filled += 1
   } else if @slots[0][slot] != words[0]
@@ -206,13 +219,34 @@ pub fn Cache.remember(edit self, written: [u8], code: u32) {
     @replaced += 1
   }
 
+  spec before = @slots
+  prove every other in 0..slot_count { is_accounted_for(before, other, @known, @cutter.terminator) }
   for w, edit table in @slots { table[slot] = words[w] }
+  prove holds(@slots, slot, Known { written, code }, @cutter.terminator)
+  prove every other in 0..slot_count {
+    is_accounted_for(@slots, other, @known, @cutter.terminator)
+  } by {
+    if other != slot {
+      stays_accounted_for(before, @slots, other, @known, @cutter.terminator)
+    }
+  }
 }
 
-fn Cache.clear(edit self) {
-  @slots.grow_to(@cutter.words, [0; slot_count])
-  @slots[0].fill(vacant)
-  (@filled, @replaced) = (0, 0)
+inline fn key_of(written: [u8], terminator: u8) -> [u64; max_words] {
+  proved require written.size < max_cell_bytes
+  claim every w in 0..max_words { has_key_bytes(result[w], 8, written, terminator, 8 * w) }
+
+  var words = [u64(0); max_words]
+  for i, byte in written {
+    invariant every w in 0..max_words {
+      has_key_bytes(words[w], 8, written[..i], terminator, 8 * w)
+    }
+
+    proof keys.adds_byte(words[i / 8], i % 8, byte ^ terminator)
+    words[i / 8] |= u64(byte ^ terminator) << (8 * (i % 8))
+  }
+
+  words
 }
 
 // Reads the cells that it remembers, from a row on, and writes their codes.
@@ -223,6 +257,14 @@ pub simd fn Cache.read(
   edit codes: Batch,
   first: Size,
 ) -> Stop {
+  proved require first % group_size == 0 and first < batch_size
+  claim result.is_tidy(first, group_size, (old cursors, cursors), (old codes, codes))
+  claim every row in 0..batch_size {
+    if result.has_read(first, row) {
+      is_known(@known, @cutter.terminator, text, (old cursors)[row], cursors[row], codes[row])
+    }
+  }
+
   simd512.enable()
   simd.enable_gathers()
   match @cutter.words {
@@ -239,8 +281,24 @@ inline fn Cache.read_words<n>(
   edit codes: Batch,
   first: Size,
 ) -> Stop {
+  proved require first % group_size == 0 and first < batch_size and n == @cutter.words
+  claim result.is_tidy(first, group_size, (old cursors, cursors), (old codes, codes))
+  claim every row in 0..batch_size {
+    if result.has_read(first, row) {
+      is_known(@known, @cutter.terminator, text, (old cursors)[row], cursors[row], codes[row])
+    }
+  }
+
   (slots, multiplier, terminator) = (@slots[..n], @multiplier, @cutter.terminator)
   for group in first / group_size..group_count {
+    invariant every row in 0..batch_size {
+      if first <= row < group * group_size {
+        is_known(@known, terminator, text, (old cursors)[row], cursors[row], codes[row])
+      } else {
+        cursors[row] == (old cursors)[row] and codes[row] == (old codes)[row]
+      }
+    }
+
     starts = load_group(cursors, group)
     cells = cut<n>(text, starts, terminator)
     var hashes = [u64(0); group_size], doubts = [u64(0); group_size], found = [u64(0); group_size]
@@ -249,10 +307,37 @@ inline fn Cache.read_words<n>(
     }
 
     for w in 0..n {
-      for k in 0..group_size { found[k] = slots[w][Int(hashes[k] >> (64 - slot_bits))] }
-      for k in 0..group_size {
-        doubts[k] |= cells.words[w][k] ^ (if w == n - 1 { found[k] & key_bits } else { found[k] })
+      invariant every j in 0..group_size {
+        (w == 0 or found[j] == slots[w - 1][slot_of(hashes[j])])
+          and (doubts[j] != 0 or is_in_slot(cells.words, j, w, slots, slot_of(hashes[j])))
       }
+
+      for k in 0..group_size { found[k] = slots[w][slot_of(hashes[k])] }
+      for k in 0..group_size {
+        invariant every j in 0..group_size {
+          doubts[j] != 0
+            or is_in_slot(cells.words, j, if j < k { w + 1 } else { w }, slots, slot_of(hashes[j]))
+        }
+
+        key = if w == n - 1 { found[k] & key_bits } else { found[k] }
+        prove key == key_in(slots, w, slot_of(hashes[k]))
+        doubts[k] |= cells.words[w][k] ^ key
+        prove doubts[k] != 0 or cells.words[w][k] == key
+      }
+    }
+
+    prove every k in 0..group_size {
+      doubts[k] != 0
+        or is_known(
+          @known,
+          terminator,
+          text,
+          starts[k],
+          starts[k] + cells.sizes[k],
+          u32(found[k] >> code_shift),
+        )
+    } by {
+      is_recalled(self, cells, k, slot_of(hashes[k]), cell_at(text, starts[k], terminator))
     }
 
     for k in 0..group_size { codes[group * group_size + k] = u32(found[k] >> code_shift) }

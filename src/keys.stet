@@ -23,6 +23,22 @@ pub spec fn spans_cell(text: [u8], start: Int, next: Int, terminator: u8) -> Boo
   0 <= start < next <= text.size and next == start + cell_at(text, start, terminator).size + 1
 }
 
+// A cell as it's written, and the code that a cache was given for it.
+pub spec data Known { written: List<u8>, code: u32 }
+
+// Whether `start..next` is exactly one of the known cells and its terminator, and has this code.
+pub spec fn is_known(
+  known: [Known],
+  terminator: u8,
+  text: [u8],
+  start: Int,
+  next: Int,
+  code: u32,
+) -> Bool {
+  spans_cell(text, start, next, terminator)
+    and known.has(Known { written: cell_at(text, start, terminator), code })
+}
+
 pub spec fn key_byte(cell: [u8], terminator: u8, i: Int) -> u8 {
   if 0 <= i < cell.size { cell[i] ^ terminator } else { 0 }
 }
@@ -38,4 +54,26 @@ pub proof fn ends_at_zero(cell: [u8], terminator: u8, i: Int) {
   require not cell.has(terminator), 0 <= i
   claim (key_byte(cell, terminator, i) == 0) == (i >= cell.size)
   claim i >= cell.size or key_byte(cell, terminator, i) ^ terminator == cell[i]
+}
+
+// Two cells are the same if their keys agree up to the end of one's.
+pub proof fn keys_differ(a: [u8], b: [u8], terminator: u8, size: Int) {
+  require not a.has(terminator), not b.has(terminator), b.size < size
+  require every i in 0..size { key_byte(a, terminator, i) == key_byte(b, terminator, i) }
+  claim a == b
+
+  ends_at_zero(a, terminator, min(a.size, b.size))
+  ends_at_zero(b, terminator, min(a.size, b.size))
+  prove a.size == b.size
+  prove every i in 0..a.size { a[i] == b[i] } by {
+    ends_at_zero(a, terminator, i)
+    ends_at_zero(b, terminator, i)
+  }
+}
+
+pub proof fn adds_byte(word: u64, at: Int, byte: u8) {
+  require 0 <= at < 8, byte_of(word, at) == 0
+  claim every b in 0..8 {
+    byte_of(word | (u64(byte) <<% (8 * at)), b) == if b == at { byte } else { byte_of(word, b) }
+  } by bits
 }

@@ -144,3 +144,88 @@ proof fn is_ruled_out<n>(cells: Cut<n>, k: Int, cell: [u8], terminator: u8, susp
   prove byte_of(first_byte, 0) == cell[0]
   prove first_byte & 31 == cell[0] & 31
 }
+
+type Slots = [[u64; slot_count]]
+
+// Whether a slot has this cell's key and its code.
+spec fn holds(slots: Slots, slot: Int, known: Known, terminator: u8) -> Bool {
+  last = slots.size - 1
+  0 <= slot < slot_count
+    and known.written.size < 8 * slots.size
+    and not known.written.has(terminator)
+    and slots[last][slot] >> code_shift == known.code
+    and every w in 0..slots.size {
+      has_key_bytes(key_in(slots, w, slot), 8, known.written, terminator, 8 * w)
+    }
+}
+
+spec fn key_in(slots: Slots, w: Int, slot: Int) -> u64 {
+  require 0 <= w < slots.size, 0 <= slot < slot_count
+
+  if w == slots.size - 1 { slots[w][slot] & key_bits } else { slots[w][slot] }
+}
+
+spec fn is_accounted_for(slots: Slots, slot: Int, known: [Known], terminator: u8) -> Bool {
+  slots.size > 0
+    and 0 <= slot < slot_count
+    and (slots[0][slot] == vacant or any one in known { holds(slots, slot, one, terminator) })
+}
+
+proof fn stays_accounted_for(
+  before: Slots,
+  after: Slots,
+  slot: Int,
+  known: [Known],
+  terminator: u8,
+) {
+  require is_accounted_for(before, slot, known, terminator), after.size == before.size
+  require every w in 0..after.size { after[w][slot] == before[w][slot] }
+  claim is_accounted_for(after, slot, known, terminator)
+
+  if known.first_where(one => holds(before, slot, one, terminator)) is some(one) {
+    prove holds(after, slot, one, terminator)
+  }
+}
+
+proof fn adds_code(word: u64, code: u32) {
+  require byte_of(word, 7) == 0, code <= 255
+
+  spec coded = word | (u64(code) <<% code_shift)
+  claim coded & key_bits == word and coded >> code_shift == code by bits
+}
+
+// Whether the first `count` words of lane k are a slot's.
+spec fn is_in_slot(words: [Lanes], k: Int, count: Int, slots: Slots, slot: Int) -> Bool {
+  0 <= k < group_size
+    and 0 <= slot < slot_count
+    and count <= words.size
+    and count <= slots.size
+    and every w in 0..count { words[w][k] == key_in(slots, w, slot) }
+}
+
+proof fn is_recalled<n>(cache: Cache, cells: Cut<n>, k: Int, slot: Int, cell: [u8]) {
+  spec terminator = cache.cutter.terminator
+
+  require n == cache.cutter.words, not cell.has(terminator)
+  require is_cut(cells.words, cells.sizes, k, n, cell, terminator)
+  require is_in_slot(cells.words, k, n, cache.slots, slot)
+
+  claim cell.size < 8 * n
+  claim cache.known.has(Known { written: cell, code: u32(cache.slots[n - 1][slot] >> code_shift) })
+
+  keys.ends_at_zero(cell, terminator, 0)
+  keys.ends_at_zero(cell, terminator, 1)
+  prove byte_of(cells.words[0][k], 0) != 0 or byte_of(cells.words[0][k], 1) == 0
+  prove cache.slots[0][slot] != vacant
+  prove is_accounted_for(cache.slots, slot, cache.known, terminator)
+  if cache.known.first_where(one => holds(cache.slots, slot, one, terminator)) is some(one) {
+    prove every i in 0..8 * n {
+      key_byte(cell, terminator, i) == key_byte(one.written, terminator, i)
+    } by {
+      prove byte_of(cells.words[i / 8][k], i % 8) == key_byte(cell, terminator, i)
+      prove byte_of(key_in(cache.slots, i / 8, slot), i % 8) == key_byte(one.written, terminator, i)
+    }
+
+    keys.keys_differ(cell, one.written, terminator, 8 * n)
+  }
+}
