@@ -48,10 +48,16 @@ type Role = result | attribute(Size) | ignored
 
 // One cell of every row. A crowded or ignored one is only skipped, and doesn't use the cache.
 type Field { role: Role, cache: AnyCache, cutter: Cutter, starts: Batch = [0; batch_size] }
+  claim match @cache {
+    :short(cache) => cache.is_sound() and cache.terminator == @cutter.terminator
+    :general(cache) => cache.cutter.terminator == @cutter.terminator
+  }
 
 type AnyCache = short(ShortCache) | general(Cache)
 
 fn Field.remember(edit self, written: [u8], code: u32) {
+  claim old @cache is :short(_) or @cache is :general(_)
+
   if edit @cache is :short(short) {
     if short.remember(written, code) { return }
     @cache = :general(Cache(@cutter.terminator))
@@ -166,6 +172,9 @@ fn Scanner.read_column(edit self, text: [u8], position: Size, edit cursors: Batc
   if is_skipped { field.starts = cursors }
   var next = 0
   while next < batch_size {
+    invariant next % 8 == 0
+    invariant is_skipped or @fields[position].cache is :general(_) or next % 16 == 0
+
     edit codes = match field.role {
       :result => @builder.outcomes
       :attribute(attribute) => @builder.coders[attribute].batch
