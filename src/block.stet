@@ -53,14 +53,43 @@ pub type Coder {
   failed_fingerprints: List<u64> = [],
   known_while_crowded: Size = 0,
 }
+  // So no two values share a code, and none has 0.
+  claim every i, entry in @codes.entry_list() { entry.value == i + 1 }
+
+// Whether this is the value's code. Missing information has 0, and nothing else does.
+pub spec fn Coder.gives(self, value: Str?, code: u32) -> Bool {
+  claim if result { (code == 0) == (value is none) }
+
+  known = value else return code == 0
+  if @is_crowded { return code == 1 }
+  @codes.get(known) == code or (@leaves_out(known) and @codes.get("") == code)
+}
+
+// Whether it still gives every code that it gave earlier, unless it has become crowded.
+pub spec fn Coder.follows(self, earlier: Coder) -> Bool {
+  identical(@shortlist, earlier.shortlist)
+    and (@is_crowded or not earlier.is_crowded)
+    and every value, code in earlier.codes { @codes.get(value) == code }
+}
+
+pub spec fn all_follow(coders: [Coder], earlier: [Coder]) -> Bool {
+  coders.size == earlier.size and every i, coder in coders { coder.follows(earlier[i]) }
+}
+
+fn Coder.leaves_out(self, value: Str) -> Bool {
+  @shortlist is some(wanted) and not wanted.has(fingerprint(value))
+}
 
 // A crowded attribute's code only says whether there's a value.
 pub fn Coder.code_of(edit self, value: Str?) -> u32 {
+  claim @gives(value, result)
+  claim @follows(old self) and @is_crowded == old @is_crowded and @batch == old @batch
+
   known = value else return 0
   if @is_crowded { return 1 }
   if @codes.get(known) is some(code) { return code }
 
-  is_left_out = @shortlist is some(wanted) and not wanted.has(fingerprint(known))
+  is_left_out = @leaves_out(known)
   next_code = u32(@codes.size + 1)
   @codes.get_or_insert(if is_left_out { "" } else { known }, next_code)
 }
@@ -71,6 +100,8 @@ pub fn Coder.note_failure(edit self, value: Str?) {
 }
 
 simd fn Coder.end_batch(edit self, failed_rows: [u8], rows_so_far: Size) {
+  claim @follows(old self)
+
   if @is_crowded {
     var known = 0
     for code in @batch { known += code }
@@ -128,6 +159,8 @@ pub fn Builder.new(shortlists: [Shortlist]) -> Builder {
 }
 
 pub fn Builder.end_batch(edit self, row_count: Size) {
+  claim all_follow(@coders, old @coders)
+
   @outcomes[row_count..].fill(no_result)
 
   // A row with no result keeps its place in the planes, and has no values there.
@@ -137,6 +170,8 @@ pub fn Builder.end_batch(edit self, row_count: Size) {
   @counts.passed += batch_size - failed_rows.size - left_out.size
   @without_result += left_out.size - (batch_size - row_count)
   for edit coder in @coders {
+    invariant all_follow(@coders, old @coders)
+
     for row in left_out { coder.batch[row] = 0 }
     coder.end_batch(failed_rows, @counts.parts() + @without_result)
   }

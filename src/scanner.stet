@@ -3,12 +3,16 @@
 // It gives up on a chunk that has a mistake or a cell of several lines, and leaves those to the CSV
 // library. No byte goes unchecked: a cell is either checked here, or is the same as one that was,
 // or has only ordinary characters.
+part proofs/scanner
+
 import masks
-import ./block { Block, Builder, Shortlist, outcome_code, rows_with }
-import ./cells { Cache, Cutter, RowStarts, Suspects, find_lines }
+import ./block { Block, Builder, Coder, Shortlist, all_follow, outcome_code, rows_with }
+import ./cells { Cache, Cutter, RowStarts, Stop, Suspects, find_lines }
+import ./keys { Known, cell_at, is_known }
 import ./planes { Batch, batch_size }
 import ./sheet { Header }
 import ./short_cells { ShortCache }
+import ./vocabulary { Vocabulary }
 
 // Text is loaded a piece at a time, which is small enough to stay in the processor's cache.
 pub const default_piece_size = 1 << 18
@@ -56,7 +60,10 @@ type Field { role: Role, cache: AnyCache, cutter: Cutter, starts: Batch = [0; ba
 type AnyCache = short(ShortCache) | general(Cache)
 
 fn Field.remember(edit self, written: [u8], code: u32) {
-  claim old @cache is :short(_) or @cache is :general(_)
+  claim @follows(old self) and @starts == old @starts
+  claim every one in @known() {
+    one == Known { written, code } or (old self).known().has(one)
+  }
 
   if edit @cache is :short(short) {
     if short.remember(written, code) { return }
@@ -66,12 +73,79 @@ fn Field.remember(edit self, written: [u8], code: u32) {
   if edit @cache is :general(general) { general.remember(written, code) }
 }
 
+inline fn Field.read(
+  self,
+  text: [u8],
+  edit cursors: Batch,
+  edit codes: Batch,
+  first: Size,
+) -> Stop {
+  proved require first % @group_size() == 0 and first < batch_size
+  claim result.is_tidy(first, @group_size(), (old cursors, cursors), (old codes, codes))
+  claim every row in 0..batch_size {
+    if result.has_read(first, row) {
+      is_known(@known(), @cutter.terminator, text, (old cursors)[row], cursors[row], codes[row])
+    }
+  }
+
+  match @cache {
+    :short(cache) => cache.read(text, edit cursors, edit codes, first)
+    :general(cache) => cache.read(text, edit cursors, edit codes, first)
+  }
+}
+
 type Scanner {
   header: read Header,
   builder: Builder,
   fields: List<Field>,
   suspects: Suspects,
   cell: Text = "",  // the last one that was read with plain code
+}
+  claim @suspects.include(@header.vocabulary.missing)
+  // No cache that's in use has a wrong code.
+  claim every field in @fields { field.is_reliable(@header.vocabulary, @builder.coders) }
+
+// Whether the cell from `start` to the terminator before `next` has the right code in this row.
+spec fn Scanner.has_read(self, position: Int, row: Int, text: [u8], start: Int, next: Int) -> Bool {
+  0 <= position < @fields.size
+    and 0 <= start < next <= text.size
+    and text[next - 1] == @fields[position].cutter.terminator
+    and is_code_for(
+      text[start..next - 1],
+      @code_at(position, row),
+      @fields[position].role,
+      @header.vocabulary,
+      @builder.coders,
+    )
+}
+
+spec fn Scanner.code_at(self, position: Int, row: Int) -> u32? {
+  match (try @fields.get(position)).role {
+    :result => @builder.outcomes.get(row)
+    :attribute(attribute) => (try @builder.coders.get(attribute)).batch.get(row)
+    :ignored => 0
+  }
+}
+
+// Whether this is the code for what the vocabulary's plain functions make of a cell.
+spec fn is_code_for(
+  written: [u8],
+  code: u32?,
+  role: Role,
+  vocabulary: Vocabulary,
+  coders: [Coder],
+) -> Bool {
+  opaque
+  given = code else return false
+  cell = content(written).utf8() else return false
+  if cell.size > Size.max_items() { return false }
+  match role {
+    :result => vocabulary.outcome(cell) returns outcome and given == outcome_code(outcome)
+    :attribute(attribute) => attribute < coders.size
+      and vocabulary.value(cell) returns _
+      and coders[attribute].gives(vocabulary.value(cell), given)
+    :ignored => true
+  }
 }
 
 fn Scanner.new(header: Header, shortlists: [Shortlist]) -> Scanner {
@@ -122,11 +196,16 @@ fn Scanner.read_batch(edit self, text: [u8], starts: [u32]) -> Bool {
     if not @read_column(text, field, edit cursors) { return false }
   }
 
+  spec coders = @builder.coders
   for field in @fields {
+    invariant all_follow(@builder.coders, coders)
+
     :attribute(attribute) = field.role else continue
     edit coder = @builder.coders[attribute]
     if not coder.is_crowded { continue }
     for row in rows_with(@builder.outcomes, block.failed) {
+      invariant all_follow(@builder.coders, coders)
+
       if row >= row_count { break }
       _ = read_cell(text, field.starts[row], u8(@header.separator), edit @cell)
       coder.note_failure(@header.vocabulary.value(@cell))
@@ -134,6 +213,7 @@ fn Scanner.read_batch(edit self, text: [u8], starts: [u32]) -> Bool {
   }
 
   @builder.end_batch(row_count)
+  proof stays_reliable(@fields, @header.vocabulary, coders, @builder.coders)
   true
 }
 
@@ -162,59 +242,46 @@ simd fn skip_blank_lines(text: [u8], starts: [u32], edit cursors: Batch) -> Size
 
 // Reads one cell of each row, and moves the cursors past them.
 fn Scanner.read_column(edit self, text: [u8], position: Size, edit cursors: Batch) -> Bool {
-  edit field = @fields[position]
-  is_skipped = match field.role {
-    :result => false
-    :attribute(attribute) => @builder.coders[attribute].is_crowded
-    :ignored => true
+  // Each cell gets the code of its value or its outcome, whichever code reads it.
+  claim if result {
+    every row in 0..batch_size {
+      @has_read(position, row, text, (old cursors)[row], cursors[row])
+    }
   }
 
-  if is_skipped { field.starts = cursors }
-  var next = 0
+  if is_skipped(@fields[position].role, @builder.coders) { @fields[position].starts = cursors }
+  var next: Size = 0
   while next < batch_size {
-    invariant next % 8 == 0
-    invariant is_skipped or @fields[position].cache is :general(_) or next % 16 == 0
-
-    edit codes = match field.role {
-      :result => @builder.outcomes
-      :attribute(attribute) => @builder.coders[attribute].batch
-      :ignored => field.starts
+    invariant @can_resume_at(position, next)
+    invariant every row in 0..batch_size {
+      if row < next {
+        @has_read(position, row, text, (old cursors)[row], cursors[row])
+      } else {
+        cursors[row] == (old cursors)[row]
+      }
     }
 
-    stop = match field.cache {
-      _ if is_skipped => field.cutter.skip(text, edit cursors, edit codes, next, @suspects)
-      :short(cache) => cache.read(text, edit cursors, edit codes, next)
-      :general(cache) => cache.read(text, edit cursors, edit codes, next)
-    }
-
+    spec earlier = self
+    stop = @read_ordinary_cells(text, position, edit cursors, next)
+    proof stays_read(earlier, self, position, text)
     var unread = u64(stop.unread)
+    prove every k in 0..64 { has_bit(unread, k) == has_bit32(stop.unread, k) } by bits
     while unread != 0 {
+      invariant @can_resume_at(position, stop.next)
+      invariant every k in 0..64 { stop.row + k < stop.next or not has_bit(unread, k) }
+      invariant every row in 0..batch_size {
+        if row < stop.next and not has_bit(unread, row - stop.row) {
+          @has_read(position, row, text, (old cursors)[row], cursors[row])
+        } else {
+          cursors[row] == (old cursors)[row]
+        }
+      }
+
       row = stop.row + masks.first_set_bit(unread)
       unread = masks.clear_first_set_bit(unread)
-      start = cursors[row]
-      end = read_cell(text, start, u8(@header.separator), edit @cell) else return false
-      if text[end] != field.cutter.terminator { return false }
-
-      cursors[row] = u32(end + 1)
-      code = match field.role {
-        :result => {
-          outcome = @header.vocabulary.outcome(@cell) catch _ { return false }
-          @builder.outcomes[row] = outcome_code(outcome)
-          outcome_code(outcome)
-        }
-        :attribute(attribute) => {
-          edit coder = @builder.coders[attribute]
-          coder.batch[row] = coder.code_of(@header.vocabulary.value(@cell))
-          coder.batch[row]
-        }
-        :ignored => 0
-      }
-
-      if is_skipped {
-        _ = field.cutter.widen_for(end - start)
-      } else {
-        field.remember(text[start..end], code)
-      }
+      spec before = self
+      cursors[row] = @read_any_cell(text, position, row, cursors[row]) else return false
+      proof stays_read(before, self, position, text)
     }
 
     next = stop.next
@@ -223,19 +290,159 @@ fn Scanner.read_column(edit self, text: [u8], position: Size, edit cursors: Batc
   true
 }
 
+inline fn is_skipped(role: Role, coders: [Coder]) -> Bool {
+  match role {
+    :result => false
+    :attribute(attribute) => coders[attribute].is_crowded
+    :ignored => true
+  }
+}
+
+// Reads a column with vector code, from a row on, until it meets a cell that it can't.
+inline fn Scanner.read_ordinary_cells(
+  edit self,
+  text: [u8],
+  position: Size,
+  edit cursors: Batch,
+  first: Size,
+) -> Stop {
+  proved require @can_resume_at(position, first) and first < batch_size
+  claim @follows(old self) and @can_resume_at(position, result.next)
+  claim result.is_tidy(first, 8, (old cursors, cursors), (old cursors, old cursors))
+  claim every row in 0..first { @code_at(position, row) == (old self).code_at(position, row) }
+  claim every row in 0..batch_size {
+    if result.has_read(first, row) {
+      @has_read(position, row, text, (old cursors)[row], cursors[row])
+    }
+  }
+
+  role = @fields[position].role
+  skips = is_skipped(role, @builder.coders)
+  stop = match role {
+    :result => @fields[position].read(text, edit cursors, edit @builder.outcomes, first)
+    :attribute(attribute) if not skips =>
+      @fields[position].read(text, edit cursors, edit @builder.coders[attribute].batch, first)
+    :attribute(attribute) => @fields[position].cutter.skip(
+      text,
+      edit cursors,
+      edit @builder.coders[attribute].batch,
+      first,
+      @suspects,
+    )
+    :ignored => {
+      edit field = @fields[position]
+      field.cutter.skip(text, edit cursors, edit field.starts, first, @suspects)
+    }
+  }
+
+  proof stays_reliable(old @fields, @header.vocabulary, old @builder.coders, @builder.coders)
+  prove every row in 0..batch_size {
+    if stop.has_read(first, row) {
+      @has_read(position, row, text, (old cursors)[row], cursors[row])
+    }
+  } by {
+    spec cell = cell_at(text, (old cursors)[row], @fields[position].cutter.terminator)
+    prove cell == text[(old cursors)[row]..cursors[row] - 1]
+    if skips {
+      skipped_cell_has_value(cell, @suspects, role, @header.vocabulary, @builder.coders)
+    }
+  }
+
+  stop
+}
+
+// Reads a cell with plain code, and returns where the next begins.
+inline fn Scanner.read_any_cell(
+  edit self,
+  text: [u8],
+  position: Size,
+  row: Size,
+  start: u32,
+) -> u32? {
+  claim @follows(old self)
+  claim every other in 0..batch_size {
+    other == row or @code_at(position, other) == (old self).code_at(position, other)
+  }
+
+  claim if result is some(next) { @has_read(position, row, text, start, next) }
+
+  end = try read_cell(text, start, u8(@header.separator), edit @cell)
+  if text[end] != @fields[position].cutter.terminator { return none }
+
+  role = @fields[position].role
+  code = match role {
+    :result => {
+      outcome = @header.vocabulary.outcome(@cell) catch _ { return none }
+      @builder.outcomes[row] = outcome_code(outcome)
+      outcome_code(outcome)
+    }
+    :attribute(attribute) => {
+      edit coder = @builder.coders[attribute]
+      coder.batch[row] = coder.code_of(@header.vocabulary.value(@cell))
+      coder.batch[row]
+    }
+    :ignored => 0
+  }
+
+  proof stays_reliable(@fields, @header.vocabulary, old @builder.coders, @builder.coders)
+  prove is_code_for(text[start..end], code, role, @header.vocabulary, @builder.coders) by {
+    prove content(text[start..end]).utf8() == @cell
+    unfold is_code_for(text[start..end], code, role, @header.vocabulary, @builder.coders)
+  }
+
+  if is_skipped(role, @builder.coders) {
+    _ = @fields[position].cutter.widen_for(end - start)
+  } else {
+    @fields[position].remember(text[start..end], code)
+  }
+
+  u32(end + 1)
+}
+
+// What a cell says, given its bytes up to the separator or the LF.
+spec fn content(written: [u8]) -> [u8] {
+  unquoted(if written.last() == '\r' { written[..written.size - 1] } else { written })
+}
+
+spec fn unquoted(cell: [u8]) -> [u8] {
+  if cell.size >= 2 and cell[0] == '"' { unescaped(cell[1..cell.size - 1]) } else { cell }
+}
+
+spec fn unescaped(quoted: [u8]) -> [u8] {
+  if quoted.size < 2 { return quoted }
+  [quoted[0]] + unescaped(quoted[if quoted[0] == '"' { 2 } else { 1 }..])
+}
+
 // Puts the cell that begins at `start` in `cell`, without its quotes, and returns where the
 // separator or the LF after it is. Returns none if it's invalid, or has a line ending inside.
 fn read_cell(text: [u8], start: Size, separator: u8, edit cell: Text) -> Size? {
+  claim if result is some(end) {
+    start <= end < text.size and cell.bytes == content(text[start..end])
+  }
+
   cell.clear()
   var at = start
   if text[at] == '"' {
     loop {
+      invariant start <= at < text.size
+      invariant every last in at + 1..text.size {
+        unescaped(text[start + 1..last]) == cell.bytes + unescaped(text[at + 1..last])
+      }
+
       end = run_end(text, at + 1, '"')
       if text[end] != '"' { return none }
 
       // Two quotes stand for one.
       is_escape = text[end + 1] == '"'
       cell.add(try text[at + 1..end + Int(is_escape)].utf8())
+      prove every last in end + 2..text.size {
+        not is_escape
+          or unescaped(text[at + 1..last]) == text[at + 1..end + 1] + unescaped(text[end + 2..last])
+      } by {
+        passes_over(text[at + 1..last], end - at - 1)
+      }
+
+      proof passes_over(text[at + 1..end], end - at - 1)
       at = end + 1
       if not is_escape { break }
     }
@@ -244,12 +451,18 @@ fn read_cell(text: [u8], start: Size, separator: u8, edit cell: Text) -> Size? {
     cell.add(try text[start..at].utf8())
   }
 
+  prove start <= at < text.size
+    and cell.bytes == unquoted(text[start..at])
+    and (at == start or text[at - 1] != '\r')
   if text[at] == '\r' and text[at + 1] == '\n' { return at + 1 }
   if text[at] == separator or text[at] == '\n' { at } else { none }
 }
 
 // Finds the next quote, line ending or `stop`.
 inline fn run_end(text: [u8], start: Size, stop: u8) -> Size {
+  claim start <= result < text.size
+  claim every i in start..result { text[i] is not ('"' | '\r') }
+
   var at = start
   while text[at] != stop and text[at] is not ('"' | '\r' | '\n') { at += 1 }
   at

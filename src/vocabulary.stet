@@ -25,6 +25,15 @@ pub fn Vocabulary.value(self, cell: Str) -> Str? {
   if trimmed.is_empty() or is_one_of(trimmed, @missing) { none } else { trimmed }
 }
 
+// A cell of printable ASCII with no spaces has a value, unless it's a word for missing information.
+pub proof fn Vocabulary.ordinary_cell_has_value(self, cell: Str) {
+  require cell.size > 0, every byte in cell.bytes { ' ' < byte < 128 }
+  require every word in @missing { not cell.bytes.equals_no_case_ascii(word.bytes) }
+  claim @value(cell) returns _ and @value(cell) is not none
+
+  prove unicode.trim(cell) == cell
+}
+
 // Returns the outcome in a result's cell, or none if the part has no result. Any other word is
 // refused, since taking it for a pass would hide a defect.
 pub fn Vocabulary.outcome(self, cell: Str) -> Outcome? {
