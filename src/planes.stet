@@ -2,6 +2,8 @@
 //
 // Each part has a small number, its code, for its value. Plane p has bit p of every part's code.
 // Intersecting the planes, or their complements, gives the bit column of any one code.
+part proofs/planes
+
 import masks
 import cpu/simd512
 
@@ -18,6 +20,11 @@ pub type Vector = [u32; lanes]
 
 pub const no_bits: Vector = [0; lanes]
 
+pub spec fn has_part(column: [Vector], part: Int) -> Bool {
+  0 <= part < column.size * vector_bits
+    and has_bit32(column[part / vector_bits][part / lane_bits % lanes], part % lane_bits)
+}
+
 // Codes are packed half a vector at a time, since the text of that many rows fits the nearest
 // cache.
 pub const batch_size = 256
@@ -28,41 +35,118 @@ pub type Batch = [u32; batch_size]
 // after the last part has code 0.
 pub data Planes { width: Size = 0, length: Size = 0, vectors: List<Vector> = [] }
 
+pub spec fn Planes.has_code(self, part: Int, code: u32) -> Bool {
+  View { vectors: @vectors, width: @width, stride: @length }.has_code(part, code)
+}
+
 // Planes that are still growing, in length and in width.
-pub type Packer { planes: List<List<Vector>> = [], part_count: Size = 0 }
+pub type Packer { planes: List<List<Vector>> = [], pub readonly part_count: Size = 0 }
+  claim @part_count % batch_size == 0
 
 pub fn Packer.new() -> Packer { Packer {} }
+
+// Whether a plane has its bit set for a part. It has none for those that haven't been added.
+pub spec fn Packer.has_bit_at(self, part: Int, bit: Int) -> Bool {
+  0 <= bit < @planes.size and has_part(@planes[bit], part)
+}
 
 // Every code has to fit in `width` bits, which can't be fewer than in the batch before.
 pub simd fn Packer.add(edit self, codes: Batch, width: Size) {
   require width <= lane_bits
 
+  // A part has the bits of its code, so one whose value is missing has none.
+  spec first = old @part_count
+  claim @part_count == first + batch_size
+  claim every bit in 0..lane_bits {
+    every part: Size {
+      @has_bit_at(part, bit)
+        == if bit < width and first <= part < first + batch_size {
+          has_bit32(codes[part - first], bit)
+        } else {
+          (old self).has_bit_at(part, bit)
+        }
+    }
+  }
+
   simd512.enable()
-  position = @part_count / vector_bits
-  first_lane = @part_count / batch_size % 2 * (lanes / 2)
   @planes.grow_to(width, [])
+  spec before = @planes
 
   var bytes = [u8(0); batch_size]
   for bit in 0..width {
+    invariant @planes.size == before.size and @part_count == first
+    invariant bit % 8 == 0
+      or every i in 0..batch_size { bytes[i] == u8.wrap(codes[i] >> (bit / 8 * 8)) }
+    invariant every other in 0..before.size {
+      if other < bit {
+        has_batch(@planes[other], before[other], first, codes, other)
+      } else {
+        @planes[other] == before[other]
+      }
+    }
+
     if bit % 8 == 0 {
       for i in 0..batch_size { bytes[i] = u8.wrap(codes[i] >> bit) }
     }
 
-    edit plane = @planes[bit]
-    if plane.size <= position { lengthen(edit plane, position + 1) }
-    edit vector = plane[position]
-    wanted = u8(1) << (bit % 8)
-    for i in 0..batch_size / 64 {
-      bits = masks.bitmask_x64(k => bytes[64 * i + k] & wanted != 0)
-      vector[first_lane + 2 * i] = u32.wrap(bits)
-      vector[first_lane + 2 * i + 1] = u32(bits >> lane_bits)
+    prove every i in 0..batch_size {
+      (bytes[i] & (u8(1) << (bit % 8)) != 0) == has_bit32(codes[i], bit)
+    } by {
+      finds_bit_in_byte(codes[i], bit)
     }
+
+    add_bits(edit @planes[bit], @part_count, bytes, u8(1) << (bit % 8))
   }
 
   @part_count += batch_size
 }
 
+// Gives each part of a batch, from `first` on, a bit if its byte has the wanted one.
+inline fn add_bits(edit plane: List<Vector>, first: Size, bytes: [u8; batch_size], wanted: u8) {
+  proved require first % batch_size == 0
+  claim every part: Size {
+    has_part(plane, part)
+      == if first <= part < first + batch_size {
+        bytes[part - first] & wanted != 0
+      } else {
+        has_part(old plane, part)
+      }
+  }
+
+  position = first / vector_bits
+  first_lane = first / batch_size % 2 * (lanes / 2)
+  if plane.size <= position { lengthen(edit plane, position + 1) }
+  spec before = plane
+  prove every part: Size { has_part(before, part) == has_part(old plane, part) }
+
+  edit vector = plane[position]
+  for i in 0..batch_size / 64 {
+    invariant plane.size == before.size
+      and every j in 0..before.size { j == position or plane[j] == before[j] }
+    invariant every k in 0..lanes {
+      if first_lane <= k < first_lane + 2 * i {
+        every b in 0..lane_bits {
+          has_bit32(plane[position][k], b)
+            == (bytes[lane_bits * (k - first_lane) + b] & wanted != 0)
+        }
+      } else {
+        plane[position][k] == before[position][k]
+      }
+    }
+
+    bits = masks.bitmask_x64(k => bytes[64 * i + k] & wanted != 0)
+    proof splits_bits(bits)
+    vector[first_lane + 2 * i] = u32.wrap(bits)
+    vector[first_lane + 2 * i + 1] = u32(bits >> lane_bits)
+  }
+}
+
 inline fn lengthen(edit plane: List<Vector>, length: Size) {
+  claim plane.size == max(length, old plane.size)
+  claim every i in 0..plane.size {
+    plane[i] == if i < old plane.size { (old plane)[i] } else { no_bits }
+  }
+
   if plane.is_empty() { plane.reserve_exact(usual_length) }
   while plane.size < length { plane.push(no_bits) }
 }
@@ -119,7 +203,22 @@ fn Planes.count_by_halves(
 // Part of some planes, which begin `stride` vectors apart.
 pub data View { vectors: [Vector], width: Size, stride: Size }
 
+pub spec fn View.has_code(self, part: Int, code: u32) -> Bool {
+  every bit in 0..lane_bits { has_bit32(code, bit) == @has_bit_at(part, bit) }
+}
+
+spec fn View.has_bit_at(self, part: Int, bit: Int) -> Bool {
+  bit < @width and has_part(@vectors, bit * @stride * vector_bits + part)
+}
+
 pub fn Planes.view_from(self, position: Size) -> View {
+  claim result.width == @width
+  claim every part: Size {
+    every code: u32 {
+      result.has_code(part, code) == @has_code(position * vector_bits + part, code)
+    }
+  }
+
   View {
     vectors: if @width == 0 { [] } else { @vectors[position..] },
     width: @width,
@@ -127,15 +226,32 @@ pub fn Planes.view_from(self, position: Size) -> View {
   }
 }
 
+pub spec fn fits(code: u32, width: Int) -> Bool {
+  width <= lane_bits and every bit in width..lane_bits { not has_bit32(code, bit) }
+}
+
 // Fills `column` with the first parts that have this code.
 pub inline fn View.select_code(self, edit column: [Vector], code: u32) {
+  claim if fits(code, @width) {
+    every part in 0..column.size * vector_bits { has_part(column, part) == @has_code(part, code) }
+  }
+
   if @width == 0 {
     column.fill([if code == 0 { u32.max_value() } else { 0 }; lanes])
+    proof selects_all_or_none(self, column, code)
     return
   }
 
   @match_four_planes(edit column, 0, code, true)
-  for first in 4..@width by 4 { @match_four_planes(edit column, first, code, false) }
+  var first: Size = 4
+  while first < @width {
+    invariant @is_matched(column, code, first)
+
+    @match_four_planes(edit column, first, code, false)
+    first += 4
+  }
+
+  proof matches_all_planes(self, column, code, first)
 }
 
 // The last plane is repeated if there are fewer than four left.
@@ -146,14 +262,38 @@ inline fn View.match_four_planes(
   code: u32,
   is_fresh: Bool,
 ) {
+  proved require first < @width
+    and if is_fresh { first == 0 } else { @is_matched(column, code, first) }
+  claim @is_matched(column, code, first + 4)
+
   (length, last) = (column.size, @width - 1)
   (a, a_flip) = @plane_for(first, length, code)
   (b, b_flip) = @plane_for(min(first + 1, last), length, code)
   (c, c_flip) = @plane_for(min(first + 2, last), length, code)
   (d, d_flip) = @plane_for(min(first + 3, last), length, code)
   for i in 0..length {
+    invariant every j in 0..length {
+      if j < i {
+        every n in 0..lanes { @is_lane_matched(column[j][n], j, n, code, first + 4) }
+      } else {
+        column[j] == (old column)[j]
+      }
+    }
+
+    spec before = column
     for k in 0..lanes {
+      invariant every j in 0..length { j == i or column[j] == before[j] }
+      invariant every n in 0..lanes {
+        if n < k {
+          @is_lane_matched(column[i][n], i, n, code, first + 4)
+        } else {
+          column[i][n] == (old column)[i][n]
+        }
+      }
+
       matching = (a[i][k] ^ a_flip) & (b[i][k] ^ b_flip) & (c[i][k] ^ c_flip) & (d[i][k] ^ d_flip)
+      prove matching == @agreeing_in_four(first, i, k, code)
+      proof matches_four_more(self, column[i][k], i, k, code, first, is_fresh)
       column[i][k] = if is_fresh { matching } else { matching & column[i][k] }
     }
   }
@@ -161,16 +301,34 @@ inline fn View.match_four_planes(
 
 // Returns a plane, and the bits to flip in it to get the parts that agree with the code there.
 inline fn View.plane_for(self, bit: Size, length: Size, code: u32) -> ([Vector], u32) {
+  claim bit < lane_bits and result.0.size == length
+  claim every i in 0..length {
+    every k in 0..lanes { @agreeing(bit, i, k, code) == result.0[i][k] ^ result.1 }
+  }
+
   start = bit * @stride
   (@vectors[start..start + length], ((code >> bit) & 1) -% 1)
 }
 
 // Fills `column` with the first parts that have any code but 0.
 pub inline fn View.select_known(self, edit column: [Vector]) {
+  claim if @width <= lane_bits {
+    every part in 0..column.size * vector_bits { has_part(column, part) == not @has_code(part, 0) }
+  }
+
   @select_code(edit column, 0)
-  for edit vector in column {
+  spec missing = column
+  for i, edit vector in column {
+    invariant every j in 0..column.size {
+      every k in 0..lanes {
+        column[j][k] == if j < i { ~missing[j][k] } else { missing[j][k] }
+      }
+    }
+
     for k in 0..lanes { vector[k] = ~vector[k] }
   }
+
+  proof inverts(missing, column)
 }
 
 // Counts the bits in `length` vectors, whose lanes are given by their position and their number.
