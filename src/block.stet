@@ -58,7 +58,9 @@ pub type Coder {
 
 // Whether this is the value's code. Missing information has 0, and nothing else does.
 pub spec fn Coder.gives(self, value: Str?, code: u32) -> Bool {
-  claim if result { (code == 0) == (value is none) }
+  claim if result {
+    (code == 0) == (value is none) and (@is_crowded or code <= @codes.size)
+  }
 
   known = value else return code == 0
   if @is_crowded { return code == 1 }
@@ -99,8 +101,21 @@ pub fn Coder.note_failure(edit self, value: Str?) {
   if value is some(known) { @failed_fingerprints.push(fingerprint(known)) }
 }
 
+// Whether the batch's codes were added to the planes, and the earlier parts were left alone.
+spec fn Coder.has_packed_batch(self, earlier: Coder) -> Bool {
+  first = earlier.packer.part_count
+  @packer.part_count == first + batch_size
+    and (every row, code in @batch { code > @codes.size or @packer.has_code(first + row, code) })
+    and every part in 0..first {
+      every code: u32 {
+        @packer.has_code(part, code) == earlier.packer.has_code(part, code)
+      }
+    }
+}
+
 simd fn Coder.end_batch(edit self, failed_rows: [u8], rows_so_far: Size) {
-  claim @follows(old self)
+  claim @follows(old self) and @batch == old @batch
+  claim if not old @is_crowded { @has_packed_batch(old self) }
 
   if @is_crowded {
     var known = 0
@@ -110,6 +125,12 @@ simd fn Coder.end_batch(edit self, failed_rows: [u8], rows_so_far: Size) {
   }
 
   @packer.add(@batch, u64(@codes.size).bit_width())
+  prove every code in @batch {
+    code > @codes.size or planes.fits(code, u64(@codes.size).bit_width())
+  } by {
+    planes.fits_its_width(code, @codes.size)
+  }
+
   for row in failed_rows { @failed_codes.push(@batch[row]) }
   @is_crowded =
     @shortlist is none and @codes.size > min(max_values, max(rows_so_far, batch_size) * 9 / 10)
@@ -161,7 +182,19 @@ pub fn Builder.new(shortlists: [Shortlist]) -> Builder {
 pub fn Builder.end_batch(edit self, row_count: Size) {
   claim all_follow(@coders, old @coders)
 
+  // Each row is counted once, and one with no result is neither a pass nor a failure.
+  spec outcomes = (old @outcomes)[..min(row_count, batch_size)]
+  claim @counts.failed == old @counts.failed + outcomes.count(outcome => outcome == failed)
+  claim @without_result == old @without_result + outcomes.count(outcome => outcome == no_result)
+  claim @counts.parts() + @without_result == (old @counts).parts() + old @without_result + row_count
+
+  // The planes get each row's code, or 0 if it has no result.
+  claim every i, earlier in old @coders { @coders[i].has_added(outcomes, earlier) }
+
   @outcomes[row_count..].fill(no_result)
+  prove @outcomes[..] == outcomes + @outcomes[row_count..]
+  prove @outcomes[row_count..].count(outcome => outcome == no_result) == batch_size - row_count
+  prove @outcomes[row_count..].count(outcome => outcome == failed) == 0
 
   // A row with no result keeps its place in the planes, and has no values there.
   left_out = rows_with(@outcomes, no_result)
@@ -169,25 +202,68 @@ pub fn Builder.end_batch(edit self, row_count: Size) {
   @counts.failed += failed_rows.size
   @counts.passed += batch_size - failed_rows.size - left_out.size
   @without_result += left_out.size - (batch_size - row_count)
-  for edit coder in @coders {
+  for done, edit coder in @coders {
     invariant all_follow(@coders, old @coders)
+    invariant every i, earlier in old @coders {
+      if i < done {
+        @coders[i].has_added(outcomes, earlier)
+      } else {
+        identical(@coders[i], earlier)
+      }
+    }
 
-    for row in left_out { coder.batch[row] = 0 }
+    zero_rows(edit coder.batch, left_out)
     coder.end_batch(failed_rows, @counts.parts() + @without_result)
   }
 }
 
+inline fn zero_rows(edit batch: Batch, rows: [u8]) {
+  claim every row, code in batch {
+    code == if rows.has(u8(row)) { 0 } else { (old batch)[row] }
+  }
+
+  for row in rows { batch[row] = 0 }
+}
+
+spec fn Coder.has_added(self, outcomes: [u32], earlier: Coder) -> Bool {
+  (earlier.is_crowded or @has_packed_batch(earlier)) and every row, code in @batch {
+    code == if row < outcomes.size and outcomes[row] != no_result { earlier.batch[row] } else { 0 }
+  }
+}
+
 pub simd fn rows_with(outcomes: Batch, outcome: u32) -> List<u8> {
+  claim lists_rows(result, outcomes, outcome)
+
   var rows = List<u8>()
-  for first in 0..batch_size by 64 {
+  for word in 0..batch_size / 64 {
+    invariant lists_rows(rows, outcomes[..64 * word], outcome)
+
+    first = 64 * word
     var found = masks.bitmask_x64(k => outcomes[first + k] == outcome)
+    spec var from = 0
     while found != 0 {
+      invariant 0 <= from <= 64 and lists_rows(rows, outcomes[..first + from], outcome)
+      invariant every k in 0..64 {
+        has_bit(found, k) == (k >= from and outcomes[first + k] == outcome)
+      }
+
+      spec at = masks.first_set_bit(found)
+      prove every k in from..at + 1 { lists_rows(rows, outcomes[..first + k], outcome) }
       rows.push(u8(first + masks.first_set_bit(found)))
       found = masks.clear_first_set_bit(found)
+      spec from = at + 1
     }
+
+    prove every k in from..65 { lists_rows(rows, outcomes[..first + k], outcome) }
   }
 
   rows
+}
+
+spec fn lists_rows(rows: [u8], outcomes: [u32], outcome: u32) -> Bool {
+  rows.size == outcomes.count(own => own == outcome) and every row in 0..batch_size {
+    rows.has(u8(row)) == (row < outcomes.size and outcomes[row] == outcome)
+  }
 }
 
 pub fn Builder.finish(take self) -> Block {

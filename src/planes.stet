@@ -41,7 +41,11 @@ pub spec fn Planes.has_code(self, part: Int, code: u32) -> Bool {
 
 // Planes that are still growing, in length and in width.
 pub type Packer { planes: List<List<Vector>> = [], pub readonly part_count: Size = 0 }
-  claim @part_count % batch_size == 0
+  claim @part_count % batch_size == 0 and @planes.size <= lane_bits
+  claim every plane in @planes { plane.size == @part_count.ceil_div(vector_bits) }
+  claim every bit in 0..@planes.size {
+    every part: Size { part < @part_count or not has_part(@planes[bit], part) }
+  }
 
 pub fn Packer.new() -> Packer { Packer {} }
 
@@ -52,7 +56,7 @@ pub spec fn Packer.has_bit_at(self, part: Int, bit: Int) -> Bool {
 
 // Every code has to fit in `width` bits, which can't be fewer than in the batch before.
 pub simd fn Packer.add(edit self, codes: Batch, width: Size) {
-  require width <= lane_bits
+  require @planes.size <= width <= lane_bits
 
   // A part has the bits of its code, so one whose value is missing has none.
   spec first = old @part_count
@@ -60,8 +64,8 @@ pub simd fn Packer.add(edit self, codes: Batch, width: Size) {
   claim every bit in 0..lane_bits {
     every part: Size {
       @has_bit_at(part, bit)
-        == if bit < width and first <= part < first + batch_size {
-          has_bit32(codes[part - first], bit)
+        == if first <= part < first + batch_size {
+          bit < width and has_bit32(codes[part - first], bit)
         } else {
           (old self).has_bit_at(part, bit)
         }
@@ -104,6 +108,7 @@ pub simd fn Packer.add(edit self, codes: Batch, width: Size) {
 // Gives each part of a batch, from `first` on, a bit if its byte has the wanted one.
 inline fn add_bits(edit plane: List<Vector>, first: Size, bytes: [u8; batch_size], wanted: u8) {
   proved require first % batch_size == 0
+  claim plane.size == max(old plane.size, first / vector_bits + 1)
   claim every part: Size {
     has_part(plane, part)
       == if first <= part < first + batch_size {
@@ -151,11 +156,35 @@ inline fn lengthen(edit plane: List<Vector>, length: Size) {
   while plane.size < length { plane.push(no_bits) }
 }
 
+pub spec fn Packer.has_code(self, part: Int, code: u32) -> Bool {
+  every bit in 0..lane_bits { has_bit32(code, bit) == @has_bit_at(part, bit) }
+}
+
 pub fn Packer.finish(self) -> Planes {
+  claim every part in 0..result.length * vector_bits {
+    every code: u32 { result.has_code(part, code) == @has_code(part, code) }
+  }
+
   length = @part_count.ceil_div(vector_bits)
   var vectors = List<Vector>()
   vectors.reserve_exact(@planes.size * length)
-  for plane in @planes { vectors.extend(plane) }
+  for bit, plane in @planes {
+    invariant vectors.size == bit * length
+    invariant every done in 0..bit {
+      every i in 0..length { vectors[done * length + i] == @planes[done][i] }
+    }
+
+    vectors.extend(plane)
+  }
+
+  prove every part in 0..length * vector_bits {
+    every bit in 0..@planes.size {
+      has_part(vectors, bit * length * vector_bits + part) == has_part(@planes[bit], part)
+    }
+  } by {
+    skips_vectors(bit * length, part)
+  }
+
   Planes { width: @planes.size, length, vectors }
 }
 

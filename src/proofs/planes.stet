@@ -2,7 +2,7 @@ part of planes
 
 // Whether a plane is as it was before, but with one bit of each of a batch's codes from `first` on.
 spec fn has_batch(plane: [Vector], before: [Vector], first: Int, codes: Batch, bit: Int) -> Bool {
-  every part: Size {
+  plane.size == first / vector_bits + 1 and every part: Size {
     has_part(plane, part)
       == if first <= part < first + batch_size {
         has_bit32(codes[part - first], bit)
@@ -162,4 +162,18 @@ proof fn inverts(column: [Vector], inverse: [Vector]) {
   claim every part in 0..column.size * vector_bits {
     has_part(inverse, part) == not has_part(column, part)
   }
+}
+
+pub proof fn skips_vectors(count: Int, part: Int) {
+  require 0 <= count, 0 <= part
+
+  spec later = count * vector_bits + part
+  claim later / vector_bits == count + part / vector_bits
+  claim later / lane_bits % lanes == part / lane_bits % lanes
+    and later % lane_bits == part % lane_bits
+}
+
+pub proof fn fits_its_width(code: u32, highest: Size) {
+  require code <= highest < 1 << 32
+  claim fits(code, u64(highest).bit_width()) by bits
 }
