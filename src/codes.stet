@@ -5,11 +5,19 @@ pub type Codes { narrow: List<u8> = [], wide: List<u32> = [] }
 
 pub fn Codes.new() -> Codes { Codes {} }
 
+pub spec fn Codes.items(self) -> [u32] {
+  if @wide.is_empty() { @narrow.map(byte => u32(byte)) } else { @wide }
+}
+
 pub inline fn Codes.at(self, i: Size) -> u32 {
+  claim i < @items().size and result == @items()[i]
+
   if @wide.is_empty() { @narrow[i] } else { @wide[i] }
 }
 
 pub inline fn Codes.push(edit self, code: u32) {
+  claim @items() == (old self).items() + [code]
+
   if @wide.is_empty() and code <= u8.max_value() {
     @narrow.push(u8(code))
     return
@@ -25,6 +33,8 @@ pub fn Codes.shrink_to_fit(edit self) {
 }
 
 pub fn Codes.list(self) -> List<u32> {
+  claim result == @items()
+
   if @wide.is_empty() { @narrow.map(byte => u32(byte)) } else { @wide }
 }
 

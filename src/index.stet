@@ -128,6 +128,9 @@ fn frequent_circumstances(
   attribute: Size,
   minimum: Minimum,
 ) -> List<Circumstance> {
+  // The empty value, which stands for all that weren't on a shortlist, is never searched.
+  claim every found in result { not found.value.is_empty() }
+
   // An attribute is only left crowded if none of its values has enough failures.
   if blocks.any(block => block.attributes[attribute].is_crowded) { return [] }
 

@@ -2,7 +2,7 @@
 import cores
 import io
 import parallel
-import ./block { Block, Builder, Shortlist, fingerprint, outcome_code }
+import ./block { Block, Builder, Coded, Shortlist, fingerprint, outcome_code }
 import ./planes { batch_size }
 import ./scanner { default_piece_size, scan }
 import ./sheet { Header, Layout, Sheet }
@@ -108,24 +108,99 @@ inline fn read_completely<E>(
 
 // Only an attribute that's crowded somewhere needs a shortlist.
 fn shortlist_for(blocks: [Block], attribute: Size, min_failures: Int) -> Shortlist {
-  if not blocks.any(block => block.attributes[attribute].is_crowded) { return none }
-
-  var failures = List<u64>()
-  for block in blocks {
-    coded = block.attributes[attribute]
-    failures.extend(coded.failed_fingerprints)
-    for code in coded.failed_codes.list() {
-      if code != 0 { failures.push(fingerprint(coded.values[code - 1])) }
+  // No value with enough failures is left off, whichever blocks those are in.
+  claim if result is some(wanted) and min_failures >= 1 {
+    every print: u64 {
+      failures_with(print, blocks, attribute) < min_failures or wanted.has(print)
     }
   }
 
-  failures.sort()
+  if not blocks.any(block => block.attributes[attribute].is_crowded) { return none }
+
+  var failures = List<u64>()
+  for done, block in blocks {
+    invariant every print: u64 {
+      failures.count_of(print) == failures_with(print, blocks[..done], attribute)
+    }
+
+    add_fingerprints(edit failures, block.attributes[attribute])
+  }
+
+  repeated(failures, min_failures)
+}
+
+// How many failed parts have a value with this fingerprint.
+spec fn failures_with(print: u64, blocks: [Block], attribute: Size) -> Int {
+  blocks.sum(block => if block.attributes.get(attribute) is some(coded) {
+    coded_failures_with(print, coded)
+  } else {
+    0
+  })
+}
+
+spec fn coded_failures_with(print: u64, coded: Coded) -> Int {
+  coded.failed_fingerprints.count_of(print)
+    + coded.failed_codes.items().count(code => has_print(coded, code, print))
+}
+
+spec fn has_print(coded: Coded, code: u32, print: u64) -> Bool {
+  coded.values.get(code - 1) is some(value)
+    and fingerprint(value) returns _
+    and fingerprint(value) == print
+}
+
+fn add_fingerprints(edit failures: List<u64>, coded: Coded) {
+  claim every print: u64 {
+    failures.count_of(print) == (old failures).count_of(print) + coded_failures_with(print, coded)
+  }
+
+  failures.extend(coded.failed_fingerprints)
+  spec before = failures
+  codes = coded.failed_codes.list()
+  for done, code in codes {
+    invariant every print: u64 {
+      failures.count_of(print)
+        == before.count_of(print) + codes[..done].count(own => has_print(coded, own, print))
+    }
+
+    if code != 0 { failures.push(fingerprint(coded.values[code - 1])) }
+  }
+}
+
+// Returns the fingerprints that are listed at least this many times.
+fn repeated(take prints: List<u64>, times: Int) -> Set<u64> {
+  claim if times >= 1 {
+    every print: u64 { (old prints).count_of(print) < times or result.has(print) }
+  }
+
+  prints.sort()
   var frequent = Set<u64>()
-  for last in min_failures - 1..failures.size {
-    if failures[last - (min_failures - 1)] == failures[last] { frequent.add(failures[last]) }
+  for last in times - 1..prints.size {
+    invariant times < 1 or every print: u64 {
+      prints[..min(last, prints.size)].count_of(print) < times or frequent.has(print)
+    }
+
+    proof if times >= 1 { ends_a_run(prints[..last + 1], times) }
+    if prints[last - (times - 1)] == prints[last] { frequent.add(prints[last]) }
   }
 
   frequent
+}
+
+proof fn ends_a_run(prints: [u64], times: Int) {
+  require 1 <= times <= prints.size
+  require every j in 0..prints.size {
+    every i in 0..j { prints[i] <= prints[j] }
+  }
+
+  spec last = prints[prints.size - 1]
+  spec start = prints.size - times
+  claim prints.count_of(last) < times or prints[start] == last
+
+  if prints[start] != last {
+    prove prints == prints[..start + 1] + prints[start + 1..]
+    prove prints[..start + 1].count_of(last) == 0
+  }
 }
 
 fn is_incomplete(block: Block, shortlists: [Shortlist]) -> Bool {
