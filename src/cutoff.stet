@@ -19,20 +19,80 @@ pub fn Cutoff.passed_limit(self, failed: Size) -> Size { @too_many_passed[row_of
 
 // Large numbers of failures share a row of the table, which has the limit of the largest.
 inline fn row_of(failed: Size) -> Size {
-  dropped_bits = u64(failed / (2 * resolution)).bit_width()
-  dropped_bits * resolution + (failed >> dropped_bits)
+  dropped_bits(failed) * resolution + (failed >> dropped_bits(failed))
+}
+
+inline fn dropped_bits(failed: Size) -> Size { u64(failed / (2 * resolution)).bit_width() }
+
+spec fn starts_row(failed: Size) -> Bool {
+  (failed >> dropped_bits(failed)) << dropped_bits(failed) == failed
+}
+
+proof fn spans_row(least: Size) {
+  require starts_row(least)
+
+  spec next = least + (1 << dropped_bits(least))
+  claim every failed: Size {
+    failed < least or failed >= next or row_of(failed) == row_of(least)
+  } by {
+    cases dropped_bits(least)
+  }
+
+  claim next > 1 << 56 or (starts_row(next) and row_of(next) == row_of(least) + 1) by {
+    cases dropped_bits(least)
+  }
+}
+
+// Whether a group meets the minimums, and would still seem strong enough with more failures or
+// fewer passed parts. Every group that the ranking admits does, but that rests on logarithms, so
+// it's only tested.
+spec fn has_hope(group: Counts, ranking: Ranking) -> Bool {
+  group.failed <= ranking.total.failed
+    and group.passed <= ranking.total.passed
+    and group.meets(ranking.minimum)
+    and every better: Counts {
+      if group.failed <= better.failed <= ranking.total.failed and better.passed <= group.passed {
+        may_be_strong_enough(ranking, better)
+      }
+    }
+}
+
+spec fn is_under_limit(group: Counts, too_many_passed: [Size]) -> Bool {
+  too_many_passed.get(row_of(group.failed)) is some(limit) and group.passed < limit
 }
 
 pub fn Cutoff.new(ranking: Ranking) -> Cutoff {
+  // Neither limit cuts off a group that has hope.
+  claim every group: Counts {
+    if has_hope(group, ranking) {
+      group.failed >= result.min_failures and is_under_limit(group, result.too_many_passed)
+    }
+  }
+
   var too_many_passed = List<Size>(), passed = 0, min_failures = ranking.minimum.failures
   var least = 0
   while least <= ranking.total.failed {
-    row_size = 1 << u64(least / (2 * resolution)).bit_width()
+    invariant least >= 0
+      and (least > ranking.total.failed
+        or (starts_row(least) and too_many_passed.size == row_of(least)))
+    invariant every group: Counts {
+      if has_hope(group, ranking) {
+        group.failed >= min_failures
+          and (group.failed >= least or is_under_limit(group, too_many_passed))
+      }
+    }
+
+    proof spans_row(least)
+    row_size = 1 << dropped_bits(least)
     failed = min(least + row_size - 1, ranking.total.failed)
     least += row_size
     while passed <= ranking.total.passed
         and may_be_strong_enough(ranking, Counts { failed, passed }) {
       passed += 1 + passed / resolution
+    }
+
+    prove every group: Counts {
+      not has_hope(group, ranking) or group.failed > failed or group.passed < passed
     }
 
     too_many_passed.push(passed)

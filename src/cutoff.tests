@@ -1,3 +1,4 @@
+import random
 import ./counts { Minimum }
 
 fn ranking_led_by(leader: Counts, total: Counts, min_parts: Int) -> Ranking {
@@ -34,5 +35,31 @@ test "among a million parts, the limits are safe and a tie is still counted" {
   for failed in 0..=total.failed {
     passed = cutoff.passed_limit(failed)
     expect passed > total.passed or not ranking.admits(Counts { failed, passed })
+  }
+}
+
+type Bits = Int where 0 <= it <= 27
+
+// The proof of `Cutoff.new` assumes this.
+test "a group that's admitted only gets stronger as it gains failures or loses passed parts" (
+  seed: u64,
+  failed_bits: Bits,
+  passed_bits: Bits,
+) {
+  var rng = random.new(seed)
+  total = Counts {
+    failed: 1 + rng.below(1 << failed_bits),
+    passed: 1 + rng.below(1 << passed_bits),
+  }
+
+  for _ in 0..100 {
+    group = Counts { failed: rng.below(total.failed + 1), passed: rng.below(total.passed + 1) }
+    ranking = ranking_led_by(group, total, 1)
+    if not ranking.admits(group) { continue }
+
+    step = 1 << rng.below(28)
+    failed = min(group.failed + rng.below(step + 1), total.failed)
+    passed = max(group.passed - rng.below(step + 1), 0)
+    expect may_be_strong_enough(ranking, Counts { failed, passed })
   }
 }
