@@ -50,12 +50,20 @@ pub fn Ranking.offer(edit self, take combination: Combination, counts: Counts) {
   if @findings.size / 2 >= @places { @settle() }
 }
 
+// A branch passes over whatever is below its floor. That loses nothing if every place ends up
+// filled by a finding that's at least as strong, so this checks that, wherever the floor came from.
 pub fn Ranking.merge(edit self, branches: [Ranking]) {
   for branch in branches {
     for finding in branch.findings { @offer(finding.combination, finding.counts) }
   }
 
   @settle()
+  for branch in branches {
+    floor = branch.floor else continue
+    if not @findings.all(found => found.strength >= floor) or @findings.size < @places {
+      panic("the search had a cutoff that its findings don't justify")
+    }
+  }
 }
 
 // Returns the findings that have a place, strongest first.

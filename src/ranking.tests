@@ -1,3 +1,6 @@
+import sim
+import tasks
+
 const total = Counts { failed: 100, passed: 900 }
 const minimum = Minimum { parts: 10, failures: 3 }
 
@@ -29,4 +32,23 @@ test "merged branches keep the strongest" (branches: List<List<Failures>>) {
 
   expected = branches.flatten().filter(failed => failed >= 5).sorted().reversed()
   expect ranking.finish().map(finding => Int(finding.counts.failed)) == expected.first_items(places)
+}
+
+test "a floor that the findings don't reach stops the search" {
+  var scouted = Ranking(total, minimum, 1)
+  scouted.offer([0], Counts { failed: 20, passed: 0 })
+  scouted.settle()
+
+  failed = each(0, 19, 20)
+  if failed < 20 { sim.allow_panics(1) }
+  has_merged = tasks.isolated(() => {
+    var ranking = Ranking(total, minimum, 1)
+    ranking.offer([1], Counts { failed, passed: 0 })
+    ranking.merge([scouted.branch()])
+    true
+  }) catch _ {
+    false
+  }
+
+  expect has_merged == (failed == 20)
 }

@@ -56,6 +56,7 @@ fn search_all(index: Index, goal: Goal) -> List<Ranking> {
   })
 
   rankings.push(singles)
+  rankings.push(empty)  // Its floor has to be checked even if it ruled out every job.
   rankings
 }
 
