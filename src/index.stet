@@ -3,6 +3,7 @@
 // Each circumstance has two. One is of the failed parts alone. Failures are usually rare, so those
 // columns are short, and the search can abandon most branches without looking at a part that
 // passed. The other is of all the parts, and stays packed in the table until it's counted.
+import arrays
 import parallel
 import ./bits { Column, Dealer, Selection }
 import ./block { Block }
@@ -10,7 +11,7 @@ import ./codes { Codes }
 import ./counts { Counts, Minimum }
 import ./planes { Planes }
 import ./sheet { Heading }
-import ./tally { Packed, Table, Term }
+import ./tally { Packed, Table, Term, Terms }
 
 pub data Attribute {
   name: Text,
@@ -173,20 +174,22 @@ pub fn Index.select_failed(self, terms: [Size]) -> Selection {
 
 // Counts the failed and passed parts of each combination, which has from one to five terms.
 pub fn Index.count(self, combinations: [List<Size>]) -> List<Counts> {
-  var positions = Map<List<Term>, Size>()
-  wanted = combinations.map(terms => {
-    next = positions.size
-    Size(positions.get_or_insert(@rarest_first(terms), next))
-  })
-
-  distinct = positions.keys()
+  keys = combinations.map(terms => @rarest_first(terms))
+  distinct = Set.of(keys).keys().sorted_by(terms => terms[..])
   parts = @table.count_parts(distinct)
   failed = parallel.map(distinct, terms => @select_failed(terms.map(term => Size(term))).count())
-  wanted.map(i => Counts { failed: failed[i], passed: parts[i] - failed[i] })
+  var counts_of = Map<Terms, Counts>()
+  for i, terms in distinct {
+    counts_of[terms] = Counts { failed: failed[i], passed: parts[i] - failed[i] }
+  }
+
+  keys.map(terms => counts_of[terms])
 }
 
-fn Index.rarest_first(self, terms: [Size]) -> List<Term> {
-  terms
-    .sorted_by(term => (@circumstances.get(term)?.counts.parts() else Int.max_value(), term))
-    .map(term => Term(term))
+fn Index.rarest_first(self, terms: [Size]) -> Terms {
+  require 1 <= terms.size <= 5
+
+  sorted =
+    terms.sorted_by(term => (@circumstances.get(term)?.counts.parts() else Int.max_value(), term))
+  arrays.map([0, 1, 2, 3, 4], i => Term(sorted[min(i, sorted.size - 1)]))
 }

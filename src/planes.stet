@@ -375,6 +375,56 @@ pub inline fn count_bits(length: Size, lane_at: fn(Size, Size) -> u32) -> Size {
   sum_of(counts)
 }
 
+// How many of the first parts pass a test.
+pub spec fn count_first(count: Int, test: fn(Int) -> Bool) -> Int {
+  range_list(0, count).count(test)
+}
+
+pub spec fn is_in_all(
+  a: [Vector],
+  b: [Vector],
+  c: [Vector],
+  d: [Vector],
+  e: [Vector],
+  part: Int,
+) -> Bool {
+  has_part(a, part)
+    and has_part(b, part)
+    and has_part(c, part)
+    and has_part(d, part)
+    and has_part(e, part)
+}
+
+// Counts the parts that are in all five columns. It's `count_bits` written out, since a claim can't
+// rely on a closure that indexes.
+pub inline fn count_common(
+  a: [Vector],
+  b: [Vector],
+  c: [Vector],
+  d: [Vector],
+  e: [Vector],
+) -> Size {
+  require a.size <= max_length
+  claim result == count_first(a.size * vector_bits, part => is_in_all(a, b, c, d, e, part))
+
+  var counts = no_bits
+  for i in 0..a.size {
+    invariant every k in 0..lanes { counts[k] <= lane_bits * i }
+    invariant counts.sum() == count_first(i * vector_bits, part => is_in_all(a, b, c, d, e, part))
+
+    for k in 0..lanes {
+      invariant counts.sum()
+        == count_first(i * vector_bits + k * lane_bits, part => is_in_all(a, b, c, d, e, part))
+
+      lane = a[i][k] & b[i][k] & c[i][k] & d[i][k] & e[i][k]
+      proof counts_common_lane(a, b, c, d, e, i, k)
+      counts[k] += u32(lane.count_ones())
+    }
+  }
+
+  sum_of(counts)
+}
+
 // Fills `shared` with the parts that are in both columns, and counts them.
 pub simd fn intersect(edit shared: [Vector], left: [Vector], right: [Vector]) -> Size {
   require left.size == shared.size, right.size == shared.size
@@ -395,6 +445,7 @@ simd fn subtract(edit column: [Vector], other: [Vector]) {
 
 inline fn sum_of(counts: Vector) -> Size {
   require every k in 0..lanes { counts[k] <= lane_bits * max_length }
+  claim result == counts.sum()
 
   var sum: u32 = 0
   for k in 0..lanes { sum += counts[k] }

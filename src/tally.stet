@@ -1,10 +1,15 @@
 // Counts the parts in many combinations at once, a block of parts at a time. A block's bit columns
 // are unpacked from its planes as they're needed, and are intersected while they're in the cache.
+part proofs/tally
+
 import masks
 import parallel
 import cpu/simd512
 import ./narrowing { Sorter }
-import ./planes { Planes, Vector, View, count_bits, no_bits, vector_bits }
+import ./planes {
+  Planes, Vector, View, count_bits, count_common, count_first, fits, has_part, is_in_all, lane_bits,
+  no_bits, vector_bits,
+}
 
 // Anything that has a bit column. The circumstances come first. Then each attribute has a term for
 // the parts whose value of it is known, and the last term is for values that aren't searched.
@@ -19,6 +24,32 @@ pub data Table {
   circumstance_count: Size,
   attribute_of: List<Size>,  // for every term but the last
 }
+
+// Whether a part has a term. One with code 0, whose value is missing, has none of that attribute's.
+pub spec fn Table.has(self, block: [Packed], part: Int, term: Term) -> Bool {
+  opaque
+  attribute = @attribute_of.get(term) else return false
+  packed = block.get(attribute) else return false
+  if term >= @circumstance_count { return not packed.planes.has_code(part, 0) }
+  any code: u32 {
+    code > 0 and packed.terms.get(code) == term and packed.planes.has_code(part, code)
+  }
+}
+
+pub spec fn Table.has_all(self, block: [Packed], part: Int, terms: [Term]) -> Bool {
+  every term in terms { @has(block, part, term) }
+}
+
+// Counts the parts that have all these terms, one by one.
+pub spec fn Table.parts_with(self, terms: [Term]) -> Int {
+  @blocks.sum(block => @parts_in(block, terms))
+}
+
+pub spec fn Table.parts_in(self, block: [Packed], terms: [Term]) -> Int {
+  count_first(length_of(block) * vector_bits, part => @has_all(block, part, terms))
+}
+
+pub fn length_of(block: [Packed]) -> Size { block.map(packed => packed.planes.length).max() else 0 }
 
 // Counts the parts that have its branch's first term and all of these others, which may be
 // repeated. Each part uses up some `room`. The `tag` is for the caller.
@@ -46,52 +77,67 @@ pub fn Table.count_while_room(self, edit branches: List<Branch>) {
   }
 }
 
-// Each core counts a share of the blocks, into its own copy of the queries.
+// Each core counts a share of the blocks.
 const max_shares = 12
 const max_combinations_at_once = 1 << 14
-const unlimited = Int.max_value()
 
-// A combination has from one to five terms. It's quickest if the rarest comes first.
-pub fn Table.count_parts(self, combinations: [List<Term>]) -> List<Size> {
+// A combination of fewer than five terms repeats its last.
+pub type Terms = [Term; 5]
+
+// Unlike the search's counting, this never narrows a block, which keeps it simple enough to prove.
+// It's quickest if the rarest term comes first, and the combinations are in order.
+pub fn Table.count_parts(self, combinations: [Terms]) -> List<Size> {
+  claim result.size == combinations.size
+  claim every i, terms in combinations { result[i] == @parts_with(terms) }
+
   var counts = List<Size>()
-  for some_of in combinations.chunks(max_combinations_at_once) {
-    branches = @branches_of(some_of)
-    share_count = min(max_shares, @blocks.size)
-    shares = parallel.filled_by(share_count, share => {
-      (start, end) = (@blocks.size * share / share_count, @blocks.size * (share + 1) / share_count)
-      @count_share(@blocks[start..end], branches, some_of.size)
-    })
+  while counts.size < combinations.size {
+    invariant counts.size <= combinations.size
+    invariant every i, count in counts { count == @parts_with(combinations[i]) }
 
-    for i in 0..some_of.size { counts.push(shares.sum(share => share[i])) }
+    counts.append(
+      @count_on_all_cores(combinations[counts.size..].first_items(max_combinations_at_once))
+    )
   }
 
   counts
 }
 
-fn Table.branches_of(self, combinations: [List<Term>]) -> List<Branch> {
-  var branches = Map<Term, Branch>()
-  for tag, terms in combinations {
-    last = terms.size - 1
-    others = [terms[min(1, last)], terms[min(2, last)], terms[min(3, last)], terms[last]]
-    edit branch = branches.get_or_insert(terms[0], Branch(terms[0]))
-    branch.queries.push(Query { others, tag, room: unlimited })
+fn Table.count_on_all_cores(self, combinations: [Terms]) -> List<Size> {
+  claim @are_counts_in(@blocks, combinations, result)
+
+  share_size = max(1, @blocks.size.ceil_div(max_shares))
+  shares = parallel.filled_by(@blocks.size.ceil_div(share_size), share => {
+    @count_share(
+      @blocks[share * share_size..min((share + 1) * share_size, @blocks.size)],
+      combinations,
+    )
+  })
+
+  var counts = List<Size>.filled(combinations.size, 0)
+  for done, share in shares {
+    spec start = min(done * share_size, @blocks.size)
+
+    invariant @are_counts_in(@blocks[..start], combinations, counts)
+
+    spec end = min((done + 1) * share_size, @blocks.size)
+    prove @are_counts_in(@blocks[start..end], combinations, share)
+    prove @blocks[..end] == @blocks[..start] + @blocks[start..end]
+    for i, edit count in counts { count += share[i] }
   }
 
-  // Neighbors then share columns, which stay in the nearest cache.
-  for _, edit branch in branches { branch.queries.sort_by(query => query.others[..]) }
-  branches.values().sorted_by(branch => @attribute_of[branch.first])
+  counts
 }
 
-fn Table.count_share(
-  self,
-  blocks: [List<Packed>],
-  take branches: List<Branch>,
-  query_count: Size,
-) -> List<Size> {
-  var counter = Counter(self), counts = List<Size>.filled(query_count, 0)
-  for block in blocks { counter.count(block, edit branches) }
-  for branch in branches {
-    for query in branch.queries { counts[query.tag] = unlimited - query.room }
+fn Table.count_share(self, blocks: [List<Packed>], combinations: [Terms]) -> List<Size> {
+  claim @are_counts_in(blocks, combinations, result)
+
+  var counter = Counter(self), counts = List<Size>.filled(combinations.size, 0)
+  for done, block in blocks {
+    invariant identical(counter.table, self)
+      and @are_counts_in(blocks[..done], combinations, counts)
+
+    counter.add_block(block, combinations, edit counts)
   }
 
   counts
@@ -106,9 +152,23 @@ type Columns {
   end: Size = 1,
   vectors: List<Vector> = [],
 }
+  claim @end >= 1
+  claim every term, offset in @offsets {
+    offset == 0
+      or (term < 1 << 32 and @made.has(Term(term)) and offset + @length <= @end <= @vectors.size)
+  }
 
 fn Columns.reset(edit self, length: Size) {
-  for term in @made { @offsets[term] = 0 }
+  claim @length == length and every offset in @offsets { offset == 0 }
+
+  for done, term in @made {
+    invariant every other, offset in @offsets {
+      offset == 0 or (other < 1 << 32 and @made[done..].has(Term(other)))
+    }
+
+    @offsets[term] = 0
+  }
+
   @made.clear()
   (@length, @end) = (length, 1)
 }
@@ -118,6 +178,19 @@ const absent: u32 = 0
 const any_value = u32.max_value()
 
 inline fn Columns.make(edit self, term: Term, code: u32, planes: View) {
+  claim @length == old @length and @is_made(term)
+  claim every other: Term {
+    other == term
+      or (@is_made(other) == (old self).is_made(other)
+        and @column(other) == (old self).column(other))
+  }
+
+  claim if is_valid(code, planes.width) {
+    every part in 0..@length * vector_bits {
+      has_part(@column(term), part) == selects(code, planes, part)
+    }
+  }
+
   start = @end
   @end += @length
   @vectors.grow_to(@end, no_bits)
@@ -132,9 +205,22 @@ inline fn Columns.make(edit self, term: Term, code: u32, planes: View) {
   } else {
     planes.select_code(edit column, code)
   }
+
+  prove @vectors[..min(start, old @vectors.size)] == (old @vectors)[..min(start, old @vectors.size)]
+  prove @column(term) == @vectors[start..@end]
 }
 
 inline fn Columns.part_of(self, term: Term, start: Size, length: Size) -> [Vector] {
+  claim result.size == length
+  claim if @is_made(term) and start + length <= @length {
+    every part in 0..length * vector_bits {
+      has_part(result, part) == has_part(@column(term), start * vector_bits + part)
+    }
+  } by {
+    prove result == @column(term)[start..start + length]
+    planes.slices_column(@column(term), start, start + length)
+  }
+
   at = @offsets[term] + start
   @vectors[at..at + length]
 }
@@ -149,8 +235,22 @@ type Counter {
   narrowed_planes: List<Vector> = [],
   is_listed: List<Bool>,  // This scratch space is all false between uses.
 }
+  claim @codes.size == @table.attribute_of.size + 1
+  claim every term: Term {
+    term >= @table.attribute_of.size
+      or if term < @table.circumstance_count {
+        @codes[term] == absent or @coded.has(term)
+      } else {
+        @codes[term] == any_value
+      }
+  }
+  claim every term in @coded {
+    term < @table.circumstance_count and term < @table.attribute_of.size
+  }
 
 fn Counter.new(table: Table) -> Counter {
+  claim identical(result.table, table)
+
   term_count = table.attribute_of.size + 1
   var codes = List.filled(term_count, absent)
   codes[table.circumstance_count..term_count - 1].fill(any_value)
@@ -163,14 +263,151 @@ fn Counter.new(table: Table) -> Counter {
   }
 }
 
-fn Counter.count(edit self, block: [Packed], edit branches: [Branch]) {
-  for term in @coded { @codes[term] = absent }
-  @coded.clear()
-  for packed in block {
-    @coded.extend(packed.terms)
-    for code, term in packed.terms { @codes[term] = u32(code) }
+// Looks up each term's code in a block. It checks that the block is laid out as the counting needs.
+fn Counter.set_codes(edit self, block: [Packed]) {
+  claim identical(@table, old @table) and @has_codes_of(block)
+
+  for done, term in @coded {
+    invariant @codes.size == old @codes.size and every other: Term {
+      other >= @table.attribute_of.size
+        or if other < @table.circumstance_count {
+          @codes[other] == absent or @coded[done..].has(other)
+        } else {
+          @codes[other] == any_value
+        }
+    }
+
+    @codes[term] = absent
   }
 
+  @coded.clear()
+  for attribute in 0..block.size {
+    invariant @has_codes_of(block[..attribute])
+
+    @add_codes(block, attribute)
+  }
+}
+
+inline fn Counter.add_codes(edit self, block: [Packed], attribute: Size) {
+  proved require attribute < block.size and @has_codes_of(block[..attribute])
+  claim identical(@table, old @table) and @has_codes_of(block[..attribute + 1])
+
+  packed = block[attribute]
+  if packed.planes.width >= lane_bits or packed.terms.size > 1 << packed.planes.width {
+    panic("a code doesn't fit its planes")
+  }
+
+  for code, term in packed.terms {
+    invariant @codes.size == old @codes.size
+    invariant every other in @coded {
+      other < @table.circumstance_count and other < @table.attribute_of.size
+    }
+
+    invariant every other: Term {
+      other >= @table.attribute_of.size
+        or if other < @table.circumstance_count and @table.attribute_of[other] == attribute {
+          is_only_code(@codes[other], other, packed.terms[..code])
+        } else {
+          @codes[other] == (old @codes)[other]
+        }
+    }
+
+    invariant every other: Term {
+      other >= @table.attribute_of.size
+        or other >= @table.circumstance_count
+        or @codes[other] == absent
+        or @coded.has(other)
+    }
+
+    if code == 0 or term >= @table.circumstance_count { continue }
+    if @table.attribute_of[term] != attribute or @codes[term] != absent {
+      panic("a circumstance has a code that isn't its own")
+    }
+
+    @codes[term] = u32(code)
+    @coded.push(term)
+  }
+}
+
+fn Counter.add_block(edit self, block: [Packed], combinations: [Terms], edit counts: [Size]) {
+  require counts.size == combinations.size
+  claim identical(@table, old @table)
+  claim every i, terms in combinations {
+    counts[i] == (old counts)[i] + @table.parts_in(block, terms)
+  }
+
+  @set_codes(block)
+  length = length_of(block)
+  var start: Size = 0
+  while start < length {
+    invariant start <= length and identical(@table, old @table) and @has_codes_of(block)
+    invariant every i, terms in combinations {
+      counts[i] == (old counts)[i] + @table.parts_before(block, start, terms)
+    }
+
+    @columns.reset(min(tile_length, length - start))
+    @add_tile(block, start, combinations, edit counts)
+    start += @columns.length
+  }
+}
+
+simd fn Counter.add_tile(
+  edit self,
+  block: [Packed],
+  start: Size,
+  combinations: [Terms],
+  edit counts: [Size],
+) {
+  require counts.size == combinations.size
+  proved require @is_in_tile(block, start)
+  claim @is_further_than(old self)
+  claim every i, terms in combinations {
+    counts[i] - (old counts)[i]
+      == @table.parts_before(block, start + @columns.length, terms)
+        - @table.parts_before(block, start, terms)
+  }
+
+  simd512.enable()
+  for done, terms in combinations {
+    invariant @is_further_than(old self) and @is_in_tile(block, start)
+    invariant every i, own in combinations {
+      counts[i] - (old counts)[i]
+        == if i >= done {
+          0
+        } else {
+          @table.parts_before(block, start + @columns.length, own)
+            - @table.parts_before(block, start, own)
+        }
+    }
+
+    counts[done] += @count_in_tile(block, start, terms)
+  }
+}
+
+inline fn Counter.count_in_tile(edit self, block: [Packed], start: Size, terms: Terms) -> Size {
+  proved require @is_in_tile(block, start)
+  claim @is_further_than(old self) and @is_in_tile(block, start)
+  claim result
+    == @table.parts_before(block, start + @columns.length, terms)
+      - @table.parts_before(block, start, terms)
+
+  for done, term in terms {
+    invariant @is_further_than(old self) and @is_in_tile(block, start)
+    invariant every i in 0..done { @columns.is_made(terms[i]) }
+
+    if @columns.offsets[term] == 0 { @unpack(block, start, term) }
+    if @stretches[term] == 0 {
+      proof has_none_in_tile(self, block, start, terms, done)
+      return 0
+    }
+  }
+
+  proof counts_tile(self, block, start, terms)
+  @columns.count_shared(@stretches, terms[0], [terms[1], terms[2], terms[3], terms[4]])
+}
+
+fn Counter.count(edit self, block: [Packed], edit branches: [Branch]) {
+  @set_codes(block)
   var present = List<Size>(), unnarrowed = List<Size>()
   for i, edit branch in branches {
     if @codes[branch.first] == absent or branch.queries.is_empty() { continue }
@@ -186,7 +423,7 @@ fn Counter.count(edit self, block: [Packed], edit branches: [Branch]) {
     }
   }
 
-  length = block.map(packed => packed.planes.length).max() else 0
+  length = length_of(block)
   for start in 0..length by tile_length {
     @columns.reset(min(tile_length, length - start))
     for i in unnarrowed { @count_tile(block, start, edit branches[i]) }
@@ -224,47 +461,153 @@ simd fn Counter.count_tile(edit self, block: [Packed], tile_start: Size, edit br
   }
 
   (columns, stretches) = (@columns, @stretches[..])
-  use_room(edit branch.queries, others => {
-    var left = stretches[first] & stretches[others[0]] & stretches[others[1]] & stretches[others[2]]
-    var count = 0
-    while left != 0 {
-      // Adding the lowest bit carries past the run of stretches that it begins.
-      carried = left + (u64(1) << left.trailing_zeros())
-      start = left.trailing_zeros() * stretch_length
-      length = min(carried.trailing_zeros() * stretch_length, columns.length) - start
-      left &= carried
+  use_room(edit branch.queries, others => columns.count_shared(stretches, first, others))
+}
 
-      a = columns.part_of(first, start, length)
-      b = columns.part_of(others[0], start, length)
-      c = columns.part_of(others[1], start, length)
-      d = columns.part_of(others[2], start, length)
-      if others[3] == others[2] {
-        count += count_bits(length, (i, k) => a[i][k] & b[i][k] & c[i][k] & d[i][k])
-      } else {
-        e = columns.part_of(others[3], start, length)
-        count += count_bits(length, (i, k) => a[i][k] & b[i][k] & c[i][k] & d[i][k] & e[i][k])
+// Counts the parts of the current tile that have all these terms.
+inline fn Columns.count_shared(self, stretches: [u64], first: Term, others: [Term; 4]) -> Size {
+  spec is_ready = @is_marked(stretches, first)
+    and every term in others { @is_marked(stretches, term) }
+  claim if is_ready {
+    result == count_first(@length * vector_bits, part => @has_all(first, others, part))
+  }
+
+  var left = stretches[first] & stretches[others[0]] & stretches[others[1]] & stretches[others[2]]
+  proof shares_stretches(
+    stretches[first],
+    stretches[others[0]],
+    stretches[others[1]],
+    stretches[others[2]],
+  )
+  var count = 0
+  spec var done = 0
+  while left != 0 {
+    invariant 0 <= done <= @length and every stretch in 0..64 {
+      not has_bit(left, stretch) or stretch * stretch_length >= done
+    }
+
+    invariant if is_ready {
+      count == count_first(done * vector_bits, part => @has_all(first, others, part))
+    }
+
+    invariant if is_ready {
+      every part in done * vector_bits..@length * vector_bits {
+        not @has_all(first, others, part) or has_bit(left, part / stretch_bits)
       }
     }
 
-    count
-  })
+    // Adding the lowest bit carries past the run of stretches that it begins.
+    carried = left + (u64(1) << left.trailing_zeros())
+    proof carries_past_run(left)
+    start = left.trailing_zeros() * stretch_length
+    length = min(carried.trailing_zeros() * stretch_length, @length) - start
+    proof if is_ready {
+      planes.counts_none(
+        done * vector_bits,
+        start * vector_bits,
+        part => @has_all(first, others, part),
+      )
+    }
+
+    left &= carried
+    count += @count_run(first, others, start, length)
+    spec done = start + length
+  }
+
+  proof if is_ready {
+    planes.counts_none(
+      done * vector_bits,
+      @length * vector_bits,
+      part => @has_all(first, others, part),
+    )
+  }
+
+  count
+}
+
+inline fn Columns.count_run(
+  self,
+  first: Term,
+  others: [Term; 4],
+  start: Size,
+  length: Size,
+) -> Size {
+  spec is_ready = start + length <= @length
+    and @is_made(first)
+    and every term in others { @is_made(term) }
+  claim if is_ready {
+    count_first((start + length) * vector_bits, part => @has_all(first, others, part))
+      == count_first(start * vector_bits, part => @has_all(first, others, part)) + result
+  }
+
+  a = @part_of(first, start, length)
+  b = @part_of(others[0], start, length)
+  c = @part_of(others[1], start, length)
+  d = @part_of(others[2], start, length)
+  if others[3] == others[2] {
+    proof if is_ready {
+      planes.counts_more(
+        start * vector_bits,
+        length * vector_bits,
+        part => @has_all(first, others, part),
+        part => is_in_all(a, b, c, d, d, part),
+      )
+    }
+
+    return count_common(a, b, c, d, d)
+  }
+
+  e = @part_of(others[3], start, length)
+  proof if is_ready {
+    planes.counts_more(
+      start * vector_bits,
+      length * vector_bits,
+      part => @has_all(first, others, part),
+      part => is_in_all(a, b, c, d, e, part),
+    )
+  }
+
+  count_common(a, b, c, d, e)
 }
 
 // Makes a term's column in the current tile, and sets a bit for each stretch in which it has parts.
 simd fn Counter.unpack(edit self, block: [Packed], tile_start: Size, term: Term) {
+  claim @is_further_than(old self) and @columns.is_made(term)
+  claim if (old self).is_in_tile(block, tile_start) { @is_in_tile(block, tile_start) }
+
   simd512.enable()
   if @columns.offsets[term] != 0 { return }
 
-  @columns.make(term, @codes[term], block[@table.attribute_of[term]].planes.view_from(tile_start))
-  column = @columns.part_of(term, 0, @columns.length)
-  var stretches: u64 = 0
-  for start in reverse 0..column.size.ceil_div(stretch_length) {
-    (a, b) =
-      (column[stretch_length * start], column[min(stretch_length * start + 1, column.size - 1)])
-    stretches = 2 * stretches + u64(masks.bitmask_x16(k => a[k] | b[k] != 0) != 0)
+  view = block[@table.attribute_of[term]].planes.view_from(tile_start)
+  proof if @is_in_tile(block, tile_start) { selects_term(self, block, tile_start, term, view) }
+  @columns.make(term, @codes[term], view)
+  @stretches[term] = find_stretches(@columns.part_of(term, 0, @columns.length))
+}
+
+inline fn find_stretches(column: [Vector]) -> u64 {
+  claim if column.size <= tile_length {
+    every part in 0..column.size * vector_bits {
+      not has_part(column, part) or has_bit(result, part / stretch_bits)
+    }
   }
 
-  @stretches[term] = stretches
+  var stretches: u64 = 0
+  for start in reverse 0..column.size.ceil_div(stretch_length) {
+    invariant if column.size <= tile_length {
+      every part in start * stretch_bits..column.size * vector_bits {
+        not has_part(column, part) or has_bit(stretches, part / stretch_bits - start)
+      }
+    }
+
+    (a, b) =
+      (column[stretch_length * start], column[min(stretch_length * start + 1, column.size - 1)])
+    has_parts = masks.bitmask_x16(k => a[k] | b[k] != 0) != 0
+    prove has_parts or every k in 0..16 { a[k] == 0 and b[k] == 0 }
+    proof shifts_in(stretches, has_parts)
+    stretches = 2 * stretches + u64(has_parts)
+  }
+
+  stretches
 }
 
 // Each pass of a sort takes about as long as counting this many queries in the whole block, and
@@ -356,7 +699,7 @@ simd fn count_all_of(columns: Columns, edit queries: List<Query>) {
 }
 
 inline fn use_room(edit queries: List<Query>, count: fn([Term; 4]) -> Size) {
-  var least_room = unlimited
+  var least_room = Int.max_value()
   for edit query in queries {
     query.room -= count(query.others)
     least_room = min(least_room, query.room)

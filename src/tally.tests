@@ -1,3 +1,4 @@
+import arrays
 import random
 import ./planes { Packer, batch_size }
 
@@ -83,19 +84,48 @@ fn Plant.random_terms(self, edit rng: random.Rng, first_attribute: Size) -> List
   })
 }
 
+fn padded(terms: [Term]) -> Terms {
+  arrays.map([0, 1, 2, 3, 4], i => terms[min(i, terms.size - 1)])
+}
+
+const unlimited = Int.max_value()
+
+// Each query is tagged with its combination's position.
+fn Table.branches_of(self, combinations: [List<Term>]) -> List<Branch> {
+  var branches = Map<Term, Branch>()
+  for tag, terms in combinations {
+    [first, a, b, c, d] = padded(terms)
+    branches.get_or_insert(first, Branch(first)).queries
+      .push(Query { others: [a, b, c, d], tag, room: unlimited })
+  }
+
+  branches.values().sorted_by(branch => @attribute_of[branch.first])
+}
+
+// Counts them both for a report and as the search does.
+fn Table.expect_counts(self, combinations: [List<Term>], expected: [Size]) {
+  expect @count_parts(combinations.map(terms => padded(terms))) == expected
+
+  var branches = @branches_of(combinations)
+  @count_while_room(edit branches)
+  counts =
+    branches.flat_map(branch => branch.queries.map(query => (query.tag, unlimited - query.room)))
+  expect counts.sorted().map(((_, count)) => Size(count)) == expected
+}
+
 test "every combination's parts are counted" {
   seed = u64(each(0..3))
   plant = random_plant(seed, [5, 0, 1, 2])
   var rng = random.new(seed)
   combinations = List.filled_by(200, i => plant.random_terms(edit rng, i % value_counts.size))
-  expect plant.table.count_parts(combinations) == combinations.map(terms => plant.count(terms))
+  plant.table.expect_counts(combinations, combinations.map(terms => plant.count(terms)))
 }
 
 test "so are those in a block of several tiles" {
   plant = random_plant(5, [2 * tile_length + 5])
   var rng = random.new(6)
   combinations = List.filled_by(28, i => plant.random_terms(edit rng, i % value_counts.size))
-  expect plant.table.count_parts(combinations) == combinations.map(terms => plant.count(terms))
+  plant.table.expect_counts(combinations, combinations.map(terms => plant.count(terms)))
 }
 
 test "so are those of branches that are worth narrowing to" {
@@ -106,7 +136,7 @@ test "so are those of branches that are worth narrowing to" {
     .filled_by(60, _ => plant.random_terms(edit rng, attribute))
     .filter(terms => terms[0] < plant.table.circumstance_count and terms.size <= max_size)
   counts = distinct.map(terms => plant.count(terms))
-  expect plant.table.count_parts(distinct.repeat(100)) == counts.repeat(100)
+  plant.table.expect_counts(distinct.repeat(100), counts.repeat(100))
 }
 
 test "a query is dropped exactly when its parts use up its room" {

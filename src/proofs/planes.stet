@@ -177,3 +177,103 @@ pub proof fn fits_its_width(code: u32, highest: Size) {
   require code <= highest < 1 << 32
   claim fits(code, u64(highest).bit_width()) by bits
 }
+
+proof fn counts_one_more(part: Int, test: fn(Int) -> Bool) {
+  require 0 <= part
+  claim count_first(part + 1, test) == count_first(part, test) + Int(test(part))
+
+  prove range_list(0, part + 1) == range_list(0, part) + [part]
+}
+
+// Counts more parts, given a test that agrees on those but numbers them from 0.
+pub proof fn counts_more(from: Int, count: Int, test: fn(Int) -> Bool, shifted: fn(Int) -> Bool) {
+  require 0 <= from, 0 <= count, every i in 0..count { test(from + i) == shifted(i) }
+  decreases count
+  claim count_first(from + count, test) == count_first(from, test) + count_first(count, shifted)
+
+  if count > 0 {
+    counts_more(from, count - 1, test, shifted)
+    counts_one_more(from + count - 1, test)
+    counts_one_more(count - 1, shifted)
+    prove test(from + (count - 1)) == shifted(count - 1)
+  }
+}
+
+spec fn ones_below(word: u64, count: Int) -> Int {
+  if count <= 0 {
+    0
+  } else if count >= 64 {
+    word.count_ones()
+  } else {
+    (word & ((u64(1) <<% count) -% 1)).count_ones()
+  }
+}
+
+pub proof fn counts_ones(word: u64, count: Int) {
+  require 0 <= count <= 64
+  decreases count
+  claim count_first(count, bit => has_bit(word, bit)) == ones_below(word, count)
+
+  if count > 0 {
+    counts_ones(word, count - 1)
+    prove ones_below(word, count)
+      == ones_below(word, count - 1) + Int(has_bit(word, count - 1)) by bits
+  }
+}
+
+proof fn counts_lane(from: Int, lane: u32, test: fn(Int) -> Bool) {
+  require 0 <= from, every bit in 0..lane_bits { test(from + bit) == has_bit32(lane, bit) }
+  claim count_first(from + lane_bits, test) == count_first(from, test) + lane.count_ones()
+
+  counts_ones(lane, lane_bits)
+  prove ones_below(lane, lane_bits) == lane.count_ones() by bits
+  prove every bit in 0..lane_bits { has_bit32(lane, bit) == has_bit(lane, bit) } by bits
+  counts_more(from, lane_bits, test, bit => has_bit(lane, bit))
+}
+
+proof fn counts_common_lane(
+  a: [Vector],
+  b: [Vector],
+  c: [Vector],
+  d: [Vector],
+  e: [Vector],
+  i: Int,
+  k: Int,
+) {
+  require 0 <= k < lanes, 0 <= i < a.size, i < b.size, i < c.size, i < d.size, i < e.size
+
+  spec from = i * vector_bits + k * lane_bits
+  spec lane = a[i][k] & b[i][k] & c[i][k] & d[i][k] & e[i][k]
+  claim count_first(from + lane_bits, part => is_in_all(a, b, c, d, e, part))
+    == count_first(from, part => is_in_all(a, b, c, d, e, part)) + lane.count_ones()
+
+  intersects(a[i][k], b[i][k])
+  intersects(a[i][k] & b[i][k], c[i][k])
+  intersects(a[i][k] & b[i][k] & c[i][k], d[i][k])
+  intersects(a[i][k] & b[i][k] & c[i][k] & d[i][k], e[i][k])
+  prove every bit in 0..lane_bits {
+    is_in_all(a, b, c, d, e, from + bit) == has_bit32(lane, bit)
+  } by {
+    prove (from + bit) / vector_bits == i
+      and (from + bit) / lane_bits % lanes == k
+      and (from + bit) % lane_bits == bit
+  }
+
+  counts_lane(from, lane, part => is_in_all(a, b, c, d, e, part))
+}
+
+pub proof fn slices_column(column: [Vector], start: Int, end: Int) {
+  require 0 <= start <= end <= column.size
+  claim every part in 0..(end - start) * vector_bits {
+    has_part(column[start..end], part) == has_part(column, start * vector_bits + part)
+  } by {
+    skips_vectors(start, part)
+  }
+}
+
+pub proof fn counts_none(from: Int, to: Int, test: fn(Int) -> Bool) {
+  require 0 <= from <= to, every part in from..to { not test(part) }
+  claim count_first(to, test) == count_first(from, test)
+
+  counts_more(from, to - from, test, _ => false)
+}
