@@ -3,15 +3,16 @@
 // Each circumstance has two. One is of the failed parts alone. Failures are usually rare, so those
 // columns are short, and the search can abandon most branches without looking at a part that
 // passed. The other is of all the parts, and stays packed in the table until it's counted.
-import arrays
+part proofs/index
+
 import parallel
-import ./bits { Column, Dealer, Selection }
+import ./bits { Column, Dealer, Selection, count_where }
 import ./block { Block }
 import ./codes { Codes }
 import ./counts { Counts, Minimum }
-import ./planes { Planes }
+import ./planes { Planes, count_first, vector_bits }
 import ./sheet { Heading }
-import ./tally { Packed, Table, Term, Terms }
+import ./tally { Packed, Table, Term, Terms, length_of }
 
 pub data Attribute {
   name: Text,
@@ -90,7 +91,22 @@ type Merged {
   known_failures: Column,
 }
 
+spec fn failed_codes_of(blocks: [Block], attribute: Size) -> [u32] {
+  blocks.flat_map(block => if block.attributes.get(attribute) is some(coded) {
+    coded.failed_codes.items()
+  } else {
+    []
+  })
+}
+
 fn merge(blocks: [Block], attribute: Size, total: Counts, minimum: Minimum) -> Merged {
+  // A failed part whose value is missing is in none of the attribute's columns.
+  claim every part, code in failed_codes_of(blocks, attribute) {
+    code != 0
+      or (not result.known_failures.parts.has(part)
+        and every column in result.failures { not column.parts.has(part) })
+  }
+
   known = blocks.sum(block => block.attributes[attribute].known)
   circumstances = frequent_circumstances(blocks, attribute, minimum)
   if circumstances.is_empty() {
@@ -105,10 +121,21 @@ fn merge(blocks: [Block], attribute: Size, total: Counts, minimum: Minimum) -> M
     by_code
   })
 
+  prove every by_code in slots { by_code.first() == 0 }
+
   var failed_slots = Codes(), dealer = Dealer(circumstances.size + 1), missing = Selection()
   var part = 0
   for number, block in blocks {
-    for code in block.attributes[attribute].failed_codes.list() {
+    spec earlier = failed_codes_of(blocks[..number], attribute)
+
+    invariant part == earlier.size and sets_aside_missing(earlier, dealer.dealt, missing)
+
+    codes = block.attributes[attribute].failed_codes.list()
+    prove failed_codes_of(blocks[..number + 1], attribute) == earlier + codes
+    for done, code in codes {
+      invariant part == earlier.size + done
+        and sets_aside_missing(earlier + codes[..done], dealer.dealt, missing)
+
       slot = slots[number][code]
       failed_slots.push(slot)
       dealer.deal(slot)
@@ -161,11 +188,37 @@ fn frequent_circumstances(
 // Returns the term for the parts whose value of the attribute isn't missing.
 pub fn Index.known(self, attribute: Size) -> Size { @circumstances.size + attribute }
 
+pub spec fn Index.has_all(self, block: [Packed], part: Int, terms: [Size]) -> Bool {
+  every term in terms { term < 1 << 32 and @table.has(block, part, Term(term)) }
+}
+
+pub spec fn Index.failure_has_all(self, part: Int, terms: [Size]) -> Bool {
+  every term in terms { term < @failures.size and @failures[term].parts.has(part) }
+}
+
+pub spec fn Index.parts_in(self, block: [Packed], terms: [Size]) -> Int {
+  count_first(length_of(block) * vector_bits, part => @has_all(block, part, terms))
+}
+
+// Whether these are what you'd get by testing each part in turn for all the terms.
+pub spec fn Index.are_direct_counts(self, terms: [Size], counts: Counts) -> Bool {
+  opaque
+  counts.failed == count_where(part => @failure_has_all(part, terms))
+    and counts.failed + counts.passed == @table.blocks.sum(block => @parts_in(block, terms))
+}
+
 // Returns the failed parts that have every one of these terms.
 pub fn Index.select_failed(self, terms: [Size]) -> Selection {
+  claim every part: Size { result.has(part) == @failure_has_all(part, terms) }
+
   shortest = terms.min_by(term => @failures[term].parts.word_count()) else panic("there's a term")
   var selected = copy @failures[shortest].parts
-  for term in terms {
+  for done, term in terms {
+    invariant every part: Size {
+      selected.has(part)
+        == (@failures[shortest].parts.has(part) and @failure_has_all(part, terms[..done]))
+    }
+
     if term != shortest { selected.keep_shared(@failures[term]) }
   }
 
@@ -174,22 +227,45 @@ pub fn Index.select_failed(self, terms: [Size]) -> Selection {
 
 // Counts the failed and passed parts of each combination, which has from one to five terms.
 pub fn Index.count(self, combinations: [List<Size>]) -> List<Counts> {
+  claim result.size == combinations.size
+  claim every i, terms in combinations { @are_direct_counts(terms, result[i]) } by {
+    counts_same_terms(self, terms, @rarest_first(terms), result[i])
+  }
+
   keys = combinations.map(terms => @rarest_first(terms))
   distinct = Set.of(keys).keys().sorted_by(terms => terms[..])
   parts = @table.count_parts(distinct)
-  failed = parallel.map(distinct, terms => @select_failed(terms.map(term => Size(term))).count())
+  failed = parallel.map(distinct, terms => @count_failed(terms))
   var counts_of = Map<Terms, Counts>()
   for i, terms in distinct {
+    invariant every key, counts in counts_of { @are_counts_of(key, counts) }
+
     counts_of[terms] = Counts { failed: failed[i], passed: parts[i] - failed[i] }
   }
 
   keys.map(terms => counts_of[terms])
 }
 
+fn Index.count_failed(self, terms: Terms) -> Size {
+  claim result == @failures_with(terms)
+
+  selected = @select_failed(terms.map(term => Size(term)))
+  proof bits.counts_alike(part => selected.has(part), part => @failure_has_each(part, terms))
+  selected.count()
+}
+
 fn Index.rarest_first(self, terms: [Size]) -> Terms {
   require 1 <= terms.size <= 5
+  claim are_same_terms(terms, result)
 
   sorted =
     terms.sorted_by(term => (@circumstances.get(term)?.counts.parts() else Int.max_value(), term))
-  arrays.map([0, 1, 2, 3, 4], i => Term(sorted[min(i, sorted.size - 1)]))
+  last = sorted.size - 1
+  [
+    Term(sorted[0]),
+    Term(sorted[min(1, last)]),
+    Term(sorted[min(2, last)]),
+    Term(sorted[min(3, last)]),
+    Term(sorted[last]),
+  ]
 }

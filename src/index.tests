@@ -80,7 +80,7 @@ fn parts_in(stretches: [Stretch], seed: u64) -> List<Part> {
   parts
 }
 
-fn count_where(parts: [Part], is_wanted: fn(Part) -> Bool) -> Counts {
+fn count_directly(parts: [Part], is_wanted: fn(Part) -> Bool) -> Counts {
   failed = parts.count(part => part.has_failed and is_wanted(part))
   Counts { failed, passed: parts.count(is_wanted) - failed }
 }
@@ -110,8 +110,8 @@ test "lots are counted exactly, whichever chunks are crowded" (
   shift = index.circumstances.find_where(one => one.attribute == 1 and one.value == "1") else return
   for position, (lot, _) in found.first_items(3) {
     expect index.count([[position, shift], [index.known(0), shift]]) == [
-      count_where(parts, part => part.lot == lot and part.shift == 1),
-      count_where(parts, part => part.lot is not none and part.shift == 1),
+      count_directly(parts, part => part.lot == lot and part.shift == 1),
+      count_directly(parts, part => part.lot is not none and part.shift == 1),
     ]
   }
 }

@@ -1,5 +1,6 @@
 // These tests run the real main on a simulated machine.
 import random
+import sim
 import tasks
 import server/scenarios { CommandResult, run_command, start_command }
 import ./model { Factory }
@@ -73,6 +74,19 @@ test "every printed count is a direct count of the parts" (factory: Factory) {
     title = lines[0].cut_text(". ").1 else panic("a finding is numbered")
     expect lines[3..].map(printed_counts) == model.comparisons(parts, conditions[title])
   }
+}
+
+test "a finding that the search miscounted is never printed" {
+  goal = Goal { minimum: Minimum { parts: 1, failures: 1 }, max_size: 4, places: 3 }
+  sheet = Sheet.open(sample, Layout {})
+  index = Index.build(sheet.header.headings, reading.read_blocks(sheet, 1), goal.minimum)
+  var findings = search.strongest(index, goal)
+  edit counts = findings[each(0..3)].counts
+  if each(true, false) { counts.failed -= 1 } else { counts.passed -= 1 }
+
+  sim.allow_panics(1)
+  output = tasks.isolated(() => report.write(index, findings, goal)) catch _ { "stopped" }
+  expect output == "stopped"
 }
 
 test "when defects strike at random, each finding says that it could be chance" {
