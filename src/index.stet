@@ -207,6 +207,70 @@ pub spec fn Index.are_direct_counts(self, terms: [Size], counts: Counts) -> Bool
     and counts.failed + counts.passed == @table.blocks.sum(block => @parts_in(block, terms))
 }
 
+// Whether every part that has all of some terms has all of the others too.
+pub spec fn Index.implies(self, terms: [Size], others: [Size]) -> Bool {
+  every block in @table.blocks {
+    every part in 0..length_of(block) * vector_bits {
+      not @has_all(block, part, terms) or @has_all(block, part, others)
+    }
+  }
+}
+
+pub spec fn Index.failures_imply(self, terms: [Size], others: [Size]) -> Bool {
+  every part: Size {
+    not @failure_has_all(part, terms) or @failure_has_all(part, others)
+  }
+}
+
+pub spec fn Index.is_combination(self, terms: [Size]) -> Bool {
+  terms.size > 0 and every term in terms { term < @circumstances.size }
+}
+
+// Whether its fields all describe the same parts. That `build` makes it so is only tested.
+pub spec fn Index.is_consistent(self) -> Bool {
+  opaque
+  @has_failures_among_its_parts() and @has_true_totals() and @has_true_slots()
+}
+
+spec fn Index.has_failures_among_its_parts(self) -> Bool {
+  opaque
+  every terms: List<Size> {
+    every others: List<Size> {
+      if @is_combination(terms) and @is_combination(others) and @implies(terms, others) {
+        @failures_imply(terms, others)
+      }
+    }
+  }
+}
+
+spec fn Index.has_true_totals(self) -> Bool {
+  opaque
+  every term: Size {
+    if @circumstances.get(term) is some(found) {
+      @are_direct_counts([term], found.counts)
+        and (found.counts != @total
+          or every other: Size { other >= @circumstances.size or @implies([other], [term]) })
+    }
+  }
+}
+
+spec fn Index.has_true_slots(self) -> Bool {
+  opaque
+  every term: Size {
+    if @circumstances.get(term) is some(found) {
+      found.attribute < @attributes.size and every part: Size {
+        not @failure_has_all(part, [term])
+          or @attributes[found.attribute].circumstance_of(part) == term
+      }
+    }
+  }
+}
+
+pub spec fn Attribute.circumstance_of(self, failed_part: Size) -> Int? {
+  slot = try @failed_slots.items().get(failed_part)
+  if @circumstance_count == 0 or slot == 0 { none } else { @first + slot - 1 }
+}
+
 // Returns the failed parts that have every one of these terms.
 pub fn Index.select_failed(self, terms: [Size]) -> Selection {
   claim every part: Size { result.has(part) == @failure_has_all(part, terms) }

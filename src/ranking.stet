@@ -6,6 +6,9 @@ import ./counts { Counts, Minimum }
 pub type Combination = List<Size>
 
 pub data Finding { combination: Combination, counts: Counts, strength: F64 }
+  where 1 <= combination.size <= 4 and every j in 0..combination.size {
+    every i in 0..j { combination[i] < combination[j] }
+  }
 
 pub type Places = Int where it >= 1
 
@@ -15,7 +18,8 @@ pub type Ranking {
   pub readonly places: Places,
   // Every place is known to be filled by one at least this strong.
   pub readonly floor: F64? = none,
-  findings: List<Finding> = [],  // These are unsorted, and may be too many, until `settle`.
+  // These are unsorted, and may be too many, until `settle`.
+  pub readonly findings: List<Finding> = [],
 }
   claim every finding in @findings { qualifies(finding.counts, @minimum, @total) }
 
@@ -24,6 +28,12 @@ pub spec fn qualifies(group: Counts, minimum: Minimum, total: Counts) -> Bool {
   group.failed + group.passed >= minimum.parts
     and group.failed >= minimum.failures
     and group.failed * (total.passed - group.passed) > group.passed * (total.failed - group.failed)
+}
+
+pub spec fn Ranking.holds(self, finding: Finding) -> Bool {
+  any own in @findings {
+    own.combination == finding.combination and own.counts == finding.counts
+  }
 }
 
 pub fn Ranking.new(total: Counts, minimum: Minimum, places: Places) -> Ranking {
@@ -45,6 +55,11 @@ pub fn Ranking.admits(self, counts: Counts) -> Bool {
 }
 
 pub fn Ranking.offer(edit self, take combination: Combination, counts: Counts) {
+  claim every finding in @findings {
+    (old self).holds(finding)
+      or (finding.combination == old combination and finding.counts == counts)
+  }
+
   if not @admits(counts) { return }
   @findings.push(Finding { combination, counts, strength: counts.strength(@total) })
   if @findings.size / 2 >= @places { @settle() }
@@ -53,8 +68,22 @@ pub fn Ranking.offer(edit self, take combination: Combination, counts: Counts) {
 // A branch passes over whatever is below its floor. That loses nothing if every place ends up
 // filled by a finding that's at least as strong, so this checks that, wherever the floor came from.
 pub fn Ranking.merge(edit self, branches: [Ranking]) {
+  claim every own in @findings {
+    (old self).holds(own) or any source in branches { source.holds(own) }
+  }
+
   for branch in branches {
-    for finding in branch.findings { @offer(finding.combination, finding.counts) }
+    invariant every own in @findings {
+      (old self).holds(own) or any source in branches { source.holds(own) }
+    }
+
+    for finding in branch.findings {
+      invariant every own in @findings {
+        (old self).holds(own) or any source in branches { source.holds(own) }
+      }
+
+      @offer(finding.combination, finding.counts)
+    }
   }
 
   @settle()
@@ -70,6 +99,7 @@ pub fn Ranking.merge(edit self, branches: [Ranking]) {
 pub fn Ranking.finish(take self) -> List<Finding> {
   claim every finding in result { qualifies(finding.counts, old @minimum, old @total) }
   claim result.size <= old @places
+  claim every finding in result { (old self).holds(finding) }
 
   @settle()
   @findings
@@ -82,6 +112,8 @@ pub inline fn rank_key(finding: Finding) -> (F64, Size, [Size]) {
 
 // Drops the findings that have no place, and raises the floor if every place is filled.
 pub fn Ranking.settle(edit self) {
+  claim every finding in @findings { (old self).holds(finding) }
+
   @findings.sort_by(found => rank_key(found))
   @findings.truncate(@places)
   if @findings.size == @places { @floor = @findings[@places - 1].strength }

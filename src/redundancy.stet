@@ -3,22 +3,63 @@
 // They needn't be some of its own: one lot may have gone to just the parts that one machine made at
 // night. The failed parts rule out nearly every rival, and the few that have the same failures are
 // then counted together.
+part proofs/redundancy
+
 import parallel
-import ./index { Index }
+import ./bits
+import ./counts { Counts }
+import ./index { Attribute, Index }
 import ./ranking { Combination, Finding, Ranking, rank_key }
 
 const max_checked_at_once = 4096
 const max_quickly_checked = 8  // covering circumstances
 
+// Whether fewer circumstances select exactly the same parts.
+pub spec fn has_simpler_twin(index: Index, combination: [Size]) -> Bool {
+  opaque
+  any twin: List<Size> { is_simpler_twin(index, twin, combination) }
+}
+
+spec fn is_simpler_twin(index: Index, twin: [Size], combination: [Size]) -> Bool {
+  index.is_combination(twin)
+    and twin.size < combination.size
+    and index.implies(twin, combination)
+    and index.implies(combination, twin)
+}
+
+// What the proofs here assume: the index is consistent, and a finding has its true counts.
+pub spec fn is_genuine(index: Index, combination: [Size], counts: Counts) -> Bool {
+  index.is_consistent()
+    and index.is_combination(combination)
+    and index.are_direct_counts(combination, counts)
+}
+
+pub spec fn is_simplest(index: Index, finding: Finding) -> Bool {
+  not is_genuine(index, finding.combination, finding.counts)
+    or not has_simpler_twin(index, finding.combination)
+}
+
+pub spec fn are_simplest(index: Index, findings: [Finding]) -> Bool {
+  every finding in findings { is_simplest(index, finding) }
+}
+
 // Offers the findings that have no simpler twin. Those that are too weak to get a place after the
 // others have been offered aren't checked.
 pub fn offer_unless_redundant(index: Index, edit ranking: Ranking, take findings: List<Finding>) {
+  claim if are_simplest(index, old ranking.findings) { are_simplest(index, ranking.findings) }
+
   findings.sort_by(found => rank_key(found))
   var checked = 0, offered = 0
   while checked < findings.size and offered < ranking.places {
+    invariant if are_simplest(index, old ranking.findings) { are_simplest(index, ranking.findings) }
+
     count = min(max(ranking.places - offered, checked), max_checked_at_once)
     batch = findings[checked..].first_items(count)
     for i, has_twin in have_simpler_twins(index, batch) {
+      invariant if are_simplest(index, old ranking.findings) {
+        are_simplest(index, ranking.findings)
+      }
+
       if has_twin { continue }
       ranking.offer(batch[i].combination, batch[i].counts)
       offered += 1
@@ -33,11 +74,16 @@ pub fn offer_unless_redundant(index: Index, edit ranking: Ranking, take findings
 // Says so for each finding. A rival is a choice among the circumstances that cover the finding, so
 // it selects at least the same parts, and selects exactly them if its counts are the same.
 fn have_simpler_twins(index: Index, findings: [Finding]) -> List<Bool> {
+  claim result.size == findings.size
+  claim every i, finding in findings {
+    if is_genuine(index, finding.combination, finding.counts) {
+      result[i] == (finding.counts == index.total or has_simpler_twin(index, finding.combination))
+    }
+  }
+
   covering = covering_circumstances(index, findings)
-  var has_twin = List.filled_by(findings.size, i => {
-    counts = findings[i].counts
-    counts == index.total or covering[i].any(rival => index.circumstances[rival].counts == counts)
-  })
+  var has_twin =
+    List.filled_by(findings.size, i => has_single_twin(index, findings[i], covering[i]))
 
   // A twin stays one if it's joined by the finding's own circumstances, so it's enough to try
   // rivals with one fewer than the finding. A tiny finding has a great many, so they're tried in
@@ -45,16 +91,25 @@ fn have_simpler_twins(index: Index, findings: [Finding]) -> List<Bool> {
   var rivals = List<Rival>()
   most_covering = covering.map(own => own.size).max() else 0
   for last in 0..most_covering {
+    invariant are_fair(index, findings, rivals, has_twin)
+    invariant every j, own in findings {
+      is_settled(index, own, covering[j], last, is_caught(index, findings, j, rivals, has_twin))
+    }
+
     for i, finding in findings {
-      size = finding.combination.size
-      if has_twin[i] or size <= 2 or last >= covering[i].size { continue }
-      for earlier in take choices(covering[i][..last], size - 2) {
-        combination = earlier + [covering[i][last]]
-        if has_no_other_failure(index, combination, finding.combination) {
-          rivals.push(Rival { finding: i, combination })
-        }
+      invariant are_fair(index, findings, rivals, has_twin)
+      invariant every j, own in findings {
+        is_settled(
+          index,
+          own,
+          covering[j],
+          if j < i { last + 1 } else { last },
+          is_caught(index, findings, j, rivals, has_twin),
+        )
       }
 
+      if has_twin[i] or finding.combination.size <= 2 or last >= covering[i].size { continue }
+      add_rivals(index, findings, i, covering[i][..last + 1], edit rivals)
       if rivals.size >= max_checked_at_once {
         mark_twins(index, findings, rivals.take(), edit has_twin)
       }
@@ -62,14 +117,85 @@ fn have_simpler_twins(index: Index, findings: [Finding]) -> List<Bool> {
   }
 
   mark_twins(index, findings, rivals, edit has_twin)
+  prove every own in covering { own.size <= most_covering }
   has_twin
+}
+
+fn has_single_twin(index: Index, finding: Finding, covering: [Size]) -> Bool {
+  proved require is_covered(index, finding, covering)
+  claim is_fair(index, finding, result) and is_settled(index, finding, covering, 0, result)
+
+  counts = finding.counts
+  proof compares_singles(index, finding, covering)
+  counts == index.total or covering.any(rival => index.circumstances[rival].counts == counts)
 }
 
 type Rival { finding: Size, combination: Combination }
 
+// Lists a finding's rivals that end with the last of these circumstances, unless they fail
+// elsewhere.
+fn add_rivals(
+  index: Index,
+  findings: [Finding],
+  finding: Size,
+  covering: [Size],
+  edit rivals: List<Rival>,
+) {
+  spec own = findings[finding]
+  proved require finding < findings.size
+    and covering.size > 0
+    and own.combination.size >= 2
+    and all_cover(index, own, covering)
+  claim (old rivals).is_prefix_of(rivals)
+  claim every rival in rivals[(old rivals).size..] { is_rival(index, findings, rival) }
+  claim if is_genuine(index, own.combination, own.counts)
+      and has_rival(index, own.combination, covering) {
+    has_rival(index, own.combination, covering[..covering.size - 1])
+      or lists_twin(index, findings, finding, rivals)
+  }
+
+  last = covering.size - 1
+  all = choices(covering[..last], findings[finding].combination.size - 2)
+  for done, earlier in all {
+    invariant (old rivals).is_prefix_of(rivals)
+    invariant every rival in rivals[(old rivals).size..] { is_rival(index, findings, rival) }
+    invariant not is_genuine(index, own.combination, own.counts)
+      or lists_twin(index, findings, finding, rivals)
+      or every i in 0..done {
+        not index.implies(all[i] + [covering[last]], own.combination)
+      }
+
+    combination = earlier + [covering[last]]
+    proof chooses_members(earlier, covering[..last])
+    proof weighs_rival(index, own, covering, combination)
+    if has_no_other_failure(index, combination, findings[finding].combination) {
+      rivals.push(Rival { finding, combination })
+    }
+  }
+
+  proof ends_with_last(index, own.combination, covering, all)
+}
+
 fn mark_twins(index: Index, findings: [Finding], rivals: [Rival], edit has_twin: [Bool]) {
-  for i, counts in index.count(rivals.map(rival => rival.combination)) {
+  proved require are_fair(index, findings, rivals, has_twin)
+  claim are_fair(index, findings, [], has_twin)
+  claim every i, finding in findings {
+    has_twin[i]
+      or not is_genuine(index, finding.combination, finding.counts)
+      or not is_caught(index, findings, i, rivals, old has_twin)
+  }
+
+  all = index.count(rivals.map(rival => rival.combination))
+  for i, counts in all {
+    invariant are_fair(index, findings, [], has_twin)
+    invariant every j, own in findings {
+      has_twin[j]
+        or not is_genuine(index, own.combination, own.counts)
+        or not is_caught(index, findings, j, rivals[..i], old has_twin)
+    }
+
     finding = rivals[i].finding
+    proof compares_rival(index, findings[finding], rivals[i].combination, counts)
     if counts == findings[finding].counts { has_twin[finding] = true }
   }
 }
@@ -77,65 +203,140 @@ fn mark_twins(index: Index, findings: [Finding], rivals: [Rival], edit has_twin:
 // Returns the circumstances that all of each finding's parts have, or none if it surely has no
 // twin.
 fn covering_circumstances(index: Index, findings: [Finding]) -> List<List<Size>> {
-  var covering = parallel.map(findings, finding => {
-    candidates = covering_failures(index, finding)
-    if may_have_twin(index, finding.combination, candidates) { candidates } else { [] }
-  })
+  claim result.size == findings.size
+    and every i, finding in findings { is_covered(index, finding, result[i]) }
 
-  var extended = List<Combination>()
+  candidates = parallel.map(findings, finding => covering_candidates(index, finding))
+  var extended = List<Combination>(), starts = List<Size>()
   for i, finding in findings {
-    for other in covering[i] {
-      if not finding.combination.has(other) { extended.push(finding.combination + [other]) }
+    invariant starts.size == i and every j, start in starts {
+      lists_extensions(extended, start, findings[j].combination, candidates[j])
     }
+
+    starts.push(extended.size)
+    extended.append(
+      others_among(candidates[i], finding.combination).map(other => finding.combination + [other])
+    )
   }
 
   counts = index.count(extended)
-  var next = 0
-  for i, finding in findings {
-    covering[i].retain(other => {
-      if finding.combination.has(other) { return true }
-      next += 1
-      counts[next - 1] == finding.counts
-    })
+  List.filled_by(findings.size, i => {
+    prove are_extended_counts(index, findings[i].combination, candidates[i], counts[starts[i]..])
+    keep_covering(index, findings[i], candidates[i], counts[starts[i]..])
+  })
+}
+
+fn others_among(candidates: [Size], combination: [Size]) -> List<Size> {
+  claim result == others_of(candidates, combination)
+
+  candidates.filter(other => not combination.has(other))
+}
+
+// `counts` begins with those of the finding joined by each of the other candidates in turn.
+fn keep_covering(
+  index: Index,
+  finding: Finding,
+  candidates: [Size],
+  counts: [Counts],
+) -> List<Size> {
+  proved require are_candidates(index, finding, candidates)
+    and are_extended_counts(index, finding.combination, candidates, counts)
+  claim is_covered(index, finding, result)
+
+  var covering = List<Size>(), next = 0
+  for done, other in candidates {
+    invariant next == others_of(candidates[..done], finding.combination).size
+    invariant are_distinct(covering) and every kept in covering { candidates[..done].has(kept) }
+    invariant if is_genuine(index, finding.combination, finding.counts) {
+      every seen in candidates[..done] {
+        covering.has(seen) == index.implies(finding.combination, [seen])
+      }
+    }
+
+    if finding.combination.has(other) {
+      covering.push(other)
+      continue
+    }
+
+    proof is_next_other(candidates, finding.combination, done)
+    proof compares_extension(index, finding, other, counts[next])
+    if counts[next] == finding.counts { covering.push(other) }
+    next += 1
   }
 
+  proof finds_rival(index, finding, covering)
   covering
 }
 
 // If there are few rivals, their failures nearly always rule them all out, with nothing to count.
-fn may_have_twin(index: Index, combination: [Size], covering: [Size]) -> Bool {
-  covering.size > max_quickly_checked or choices(covering, combination.size - 1)
-    .any(rival => { has_no_other_failure(index, rival, combination) })
+fn covering_candidates(index: Index, finding: Finding) -> List<Size> {
+  claim are_candidates(index, finding, result)
+
+  if finding.combination.size == 1 {
+    proof unfold has_simpler_twin(index, finding.combination)
+    return []
+  }
+
+  candidates = covering_failures(index, finding)
+  if candidates.size > max_quickly_checked { return candidates }
+
+  rivals = choices(candidates, finding.combination.size - 1)
+  proof lists_rival(index, finding, candidates, rivals)
+  if rivals.any(rival => has_no_other_failure(index, rival, finding.combination)) {
+    candidates
+  } else {
+    []
+  }
 }
 
 // Returns the circumstances that all of a finding's failed parts have. One that every part has
 // is no use to a rival, so it's left out unless it's the finding's own.
 fn covering_failures(index: Index, finding: Finding) -> List<Size> {
-  if finding.combination.size == 1 { return [] }
+  claim are_distinct(result) and every own in result { own < index.circumstances.size }
+  claim if is_genuine(index, finding.combination, finding.counts) {
+    misses_none(index, finding.combination, result)
+  }
 
   failed = index.select_failed(finding.combination)
   part = failed.first() else panic("a finding has failures")
   var covering = List<Size>()
-  for attribute in index.attributes {
+  for done, attribute in index.attributes {
+    invariant are_distinct(covering) and every own in covering { own < index.circumstances.size }
+    invariant every i in 0..done {
+      has_considered(index, finding.combination, index.attributes[i], part, covering)
+    }
+
     if attribute.circumstance_count == 0 or attribute.failed_slots.at(part) == 0 { continue }
     circumstance = attribute.first + attribute.failed_slots.at(part) - 1
     is_universal = index.circumstances[circumstance].counts == index.total
     if finding.combination.has(circumstance)
         or (not is_universal and failed.is_within(index.failures[circumstance])) {
-      covering.push(circumstance)
+      covering.push_unique(circumstance)
     }
   }
 
+  proof considers_all(index, finding, part, covering)
   covering
 }
 
 // Returns every way to choose this many of the circumstances.
 fn choices(circumstances: [Size], count: Size) -> List<Combination> {
+  claim every choice: List<Size> {
+    result.has(choice) == (choice.size == count and is_choice(choice, circumstances))
+  }
+
   if count == 0 { return [[]] }
 
   var all = List<Combination>()
   for i, last in circumstances {
-    for earlier in take choices(circumstances[..i], count - 1) { all.push(earlier + [last]) }
+    invariant every choice: List<Size> {
+      all.has(choice) == (choice.size == count and is_choice(choice, circumstances[..i]))
+    }
+
+    shorter = choices(circumstances[..i], count - 1)
+    longer = shorter.map(earlier => earlier + [last])
+    proof extends_choices(circumstances[..i + 1], count, shorter, longer)
+    all.append(longer)
   }
 
   all
@@ -143,15 +344,36 @@ fn choices(circumstances: [Size], count: Size) -> List<Combination> {
 
 // Whether each failed part that the rival selects is one that the combination does.
 fn has_no_other_failure(index: Index, rival: [Size], combination: [Size]) -> Bool {
+  claim if rival.size > 0 and index.failures_imply(rival, combination) { result }
+
   rarest = rival.min_by(own => index.circumstances[own].counts.failed) else return false
   index.failures[rarest].parts.all_words((position, word) => {
     selected = narrow_word(index, rival, position, word)
-    selected == 0 or narrow_word(index, combination, position, selected) == selected
+    if selected == 0 { return true }
+
+    shared = narrow_word(index, combination, position, selected)
+    proof keeps_all_bits(index, rival, combination, position, selected, shared)
+    shared == selected
   })
 }
 
 inline fn narrow_word(index: Index, combination: [Size], position: u32, word: u64) -> u64 {
+  claim every b in 0..64 {
+    has_bit(result, b)
+      == (has_bit(word, b) and index.failure_has_all(64 * position + b, combination))
+  }
+
   var shared = word
-  for circumstance in combination { shared &= index.failures[circumstance].word_at(position) }
+  for done, circumstance in combination {
+    invariant every b in 0..64 {
+      has_bit(shared, b)
+        == (has_bit(word, b) and index.failure_has_all(64 * position + b, combination[..done]))
+    }
+
+    other = index.failures[circumstance].word_at(position)
+    proof bits.intersects(shared, other)
+    shared &= other
+  }
+
   shared
 }

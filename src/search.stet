@@ -13,7 +13,7 @@ import ./failures { Failures, Step }
 import ./index { Index }
 import ./planes { no_bits }
 import ./ranking { Finding, Places, Ranking, qualifies }
-import ./redundancy { offer_unless_redundant }
+import ./redundancy { are_simplest, offer_unless_redundant }
 import ./scouting
 import ./tally { Branch, Query, Term }
 
@@ -33,6 +33,7 @@ const min_job_count = 12  // If there are fewer attributes, each has several job
 pub fn strongest(index: Index, goal: Goal) -> List<Finding> {
   claim every finding in result { qualifies(finding.counts, goal.minimum, index.total) }
   claim result.size <= goal.places
+  claim are_simplest(index, result)
 
   var ranking = Ranking(index.total, goal.minimum, goal.places)
   ranking.merge(search_all(index, goal))
@@ -41,6 +42,8 @@ pub fn strongest(index: Index, goal: Goal) -> List<Finding> {
 
 // Returns a ranking of single circumstances, and one for each job's longer combinations.
 fn search_all(index: Index, goal: Goal) -> List<Ranking> {
+  claim every ranking in result { are_simplest(index, ranking.findings) }
+
   var singles = Ranking(index.total, goal.minimum, goal.places)
   offer_unless_redundant(index, edit singles, scouting.singles(index, singles))
   if goal.max_size == 1 { return [singles] }
@@ -48,11 +51,7 @@ fn search_all(index: Index, goal: Goal) -> List<Ranking> {
   empty = scouting.scout(index, singles, goal.max_size).branch()
   (order, cutoff) = (Order(index), Cutoff(empty))
   var rankings = parallel.map(jobs(index, order, cutoff), firsts => {
-    var job = Job { index, order, goal, ranking: copy empty, cutoff: copy cutoff }
-    var failures = Failures()
-    for first in firsts { job.explore(first, edit failures) }
-    job.count_pending()
-    job.ranking
+    Job { index, order, goal, ranking: copy empty, cutoff: copy cutoff }.run(firsts)
   })
 
   rankings.push(singles)
@@ -117,6 +116,16 @@ type Job {
   cutoff: Cutoff,
   pending: List<Branch> = [],
   pending_count: Size = 0,
+}
+  claim are_simplest(@index, @ranking.findings)
+
+fn Job.run(take self, firsts: [Size]) -> Ranking {
+  claim are_simplest(old @index, result.findings)
+
+  var failures = Failures()
+  for first in firsts { @explore(first, edit failures) }
+  @count_pending()
+  @ranking
 }
 
 fn Job.explore(edit self, first: Size, edit failures: Failures) {

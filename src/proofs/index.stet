@@ -45,3 +45,98 @@ proof fn counts_same_terms(index: Index, terms: [Size], key: [Term], counts: Cou
 
   unfold index.are_direct_counts(terms, counts)
 }
+
+pub proof fn Index.implies_failures(self, terms: [Size], others: [Size]) {
+  require @is_consistent(), @is_combination(terms), @is_combination(others), @implies(terms, others)
+  require terms.size <= Size.max_items(), others.size <= Size.max_items()
+  claim @failures_imply(terms, others)
+
+  unfold @is_consistent()
+  unfold @has_failures_among_its_parts()
+}
+
+pub proof fn Index.has_true_total(self, term: Size) {
+  require @is_consistent(), term < @circumstances.size
+  claim @are_direct_counts([term], @circumstances[term].counts)
+  claim @circumstances[term].counts != @total
+    or every other: Size { other >= @circumstances.size or @implies([other], [term]) }
+
+  unfold @is_consistent()
+  unfold @has_true_totals()
+}
+
+pub proof fn Index.has_true_slot(self, term: Size, part: Size) {
+  require @is_consistent(), term < @circumstances.size, @failure_has_all(part, [term])
+  claim @attributes.get(@circumstances[term].attribute) is some(attribute)
+    and attribute.circumstance_of(part) == term
+
+  unfold @is_consistent()
+  unfold @has_true_slots()
+}
+
+proof fn counts_subset(count: Int, narrow: fn(Int) -> Bool, wide: fn(Int) -> Bool) {
+  require 0 <= count, every part in 0..count { not narrow(part) or wide(part) }
+  decreases count
+  claim count_first(count, narrow) <= count_first(count, wide)
+  claim (count_first(count, narrow) == count_first(count, wide))
+    == every part in 0..count { narrow(part) or not wide(part) }
+
+  if count > 0 {
+    counts_subset(count - 1, narrow, wide)
+    planes.counts_one_more(count - 1, narrow)
+    planes.counts_one_more(count - 1, wide)
+  }
+}
+
+spec fn Index.implies_in(self, block: [Packed], terms: [Size], others: [Size]) -> Bool {
+  every part in 0..length_of(block) * vector_bits {
+    not @has_all(block, part, terms) or @has_all(block, part, others)
+  }
+}
+
+proof fn sums_subset(index: Index, blocks: [List<Packed>], narrow: [Size], wide: [Size]) {
+  require every block in blocks { index.implies_in(block, narrow, wide) }
+  decreases blocks.size
+
+  spec fewer = blocks.sum(block => index.parts_in(block, narrow))
+  spec more = blocks.sum(block => index.parts_in(block, wide))
+  claim fewer <= more
+  claim (fewer == more) == every block in blocks { index.implies_in(block, wide, narrow) }
+
+  if blocks.last() is some(last) {
+    sums_subset(index, blocks[..blocks.size - 1], narrow, wide)
+    counts_subset(
+      length_of(last) * vector_bits,
+      part => index.has_all(last, part, narrow),
+      part => index.has_all(last, part, wide),
+    )
+  }
+}
+
+// A combination that has all of another's parts has no others exactly if their counts are the same.
+pub proof fn Index.compares_counts(
+  self,
+  narrow: [Size],
+  fewer: Counts,
+  wide: [Size],
+  more: Counts,
+) {
+  require @is_consistent(), @is_combination(narrow), @is_combination(wide), @implies(narrow, wide)
+  require narrow.size <= Size.max_items(), wide.size <= Size.max_items()
+  require @are_direct_counts(narrow, fewer), @are_direct_counts(wide, more)
+  claim (fewer == more) == @implies(wide, narrow)
+
+  unfold @are_direct_counts(narrow, fewer)
+  unfold @are_direct_counts(wide, more)
+  sums_subset(self, @table.blocks, narrow, wide)
+  if @implies(wide, narrow) {
+    @implies_failures(narrow, wide)
+    @implies_failures(wide, narrow)
+    bits.counts_alike(part => @failure_has_all(part, narrow), part => @failure_has_all(part, wide))
+  }
+}
+
+pub proof fn Index.implies_each(self, terms: [Size], others: [Size]) {
+  require every other in others { @implies(terms, [other]) }
+  claim @implies(terms, others)
+}

@@ -178,7 +178,7 @@ pub proof fn fits_its_width(code: u32, highest: Size) {
   claim fits(code, u64(highest).bit_width()) by bits
 }
 
-proof fn counts_one_more(part: Int, test: fn(Int) -> Bool) {
+pub proof fn counts_one_more(part: Int, test: fn(Int) -> Bool) {
   require 0 <= part
   claim count_first(part + 1, test) == count_first(part, test) + Int(test(part))
 
