@@ -55,6 +55,8 @@ pub type Coder {
 }
   // So no two values share a code, and none has 0.
   claim every i, entry in @codes.entry_list() { entry.value == i + 1 }
+  // A second reading is complete, however long the shortlist is.
+  claim @shortlist is none or not @is_crowded
 
 // Whether this is the value's code. Missing information has 0, and nothing else does.
 pub spec fn Coder.gives(self, value: Str?, code: u32) -> Bool {

@@ -63,3 +63,14 @@ test "a group that's admitted only gets stronger as it gains failures or loses p
     expect may_be_strong_enough(ranking, Counts { failed, passed })
   }
 }
+
+// Here one part changes the strength by less than rounding does.
+test "so does one that's barely worse than a hundred million parts" {
+  total = Counts { failed: 1_000_003, passed: 99_000_000 }
+  for failed in 500_000..500_200 {
+    group = Counts { failed, passed: (failed * total.passed - 1) / total.failed }
+    ranking = ranking_led_by(group, total, 1)
+    expect ranking.admits(group)
+    expect may_be_strong_enough(ranking, Counts { failed, passed: group.passed - 1 })
+  }
+}

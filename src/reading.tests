@@ -44,6 +44,13 @@ test "a value among serial numbers gets its codes if it has just enough failures
   expect blocks.sum(block => block.attributes[0].known) == 9000 - 9000 / 101
 }
 
+test "a shortlist can have more values than would crowd a chunk" {
+  var text = "serial,result\n"
+  for part in 0..3000 { text.add("{part},fail\n") }
+  blocks = read_blocks(Sheet.open(text, Layout {}, text.size), 1)
+  expect parts_with(blocks, each("0", "2999")) == 1
+}
+
 fn scan_bytes(sheet: Sheet, shortlists: [Shortlist], rows: [u8], piece_size: Size) -> Block? {
   scan(sheet.header, shortlists, rows.size, piece_size, (at, edit into) => {
     into.copy_from(rows[at..at + into.size])
@@ -132,5 +139,16 @@ test "an ordinary large file isn't read whole" {
     (_, blocks) = read_file(io.open("parts.csv"), Layout {}, 5) else panic("it gave up")
     expect blocks.size > 1 and blocks.sum(block => block.counts.parts()) == 25_000
     expect parts_with(blocks, "again") == 25
+  }
+}
+
+test "a chunk begins after the next line ending, however long the line is" {
+  size = each(1, 4094, 4095, 4096, 4097, 8192, 8193)
+  text = "a\n{"x".repeat(size)}\nb\nc"
+  with Fs, Disk, FileInfo, FileControl = disk_with(text) {
+    starts = [2, 3, size + 3, size + 4, size + 6].map(
+      from => line_start(io.open("parts.csv"), from, text.size)
+    )
+    expect starts == [2, size + 3, size + 3, size + 5, text.size]
   }
 }

@@ -70,6 +70,34 @@ test "counting a few combinations at a time changes nothing" (factory: Factory, 
   expect found_in(text, Goal { ..goal, batch_size: 7 }) == found_in(text, goal)
 }
 
+// Returns every combination of up to three that fails too often, whether or not it has a twin.
+fn all_findings(index: Index) -> List<Finding> {
+  var all: List<List<Size>> = [[]]
+  for added in 0..index.circumstances.size {
+    all.append(all.filter(shorter => shorter.size < 3).map(shorter => shorter + [added]))
+  }
+
+  var findings = List<Finding>()
+  for i, counts in index.count(all[1..]) {
+    if not counts.is_worse_than(index.total) { continue }
+    findings.push(Finding {
+      combination: all[i + 1],
+      counts,
+      strength: counts.strength(index.total),
+    })
+  }
+
+  findings
+}
+
+test "a twin never uses up a place, however many come first" (factory: Factory, places: Small) {
+  index = index_of(model.csv_of(factory.parts()), any_size)
+  var ranking = Ranking(index.total, any_size, places)
+  offer_unless_redundant(index, edit ranking, all_findings(index))
+  expect ranking.finish()
+    == strongest(index, Goal { ..everything, max_size: 3 }).first_items(places)
+}
+
 test "the order of the rows doesn't matter" (factory: Factory, places: Small) {
   (parts, goal) = (factory.parts(), Goal { ..everything, places })
   expect found_in(model.csv_of(parts), goal) == found_in(model.csv_of(parts.reversed()), goal)
