@@ -2,7 +2,7 @@
 import random
 import sim
 import tasks
-import server/scenarios { CommandResult, run_command, start_command }
+import server/scenarios { CommandResult, run_command, start_command, write_file }
 import ./model { Factory }
 
 // M1 fails at night, and not otherwise.
@@ -209,6 +209,26 @@ test "a large file gets the same answer as it does from a pipe" with scenarios {
     expect piped.exit_code == exit_code
       and piped.stdout.contains("serial=again") == (exit_code == 0)
     expect run_command("--min-parts 5 large.csv") == piped
+  })
+}
+
+test "a large file that's rewritten during a run isn't read as a mix of both" with scenarios {
+  set_time_limit(120s)
+  rows = "M1,fail,{"x".repeat(20)}\nM2,pass,{"x".repeat(20)}\n".repeat(5000)
+  before = "machine,result,note\n{rows}"
+  after = before.replace("M1", "M3") + "M2,pass,x\n"
+  scenarios.run(main, autostart: false, files: [("large.csv", before)], () => {
+    reports = [before, after].map(text => run_command("", input: text))
+    operation = each(1..=30)
+    (result, rewrite) = sim.pause_at_file_operation(
+      operation,
+      1m,
+      () => run_command("large.csv"),
+      _ => write_file("large.csv", after),
+    )
+
+    if operation == 30 { expect rewrite is none }  // So no operation was left out.
+    expect reports.has(result)
   })
 }
 
