@@ -41,10 +41,8 @@ pub fn Selection.add(edit self, part: Size) {
 
   (position, word) = (u32(part / word_bits), u64(1) << (part % word_bits))
   if @positions.last() == position {
-    proof sets_bit(@words[@words.size - 1], part % word_bits)
     @words[@words.size - 1] |= word
   } else {
-    proof sets_bit(0, part % word_bits)
     @add_word(position, word)
   }
 }
@@ -64,11 +62,7 @@ pub simd fn Selection.count(self) -> Size {
 
   simd512.enable()
   var count = 0
-  for done, word in @words {
-    invariant count == @words[..done].sum(own => own.count_ones())
-
-    count += word.count_ones()
-  }
+  for word in @words { count += word.count_ones() }
 
   proof counts_all_words(self)
   count
@@ -80,7 +74,6 @@ pub fn Selection.first(self) -> Size? {
   claim if result is some(part) { @has(part) }
 
   i = try @words.find_where(word => word != 0)
-  proof has_lowest_bit(@words[i])
   Int(@positions[i]) * word_bits + @words[i].trailing_zeros()
 }
 
@@ -120,14 +113,7 @@ pub simd fn Selection.is_within(self, column: Column) -> Bool {
   claim result == every part: Size { not @has(part) or column.parts.has(part) }
 
   for i, position in @positions {
-    invariant every j in 0..i {
-      every b in 0..word_bits {
-        not has_bit(@words[j], b) or column.parts.has(word_bits * @positions[j] + b)
-      }
-    }
-
     word = column.word_at(position)
-    proof compares_words(@words[i], word)
     if @words[i] & ~word != 0 {
       spec part = word_bits * position + (@words[i] & ~word).trailing_zeros()
       prove @has(part) and not column.parts.has(part)
@@ -161,9 +147,6 @@ pub simd fn Selection.keep_shared(edit self, column: Column) {
       and sources.size == kept
       and @words.size == old @words.size
       and @positions.size == @words.size
-    invariant every j in i..@words.size {
-      @words[j] == (old @words)[j] and @positions[j] == (old @positions)[j]
-    }
 
     invariant every j, source in sources {
       0 <= source < i
@@ -171,19 +154,9 @@ pub simd fn Selection.keep_shared(edit self, column: Column) {
         and is_shared(@words[j], @positions[j], (old @words)[source], column)
     }
 
-    invariant every k in 0..kept {
-      every j in 0..k { sources[j] < sources[k] }
-    }
-
-    invariant every j in 0..i {
-      sources.has(j) or is_shared(0, (old @positions)[j], (old @words)[j], column)
-    }
-
     position = @positions[i]
     other = column.word_at(position)
-    proof intersects(@words[i], other)
     word = @words[i] & other
-    prove is_shared(word, position, (old @words)[i], column)
     @positions[kept] = position
     @words[kept] = word
     kept += Int(word != 0)
@@ -244,15 +217,7 @@ fn every_word(parts: Selection, word_count: Size) -> List<u64> {
     and every part: Size { is_in_words(part, result) == parts.has(part) }
 
   var words = List.filled(word_count, u64(0))
-  for i, position in parts.positions {
-    invariant words.size == word_count
-    invariant every j in 0..i { words.get(parts.positions[j]) == parts.words[j] }
-    invariant every at in 0..word_count {
-      words[at] == 0 or any j in 0..i { parts.positions[j] == at }
-    }
-
-    words[position] = parts.words[i]
-  }
+  for i, position in parts.positions { words[position] = parts.words[i] }
 
   words
 }
@@ -269,9 +234,6 @@ fn sparse_column(take parts: Selection, word_count: Size) -> Column {
 
   var pages = List.filled(word_count.ceil_div(page_words), Page {})
   for i, position in parts.positions {
-    invariant are_pages_of(parts.positions[..i], pages)
-      and (i == 0 or ends_pages(parts.positions[..i], pages))
-
     spec before = pages
     edit page = pages[position / page_words]
     if page.listed == 0 { page.listed_before = u32(i) }
@@ -291,7 +253,6 @@ pub inline fn Column.word_at(self, position: u32) -> u64 {
 
   page = @pages[position / page_words]
   bit = u64(1) << (position % page_words)
-  prove (page.listed & bit != 0) == has_bit(page.listed, position % page_words) by bits
   prove is_paged(position, @parts.positions, page)
   if page.listed & bit == 0 { return 0 }
   @parts.words[page.listed_before + (page.listed & (bit - 1)).count_ones()]
@@ -330,7 +291,6 @@ pub inline fn Dealer.deal(edit self, column: u32) {
 
   @started[@started_count] = column
   @started_count += Int(@words[column] == 0)
-  proof sets_bit(@words[column], @part_count % word_bits)
   @words[column] |= u64(1) << (@part_count % word_bits)
   @part_count += 1
   @dealt = proof_only(@dealt + [column])
@@ -360,8 +320,7 @@ fn end_words(edit selections: [Selection], edit words: [u64], started: [u32], po
     }
   }
 
-  for done, column in started {
-    invariant every i in 0..done { words.get(started[i]) == 0 }
+  for column in started {
     invariant every other, selection in selections {
       (words[other] == 0 or words[other] == (old words)[other]) and every part: Size {
         (selection.has(part) or is_in_word(part, position, words[other]))
@@ -385,15 +344,7 @@ pub fn Dealer.finish(take self) -> List<Column> {
   var ended = selections, emptied = words
   end_words(edit ended, edit emptied, started[..started_count], part_count / word_bits)
   var columns = List<Column>()
-  spec all = ended
-  for done, selection in take ended {
-    invariant columns.size == done
-    invariant every number, column in columns {
-      every part: Size { column.parts.has(part) == all[number].has(part) }
-    }
-
-    columns.push(Column(selection, part_count))
-  }
+  for selection in take ended { columns.push(Column(selection, part_count)) }
 
   columns
 }

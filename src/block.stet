@@ -127,11 +127,6 @@ simd fn Coder.end_batch(edit self, failed_rows: [u8], rows_so_far: Size) {
   }
 
   @packer.add(@batch, u64(@codes.size).bit_width())
-  prove every code in @batch {
-    code > @codes.size or planes.fits(code, u64(@codes.size).bit_width())
-  } by {
-    planes.fits_its_width(code, @codes.size)
-  }
 
   for row in failed_rows { @failed_codes.push(@batch[row]) }
   @is_crowded =
@@ -195,8 +190,6 @@ pub fn Builder.end_batch(edit self, row_count: Size) {
 
   @outcomes[row_count..].fill(no_result)
   prove @outcomes[..] == outcomes + @outcomes[row_count..]
-  prove @outcomes[row_count..].count(outcome => outcome == no_result) == batch_size - row_count
-  prove @outcomes[row_count..].count(outcome => outcome == failed) == 0
 
   // A row with no result keeps its place in the planes, and has no values there.
   left_out = rows_with(@outcomes, no_result)
@@ -205,7 +198,6 @@ pub fn Builder.end_batch(edit self, row_count: Size) {
   @counts.passed += batch_size - failed_rows.size - left_out.size
   @without_result += left_out.size - (batch_size - row_count)
   for done, edit coder in @coders {
-    invariant all_follow(@coders, old @coders)
     invariant every i, earlier in old @coders {
       if i < done {
         @coders[i].has_added(outcomes, earlier)
@@ -255,8 +247,6 @@ pub simd fn rows_with(outcomes: Batch, outcome: u32) -> List<u8> {
       found = masks.clear_first_set_bit(found)
       spec from = at + 1
     }
-
-    prove every k in from..65 { lists_rows(rows, outcomes[..first + k], outcome) }
   }
 
   rows

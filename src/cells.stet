@@ -145,8 +145,6 @@ inline fn advance(
 
   var unread: u32 = 0
   for k in 0..group_size {
-    invariant every j in 0..32 { has_bit32(unread, j) == (j < k and doubts[j] != 0) }
-
     unread |= if doubts[k] != 0 { u32(1) << k } else { 0 }
   }
 
@@ -220,7 +218,6 @@ pub fn Cache.remember(edit self, written: [u8], code: u32) {
   }
 
   spec before = @slots
-  prove every other in 0..slot_count { is_accounted_for(before, other, @known, @cutter.terminator) }
   for w, edit table in @slots { table[slot] = words[w] }
   prove holds(@slots, slot, Known { written, code }, @cutter.terminator)
   prove every other in 0..slot_count {
@@ -320,7 +317,6 @@ inline fn Cache.read_words<n>(
         }
 
         key = if w == n - 1 { found[k] & key_bits } else { found[k] }
-        prove key == key_in(slots, w, slot_of(hashes[k]))
         doubts[k] |= cells.words[w][k] ^ key
         prove doubts[k] != 0 or cells.words[w][k] == key
       }
@@ -357,9 +353,7 @@ pub fn Suspects.new(separator: u8, missing_words: [Text]) -> Suspects {
   claim result.separator == separator and result.include(missing_words)
 
   var missing: u64 = 0
-  for i, word in missing_words {
-    invariant Suspects { separator, missing }.include(missing_words[..i])
-
+  for word in missing_words {
     if not word.is_empty() {
       missing |= u64(1) << signature(word.bytes[0], u64(word.size + 1))
     }
@@ -387,11 +381,6 @@ pub spec fn Suspects.rule_out(self, cell: [u8]) -> Bool {
 pub proof fn is_no_missing_word(suspects: Suspects, missing_words: [Text], cell: [u8]) {
   require suspects.include(missing_words), suspects.rule_out(cell)
   claim every word in missing_words { not cell.equals_no_case_ascii(word.bytes) }
-
-  prove every word in missing_words { not cell.equals_no_case_ascii(word.bytes) } by {
-    prove cell[0].lower_ascii() == word.bytes[0].lower_ascii()
-    prove cell[0] & 31 == word.bytes[0] & 31
-  }
 }
 
 inline fn signature(first_byte: u64, size: u64) -> Int {
@@ -502,10 +491,6 @@ inline fn Suspects.doubts_about<n>(self, cells: Cut<n>, terminator: u8) -> Lanes
     }
 
     for k in 0..group_size {
-      invariant every j in 0..group_size {
-        doubts[j] != 0 or looks_ordinary(cells, j, if j < k { w + 1 } else { w }, terminator, self)
-      }
-
       doubts[k] |= unusual_bytes(cells.words[w][k], terminators, separators)
     }
   }

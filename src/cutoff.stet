@@ -34,13 +34,9 @@ proof fn spans_row(least: Size) {
   spec next = least + (1 << dropped_bits(least))
   claim every failed: Size {
     failed < least or failed >= next or row_of(failed) == row_of(least)
-  } by {
-    cases dropped_bits(least)
   }
 
-  claim next > 1 << 56 or (starts_row(next) and row_of(next) == row_of(least) + 1) by {
-    cases dropped_bits(least)
-  }
+  claim next > 1 << 56 or (starts_row(next) and row_of(next) == row_of(least) + 1)
 }
 
 // Whether a group meets the minimums, and would still seem strong enough with more failures or
@@ -89,10 +85,6 @@ pub fn Cutoff.new(ranking: Ranking) -> Cutoff {
     while passed <= ranking.total.passed
         and may_be_strong_enough(ranking, Counts { failed, passed }) {
       passed += 1 + passed / resolution
-    }
-
-    prove every group: Counts {
-      not has_hope(group, ranking) or group.failed > failed or group.passed < passed
     }
 
     too_many_passed.push(passed)

@@ -131,7 +131,6 @@ fn merge(blocks: [Block], attribute: Size, total: Counts, minimum: Minimum) -> M
     invariant part == earlier.size and sets_aside_missing(earlier, dealer.dealt, missing)
 
     codes = block.attributes[attribute].failed_codes.list()
-    prove failed_codes_of(blocks[..number + 1], attribute) == earlier + codes
     for done, code in codes {
       invariant part == earlier.size + done
         and sets_aside_missing(earlier + codes[..done], dealer.dealt, missing)

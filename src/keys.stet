@@ -57,18 +57,14 @@ pub proof fn ends_at_zero(cell: [u8], terminator: u8, i: Int) {
 }
 
 // Two cells are the same if their keys agree up to the end of one's.
-pub proof fn keys_differ(a: [u8], b: [u8], terminator: u8, size: Int) {
+pub proof fn key_identifies_cell(a: [u8], b: [u8], terminator: u8, size: Int) {
   require not a.has(terminator), not b.has(terminator), b.size < size
   require every i in 0..size { key_byte(a, terminator, i) == key_byte(b, terminator, i) }
   claim a == b
 
   ends_at_zero(a, terminator, min(a.size, b.size))
   ends_at_zero(b, terminator, min(a.size, b.size))
-  prove a.size == b.size
-  prove every i in 0..a.size { a[i] == b[i] } by {
-    ends_at_zero(a, terminator, i)
-    ends_at_zero(b, terminator, i)
-  }
+  prove every i in 0..a.size { a[i] == b[i] } by { ends_at_zero(a, terminator, i) }
 }
 
 pub proof fn adds_byte(word: u64, at: Int, byte: u8) {

@@ -78,7 +78,6 @@ pub simd fn Packer.add(edit self, codes: Batch, width: Size) {
 
   var bytes = [u8(0); batch_size]
   for bit in 0..width {
-    invariant @planes.size == before.size and @part_count == first
     invariant bit % 8 == 0
       or every i in 0..batch_size { bytes[i] == u8.wrap(codes[i] >> (bit / 8 * 8)) }
     invariant every other in 0..before.size {
@@ -122,12 +121,9 @@ inline fn add_bits(edit plane: List<Vector>, first: Size, bytes: [u8; batch_size
   first_lane = first / batch_size % 2 * (lanes / 2)
   if plane.size <= position { lengthen(edit plane, position + 1) }
   spec before = plane
-  prove every part: Size { has_part(before, part) == has_part(old plane, part) }
 
   edit vector = plane[position]
   for i in 0..batch_size / 64 {
-    invariant plane.size == before.size
-      and every j in 0..before.size { j == position or plane[j] == before[j] }
     invariant every k in 0..lanes {
       if first_lane <= k < first_lane + 2 * i {
         every b in 0..lane_bits {
@@ -140,7 +136,6 @@ inline fn add_bits(edit plane: List<Vector>, first: Size, bytes: [u8; batch_size
     }
 
     bits = masks.bitmask_x64(k => bytes[64 * i + k] & wanted != 0)
-    proof splits_bits(bits)
     vector[first_lane + 2 * i] = u32.wrap(bits)
     vector[first_lane + 2 * i + 1] = u32(bits >> lane_bits)
   }
@@ -181,8 +176,6 @@ pub fn Packer.finish(self) -> Planes {
     every bit in 0..@planes.size {
       has_part(vectors, bit * length * vector_bits + part) == has_part(@planes[bit], part)
     }
-  } by {
-    skips_vectors(bit * length, part)
   }
 
   Planes { width: @planes.size, length, vectors }
@@ -267,15 +260,12 @@ pub inline fn View.select_code(self, edit column: [Vector], code: u32) {
 
   if @width == 0 {
     column.fill([if code == 0 { u32.max_value() } else { 0 }; lanes])
-    proof selects_all_or_none(self, column, code)
     return
   }
 
   @match_four_planes(edit column, 0, code, true)
   var first: Size = 4
   while first < @width {
-    invariant @is_matched(column, code, first)
-
     @match_four_planes(edit column, first, code, false)
     first += 4
   }
@@ -309,9 +299,7 @@ inline fn View.match_four_planes(
       }
     }
 
-    spec before = column
     for k in 0..lanes {
-      invariant every j in 0..length { j == i or column[j] == before[j] }
       invariant every n in 0..lanes {
         if n < k {
           @is_lane_matched(column[i][n], i, n, code, first + 4)
@@ -321,7 +309,6 @@ inline fn View.match_four_planes(
       }
 
       matching = (a[i][k] ^ a_flip) & (b[i][k] ^ b_flip) & (c[i][k] ^ c_flip) & (d[i][k] ^ d_flip)
-      prove matching == @agreeing_in_four(first, i, k, code)
       proof matches_four_more(self, column[i][k], i, k, code, first, is_fresh)
       column[i][k] = if is_fresh { matching } else { matching & column[i][k] }
     }
@@ -347,13 +334,7 @@ pub inline fn View.select_known(self, edit column: [Vector]) {
 
   @select_code(edit column, 0)
   spec missing = column
-  for i, edit vector in column {
-    invariant every j in 0..column.size {
-      every k in 0..lanes {
-        column[j][k] == if j < i { ~missing[j][k] } else { missing[j][k] }
-      }
-    }
-
+  for edit vector in column {
     for k in 0..lanes { vector[k] = ~vector[k] }
   }
 
@@ -409,7 +390,6 @@ pub inline fn count_common(
 
   var counts = no_bits
   for i in 0..a.size {
-    invariant every k in 0..lanes { counts[k] <= lane_bits * i }
     invariant counts.sum() == count_first(i * vector_bits, part => is_in_all(a, b, c, d, e, part))
 
     for k in 0..lanes {

@@ -77,13 +77,7 @@ pub fn Ranking.merge(edit self, branches: [Ranking]) {
       (old self).holds(own) or any source in branches { source.holds(own) }
     }
 
-    for finding in branch.findings {
-      invariant every own in @findings {
-        (old self).holds(own) or any source in branches { source.holds(own) }
-      }
-
-      @offer(finding.combination, finding.counts)
-    }
+    for finding in branch.findings { @offer(finding.combination, finding.counts) }
   }
 
   @settle()

@@ -196,11 +196,6 @@ proof fn ends_a_run(prints: [u64], times: Int) {
   spec last = prints[prints.size - 1]
   spec start = prints.size - times
   claim prints.count_of(last) < times or prints[start] == last
-
-  if prints[start] != last {
-    prove prints == prints[..start + 1] + prints[start + 1..]
-    prove prints[..start + 1].count_of(last) == 0
-  }
 }
 
 fn is_incomplete(block: Block, shortlists: [Shortlist]) -> Bool {

@@ -56,10 +56,6 @@ pub fn offer_unless_redundant(index: Index, edit ranking: Ranking, take findings
     count = min(max(ranking.places - offered, checked), max_checked_at_once)
     batch = findings[checked..].first_items(count)
     for i, has_twin in have_simpler_twins(index, batch) {
-      invariant if are_simplest(index, old ranking.findings) {
-        are_simplest(index, ranking.findings)
-      }
-
       if has_twin { continue }
       ranking.offer(batch[i].combination, batch[i].counts)
       offered += 1
@@ -91,11 +87,6 @@ fn have_simpler_twins(index: Index, findings: [Finding]) -> List<Bool> {
   var rivals = List<Rival>()
   most_covering = covering.map(own => own.size).max() else 0
   for last in 0..most_covering {
-    invariant are_fair(index, findings, rivals, has_twin)
-    invariant every j, own in findings {
-      is_settled(index, own, covering[j], last, is_caught(index, findings, j, rivals, has_twin))
-    }
-
     for i, finding in findings {
       invariant are_fair(index, findings, rivals, has_twin)
       invariant every j, own in findings {
@@ -117,7 +108,6 @@ fn have_simpler_twins(index: Index, findings: [Finding]) -> List<Bool> {
   }
 
   mark_twins(index, findings, rivals, edit has_twin)
-  prove every own in covering { own.size <= most_covering }
   has_twin
 }
 
@@ -157,8 +147,6 @@ fn add_rivals(
   last = covering.size - 1
   all = choices(covering[..last], findings[finding].combination.size - 2)
   for done, earlier in all {
-    invariant (old rivals).is_prefix_of(rivals)
-    invariant every rival in rivals[(old rivals).size..] { is_rival(index, findings, rival) }
     invariant not is_genuine(index, own.combination, own.counts)
       or lists_twin(index, findings, finding, rivals)
       or every i in 0..done {
@@ -187,13 +175,6 @@ fn mark_twins(index: Index, findings: [Finding], rivals: [Rival], edit has_twin:
 
   all = index.count(rivals.map(rival => rival.combination))
   for i, counts in all {
-    invariant are_fair(index, findings, [], has_twin)
-    invariant every j, own in findings {
-      has_twin[j]
-        or not is_genuine(index, own.combination, own.counts)
-        or not is_caught(index, findings, j, rivals[..i], old has_twin)
-    }
-
     finding = rivals[i].finding
     proof compares_rival(index, findings[finding], rivals[i].combination, counts)
     if counts == findings[finding].counts { has_twin[finding] = true }
@@ -268,14 +249,12 @@ fn keep_covering(
   covering
 }
 
-// If there are few rivals, their failures nearly always rule them all out, with nothing to count.
+// Returns the circumstances that may cover a finding, or none if it surely has no twin. If there
+// are few rivals, their failures nearly always rule them all out, with nothing to count.
 fn covering_candidates(index: Index, finding: Finding) -> List<Size> {
   claim are_candidates(index, finding, result)
 
-  if finding.combination.size == 1 {
-    proof unfold has_simpler_twin(index, finding.combination)
-    return []
-  }
+  if finding.combination.size == 1 { return [] }
 
   candidates = covering_failures(index, finding)
   if candidates.size > max_quickly_checked { return candidates }
@@ -300,12 +279,7 @@ fn covering_failures(index: Index, finding: Finding) -> List<Size> {
   failed = index.select_failed(finding.combination)
   part = failed.first() else panic("a finding has failures")
   var covering = List<Size>()
-  for done, attribute in index.attributes {
-    invariant are_distinct(covering) and every own in covering { own < index.circumstances.size }
-    invariant every i in 0..done {
-      has_considered(index, finding.combination, index.attributes[i], part, covering)
-    }
-
+  for attribute in index.attributes {
     if attribute.circumstance_count == 0 or attribute.failed_slots.at(part) == 0 { continue }
     circumstance = attribute.first + attribute.failed_slots.at(part) - 1
     is_universal = index.circumstances[circumstance].counts == index.total
@@ -333,10 +307,7 @@ fn choices(circumstances: [Size], count: Size) -> List<Combination> {
       all.has(choice) == (choice.size == count and is_choice(choice, circumstances[..i]))
     }
 
-    shorter = choices(circumstances[..i], count - 1)
-    longer = shorter.map(earlier => earlier + [last])
-    proof extends_choices(circumstances[..i + 1], count, shorter, longer)
-    all.append(longer)
+    all.append(choices(circumstances[..i], count - 1).map(earlier => earlier + [last]))
   }
 
   all
@@ -364,16 +335,7 @@ inline fn narrow_word(index: Index, combination: [Size], position: u32, word: u6
   }
 
   var shared = word
-  for done, circumstance in combination {
-    invariant every b in 0..64 {
-      has_bit(shared, b)
-        == (has_bit(word, b) and index.failure_has_all(64 * position + b, combination[..done]))
-    }
-
-    other = index.failures[circumstance].word_at(position)
-    proof bits.intersects(shared, other)
-    shared &= other
-  }
+  for circumstance in combination { shared &= index.failures[circumstance].word_at(position) }
 
   shared
 }

@@ -82,8 +82,6 @@ fn count_differing(index: Index, findings: [Finding]) -> List<List<Counts>> {
     prove every j, changed in finding.combination {
       is_widening(index, finding.combination, changed, wanted[start + 1 + j])
         and has_rest(index, wanted[start + 1 + j], finding.counts, rows[j])
-    } by {
-      prove index.are_direct_counts(wanted[start + 1 + j], wider[j])
     }
 
     differing.push(rows)

@@ -198,14 +198,10 @@ fn Scanner.read_batch(edit self, text: [u8], starts: [u32]) -> Bool {
 
   spec coders = @builder.coders
   for field in @fields {
-    invariant all_follow(@builder.coders, coders)
-
     :attribute(attribute) = field.role else continue
     edit coder = @builder.coders[attribute]
     if not coder.is_crowded { continue }
     for row in rows_with(@builder.outcomes, block.failed) {
-      invariant all_follow(@builder.coders, coders)
-
       if row >= row_count { break }
       _ = read_cell(text, field.starts[row], u8(@header.separator), edit @cell)
       coder.note_failure(@header.vocabulary.value(@cell))
@@ -252,7 +248,6 @@ fn Scanner.read_column(edit self, text: [u8], position: Size, edit cursors: Batc
   if is_skipped(@fields[position].role, @builder.coders) { @fields[position].starts = cursors }
   var next: Size = 0
   while next < batch_size {
-    invariant @can_resume_at(position, next)
     invariant every row in 0..batch_size {
       if row < next {
         @has_read(position, row, text, (old cursors)[row], cursors[row])
@@ -265,7 +260,6 @@ fn Scanner.read_column(edit self, text: [u8], position: Size, edit cursors: Batc
     stop = @read_ordinary_cells(text, position, edit cursors, next)
     proof stays_read(earlier, self, position, text)
     var unread = u64(stop.unread)
-    prove every k in 0..64 { has_bit(unread, k) == has_bit32(stop.unread, k) } by bits
     while unread != 0 {
       invariant @can_resume_at(position, stop.next)
       invariant every k in 0..64 { stop.row + k < stop.next or not has_bit(unread, k) }
@@ -342,7 +336,6 @@ inline fn Scanner.read_ordinary_cells(
     }
   } by {
     spec cell = cell_at(text, (old cursors)[row], @fields[position].cutter.terminator)
-    prove cell == text[(old cursors)[row]..cursors[row] - 1]
     if skips {
       skipped_cell_has_value(cell, @suspects, role, @header.vocabulary, @builder.coders)
     }
@@ -385,10 +378,7 @@ inline fn Scanner.read_any_cell(
   }
 
   proof stays_reliable(@fields, @header.vocabulary, old @builder.coders, @builder.coders)
-  prove is_code_for(text[start..end], code, role, @header.vocabulary, @builder.coders) by {
-    prove content(text[start..end]).utf8() == @cell
-    unfold is_code_for(text[start..end], code, role, @header.vocabulary, @builder.coders)
-  }
+  prove is_code_for(text[start..end], code, role, @header.vocabulary, @builder.coders)
 
   if is_skipped(role, @builder.coders) {
     _ = @fields[position].cutter.widen_for(end - start)
@@ -451,9 +441,6 @@ fn read_cell(text: [u8], start: Size, separator: u8, edit cell: Text) -> Size? {
     cell.add(try text[start..at].utf8())
   }
 
-  prove start <= at < text.size
-    and cell.bytes == unquoted(text[start..at])
-    and (at == start or text[at - 1] != '\r')
   if text[at] == '\r' and text[at + 1] == '\n' { return at + 1 }
   if text[at] == separator or text[at] == '\n' { at } else { none }
 }

@@ -60,7 +60,6 @@ pub fn ShortCache.remember(edit self, written: [u8], code: u32) -> Bool {
   claim @terminator == old @terminator and @known == old @known + [Known { written, code }]
 
   @known = proof_only(@known + [Known { written, code }])
-  prove @has_known_entries() and @has_only_entries()
   if written.size >= 4 * max_words or code > u8.max_value() { return false }
   if written.has(@terminator) { return true }
 
@@ -68,12 +67,6 @@ pub fn ShortCache.remember(edit self, written: [u8], code: u32) -> Bool {
   if @entries.has(entry) { return true }
 
   @entries.push(entry)
-  prove entry.stands_for(
-    Known { written, code },
-    @terminator,
-    max(@word_count, written.size / 4 + 1),
-  )
-  prove @has_only_entries()
   if written.size < 4 * @word_count and @place(entry) { return true }
 
   @word_count = max(@word_count, written.size / 4 + 1)
@@ -124,8 +117,6 @@ fn ShortCache.place_all(edit self) -> Bool {
 
   for edit table in @tables[..@table_count] { table[0].fill(vacant) }
   for i in 0..@entries.size {
-    invariant @has_only_entries() and @differs_only_in_layout(old self)
-
     if not @place(@entries[i]) { return false }
   }
 
@@ -140,14 +131,11 @@ fn ShortCache.place(edit self, entry: Entry) -> Bool {
   var hash = entry.words[0]
   if @word_count > 1 { hash = mix(hash, entry.words[1], @multiplier) }
   for t in 0..@table_count {
-    invariant identical(self, old self)
-
     hash = hash *% @multiplier
     slot = Int(hash >> (32 - slot_bits))
     if @tables[t][0][slot] != vacant { continue }
 
     write_entry(edit @tables[t], slot, entry, @word_count)
-    proof stays_placed(old self, self, t, slot, entry)
     return true
   }
 
@@ -158,12 +146,7 @@ inline fn write_entry(edit table: Table, slot: Size, entry: Entry, word_count: S
   proved require 1 <= word_count <= max_words
   claim entry.is_in(table, slot, word_count) and differs_only_at(table, old table, slot)
 
-  for w in 0..word_count {
-    invariant differs_only_at(table, old table, slot)
-    invariant every v in 0..w { table[v][slot] == entry.words[v] }
-
-    table[w][slot] = entry.words[w]
-  }
+  for w in 0..word_count { table[w][slot] = entry.words[w] }
 
   table[word_count - 1][slot] |= entry.code << code_shift
 }
@@ -287,11 +270,6 @@ inline fn cut<n>(text: [u8], starts: Lanes, terminator: u8) -> Cut<n> {
     shifted = text[4 * w..]
     for k in 0..group_size { loaded[k] = shifted.load_le32(Int(starts[k])) }
     for k in 0..group_size {
-      invariant every j in 0..group_size {
-        (cell, done) = (cell_at(text, starts[j], terminator), if j < k { w + 1 } else { w })
-        is_cut(words, sizes, j, done, cell, terminator) and open[j] == open_after(cell, done)
-      }
-
       proof cuts_word(text, starts[k], terminator, w)
       word = loaded[k] ^ (u32(terminator) * each_byte)
       zeros = mark_zero_bytes(word)
@@ -326,21 +304,12 @@ inline fn ShortCache.look_up<word_count, table_count>(self, words: [Lanes; word_
   }
 
   for t in 0..table_count {
-    invariant every j in 0..group_size {
-      doubts[j] != 0 or (t > 0 and @has_in_a_slot(words, j, found[j]))
-    }
-
     var differences = [u32(0); group_size]
     var last = [u32(0); group_size]
     var slots = [u32(0); group_size]
     for k in 0..group_size { hashes[k] = hashes[k] *% multiplier }
     for k in 0..group_size { slots[k] = hashes[k] >> (32 - slot_bits) }
     for w in 0..word_count {
-      invariant every j in 0..group_size {
-        (w == 0 or last[j] == @tables[t][w - 1][slots[j]])
-          and (differences[j] != 0 or is_in_slot(words, j, w, @tables[t], slots[j]))
-      }
-
       own = @tables[t][w]
       for k in 0..group_size { last[k] = own[slots[k]] }
       for k in 0..group_size {
@@ -350,7 +319,6 @@ inline fn ShortCache.look_up<word_count, table_count>(self, words: [Lanes; word_
         }
 
         key = if w == word_count - 1 { last[k] & key_bits } else { last[k] }
-        prove key == key_in(@tables[t], w, slots[k], word_count)
         differences[k] |= words[w][k] ^ key
         prove differences[k] != 0 or words[w][k] == key
       }

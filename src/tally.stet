@@ -92,9 +92,6 @@ pub fn Table.count_parts(self, combinations: [Terms]) -> List<Size> {
 
   var counts = List<Size>()
   while counts.size < combinations.size {
-    invariant counts.size <= combinations.size
-    invariant every i, count in counts { count == @parts_with(combinations[i]) }
-
     counts.append(
       @count_on_all_cores(combinations[counts.size..].first_items(max_combinations_at_once))
     )
@@ -120,9 +117,6 @@ fn Table.count_on_all_cores(self, combinations: [Terms]) -> List<Size> {
 
     invariant @are_counts_in(@blocks[..start], combinations, counts)
 
-    spec end = min((done + 1) * share_size, @blocks.size)
-    prove @are_counts_in(@blocks[start..end], combinations, share)
-    prove @blocks[..end] == @blocks[..start] + @blocks[start..end]
     for i, edit count in counts { count += share[i] }
   }
 
@@ -133,12 +127,7 @@ fn Table.count_share(self, blocks: [List<Packed>], combinations: [Terms]) -> Lis
   claim @are_counts_in(blocks, combinations, result)
 
   var counter = Counter(self), counts = List<Size>.filled(combinations.size, 0)
-  for done, block in blocks {
-    invariant identical(counter.table, self)
-      and @are_counts_in(blocks[..done], combinations, counts)
-
-    counter.add_block(block, combinations, edit counts)
-  }
+  for block in blocks { counter.add_block(block, combinations, edit counts) }
 
   counts
 }
@@ -161,13 +150,7 @@ type Columns {
 fn Columns.reset(edit self, length: Size) {
   claim @length == length and every offset in @offsets { offset == 0 }
 
-  for done, term in @made {
-    invariant every other, offset in @offsets {
-      offset == 0 or (other < 1 << 32 and @made[done..].has(Term(other)))
-    }
-
-    @offsets[term] = 0
-  }
+  for term in @made { @offsets[term] = 0 }
 
   @made.clear()
   (@length, @end) = (length, 1)
@@ -205,9 +188,6 @@ inline fn Columns.make(edit self, term: Term, code: u32, planes: View) {
   } else {
     planes.select_code(edit column, code)
   }
-
-  prove @vectors[..min(start, old @vectors.size)] == (old @vectors)[..min(start, old @vectors.size)]
-  prove @column(term) == @vectors[start..@end]
 }
 
 inline fn Columns.part_of(self, term: Term, start: Size, length: Size) -> [Vector] {
@@ -216,9 +196,6 @@ inline fn Columns.part_of(self, term: Term, start: Size, length: Size) -> [Vecto
     every part in 0..length * vector_bits {
       has_part(result, part) == has_part(@column(term), start * vector_bits + part)
     }
-  } by {
-    prove result == @column(term)[start..start + length]
-    planes.slices_column(@column(term), start, start + length)
   }
 
   at = @offsets[term] + start
@@ -267,25 +244,10 @@ fn Counter.new(table: Table) -> Counter {
 fn Counter.set_codes(edit self, block: [Packed]) {
   claim identical(@table, old @table) and @has_codes_of(block)
 
-  for done, term in @coded {
-    invariant @codes.size == old @codes.size and every other: Term {
-      other >= @table.attribute_of.size
-        or if other < @table.circumstance_count {
-          @codes[other] == absent or @coded[done..].has(other)
-        } else {
-          @codes[other] == any_value
-        }
-    }
-
-    @codes[term] = absent
-  }
+  for term in @coded { @codes[term] = absent }
 
   @coded.clear()
-  for attribute in 0..block.size {
-    invariant @has_codes_of(block[..attribute])
-
-    @add_codes(block, attribute)
-  }
+  for attribute in 0..block.size { @add_codes(block, attribute) }
 }
 
 inline fn Counter.add_codes(edit self, block: [Packed], attribute: Size) {
@@ -298,11 +260,6 @@ inline fn Counter.add_codes(edit self, block: [Packed], attribute: Size) {
   }
 
   for code, term in packed.terms {
-    invariant @codes.size == old @codes.size
-    invariant every other in @coded {
-      other < @table.circumstance_count and other < @table.attribute_of.size
-    }
-
     invariant every other: Term {
       other >= @table.attribute_of.size
         or if other < @table.circumstance_count and @table.attribute_of[other] == attribute {
@@ -310,13 +267,6 @@ inline fn Counter.add_codes(edit self, block: [Packed], attribute: Size) {
         } else {
           @codes[other] == (old @codes)[other]
         }
-    }
-
-    invariant every other: Term {
-      other >= @table.attribute_of.size
-        or other >= @table.circumstance_count
-        or @codes[other] == absent
-        or @coded.has(other)
     }
 
     if code == 0 or term >= @table.circumstance_count { continue }
@@ -340,7 +290,6 @@ fn Counter.add_block(edit self, block: [Packed], combinations: [Terms], edit cou
   length = length_of(block)
   var start: Size = 0
   while start < length {
-    invariant start <= length and identical(@table, old @table) and @has_codes_of(block)
     invariant every i, terms in combinations {
       counts[i] == (old counts)[i] + @table.parts_before(block, start, terms)
     }
@@ -368,20 +317,7 @@ simd fn Counter.add_tile(
   }
 
   simd512.enable()
-  for done, terms in combinations {
-    invariant @is_further_than(old self) and @is_in_tile(block, start)
-    invariant every i, own in combinations {
-      counts[i] - (old counts)[i]
-        == if i >= done {
-          0
-        } else {
-          @table.parts_before(block, start + @columns.length, own)
-            - @table.parts_before(block, start, own)
-        }
-    }
-
-    counts[done] += @count_in_tile(block, start, terms)
-  }
+  for done, terms in combinations { counts[done] += @count_in_tile(block, start, terms) }
 }
 
 inline fn Counter.count_in_tile(edit self, block: [Packed], start: Size, terms: Terms) -> Size {
@@ -392,9 +328,6 @@ inline fn Counter.count_in_tile(edit self, block: [Packed], start: Size, terms: 
       - @table.parts_before(block, start, terms)
 
   for done, term in terms {
-    invariant @is_further_than(old self) and @is_in_tile(block, start)
-    invariant every i in 0..done { @columns.is_made(terms[i]) }
-
     if @columns.offsets[term] == 0 { @unpack(block, start, term) }
     if @stretches[term] == 0 {
       proof has_none_in_tile(self, block, start, terms, done)

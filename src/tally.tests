@@ -1,4 +1,3 @@
-import arrays
 import random
 import ./planes { Packer, batch_size }
 
@@ -85,7 +84,8 @@ fn Plant.random_terms(self, edit rng: random.Rng, first_attribute: Size) -> List
 }
 
 fn padded(terms: [Term]) -> Terms {
-  arrays.map([0, 1, 2, 3, 4], i => terms[min(i, terms.size - 1)])
+  last = terms.size - 1
+  [terms[0], terms[min(1, last)], terms[min(2, last)], terms[min(3, last)], terms[last]]
 }
 
 const unlimited = Int.max_value()

@@ -30,8 +30,6 @@ pub proof fn Vocabulary.ordinary_cell_has_value(self, cell: Str) {
   require cell.size > 0, every byte in cell.bytes { ' ' < byte < 128 }
   require every word in @missing { not cell.bytes.equals_no_case_ascii(word.bytes) }
   claim @value(cell) returns _ and @value(cell) is not none
-
-  prove unicode.trim(cell) == cell
 }
 
 // Returns the outcome in a result's cell, or none if the part has no result. Any other word is

@@ -15,13 +15,6 @@ spec fn is_shared(word: u64, position: Int, other: u64, column: Column) -> Bool 
   }
 }
 
-proof fn sets_bit(word: u64, bit: Int) {
-  require 0 <= bit < word_bits
-  claim every b in 0..64 {
-    has_bit(word | (u64(1) <<% bit), b) == (b == bit or has_bit(word, b))
-  } by bits
-}
-
 pub proof fn intersects(x: u64, y: u64) {
   claim every b in 0..64 { has_bit(x & y, b) == (has_bit(x, b) and has_bit(y, b)) } by bits
 }
@@ -65,9 +58,7 @@ proof fn counts_words(selection: Selection, count: Int, end: Int) {
   claim count_first(end * word_bits, part => selection.has(part))
     == selection.words[..count].sum(word => word.count_ones())
 
-  if count == 0 {
-    planes.counts_none(0, end * word_bits, part => selection.has(part))
-  } else {
+  if count > 0 {
     spec position = Int(selection.positions[count - 1])
     spec word = selection.words[count - 1]
     counts_words(selection, count - 1, position)
@@ -86,16 +77,11 @@ proof fn counts_all_words(selection: Selection) {
   claim count_where(part => selection.has(part)) == selection.words.sum(word => word.count_ones())
 
   counts_words(selection, selection.words.size, 1 << 32)
-  unfold count_where(part => selection.has(part))
 }
 
 pub proof fn counts_alike(a: fn(Int) -> Bool, b: fn(Int) -> Bool) {
   require every part in 0..word_bits << 32 { a(part) == b(part) }
   claim count_where(a) == count_where(b)
-
-  planes.counts_more(0, word_bits << 32, a, b)
-  unfold count_where(a)
-  unfold count_where(b)
 }
 
 spec fn ones_before(word: u64, bit: Int) -> Int {
@@ -157,14 +143,10 @@ proof fn lists_one_more(positions: [u32], added: u32, before: [Page], after: [Pa
   spec listed = before[at].listed
   prove every b in 0..64 {
     not has_bit(listed, b) or positions.has(u32(at * page_words + b))
-  } by {
-    prove is_paged(u32(at * page_words + b), positions, before[at])
   }
 
   lists_highest(listed, added % page_words)
-  sets_bit(listed, added % page_words)
   has_lowest_bit(listed)
-  prove listed == 0 or positions[positions.size - 1] / page_words == at
   prove after[at].listed_before + listed.count_ones() == positions.size
   prove every position: u32 {
     position / page_words >= after.size

@@ -59,8 +59,6 @@ proof fn cuts_word(text: [u8], start: Int, terminator: u8, w: Int) {
     prove every b in 0..8 { 8 * w + b >= cell.size or byte_of(word, b) != 0 }
     finds_zero_byte(word, min(cell.size - 8 * w, 8))
     prove mask == through_zero_byte(word)
-  } else {
-    prove mask == 0
   }
 }
 
@@ -128,14 +126,11 @@ proof fn is_ruled_out<n>(cells: Cut<n>, k: Int, cell: [u8], terminator: u8, susp
   require looks_ordinary(cells, k, n, terminator, suspects)
   claim 0 < cell.size < 8 * n and suspects.rule_out(cell)
 
-  prove byte_of(cells.words[n - 1][k], 7) == 0
   prove key_byte(cell, terminator, 8 * n - 1) == 0
 
   keys.ends_at_zero(cell, terminator, 8 * n - 1)
-  prove 0 < cell.size < 8 * n
   prove every i in 0..cell.size { '"' < cell[i] < 128 and cell[i] != suspects.separator } by {
     keys.ends_at_zero(cell, terminator, i)
-    prove byte_of(cells.words[i / 8][k], i % 8) == key_byte(cell, terminator, i)
     has_usual_byte(cells.words[i / 8][k], i % 8, terminator, suspects.separator)
   }
 
@@ -181,10 +176,6 @@ proof fn stays_accounted_for(
   require is_accounted_for(before, slot, known, terminator), after.size == before.size
   require every w in 0..after.size { after[w][slot] == before[w][slot] }
   claim is_accounted_for(after, slot, known, terminator)
-
-  if known.first_where(one => holds(before, slot, one, terminator)) is some(one) {
-    prove holds(after, slot, one, terminator)
-  }
 }
 
 proof fn adds_code(word: u64, code: u32) {
@@ -214,18 +205,14 @@ proof fn is_recalled<n>(cache: Cache, cells: Cut<n>, k: Int, slot: Int, cell: [u
   claim cache.known.has(Known { written: cell, code: u32(cache.slots[n - 1][slot] >> code_shift) })
 
   keys.ends_at_zero(cell, terminator, 0)
-  keys.ends_at_zero(cell, terminator, 1)
-  prove byte_of(cells.words[0][k], 0) != 0 or byte_of(cells.words[0][k], 1) == 0
   prove cache.slots[0][slot] != vacant
-  prove is_accounted_for(cache.slots, slot, cache.known, terminator)
   if cache.known.first_where(one => holds(cache.slots, slot, one, terminator)) is some(one) {
     prove every i in 0..8 * n {
       key_byte(cell, terminator, i) == key_byte(one.written, terminator, i)
     } by {
       prove byte_of(cells.words[i / 8][k], i % 8) == key_byte(cell, terminator, i)
-      prove byte_of(key_in(cache.slots, i / 8, slot), i % 8) == key_byte(one.written, terminator, i)
     }
 
-    keys.keys_differ(cell, one.written, terminator, 8 * n)
+    keys.key_identifies_cell(cell, one.written, terminator, 8 * n)
   }
 }

@@ -42,17 +42,12 @@ proof fn counts_same_terms(index: Index, terms: [Size], key: [Term], counts: Cou
       part => index.table.has_all(block, part, key),
     )
   }
-
-  unfold index.are_direct_counts(terms, counts)
 }
 
 pub proof fn Index.implies_failures(self, terms: [Size], others: [Size]) {
   require @is_consistent(), @is_combination(terms), @is_combination(others), @implies(terms, others)
   require terms.size <= Size.max_items(), others.size <= Size.max_items()
   claim @failures_imply(terms, others)
-
-  unfold @is_consistent()
-  unfold @has_failures_among_its_parts()
 }
 
 pub proof fn Index.has_true_total(self, term: Size) {
@@ -60,18 +55,12 @@ pub proof fn Index.has_true_total(self, term: Size) {
   claim @are_direct_counts([term], @circumstances[term].counts)
   claim @circumstances[term].counts != @total
     or every other: Size { other >= @circumstances.size or @implies([other], [term]) }
-
-  unfold @is_consistent()
-  unfold @has_true_totals()
 }
 
 pub proof fn Index.has_true_slot(self, term: Size, part: Size) {
   require @is_consistent(), term < @circumstances.size, @failure_has_all(part, [term])
   claim @attributes.get(@circumstances[term].attribute) is some(attribute)
     and attribute.circumstance_of(part) == term
-
-  unfold @is_consistent()
-  unfold @has_true_slots()
 }
 
 proof fn counts_subset(count: Int, narrow: fn(Int) -> Bool, wide: fn(Int) -> Bool) {
@@ -81,11 +70,7 @@ proof fn counts_subset(count: Int, narrow: fn(Int) -> Bool, wide: fn(Int) -> Boo
   claim (count_first(count, narrow) == count_first(count, wide))
     == every part in 0..count { narrow(part) or not wide(part) }
 
-  if count > 0 {
-    counts_subset(count - 1, narrow, wide)
-    planes.counts_one_more(count - 1, narrow)
-    planes.counts_one_more(count - 1, wide)
-  }
+  if count > 0 { counts_subset(count - 1, narrow, wide) }
 }
 
 spec fn Index.implies_in(self, block: [Packed], terms: [Size], others: [Size]) -> Bool {
@@ -129,11 +114,7 @@ pub proof fn Index.compares_counts(
   unfold @are_direct_counts(narrow, fewer)
   unfold @are_direct_counts(wide, more)
   sums_subset(self, @table.blocks, narrow, wide)
-  if @implies(wide, narrow) {
-    @implies_failures(narrow, wide)
-    @implies_failures(wide, narrow)
-    bits.counts_alike(part => @failure_has_all(part, narrow), part => @failure_has_all(part, wide))
-  }
+  if @implies(wide, narrow) { @implies_failures(narrow, wide) }
 }
 
 pub proof fn Index.implies_each(self, terms: [Size], others: [Size]) {

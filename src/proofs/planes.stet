@@ -18,11 +18,6 @@ proof fn finds_bit_in_byte(code: u32, bit: Int) {
     == has_bit32(code, bit) by bits
 }
 
-proof fn splits_bits(word: u64) {
-  claim every b in 0..32 { has_bit32(u32.wrap(word), b) == has_bit(word, b) } by bits
-  claim every b in 0..32 { has_bit32(u32.wrap(word >> 32), b) == has_bit(word, b + 32) } by bits
-}
-
 // The parts in lane k of vector i that agree with a code in one plane.
 spec fn View.agreeing(self, bit: Int, i: Int, k: Int, code: u32) -> u32 {
   at = bit * @stride + i
@@ -79,22 +74,6 @@ proof fn matches_four_more(
     code,
     first + 4,
   )
-
-  spec w = view.agreeing(first, i, k, code)
-  spec x = view.agreeing(min(first + 1, view.width - 1), i, k, code)
-  spec y = view.agreeing(min(first + 2, view.width - 1), i, k, code)
-  spec z = view.agreeing(min(first + 3, view.width - 1), i, k, code)
-  intersects(w, x)
-  intersects(w & x, y)
-  intersects(w & x & y, z)
-  intersects(matching, lane)
-  prove every b in 0..lane_bits {
-    has_bit32(matching, b) == every bit in first..min(first + 4, view.width) {
-      has_bit32(view.agreeing(bit, i, k, code), b)
-    }
-  }
-
-  unfold view.is_lane_matched(lane, i, k, code, first)
 }
 
 proof fn flips_lane(lane: u32, code: u32, bit: Int) {
@@ -128,7 +107,6 @@ proof fn matches_all_planes(view: View, column: [Vector], code: u32, count: Int)
   } by {
     spec i = part / vector_bits
     spec k = part / lane_bits % lanes
-    unfold view.is_lane_matched(column[i][k], i, k, code, count)
     prove every bit in 0..view.width {
       has_bit32(view.agreeing(bit, i, k, code), part % lane_bits)
         == (has_bit32(code, bit) == view.has_bit_at(part, bit))
@@ -136,21 +114,6 @@ proof fn matches_all_planes(view: View, column: [Vector], code: u32, count: Int)
       agrees(view, part, bit, code)
     }
   }
-}
-
-proof fn selects_all_or_none(view: View, column: [Vector], code: u32) {
-  require view.width == 0
-  require every vector in column {
-    every k in 0..lanes {
-      vector[k] == if code == 0 { u32.max_value() } else { 0 }
-    }
-  }
-
-  claim every part in 0..column.size * vector_bits {
-    not fits(code, 0) or has_part(column, part) == view.has_code(part, code)
-  }
-
-  prove not fits(code, 0) or code == 0 by bits
 }
 
 proof fn inverts(column: [Vector], inverse: [Vector]) {
@@ -181,8 +144,6 @@ pub proof fn fits_its_width(code: u32, highest: Size) {
 pub proof fn counts_one_more(part: Int, test: fn(Int) -> Bool) {
   require 0 <= part
   claim count_first(part + 1, test) == count_first(part, test) + Int(test(part))
-
-  prove range_list(0, part + 1) == range_list(0, part) + [part]
 }
 
 // Counts more parts, given a test that agrees on those but numbers them from 0.
@@ -191,12 +152,7 @@ pub proof fn counts_more(from: Int, count: Int, test: fn(Int) -> Bool, shifted: 
   decreases count
   claim count_first(from + count, test) == count_first(from, test) + count_first(count, shifted)
 
-  if count > 0 {
-    counts_more(from, count - 1, test, shifted)
-    counts_one_more(from + count - 1, test)
-    counts_one_more(count - 1, shifted)
-    prove test(from + (count - 1)) == shifted(count - 1)
-  }
+  if count > 0 { counts_more(from, count - 1, test, shifted) }
 }
 
 spec fn ones_below(word: u64, count: Int) -> Int {
@@ -226,8 +182,6 @@ proof fn counts_lane(from: Int, lane: u32, test: fn(Int) -> Bool) {
   claim count_first(from + lane_bits, test) == count_first(from, test) + lane.count_ones()
 
   counts_ones(lane, lane_bits)
-  prove ones_below(lane, lane_bits) == lane.count_ones() by bits
-  prove every bit in 0..lane_bits { has_bit32(lane, bit) == has_bit(lane, bit) } by bits
   counts_more(from, lane_bits, test, bit => has_bit(lane, bit))
 }
 
@@ -247,18 +201,6 @@ proof fn counts_common_lane(
   claim count_first(from + lane_bits, part => is_in_all(a, b, c, d, e, part))
     == count_first(from, part => is_in_all(a, b, c, d, e, part)) + lane.count_ones()
 
-  intersects(a[i][k], b[i][k])
-  intersects(a[i][k] & b[i][k], c[i][k])
-  intersects(a[i][k] & b[i][k] & c[i][k], d[i][k])
-  intersects(a[i][k] & b[i][k] & c[i][k] & d[i][k], e[i][k])
-  prove every bit in 0..lane_bits {
-    is_in_all(a, b, c, d, e, from + bit) == has_bit32(lane, bit)
-  } by {
-    prove (from + bit) / vector_bits == i
-      and (from + bit) / lane_bits % lanes == k
-      and (from + bit) % lane_bits == bit
-  }
-
   counts_lane(from, lane, part => is_in_all(a, b, c, d, e, part))
 }
 
@@ -266,8 +208,6 @@ pub proof fn slices_column(column: [Vector], start: Int, end: Int) {
   require 0 <= start <= end <= column.size
   claim every part in 0..(end - start) * vector_bits {
     has_part(column[start..end], part) == has_part(column, start * vector_bits + part)
-  } by {
-    skips_vectors(start, part)
   }
 }
 

@@ -31,38 +31,6 @@ proof fn chooses_members(choice: [Size], circumstances: [Size]) {
   }
 }
 
-proof fn extends_choices(
-  circumstances: [Size],
-  count: Int,
-  shorter: [Combination],
-  longer: [Combination],
-) {
-  require circumstances.size > 0, count > 0, longer.size == shorter.size
-
-  spec earlier = circumstances[..circumstances.size - 1]
-
-  require every choice: List<Size> {
-    shorter.has(choice) == (choice.size == count - 1 and is_choice(choice, earlier))
-  }
-
-  require every i, choice in longer {
-    choice == shorter[i] + [circumstances[circumstances.size - 1]]
-  }
-
-  claim every choice: List<Size> {
-    (choice.size == count and is_choice(choice, circumstances))
-      == (longer.has(choice) or (choice.size == count and is_choice(choice, earlier)))
-  } by {
-    if longer.find(choice) is some(i) {
-      prove shorter.has(shorter[i]) and choice[..choice.size - 1] == shorter[i]
-    } else if choice.size > 0 and shorter.find(choice[..choice.size - 1]) is some(i) {
-      prove choice != longer[i]
-    }
-
-    unfold is_choice(choice, circumstances)
-  }
-}
-
 // Chooses `count` of the circumstances, among which are all that are wanted.
 spec fn pick(circumstances: [Size], wanted: [Size], count: Int) -> [Size] {
   require circumstances.count(own => wanted.has(own)) <= count <= circumstances.size
@@ -147,7 +115,6 @@ proof fn has_no_more(distinct: [Size], all: [Size]) {
     spec earlier = distinct[..distinct.size - 1]
     if all.find(last) is some(at) {
       has_no_more(earlier, all.without(at))
-      count_same(earlier, own => all.has(own), own => all.without(at).has(own))
     } else {
       has_no_more(earlier, all)
     }
@@ -169,13 +136,9 @@ proof fn turns_twin_into_rival(
   require misses_none(index, combination, circumstances), is_simpler_twin(index, twin, combination)
   claim has_rival(index, combination, circumstances)
 
-  prove every own in combination { circumstances.has(own) } by {
-    prove index.implies(combination, [own])
-  }
+  prove every own in combination { circumstances.has(own) }
 
   has_no_more(combination, circumstances)
-  prove combination.count(own => circumstances.has(own)) == combination.size
-  has_no_more(circumstances, twin)
   spec rival = pick(circumstances, twin, combination.size - 1)
   chooses_members(rival, circumstances)
   prove every term in twin { index.implies(rival, [term]) } by {
@@ -185,8 +148,6 @@ proof fn turns_twin_into_rival(
   }
 
   index.implies_each(rival, twin)
-  prove is_close_rival(index, rival, combination, circumstances)
-  unfold has_rival(index, combination, circumstances)
 }
 
 proof fn finds_rival(index: Index, finding: Finding, circumstances: [Size]) {
@@ -196,7 +157,6 @@ proof fn finds_rival(index: Index, finding: Finding, circumstances: [Size]) {
   claim if is_genuine(index, combination, finding.counts) and has_simpler_twin(index, combination) {
     has_rival(index, combination, circumstances)
   } by {
-    unfold has_simpler_twin(index, combination)
     prove every twin: List<Size> {
       if is_simpler_twin(index, twin, combination) { has_rival(index, combination, circumstances) }
     } by {
@@ -221,13 +181,10 @@ proof fn lists_rival(index: Index, finding: Finding, candidates: [Size], rivals:
     is_listed
   } by {
     finds_rival(index, finding, candidates)
-    unfold has_rival(index, combination, candidates)
     prove every rival: List<Size> {
       if is_close_rival(index, rival, combination, candidates) { is_listed }
     } by {
       chooses_members(rival, candidates)
-      index.implies_failures(rival, combination)
-      prove rivals.has(rival)
     }
   }
 }
@@ -258,15 +215,6 @@ proof fn considers_all(index: Index, finding: Finding, part: Size, covering: [Si
 
   claim if is_genuine(index, combination, finding.counts) {
     misses_none(index, combination, covering)
-  } by {
-    prove every term: Size {
-      if is_useful(index, combination, term) and index.implies(combination, [term]) {
-        covering.has(term)
-      }
-    } by {
-      index.implies_failures(combination, [term])
-      index.has_true_slot(term, part)
-    }
   }
 }
 
@@ -278,12 +226,6 @@ proof fn is_next_other(candidates: [Size], combination: [Size], at: Int) {
   require 0 <= at < candidates.size, not combination.has(candidates[at])
   claim others_of(candidates, combination).get(others_of(candidates[..at], combination).size)
     == candidates[at]
-
-  prove candidates == candidates[..at] + [candidates[at]] + candidates[at + 1..]
-  prove others_of(candidates, combination)
-    == others_of(candidates[..at], combination)
-      + [candidates[at]]
-      + others_of(candidates[at + 1..], combination)
 }
 
 spec fn lists_extensions(
@@ -388,8 +330,6 @@ proof fn compares_rival(index: Index, finding: Finding, rival: [Size], counts: C
       and (counts != finding.counts or has_simpler_twin(index, finding.combination))
   } by {
     index.compares_counts(finding.combination, finding.counts, rival, counts)
-    prove counts != finding.counts or is_simpler_twin(index, rival, finding.combination)
-    unfold has_simpler_twin(index, finding.combination)
   }
 }
 
@@ -402,9 +342,7 @@ proof fn compares_singles(index: Index, finding: Finding, covering: [Size]) {
     index.circumstances.get(term) is some(found) and found.counts == finding.counts
   }
 
-  claim not has_rival(index, combination, covering[..0]) by {
-    unfold has_rival(index, combination, covering[..0])
-  }
+  claim not has_rival(index, combination, covering[..0])
 
   claim if is_genuine(index, combination, finding.counts) {
     (not has_single or has_simpler_twin(index, combination))
@@ -415,7 +353,6 @@ proof fn compares_singles(index: Index, finding: Finding, covering: [Size]) {
         and (index.circumstances[term].counts != finding.counts
           or has_simpler_twin(index, combination))
     } by {
-      index.has_true_total(term)
       compares_rival(index, finding, [term], index.circumstances[term].counts)
     }
 
@@ -423,10 +360,7 @@ proof fn compares_singles(index: Index, finding: Finding, covering: [Size]) {
       has_single or combination.size > 2 or not is_close_rival(index, rival, combination, covering)
     } by {
       chooses_members(rival, covering)
-      prove rival == [rival[0]]
     }
-
-    unfold has_rival(index, combination, covering)
   }
 }
 
@@ -438,8 +372,6 @@ proof fn weighs_rival(index: Index, finding: Finding, covering: [Size], rival: [
   claim if is_genuine(index, finding.combination, finding.counts)
       and index.implies(rival, finding.combination) {
     index.failures_imply(rival, finding.combination)
-  } by {
-    index.implies_failures(rival, finding.combination)
   }
 
   if is_genuine(index, finding.combination, finding.counts) {
@@ -461,17 +393,6 @@ proof fn ends_with_last(index: Index, combination: [Size], covering: [Size], all
   }
 
   claim is_found or not has_rival(index, combination, covering)
-
-  unfold has_rival(index, combination, covering)
-  unfold has_rival(index, combination, earlier)
-  prove every rival: List<Size> {
-    is_found or not is_close_rival(index, rival, combination, covering)
-  } by {
-    unfold is_choice(rival, covering)
-    prove not is_close_rival(index, rival, combination, earlier)
-    prove all.has(rival[..rival.size - 1])
-      and rival == rival[..rival.size - 1] + [covering[covering.size - 1]]
-  }
 }
 
 proof fn keeps_all_bits(
@@ -491,9 +412,5 @@ proof fn keeps_all_bits(
       == (has_bit(selected, b) and index.failure_has_all(64 * position + b, combination))
   }
 
-  claim if index.failures_imply(rival, combination) { shared == selected } by {
-    prove every b in 0..64 { has_bit(shared, b) == has_bit(selected, b) }
-    bits.compares_words(shared, selected)
-    bits.compares_words(selected, shared)
-  }
+  claim if index.failures_imply(rival, combination) { shared == selected }
 }

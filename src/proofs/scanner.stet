@@ -70,9 +70,6 @@ proof fn keeps_code(
   claim if is_code_for(written, code, role, vocabulary, earlier) {
     is_code_for(written, code, role, vocabulary, coders)
   }
-
-  unfold is_code_for(written, code, role, vocabulary, earlier)
-  unfold is_code_for(written, code, role, vocabulary, coders)
 }
 
 proof fn stays_reliable(
@@ -84,14 +81,6 @@ proof fn stays_reliable(
   require all_follow(coders, earlier),
     every field in fields { field.is_reliable(vocabulary, earlier) }
   claim every field in fields { field.is_reliable(vocabulary, coders) }
-
-  prove every field in fields { field.is_reliable(vocabulary, coders) } by {
-    prove every one in field.known() {
-      is_code_for(one.written, one.code, field.role, vocabulary, coders)
-    } by {
-      keeps_code(one.written, one.code, field.role, vocabulary, earlier, coders)
-    }
-  }
 }
 
 proof fn stays_read(earlier: Scanner, scanner: Scanner, position: Int, text: [u8]) {
@@ -130,10 +119,4 @@ proof fn skipped_cell_has_value(
 
   spec code = u32(if role is :ignored { 0 } else { 1 })
   claim is_code_for(cell, code, role, vocabulary, coders)
-
-  prove content(cell) == cell
-  utf8_ascii(cell)
-  cells.is_no_missing_word(suspects, vocabulary.missing, cell)
-  if cell.utf8() is some(text) { vocabulary.ordinary_cell_has_value(text) }
-  unfold is_code_for(cell, code, role, vocabulary, coders)
 }

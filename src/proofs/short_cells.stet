@@ -54,18 +54,6 @@ spec fn differs_only_at(a: Table, b: Table, slot: Int) -> Bool {
   }
 }
 
-proof fn stays_placed(before: ShortCache, after: ShortCache, table: Int, at: Int, placed: Entry) {
-  require before.has_only_entries(),
-    after.differs_only_in_layout(before),
-    before.entries.has(placed)
-  require 0 <= table < max_tables, placed.is_in(after.tables[table], at, after.word_count)
-  require every t in 0..max_tables {
-    differs_only_at(after.tables[t], before.tables[t], if t == table { at } else { -1 })
-  }
-
-  claim after.has_only_entries()
-}
-
 proof fn adds_byte(word: u32, at: Int, byte: u8) {
   require 0 <= at < 4, byte_of(word, at) == 0
   claim every b in 0..4 {
@@ -106,12 +94,6 @@ proof fn finds_zero_byte(word: u32, zero: Int) {
   claim (zeros == 0) == (zero == 4) by bits
 }
 
-proof fn flips_each_byte(word: u32, byte: u8) {
-  claim every b in 0..4 {
-    byte_of(word ^ (u32(byte) * each_byte), b) == byte_of(word, b) ^ byte
-  } by bits
-}
-
 proof fn loads_bytes(text: [u8], at: Int) {
   require 0 <= at, at + 4 <= text.size
   claim every b in 0..4 { byte_of(text.load_le32(at), b) == text[at + b] }
@@ -130,7 +112,6 @@ proof fn cuts_word(text: [u8], start: Int, terminator: u8, w: Int) {
 
   if cell.size >= 4 * w {
     loads_bytes(text[4 * w..], start)
-    flips_each_byte(text[4 * w..].load_le32(start), terminator)
     prove every b in 0..4 { byte_of(word, b) == text[start + 4 * w + b] ^ terminator }
     prove every b in 0..4 {
       4 * w + b >= cell.size or byte_of(word, b) == cell[4 * w + b] ^ terminator
@@ -139,8 +120,6 @@ proof fn cuts_word(text: [u8], start: Int, terminator: u8, w: Int) {
     prove every b in 0..4 { 4 * w + b >= cell.size or byte_of(word, b) != 0 }
     finds_zero_byte(word, min(cell.size - 4 * w, 4))
     prove mask == zeros ^ (zeros -% 1)
-  } else {
-    prove mask == 0
   }
 }
 
@@ -188,33 +167,23 @@ proof fn is_recalled(cache: ShortCache, words: [Lanes], k: Int, last: u32, cell:
     and cache.known.has(Known { written: cell, code: last >> code_shift })
   claim is_right
 
-  unfold cache.is_sound()
   keys.ends_at_zero(cell, terminator, 0)
-  keys.ends_at_zero(cell, terminator, 1)
-  prove byte_of(words[0][k], 0) != 0 or byte_of(words[0][k], 1) == 0
-  prove words[0][k] != vacant
   prove every t in 0..cache.table_count {
     every slot in 0..slot_count {
       if is_found_in(words, k, last, cache.tables[t], slot) { is_right }
     }
   } by {
     prove words[0][k] == key_in(cache.tables[t], 0, slot, words.size)
-    prove cache.tables[t][0][slot] != vacant
     if cache.entries.first_where(entry => entry.is_in(cache.tables[t], slot, words.size))
         is some(entry) {
       if cache.known.first_where(one => entry.stands_for(one, terminator, words.size))
           is some(one) {
-        prove byte_of(entry.words[words.size - 1], 3) == 0
         adds_code(entry.words[words.size - 1], entry.code)
-        prove every w in 0..words.size { words[w][k] == entry.words[w] }
         prove every i in 0..4 * words.size {
           key_byte(cell, terminator, i) == key_byte(one.written, terminator, i)
-        } by {
-          prove byte_of(words[i / 4][k], i % 4) == key_byte(cell, terminator, i)
-          prove byte_of(entry.words[i / 4], i % 4) == key_byte(one.written, terminator, i)
         }
 
-        keys.keys_differ(cell, one.written, terminator, 4 * words.size)
+        keys.key_identifies_cell(cell, one.written, terminator, 4 * words.size)
       }
     }
   }

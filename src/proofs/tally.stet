@@ -82,11 +82,6 @@ spec fn Counter.is_further_than(self, earlier: Counter) -> Bool {
     and every term: Term { @columns.is_made(term) or not earlier.columns.is_made(term) }
 }
 
-proof fn fits_if_below(code: u32, width: Int) {
-  require 0 <= width < lane_bits, code < u64(1) <<% width
-  claim fits(code, width) and code != any_value by bits
-}
-
 proof fn selects_term(counter: Counter, block: [Packed], start: Int, term: Term, view: View) {
   require counter.has_codes_of(block),
     term < counter.table.attribute_of.size,
@@ -105,11 +100,7 @@ proof fn selects_term(counter: Counter, block: [Packed], start: Int, term: Term,
   claim every part: Size {
     selects(counter.codes[term], view, part)
       == counter.table.has(block, start * vector_bits + part, term)
-  } by {
-    unfold counter.table.has(block, start * vector_bits + part, term)
   }
-
-  if term < counter.table.circumstance_count { fits_if_below(counter.codes[term], view.width) }
 }
 
 proof fn has_none_in_tile(counter: Counter, block: [Packed], start: Int, terms: Terms, i: Int) {
@@ -122,9 +113,6 @@ proof fn has_none_in_tile(counter: Counter, block: [Packed], start: Int, terms: 
 
   spec from = start * vector_bits
   spec to = (start + counter.columns.length) * vector_bits
-  prove every part in from..to { not counter.table.has(block, part, terms[i]) } by {
-    prove not has_part(counter.columns.column(terms[i]), part - from)
-  }
 
   planes.counts_none(from, to, part => counter.table.has_all(block, part, terms))
 }
