@@ -154,6 +154,8 @@ pub const passed: u32 = 1
 pub const failed: u32 = 2
 
 pub fn outcome_code(outcome: Outcome?) -> u32 {
+  claim (result == no_result) == (outcome is none) and (result == failed) == (outcome == :failed)
+
   match outcome {
     none => no_result
     some(:passed) => passed

@@ -1,4 +1,5 @@
 import random
+import ./model { Factory }
 import ./reading { read_blocks }
 import ./sheet { Layout, Sheet }
 
@@ -114,4 +115,45 @@ test "lots are counted exactly, whichever chunks are crowded" (
       count_directly(parts, part => part.lot is not none and part.shift == 1),
     ]
   }
+}
+
+// The proofs about twins assume this, as `Index.is_consistent`.
+test "an index's totals, columns and slots all describe the file's parts" (factory: Factory) {
+  parts = factory.parts().filter(part => part.has_failed is not none)
+  failed = parts.filter(part => part.has_failed == true)
+  text = model.csv_of(parts)
+  sheet = Sheet.open(text, Layout {}, text.size / 3)
+  blocks = read_blocks(sheet, 1)
+  block_sizes = blocks.map(block => block.counts.parts())
+  index = Index.build(sheet.header.headings, blocks, Minimum { parts: 1, failures: 1 })
+  codes = index.table.blocks.map(block => block.map(packed => packed.planes.codes()))
+  expect index.total == Counts { failed: failed.size, passed: parts.size - failed.size }
+  for term, found in index.circumstances {
+    (attribute, value) = (index.attributes[found.attribute], found.value.to_int())
+    failures = positions_where(failed.size, i => failed[i].values[found.attribute] == value)
+    expect index.failures[term].parts.list() == failures
+    expect positions_where(
+      failed.size,
+      i => attribute.first + attribute.failed_slots.at(i) - 1 == term,
+    ) == failures
+
+    // These files have no blank lines, so a block's parts come first in its planes.
+    var packed_rows = List<Size>(), first = 0
+    for number, block in index.table.blocks {
+      for row, code in codes[number][found.attribute] {
+        if block[found.attribute].terms[code] == Term(term) { packed_rows.push(first + row) }
+      }
+
+      first += block_sizes[number]
+    }
+
+    expect packed_rows
+      == positions_where(parts.size, i => parts[i].values[found.attribute] == value)
+    expect found.counts
+      == Counts { failed: failures.size, passed: packed_rows.size - failures.size }
+  }
+}
+
+fn positions_where(count: Size, is_wanted: fn(Size) -> Bool) -> List<Size> {
+  List<Size>.filled_by(count, i => i).filter(is_wanted)
 }

@@ -35,6 +35,14 @@ pub proof fn Vocabulary.ordinary_cell_has_value(self, cell: Str) {
 // Returns the outcome in a result's cell, or none if the part has no result. Any other word is
 // refused, since taking it for a pass would hide a defect.
 pub fn Vocabulary.outcome(self, cell: Str) -> Outcome? {
+  // Only a word for a pass or a failure is one, and only missing information is left out.
+  spec is_pass = any own in @passed { unicode.trim(cell).equals_no_case_ascii(own) }
+  spec is_failure = any own in @failed { unicode.trim(cell).equals_no_case_ascii(own) }
+  claim succeeds == (is_pass or is_failure or @value(cell) is none)
+  claim if succeeds {
+    (result == :passed) == is_pass and (result == :failed) == (is_failure and not is_pass)
+  }
+
   word = unicode.trim(cell)
   if is_one_of(word, @passed) { return :passed }
   if is_one_of(word, @failed) { return :failed }
