@@ -108,6 +108,10 @@ inline fn read_completely<E>(
 
 // Only an attribute that's crowded somewhere needs a shortlist.
 fn shortlist_for(blocks: [Block], attribute: Size, min_failures: Int) -> Shortlist {
+  claim (result is none) == every block in blocks {
+    not (block.attributes.get(attribute) is some(coded) and coded.is_crowded)
+  }
+
   // No value with enough failures is left off, whichever blocks those are in.
   claim if result is some(wanted) and min_failures >= 1 {
     every print: u64 {
