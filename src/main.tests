@@ -212,24 +212,34 @@ test "a large file gets the same answer as it does from a pipe" with scenarios {
   })
 }
 
-test "a large file that's rewritten during a run isn't read as a mix of both" with scenarios {
-  set_time_limit(120s)
-  rows = "M1,fail,{"x".repeat(20)}\nM2,pass,{"x".repeat(20)}\n".repeat(5000)
+// Rewrites a file of these rows just before each of the run's file operations in turn.
+fn expect_no_mix_of_versions(rows: Str) {
   before = "machine,result,note\n{rows}"
   after = before.replace("M1", "M3") + "M2,pass,x\n"
-  scenarios.run(main, autostart: false, files: [("large.csv", before)], () => {
+  scenarios.run(main, autostart: false, files: [("parts.csv", before)], () => {
     reports = [before, after].map(text => run_command("", input: text))
     operation = each(1..=30)
     (result, rewrite) = sim.pause_at_file_operation(
       operation,
       1m,
-      () => run_command("large.csv"),
-      _ => write_file("large.csv", after),
+      () => run_command("parts.csv"),
+      _ => write_file("parts.csv", after),
     )
 
     if operation == 30 { expect rewrite is none }  // So no operation was left out.
     expect reports.has(result)
   })
+}
+
+test "a large file that's rewritten during a run isn't read as a mix of both" with scenarios {
+  set_time_limit(120s)
+  expect_no_mix_of_versions("M1,fail,{"x".repeat(20)}\nM2,pass,{"x".repeat(20)}\n".repeat(5000))
+}
+
+// The first is small, and the second has too few rows in its head to be read in pieces.
+test "nor is a file that's read whole" with scenarios {
+  set_time_limit(120s)
+  expect_no_mix_of_versions("M1,fail,{"x".repeat(each(1, 20_000))}\nM2,pass,\n".repeat(30))
 }
 
 // The first parts alternate between two lots in runs of 100, and every tenth of L1's fails. The
