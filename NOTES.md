@@ -31,5 +31,5 @@
 - Of equally strong findings, the shorter comes first, and then the one whose columns and values do.
   The report doesn't depend on the order of the rows or the number of cores.
 - Control characters in names and values are printed as U+FFFD.
-- A file that changes while it's being read in pieces is read again, whole.
+- A file that's rewritten while it's being read is read again, whole.
 - If a check on the search's own work fails, the run stops with no report, and doesn't correct it.

@@ -84,8 +84,8 @@ fn analyze_input(path: Path?, layout: Layout, goal: Goal) -> Text {
     return report_on(header, blocks, goal)
   }
 
-  reader = if file is some(opened) { opened.reader() } else { io.reader_or_stdin(path) }
-  input = reader.read_all()
+  // Unlike a Reader, a File starts again if it's rewritten while it's being read.
+  input = if file is some(opened) { opened.read_all() } else { io.reader_or_stdin(path).read_all() }
   analyze(input.utf8() else fail NotUtf8 {}, layout, goal)
 }
 
