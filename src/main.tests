@@ -135,6 +135,17 @@ test "options name a file's own columns and words" with scenarios {
   })
 }
 
+test "an option can be copied from a file whose cells are padded" with scenarios {
+  input = "id  , lot  , leak\n1   , NONE , drip\n2   , L7   , drip\n3   , L8   ,     \n"
+  words = each(
+    `--result leak --ignore id --fail drip --pass "" --missing " NONE "`,
+    `--result " leak" --ignore "id  " --fail " drip" --pass "     " --missing NONE`,
+  )
+  with_tool(() => {
+    expect titles("{words} --min-parts 1 --min-failures 1", input) == ["lot=L7"]
+  })
+}
+
 test "a cell can't send control characters to the terminal" with scenarios {
   input = "a,result\n\"\u{1b}[2J\nx\",fail\ny,pass\n"
   with_tool(() => {
@@ -155,6 +166,7 @@ test "a bad command line exits with 2" with scenarios {
   with_tool(() => {
     expect run_command("x") == refusal(2, "\"x\": no such file or folder")
     expect run_command("--fail pass") == refusal(2, "\"pass\" can't mean both a pass and a failure")
+    expect run_command(`--fail " pass"`) == run_command("--fail pass")
     for option in ["--max-size 5", "--max-size 0", "--top 0", "--min-parts 0", "--min-failures 0"] {
       expect run_command("parts.csv {option}").exit_code == 2
     }
