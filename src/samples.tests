@@ -1,5 +1,6 @@
 // Generates CSV files that are written in every way that the format allows.
 import random
+import ./vocabulary { Word }
 
 pub type Kind = short | medium | long | odd | serial | many | ignored
 
@@ -44,7 +45,7 @@ const odd_cells: List<Text> = [
 
 const results: List<Text> = ["pass", "pass", "pass", "fail", "fail", " FAIL", "\"pass\"", "", "n/a"]
 
-pub fn Export.ignored(self) -> List<Text> {
+pub fn Export.ignored(self) -> List<Word> {
   [1, 2].filter(i => @kinds[i] == :ignored).map(i => "c{i}")
 }
 

@@ -3,7 +3,7 @@
 import csv
 import unicode
 import csv/split
-import ./vocabulary { Outcome, Vocabulary }
+import ./vocabulary { Outcome, Vocabulary, Word }
 
 const min_chunk_rows = 4096
 const max_chunk_rows = 64_000
@@ -16,8 +16,8 @@ const line_endings = ascii_set("\r\n")
 // How to read a file. Every column with a name is an attribute, such as the machine or the shift,
 // unless it's the result or is ignored.
 pub data Layout {
-  result: Text = "result",
-  ignored: List<Text> = [],
+  result: Word = "result",
+  ignored: List<Word> = [],
   vocabulary: Vocabulary = Vocabulary {},
 }
 

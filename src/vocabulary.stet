@@ -3,10 +3,13 @@ import unicode
 
 pub type Outcome = failed | passed
 
+// Cells and columns' names are trimmed before they're compared, so no other text could match one.
+pub type Word = Text where unicode.trim(it) == it
+
 pub data Vocabulary {
-  failed: List<Text> = ["fail"],
-  passed: List<Text> = ["pass"],
-  missing: List<Text> = ["NA", "N/A", "NaN", "null", "unknown", "?", "-"],  // So is a blank cell.
+  failed: List<Word> = ["fail"],
+  passed: List<Word> = ["pass"],
+  missing: List<Word> = ["NA", "N/A", "NaN", "null", "unknown", "?", "-"],  // So is a blank cell.
 }
 
 pub data UnknownResult { word: Text }
@@ -17,6 +20,7 @@ pub fn Vocabulary.value(self, cell: Str) -> Str? {
 
   // Missing information is never given a value that it could match by.
   claim if result is some(value) { not value.is_empty() and not is_one_of(value, @missing) }
+  claim if @missing.any(word => word == cell) { result is none }
   claim (result is none)
     == (unicode.trim(cell).is_empty()
       or any word in @missing { unicode.trim(cell).equals_no_case_ascii(word) })
