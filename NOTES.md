@@ -20,8 +20,9 @@
 6. A file that can't be understood is refused, and no row is dropped without my being told.
 
 ## Other rules
-- Spaces around a cell or a column's name don't matter. Values are otherwise compared exactly, as
-  text, so `m1` isn't `M1`, `7` isn't `7.0`, and measurements aren't grouped into ranges.
+- Spaces around a cell, a column's name or an option's word don't matter. Values are otherwise
+  compared exactly, as text, so `m1` isn't `M1`, `7` isn't `7.0`, and measurements aren't grouped
+  into ranges.
 - Words for results and for missing information, and columns named in options, match in any ASCII case.
 - In the result column, a word given to `--pass` or `--fail` is never missing. So `--pass ""` reads a
   file in which only defects are written down. A word can't be both a pass and a failure.

@@ -5,6 +5,7 @@
 import cli
 import io
 import system
+import unicode
 import ./block { Block }
 import ./counts { Minimum }
 import ./index { Index }
@@ -12,7 +13,7 @@ import ./reading
 import ./report
 import ./search { CombinationSize, Goal }
 import ./sheet { Header, Layout, Problem, Sheet }
-import ./vocabulary { Vocabulary }
+import ./vocabulary { Vocabulary, Word }
 
 type Positive = Int where it >= 1
 
@@ -44,11 +45,13 @@ Options is cli.Cli {
 
 fn Options.layout(self) -> Layout {
   var vocabulary = Vocabulary {}
-  if not @failed.is_empty() { vocabulary.failed = @failed }
-  if not @passed.is_empty() { vocabulary.passed = @passed }
-  if not @missing.is_empty() { vocabulary.missing = @missing }
-  Layout { result: @result, ignored: @ignored, vocabulary }
+  if not @failed.is_empty() { vocabulary.failed = @failed.map(word_of) }
+  if not @passed.is_empty() { vocabulary.passed = @passed.map(word_of) }
+  if not @missing.is_empty() { vocabulary.missing = @missing.map(word_of) }
+  Layout { result: word_of(@result), ignored: @ignored.map(word_of), vocabulary }
 }
+
+fn word_of(option: Str) -> Word { unicode.trim(option) }
 
 fn Options.goal(self) -> Goal {
   minimum = Minimum { parts: @min_parts, failures: @min_failures }
