@@ -28,6 +28,14 @@ test "a spreadsheet's export is read" {
   expect rows_of("\u{feff}" + "\r\n".repeat(50) + "a,result\n1,pass\n") == ["passed: a=1"]
 }
 
+test "a file isn't refused because its names and cells have another separator" {
+  expect rows_of("size (l, w, h);result\n1, 2, 3;fail\n") == ["failed: size (l, w, h)=1, 2, 3"]
+}
+
+test "several columns can have only spaces for a name" {
+  expect rows_of("a, result, , \n1, fail, , \n") == ["failed: a=1"]
+}
+
 test "a header that can't be used is refused" {
   expect rows_of("") fails :no_header
   expect rows_of("a,b\n") fails :no_such_column("result")
