@@ -72,6 +72,35 @@ test "each row is read once, wherever the chunks end" (cells: List<Cell>, uses_c
     == cells.map(cell => "passed: a={cell.value}")
 }
 
+// A column's name and its cells list some items, with this between them.
+data Listing { between: Int where 0 <= it <= 4, size: Int where 0 <= it <= 4, is_padded: Bool }
+
+fn Listing.cell(self, item: Str) -> Text {
+  items = List.filled_by(@size, _ => "{item}").join([", ", ";", "\t", "|", ";\n"][@between])
+  if @is_padded { " {items} " } else { items }
+}
+
+fn line_of(cells: [Text], separator: Str) -> Text {
+  written = cells.map(cell => {
+    if cell.contains(separator) or cell.contains("\n") { "\"{cell}\"" } else { "{cell}" }
+  })
+
+  written.join(separator) + "\n"
+}
+
+test "a table is read back, whatever its separator, names and cells are" (columns: [Listing; 3]) {
+  (separator, row_count) = (each(",", ";", "\t", "|"), each(1, 25))
+  names = List.filled_by(3, i => columns[i].cell("c{i}"))
+  cells = List.filled_by(3, i => columns[i].cell("x"))
+  named = [0, 1, 2].filter(i => not names[i].is_blank())
+  if named.is_empty() { return }
+
+  row = "failed: {named.map(i => "{names[i].trim()}={cells[i]}").join(" ")}"
+  text =
+    line_of(names + ["result"], separator) + line_of(cells + ["fail"], separator).repeat(row_count)
+  expect rows_of(text) == List.filled(row_count, row)
+}
+
 // The header can be split either way, and suggests commas. So do the rows, until one has none.
 fn ambiguous_file(rows_with_commas: Size) -> Text {
   "a,result,b;result\n" + "x,fail,y;pass\n".repeat(rows_with_commas) + "y;pass\n".repeat(40)
