@@ -11,6 +11,7 @@ const min_chunk_count = 16
 const sample_size = 1 << 16
 const max_chunk_size = 1 << 24
 const rows_to_be_sure = 32  // The separator is guessed from the first 20.
+const separators: List<csv.Separator> = [',', ';', '\t', '|']
 const line_endings = ascii_set("\r\n")
 
 // How to read a file. Every column with a name is an attribute, such as the machine or the shift,
@@ -52,10 +53,8 @@ pub type Header {
 }
 
 fn Header.read(text: Str, layout: Layout) -> Header {
-  separator = csv.guess_separator(text)
-  names = column_names(text, separator) catch e { fail Problem.bad_row(e.line, e.kind) }
-  if names.is_empty() { fail Problem.no_header }
-
+  separator = choose_separator(text, layout.result)
+  names = column_names(text, separator)
   result_cell = find_column(names, layout.result)
   ignored = layout.ignored.map(name => find_column(names, name))
   var headings = List<Heading>()
@@ -126,10 +125,28 @@ pub fn chunk_size_for(first_lines: Str, file_size: Size) -> Size {
   even_share.clamp(row_size * min_chunk_rows, row_size * max_chunk_rows).clamp(1, max_chunk_size)
 }
 
+// Names and cells that have another separator inside can mislead the guess. So it gives way to one
+// that makes a column of results, if it doesn't itself.
+fn choose_separator(text: Str, result_name: Str) -> csv.Separator {
+  guess = csv.guess_separator(text)
+  for separator in [guess] + separators {
+    names = column_names(text, separator) catch _ { continue }
+    if names.any(name => name.equals_no_case_ascii(result_name)) { return separator }
+  }
+
+  guess
+}
+
+// Any number of columns may have no name.
 fn column_names(text: Str, separator: csv.Separator) -> List<Text> {
-  var reader = csv.named_reader(text, separator)
-  reader.rename_columns(name => unicode.trim(name))
-  reader.names
+  var reader = csv.reader(text, separator)
+  has_row = reader.next() catch e { fail Problem.bad_row(e.line, e.kind) }
+  if not has_row { fail Problem.no_header }
+
+  names: List<Text> = reader.row.map(name => unicode.trim(name))
+  named = names.filter(name => not name.is_empty())
+  if Set.of(named).size < named.size { fail Problem.bad_row(reader.line, :duplicate_column) }
+  names
 }
 
 fn find_column(names: [Text], wanted: Str) -> Size {
