@@ -54,3 +54,8 @@ test "a group that only equals the total's rate isn't worse" {
   expect Counts { failed: 1, passed: 8 }.is_worse_than(total)
   expect not each(Counts { failed: 1, passed: 9 }, total, Counts {}).is_worse_than(total)
 }
+
+test "a group that's barely worse than a million parts doesn't get a negative strength" {
+  total = Counts { failed: 9999, passed: 990_099 }
+  expect Counts { failed: 5000, passed: 495_099 }.strength(total).to_fixed(1) == "0.0"
+}

@@ -157,6 +157,15 @@ test "twins that are equally simple are both kept" {
     == ["machine=M1: 1/1", "tool=T1: 1/1"]
 }
 
+// Of 3 failures in 7 parts, 3 in 6 are exactly as strong as 2 in 3.
+test "a tie goes to the earlier column, even if the counts differ" {
+  (copies, places) = (each(1, 10), each(1, 2))
+  one_only = each("1,", ",1")
+  rows = "1,1,fail\n1,1,fail\n1,1,pass\n{one_only},fail\n{one_only},pass\n{one_only},pass\n,,pass\n"
+  found = found_in("a,b,result\n" + rows.repeat(copies), Goal { ..everything, places })
+  expect found[0].starts_with("a=1:")
+}
+
 test "a combination with circumstances that every part has doesn't set the cutoff" {
   text = "a,b,c,d,result\n0,0,1,1,fail\n0,0,0,1,pass\n0,0,1,0,pass\n0,0,0,0,pass\n"
   expect found_in(text, Goal { ..everything, places: 2 }) == ["c=1 + d=1: 1/1", "c=1: 1/2"]
