@@ -28,6 +28,8 @@ pub fn Counts.is_worse_than(self, total: Counts) -> Bool {
 // and is highest for a group that has every failure and nothing else. Among groups that are worse
 // than the total, it rises with each failed part and falls with each passed one.
 pub fn Counts.strength(self, total: Counts) -> F64 {
+  claim not (result < 0.0)
+
   2.0 * (surprise(self, total) + surprise(total.minus(self), total))
 }
 
