@@ -30,7 +30,44 @@ pub fn Counts.is_worse_than(self, total: Counts) -> Bool {
 pub fn Counts.strength(self, total: Counts) -> F64 {
   claim not (result < 0.0)
 
-  2.0 * (surprise(self, total) + surprise(total.minus(self), total))
+  rounded = 2.0 * (surprise(self, total) + surprise(total.minus(self), total))
+  if rounded < 0.0 { 0.0 } else { rounded }
+}
+
+// Rounding moves a strength by far less than this.
+pub fn strength_tolerance(total: Counts) -> F64 { 1e-12 * F64(total.parts()) }
+
+// Whether two groups would have the same strength if nothing were rounded.
+pub fn Counts.ties_with(self, other: Counts, total: Counts) -> Bool {
+  likelihood_factors(self, total) == likelihood_factors(other, total)
+}
+
+// Strength rises with the likelihood of the results, if the group and the other parts each fail at
+// their own rate. That's a fraction, and this returns the power of each prime in it.
+fn likelihood_factors(group: Counts, total: Counts) -> Map<Int, Int> {
+  var powers = Map<Int, Int>()
+  for side in [group, total.minus(group)] {
+    multiply(edit powers, side.failed, side.failed)
+    multiply(edit powers, side.passed, side.passed)
+    multiply(edit powers, side.parts(), -side.parts())
+  }
+
+  powers.retain((_, power) => power != 0)
+  powers
+}
+
+fn multiply(edit powers: Map<Int, Int>, base: Int, exponent: Int) {
+  var rest = base, divisor = 2
+  while divisor * divisor <= rest {
+    if rest % divisor == 0 {
+      powers.get_or_insert(divisor, 0) += exponent
+      rest /= divisor
+    } else {
+      divisor += 1
+    }
+  }
+
+  if rest > 1 { powers.get_or_insert(rest, 0) += exponent }
 }
 
 // The log of how much likelier a group's results are at its own failure rate than at the total's.
@@ -49,6 +86,12 @@ test "strength is the G statistic" {
   expect Counts { failed: 30, passed: 10 }.strength(total).is_near(17.2609, 0.0001)
   expect Counts { failed: 50, passed: 0 }.strength(total).is_near(138.6294, 0.0001)
   expect Counts { failed: 10, passed: 10 }.strength(total).is_near(0.0, 0.0001)
+}
+
+test "groups tie only if their strengths are the same" {
+  total = Counts { failed: 30, passed: 40 }
+  expect Counts { failed: 30, passed: 30 }.ties_with(Counts { failed: 20, passed: 10 }, total)
+  expect not Counts { failed: 30, passed: 30 }.ties_with(Counts { failed: 20, passed: 11 }, total)
 }
 
 test "a group that only equals the total's rate isn't worse" {

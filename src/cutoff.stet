@@ -3,11 +3,8 @@
 // With a given number of failures, each passed part makes a group weaker. So the search can stop
 // counting passed parts once there are too many, which is usually after a small share of them. The
 // cutoff errs toward counting on, and the ranking makes the exact decision.
-import ./counts { Counts }
+import ./counts { Counts, strength_tolerance }
 import ./ranking { Ranking }
-
-// Rounding moves a strength by far less than this for each part.
-const tolerance_per_part = 1e-12
 
 // A large limit may overshoot by one part in this many, which makes the table quick to fill.
 const resolution = 1024
@@ -100,5 +97,5 @@ pub fn Cutoff.new(ranking: Ranking) -> Cutoff {
 fn may_be_strong_enough(ranking: Ranking, counts: Counts) -> Bool {
   if not counts.is_worse_than(ranking.total) { return false }
   floor = ranking.floor else return true
-  counts.strength(ranking.total) >= floor - tolerance_per_part * F64(ranking.total.parts())
+  counts.strength(ranking.total) >= floor - strength_tolerance(ranking.total)
 }

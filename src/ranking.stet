@@ -1,6 +1,6 @@
 // Keeps the strongest findings. Every finding gets into the report through here, so the minimum
 // sample size holds whatever the search does.
-import ./counts { Counts, Minimum }
+import ./counts { Counts, Minimum, strength_tolerance }
 
 // Positions in the index's list of circumstances, in rising order.
 pub type Combination = List<Size>
@@ -100,15 +100,22 @@ pub fn Ranking.finish(take self) -> List<Finding> {
 }
 
 // A tie goes to the shorter combination, and then to the one whose circumstances come first.
-pub inline fn rank_key(finding: Finding) -> (F64, Size, [Size]) {
-  (-finding.strength, finding.combination.size, finding.combination[..])
+pub fn Finding.outranks(self, other: Finding, total: Counts) -> Bool {
+  gap = @strength - other.strength
+  is_tie = gap == 0.0
+    or (gap.abs() <= strength_tolerance(total) and @counts.ties_with(other.counts, total))
+  if not is_tie { return gap > 0.0 }
+  (@combination.size, @combination[..]) < (other.combination.size, other.combination[..])
 }
 
 // Drops the findings that have no place, and raises the floor if every place is filled.
 pub fn Ranking.settle(edit self) {
   claim every finding in @findings { (old self).holds(finding) }
 
-  @findings.sort_by(found => rank_key(found))
+  @findings.sort_with((a, b) => a.outranks(b, @total))
   @findings.truncate(@places)
-  if @findings.size == @places { @floor = @findings[@places - 1].strength }
+  if @findings.size < @places { return }
+
+  // A group that ties with the last has to be admitted, even if it's rounded the other way.
+  @floor = @findings[@places - 1].strength - strength_tolerance(@total)
 }

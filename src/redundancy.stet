@@ -9,7 +9,7 @@ import parallel
 import ./bits
 import ./counts { Counts }
 import ./index { Attribute, Index }
-import ./ranking { Combination, Finding, Ranking, rank_key }
+import ./ranking { Combination, Finding, Ranking }
 
 const max_checked_at_once = 4096
 const max_quickly_checked = 8  // covering circumstances
@@ -48,7 +48,7 @@ pub spec fn are_simplest(index: Index, findings: [Finding]) -> Bool {
 pub fn offer_unless_redundant(index: Index, edit ranking: Ranking, take findings: List<Finding>) {
   claim if are_simplest(index, old ranking.findings) { are_simplest(index, ranking.findings) }
 
-  findings.sort_by(found => rank_key(found))
+  findings.sort_with((a, b) => a.outranks(b, index.total))
   var checked = 0, offered = 0
   while checked < findings.size and offered < ranking.places {
     invariant if are_simplest(index, old ranking.findings) { are_simplest(index, ranking.findings) }

@@ -5,7 +5,7 @@
 import parallel
 import ./counts { Counts }
 import ./index { Index }
-import ./ranking { Combination, Finding, Ranking, rank_key }
+import ./ranking { Combination, Finding, Ranking }
 import ./redundancy { offer_unless_redundant }
 
 const max_places = 1 << 20  // It doesn't try to fill more than this many.
@@ -30,7 +30,7 @@ pub fn scout(index: Index, take ranking: Ranking, max_size: Size) -> Ranking {
   places = min(ranking.places, max_places)
   var leads = singles(index, ranking.without_floor())
   for size in 2..=max_size {
-    leads.sort_by(lead => rank_key(lead))
+    leads.sort_with((a, b) => a.outranks(b, index.total))
 
     // A single circumstance has many more failures to go through than a longer lead does.
     leads.truncate(min_leads + places / (if size == 2 { 128 } else { 16 }))
