@@ -9,7 +9,21 @@
   short combinations that select the same parts are both reported, as either could be the cause.
 - **Should near-copies of a finding be hidden?** A strong cause also lifts its wider and narrower
   relatives, which can fill the list above a second, weaker cause. SPEC.md omits only exact twins, so
-  they stay. The comparisons show which circumstances add nothing, and `--top` shows more.
+  they stay. The comparisons show which circumstances add nothing, and `--top` shows more. But of
+  the three causes that slow/year.py plants, the default ten places show one: the others come 29th
+  and 170th. The alternative is to hide a finding that a stronger one explains.
+- **Should `--missing` add to the usual words?** It replaces them, so that `NA` can be a region. So
+  after `--missing tbd`, `lot=N/A` can be a finding. Excel's `#N/A` isn't among the usual words.
+- **Should the warning about chance allow for runs of failures?** It assumes that parts fail
+  independently. When they failed in random runs of ten, with no cause, the first finding had no
+  warning in 183 of 200 files, against 1 of 200 without runs. Allowing for that needs the parts'
+  order or times.
+- **Should a repeated serial number, or a row of only blanks, be a part?** Each row is one. So an
+  export that's included twice doubles every count, and can take the warning off a lucky finding.
+  With `--pass ""`, a spreadsheet's trailing rows of commas count as parts that passed.
+- **Should a last row with no line ending be refused?** It's accepted, as CSV allows. So a file that
+  was cut short, or is still being written, gets a report on the rows that are there, and a last cell
+  of `L17` may be read as `L1`. Refusing it would catch most of those, and some good files too.
 
 ## Rules that must always hold
 1. Every count in the report is what I'd get by counting the parts myself.
@@ -22,8 +36,9 @@
 ## Other rules
 - Spaces around a cell, a column's name or an option's word don't matter. Values are otherwise
   compared exactly, as text, so `m1` isn't `M1`, `7` isn't `7.0`, and measurements aren't grouped
-  into ranges.
+  into ranges. A quoted cell's spaces have to be inside its quotes, or the file is bad data.
 - Words for results and for missing information, and columns named in options, match in any ASCII case.
+  If several columns match, an option names the one with its own case, or else the first.
 - In the result column, a word given to `--pass` or `--fail` is never missing. So `--pass ""` reads a
   file in which only defects are written down. A word can't be both a pass and a failure.
 - Each row is a part, even if its serial number is repeated. A column with no name isn't searched.
