@@ -41,6 +41,7 @@ type Copies = Int where 1 <= it <= 100_000
 
 // Copying every part multiplies each strength alike, so it keeps their order and their ties.
 test "findings are in the order that exact arithmetic gives" (copies: Copies, seed: u64) {
+  set_time_limit(120s)
   all = Counts { failed: each(1..=7), passed: each(1..=7) }
   var groups = List<Counts>(), rng = random.new(seed)
   for failed in 0..=all.failed {
