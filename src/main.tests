@@ -146,6 +146,72 @@ test "an option can be copied from a file whose cells are padded" with scenarios
   })
 }
 
+// Returns the report on a file, with both minimums at 1.
+fn full_report(options: Str, text: Str) -> Text {
+  write_file("parts.csv", text)
+  result = run_command("--min-parts 1 --min-failures 1 {options} parts.csv")
+  expect result.exit_code == 0 and result.stderr == ""
+  result.stdout
+}
+
+const no_findings =
+  "\nNo combination with at least 1 part and 1 failure fails more often than the other parts.\n"
+
+test "rows of commas don't pass when only defects are written down" with scenarios {
+  input = "plant,machine,result\nLeeds,M1,fail\nLeeds,M1,\nLeeds,M2,fail\nLeeds,M2,\n,,\n,,\n,,\n"
+  with_tool(() => {
+    expect full_report(`--pass ""`, input)
+      == "4 parts, 2 failed (50.00%)\nLeft out: 3 parts with no result\n" + no_findings
+  })
+}
+
+test "a row with only an ignored cell or a word for missing information is a part" with scenarios {
+  input = "serial,lot,result\nP1,L1,fail\n ,\"\", \nP2,L1,fail\nP3,,\n,N/A,\n\nP5,L2,\n,,\n"
+  expected = """
+    5 parts, 2 failed (40.00%)
+    Left out: 2 parts with no result
+    Missing lot: 2 parts
+
+    1. lot=L1
+       strength 6.7, and no other part failed
+                         failed  parts     rate
+       these parts            2      2  100.00%
+       with another lot       0      1    0.00%
+       all other parts        0      3    0.00%
+       In a search this wide, this could be chance.
+
+    """
+  with_tool(() => {
+    expect full_report(`--pass "" --ignore serial`, input) == expected
+  })
+}
+
+test "rows of commas don't fail when only passes are written down" with scenarios {
+  input = "lot,result\n,\nL1,\nL1,\nL2,ok\nL2,ok\nL2,\n,\n"
+  expected = """
+    5 parts, 3 failed (60.00%)
+    Left out: 2 parts with no result
+
+    1. lot=L1
+       strength 2.9, 3.00 times the failure rate of all other parts
+                         failed  parts     rate
+       these parts            2      2  100.00%
+       with another lot       1      3   33.33%
+       all other parts        1      3   33.33%
+       In a search this wide, this could be chance.
+
+    """
+  with_tool(() => { expect full_report(`--fail "" --pass ok`, input) == expected })
+}
+
+test "a blank row with the wrong number of cells is bad data" with scenarios {
+  input = "a,b,result\n1,2,fail\n{each(" ", ",", ",,,")}\n"
+  with_tool(() => {
+    expect run_command(`--pass ""`, input: input)
+      == refusal(1, "line 3: a row has a different number of cells than the header")
+  })
+}
+
 test "a cell can't send control characters to the terminal" with scenarios {
   input = "a,result\n\"\u{1b}[2J\nx\",fail\ny,pass\n"
   with_tool(() => {
