@@ -1,9 +1,11 @@
 // These tests run the real main on a simulated machine.
+import arrays
 import random
 import sim
 import tasks
 import server/scenarios { CommandResult, run_command, start_command, write_file }
 import ./model { Factory }
+import ./samples { BlankResult, Export }
 
 // M1 fails at night, and not otherwise.
 const sample = "machine,shift,result\n"
@@ -210,6 +212,58 @@ test "a blank row with the wrong number of cells is bad data" with scenarios {
     expect run_command(`--pass ""`, input: input)
       == refusal(1, "line 3: a row has a different number of cells than the header")
   })
+}
+
+// Splits a report into how many parts were left out, and all its other lines.
+fn split_left_out(output: Str) -> (Int, List<Text>) {
+  var lines: List<Text> = output.lines().map(line => line)
+  at = lines.find_where(line => line.starts_with("Left out: ")) else return (0, lines)
+  count = lines.remove(at).replace(",", "").words().get(2)?.to_int() else panic("it's a count")
+  (count, lines)
+}
+
+const loose_goal = Goal { minimum: Minimum { parts: 2, failures: 2 }, max_size: 2, places: 5 }
+
+type RunLength = Int where 1 <= it <= 300  // A run can fill a whole batch.
+
+test "blank rows change nothing in a report but how many parts were left out" (
+  export: Export,
+  blank: BlankResult,
+  places: [u16; 3],
+  run: RunLength,
+  has_line_breaks: Bool,
+) {
+  set_time_limit(120s)
+  layout = Layout { ignored: export.ignored(), vocabulary: blank.vocabulary() }
+  (left_out, lines) = split_left_out(analyze(export.text(), layout, loose_goal))
+  padded = export.with_blank_rows(places, run, has_line_breaks)
+  expect split_left_out(analyze(padded, layout, loose_goal)) == (left_out + 3 * run, lines)
+}
+
+table Filler | written: Str | is_blank: Bool {
+  empty      | ""           | true
+  spaces     | " \u{a0}"    | true
+  quoted     | "\" \""      | true
+  two_lines  | "\"\n\""     | true
+  value      | "x"          | false
+  missing    | " ?"         | false
+  accented   | "é"          | false
+  quote      | "\"\"\"\""   | false
+  separator  | "\",\""      | false
+}
+
+test "a row with anything in any cell is a part" (rows: List<[Filler; 3]>, result_cell: u8) {
+  var text = ""
+  for row in [["id", "", "lot"]] + rows.map(row => arrays.map(row, cell => cell.written)) {
+    var cells: List<Text> = row.map(cell => cell)
+    cells.insert(Int(result_cell) % 4, if text.is_empty() { "result" } else { "" })
+    text.add(cells.join(",") + "\n")
+  }
+
+  blank_count = rows.count(row => row.all(cell => cell.is_blank))
+  layout = Layout { ignored: ["id"], vocabulary: BlankResult.passes.vocabulary() }
+  (left_out, lines) = split_left_out(analyze(text, layout, loose_goal))
+  expect left_out == blank_count and lines[0].starts_with("{rows.size - blank_count} part")
 }
 
 test "a cell can't send control characters to the terminal" with scenarios {

@@ -1,6 +1,6 @@
 // Generates CSV files that are written in every way that the format allows.
 import random
-import ./vocabulary { Word }
+import ./vocabulary { Vocabulary, Word }
 
 pub type Kind = short | medium | long | odd | serial | many | ignored
 
@@ -43,15 +43,47 @@ const odd_cells: List<Text> = [
   "unknow1",
 ]
 
+const separators: List<Text> = [",", ";", "\t", "|"]
 const results: List<Text> = ["pass", "pass", "pass", "fail", "fail", " FAIL", "\"pass\"", "", "n/a"]
 
 pub fn Export.ignored(self) -> List<Word> {
   [1, 2].filter(i => @kinds[i] == :ignored).map(i => "c{i}")
 }
 
+pub type BlankResult = left_out | passes | fails_inspection
+
+pub fn BlankResult.vocabulary(self) -> Vocabulary {
+  match self {
+    :left_out => Vocabulary {}
+    :passes => Vocabulary { passed: ["pass", ""] }
+    :fails_inspection => Vocabulary { failed: ["fail", ""] }
+  }
+}
+
+const blank_cells: List<Text> = ["", "", "", " ", "\t", "\u{a0}", "\"\"", "\" \t\"", "\"\n\""]
+
+// Returns the text with a run of blank rows before each of these rows, or after the last.
+pub fn Export.with_blank_rows(self, places: [u16], run: Size, has_line_breaks: Bool) -> Text {
+  var rng = random.new(@seed), lines: List<Text> = @text().lines().map(line => line)
+  separator = separators[@separator]
+  cells = blank_cells.filter(cell => cell != separator and (has_line_breaks or not cell.has('\n')))
+  for place in places {
+    at = 1 + Int(place) % lines.size
+    for _ in 0..run {
+      lines.insert(at, List.filled_by(4, _ => cells[rng.below(cells.size)]).join(separator))
+    }
+  }
+
+  lines.join(@ending()) + if @ends_with_newline { @ending() } else { "" }
+}
+
+fn Export.ending(self) -> Text {
+  if @uses_cr { "\r\n" } else { "\n" }
+}
+
 pub fn Export.text(self) -> Text {
   var rng = random.new(@seed)
-  (separator, ending) = ([",", ";", "\t", "|"][@separator], if @uses_cr { "\r\n" } else { "\n" })
+  (separator, ending) = (separators[@separator], @ending())
   var names: List<Text> = ["c0", "c1", "c2"]
   names.insert(@result_cell, "result")
   var text = names.join(separator)
