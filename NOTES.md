@@ -18,9 +18,8 @@
   independently. When they failed in random runs of ten, with no cause, the first finding had no
   warning in 183 of 200 files, against 1 of 200 without runs. Allowing for that needs the parts'
   order or times.
-- **Should a repeated serial number, or a row of only blanks, be a part?** Each row is one. So an
-  export that's included twice doubles every count, and can take the warning off a lucky finding.
-  With `--pass ""`, a spreadsheet's trailing rows of commas count as parts that passed.
+- **Should a repeated serial number be a part?** Each row is one. So an export that's included twice
+  doubles every count, and can take the warning off a lucky finding.
 - **Should a last row with no line ending be refused?** It's accepted, as CSV allows. So a file that
   was cut short, or is still being written, gets a report on the rows that are there, and a last cell
   of `L17` may be read as `L1`. Refusing it would catch most of those, and some good files too.
@@ -32,6 +31,8 @@
 4. No finding has fewer parts, or fewer failures, than the minimum that I chose.
 5. No shortcut in the search costs me a finding: I get the strongest ones that there are.
 6. A file that can't be understood is refused, and no row is dropped without my being told.
+7. Adding blank rows anywhere below the header changes nothing in the report but its "Left out" line,
+   whatever the options, and however large the file.
 
 ## Other rules
 - Spaces around a cell, a column's name or an option's word don't matter. Values are otherwise

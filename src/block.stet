@@ -178,6 +178,16 @@ pub fn Builder.new(shortlists: [Shortlist]) -> Builder {
   Builder { coders }
 }
 
+// Lists the rows of the batch in which every attribute is missing.
+pub simd fn Builder.rows_without_values(self) -> List<u8> {
+  var merged: Batch = [0; batch_size]
+  for coder in @coders {
+    for row, code in coder.batch { merged[row] |= code }
+  }
+
+  rows_with(merged, 0)
+}
+
 pub fn Builder.end_batch(edit self, row_count: Size) {
   claim all_follow(@coders, old @coders)
 

@@ -1,6 +1,6 @@
 import system { FakeDisk }
 import ./counts { Counts }
-import ./samples { Export }
+import ./samples { BlankResult, Export }
 import ./sheet { Layout }
 
 // Each part has its own serial number, except that every `repeat_every`th is called "again".
@@ -78,9 +78,13 @@ test "the scanner reads what the CSV library does" (
   export: Export,
   piece_size: PieceSize,
   has_shortlist: Bool,
+  blank: BlankResult,
+  blank_places: [u16; 2],
+  blank_run: u8?,
 ) {
-  text = export.text()
-  sheet = Sheet.open(text, Layout { ignored: export.ignored() }, text.size)
+  text = export.with_blank_rows(blank_places, Int(blank_run else 0), false)
+  layout = Layout { ignored: export.ignored(), vocabulary: blank.vocabulary() }
+  sheet = Sheet.open(text, layout, text.size)
   shortlist: Shortlist = if has_shortlist {
     Set.of([fingerprint("again"), fingerprint("x")])
   } else {

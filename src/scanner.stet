@@ -12,7 +12,7 @@ import ./keys { Known, cell_at, is_known }
 import ./planes { Batch, batch_size }
 import ./sheet { Header }
 import ./short_cells { ShortCache }
-import ./vocabulary { Vocabulary }
+import ./vocabulary { Vocabulary, is_blank }
 
 // Text is loaded a piece at a time, which is small enough to stay in the processor's cache.
 pub const default_piece_size = 1 << 18
@@ -192,8 +192,18 @@ fn Scanner.read_batch(edit self, text: [u8], starts: [u32]) -> Bool {
   // Spare lanes repeat the first row.
   first_row = cursors[0]
   cursors[row_count..].fill(first_row)
+  row_starts = cursors
   for field in 0..@fields.size {
     if not @read_column(text, field, edit cursors) { return false }
+  }
+
+  // A blank row has no outcome, whatever a blank in the column of results means.
+  if @header.vocabulary.has_blank_result() {
+    for row in @builder.rows_without_values() {
+      if is_blank_row(text, row_starts[row], u8(@header.separator), edit @cell) {
+        @builder.outcomes[row] = block.no_result
+      }
+    }
   }
 
   spec coders = @builder.coders
@@ -234,6 +244,21 @@ simd fn skip_blank_lines(text: [u8], starts: [u32], edit cursors: Batch) -> Size
   }
 
   row_count
+}
+
+// Whether every cell is blank, in a row that has already been read.
+inline fn is_blank_row(text: [u8], start: Size, separator: u8, edit cell: Text) -> Bool {
+  var at = start
+  loop {
+    // This settles most rows without copying a cell.
+    while text[at] == separator { at += 1 }
+    if '"' < text[at] < 128 { return false }
+
+    end = read_cell(text, at, separator, edit cell) else panic("the row is valid")
+    if not is_blank(cell) { return false }
+    if text[end] == '\n' { return true }
+    at = end + 1
+  }
 }
 
 // Reads one cell of each row, and moves the cursors past them.

@@ -187,7 +187,7 @@ pub inline fn Sheet.each_row(self, chunk: Size, visit: fn(Outcome?, [Text])) {
       fail Problem.bad_row(@lines_before(start) + reader.line, :wrong_cell_count)
     }
 
-    outcome = @header.vocabulary.outcome(reader.row[@header.result_cell]) catch e {
+    outcome = @header.vocabulary.row_outcome(reader.row, @header.result_cell) catch e {
       fail Problem.unknown_result(@lines_before(start) + reader.line, e.word)
     }
 

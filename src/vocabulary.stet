@@ -54,6 +54,28 @@ pub fn Vocabulary.outcome(self, cell: Str) -> Outcome? {
   fail UnknownResult { word }
 }
 
+// Returns the outcome in a row. A blank row has none, even if a blank is a word for a result.
+pub fn Vocabulary.row_outcome(self, cells: [Text], result_cell: Size) -> Outcome? {
+  require result_cell < cells.size
+  claim if every cell in cells { unicode.trim(cell).is_empty() } {
+    succeeds and result is none
+  } else {
+    if succeeds {
+      @outcome(cells[result_cell]) returns own and result == own
+    } else {
+      @outcome(cells[result_cell]) fails _
+    }
+  }
+
+  if cells.all(cell => is_blank(cell)) { none } else { @outcome(cells[result_cell]) }
+}
+
+pub fn is_blank(cell: Str) -> Bool { unicode.trim(cell).is_empty() }
+
+pub fn Vocabulary.has_blank_result(self) -> Bool {
+  is_one_of("", @passed) or is_one_of("", @failed)
+}
+
 // Returns a word that stands for both a pass and a failure, if there is one.
 pub fn Vocabulary.ambiguous_word(self) -> Text? {
   @failed.first_where(word => is_one_of(word, @passed))
