@@ -122,3 +122,8 @@ test "the first lines of those files do mislead" {
   expect Header.read("a,result,b;result\n", Layout {}).separator == ','
   expect Header.read(ambiguous_file(18), Layout {}).separator == ';'
 }
+
+test "blank rows that are padded with tabs don't change the separator" {
+  blank_rows = "\t,\t\n".repeat(20)
+  expect rows_of("lot\t,\tresult\n{blank_rows}L1,fail\n").last() == "failed: lot=L1"
+}
