@@ -127,3 +127,26 @@ test "blank rows that are padded with tabs don't change the separator" {
   blank_rows = "\t,\t\n".repeat(20)
   expect rows_of("lot\t,\tresult\n{blank_rows}L1,fail\n").last() == "failed: lot=L1"
 }
+
+// Both separators give a column of results in the header, and split the first rows. Only the file's
+// own splits the later ones.
+fn rival_lines(own: Char, rival: Char, shared_rows: Size) -> List<Text> {
+  var lines: List<Text> = ["a{rival}result{rival}b{own}result\n"]
+  lines.grow_by(shared_rows, "x{rival}fail{rival}y{own}pass\n")
+  lines.grow_by(40, "y{own}pass\n")
+  lines
+}
+
+test "blank rows never change how a header is read" {
+  (own, rival) = (Char(separators[each(0..4)]), Char(separators[each(0..4)]))
+  if own == rival { return }
+
+  var lines = rival_lines(own, rival, each(0, 10, 25))
+  header = Header.read(lines.join(""), Layout {})
+  cells = List<Text>.filled(header.cell_count, each("", " ", "\t", "\t\n"))
+  lines.insert(each(1, 10), line_of(cells, "{Char(header.separator)}").repeat(each(1, 40)))
+  expect Header.read(lines.join(""), Layout {}) == header
+  for end in [2, 11, 12, lines.size] {
+    if Header.of_head(lines[..end].join(""), Layout {}) is some(early) { expect early == header }
+  }
+}
