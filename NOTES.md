@@ -43,7 +43,8 @@
 - In the result column, a word given to `--pass` or `--fail` is never missing. So `--pass ""` reads a
   file in which only defects are written down. A word can't be both a pass and a failure.
 - Each row is a part, even if its serial number is repeated. A column with no name isn't searched.
-- The separator is guessed from the first rows, and has to be one that gives a column of results.
+- The separator has to be one that gives a column of results. If several do, it's guessed from the
+  first rows that aren't blank.
 - A row with too many or too few cells, or a repeated column name, makes the whole file bad data.
 - Parts with no result are ignored in deciding whether two combinations select the same parts.
 - Of equally strong findings, the shorter comes first, and then the one whose columns and values do.

@@ -70,7 +70,7 @@ fn Header.read(text: Str, layout: Layout) -> Header {
     separator,
     cell_count: names.size,
     result_cell,
-    size: header_end(text),
+    size: first_row_end(text),
   }
 }
 
@@ -78,7 +78,8 @@ fn Header.read(text: Str, layout: Layout) -> Header {
 // are too few rows to be sure of the separator that the whole file would be given.
 pub fn Header.of_head(lines: Str, layout: Layout) -> Header? {
   header = Header.read(lines, layout) catch _ { return none }
-  var reader = csv.reader(lines, header.separator)
+  rows = rows_to_guess_from(lines).join("")
+  var reader = csv.reader(rows, header.separator)
   for _ in 0..rows_to_be_sure {
     has_row = reader.next() catch _ { false }
     if not has_row { return none }
@@ -128,13 +129,31 @@ pub fn chunk_size_for(first_lines: Str, file_size: Size) -> Size {
 // Names and cells that have another separator inside can mislead the guess. So it gives way to one
 // that makes a column of results, if it doesn't itself.
 fn choose_separator(text: Str, result_name: Str) -> csv.Separator {
-  guess = csv.guess_separator(text)
-  for separator in [guess] + separators {
-    names = column_names(text, separator) catch _ { continue }
-    if names.any(name => name.equals_no_case_ascii(result_name)) { return separator }
+  usable = separators.filter(separator => {
+    names = column_names(text, separator) catch _ { return false }
+    names.any(name => name.equals_no_case_ascii(result_name))
+  })
+
+  if usable.size == 1 { return usable[0] }
+  guess = csv.guess_separator(rows_to_guess_from(text).join(""))
+  if usable.is_empty() or usable.has(guess) { guess } else { usable[0] }
+}
+
+// Returns the first rows as they're written, apart from those that some separator makes blank.
+fn rows_to_guess_from(text: Str) -> List<Text> {
+  var rows = List<Text>(), at = 0
+  while at < text.size and rows.size < rows_to_be_sure {
+    row = text[at..at + first_row_end(text[at..])]
+    if not separators.any(separator => is_blank_row(row, separator)) { rows.push(row) }
+    at += row.size
   }
 
-  guess
+  rows
+}
+
+fn is_blank_row(row: Str, separator: csv.Separator) -> Bool {
+  cells = column_names(row, separator) catch _ { return false }
+  cells.all(cell => cell.is_empty())
 }
 
 // Any number of columns may have no name.
@@ -155,8 +174,8 @@ fn find_column(names: [Text], wanted: Str) -> Size {
     else fail Problem.no_such_column(wanted)
 }
 
-// Returns where the rows after a valid header begin. Blank lines may come before it.
-fn header_end(text: Str) -> Size {
+// Returns where the rows after a valid first row begin. Empty lines may come before it.
+fn first_row_end(text: Str) -> Size {
   var at = text.size - text.trim_prefix("\u{feff}").trim_start_chars(line_endings).size
   var is_quoted = false
   for byte in text.bytes[at..] {
