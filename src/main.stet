@@ -13,9 +13,10 @@ import ./reading
 import ./report
 import ./search { CombinationSize, Goal }
 import ./sheet { Header, Layout, Problem, Sheet }
-import ./vocabulary { Vocabulary, Word }
+import ./vocabulary { Vocabulary, Word, is_blank }
 
 type Positive = Int where it >= 1
+type NotBlank = Text where not is_blank(it), "can't be blank, since a blank is always missing"
 
 // Finds the combinations of machine, shift, material and so on that are associated with defects.
 // FILE is CSV, with a header and a row for each inspected part. One column is the result, and each
@@ -32,6 +33,8 @@ data Options {
   passed: List<Text>,             // a result that means a pass, in place of "pass"
   // a word for missing information, in place of NA, N/A, NaN, null, unknown, ? and -
   missing: List<Text>,
+  // a word that's an ordinary value in every column but the results, even if it's one of those
+  not_missing: List<NotBlank>,
 }
 
 Options is cli.Cli {
@@ -40,11 +43,12 @@ Options is cli.Cli {
   ignored as "--ignore COLUMN",
   failed as "--fail WORD",
   passed as "--pass WORD",
-  missing as "--missing WORD"
+  missing as "--missing WORD",
+  not_missing as "--not-missing WORD"
 }
 
 fn Options.layout(self) -> Layout {
-  var vocabulary = Vocabulary {}
+  var vocabulary = Vocabulary { not_missing: @not_missing.map(word => word_of(word)) }
   if not @failed.is_empty() { vocabulary.failed = @failed.map(word_of) }
   if not @passed.is_empty() { vocabulary.passed = @passed.map(word_of) }
   if not @missing.is_empty() { vocabulary.missing = @missing.map(word_of) }

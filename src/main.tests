@@ -137,6 +137,22 @@ test "options name a file's own columns and words" with scenarios {
   })
 }
 
+test "--not-missing keeps a word as a circumstance, in its own case" with scenarios {
+  input = "region,result\nNA,fail\nna,fail\n-,fail\nN/A,fail\nEU,pass\nEU,NA\n"
+  with_tool(() => {
+    expect titles(`--not-missing " Na" --not-missing - --min-parts 1 --min-failures 1`, input)
+      == ["region=-", "region=NA", "region=na"]
+    expect run_command("--not-missing EU", input: input) == run_command("", input: input)
+  })
+}
+
+test "a blank is always missing" with scenarios {
+  with_tool(() => {
+    result = run_command("--not-missing \"{each("", " ", "\u{a0}")}\" parts.csv")
+    expect result.exit_code == 2 and result.stdout == "" and result.stderr.contains("blank")
+  })
+}
+
 test "an option can be copied from a file whose cells are padded" with scenarios {
   input = "id  , lot  , leak\n1   , NONE , drip\n2   , L7   , drip\n3   , L8   ,     \n"
   words = each(

@@ -10,6 +10,7 @@ pub data Vocabulary {
   failed: List<Word> = ["fail"],
   passed: List<Word> = ["pass"],
   missing: List<Word> = ["NA", "N/A", "NaN", "null", "unknown", "?", "-"],  // So is a blank cell.
+  not_missing: List<Word> = [],  // These are values in a circumstance's cell, all the same.
 }
 
 pub data UnknownResult { word: Text }
@@ -18,15 +19,21 @@ pub data UnknownResult { word: Text }
 pub fn Vocabulary.value(self, cell: Str) -> Str? {
   from cell
 
-  // Missing information is never given a value that it could match by.
-  claim if result is some(value) { not value.is_empty() and not is_one_of(value, @missing) }
-  claim if @missing.any(word => word == cell) { result is none }
+  // Missing information is never given a value that it could match by, unless it's asked for.
+  spec is_kept = any word in @not_missing { unicode.trim(cell).equals_no_case_ascii(word) }
+  claim if result is some(value) {
+    not value.is_empty() and (is_kept or not is_one_of(value, @missing))
+  }
+
+  claim if @missing.any(word => word == cell) and not is_kept { result is none }
   claim (result is none)
     == (unicode.trim(cell).is_empty()
-      or any word in @missing { unicode.trim(cell).equals_no_case_ascii(word) })
+      or (not is_kept and any word in @missing { unicode.trim(cell).equals_no_case_ascii(word) }))
+  claim if result is some(value) { value == unicode.trim(cell) }
 
   trimmed = unicode.trim(cell)
-  if trimmed.is_empty() or is_one_of(trimmed, @missing) { none } else { trimmed }
+  if trimmed.is_empty() { return none }
+  if is_one_of(trimmed, @missing) and not is_one_of(trimmed, @not_missing) { none } else { trimmed }
 }
 
 // A cell of printable ASCII with no spaces has a value, unless it's a word for missing information.
@@ -42,7 +49,9 @@ pub fn Vocabulary.outcome(self, cell: Str) -> Outcome? {
   // Only a word for a pass or a failure is one, and only missing information is left out.
   spec is_pass = any own in @passed { unicode.trim(cell).equals_no_case_ascii(own) }
   spec is_failure = any own in @failed { unicode.trim(cell).equals_no_case_ascii(own) }
-  claim succeeds == (is_pass or is_failure or @value(cell) is none)
+  spec is_missing = unicode.trim(cell).is_empty()
+    or any own in @missing { unicode.trim(cell).equals_no_case_ascii(own) }
+  claim succeeds == (is_pass or is_failure or is_missing)
   claim if succeeds {
     (result == :passed) == is_pass and (result == :failed) == (is_failure and not is_pass)
   }
@@ -50,7 +59,7 @@ pub fn Vocabulary.outcome(self, cell: Str) -> Outcome? {
   word = unicode.trim(cell)
   if is_one_of(word, @passed) { return :passed }
   if is_one_of(word, @failed) { return :failed }
-  if @value(cell) is none { return none }
+  if word.is_empty() or is_one_of(word, @missing) { return none }
   fail UnknownResult { word }
 }
 
@@ -93,6 +102,14 @@ test "a blank cell or a word for missing information has no value and no outcome
   cell = each("", "  ", "\u{a0}", "NA", " n/a ", "NULL", "?", "-")
   expect Vocabulary {}.value(cell) is none
   expect Vocabulary {}.outcome(cell) is none
+}
+
+test "a word that's kept is a value, and is still no result" {
+  vocabulary = Vocabulary { not_missing: ["na", "rework", ""] }
+  expect vocabulary.value(" Na") == "Na" and vocabulary.value("rework") == "rework"
+  expect vocabulary.value(each("N/A", " ")) is none
+  expect vocabulary.outcome("NA") is none
+  expect vocabulary.outcome("rework") fails UnknownResult { word: "rework" }
 }
 
 test "a result has to be a known word" {
