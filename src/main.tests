@@ -282,6 +282,43 @@ test "a row with anything in any cell is a part" (rows: List<[Filler; 3]>, resul
   expect left_out == blank_count and lines[0].starts_with("{rows.size - blank_count} part")
 }
 
+test "naming an unknown result with --missing doesn't make N/A a lot" with scenarios {
+  input = "lot,result\nN/A,fail\nN/A,fail\nL1,pass\nL1,pass\nL1,rework\n"
+  summary = "4 parts, 2 failed (50.00%)\nLeft out: 1 part with no result\nMissing lot: 2 parts\n"
+  with_tool(() => {
+    expect full_report("--missing rework", input) == summary + no_findings
+  })
+}
+
+test "--not-missing outranks --missing, except in the column of results" with scenarios {
+  input = "route,result\nNA,fail\nNA,fail\nrework,fail\nEU,pass\nEU,pass\nEU,pass\nN/A,pass\n"
+    + "EU,NA\nEU,rework\n"
+  options = `--not-missing " na " --missing rework --not-missing rework`
+  expected = """
+    7 parts, 3 failed (42.86%)
+    Left out: 2 parts with no result
+    Missing route: 1 part
+
+    1. route=NA
+       strength 4.6, 5.00 times the failure rate of all other parts
+                           failed  parts     rate
+       these parts              2      2  100.00%
+       with another route       1      4   25.00%
+       all other parts          1      5   20.00%
+       In a search this wide, this could be chance.
+
+    2. route=rework
+       strength 1.9, 3.00 times the failure rate of all other parts
+                           failed  parts     rate
+       these parts              1      1  100.00%
+       with another route       2      5   40.00%
+       all other parts          2      6   33.33%
+       In a search this wide, this could be chance.
+
+    """
+  with_tool(() => { expect full_report(options, input) == expected })
+}
+
 test "a cell can't send control characters to the terminal" with scenarios {
   input = "a,result\n\"\u{1b}[2J\nx\",fail\ny,pass\n"
   with_tool(() => {
