@@ -48,6 +48,17 @@ Options is cli.Cli {
 }
 
 fn Options.layout(self) -> Layout {
+  // Whatever the options are, a word only stops being missing if --not-missing names it.
+  spec words = result.vocabulary
+  claim every word in Vocabulary {}.missing { words.missing.has(word) }
+  claim every option in @missing {
+    any word in words.missing { word == unicode.trim(option) }
+  }
+
+  claim every word in words.not_missing {
+    any option in @not_missing { word == unicode.trim(option) }
+  }
+
   var vocabulary = Vocabulary { not_missing: @not_missing.map(word => word_of(word)) }
   if not @failed.is_empty() { vocabulary.failed = @failed.map(word_of) }
   if not @passed.is_empty() { vocabulary.passed = @passed.map(word_of) }
