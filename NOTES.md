@@ -12,8 +12,6 @@
   they stay. The comparisons show which circumstances add nothing, and `--top` shows more. But of
   the three causes that slow/year.py plants, the default ten places show one: the others come 29th
   and 170th. The alternative is to hide a finding that a stronger one explains.
-- **Should `--missing` add to the usual words?** It replaces them, so that `NA` can be a region. So
-  after `--missing tbd`, `lot=N/A` can be a finding. Excel's `#N/A` isn't among the usual words.
 - **Should the warning about chance allow for runs of failures?** It assumes that parts fail
   independently. When they failed in random runs of ten, with no cause, the first finding had no
   warning in 183 of 200 files, against 1 of 200 without runs. Allowing for that needs the parts'
@@ -27,6 +25,7 @@
 ## Rules that must always hold
 1. Every count in the report is what I'd get by counting the parts myself.
 2. Missing information never counts as a match, and a missing result is never a pass or a failure.
+   A word stops being missing only if I say so.
 3. I'm never shown a combination when a simpler one selects exactly the same parts.
 4. No finding has fewer parts, or fewer failures, than the minimum that I chose.
 5. No shortcut in the search costs me a finding: I get the strongest ones that there are.

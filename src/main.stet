@@ -31,7 +31,7 @@ data Options {
   ignored: List<Text>,            // a column not to search
   failed: List<Text>,             // a result that means failure, in place of "fail"
   passed: List<Text>,             // a result that means a pass, in place of "pass"
-  // a word for missing information, in place of NA, N/A, NaN, null, unknown, ? and -
+  // a word for missing information, as well as NA, N/A, NaN, null, unknown, ? and -
   missing: List<Text>,
   // a word that's an ordinary value in every column but the results, even if it's one of those
   not_missing: List<NotBlank>,
@@ -62,7 +62,7 @@ fn Options.layout(self) -> Layout {
   var vocabulary = Vocabulary { not_missing: @not_missing.map(word => word_of(word)) }
   if not @failed.is_empty() { vocabulary.failed = @failed.map(word_of) }
   if not @passed.is_empty() { vocabulary.passed = @passed.map(word_of) }
-  if not @missing.is_empty() { vocabulary.missing = @missing.map(word_of) }
+  vocabulary.missing.append(@missing.map(word_of))
   Layout { result: word_of(@result), ignored: @ignored.map(word_of), vocabulary }
 }
 

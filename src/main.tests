@@ -132,6 +132,7 @@ test "it says when there's nothing to report" with scenarios {
 test "options name a file's own columns and words" with scenarios {
   input = "id,region,leak\n1,NA,drip\n2,NA,flood\n3,tbd,drip\n4,EU,dry\n"
   words = "--result leak --ignore id --fail drip --fail flood --pass dry --missing TBD"
+    + " --not-missing NA"
   with_tool(() => {
     expect titles("{words} --min-parts 1 --min-failures 1", input) == ["region=NA"]
   })
