@@ -320,6 +320,32 @@ test "--not-missing outranks --missing, except in the column of results" with sc
   with_tool(() => { expect full_report(options, input) == expected })
 }
 
+test "a failed lookup isn't a lot" with scenarios {
+  input = "lot,result\n#N/A,fail\n#N/A,fail\nL1,pass\nL1,pass\nL1,pass\n"
+  summary = "5 parts, 2 failed (40.00%)\nMissing lot: 2 parts\n"
+  with_tool(() => { expect full_report("", input) == summary + no_findings })
+}
+
+test "a spreadsheet's errors are missing, and other text that begins with # isn't" with scenarios {
+  input = "lot,result\n#n/a,fail\n #REF! ,fail\n#VALUE!,fail\n#NAME?,fail\n#DIV/0!,fail\n"
+    + "#NUM!,fail\n#NULL!,fail\n#7,fail\n#8,pass\n#8,pass\n#8,#N/A\n"
+  expected = """
+    10 parts, 8 failed (80.00%)
+    Left out: 1 part with no result
+    Missing lot: 7 parts
+
+    1. lot=#7
+       strength 0.5, 1.29 times the failure rate of all other parts
+                         failed  parts     rate
+       these parts            1      1  100.00%
+       with another lot       0      2    0.00%
+       all other parts        7      9   77.78%
+       In a search this wide, this could be chance.
+
+    """
+  with_tool(() => { expect full_report("", input) == expected })
+}
+
 test "a cell can't send control characters to the terminal" with scenarios {
   input = "a,result\n\"\u{1b}[2J\nx\",fail\ny,pass\n"
   with_tool(() => {
