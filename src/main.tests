@@ -346,6 +346,36 @@ test "a spreadsheet's errors are missing, and other text that begins with # isn'
   with_tool(() => { expect full_report("", input) == expected })
 }
 
+const usual_words: List<Text> =
+  "NA N/A NaN null unknown ? - #N/A #REF! #VALUE! #NAME? #DIV/0! #NUM! #NULL!".words()
+    .map(word => word)
+
+// The serial numbers are crowded, and so are read in another way than the lots.
+fn file_with_gaps(gap: Str) -> Text {
+  var text = "serial,lot,result\n"
+  for part in 0..400 {
+    result = if part % 10 == 0 { "fail" } else if part % 10 == 1 { gap } else { "pass" }
+    text.add(if part % 20 == 0 { "{gap},{gap},{result}\n" } else { "#{part},#L,{result}\n" })
+  }
+
+  text
+}
+
+test "each usual word counts as a blank does, unless it's given to --not-missing" with scenarios {
+  set_time_limit(120s)
+  word = each(usual_words)
+  with_tool(() => {
+    expected = full_report("", file_with_gaps(""))
+    for gap in [word, word.lower_ascii(), "\" {word.upper_ascii()}\""] {
+      expect full_report("--missing tbd --not-missing x", file_with_gaps(gap)) == expected
+    }
+
+    kept = full_report("--not-missing {word.lower_ascii()}", file_with_gaps(word))
+    expect kept.starts_with("360 parts, 40 failed (11.11%)\nLeft out: 40 parts with no result\n\n")
+    expect kept.contains("1. serial={word}\n") and kept.contains("2. lot={word}\n")
+  })
+}
+
 test "a cell can't send control characters to the terminal" with scenarios {
   input = "a,result\n\"\u{1b}[2J\nx\",fail\ny,pass\n"
   with_tool(() => {
