@@ -21,6 +21,17 @@ type NotBlank = Text where not is_blank(it), "can't be blank, since a blank is a
 // Finds the combinations of machine, shift, material and so on that are associated with defects.
 // FILE is CSV, with a header and a row for each inspected part. One column is the result, and each
 // of the others is a kind of circumstance.
+//
+// A cell is missing if it's blank, or is one of the usual words: NA, N/A, NaN, null, unknown, ?, -,
+// and a spreadsheet's #N/A, #REF!, #VALUE!, #NAME?, #DIV/0!, #NUM! and #NULL!. Other text that
+// begins with # is a value.
+//
+// Words match in any ASCII case, and without spaces around them, but values keep their own case.
+// --not-missing outranks the usual words and --missing. It has no effect on the column of results,
+// or on a word that wasn't missing anyway, and can't be given a blank, which is always missing.
+//
+// A row in which every cell is blank is left out, whatever --pass and --fail say. Anything but
+// spaces in any cell, even an ignored one, makes it an ordinary row.
 data Options {
   file: cli.FileOrDash?,          // the parts, which are otherwise read from standard input
   min_parts: Positive = 30,       // the fewest parts that a finding may have
@@ -31,10 +42,8 @@ data Options {
   ignored: List<Text>,            // a column not to search
   failed: List<Text>,             // a result that means failure, in place of "fail"
   passed: List<Text>,             // a result that means a pass, in place of "pass"
-  // a word for missing information, as well as NA, N/A, NaN, null, unknown, ? and -
-  missing: List<Text>,
-  // a word that's an ordinary value in every column but the results, even if it's one of those
-  not_missing: List<NotBlank>,
+  missing: List<Text>,            // a word for missing information, as well as the usual ones
+  not_missing: List<NotBlank>,    // a word that's an ordinary value in columns of circumstances
 }
 
 Options is cli.Cli {

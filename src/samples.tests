@@ -41,6 +41,11 @@ const odd_cells: List<Text> = [
   "!",
   "unknowN",
   "unknow1",
+  "#n/A",
+  "#Name?",
+  "#DIV/0!",
+  "#N/B",
+  "#",
 ]
 
 const separators: List<Text> = [",", ";", "\t", "|"]

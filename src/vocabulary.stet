@@ -6,10 +6,16 @@ pub type Outcome = failed | passed
 // Cells and columns' names are trimmed before they're compared, so no other text could match one.
 pub type Word = Text where unicode.trim(it) == it
 
+const placeholders: List<Word> = ["NA", "N/A", "NaN", "null", "unknown", "?", "-"]
+
+const spreadsheet_errors: List<Word> = [
+  "#N/A", "#REF!", "#VALUE!", "#NAME?", "#DIV/0!", "#NUM!", "#NULL!",
+]
+
 pub data Vocabulary {
   failed: List<Word> = ["fail"],
   passed: List<Word> = ["pass"],
-  missing: List<Word> = ["NA", "N/A", "NaN", "null", "unknown", "?", "-"],  // So is a blank cell.
+  missing: List<Word> = placeholders + spreadsheet_errors,  // So is a blank cell.
   not_missing: List<Word> = [],  // These are values in a circumstance's cell, all the same.
 }
 

@@ -11,6 +11,7 @@ import subprocess
 import plain
 
 MISSING = ["", " ", "NA", "n/a", "NULL", "Unknown", "?", "-", '""', '"nan"', "\u00a0"]
+MISSING += ["#N/A", "#ref!", "#VALUE!", "#Name?", "#DIV/0!", "#NUM!", '"#NULL!"']
 
 
 def plant(rng):

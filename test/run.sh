@@ -45,3 +45,5 @@ expect_text err 'no such file or folder'
 
 expect_exit 0 "$PROGRAM" --help
 expect_text out usage
+expect_text out '--not-missing WORD'
+expect_text out '#DIV/0!'
