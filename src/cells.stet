@@ -346,8 +346,11 @@ inline fn Cache.read_words<n>(
 }
 
 // What a cell that's skipped mustn't be. `missing` has a bit for each word for missing information,
-// which is chosen by the word's size and its first letter in any case.
-pub type Suspects { pub readonly separator: u8, missing: u64 }
+// which is chosen by the word's size and its first letter in any case. A whole column of serial
+// numbers can have the same bit, so those cells are then compared with the words' `beginnings`.
+pub type Suspects { pub readonly separator: u8, missing: u64, beginnings: List<u64> }
+
+const without_case = 0xdf * each_byte
 
 pub fn Suspects.new(separator: u8, missing_words: [Text]) -> Suspects {
   claim result.separator == separator and result.include(missing_words)
@@ -359,7 +362,17 @@ pub fn Suspects.new(separator: u8, missing_words: [Text]) -> Suspects {
     }
   }
 
-  Suspects { separator, missing }
+  beginnings = missing_words.map(word => load_beginning(word))
+  prove every i, word in missing_words { is_beginning_of(beginnings[i], word.bytes) }
+  Suspects { separator, missing, beginnings }
+}
+
+fn load_beginning(word: Str) -> u64 {
+  claim is_beginning_of(result, word.bytes)
+
+  loaded = word.bytes.load_le64_padded()
+  proof drops_case(loaded)
+  loaded & without_case
 }
 
 pub spec fn Suspects.include(self, missing_words: [Text]) -> Bool {
@@ -367,7 +380,15 @@ pub spec fn Suspects.include(self, missing_words: [Text]) -> Bool {
 }
 
 spec fn Suspects.could_be_missing(self, cell: [u8]) -> Bool {
-  cell.size > 0 and has_bit(@missing, (Int(cell[0] & 31) + 9 * (cell.size + 1)) % 64)
+  cell.size > 0
+    and has_bit(@missing, (Int(cell[0] & 31) + 9 * (cell.size + 1)) % 64)
+    and any beginning in @beginnings { is_beginning_of(beginning, cell) }
+}
+
+// Whether a word has a cell's first eight bytes, or zeros after its end, without their case.
+spec fn is_beginning_of(word: u64, cell: [u8]) -> Bool {
+  opaque
+  every b in 0..8 { byte_of(word, b) == (cell.get(b) else 0) & 0xdf }
 }
 
 // Whether a cell may be skipped.
@@ -474,15 +495,15 @@ inline fn Suspects.doubts_about<n>(self, cells: Cut<n>, terminator: u8) -> Lanes
   }
 
   (terminators, separators) = (u64(terminator) * each_byte, u64(@separator) * each_byte)
+  could_be_missing = @find_missing(cells.words[0], cells.sizes, terminator)
   var doubts = [u64(0); group_size]
   for k in 0..group_size {
     invariant every j in 0..k {
       doubts[j] != 0 or looks_ordinary(cells, j, 0, terminator, self)
     }
 
-    size = cells.sizes[k]
-    could_be_missing = (@missing >> signature(cells.words[0][k] ^ terminators, size)) & 1
-    doubts[k] = could_be_missing | (cells.words[n - 1][k] >> 56) | (if size == 1 { 1 } else { 0 })
+    is_empty: u64 = if cells.sizes[k] == 1 { 1 } else { 0 }
+    doubts[k] = could_be_missing[k] | (cells.words[n - 1][k] >> 56) | is_empty
   }
 
   for w in 0..n {
@@ -496,6 +517,38 @@ inline fn Suspects.doubts_about<n>(self, cells: Cut<n>, terminator: u8) -> Lanes
   }
 
   doubts
+}
+
+// A lane is 0 only if its cell, which begins with this cut word, isn't a word for missing
+// information.
+inline fn Suspects.find_missing(self, words: Lanes, sizes: Lanes, terminator: u8) -> Lanes {
+  claim every k in 0..group_size {
+    result[k] != 0 or not looks_missing(words[k], sizes[k], terminator, self)
+  }
+
+  terminators = u64(terminator) * each_byte
+  var found = [u64(0); group_size], signed: u64 = 0
+  for k in 0..group_size {
+    signed |= (@missing >> signature(words[k] ^ terminators, sizes[k])) & 1
+  }
+
+  if signed == 0 { return found }
+
+  var own = [u64(0); group_size]
+  for k in 0..group_size { own[k] = beginning_of(words[k], terminators) }
+  for beginning in @beginnings {
+    for k in 0..group_size {
+      found[k] = if own[k] == beginning { 1 } else { found[k] }
+    }
+  }
+
+  found
+}
+
+// Turns a cut word back into its cell's bytes, without their case.
+inline fn beginning_of(word: u64, terminators: u64) -> u64 {
+  marks = nonzero_bytes(word)
+  (word ^ (terminators & (marks | (marks -% (marks >> 7))))) & without_case
 }
 
 // It isn't 0 if a cut word has a byte that's a separator, is beyond ASCII, or is a quote or less.

@@ -96,8 +96,16 @@ pub fn Vocabulary.ambiguous_word(self) -> Text? {
   @failed.first_where(word => is_one_of(word, @passed))
 }
 
-fn is_one_of(word: Str, words: [Text]) -> Bool {
-  words.any(other => word.equals_no_case_ascii(other))
+inline fn is_one_of(word: Str, words: [Text]) -> Bool {
+  claim result == any other in words { word.equals_no_case_ascii(other) }
+
+  // This runs for each cell that isn't cached, and the first letter nearly always saves a call.
+  first = word.bytes.first() else return words.any(other => other.is_empty())
+  words.any(
+    other => other.size == word.size
+      and (other.bytes[0] | 0x20) == (first | 0x20)
+      and word.equals_no_case_ascii(other)
+  )
 }
 
 test "a value is trimmed, and keeps its case" {

@@ -66,6 +66,12 @@ spec fn is_usual(word: u64, terminator: u8, separator: u8) -> Bool {
   unusual_bytes(word, u64(terminator) * each_byte, u64(separator) * each_byte) == 0
 }
 
+spec fn looks_missing(word: u64, size: u64, terminator: u8, suspects: Suspects) -> Bool {
+  terminators = u64(terminator) * each_byte
+  has_bit(suspects.missing, signature(word ^ terminators, size))
+    and suspects.beginnings.has(beginning_of(word, terminators))
+}
+
 // Whether lane k passes the tests of a whole cell, and those of its first `count` words.
 spec fn looks_ordinary<n>(
   cells: Cut<n>,
@@ -76,8 +82,7 @@ spec fn looks_ordinary<n>(
 ) -> Bool {
   require 0 <= k < group_size, 1 <= n, count <= n
 
-  first_byte = cells.words[0][k] ^ (u64(terminator) * each_byte)
-  not has_bit(suspects.missing, signature(first_byte, cells.sizes[k]))
+  not looks_missing(cells.words[0][k], cells.sizes[k], terminator, suspects)
     and cells.words[n - 1][k] >> 56 == 0
     and cells.sizes[k] != 1
     and every w in 0..count { is_usual(cells.words[w][k], terminator, suspects.separator) }
@@ -120,6 +125,38 @@ proof fn has_usual_byte(word: u64, b: Int, terminator: u8, separator: u8) {
   prove byte_of(differing, b) != 0
 }
 
+proof fn drops_case(word: u64) {
+  claim every b in 0..8 { byte_of(word & without_case, b) == byte_of(word, b) & 0xdf } by bits
+}
+
+proof fn restores_bytes(word: u64, terminator: u8) {
+  claim every b in 0..8 {
+    byte_of(beginning_of(word, u64(terminator) * each_byte), b)
+      == if byte_of(word, b) == 0 { 0 } else { (byte_of(word, b) ^ terminator) & 0xdf }
+  } by bits
+}
+
+proof fn has_same_bytes(x: u64, y: u64) {
+  require every b in 0..8 { byte_of(x, b) == byte_of(y, b) }
+  claim x == y by bits
+}
+
+// A cell has only one beginning, which is the one that's made from its first cut word.
+proof fn finds_beginning(word: u64, cell: [u8], terminator: u8, beginning: u64) {
+  require not cell.has(terminator), has_key_bytes(word, 8, cell, terminator, 0)
+  require is_beginning_of(beginning, cell)
+
+  spec made = beginning_of(word, u64(terminator) * each_byte)
+  claim beginning == made
+
+  restores_bytes(word, terminator)
+  prove every b in 0..8 { byte_of(made, b) == byte_of(beginning, b) } by {
+    keys.ends_at_zero(cell, terminator, b)
+  }
+
+  has_same_bytes(made, beginning)
+}
+
 proof fn is_ruled_out<n>(cells: Cut<n>, k: Int, cell: [u8], terminator: u8, suspects: Suspects) {
   require 1 <= n <= max_words, not cell.has(terminator)
   require is_cut(cells.words, cells.sizes, k, n, cell, terminator)
@@ -138,6 +175,9 @@ proof fn is_ruled_out<n>(cells: Cut<n>, k: Int, cell: [u8], terminator: u8, susp
   spec first_byte = cells.words[0][k] ^ (u64(terminator) * each_byte)
   prove byte_of(first_byte, 0) == cell[0]
   prove first_byte & 31 == cell[0] & 31
+  if suspects.beginnings.first_where(beginning => is_beginning_of(beginning, cell)) is some(found) {
+    finds_beginning(cells.words[0][k], cell, terminator, found)
+  }
 }
 
 type Slots = [[u64; slot_count]]

@@ -119,4 +119,7 @@ proof fn skipped_cell_has_value(
 
   spec code = u32(if role is :ignored { 0 } else { 1 })
   claim is_code_for(cell, code, role, vocabulary, coders)
+
+  cells.is_no_missing_word(suspects, vocabulary.missing, cell)
+  if cell.utf8() is some(text) { vocabulary.ordinary_cell_has_value(text) }
 }
