@@ -363,16 +363,13 @@ pub fn Suspects.new(separator: u8, missing_words: [Text]) -> Suspects {
   }
 
   beginnings = missing_words.map(word => load_beginning(word))
-  prove every i, word in missing_words { is_beginning_of(beginnings[i], word.bytes) }
   Suspects { separator, missing, beginnings }
 }
 
 fn load_beginning(word: Str) -> u64 {
   claim is_beginning_of(result, word.bytes)
 
-  loaded = word.bytes.load_le64_padded()
-  proof drops_case(loaded)
-  loaded & without_case
+  word.bytes.load_le64_padded() & without_case
 }
 
 pub spec fn Suspects.include(self, missing_words: [Text]) -> Bool {
@@ -401,7 +398,10 @@ pub spec fn Suspects.rule_out(self, cell: [u8]) -> Bool {
 // No cell that may be skipped is a word for missing information, in any case.
 pub proof fn is_no_missing_word(suspects: Suspects, missing_words: [Text], cell: [u8]) {
   require suspects.include(missing_words), suspects.rule_out(cell)
-  claim every word in missing_words { not cell.equals_no_case_ascii(word.bytes) }
+  claim every word in missing_words { not cell.equals_no_case_ascii(word.bytes) } by {
+    // Without this, the proof needs a long search.
+    is_suspect_in_any_case(suspects, word.bytes, cell)
+  }
 }
 
 inline fn signature(first_byte: u64, size: u64) -> Int {
@@ -498,10 +498,6 @@ inline fn Suspects.doubts_about<n>(self, cells: Cut<n>, terminator: u8) -> Lanes
   could_be_missing = @find_missing(cells.words[0], cells.sizes, terminator)
   var doubts = [u64(0); group_size]
   for k in 0..group_size {
-    invariant every j in 0..k {
-      doubts[j] != 0 or looks_ordinary(cells, j, 0, terminator, self)
-    }
-
     is_empty: u64 = if cells.sizes[k] == 1 { 1 } else { 0 }
     doubts[k] = could_be_missing[k] | (cells.words[n - 1][k] >> 56) | is_empty
   }

@@ -125,10 +125,6 @@ proof fn has_usual_byte(word: u64, b: Int, terminator: u8, separator: u8) {
   prove byte_of(differing, b) != 0
 }
 
-proof fn drops_case(word: u64) {
-  claim every b in 0..8 { byte_of(word & without_case, b) == byte_of(word, b) & 0xdf } by bits
-}
-
 proof fn restores_bytes(word: u64, terminator: u8) {
   claim every b in 0..8 {
     byte_of(beginning_of(word, u64(terminator) * each_byte), b)
@@ -157,6 +153,15 @@ proof fn finds_beginning(word: u64, cell: [u8], terminator: u8, beginning: u64) 
   has_same_bytes(made, beginning)
 }
 
+proof fn is_suspect_in_any_case(suspects: Suspects, word: [u8], cell: [u8]) {
+  claim if suspects.could_be_missing(word) and cell.equals_no_case_ascii(word) {
+    suspects.could_be_missing(cell)
+  } by {
+    // Case is in the one bit that a beginning leaves out.
+    prove every b in 0..8 { (cell.get(b) else 0) & 0xdf == (word.get(b) else 0) & 0xdf }
+  }
+}
+
 proof fn is_ruled_out<n>(cells: Cut<n>, k: Int, cell: [u8], terminator: u8, suspects: Suspects) {
   require 1 <= n <= max_words, not cell.has(terminator)
   require is_cut(cells.words, cells.sizes, k, n, cell, terminator)
@@ -174,7 +179,6 @@ proof fn is_ruled_out<n>(cells: Cut<n>, k: Int, cell: [u8], terminator: u8, susp
   flips_each_byte(cells.words[0][k], terminator)
   spec first_byte = cells.words[0][k] ^ (u64(terminator) * each_byte)
   prove byte_of(first_byte, 0) == cell[0]
-  prove first_byte & 31 == cell[0] & 31
   if suspects.beginnings.first_where(beginning => is_beginning_of(beginning, cell)) is some(found) {
     finds_beginning(cells.words[0][k], cell, terminator, found)
   }

@@ -121,5 +121,4 @@ proof fn skipped_cell_has_value(
   claim is_code_for(cell, code, role, vocabulary, coders)
 
   cells.is_no_missing_word(suspects, vocabulary.missing, cell)
-  if cell.utf8() is some(text) { vocabulary.ordinary_cell_has_value(text) }
 }
