@@ -91,3 +91,17 @@ for finding, table in findings:
     assert table == direct_counts(columns, finding), finding
     failed, parts = table["these parts"]
     assert failed >= 5 and parts >= 30, finding
+
+# Blank rows come alone, and in runs that fill whole chunks. A run at the top gets the file read whole.
+with open("parts.csv") as file:
+    lines = file.readlines()
+blank_rows = ["," * (len(columns) - 1) + "\n", " ," * (len(columns) - 1) + '""\r\n']
+for options, first_run in ('--pass pass --pass ""', 0), ('--fail fail --fail ""', 50_000):
+    runs = {line: 1 for line in range(1, PARTS, 997)} | {0: first_run, 5000: 600_000, PARTS: 9000}
+    with open("padded.csv", "w", newline="") as file:
+        for i, line in enumerate(lines):
+            file.write(line + blank_rows[i % 2] * runs.get(i, 0))
+
+    total, rest = search(f"parts.csv {options}").split("\n", 1)
+    expected = f"{total}\nLeft out: {sum(runs.values()):,} parts with no result\n{rest}"
+    assert search(f"padded.csv {options}") == expected, f"blank rows change the report: {options}"
