@@ -1,5 +1,4 @@
 // These tests run the real main on a simulated machine.
-import arrays
 import random
 import sim
 import tasks
@@ -270,10 +269,12 @@ table Filler | written: Str | is_blank: Bool {
 }
 
 test "a row with anything in any cell is a part" (rows: List<[Filler; 3]>, result_cell: u8) {
-  var text = ""
-  for row in [["id", "", "lot"]] + rows.map(row => arrays.map(row, cell => cell.written)) {
-    var cells: List<Text> = row.map(cell => cell)
-    cells.insert(Int(result_cell) % 4, if text.is_empty() { "result" } else { "" })
+  var names: List<Text> = ["id", "", "lot"]
+  names.insert(Int(result_cell) % 4, "result")
+  var text = names.join(",") + "\n"
+  for row in rows {
+    var cells: List<Text> = row.map(cell => cell.written)
+    cells.insert(Int(result_cell) % 4, "")
     text.add(cells.join(",") + "\n")
   }
 
