@@ -1,11 +1,7 @@
 # Notes
 
 ## Open questions
-- **Should near-copies of a finding be hidden?** A strong cause also lifts its wider and narrower
-  relatives, which can fill the list above a second, weaker cause. SPEC.md omits only exact twins, so
-  they stay. The comparisons show which circumstances add nothing, and `--top` shows more. But of
-  the three causes that slow/year.py plants, the default ten places show one: the others come 29th
-  and 170th. The alternative is to hide a finding that a stronger one explains.
+None.
 
 ## Rules that must always hold
 1. Every count in the report is what I'd get by counting the parts myself.
@@ -17,12 +13,21 @@
 6. A file that can't be understood is refused, and no row is dropped without my being told.
 7. Adding blank rows anywhere below the header changes nothing in the report but its "Left out" line,
    whatever the options, and however large the file.
+8. Each cause, with its strength and comparisons, is the first finding that I'd get by deleting the
+   earlier causes' rows from the file and running again with the same options, less `--causes`.
+9. With `--causes`, every part with a result is in exactly one row of the last table, so its failures
+   and parts add up to the summary's.
+10. Five million parts with ten causes take only seconds, and no records are copied.
 
 ## Other rules
 - Strength is the G statistic, and findings are ranked by it.
 - "Simpler" means any combination with fewer circumstances. If lot L7 went to exactly the parts that
   machine M1 made at night, L7 is reported and the pair isn't. Two equally short combinations that
   select the same parts are both reported, as either could be the cause.
+- The ordinary report keeps a finding's near-copies. `--causes` is the way to see past them.
+- A part that matches several causes belongs to the first. In a later one's table, it's counted only
+  under "shared with earlier causes".
+- `Stopped at --top 1000.` and `cause 1000` have no comma, as an option and a finding's number don't.
 - The warning about chance assumes that parts fail independently.
 - Spaces around a cell, a column's name or an option's word don't matter. Values are otherwise
   compared exactly, as text, so `m1` isn't `M1`, `7` isn't `7.0`, and measurements aren't grouped
@@ -36,7 +41,7 @@
 - Repeated serial numbers are separate parts, and a last row with no line ending is accepted.
 - A column with no name isn't searched.
 - The separator has to be one that gives a column of results. If several do, it's guessed from the
-  first rows that aren't blank.
+  first rows that aren't blank. It's chosen once, and setting a cause's parts aside doesn't change it.
 - A row with too many or too few cells, or a repeated column name, makes the whole file bad data.
 - Parts with no result are ignored in deciding whether two combinations select the same parts.
 - Of equally strong findings, the shorter comes first, and then the one whose columns and values do.
