@@ -12,7 +12,7 @@ import ./codes { Codes }
 import ./counts { Counts, Minimum }
 import ./planes { Planes, count_first, vector_bits }
 import ./sheet { Heading }
-import ./tally { Packed, Table, Term, Terms, length_of }
+import ./tally { Packed, PackedBlock, Table, Term, Terms, length_of }
 
 pub data Attribute {
   name: Text,
@@ -21,7 +21,7 @@ pub data Attribute {
   first: Size,
   circumstance_count: Size,
   // Each failed part's circumstance, counting from 1, or 0 if it has none that's searched.
-  failed_slots: Codes,
+  failed_slots: Frozen<Codes>,
 }
 
 pub data Circumstance { attribute: Size, value: Text, counts: Counts }
@@ -66,7 +66,7 @@ pub fn Index.build(headings: [Heading], take blocks: List<Block>, minimum: Minim
       missing: total.parts() - one.known,
       first,
       circumstance_count: one.circumstances.size,
-      failed_slots: take one.failed_slots,
+      failed_slots: Frozen.of(take one.failed_slots),
     })
 
     circumstances.append(take one.circumstances)
@@ -77,7 +77,11 @@ pub fn Index.build(headings: [Heading], take blocks: List<Block>, minimum: Minim
   failures.append(known_failures)
   attribute_of = circumstances.map(found => found.attribute)
     + List<Size>.filled_by(headings.size, attribute => attribute)
-  table = Table { blocks: packed, circumstance_count, attribute_of }
+  var table = Table { blocks: [], circumstance_count, attribute_of }
+  for own in take packed {
+    table.blocks.push(PackedBlock { attributes: Frozen.of(own) })
+  }
+
   Index { attributes, circumstances, failures, table, total, without_result }
 }
 
@@ -187,7 +191,7 @@ fn frequent_circumstances(
 // Returns the term for the parts whose value of the attribute isn't missing.
 pub fn Index.known(self, attribute: Size) -> Size { @circumstances.size + attribute }
 
-pub spec fn Index.has_all(self, block: [Packed], part: Int, terms: [Size]) -> Bool {
+pub spec fn Index.has_all(self, block: PackedBlock, part: Int, terms: [Size]) -> Bool {
   every term in terms { term < 1 << 32 and @table.has(block, part, Term(term)) }
 }
 
@@ -195,7 +199,7 @@ pub spec fn Index.failure_has_all(self, part: Int, terms: [Size]) -> Bool {
   every term in terms { term < @failures.size and @failures[term].parts.has(part) }
 }
 
-pub spec fn Index.parts_in(self, block: [Packed], terms: [Size]) -> Int {
+pub spec fn Index.parts_in(self, block: PackedBlock, terms: [Size]) -> Int {
   count_first(length_of(block) * vector_bits, part => @has_all(block, part, terms))
 }
 

@@ -126,7 +126,7 @@ test "an index's totals, columns and slots all describe the file's parts" (facto
   blocks = read_blocks(sheet, 1)
   block_sizes = blocks.map(block => block.counts.parts())
   index = Index.build(sheet.header.headings, blocks, Minimum { parts: 1, failures: 1 })
-  codes = index.table.blocks.map(block => block.map(packed => packed.planes.codes()))
+  codes = index.table.blocks.map(block => block.attributes.map(packed => packed.planes.codes()))
   expect index.total == Counts { failed: failed.size, passed: parts.size - failed.size }
   for term, found in index.circumstances {
     (attribute, value) = (index.attributes[found.attribute], found.value.to_int())
@@ -141,7 +141,9 @@ test "an index's totals, columns and slots all describe the file's parts" (facto
     var packed_rows = List<Size>(), first = 0
     for number, block in index.table.blocks {
       for row, code in codes[number][found.attribute] {
-        if block[found.attribute].terms[code] == Term(term) { packed_rows.push(first + row) }
+        if block.attributes[found.attribute].terms[code] == Term(term) {
+          packed_rows.push(first + row)
+        }
       }
 
       first += block_sizes[number]

@@ -18,25 +18,27 @@ pub type Term = u32
 // One attribute in one block. The lists say what each code stands for, and how many parts have it.
 pub data Packed { planes: Planes, terms: List<Term>, part_counts: List<u32> }
 
-// `blocks[block][attribute]` covers failed and passed parts alike.
+// Covers failed and passed parts alike. A copy shares the attributes.
+pub data PackedBlock { attributes: Frozen<List<Packed>> }
+
 pub data Table {
-  blocks: List<List<Packed>>,
+  blocks: List<PackedBlock>,
   circumstance_count: Size,
   attribute_of: List<Size>,  // for every term but the last
 }
 
 // Whether a part has a term. One with code 0, whose value is missing, has none of that attribute's.
-pub spec fn Table.has(self, block: [Packed], part: Int, term: Term) -> Bool {
+pub spec fn Table.has(self, block: PackedBlock, part: Int, term: Term) -> Bool {
   opaque
   attribute = @attribute_of.get(term) else return false
-  packed = block.get(attribute) else return false
+  packed = block.attributes.get(attribute) else return false
   if term >= @circumstance_count { return not packed.planes.has_code(part, 0) }
   any code: u32 {
     code > 0 and packed.terms.get(code) == term and packed.planes.has_code(part, code)
   }
 }
 
-pub spec fn Table.has_all(self, block: [Packed], part: Int, terms: [Term]) -> Bool {
+pub spec fn Table.has_all(self, block: PackedBlock, part: Int, terms: [Term]) -> Bool {
   every term in terms { @has(block, part, term) }
 }
 
@@ -45,11 +47,13 @@ pub spec fn Table.parts_with(self, terms: [Term]) -> Int {
   @blocks.sum(block => @parts_in(block, terms))
 }
 
-pub spec fn Table.parts_in(self, block: [Packed], terms: [Term]) -> Int {
+pub spec fn Table.parts_in(self, block: PackedBlock, terms: [Term]) -> Int {
   count_first(length_of(block) * vector_bits, part => @has_all(block, part, terms))
 }
 
-pub fn length_of(block: [Packed]) -> Size { block.map(packed => packed.planes.length).max() else 0 }
+pub fn length_of(block: PackedBlock) -> Size {
+  block.attributes.map(packed => packed.planes.length).max() else 0
+}
 
 // Counts the parts that have its branch's first term and all of these others, which may be
 // repeated. Each part uses up some `room`. The `tag` is for the caller.
@@ -123,7 +127,7 @@ fn Table.count_on_all_cores(self, combinations: [Terms]) -> List<Size> {
   counts
 }
 
-fn Table.count_share(self, blocks: [List<Packed>], combinations: [Terms]) -> List<Size> {
+fn Table.count_share(self, blocks: [PackedBlock], combinations: [Terms]) -> List<Size> {
   claim @are_counts_in(blocks, combinations, result)
 
   var counter = Counter(self), counts = List<Size>.filled(combinations.size, 0)
@@ -279,14 +283,14 @@ inline fn Counter.add_codes(edit self, block: [Packed], attribute: Size) {
   }
 }
 
-fn Counter.add_block(edit self, block: [Packed], combinations: [Terms], edit counts: [Size]) {
+fn Counter.add_block(edit self, block: PackedBlock, combinations: [Terms], edit counts: [Size]) {
   require counts.size == combinations.size
   claim identical(@table, old @table)
   claim every i, terms in combinations {
     counts[i] == (old counts)[i] + @table.parts_in(block, terms)
   }
 
-  @set_codes(block)
+  @set_codes(block.attributes)
   length = length_of(block)
   var start: Size = 0
   while start < length {
@@ -302,7 +306,7 @@ fn Counter.add_block(edit self, block: [Packed], combinations: [Terms], edit cou
 
 simd fn Counter.add_tile(
   edit self,
-  block: [Packed],
+  block: PackedBlock,
   start: Size,
   combinations: [Terms],
   edit counts: [Size],
@@ -320,7 +324,7 @@ simd fn Counter.add_tile(
   for done, terms in combinations { counts[done] += @count_in_tile(block, start, terms) }
 }
 
-inline fn Counter.count_in_tile(edit self, block: [Packed], start: Size, terms: Terms) -> Size {
+inline fn Counter.count_in_tile(edit self, block: PackedBlock, start: Size, terms: Terms) -> Size {
   proved require @is_in_tile(block, start)
   claim @is_further_than(old self) and @is_in_tile(block, start)
   claim result
@@ -339,8 +343,8 @@ inline fn Counter.count_in_tile(edit self, block: [Packed], start: Size, terms: 
   @columns.count_shared(@stretches, terms[0], [terms[1], terms[2], terms[3], terms[4]])
 }
 
-fn Counter.count(edit self, block: [Packed], edit branches: [Branch]) {
-  @set_codes(block)
+fn Counter.count(edit self, block: PackedBlock, edit branches: [Branch]) {
+  @set_codes(block.attributes)
   var present = List<Size>(), unnarrowed = List<Size>()
   for i, edit branch in branches {
     if @codes[branch.first] == absent or branch.queries.is_empty() { continue }
@@ -384,7 +388,7 @@ fn Counter.list_terms(edit self, edit branch: Branch) {
 const tile_length = 48
 const stretch_length = 2
 
-simd fn Counter.count_tile(edit self, block: [Packed], tile_start: Size, edit branch: Branch) {
+simd fn Counter.count_tile(edit self, block: PackedBlock, tile_start: Size, edit branch: Branch) {
   simd512.enable()
   first = branch.first
   @unpack(block, tile_start, first)
@@ -504,14 +508,14 @@ inline fn Columns.count_run(
 }
 
 // Makes a term's column in the current tile, and sets a bit for each stretch in which it has parts.
-simd fn Counter.unpack(edit self, block: [Packed], tile_start: Size, term: Term) {
+simd fn Counter.unpack(edit self, block: PackedBlock, tile_start: Size, term: Term) {
   claim @is_further_than(old self) and @columns.is_made(term)
   claim if (old self).is_in_tile(block, tile_start) { @is_in_tile(block, tile_start) }
 
   simd512.enable()
   if @columns.offsets[term] != 0 { return }
 
-  view = block[@table.attribute_of[term]].planes.view_from(tile_start)
+  view = block.attributes[@table.attribute_of[term]].planes.view_from(tile_start)
   proof if @is_in_tile(block, tile_start) { selects_term(self, block, tile_start, term, view) }
   @columns.make(term, @codes[term], view)
   @stretches[term] = find_stretches(@columns.part_of(term, 0, @columns.length))
@@ -548,12 +552,17 @@ inline fn find_stretches(column: [Vector]) -> u64 {
 const queries_per_pass = 100
 const queries_per_column = 2
 
-fn Counter.is_worth_narrowing(self, block: [Packed], branches: [Branch], siblings: [Size]) -> Bool {
+fn Counter.is_worth_narrowing(
+  self,
+  block: PackedBlock,
+  branches: [Branch],
+  siblings: [Size],
+) -> Bool {
   if siblings.any(i => @codes[branches[i].first] == any_value or branches[i].has_fifth_term) {
     return false
   }
 
-  key = block[@table.attribute_of[branches[siblings[0]].first]]
+  key = block.attributes[@table.attribute_of[branches[siblings[0]].first]]
   saved = siblings.sum(i => {
     part_count = Int(key.part_counts[@codes[branches[i].first]])
     skipped = key.planes.length - part_count.ceil_div(vector_bits)
@@ -571,21 +580,21 @@ fn Counter.is_worth_narrowing(self, block: [Packed], branches: [Branch], sibling
 // the key's.
 fn Counter.planes_to_sort(
   self,
-  block: [Packed],
+  block: PackedBlock,
   branches: [Branch],
   siblings: [Size],
 ) -> (List<Size?>, List<[Vector]>) {
   from block
 
   key = @table.attribute_of[branches[siblings[0]].first]
-  var first_planes = List<Size?>.filled(block.size, none), others = List<[Vector]>()
+  var first_planes = List<Size?>.filled(block.attributes.size, none), others = List<[Vector]>()
   first_planes[key] = 0
   for i in siblings {
     for term in branches[i].terms {
       attribute = @table.attribute_of[term]
       if first_planes[attribute] is not none { continue }
-      first_planes[attribute] = block[key].planes.width + others.size
-      others.append(block[attribute].planes.each_plane())
+      first_planes[attribute] = block.attributes[key].planes.width + others.size
+      others.append(block.attributes[attribute].planes.each_plane())
     }
   }
 
@@ -594,12 +603,12 @@ fn Counter.planes_to_sort(
 
 simd fn Counter.count_narrowed(
   edit self,
-  block: [Packed],
+  block: PackedBlock,
   edit branches: [Branch],
   siblings: [Size],
 ) {
   simd512.enable()
-  key = block[@table.attribute_of[branches[siblings[0]].first]]
+  key = block.attributes[@table.attribute_of[branches[siblings[0]].first]]
   (first_planes, others) = @planes_to_sort(block, branches, siblings)
   wanted = siblings.map(i => @codes[branches[i].first]).sorted()
   @sorter.sort(key.planes, key.part_counts, wanted, others)
@@ -611,7 +620,7 @@ simd fn Counter.count_narrowed(
       attribute = @table.attribute_of[term]
       first_plane = first_planes[attribute] else panic("its planes were sorted")
       vectors = @narrowed_planes[first_plane * length..]
-      view = View { vectors, width: block[attribute].planes.width, stride: length }
+      view = View { vectors, width: block.attributes[attribute].planes.width, stride: length }
       @columns.make(term, @codes[term], view)
     }
 

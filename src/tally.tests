@@ -38,7 +38,8 @@ fn random_plant(seed: u64, batch_counts: [Int]) -> Plant {
     first += count - 1
   }
 
-  Plant { table: Table { blocks, circumstance_count, attribute_of }, values }
+  packed = blocks.map(own => PackedBlock { attributes: Frozen.of(own) })
+  Plant { table: Table { blocks: packed, circumstance_count, attribute_of }, values }
 }
 
 fn pack(values: [Term?], unsearched: Size) -> Packed {

@@ -73,13 +73,13 @@ proof fn counts_subset(count: Int, narrow: fn(Int) -> Bool, wide: fn(Int) -> Boo
   if count > 0 { counts_subset(count - 1, narrow, wide) }
 }
 
-spec fn Index.implies_in(self, block: [Packed], terms: [Size], others: [Size]) -> Bool {
+spec fn Index.implies_in(self, block: PackedBlock, terms: [Size], others: [Size]) -> Bool {
   every part in 0..length_of(block) * vector_bits {
     not @has_all(block, part, terms) or @has_all(block, part, others)
   }
 }
 
-proof fn sums_subset(index: Index, blocks: [List<Packed>], narrow: [Size], wide: [Size]) {
+proof fn sums_subset(index: Index, blocks: [PackedBlock], narrow: [Size], wide: [Size]) {
   require every block in blocks { index.implies_in(block, narrow, wide) }
   decreases blocks.size
 

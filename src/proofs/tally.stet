@@ -2,13 +2,13 @@ part of tally
 
 const stretch_bits = stretch_length * vector_bits
 
-spec fn Table.parts_before(self, block: [Packed], position: Int, terms: [Term]) -> Int {
+spec fn Table.parts_before(self, block: PackedBlock, position: Int, terms: [Term]) -> Int {
   count_first(position * vector_bits, part => @has_all(block, part, terms))
 }
 
 spec fn Table.are_counts_in(
   self,
-  blocks: [List<Packed>],
+  blocks: [PackedBlock],
   combinations: [Terms],
   counts: [Size],
 ) -> Bool {
@@ -66,13 +66,18 @@ spec fn Counter.has_codes_of(self, block: [Packed]) -> Bool {
 }
 
 // Whether every column that has been made is right for the tile that begins at `start`.
-spec fn Counter.is_in_tile(self, block: [Packed], start: Int) -> Bool {
-  @has_codes_of(block) and 0 <= start and @columns.length <= tile_length and every term: Term {
-    not @columns.is_made(term)
-      or (@columns.is_marked(@stretches, term) and every part in 0..@columns.length * vector_bits {
-        has_part(@columns.column(term), part) == @table.has(block, start * vector_bits + part, term)
-      })
-  }
+spec fn Counter.is_in_tile(self, block: PackedBlock, start: Int) -> Bool {
+  @has_codes_of(block.attributes)
+    and 0 <= start
+    and @columns.length <= tile_length
+    and every term: Term {
+      not @columns.is_made(term)
+        or (@columns.is_marked(@stretches, term)
+          and every part in 0..@columns.length * vector_bits {
+            has_part(@columns.column(term), part)
+              == @table.has(block, start * vector_bits + part, term)
+          })
+    }
 }
 
 spec fn Counter.is_further_than(self, earlier: Counter) -> Bool {
@@ -82,12 +87,12 @@ spec fn Counter.is_further_than(self, earlier: Counter) -> Bool {
     and every term: Term { @columns.is_made(term) or not earlier.columns.is_made(term) }
 }
 
-proof fn selects_term(counter: Counter, block: [Packed], start: Int, term: Term, view: View) {
-  require counter.has_codes_of(block),
+proof fn selects_term(counter: Counter, block: PackedBlock, start: Int, term: Term, view: View) {
+  require counter.has_codes_of(block.attributes),
     term < counter.table.attribute_of.size,
-    counter.table.attribute_of[term] < block.size
+    counter.table.attribute_of[term] < block.attributes.size
 
-  spec packed = block[counter.table.attribute_of[term]]
+  spec packed = block.attributes[counter.table.attribute_of[term]]
 
   require view.width == packed.planes.width
   require every part: Size {
@@ -103,7 +108,7 @@ proof fn selects_term(counter: Counter, block: [Packed], start: Int, term: Term,
   }
 }
 
-proof fn has_none_in_tile(counter: Counter, block: [Packed], start: Int, terms: Terms, i: Int) {
+proof fn has_none_in_tile(counter: Counter, block: PackedBlock, start: Int, terms: Terms, i: Int) {
   require counter.is_in_tile(block, start),
     0 <= i < 5,
     counter.columns.is_made(terms[i]),
@@ -117,7 +122,7 @@ proof fn has_none_in_tile(counter: Counter, block: [Packed], start: Int, terms: 
   planes.counts_none(from, to, part => counter.table.has_all(block, part, terms))
 }
 
-proof fn counts_tile(counter: Counter, block: [Packed], start: Int, terms: Terms) {
+proof fn counts_tile(counter: Counter, block: PackedBlock, start: Int, terms: Terms) {
   require counter.is_in_tile(block, start), every term in terms { counter.columns.is_made(term) }
 
   spec others = [terms[1], terms[2], terms[3], terms[4]]
