@@ -19,6 +19,7 @@ const usual_length = 144
 pub type Vector = [u32; lanes]
 
 pub const no_bits: Vector = [0; lanes]
+pub const all_bits: Vector = [u32.max_value(); lanes]
 
 pub spec fn has_part(column: [Vector], part: Int) -> Bool {
   0 <= part < column.size * vector_bits
@@ -191,8 +192,29 @@ pub fn Planes.count_codes(self, code_count: Size) -> List<u32> {
   if @width > 7 {
     for code in @codes() { counts[code] += 1 }
   } else {
-    var columns = List.filled((@width + 1) * @length, [u32.max_value(); lanes])
+    var columns = List.filled((@width + 1) * @length, all_bits)
     @count_by_halves(edit counts, edit columns, @width, 0, @length * vector_bits)
+  }
+
+  counts
+}
+
+// Does the same for just the parts in a column, in time that depends on how many those are.
+pub fn Planes.count_codes_in(self, column: [Vector], code_count: Size) -> List<u32> {
+  var counts = List.filled(code_count, u32(0))
+  for position, vector in column {
+    for k in 0..lanes {
+      var parts = vector[k]
+      while parts != 0 {
+        var code: u32 = 0
+        for bit in 0..@width {
+          code |= ((@vectors[bit * @length + position][k] >> parts.trailing_zeros()) & 1) << bit
+        }
+
+        counts[code] += 1
+        parts &= parts - 1
+      }
+    }
   }
 
   counts
@@ -415,7 +437,16 @@ pub simd fn intersect(edit shared: [Vector], left: [Vector], right: [Vector]) ->
   })
 }
 
-simd fn subtract(edit column: [Vector], other: [Vector]) {
+// Drops the parts that aren't in the other column.
+pub simd fn keep_shared(edit column: [Vector], other: [Vector]) {
+  require other.size == column.size
+
+  for i in 0..column.size {
+    for k in 0..lanes { column[i][k] &= other[i][k] }
+  }
+}
+
+pub simd fn subtract(edit column: [Vector], other: [Vector]) {
   require other.size == column.size
 
   for i in 0..column.size {

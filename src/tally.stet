@@ -7,8 +7,8 @@ import parallel
 import cpu/simd512
 import ./narrowing { Sorter }
 import ./planes {
-  Planes, Vector, View, count_bits, count_common, count_first, fits, has_part, is_in_all, lane_bits,
-  no_bits, vector_bits,
+  Planes, Vector, View, all_bits, count_bits, count_common, count_first, fits, has_part, is_in_all,
+  keep_shared, lane_bits, no_bits, vector_bits,
 }
 
 // Anything that has a bit column. The circumstances come first. Then each attribute has a term for
@@ -18,8 +18,13 @@ pub type Term = u32
 // One attribute in one block. The lists say what each code stands for, and how many parts have it.
 pub data Packed { planes: Planes, terms: List<Term>, part_counts: List<u32> }
 
-// Covers failed and passed parts alike. A copy shares the attributes.
-pub data PackedBlock { attributes: Frozen<List<Packed>> }
+// Covers failed and passed parts alike. A copy shares the attributes, which never change. Once some
+// parts have been set aside, `left` has a bit for each of the others, and only those are counted.
+pub data PackedBlock { attributes: Frozen<List<Packed>>, left: List<Vector>? = none }
+
+spec fn PackedBlock.is_left(self, part: Int) -> Bool {
+  if @left is some(left) { has_part(left, part) } else { true }
+}
 
 pub data Table {
   blocks: List<PackedBlock>,
@@ -27,9 +32,11 @@ pub data Table {
   attribute_of: List<Size>,  // for every term but the last
 }
 
-// Whether a part has a term. One with code 0, whose value is missing, has none of that attribute's.
+// Whether a part has a term. One with code 0, whose value is missing, has none of that attribute's,
+// and one that's been set aside has none at all.
 pub spec fn Table.has(self, block: PackedBlock, part: Int, term: Term) -> Bool {
   opaque
+  if not block.is_left(part) { return false }
   attribute = @attribute_of.get(term) else return false
   packed = block.attributes.get(attribute) else return false
   if term >= @circumstance_count { return not packed.planes.has_code(part, 0) }
@@ -136,6 +143,45 @@ fn Table.count_share(self, blocks: [PackedBlock], combinations: [Terms]) -> List
   counts
 }
 
+// Sets aside the parts that have all these terms, and returns how many each circumstance has lost.
+pub fn Table.set_aside(edit self, terms: [Term]) -> List<Size> {
+  selected = parallel.map(@blocks, block => {
+    var counter = Counter(self)
+    counter.select(block, terms)
+  })
+
+  lost = @count_circumstances(selected)
+  for number, edit block in @blocks {
+    var left = block.left.take() else List.filled(selected[number].size, all_bits)
+    planes.subtract(edit left, selected[number])
+    block.left = left
+  }
+
+  lost
+}
+
+// Counts each circumstance's parts among some that are given as a column for each block.
+fn Table.count_circumstances(self, columns: [List<Vector>]) -> List<Size> {
+  zeros = List<Size>.filled(@circumstance_count, 0)
+  parallel.fold(
+    @blocks.size,
+    max_shares,
+    zeros,
+    (edit counts, number) => {
+      for packed in @blocks[number].attributes.value {
+        // This passes over a crowded attribute, whose planes are incomplete.
+        if packed.terms.is_empty() { continue }
+        for code, count in packed.planes.count_codes_in(columns[number], packed.terms.size) {
+          if packed.terms[code] < @circumstance_count { counts[packed.terms[code]] += count }
+        }
+      }
+    },
+    (edit counts, take share) => {
+      for i, edit count in counts { count += share[i] }
+    },
+  )
+}
+
 // The bit columns that have been unpacked for one set of parts. Each is `length` vectors long, and
 // starts at its term's offset. An offset is 0 until its column has been made.
 type Columns {
@@ -164,7 +210,7 @@ fn Columns.reset(edit self, length: Size) {
 const absent: u32 = 0
 const any_value = u32.max_value()
 
-inline fn Columns.make(edit self, term: Term, code: u32, planes: View) {
+inline fn Columns.make(edit self, term: Term, code: u32, planes: View, left: [Vector]?) {
   claim @length == old @length and @is_made(term)
   claim every other: Term {
     other == term
@@ -174,7 +220,7 @@ inline fn Columns.make(edit self, term: Term, code: u32, planes: View) {
 
   claim if is_valid(code, planes.width) {
     every part in 0..@length * vector_bits {
-      has_part(@column(term), part) == selects(code, planes, part)
+      has_part(@column(term), part) == (selects(code, planes, part) and allows(left, part))
     }
   }
 
@@ -192,6 +238,8 @@ inline fn Columns.make(edit self, term: Term, code: u32, planes: View) {
   } else {
     planes.select_code(edit column, code)
   }
+
+  if left is some(mask) { keep_shared(edit column, mask[..column.size]) }
 }
 
 inline fn Columns.part_of(self, term: Term, start: Size, length: Size) -> [Vector] {
@@ -341,6 +389,25 @@ inline fn Counter.count_in_tile(edit self, block: PackedBlock, start: Size, term
 
   proof counts_tile(self, block, start, terms)
   @columns.count_shared(@stretches, terms[0], [terms[1], terms[2], terms[3], terms[4]])
+}
+
+// Returns the column of the parts that have all these terms.
+fn Counter.select(edit self, block: PackedBlock, terms: [Term]) -> List<Vector> {
+  @set_codes(block.attributes)
+  length = length_of(block)
+  var selected = List<Vector>()
+  while selected.size < length {
+    @columns.reset(min(tile_length, length - selected.size))
+    var tile = List.filled(@columns.length, all_bits)
+    for term in terms {
+      @unpack(block, selected.size, term)
+      keep_shared(edit tile, @columns.part_of(term, 0, @columns.length))
+    }
+
+    selected.append(tile)
+  }
+
+  selected
 }
 
 fn Counter.count(edit self, block: PackedBlock, edit branches: [Branch]) {
@@ -517,7 +584,8 @@ simd fn Counter.unpack(edit self, block: PackedBlock, tile_start: Size, term: Te
 
   view = block.attributes[@table.attribute_of[term]].planes.view_from(tile_start)
   proof if @is_in_tile(block, tile_start) { selects_term(self, block, tile_start, term, view) }
-  @columns.make(term, @codes[term], view)
+  left: [Vector]? = if block.left is some(whole) { whole[tile_start..] } else { none }
+  @columns.make(term, @codes[term], view, left)
   @stretches[term] = find_stretches(@columns.part_of(term, 0, @columns.length))
 }
 
@@ -577,7 +645,7 @@ fn Counter.is_worth_narrowing(
 }
 
 // Returns where each attribute's planes will begin once they're narrowed, and all those planes but
-// the key's.
+// the key's. If the block has a column of the parts that are left, that's the first of them.
 fn Counter.planes_to_sort(
   self,
   block: PackedBlock,
@@ -589,6 +657,7 @@ fn Counter.planes_to_sort(
   key = @table.attribute_of[branches[siblings[0]].first]
   var first_planes = List<Size?>.filled(block.attributes.size, none), others = List<[Vector]>()
   first_planes[key] = 0
+  if block.left is some(left) { others.push(left) }
   for i in siblings {
     for term in branches[i].terms {
       attribute = @table.attribute_of[term]
@@ -616,12 +685,18 @@ simd fn Counter.count_narrowed(
     edit branch = branches[i]
     length = @sorter.narrow(@codes[branch.first], edit @narrowed_planes)
     @columns.reset(length)
+    left: [Vector]? = if block.left is none {
+      none
+    } else {
+      @narrowed_planes[key.planes.width * length..]
+    }
+
     for term in branch.terms {
       attribute = @table.attribute_of[term]
       first_plane = first_planes[attribute] else panic("its planes were sorted")
       vectors = @narrowed_planes[first_plane * length..]
       view = View { vectors, width: block.attributes[attribute].planes.width, stride: length }
-      @columns.make(term, @codes[term], view)
+      @columns.make(term, @codes[term], view, left)
     }
 
     count_all_of(@columns, edit branch.queries)

@@ -58,15 +58,16 @@ fn pack(values: [Term?], unsearched: Size) -> Packed {
   Packed { part_counts: planes.count_codes(codes.size + 1), planes, terms: terms + codes.keys() }
 }
 
+fn Plant.has_all(self, part: Size, terms: [Term]) -> Bool {
+  terms.all(term => {
+    value = @values[@table.attribute_of[term]][part]
+    if term < @table.circumstance_count { value == term } else { value is not none }
+  })
+}
+
 fn Plant.count(self, terms: [Term]) -> Size {
   var count = 0
-  for part in 0..@values[0].size {
-    count += Int(terms.all(term => {
-      value = @values[@table.attribute_of[term]][part]
-      if term < @table.circumstance_count { value == term } else { value is not none }
-    }))
-  }
-
+  for part in 0..@values[0].size { count += Int(@has_all(part, terms)) }
   count
 }
 
@@ -136,6 +137,40 @@ test "so are those of branches that are worth narrowing to" {
   distinct = List
     .filled_by(60, _ => plant.random_terms(edit rng, attribute))
     .filter(terms => terms[0] < plant.table.circumstance_count and terms.size <= max_size)
+  counts = distinct.map(terms => plant.count(terms))
+  plant.table.expect_counts(distinct.repeat(100), counts.repeat(100))
+}
+
+// The table sets the parts aside, and the plain lists forget their values.
+fn Plant.set_aside(edit self, terms: [Term]) {
+  var lost = List<Size>.filled(@table.circumstance_count, 0)
+  for part in 0..@values[0].size {
+    if not @has_all(part, terms) { continue }
+    for edit own in @values {
+      if own[part].take() is some(term) and term < lost.size { lost[term] += 1 }
+    }
+  }
+
+  expect lost.sum() > 0 and @table.set_aside(terms) == lost
+}
+
+// These are the commonest values of the first three attributes, and their parts overlap.
+const set_aside: List<List<Term>> = [[0, 41], [2], [41]]
+
+test "parts that are set aside aren't counted, in any block or tile" {
+  var plant = random_plant(7, [2 * tile_length + 5, 0, 3]), rng = random.new(8)
+  for terms in set_aside { plant.set_aside(terms) }
+  combinations = List.filled_by(28, i => plant.random_terms(edit rng, i % value_counts.size))
+  plant.table.expect_counts(combinations, combinations.map(terms => plant.count(terms)))
+}
+
+test "nor are they in a branch that's narrowed" {
+  attribute = each(0..value_counts.size)
+  var plant = random_plant(3, [7, 1]), rng = random.new(4)
+  distinct = List
+    .filled_by(60, _ => plant.random_terms(edit rng, attribute))
+    .filter(terms => terms[0] < plant.table.circumstance_count and terms.size <= 4)
+  for terms in set_aside { plant.set_aside(terms) }
   counts = distinct.map(terms => plant.count(terms))
   plant.table.expect_counts(distinct.repeat(100), counts.repeat(100))
 }

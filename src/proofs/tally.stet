@@ -44,6 +44,10 @@ spec fn selects(code: u32, view: View, part: Int) -> Bool {
     and if code == any_value { not view.has_code(part, 0) } else { view.has_code(part, code) }
 }
 
+spec fn allows(left: [Vector]?, part: Int) -> Bool {
+  if left is some(mask) { has_part(mask, part) } else { true }
+}
+
 // Whether no other code stands for the term, and this one does unless it's `absent`.
 spec fn is_only_code(code: u32, term: Term, terms: [Term]) -> Bool {
   (code == absent or terms.get(code) == term)
@@ -103,7 +107,7 @@ proof fn selects_term(counter: Counter, block: PackedBlock, start: Int, term: Te
 
   claim is_valid(counter.codes[term], view.width)
   claim every part: Size {
-    selects(counter.codes[term], view, part)
+    (selects(counter.codes[term], view, part) and block.is_left(start * vector_bits + part))
       == counter.table.has(block, start * vector_bits + part, term)
   }
 }
