@@ -244,6 +244,11 @@ fn sparse_column(take parts: Selection, word_count: Size) -> Column {
   Column { parts, pages }
 }
 
+// Drops the parts that are in the other column. A word that this empties is still listed.
+pub fn Column.subtract(edit self, other: Column) {
+  for i, edit word in @parts.words { word &= ~other.word_at(@parts.positions[i]) }
+}
+
 inline fn Column.is_dense(self) -> Bool { @pages.is_empty() }
 
 pub inline fn Column.word_at(self, position: u32) -> u64 {

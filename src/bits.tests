@@ -48,6 +48,15 @@ test "dense and sparse columns intersect in every pairing" {
   expect_intersection(part => part % left_step == 0, part => part % right_step == 0)
 }
 
+test "a column can lose another's parts, and still find its own" (own: List<Run>, lost: List<Run>) {
+  (is_own, is_lost) = (flags_of(own), flags_of(lost))
+  expected = selection_where(part => is_own[part] and not is_lost[part]).list()
+  var column = column_where(part => is_own[part]), found = selection_where(_ => true)
+  column.subtract(column_where(part => is_lost[part]))
+  found.keep_shared(column)
+  expect column.parts.list() == expected and found.list() == expected
+}
+
 test "a rare circumstance keeps only the words that it needs" {
   expect column_where(part => part % 4000 == 0).parts.words.size == part_count.ceil_div(4000)
   expect column_where(part => part % 100 == 0).is_dense()

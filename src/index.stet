@@ -16,7 +16,7 @@ import ./tally { Packed, PackedBlock, Table, Term, Terms, length_of }
 
 pub data Attribute {
   name: Text,
-  missing: Size,  // how many parts have no value
+  missing: Size,  // how many parts have no value, including any that are set aside
   // Its circumstances are `first..first + circumstance_count`.
   first: Size,
   circumstance_count: Size,
@@ -27,11 +27,13 @@ pub data Attribute {
 pub data Circumstance { attribute: Size, value: Text, counts: Counts }
 
 // Circumstances are in order of attribute and then of value, whatever order the rows came in. A
-// part with no result is counted in `without_result`, and nowhere else.
+// part with no result is counted in `without_result`, and nowhere else. One that's been set
+// aside is in no column, no circumstance's counts and not the total.
 pub data Index {
   attributes: List<Attribute>,
   circumstances: List<Circumstance>,
   failures: List<Column>,  // each term's failed parts
+  failure_count: Size,     // how many parts those columns are drawn from
   table: Table,
   total: Counts,
   without_result: Size,
@@ -82,7 +84,15 @@ pub fn Index.build(headings: [Heading], take blocks: List<Block>, minimum: Minim
     table.blocks.push(PackedBlock { attributes: Frozen.of(own) })
   }
 
-  Index { attributes, circumstances, failures, table, total, without_result }
+  Index {
+    attributes,
+    circumstances,
+    failures,
+    failure_count: total.failed,
+    table,
+    total,
+    without_result,
+  }
 }
 
 // One attribute, over all the blocks. `slots[block][code]` is as in `Attribute.failed_slots`.
@@ -186,6 +196,19 @@ fn frequent_circumstances(
 
   frequent.sort_by(found => found.value[..])
   frequent
+}
+
+// From now on, it's searched and counted as if the file didn't have this combination's parts. Each
+// circumstance keeps its position, even if it falls below the minimum.
+pub fn Index.set_aside(edit self, combination: List<Size>) {
+  @total = @total.minus(@count([combination])[0])
+  lost_failures = Column(@select_failed(combination), @failure_count)
+  @failures.parallel_each((_, edit column) => column.subtract(lost_failures))
+  lost_parts = @table.set_aside(combination.map(term => Term(term)))
+  for term, edit found in @circumstances {
+    failed = @failures[term].parts.count()
+    found.counts = Counts { failed, passed: found.counts.parts() - lost_parts[term] - failed }
+  }
 }
 
 // Returns the term for the parts whose value of the attribute isn't missing.

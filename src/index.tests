@@ -81,6 +81,19 @@ fn parts_in(stretches: [Stretch], seed: u64) -> List<Part> {
   parts
 }
 
+fn csv_of(parts: [Part]) -> Text {
+  var text = "lot,shift,result\n"
+  for part in parts {
+    text.add("{part.lot else ""},{part.shift},{if part.has_failed { "fail" } else { "pass" }}\n")
+  }
+
+  text
+}
+
+fn Part.has(self, wanted: Circumstance) -> Bool {
+  if wanted.attribute == 0 { @lot == wanted.value } else { "{@shift}" == wanted.value }
+}
+
 fn count_directly(parts: [Part], is_wanted: fn(Part) -> Bool) -> Counts {
   failed = parts.count(part => part.has_failed and is_wanted(part))
   Counts { failed, passed: parts.count(is_wanted) - failed }
@@ -94,14 +107,13 @@ test "lots are counted exactly, whichever chunks are crowded" (
   failures: FewFailures,
 ) {
   parts = parts_in(stretches, seed)
-  var text = "lot,shift,result\n", lots = Map<Text, Counts>()
+  var lots = Map<Text, Counts>()
   for part in parts {
-    text.add("{part.lot else ""},{part.shift},{if part.has_failed { "fail" } else { "pass" }}\n")
     edit counts = lots.get_or_insert(part.lot else continue, Counts {})
     if part.has_failed { counts.failed += 1 } else { counts.passed += 1 }
   }
 
-  index = index_of(text, Minimum { parts: 1, failures })
+  index = index_of(csv_of(parts), Minimum { parts: 1, failures })
   found = index.circumstances.filter(one => one.attribute == 0).map(one => (one.value, one.counts))
   lots.retain((_, counts) => counts.failed >= failures)
   expect Map.of_pairs(found) == lots and found.size == lots.size
@@ -114,6 +126,33 @@ test "lots are counted exactly, whichever chunks are crowded" (
       count_directly(parts, part => part.lot == lot and part.shift == 1),
       count_directly(parts, part => part.lot is not none and part.shift == 1),
     ]
+  }
+}
+
+test "so are those that are left when some parts are set aside" (
+  stretches: [Stretch; 4],
+  seed: u64,
+  failures: FewFailures,
+  choices: [u16; 2],
+) {
+  var parts = parts_in(stretches, seed)
+  var index = index_of(csv_of(parts), Minimum { parts: 1, failures })
+  if index.circumstances.is_empty() { return }
+
+  for choice in choices {
+    // Shifts come last, and one in three is chosen from there.
+    count = index.circumstances.size
+    chosen = if choice % 3 == 0 { count - 1 } else { Int(choice) % count }
+    parts.retain(part => not part.has(index.circumstances[chosen]))
+    index.set_aside([chosen])
+    expect index.total == count_directly(parts, _ => true)
+
+    terms = [0, chosen, count / 2, count - 1].map(term => Size(term))
+    expected = terms.map(term => count_directly(parts, part => part.has(index.circumstances[term])))
+    expect terms.map(term => index.circumstances[term].counts) == expected
+    expect index.count(terms.map(term => [term])) == expected
+    if index.attributes[0].circumstance_count == 0 { continue }
+    expect index.count([[index.known(0)]]) == [count_directly(parts, part => part.lot is not none)]
   }
 }
 

@@ -12,7 +12,10 @@ fn index_of(text: Str, minimum: Minimum) -> Index {
 }
 
 fn found_in(text: Str, goal: Goal = everything) -> List<Text> {
-  index = index_of(text, goal.minimum)
+  found_by(index_of(text, goal.minimum), goal)
+}
+
+fn found_by(index: Index, goal: Goal) -> List<Text> {
   strongest(index, goal).map(finding => {
     names = finding.combination.map(position => {
       circumstance = index.circumstances[position]
@@ -96,6 +99,26 @@ test "a twin never uses up a place, however many come first" (factory: Factory, 
   offer_unless_redundant(index, edit ranking, all_findings(index))
   expect ranking.finish()
     == strongest(index, Goal { ..everything, max_size: 3 }).first_items(places)
+}
+
+test "setting parts aside gives the findings that deleting their rows does" (
+  factory: Factory,
+  parts: Small,
+  failures: Small,
+  choices: [u16; 3],
+) {
+  goal = Goal { ..everything, minimum: Minimum { parts, failures } }
+  var rows = factory.parts(), index = index_of(model.csv_of(rows), goal.minimum)
+  for choice in choices {
+    findings = strongest(index, goal)
+    if findings.is_empty() { return }
+
+    combination = findings[Int(choice) % findings.size].combination
+    wanted = combination.map(position => index.circumstances[position])
+    rows.retain(row => wanted.any(own => row.values[own.attribute] != own.value.to_int()))
+    index.set_aside(combination)
+    expect found_by(index, goal) == found_in(model.csv_of(rows), goal)
+  }
 }
 
 test "the order of the rows doesn't matter" (factory: Factory, places: Small) {
