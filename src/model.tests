@@ -97,6 +97,15 @@ pub fn findings(all: [Part], min_parts: Int, min_failures: Int, max_size: Int) -
   found
 }
 
+// Returns the other combinations of the same size that select the same parts, in the order of ties.
+pub fn twins(all: [Part], conditions: [Condition]) -> List<List<Condition>> {
+  parts = all.filter(part => part.has_failed is not none)
+  rows = rows_matching(parts, conditions)
+  others = combinations(parts, conditions.size)
+    .filter(other => other.size == conditions.size and other != conditions)
+  others.filter(other => rows_matching(parts, other) == rows).sorted()
+}
+
 // Returns the failures and parts for each row of a finding's table: the parts that match, those
 // that differ in each condition in turn, and all that don't match.
 pub fn comparisons(all: [Part], conditions: [Condition]) -> List<(Int, Int)> {

@@ -67,6 +67,27 @@ pub fn offer_unless_redundant(index: Index, edit ranking: Ranking, take findings
   ranking.settle()
 }
 
+// Lists the other combinations that are just as short as a finding and select exactly its parts, in
+// the order of ties. The finding mustn't have a simpler twin.
+pub fn equal_twins(index: Index, finding: Finding) -> List<Combination> {
+  (combination, counts) = (finding.combination, finding.counts)
+  candidates = covering_failures(index, finding)
+  joined = index.count(candidates.map(other => combination + [other]))
+  var covering = List<Size>()
+  for i, other in candidates {
+    if joined[i] == counts { covering.push(other) }
+  }
+
+  rivals = choices(covering, combination.size)
+    .filter(rival => rival != combination and has_no_other_failure(index, rival, combination))
+  var twins = List<Combination>()
+  for i, rival_counts in index.count(rivals) {
+    if rival_counts == counts { twins.push(rivals[i]) }
+  }
+
+  twins.sorted()
+}
+
 // Says so for each finding. A rival is a choice among the circumstances that cover the finding, so
 // it selects at least the same parts, and selects exactly them if its counts are the same.
 fn have_simpler_twins(index: Index, findings: [Finding]) -> List<Bool> {

@@ -17,13 +17,17 @@ fn found_in(text: Str, goal: Goal = everything) -> List<Text> {
 
 fn found_by(index: Index, goal: Goal) -> List<Text> {
   strongest(index, goal).map(finding => {
-    names = finding.combination.map(position => {
-      circumstance = index.circumstances[position]
-      "{index.attributes[circumstance.attribute].name}={circumstance.value}"
-    })
-
-    "{names.join(" + ")}: {finding.counts.failed}/{finding.counts.parts()}"
+    "{title_of(index, finding.combination)}: {finding.counts.failed}/{finding.counts.parts()}"
   })
+}
+
+fn title_of(index: Index, combination: [Size]) -> Text {
+  names = combination.map(position => {
+    circumstance = index.circumstances[position]
+    "{index.attributes[circumstance.attribute].name}={circumstance.value}"
+  })
+
+  names.join(" + ")
 }
 
 type Small = Int where 1 <= it <= 12
@@ -178,6 +182,35 @@ test "four circumstances give way to three others" {
 test "twins that are equally simple are both kept" {
   expect found_in("machine,tool,result\nM1,T1,fail\nM2,T2,pass\n")
     == ["machine=M1: 1/1", "tool=T1: 1/1"]
+}
+
+test "a finding's equal twins are those of the plain version" (
+  factory: Factory,
+  choices: [u16; 3],
+) {
+  parts = factory.parts()
+  index = index_of(model.csv_of(parts), any_size)
+  conditions = Map.of(model.findings(parts, 1, 1, 4), found => {
+    (model.describe(found.conditions), found.conditions)
+  })
+
+  findings = strongest(index, everything)
+  if findings.is_empty() { return }
+  for choice in choices {
+    finding = findings[Int(choice) % findings.size]
+    expected = model.twins(parts, conditions[title_of(index, finding.combination)])
+    expect redundancy.equal_twins(index, finding).map(twin => title_of(index, twin))
+      == expected.map(twin => model.describe(twin))
+  }
+}
+
+test "an equal twin has the same passed parts too, and twins are in the order of ties" {
+  // a + e has the same failure as a + b, and as many parts, but not the same ones.
+  rows = "1,1,1,1,1,fail\n1,1,1,1,0,pass\n1,0,0,1,1,pass\n0,1,1,0,0,pass\n0,0,0,0,1,pass\n"
+  index = index_of("a,b,c,d,e,result\n" + rows, any_size)
+  finding = Finding { combination: [0, 1], counts: Counts { failed: 1, passed: 1 }, strength: 1.0 }
+  expect redundancy.equal_twins(index, finding).map(twin => title_of(index, twin))
+    == ["a=1 + c=1", "b=1 + d=1", "c=1 + d=1"]
 }
 
 // Of 3 failures in 7 parts, 3 in 6 are exactly as strong as 2 in 3.
