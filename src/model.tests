@@ -1,5 +1,5 @@
-// A slow and plain version of the search, written from SPEC.md. It tries every combination, counts
-// the parts one by one, and calls none of the program's code.
+// A slow and plain version of the search, written from SPEC.md and the rules for causes. It tries
+// every combination, counts the parts one by one, and calls none of the program's code.
 import random
 
 pub const names: List<Text> = ["machine", "shift", "lot", "tool", "line"]
@@ -53,6 +53,14 @@ pub fn Factory.parts(self) -> List<Part> {
   parts
 }
 
+// Adds two more causes to the factory's own. All three may overlap.
+pub fn Factory.parts_with_causes(self) -> List<Part> {
+  @parts().map(part => {
+    is_spoiled = part.matches([(1, 1), (4, 1)]) or part.matches([(0, 0), (2, 0)])
+    Part { ..part, has_failed: part.has_failed.map(has_failed => has_failed or is_spoiled) }
+  })
+}
+
 pub fn csv_of(parts: [Part]) -> Text {
   var text = names.join(",") + ",result\n"
   for row, part in parts {
@@ -97,6 +105,22 @@ pub fn findings(all: [Part], min_parts: Int, min_failures: Int, max_size: Int) -
   found
 }
 
+// Of equally strong findings, the shorter comes first, and then the one whose columns and values
+// do.
+pub fn first_finding(all: [Part], min_parts: Int, min_failures: Int, max_size: Int) -> Expected? {
+  found = findings(all, min_parts, min_failures, max_size)
+  best = try found.max_by(one => one.strength)
+  tied = found.filter(one => one.strength > best.strength - 1e-9)
+  copy try tied.min_by(one => (one.conditions.size, one.conditions[..]))
+}
+
+// The 5% is shared equally among the sets of the five columns, and then by the number of parts.
+pub fn could_be_chance(all: [Part], found: Expected, max_size: Int) -> Bool {
+  set_count = [5, 10, 10, 5][..max_size].sum()
+  share = F64(found.parts) / F64(tally(all, _ => true).1 * set_count)
+  found.strength < -2.0 * (0.05 * share).ln()
+}
+
 // Returns the other combinations of the same size that select the same parts, in the order of ties.
 pub fn twins(all: [Part], conditions: [Condition]) -> List<List<Condition>> {
   parts = all.filter(part => part.has_failed is not none)
@@ -120,12 +144,12 @@ pub fn comparisons(all: [Part], conditions: [Condition]) -> List<(Int, Int)> {
   rows + [tally(all, part => not part.matches(conditions))]
 }
 
-fn tally(all: [Part], is_wanted: fn(Part) -> Bool) -> (Int, Int) {
+pub fn tally(all: [Part], is_wanted: fn(Part) -> Bool) -> (Int, Int) {
   failed = all.count(part => part.has_failed == true and is_wanted(part))
   (failed, all.count(part => part.has_failed is not none and is_wanted(part)))
 }
 
-fn Part.matches(self, conditions: [Condition]) -> Bool {
+pub fn Part.matches(self, conditions: [Condition]) -> Bool {
   conditions.all(((column, value)) => @values[column] == value)
 }
 

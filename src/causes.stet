@@ -1,0 +1,58 @@
+// Tells separate causes apart. Each is the strongest finding among the parts that the earlier ones
+// leave.
+import ./chance { could_be_luck }
+import ./comparisons { count_differing }
+import ./counts { Counts }
+import ./index { Index }
+import ./ranking { Combination, Finding }
+import ./redundancy { equal_twins }
+import ./search { Goal }
+
+// All but `shared` go by the parts that the earlier causes leave.
+pub data Cause {
+  finding: Finding,
+  among: Counts,             // all of those parts
+  differing: List<Counts>,   // the comparison for each of its circumstances
+  twins: List<Combination>,  // the others that are as short, and select the same parts
+  shared: Counts,            // the parts that match it, but were already set aside
+}
+
+pub type Ending = reached_top | no_finding | could_be_chance(Combination)
+
+pub data Breakdown { causes: List<Cause>, unexplained: Counts, ending: Ending }
+
+// Finds up to `goal.places` causes.
+pub fn find(whole: Index, goal: Goal) -> Breakdown {
+  var left = copy whole, causes = List<Cause>(), ending = Ending.reached_top
+  while causes.size < goal.places {
+    findings = search.strongest(left, Goal { ..goal, places: 1 })
+    if findings.is_empty() {
+      ending = :no_finding
+      break
+    }
+
+    (finding, differing) = (findings[0], count_differing(left, findings)[0])
+    if could_be_luck(finding.counts, left.total, left.attributes.size, goal.max_size) {
+      ending = :could_be_chance(finding.combination)
+      break
+    }
+
+    shared = whole.count([finding.combination])[0].minus(finding.counts)
+    twins = equal_twins(left, finding)
+    causes.push(Cause { finding, among: left.total, differing, twins, shared })
+    left.set_aside(finding.combination)
+  }
+
+  Breakdown { causes, unexplained: left.total, ending }
+}
+
+// Returns a cause's failures, less those that its parts would have at the unexplained rate. It's
+// rounded to the nearest whole number, and a half goes up.
+pub fn excess(cause: Counts, unexplained: Counts) -> Int {
+  // A cause always leaves some parts, since it fails more often than they do.
+  require unexplained.parts() > 0
+
+  parts = i128(unexplained.parts())
+  scaled = i128(cause.failed) * parts - i128(cause.parts()) * unexplained.failed
+  Int((2 * scaled + parts).floor_div(2 * parts))
+}

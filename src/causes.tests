@@ -1,0 +1,99 @@
+import ./counts { Minimum }
+import ./model { Condition, Factory, Part }
+import ./reading { read_blocks }
+import ./sheet { Layout, Sheet }
+
+fn Index.conditions(self, combination: [Size]) -> List<Condition> {
+  combination.map(position => {
+    found = @circumstances[position]
+    (Int(found.attribute), found.value.to_int() else panic("the model's values are numbers"))
+  })
+}
+
+fn pair(counts: Counts) -> (Int, Int) { (counts.failed, counts.parts()) }
+
+// Follows the plain version, which deletes each cause's rows. Returns how many causes there are.
+fn expect_plain_causes(all: [Part], goal: Goal) -> Size {
+  text = model.csv_of(all)
+  (sheet, minimum) = (Sheet.open(text, Layout {}, text.size / 4 + 1), goal.minimum)
+  index = Index.build(sheet.header.headings, read_blocks(sheet, minimum.failures), minimum)
+  breakdown = find(index, goal)
+
+  var left = copy all, aside = List<Part>()
+  for cause in breakdown.causes {
+    expected = model.first_finding(left, minimum.parts, minimum.failures, goal.max_size)
+      else panic("there's a cause too many")
+    conditions = expected.conditions
+    expect index.conditions(cause.finding.combination) == conditions
+    expect cause.finding.strength.is_near(expected.strength, 1e-9)
+    expect not model.could_be_chance(left, expected, goal.max_size)
+
+    own = cause.finding.counts
+    rows: List<Counts> = [own]
+    expect (rows + cause.differing + [cause.among.minus(own)]).map(pair)
+      == model.comparisons(left, conditions)
+    expect cause.twins.map(twin => index.conditions(twin)) == model.twins(left, conditions)
+    expect pair(cause.shared) == model.tally(aside, part => part.matches(conditions))
+
+    aside.append(left.filter(part => part.matches(conditions)))
+    left.retain(part => not part.matches(conditions))
+  }
+
+  expect pair(breakdown.unexplained) == model.tally(left, _ => true)
+  expect breakdown.causes.size <= goal.places
+  expect (breakdown.ending is :reached_top) == (breakdown.causes.size == goal.places)
+  next = model.first_finding(left, minimum.parts, minimum.failures, goal.max_size)
+  match breakdown.ending {
+    :reached_top => {}
+    :no_finding => expect next is none
+    :could_be_chance(combination) => {
+      expected = next else panic("no finding is left")
+      expect index.conditions(combination) == expected.conditions
+      expect model.could_be_chance(left, expected, goal.max_size)
+    }
+  }
+
+  breakdown.causes.size
+}
+
+type Small = Int where 1 <= it <= 12
+type Shortfall = Int where 0 <= it <= 3
+
+test "each cause is the first finding once the earlier ones' rows are deleted" (
+  factory: Factory,
+  parts: Small,
+  failures: Small,
+  shorter_by: Shortfall,
+  places: Small,
+) {
+  set_time_limit(120s)
+  goal = Goal { minimum: Minimum { parts, failures }, max_size: 4 - shorter_by, places }
+  _ = expect_plain_causes(factory.parts_with_causes(), goal)
+}
+
+test "so it is when there are several, which overlap and have twins" {
+  factory = Factory {
+    seed: u64(each(1, 2)),
+    size: 8,
+    sources: [:many_values, :many_values, :same_as_last, :many_values, :few_values],
+    has_gaps: each(false, true),
+    failure_tenths: 0,
+  }
+
+  goal = Goal { minimum: Minimum { parts: 2, failures: 2 }, max_size: 4, places: 10 }
+  expect expect_plain_causes(factory.parts_with_causes(), goal) >= 3
+}
+
+test "excess is rounded to the nearest whole number, and a half goes up" {
+  cause = Counts { failed: 29, passed: 7 }
+  expect excess(cause, Counts { failed: 6, passed: 42 }) == 25
+  expect excess(cause, Counts { failed: 6, passed: 41 }) == 24
+  expect excess(cause, Counts { failed: 1, passed: 23 }) == 28
+  expect excess(cause, Counts { failed: 0, passed: 1 }) == 29
+}
+
+test "excess is exact where floating point would see a half" {
+  failed = 1 << 54
+  expect excess(Counts { failed: 1 }, Counts { failed, passed: failed }) == 1
+  expect excess(Counts { failed: 1 }, Counts { failed, passed: failed - 1 }) == 0
+}
