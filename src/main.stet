@@ -7,6 +7,7 @@ import io
 import system
 import unicode
 import ./block { Block }
+import ./causes
 import ./counts { Minimum }
 import ./index { Index }
 import ./reading
@@ -32,12 +33,23 @@ type NotBlank = Text where not is_blank(it), "can't be blank, since a blank is a
 //
 // A row in which every cell is blank is left out, whatever --pass and --fail say. Anything but
 // spaces in any cell, even an ignored one, makes it an ordinary row.
+//
+// The strongest findings are often variations on one cause, and --causes tells causes apart. Cause
+// 1 is the first finding. Its parts are set aside, cause 2 is the first finding among those that
+// are left, and so on. It stops at --top causes, when no finding is left, or at one that could be
+// chance. "Shared with earlier causes" counts a cause's parts that were already set aside, and
+// "Same parts" names an equally short combination that could be the real cause. The last table
+// gives each cause's excess, which is its failures less those that its parts would have at the
+// unexplained rate.
+//
+// For example, to find up to three causes: badparts --causes --top 3 --ignore serial parts.csv
 data Options {
   file: cli.FileOrDash?,          // the parts, which are otherwise read from standard input
   min_parts: Positive = 30,       // the fewest parts that a finding may have
   min_failures: Positive = 5,     // the fewest failures that a finding may have
   max_size: CombinationSize = 4,  // the most circumstances to combine
-  top: Positive = 10,             // how many findings to print
+  top: Positive = 10,             // how many findings or causes to print
+  causes: Bool,                   // tell separate causes apart, and say where the failures are
   result: Text = "result",        // the column that has the results
   ignored: List<Text>,            // a column not to search
   failed: List<Text>,             // a result that means failure, in place of "fail"
@@ -82,13 +94,14 @@ fn Options.goal(self) -> Goal {
   Goal { minimum, max_size: @max_size, places: @top }
 }
 
-fn analyze(text: Str, layout: Layout, goal: Goal) -> Text {
+fn analyze(text: Str, layout: Layout, goal: Goal, by_cause: Bool = false) -> Text {
   sheet = Sheet.open(text, layout)
-  report_on(sheet.header, reading.read_blocks(sheet, goal.minimum.failures), goal)
+  report_on(sheet.header, reading.read_blocks(sheet, goal.minimum.failures), goal, by_cause)
 }
 
-fn report_on(header: Header, take blocks: List<Block>, goal: Goal) -> Text {
+fn report_on(header: Header, take blocks: List<Block>, goal: Goal, by_cause: Bool) -> Text {
   index = Index.build(header.headings, blocks, goal.minimum)
+  if by_cause { return report.write_causes(index, causes.find(index, goal)) }
   report.write(index, search.strongest(index, goal), goal)
 }
 
@@ -104,16 +117,16 @@ fn open_file(path: Path?) -> io.File? {
 
 type NotUtf8 {}
 
-fn analyze_input(path: Path?, layout: Layout, goal: Goal) -> Text {
+fn analyze_input(path: Path?, layout: Layout, goal: Goal, by_cause: Bool) -> Text {
   file = open_file(path)
   if file is some(opened)
       and take reading.read_file(opened, layout, goal.minimum.failures) is some((header, blocks)) {
-    return report_on(header, blocks, goal)
+    return report_on(header, blocks, goal, by_cause)
   }
 
   // Unlike a Reader, a File starts again if it's rewritten while it's being read.
   input = if file is some(opened) { opened.read_all() } else { io.reader_or_stdin(path).read_all() }
-  analyze(input.utf8() else fail NotUtf8 {}, layout, goal)
+  analyze(input.utf8() else fail NotUtf8 {}, layout, goal, by_cause)
 }
 
 table Failure  | exit_code: u8 {
@@ -133,7 +146,7 @@ fn main() -> u8 {
     return stop(:cannot_start, "\"{word}\" can't mean both a pass and a failure")
   }
 
-  output = analyze_input(options.file?.path(), layout, options.goal()) catch e {
+  output = analyze_input(options.file?.path(), layout, options.goal(), options.causes) catch e {
     return match e {
       io.Error(error) => stop(:cannot_start, "{error}")
       NotUtf8(_) => stop(:invalid_data, "the input isn't UTF-8 text")

@@ -509,3 +509,271 @@ test "lots that are too rare to search don't add up to a finding" {
   output = report_on_lots(50_000, part => "L{part},{if part % 5 == 0 { "fail" } else { "pass" }}\n")
   expect output.starts_with("100,000 parts, 12,500 failed (12.50%)\n\nNo combination ")
 }
+
+// Tries the text as a file and from a pipe.
+fn expect_causes(options: Str, text: Str, expected: Str) {
+  with_tool(() => {
+    write_file("parts.csv", text)
+    expect run_command("--causes {options} parts.csv") == CommandResult { stdout: expected }
+    expect run_command("--causes {options}", input: text) == CommandResult { stdout: expected }
+  })
+}
+
+const few = "--min-parts 5 --min-failures 2"
+
+const two_causes = "machine,shift,lot,result\n"
+  + "M1,day,L1,pass\n".repeat(10)
+  + "M1,day,L2,fail\n"
+  + "M1,day,L2,pass\n".repeat(9)
+  + "M1,day,L3,fail\n".repeat(3)
+  + "M1,day,L3,pass\n".repeat(2)
+  + "M1,night,L1,fail\n".repeat(10)
+  + "M1,night,L2,fail\n".repeat(9)
+  + "M1,night,L2,pass\n"
+  + "M1,night,L3,fail\n".repeat(3)
+  + "M2,day,L1,pass\n".repeat(15)
+  + "M2,day,L2,fail\n".repeat(2)
+  + "M2,day,L2,pass\n".repeat(13)
+  + "M2,day,L3,fail\n".repeat(3)
+  + "M2,day,L3,pass\n".repeat(2)
+  + "M2,night,L1,pass\n".repeat(15)
+  + "M2,night,L2,pass\n".repeat(15)
+  + "M2,night,L3,fail\n".repeat(4)
+  + "M2,night,L3,pass\n".repeat(2)
+
+test "--causes stops at a finding that could be chance" with scenarios {
+  expected = """
+    119 parts, 35 failed (29.41%)
+
+    1. machine=M1 + shift=night
+       strength 59.8, 7.06 times the failure rate of all other parts
+                             failed  parts    rate
+       these parts               22     23  95.65%
+       with another machine       4     36  11.11%
+       with another shift         4     25  16.00%
+       all other parts           13     96  13.54%
+
+    2. lot=L3
+       among the 96 parts that earlier causes leave
+       strength 29.4, 16.67 times the failure rate of all other parts
+                                   failed  parts     rate
+       these parts                     10     16   62.50%
+       with another lot                 3     80    3.75%
+       all other parts                  3     80    3.75%
+       shared with earlier causes       3      3  100.00%
+
+    Where the failures are
+                    failed  parts    rate  excess
+       cause 1          22     23  95.65%      21
+       cause 2          10     16  62.50%       9
+       unexplained       3     80   3.75%       -
+    Stopped at shift=day + lot=L2, which could be chance.
+
+    """
+  expect_causes(few, two_causes, expected)
+}
+
+test "--causes stops at --top, and the later causes are unexplained" with scenarios {
+  expected = """
+    119 parts, 35 failed (29.41%)
+
+    1. machine=M1 + shift=night
+       strength 59.8, 7.06 times the failure rate of all other parts
+                             failed  parts    rate
+       these parts               22     23  95.65%
+       with another machine       4     36  11.11%
+       with another shift         4     25  16.00%
+       all other parts           13     96  13.54%
+
+    Where the failures are
+                    failed  parts    rate  excess
+       cause 1          22     23  95.65%      19
+       unexplained      13     96  13.54%       -
+    Stopped at --top 1.
+
+    """
+  expect_causes("{few} --top 1", two_causes, expected)
+}
+
+const causes_with_gaps = "machine,lot,result\n"
+  + ",,\n"
+  + ",L2,fail\n".repeat(3)
+  + "M1,,fail\n".repeat(2)
+  + "M1,L1,fail\n".repeat(12)
+  + "M1,L2,\n".repeat(2)
+  + "M1,L2,fail\n".repeat(4)
+  + "M2,#N/A,pass\n".repeat(3)
+  + "M2,L1,pass\n".repeat(30)
+  + "M2,L2,fail\n".repeat(4)
+  + "M2,L2,pass\n".repeat(2)
+  + "M3,L1,pass\n".repeat(10)
+  + "N/A,L1,fail\n"
+  + "N/A,L1,pass\n"
+
+test "a part isn't set aside for a missing value" with scenarios {
+  expected = """
+    72 parts, 26 failed (36.11%)
+    Left out: 3 parts with no result
+    Missing machine: 5 parts
+    Missing lot: 5 parts
+
+    1. machine=M1
+       strength 48.9, 6.75 times the failure rate of all other parts
+                             failed  parts     rate
+       these parts               18     18  100.00%
+       with another machine       4     49    8.16%
+       all other parts            8     54   14.81%
+
+    2. lot=L2
+       among the 54 parts that earlier causes leave
+       strength 26.2, 35.00 times the failure rate of all other parts
+                                   failed  parts     rate
+       these parts                      7      9   77.78%
+       with another lot                 1     42    2.38%
+       all other parts                  1     45    2.22%
+       shared with earlier causes       4      4  100.00%
+
+    Where the failures are
+                    failed  parts     rate  excess
+       cause 1          18     18  100.00%      18
+       cause 2           7      9   77.78%       7
+       unexplained       1     45    2.22%       -
+    Stopped, as no finding is left.
+
+    """
+  expect_causes(few, causes_with_gaps, expected)
+}
+
+const causes_with_twins = "machine,operator,shift,lot,result\n"
+  + "M1,Ann,day,L1,fail\n".repeat(12)
+  + "M1,Ann,day,L2,fail\n".repeat(4)
+  + "M1,Ann,night,L1,fail\n".repeat(6)
+  + "M2,Bob,night,L2,fail\n".repeat(7)
+  + "M2,Bob,night,L2,pass\n".repeat(3)
+  + "M2,Cy,day,L1,pass\n".repeat(15)
+  + "M3,Bob,day,L1,pass\n".repeat(15)
+  + "M3,Cy,day,L1,pass\n".repeat(25)
+
+test "a cause's twins go by the parts that are left" with scenarios {
+  expected = """
+    87 parts, 29 failed (33.33%)
+
+    1. machine=M1
+       strength 66.3, 9.29 times the failure rate of all other parts
+                             failed  parts     rate
+       these parts               22     22  100.00%
+       with another machine       7     65   10.77%
+       all other parts            7     65   10.77%
+       Same parts: operator=Ann
+
+    2. shift=night
+       among the 65 parts that earlier causes leave
+       strength 32.2, and no other part failed
+                                   failed  parts     rate
+       these parts                      7     10   70.00%
+       with another shift               0     55    0.00%
+       all other parts                  0     55    0.00%
+       shared with earlier causes       6      6  100.00%
+       Same parts: lot=L2
+
+    Where the failures are
+                    failed  parts     rate  excess
+       cause 1          22     22  100.00%      22
+       cause 2           7     10   70.00%       7
+       unexplained       0     55    0.00%       -
+    Stopped, as no finding is left.
+
+    """
+  expect_causes(few, causes_with_twins, expected)
+}
+
+const small_second_cause = "machine,lot,result\n"
+  + "M1,L1,fail\n".repeat(14)
+  + "M1,L2,fail\n".repeat(6)
+  + "M2,L1,pass\n".repeat(36)
+  + "M2,L2,fail\n".repeat(4)
+
+test "the minimums go by the parts that are left" with scenarios {
+  expected = """
+    60 parts, 24 failed (40.00%)
+
+    1. machine=M1
+       strength 54.8, 10.00 times the failure rate of all other parts
+                             failed  parts     rate
+       these parts               20     20  100.00%
+       with another machine       4     40   10.00%
+       all other parts            4     40   10.00%
+
+    Where the failures are
+                    failed  parts     rate  excess
+       cause 1          20     20  100.00%      18
+       unexplained       4     40   10.00%       -
+    Stopped, as no finding is left.
+
+    """
+  expect_causes(few, small_second_cause, expected)
+}
+
+const half_a_failure = "machine,result\n"
+  + "M1,fail\n".repeat(29)
+  + "M1,pass\n".repeat(7)
+  + "M2,fail\n".repeat(3)
+  + "M2,pass\n".repeat(21)
+  + "M3,fail\n".repeat(3)
+  + "M3,pass\n".repeat(21)
+
+test "an excess of 24.5 is written as 25" with scenarios {
+  expected = """
+    84 parts, 35 failed (41.67%)
+
+    1. machine=M1
+       strength 42.5, 6.44 times the failure rate of all other parts
+                             failed  parts    rate
+       these parts               29     36  80.56%
+       with another machine       6     48  12.50%
+       all other parts            6     48  12.50%
+
+    Where the failures are
+                    failed  parts    rate  excess
+       cause 1          29     36  80.56%      25
+       unexplained       6     48  12.50%       -
+    Stopped, as no finding is left.
+
+    """
+  expect_causes("", half_a_failure, expected)
+}
+
+const no_cause = "machine,shift,result\n"
+  + "M1,day,fail\n".repeat(3)
+  + "M1,day,pass\n".repeat(7)
+  + "M1,night,fail\n"
+  + "M1,night,pass\n".repeat(9)
+  + "M2,day,fail\n"
+  + "M2,day,pass\n".repeat(9)
+  + "M2,night,pass\n".repeat(10)
+
+test "the last table is written even if there's no cause" with scenarios {
+  expected = """
+    40 parts, 5 failed (12.50%)
+
+    Where the failures are
+                    failed  parts    rate  excess
+       unexplained       5     40  12.50%       -
+    Stopped at machine=M1 + shift=day, which could be chance.
+
+    """
+  expect_causes(few, no_cause, expected)
+}
+
+test "so it is if there are no parts" with scenarios {
+  expected = """
+    0 parts, 0 failed
+
+    Where the failures are
+                    failed  parts  rate  excess
+       unexplained       0      0     -       -
+    Stopped, as no finding is left.
+
+    """
+  expect_causes("", "machine,shift,result\n", expected)
+}

@@ -2,11 +2,12 @@
 import parallel
 import printf { replace_control_chars }
 import unicode
+import ./causes { Breakdown, Cause, excess }
 import ./chance { could_be_luck }
 import ./comparisons { count_differing }
 import ./counts { Counts }
 import ./index { Index }
-import ./ranking { Finding }
+import ./ranking { Combination, Finding }
 import ./search { Goal }
 
 pub fn write(index: Index, findings: [Finding], goal: Goal) -> Text {
@@ -33,6 +34,27 @@ pub fn write(index: Index, findings: [Finding], goal: Goal) -> Text {
   report
 }
 
+pub fn write_causes(index: Index, breakdown: Breakdown) -> Text {
+  var report = summary(index)
+  for i, cause in breakdown.causes {
+    report.add("\n{i + 1}. {describe_cause(index, cause, i == 0)}")
+  }
+
+  var rows: List<List<Text>> = [["", "failed", "parts", "rate", "excess"]]
+  for i, cause in breakdown.causes {
+    counts = cause.finding.counts
+    rows.push(row("cause {i + 1}", counts) + [excess(counts, breakdown.unexplained).with_commas()])
+  }
+
+  rows.push(row("unexplained", breakdown.unexplained) + ["-"])
+  report.add("\nWhere the failures are\n{tabulate(rows)}")
+  report + match breakdown.ending {
+    :reached_top => "Stopped at --top {breakdown.causes.size}.\n"
+    :no_finding => "Stopped, as no finding is left.\n"
+    :could_be_chance(last) => "Stopped at {title(index, last)}, which could be chance.\n"
+  }
+}
+
 fn summary(index: Index) -> Text {
   total = index.total
   var text = "{count_of(total.parts(), "part")}, {total.failed.with_commas()} failed"
@@ -53,6 +75,34 @@ fn summary(index: Index) -> Text {
 
 fn describe(index: Index, finding: Finding, differing: [Counts]) -> Text {
   others = index.total.minus(finding.counts)
+  rows = comparison_rows(index, finding, differing, others)
+  "{title(index, finding.combination)}\n{strength_line(finding, others)}{tabulate(rows)}"
+}
+
+fn describe_cause(index: Index, cause: Cause, is_first: Bool) -> Text {
+  (finding, others) = (cause.finding, cause.among.minus(cause.finding.counts))
+  var text = "{title(index, finding.combination)}\n"
+  var rows = comparison_rows(index, finding, cause.differing, others)
+  if not is_first {
+    text.add("   among the {count_of(cause.among.parts(), "part")} that earlier causes leave\n")
+    rows.push(row("shared with earlier causes", cause.shared))
+  }
+
+  text.add(strength_line(finding, others) + tabulate(rows))
+  for twin in cause.twins { text.add("   Same parts: {title(index, twin)}\n") }
+  text
+}
+
+fn strength_line(finding: Finding, others: Counts) -> Text {
+  "   strength {finding.strength.to_fixed(1)}, {contrast(finding.counts, others)}\n"
+}
+
+fn comparison_rows(
+  index: Index,
+  finding: Finding,
+  differing: [Counts],
+  others: Counts,
+) -> List<List<Text>> {
   var rows: List<List<Text>> = [["", "failed", "parts", "rate"], row("these parts", finding.counts)]
   for i, changed in finding.combination {
     name = index.attributes[index.circumstances[changed].attribute].name
@@ -60,18 +110,20 @@ fn describe(index: Index, finding: Finding, differing: [Counts]) -> Text {
   }
 
   rows.push(row("all other parts", others))
+  rows
+}
 
-  var text = "{title(index, finding)}\n"
-  text.add("   strength {finding.strength.to_fixed(1)}, {contrast(finding.counts, others)}\n")
-  for line in unicode.format_table(rows, [:left, :right, :right, :right]).lines() {
+fn tabulate(rows: [List<Text>]) -> Text {
+  var text = ""
+  for line in unicode.format_table(rows, [:left, :right, :right, :right, :right]).lines() {
     text.add("   {line}\n")
   }
 
   text
 }
 
-fn title(index: Index, finding: Finding) -> Text {
-  names = finding.combination.map(position => {
+fn title(index: Index, combination: Combination) -> Text {
+  names = combination.map(position => {
     circumstance = index.circumstances[position]
     "{index.attributes[circumstance.attribute].name}={circumstance.value}"
   })

@@ -47,3 +47,4 @@ expect_exit 0 "$PROGRAM" --help
 expect_text out usage
 expect_text out '--not-missing WORD'
 expect_text out '#DIV/0!'
+expect_text out 'badparts --causes --top 3'
