@@ -67,9 +67,14 @@ if not os.path.exists("year.csv"):
         file.write(HEADER)
         file.writelines(rows())
 
-for options in [], ["--top", "1000"]:
+reports = []
+for options in [], ["--top", "1000"], ["--causes"]:
     seconds, megabytes, report = sorted(search(options) for _ in range(RUNS))[RUNS // 2]
+    reports.append(report)
     print(f"{' '.join(options) or 'defaults'}: {seconds:.3f} s, {megabytes:.0f} MB")
 
-for cause in CAUSES:
-    assert f". {cause}\n" in report, f"{cause} wasn't found"
+_, long_list, causes = reports
+for number, cause in enumerate(CAUSES, 1):
+    assert f". {cause}\n" in long_list, f"{cause} wasn't found"
+    assert f"\n{number}. {cause}\n" in causes, f"{cause} isn't cause {number}"
+assert "cause 4" not in causes, causes

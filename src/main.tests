@@ -251,9 +251,12 @@ test "blank rows change nothing in a report but how many parts were left out" (
 ) {
   set_time_limit(120s)
   layout = Layout { ignored: export.ignored(), vocabulary: blank.vocabulary() }
-  (left_out, lines) = split_left_out(analyze(export.text(), layout, loose_goal))
   padded = export.with_blank_rows(places, run, has_line_breaks)
-  expect split_left_out(analyze(padded, layout, loose_goal)) == (left_out + 3 * run, lines)
+  for by_cause in [false, true] {
+    (left_out, lines) = split_left_out(analyze(export.text(), layout, loose_goal, by_cause))
+    expect split_left_out(analyze(padded, layout, loose_goal, by_cause))
+      == (left_out + 3 * run, lines)
+  }
 }
 
 table Filler | written: Str | is_blank: Bool {
@@ -776,4 +779,38 @@ test "so it is if there are no parts" with scenarios {
 
     """
   expect_causes("", "machine,shift,result\n", expected)
+}
+
+test "--top is the reason for stopping, even if another applies too" with scenarios {
+  text = each(two_causes, causes_with_twins)
+  with_tool(() => {
+    expect full_report("--causes --top 2", text).ends_with("\nStopped at --top 2.\n")
+  })
+}
+
+test "--causes goes by the other options" with scenarios {
+  text = "serial,machine,region,verdict\n"
+    + "x,M1,EU,scrap\n".repeat(30)
+    + "y,M2,NA,scrap\n".repeat(12)
+    + "y,tbd,EU,scrap\n".repeat(14)
+    + "z,M2,EU,\n".repeat(200)
+    + ",,,\n"
+  options = `--causes --ignore serial --result verdict --fail scrap --pass "" --missing tbd`
+  with_tool(() => {
+    write_file("parts.csv", text)
+    expect titles("{options} --not-missing NA --min-parts 12 --max-size 1 parts.csv")
+      == ["machine=M1", "region=NA"]
+    expect titles("{options} --min-parts 12 parts.csv") == ["machine=M1"]
+  })
+}
+
+test "a cause's twins and the line that stops can't send control characters" with scenarios {
+  header = "a\u{1b},b\u{1b},result\n"
+  rows = "\u{7},\u{7},fail\ny,y,pass\n"
+  with_tool(() => {
+    chance = full_report("--causes", header + rows)
+    expect chance.ends_with("Stopped at a\u{fffd}=\u{fffd}, which could be chance.\n")
+    twins = full_report("--causes", header + rows.repeat(20))
+    expect twins.contains("   Same parts: b\u{fffd}=\u{fffd}\n") and not twins.contains("\u{1b}")
+  })
 }

@@ -8,6 +8,7 @@ import platform
 import random
 import subprocess
 
+import deleting
 import plain
 
 MISSING = ["", " ", "NA", "n/a", "NULL", "Unknown", "?", "-", '""', '"nan"', "\u00a0"]
@@ -72,7 +73,10 @@ if platform.machine() == "x86_64":
     subprocess.run(build, cwd=os.environ["TREE"], check=True)
 
 for make_rows, separator, ending in (plant, ",", "\n"), (noise, ";", "\r\n"):
-    parts = plain.Parts(write_file(make_rows, separator, ending))
+    columns = write_file(make_rows, separator, ending)
+    parts = plain.Parts(columns)
+    with open("parts.csv", "rb") as file:
+        header, *lines = file
     for min_parts, min_failures, max_size in (30, 5, 4), (2, 2, 3):
         expected = parts.report(500, min_parts, min_failures, max_size)
         assert len(expected) == 501, "there should be enough findings to need a cutoff"
@@ -82,3 +86,8 @@ for make_rows, separator, ending in (plant, ",", "\n"), (noise, ";", "\r\n"):
                 command = [program, "parts.csv", "--top", str(top), *limits.split()]
                 report = subprocess.check_output(command, encoding="utf-8", timeout=60)
                 plain.expect_report(report, expected[: top + 1], f"{make_rows.__name__}: {command}")
+
+            command = [program, *limits.split()]
+            report = deleting.run([*command, "--causes", "parts.csv"])
+            found = deleting.expect_causes(report, command, header, lines, columns)
+            assert len(found) >= 3 if make_rows is plant else not found, report

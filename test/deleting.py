@@ -1,0 +1,68 @@
+"""Checks a report of causes against deleting their rows by hand, and running the program again."""
+import fractions
+import itertools
+import math
+import re
+import subprocess
+
+
+def run(command):
+    return subprocess.check_output(command, encoding="utf-8", timeout=60)
+
+
+def counts_in(line):
+    failed, parts = re.search(r"(\d+) +(\d+) +(?:\S+%|-)", line.replace(",", "")).groups()
+    return int(failed), int(parts)
+
+
+def expect_causes(report, command, header, lines, columns):
+    """Returns the causes' titles. `columns` has each line's cells, with "" for a missing one."""
+    summary, *causes, last = [section.splitlines() for section in report.split("\n\n")]
+    assert len(last) == len(causes) + 4, last
+
+    def count(rows):
+        results = [columns["result"][row] for row in rows]
+        return results.count("fail"), len(results) - results.count("")
+
+    def first_finding():
+        with open("left.csv", "wb") as file:
+            file.write(header + b"".join(itertools.compress(lines, is_left)))
+        top, finding = run([*command, "--top", "1", "left.csv"]).split("\n\n")
+        return top.splitlines(), finding.splitlines()
+
+    is_left = [True] * len(lines)
+    titles, table = [], []
+    for number, (title, *cause) in enumerate(causes, 1):
+        titles.append(title.removeprefix(f"{number}. "))
+        rows = range(len(lines))
+        for name, value in (pair.split("=") for pair in titles[-1].split(" + ")):
+            cells = columns[name]
+            rows = [row for row in rows if cells[row] == value]
+
+        top, finding = first_finding()
+        cause = [line for line in cause if not line.startswith("   Same parts: ")]
+        if number == 1:
+            assert summary == top, summary
+        else:
+            assert cause.pop(0) == f"   among the {top[0].split()[0]} parts that earlier causes leave"
+            assert counts_in(cause.pop()) == count(row for row in rows if not is_left[row]), title
+        assert [line.split() for line in [f"1. {titles[-1]}", *cause]] == [*map(str.split, finding)]
+
+        table.append(count(row for row in rows if is_left[row]))
+        for row in rows:
+            is_left[row] = False
+
+    unexplained = count(itertools.compress(range(len(lines)), is_left))
+    assert [counts_in(line) for line in last[2:-1]] == [*table, unexplained], last
+    for line, (failed, parts) in zip(last[2:], table):
+        excess = failed - parts * fractions.Fraction(*unexplained)
+        assert line.endswith(f" {math.floor(excess + fractions.Fraction(1, 2)):,}"), line
+
+    if last[-1] != f"Stopped at --top {len(causes)}.":
+        _, finding = first_finding()
+        if finding[0].startswith("No combination"):
+            assert last[-1] == "Stopped, as no finding is left.", last
+        else:
+            assert finding[-1].endswith("this could be chance."), finding
+            assert last[-1] == f"Stopped at {finding[0][3:]}, which could be chance.", last
+    return titles

@@ -1,0 +1,63 @@
+#!/usr/bin/env python3
+"""Has the built program, $PROGRAM, tell ten causes apart in five million parts."""
+import os
+import random
+import subprocess
+import time
+
+import deleting
+
+PARTS = 5_000_000
+VALUE_COUNTS = {"machine": 24, "shift": 3, "lot": 250, "supplier": 8, "tool": 40, "oven": 5}
+MAX_SECONDS = 30  # It takes under one, on an idle machine.
+CAUSES = [
+    "machine=7 + shift=2 + supplier=3",
+    "machine=7 + tool=11",
+    "machine=1 + shift=0 + supplier=5 + oven=4",
+    "machine=20 + lot=99",
+    "shift=1 + lot=17",
+    "lot=123",
+    "lot=200 + supplier=0 + oven=1",
+    "supplier=6 + tool=30",
+    "shift=2 + tool=5 + oven=0",
+    "machine=13 + oven=2",
+]
+
+
+def draw(rng, cells):
+    """Picks a cell for each part, by a random byte. Bytes that are left over give a missing cell."""
+    choices = cells * (255 // len(cells))
+    return list(map((choices + [""] * (256 - len(choices))).__getitem__, rng.randbytes(PARTS)))
+
+
+rng = random.Random(1)
+columns = {name: draw(rng, [*map(str, range(count))]) for name, count in VALUE_COUNTS.items()}
+columns["result"] = draw(rng, ["fail"] + ["pass"] * 50)
+for cause in CAUSES:
+    rows = range(PARTS)
+    for name, value in (pair.split("=") for pair in cause.split(" + ")):
+        cells = columns[name]
+        rows = [row for row in rows if cells[row] == value]
+    for row in rng.sample(rows, len(rows) // 3):
+        columns["result"][row] = "fail"
+
+header = (",".join(columns) + "\n").encode()
+lines = ("\n".join(map(",".join, zip(*columns.values()))) + "\n").encode().splitlines(True)
+with open("parts.csv", "wb") as file:
+    file.write(header + b"".join(lines))
+
+
+def search(command, **environment):
+    return subprocess.check_output(
+        command, shell=True, text=True, timeout=MAX_SECONDS, env={**os.environ, **environment}
+    )
+
+
+start = time.monotonic()
+report = search('"$PROGRAM" --causes parts.csv')
+print(f"found the causes in {PARTS:,} parts in {time.monotonic() - start:.2f} s")
+assert search('"$PROGRAM" --causes parts.csv', STET_CORES="1") == report, "one core differs"
+assert search('cat parts.csv | "$PROGRAM" --causes') == report, "a pipe differs"
+
+found = deleting.expect_causes(report, [os.environ["PROGRAM"]], header, lines, columns)
+assert sorted(found) == sorted(CAUSES) and report.endswith("Stopped at --top 10.\n"), report
