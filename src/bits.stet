@@ -246,6 +246,10 @@ fn sparse_column(take parts: Selection, word_count: Size) -> Column {
 
 // Drops the parts that are in the other column. A word that this empties is still listed.
 pub fn Column.subtract(edit self, other: Column) {
+  claim every part: Size {
+    @parts.has(part) == ((old self).parts.has(part) and not other.parts.has(part))
+  }
+
   for i, edit word in @parts.words { word &= ~other.word_at(@parts.positions[i]) }
 }
 

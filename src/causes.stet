@@ -1,10 +1,10 @@
 // Tells separate causes apart. Each is the strongest finding among the parts that the earlier ones
 // leave.
 import ./chance { could_be_luck }
-import ./comparisons { count_differing }
+import ./comparisons { count_differing, has_rest }
 import ./counts { Counts }
 import ./index { Index }
-import ./ranking { Combination, Finding }
+import ./ranking { Combination, Finding, qualifies }
 import ./redundancy { equal_twins }
 import ./search { Goal }
 
@@ -23,6 +23,20 @@ pub data Breakdown { causes: List<Cause>, unexplained: Counts, ending: Ending }
 
 // Finds up to `goal.places` causes.
 pub fn find(whole: Index, goal: Goal) -> Breakdown {
+  // No part is lost from the last table, and none is in it twice.
+  claim result.causes.sum(cause => cause.finding.counts.failed) + result.unexplained.failed
+    == whole.total.failed
+  claim result.causes.sum(cause => cause.finding.counts.passed) + result.unexplained.passed
+    == whole.total.passed
+
+  claim every cause in result.causes { qualifies(cause.finding.counts, goal.minimum, cause.among) }
+  claim every cause in result.causes {
+    has_rest(whole, cause.finding.combination, cause.finding.counts, cause.shared)
+  }
+
+  claim result.causes.size <= goal.places
+    and (result.ending is :reached_top) == (result.causes.size == goal.places)
+
   var left = copy whole, causes = List<Cause>(), ending = Ending.reached_top
   while causes.size < goal.places {
     findings = search.strongest(left, Goal { ..goal, places: 1 })
@@ -51,6 +65,13 @@ pub fn find(whole: Index, goal: Goal) -> Breakdown {
 pub fn excess(cause: Counts, unexplained: Counts) -> Int {
   // A cause always leaves some parts, since it fails more often than they do.
   require unexplained.parts() > 0
+
+  // It's less than a half below the exact figure, and at most a half above.
+  spec error = (result - cause.failed) * unexplained.parts() + cause.parts() * unexplained.failed
+  claim -unexplained.parts() < 2 * error <= unexplained.parts()
+
+  // A fix is never said to save more failures than there are.
+  claim result <= cause.failed
 
   parts = i128(unexplained.parts())
   scaled = i128(cause.failed) * parts - i128(cause.parts()) * unexplained.failed

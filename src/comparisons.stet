@@ -78,7 +78,7 @@ spec fn is_counted(index: Index, finding: Finding, differing: [Counts]) -> Bool 
     }
 }
 
-spec fn has_rest(index: Index, terms: [Size], own: Counts, rest: Counts) -> Bool {
+pub spec fn has_rest(index: Index, terms: [Size], own: Counts, rest: Counts) -> Bool {
   any all: Counts {
     index.are_direct_counts(terms, all)
       and all.failed == own.failed + rest.failed

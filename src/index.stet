@@ -201,6 +201,28 @@ fn frequent_circumstances(
 // From now on, it's searched and counted as if the file didn't have this combination's parts. Each
 // circumstance keeps its position, even if it falls below the minimum.
 pub fn Index.set_aside(edit self, combination: List<Size>) {
+  // Exactly the combination's parts go, passed and failed alike.
+  claim any lost: Counts {
+    (old self).are_direct_counts(combination, lost)
+      and @total.failed == (old @total).failed - lost.failed
+      and @total.passed == (old @total).passed - lost.passed
+  }
+
+  claim @table.blocks.size == (old @table).blocks.size
+    and every number, block in (old @table).blocks {
+      every part in 0..length_of(block) * vector_bits {
+        @table.blocks[number].is_left(part)
+          == (block.is_left(part) and not (old self).has_all(block, part, combination))
+      }
+    }
+
+  claim @failures.size == (old @failures).size and every term, column in old @failures {
+    every part: Size {
+      @failures[term].parts.has(part)
+        == (column.parts.has(part) and not (old self).failure_has_all(part, combination))
+    }
+  }
+
   @total = @total.minus(@count([combination])[0])
   lost_failures = Column(@select_failed(combination), @failure_count)
   @failures.parallel_each((_, edit column) => column.subtract(lost_failures))

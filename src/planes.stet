@@ -440,14 +440,26 @@ pub simd fn intersect(edit shared: [Vector], left: [Vector], right: [Vector]) ->
 // Drops the parts that aren't in the other column.
 pub simd fn keep_shared(edit column: [Vector], other: [Vector]) {
   require other.size == column.size
+  claim every part: Size {
+    has_part(column, part) == (has_part(old column, part) and has_part(other, part))
+  }
 
   for i in 0..column.size {
+    invariant column.size == other.size and every j in 0..column.size {
+      every k in 0..lanes {
+        column[j][k] == if j < i { (old column)[j][k] & other[j][k] } else { (old column)[j][k] }
+      }
+    }
+
     for k in 0..lanes { column[i][k] &= other[i][k] }
   }
 }
 
 pub simd fn subtract(edit column: [Vector], other: [Vector]) {
   require other.size == column.size
+  claim every part: Size {
+    has_part(column, part) == (has_part(old column, part) and not has_part(other, part))
+  }
 
   for i in 0..column.size {
     for k in 0..lanes { column[i][k] &= ~other[i][k] }

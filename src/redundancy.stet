@@ -27,6 +27,13 @@ spec fn is_simpler_twin(index: Index, twin: [Size], combination: [Size]) -> Bool
     and index.implies(combination, twin)
 }
 
+spec fn is_equal_twin(index: Index, twin: [Size], combination: [Size]) -> Bool {
+  twin != combination
+    and twin.size == combination.size
+    and index.implies(twin, combination)
+    and index.implies(combination, twin)
+}
+
 // What the proofs here assume: the index is consistent, and a finding has its true counts.
 pub spec fn is_genuine(index: Index, combination: [Size], counts: Counts) -> Bool {
   index.is_consistent()
@@ -70,11 +77,22 @@ pub fn offer_unless_redundant(index: Index, edit ranking: Ranking, take findings
 // Lists the other combinations that are just as short as a finding and select exactly its parts, in
 // the order of ties. The finding mustn't have a simpler twin.
 pub fn equal_twins(index: Index, finding: Finding) -> List<Combination> {
+  claim if is_genuine(index, finding.combination, finding.counts) {
+    every twin in result { is_equal_twin(index, twin, finding.combination) }
+  }
+
   (combination, counts) = (finding.combination, finding.counts)
   candidates = covering_failures(index, finding)
   joined = index.count(candidates.map(other => combination + [other]))
   var covering = List<Size>()
   for i, other in candidates {
+    invariant if is_genuine(index, combination, counts) {
+      every term in covering {
+        term < index.circumstances.size and index.implies(combination, [term])
+      }
+    }
+
+    proof compares_extension(index, finding, other, joined[i])
     if joined[i] == counts { covering.push(other) }
   }
 
@@ -82,6 +100,11 @@ pub fn equal_twins(index: Index, finding: Finding) -> List<Combination> {
     .filter(rival => rival != combination and has_no_other_failure(index, rival, combination))
   var twins = List<Combination>()
   for i, rival_counts in index.count(rivals) {
+    invariant if is_genuine(index, combination, counts) {
+      every twin in twins { is_equal_twin(index, twin, combination) }
+    }
+
+    proof compares_equal_rival(index, finding, covering, rivals[i], rival_counts)
     if rival_counts == counts { twins.push(rivals[i]) }
   }
 

@@ -22,7 +22,7 @@ pub data Packed { planes: Planes, terms: List<Term>, part_counts: List<u32> }
 // parts have been set aside, `left` has a bit for each of the others, and only those are counted.
 pub data PackedBlock { attributes: Frozen<List<Packed>>, left: List<Vector>? = none }
 
-spec fn PackedBlock.is_left(self, part: Int) -> Bool {
+pub spec fn PackedBlock.is_left(self, part: Int) -> Bool {
   if @left is some(left) { has_part(left, part) } else { true }
 }
 
@@ -145,6 +145,15 @@ fn Table.count_share(self, blocks: [PackedBlock], combinations: [Terms]) -> List
 
 // Sets aside the parts that have all these terms, and returns how many each circumstance has lost.
 pub fn Table.set_aside(edit self, terms: [Term]) -> List<Size> {
+  // No other part goes, so none goes for a missing value, and none that has gone comes back.
+  claim @blocks.size == (old @blocks).size and every number, block in old @blocks {
+    identical(@blocks[number].attributes, block.attributes)
+      and every part in 0..length_of(block) * vector_bits {
+        @blocks[number].is_left(part)
+          == (block.is_left(part) and not (old self).has_all(block, part, terms))
+      }
+  }
+
   selected = parallel.map(@blocks, block => {
     var counter = Counter(self)
     counter.select(block, terms)
@@ -152,12 +161,30 @@ pub fn Table.set_aside(edit self, terms: [Term]) -> List<Size> {
 
   lost = @count_circumstances(selected)
   for number, edit block in @blocks {
-    var left = block.left.take() else List.filled(selected[number].size, all_bits)
-    planes.subtract(edit left, selected[number])
-    block.left = left
+    invariant @blocks.size == selected.size and every i, earlier in old @blocks {
+      if i < number {
+        @blocks[i].has_lost(selected[i], earlier)
+      } else {
+        identical(@blocks[i], earlier)
+      }
+    }
+
+    block.set_aside(selected[number])
   }
 
   lost
+}
+
+fn PackedBlock.set_aside(edit self, selected: [Vector]) {
+  claim @has_lost(selected, old self)
+
+  var left = @left.take() else List.filled(selected.size, all_bits)
+  prove every part in 0..selected.size * vector_bits {
+    has_part(left, part) == (old self).is_left(part)
+  }
+
+  planes.subtract(edit left, selected)
+  @left = left
 }
 
 // Counts each circumstance's parts among some that are given as a column for each block.
@@ -239,7 +266,11 @@ inline fn Columns.make(edit self, term: Term, code: u32, planes: View, left: [Ve
     planes.select_code(edit column, code)
   }
 
-  if left is some(mask) { keep_shared(edit column, mask[..column.size]) }
+  if left is some(mask) {
+    own = mask[..column.size]
+    prove every part in 0..column.size * vector_bits { has_part(own, part) == has_part(mask, part) }
+    keep_shared(edit column, own)
+  }
 }
 
 inline fn Columns.part_of(self, term: Term, start: Size, length: Size) -> [Vector] {
@@ -393,13 +424,29 @@ inline fn Counter.count_in_tile(edit self, block: PackedBlock, start: Size, term
 
 // Returns the column of the parts that have all these terms.
 fn Counter.select(edit self, block: PackedBlock, terms: [Term]) -> List<Vector> {
+  claim result.size == length_of(block) and every part in 0..result.size * vector_bits {
+    has_part(result, part) == (old @table).has_all(block, part, terms)
+  }
+
   @set_codes(block.attributes)
   length = length_of(block)
   var selected = List<Vector>()
   while selected.size < length {
+    invariant identical(@table, old @table) and @has_codes_of(block.attributes)
+    invariant selected.size <= length and every part in 0..selected.size * vector_bits {
+      has_part(selected, part) == @table.has_all(block, part, terms)
+    }
+
     @columns.reset(min(tile_length, length - selected.size))
     var tile = List.filled(@columns.length, all_bits)
-    for term in terms {
+    for done, term in terms {
+      invariant identical(@table, old @table) and @is_in_tile(block, selected.size)
+      invariant tile.size == @columns.length and selected.size + tile.size <= length
+      invariant every part in 0..tile.size * vector_bits {
+        has_part(tile, part)
+          == @table.has_all(block, selected.size * vector_bits + part, terms[..done])
+      }
+
       @unpack(block, selected.size, term)
       keep_shared(edit tile, @columns.part_of(term, 0, @columns.length))
     }

@@ -333,6 +333,31 @@ proof fn compares_rival(index: Index, finding: Finding, rival: [Size], counts: C
   }
 }
 
+proof fn compares_equal_rival(
+  index: Index,
+  finding: Finding,
+  covering: [Size],
+  rival: [Size],
+  counts: Counts,
+) {
+  spec combination = finding.combination
+
+  require is_choice(rival, covering),
+    rival.size == combination.size,
+    index.are_direct_counts(rival, counts)
+  require not is_genuine(index, combination, finding.counts) or every term in covering {
+    term < index.circumstances.size and index.implies(combination, [term])
+  }
+
+  claim if is_genuine(index, combination, finding.counts) and counts == finding.counts {
+    index.implies(rival, combination) and index.implies(combination, rival)
+  } by {
+    chooses_members(rival, covering)
+    index.implies_each(combination, rival)
+    index.compares_counts(combination, finding.counts, rival, counts)
+  }
+}
+
 proof fn compares_singles(index: Index, finding: Finding, covering: [Size]) {
   spec combination = finding.combination
 

@@ -16,6 +16,12 @@ spec fn Table.are_counts_in(
     and every i, terms in combinations { counts[i] == blocks.sum(block => @parts_in(block, terms)) }
 }
 
+spec fn PackedBlock.has_lost(self, selected: [Vector], earlier: PackedBlock) -> Bool {
+  identical(@attributes, earlier.attributes) and every part in 0..selected.size * vector_bits {
+    @is_left(part) == (earlier.is_left(part) and not has_part(selected, part))
+  }
+}
+
 spec fn Columns.is_made(self, term: Term) -> Bool { term < @offsets.size and @offsets[term] != 0 }
 
 spec fn Columns.column(self, term: Term) -> [Vector] {
