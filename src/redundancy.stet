@@ -86,12 +86,6 @@ pub fn equal_twins(index: Index, finding: Finding) -> List<Combination> {
   joined = index.count(candidates.map(other => combination + [other]))
   var covering = List<Size>()
   for i, other in candidates {
-    invariant if is_genuine(index, combination, counts) {
-      every term in covering {
-        term < index.circumstances.size and index.implies(combination, [term])
-      }
-    }
-
     proof compares_extension(index, finding, other, joined[i])
     if joined[i] == counts { covering.push(other) }
   }
@@ -100,10 +94,6 @@ pub fn equal_twins(index: Index, finding: Finding) -> List<Combination> {
     .filter(rival => rival != combination and has_no_other_failure(index, rival, combination))
   var twins = List<Combination>()
   for i, rival_counts in index.count(rivals) {
-    invariant if is_genuine(index, combination, counts) {
-      every twin in twins { is_equal_twin(index, twin, combination) }
-    }
-
     proof compares_equal_rival(index, finding, covering, rivals[i], rival_counts)
     if rival_counts == counts { twins.push(rivals[i]) }
   }

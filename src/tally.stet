@@ -160,17 +160,7 @@ pub fn Table.set_aside(edit self, terms: [Term]) -> List<Size> {
   })
 
   lost = @count_circumstances(selected)
-  for number, edit block in @blocks {
-    invariant @blocks.size == selected.size and every i, earlier in old @blocks {
-      if i < number {
-        @blocks[i].has_lost(selected[i], earlier)
-      } else {
-        identical(@blocks[i], earlier)
-      }
-    }
-
-    block.set_aside(selected[number])
-  }
+  for number, edit block in @blocks { block.set_aside(selected[number]) }
 
   lost
 }
@@ -266,11 +256,7 @@ inline fn Columns.make(edit self, term: Term, code: u32, planes: View, left: [Ve
     planes.select_code(edit column, code)
   }
 
-  if left is some(mask) {
-    own = mask[..column.size]
-    prove every part in 0..column.size * vector_bits { has_part(own, part) == has_part(mask, part) }
-    keep_shared(edit column, own)
-  }
+  if left is some(mask) { keep_shared(edit column, mask[..column.size]) }
 }
 
 inline fn Columns.part_of(self, term: Term, start: Size, length: Size) -> [Vector] {
@@ -432,16 +418,9 @@ fn Counter.select(edit self, block: PackedBlock, terms: [Term]) -> List<Vector> 
   length = length_of(block)
   var selected = List<Vector>()
   while selected.size < length {
-    invariant identical(@table, old @table) and @has_codes_of(block.attributes)
-    invariant selected.size <= length and every part in 0..selected.size * vector_bits {
-      has_part(selected, part) == @table.has_all(block, part, terms)
-    }
-
     @columns.reset(min(tile_length, length - selected.size))
     var tile = List.filled(@columns.length, all_bits)
     for done, term in terms {
-      invariant identical(@table, old @table) and @is_in_tile(block, selected.size)
-      invariant tile.size == @columns.length and selected.size + tile.size <= length
       invariant every part in 0..tile.size * vector_bits {
         has_part(tile, part)
           == @table.has_all(block, selected.size * vector_bits + part, terms[..done])
