@@ -1,7 +1,9 @@
 # Notes
 
 ## Open questions
-None.
+- **Is half a minute too long for ten causes in the hardest files?** Each cause takes a search of its
+  own, so rule 10 holds where one search takes about a second or less, as it does for a year's parts.
+  Five million parts with 20 columns of 10 random values take 30 to 50 s (README.md, "Speed").
 
 ## Rules that must always hold
 1. Every count in the report is what I'd get by counting the parts myself.
