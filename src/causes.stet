@@ -29,6 +29,13 @@ pub fn find(whole: Index, goal: Goal) -> Breakdown {
   claim result.causes.sum(cause => cause.finding.counts.passed) + result.unexplained.passed
     == whole.total.passed
 
+  claim every i, cause in result.causes {
+    result.causes[..i].sum(earlier => earlier.finding.counts.failed) + cause.among.failed
+        == whole.total.failed
+      and result.causes[..i].sum(earlier => earlier.finding.counts.passed) + cause.among.passed
+        == whole.total.passed
+  }
+
   claim every cause in result.causes { qualifies(cause.finding.counts, goal.minimum, cause.among) }
   claim every cause in result.causes {
     has_rest(whole, cause.finding.combination, cause.finding.counts, cause.shared)
