@@ -1,9 +1,10 @@
 # Notes
 
 ## Open questions
-- **Is half a minute too long for ten causes in the hardest files?** Each cause takes a search of its
-  own, so rule 10 holds where one search takes about a second or less, as it does for a year's parts.
-  Five million parts with 20 columns of 10 random values take 30 to 50 s (README.md, "Speed").
+- **Should a mistake in a skipped row still refuse the file?** It does, even if it's only an unknown
+  result, since rule 6 outranks rule 11. A file of just the chosen parts would get a report.
+- **Should `--only` count blank rows as "other parts"?** It doesn't, because of rule 7. They stay under
+  "Left out", so that line can be higher than it is for a file of just the chosen parts.
 
 ## Rules that must always hold
 1. Every count in the report is what I'd get by counting the parts myself.
@@ -17,9 +18,12 @@
    whatever the options, and however large the file.
 8. Each cause, with its strength and comparisons, is the first finding that I'd get by deleting the
    earlier causes' rows from the file and running again with the same options, less `--causes`.
-9. With `--causes`, every part with a result is in exactly one row of the last table, so its failures
-   and parts add up to the summary's.
-10. Five million parts with ten causes take only seconds, and no records are copied.
+9. With `--causes`, every part with a result is in exactly one row of the last table, unless `--only`
+   skips it, so its failures and parts add up to the summary's.
+10. A file like a year's five million parts takes only seconds, with ten causes or with `--only`, and
+    no records are copied. Half a minute for ten causes is fine if one search takes several seconds.
+11. With `--only`, each finding and cause, with its counts, is what I'd get from a file of just the
+    chosen parts.
 
 ## Other rules
 - Strength is the G statistic, and findings are ranked by it.
@@ -31,6 +35,11 @@
   under "shared with earlier causes".
 - `Stopped at --top 1000.` and `cause 1000` have no comma, as an option and a finding's number don't.
 - The warning about chance assumes that parts fail independently.
+- `--only lot=NA` and `--only lot=` choose no parts, by rule 2. With `--not-missing NA`, the first does.
+- The "Only" line has the file's own names for its columns, in the file's order.
+- `--only` gives a column twice if two names lead to the same one, even with the same value. So
+  `machine` and `MACHINE` are only allowed together if the file has both.
+- A column that `--only` names still counts towards the warning about chance, unless it's ignored.
 - Spaces around a cell, a column's name or an option's word don't matter. Values are otherwise
   compared exactly, as text, so `m1` isn't `M1`, `7` isn't `7.0`, and measurements aren't grouped
   into ranges. A quoted cell's spaces have to be inside its quotes, or the file is bad data.
@@ -43,7 +52,8 @@
 - Repeated serial numbers are separate parts, and a last row with no line ending is accepted.
 - A column with no name isn't searched.
 - The separator has to be one that gives a column of results. If several do, it's guessed from the
-  first rows that aren't blank. It's chosen once, and setting a cause's parts aside doesn't change it.
+  first rows that aren't blank. It's chosen once, and neither `--only` nor setting a cause's parts
+  aside changes it.
 - A row with too many or too few cells, or a repeated column name, makes the whole file bad data.
 - Parts with no result are ignored in deciding whether two combinations select the same parts.
 - Of equally strong findings, the shorter comes first, and then the one whose columns and values do.
