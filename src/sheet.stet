@@ -3,7 +3,7 @@
 import csv
 import unicode
 import csv/split
-import ./vocabulary { Outcome, Vocabulary, Word }
+import ./vocabulary { Outcome, Vocabulary, Word, is_blank }
 
 const min_chunk_rows = 4096
 const max_chunk_rows = 64_000
@@ -14,11 +14,15 @@ const rows_to_be_sure = 32  // The separator is guessed from the first 20.
 const separators: List<csv.Separator> = [',', ';', '\t', '|']
 const line_endings = ascii_set("\r\n")
 
+// A part is only chosen if it has this value in this column.
+pub data Wanted { column: Word, value: Word }
+
 // How to read a file. Every column with a name is an attribute, such as the machine or the shift,
 // unless it's the result or is ignored.
 pub data Layout {
   result: Word = "result",
   ignored: List<Word> = [],
+  only: List<Wanted> = [],
   vocabulary: Vocabulary = Vocabulary {},
 }
 
@@ -26,6 +30,8 @@ pub type Problem =
   | no_header
   | no_such_column(Text)
   | no_attributes
+  | chosen_twice(Text)
+  | chosen_by_result(Text)
   | bad_row(line: Size, kind: csv.ErrorKind)
   | unknown_result(line: Size, word: Text)
 
@@ -34,6 +40,8 @@ pub fn Problem.message(self) -> Text {
     :no_header => "the input is empty"
     :no_such_column(name) => "no column is named \"{name}\""
     :no_attributes => "there are no columns of circumstances to search"
+    :chosen_twice(name) => "--only can't be given the column \"{name}\" twice"
+    :chosen_by_result(name) => "--only can't be given \"{name}\", which is the column of results"
     :bad_row(line, kind) => "line {line}: {kind.message()}"
     :unknown_result(line, word) =>
       "line {line}: unknown result \"{word}\" (name it with --pass, --fail or --missing)"
@@ -43,8 +51,12 @@ pub fn Problem.message(self) -> Text {
 // An attribute's name, and which cell of each row holds it.
 pub data Heading { name: Text, cell: Size }
 
+// What's wanted of a column, once it has been found. It needn't be an attribute.
+pub data Choice { name: Text, cell: Size, value: Text }
+
 pub type Header {
   pub readonly headings: List<Heading>,
+  pub readonly choices: List<Choice>,  // in the order of their columns
   pub readonly vocabulary: Vocabulary,
   pub readonly separator: csv.Separator,
   pub readonly cell_count: Size,
@@ -57,6 +69,7 @@ fn Header.read(text: Str, layout: Layout) -> Header {
   names = column_names(text, separator)
   result_cell = find_column(names, layout.result)
   ignored = layout.ignored.map(name => find_column(names, name))
+  choices = find_choices(names, result_cell, layout.only)
   var headings = List<Heading>()
   for cell, name in names {
     if cell == result_cell or ignored.has(cell) or name.is_empty() { continue }
@@ -66,6 +79,7 @@ fn Header.read(text: Str, layout: Layout) -> Header {
   if headings.is_empty() { fail Problem.no_attributes }
   Header {
     headings,
+    choices,
     vocabulary: layout.vocabulary,
     separator,
     cell_count: names.size,
@@ -172,6 +186,28 @@ fn find_column(names: [Text], wanted: Str) -> Size {
   names.find_where(name => name == wanted)
     else names.find_where(name => name.equals_no_case_ascii(wanted))
     else fail Problem.no_such_column(wanted)
+}
+
+fn find_choices(names: [Text], result_cell: Size, only: [Wanted]) -> List<Choice> {
+  var choices = List<Choice>()
+  for wanted in only {
+    cell = find_column(names, wanted.column)
+    if cell == result_cell { fail Problem.chosen_by_result(names[cell]) }
+    if choices.any(choice => choice.cell == cell) { fail Problem.chosen_twice(names[cell]) }
+    choices.push(Choice { name: names[cell], cell, value: wanted.value })
+  }
+
+  choices.sorted_by(choice => choice.cell)
+}
+
+pub fn Choice.matches(self, cell: Str, vocabulary: Vocabulary) -> Bool {
+  vocabulary.value(cell) == @value
+}
+
+// Whether a row is a part that isn't chosen. A blank row is no part, so it's left out as usual.
+pub fn Header.skips(self, cells: [Text]) -> Bool {
+  @choices.any(choice => not choice.matches(cells[choice.cell], @vocabulary))
+    and not cells.all(cell => is_blank(cell))
 }
 
 // Returns where the rows after a valid first row begin. Empty lines may come before it.

@@ -150,3 +150,38 @@ test "blank rows never change how a header is read" {
     if Header.of_head(lines[..end].join(""), Layout {}) is some(early) { expect early == header }
   }
 }
+
+fn header_choosing(text: Str, only: [(Word, Word)]) -> Header {
+  wanted = only.map(((column, value)) => Wanted { column, value })
+  Header.read(text, Layout { ignored: ["id"], only: wanted })
+}
+
+test "choices have the file's own names and order, and may be of an ignored column" {
+  header = header_choosing("id, Lot ,result,lot\n", [("lot", "c"), ("LOT", "b"), ("ID", "a")])
+  expect header.choices == [
+    Choice { name: "id", cell: 0, value: "a" },
+    Choice { name: "Lot", cell: 1, value: "b" },
+    Choice { name: "lot", cell: 3, value: "c" },
+  ]
+}
+
+test "a choice needs a column of its own, which isn't the result's" {
+  text = "id,lot,Result\n"
+  expect header_choosing(text, [("oven", "a")]) fails :no_such_column("oven")
+  expect header_choosing(text, [("lot", "a"), ("LOT", "a")]) fails :chosen_twice("lot")
+  expect header_choosing(text, [("RESULT", "fail")]) fails :chosen_by_result("Result")
+  expect header_choosing("id,result,Result\n", [("Result", "a")]).choices[0].cell == 2
+}
+
+test "a part is skipped unless it has every value, in its own case" {
+  header = header_choosing("id,lot,result\n", [("id", "a"), ("lot", "L1")])
+  expect not header.skips([" a", "L1\u{a0}", ""])
+  expect header.skips(["a", each("l1", "L10", "L", ""), "fail"])
+  expect header.skips(["b", "L1", "fail"]) and header.skips(["", "", "?"])
+}
+
+test "missing information is never chosen, and a blank row is never skipped" {
+  gap: Word = each("", "NA")
+  header = header_choosing("id,lot,result\n", [("lot", gap)])
+  expect header.skips(["a", gap, "fail"]) and not header.skips(["", " ", ""])
+}
