@@ -29,7 +29,7 @@ pub data Coded {
   is_crowded: Bool,
 }
 
-pub data Block { attributes: List<Coded>, counts: Counts, without_result: Size }
+pub data Block { attributes: List<Coded>, counts: Counts, without_result: Size, skipped: Size }
 
 // Equal values have the same fingerprint, and others rarely do. No answer depends on that.
 pub fn fingerprint(value: Str) -> u64 {
@@ -152,6 +152,7 @@ fn Coder.finish(take self) -> Coded {
 pub const no_result: u32 = 0
 pub const passed: u32 = 1
 pub const failed: u32 = 2
+pub const not_chosen: u32 = 3  // The part is skipped, whatever its result is.
 
 pub fn outcome_code(outcome: Outcome?) -> u32 {
   claim (result == no_result) == (outcome is none) and (result == failed) == (outcome == :failed)
@@ -169,6 +170,7 @@ pub type Builder {
   pub coders: List<Coder>,
   counts: Counts = Counts {},
   without_result: Size = 0,
+  skipped: Size = 0,
 }
 
 // There's a shortlist for each attribute.
@@ -188,27 +190,33 @@ pub simd fn Builder.rows_without_values(self) -> List<u8> {
   rows_with(merged, 0)
 }
 
+inline fn Builder.rows_so_far(self) -> Int { @counts.parts() + @without_result + @skipped }
+
 pub fn Builder.end_batch(edit self, row_count: Size) {
   claim all_follow(@coders, old @coders)
 
-  // Each row is counted once, and one with no result is neither a pass nor a failure.
+  // Each row is counted once, and one that's skipped or has no result is no pass and no failure.
   spec outcomes = (old @outcomes)[..min(row_count, batch_size)]
   claim @counts.failed == old @counts.failed + outcomes.count(outcome => outcome == failed)
   claim @without_result == old @without_result + outcomes.count(outcome => outcome == no_result)
-  claim @counts.parts() + @without_result == (old @counts).parts() + old @without_result + row_count
+  claim @skipped == old @skipped + outcomes.count(outcome => outcome == not_chosen)
+  claim @rows_so_far() == (old self).rows_so_far() + row_count
 
-  // The planes get each row's code, or 0 if it has no result.
+  // The planes get each row's code, or 0 if it's skipped or has no result.
   claim every i, earlier in old @coders { @coders[i].has_added(outcomes, earlier) }
 
   @outcomes[row_count..].fill(no_result)
   prove @outcomes[..] == outcomes + @outcomes[row_count..]
 
-  // A row with no result keeps its place in the planes, and has no values there.
+  // Such a row keeps its place in the planes, and has no values there.
   left_out = rows_with(@outcomes, no_result)
+  skipped_rows = rows_with(@outcomes, not_chosen)
   failed_rows = rows_with(@outcomes, failed)
   @counts.failed += failed_rows.size
-  @counts.passed += batch_size - failed_rows.size - left_out.size
+  @counts.passed += batch_size - failed_rows.size - left_out.size - skipped_rows.size
   @without_result += left_out.size - (batch_size - row_count)
+  @skipped += skipped_rows.size
+  rows_so_far = @rows_so_far()
   for done, edit coder in @coders {
     invariant every i, earlier in old @coders {
       if i < done {
@@ -219,7 +227,8 @@ pub fn Builder.end_batch(edit self, row_count: Size) {
     }
 
     zero_rows(edit coder.batch, left_out)
-    coder.end_batch(failed_rows, @counts.parts() + @without_result)
+    zero_rows(edit coder.batch, skipped_rows)
+    coder.end_batch(failed_rows, rows_so_far)
   }
 }
 
@@ -233,7 +242,8 @@ inline fn zero_rows(edit batch: Batch, rows: [u8]) {
 
 spec fn Coder.has_added(self, outcomes: [u32], earlier: Coder) -> Bool {
   (earlier.is_crowded or @has_packed_batch(earlier)) and every row, code in @batch {
-    code == if row < outcomes.size and outcomes[row] != no_result { earlier.batch[row] } else { 0 }
+    is_counted = row < outcomes.size and outcomes[row] != no_result and outcomes[row] != not_chosen
+    code == if is_counted { earlier.batch[row] } else { 0 }
   }
 }
 
@@ -271,8 +281,8 @@ spec fn lists_rows(rows: [u8], outcomes: [u32], outcome: u32) -> Bool {
 }
 
 pub fn Builder.finish(take self) -> Block {
-  Builder { coders, counts, without_result, .. } = take self
+  Builder { coders, counts, without_result, skipped, .. } = take self
   var attributes = List<Coded>()
   for coder in take coders { attributes.push(coder.finish()) }
-  Block { attributes, counts, without_result }
+  Block { attributes, counts, without_result, skipped }
 }

@@ -27,8 +27,9 @@ pub data Attribute {
 pub data Circumstance { attribute: Size, value: Text, counts: Counts }
 
 // Circumstances are in order of attribute and then of value, whatever order the rows came in. A
-// part with no result is counted in `without_result`, and nowhere else. One that's been set
-// aside is in no column, no circumstance's counts and not the total.
+// part that isn't chosen is counted in `skipped`, and a chosen one with no result in
+// `without_result`, and nowhere else. One that's been set aside is in no column, no circumstance's
+// counts and not the total.
 pub data Index {
   attributes: List<Attribute>,
   circumstances: List<Circumstance>,
@@ -37,6 +38,7 @@ pub data Index {
   table: Table,
   total: Counts,
   without_result: Size,
+  skipped: Size,
 }
 
 // A circumstance that's below the minimum is left out, since no combination with it could meet it.
@@ -92,6 +94,7 @@ pub fn Index.build(headings: [Heading], take blocks: List<Block>, minimum: Minim
     table,
     total,
     without_result,
+    skipped: blocks.sum(block => block.skipped),
   }
 }
 

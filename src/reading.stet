@@ -217,12 +217,13 @@ fn is_incomplete(block: Block, shortlists: [Shortlist]) -> Bool {
 fn read_rows(sheet: Sheet, chunk: Size, shortlists: [Shortlist]) -> Block {
   var builder = Builder(shortlists), row = 0
   sheet.each_row(chunk, (outcome, cells) => {
-    builder.outcomes[row] = outcome_code(outcome)
+    code = if sheet.header.skips(cells) { block.not_chosen } else { outcome_code(outcome) }
+    builder.outcomes[row] = code
     for attribute, heading in sheet.header.headings {
       value = sheet.header.vocabulary.value(cells[heading.cell])
       edit coder = builder.coders[attribute]
       coder.batch[row] = coder.code_of(value)
-      if coder.is_crowded and outcome == :failed { coder.note_failure(value) }
+      if coder.is_crowded and code == block.failed { coder.note_failure(value) }
     }
 
     row += 1

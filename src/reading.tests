@@ -1,7 +1,7 @@
 import system { FakeDisk }
 import ./counts { Counts }
-import ./samples { BlankResult, Export }
-import ./sheet { Layout }
+import ./samples { BlankResult, Export, Pick }
+import ./sheet { Layout, Wanted }
 
 // Each part has its own serial number, except that every `repeat_every`th is called "again".
 fn serials(part_count: Size, repeat_every: Size) -> Text {
@@ -51,6 +51,24 @@ test "a shortlist can have more values than would crowd a chunk" {
   expect parts_with(blocks, each("0", "2999")) == 1
 }
 
+test "parts can be chosen by a crowded column, whether or not it's ignored" {
+  text = serials(9000, 1000)
+  only: List<Wanted> = [Wanted { column: "serial", value: "again" }]
+  layout = Layout { ignored: if each(false, true) { ["serial"] } else { [] }, only }
+  blocks = read_blocks(Sheet.open(text, layout, text.size / 16), 9)
+  expect blocks.sum(block => block.counts.failed) == 9
+  expect blocks.sum(block => block.skipped) == 9000 - 9
+  expect blocks.sum(block => block.attributes[0].known) == 9
+}
+
+test "a skipped part's failure doesn't put its value on a shortlist" {
+  text = serials(9000, 1000)
+  layout = Layout { only: [Wanted { column: "shift", value: "0" }] }
+  sheet = Sheet.open(text, layout, text.size / 16)
+  expect parts_with(read_blocks(sheet, 3), "again") == 3
+  expect read_blocks(sheet, 4).all(block => block.attributes[0].is_crowded)
+}
+
 fn scan_bytes(sheet: Sheet, shortlists: [Shortlist], rows: [u8], piece_size: Size) -> Block? {
   scan(sheet.header, shortlists, rows.size, piece_size, (at, edit into) => {
     into.copy_from(rows[at..at + into.size])
@@ -58,7 +76,7 @@ fn scan_bytes(sheet: Sheet, shortlists: [Shortlist], rows: [u8], piece_size: Siz
 }
 
 // What a block says, apart from where its batches were padded.
-fn contents(block: Block) -> (Counts, Size, List<(Size, List<u64>, List<Text>)>) {
+fn contents(block: Block) -> (Counts, Size, Size, List<(Size, List<u64>, List<Text>)>) {
   attributes = block.attributes.map(coded => {
     var failures = coded.failed_codes.list()
       .filter(code => code != 0)
@@ -69,7 +87,7 @@ fn contents(block: Block) -> (Counts, Size, List<(Size, List<u64>, List<Text>)>)
     (coded.known, failures, codes.map(code => coded.values[code - 1]))
   })
 
-  (block.counts, block.without_result, attributes)
+  (block.counts, block.without_result, block.skipped, attributes)
 }
 
 type PieceSize = Int where 1 <= it <= 30_000
@@ -81,9 +99,11 @@ test "the scanner reads what the CSV library does" (
   blank: BlankResult,
   blank_places: [u16; 2],
   blank_run: u8?,
+  pick: Pick,
 ) {
   text = export.with_blank_rows(blank_places, Int(blank_run else 0), false)
-  layout = Layout { ignored: export.ignored(), vocabulary: blank.vocabulary() }
+  only = if each(false, true) { export.only(pick) } else { [] }
+  layout = Layout { ignored: export.ignored(), only, vocabulary: blank.vocabulary() }
   sheet = Sheet.open(text, layout, text.size)
   shortlist: Shortlist = if has_shortlist {
     Set.of([fingerprint("again"), fingerprint("x")])
@@ -105,9 +125,14 @@ test "the scanner reads what the CSV library does" (
 
 const damages: List<Text> = ["\"", ",", ";", "\n", "\r", "\r\n", "", " ", "z"]
 
-test "the scanner accepts no damage that the CSV library refuses" (export: Export, from_end: u8) {
+test "the scanner accepts no damage that the CSV library refuses" (
+  export: Export,
+  from_end: u8,
+  pick: Pick,
+) {
   whole = export.text()
-  layout = Layout { ignored: export.ignored() }
+  only = if each(false, true) { export.only(pick) } else { [] }
+  layout = Layout { ignored: export.ignored(), only }
   sheet = Sheet.open(whole, layout, whole.size)
   if sheet.chunk_count() == 0 { return }
 

@@ -1,5 +1,8 @@
 // Generates CSV files that are written in every way that the format allows.
+import csv
 import random
+import unicode
+import ./sheet { Wanted }
 import ./vocabulary { Vocabulary, Word }
 
 pub type Kind = short | medium | long | odd | serial | many | ignored
@@ -53,6 +56,26 @@ const results: List<Text> = ["pass", "pass", "pass", "fail", "fail", " FAIL", "\
 
 pub fn Export.ignored(self) -> List<Word> {
   [1, 2].filter(i => @kinds[i] == :ignored).map(i => "c{i}")
+}
+
+// Chooses by the cells of one of its rows, so that some parts usually match.
+pub data Pick { row: u16, columns: [Bool; 3] }
+
+pub fn Export.only(self, pick: Pick) -> List<Wanted> {
+  text = @text()
+  lines = text.lines().filter(line => not line.is_empty())
+  cells = @cells_of(lines[Int(pick.row) % lines.size])
+  [0, 1, 2].filter(i => pick.columns[i]).map(i => Wanted { column: "c{i}", value: cells[i] })
+}
+
+// Returns what a line has in the columns c0, c1 and c2.
+fn Export.cells_of(self, line: Str) -> List<Word> {
+  text = "\n{line}"  // Otherwise a byte-order mark would be dropped.
+  var reader = csv.reader(text, csv.Separator(separators[@separator].bytes[0]))
+  _ = reader.next() catch _ { panic("an export is valid") }
+  var cells: List<Word> = reader.row.map(cell => unicode.trim(cell))
+  cells.remove(@result_cell)
+  cells
 }
 
 pub type BlankResult = left_out | passes | fails_inspection

@@ -10,7 +10,7 @@ import ./block { Block, Builder, Coder, Shortlist, all_follow, outcome_code, row
 import ./cells { Cache, Cutter, RowStarts, Stop, Suspects, find_lines }
 import ./keys { Known, cell_at, is_known }
 import ./planes { Batch, batch_size }
-import ./sheet { Header }
+import ./sheet { Choice, Header }
 import ./short_cells { ShortCache }
 import ./vocabulary { Vocabulary, is_blank }
 
@@ -193,12 +193,26 @@ fn Scanner.read_batch(edit self, text: [u8], starts: [u32]) -> Bool {
   first_row = cursors[0]
   cursors[row_count..].fill(first_row)
   row_starts = cursors
+  var is_chosen = [true; batch_size]
   for field in 0..@fields.size {
+    if @header.choices.first_where(choice => choice.cell == field) is some(choice) {
+      if not keep_matching(edit is_chosen, choice, @header, text, cursors, edit @cell) {
+        return false
+      }
+    }
+
     if not @read_column(text, field, edit cursors) { return false }
   }
 
-  // A blank row has no outcome, whatever a blank in the column of results means.
-  if @header.vocabulary.has_blank_result() {
+  has_choices = not @header.choices.is_empty()
+  if has_choices {
+    for row, edit outcome in @builder.outcomes {
+      if not is_chosen[row] { outcome = block.not_chosen }
+    }
+  }
+
+  // A blank row has no outcome, whatever a blank in the column of results means, and isn't skipped.
+  if has_choices or @header.vocabulary.has_blank_result() {
     for row in @builder.rows_without_values() {
       if is_blank_row(text, row_starts[row], u8(@header.separator), edit @cell) {
         @builder.outcomes[row] = block.no_result
@@ -220,6 +234,25 @@ fn Scanner.read_batch(edit self, text: [u8], starts: [u32]) -> Bool {
 
   @builder.end_batch(row_count)
   proof stays_reliable(@fields, @header.vocabulary, coders, @builder.coders)
+  true
+}
+
+// Leaves a row chosen only if the cell at its cursor matches. Returns false if one can't be read.
+// It goes by the cells themselves, since a crowded or ignored column has no codes for its values.
+fn keep_matching(
+  edit is_chosen: [Bool; batch_size],
+  choice: Choice,
+  header: Header,
+  text: [u8],
+  cursors: Batch,
+  edit cell: Text,
+) -> Bool {
+  for row in 0..batch_size {
+    if not is_chosen[row] { continue }
+    _ = read_cell(text, cursors[row], u8(header.separator), edit cell) else return false
+    is_chosen[row] = choice.matches(cell, header.vocabulary)
+  }
+
   true
 }
 
