@@ -13,11 +13,12 @@ import ./index { Index }
 import ./reading
 import ./report
 import ./search { CombinationSize, Goal }
-import ./sheet { Header, Layout, Problem, Sheet }
+import ./sheet { Header, Layout, Problem, Sheet, Wanted }
 import ./vocabulary { Vocabulary, Word, is_blank }
 
 type Positive = Int where it >= 1
 type NotBlank = Text where not is_blank(it), "can't be blank, since a blank is always missing"
+type ColumnAndValue = Text where it.has('='), "has to be written as COLUMN=VALUE"
 
 // Finds the combinations of machine, shift, material and so on that are associated with defects.
 // FILE is CSV, with a header and a row for each inspected part. One column is the result, and each
@@ -43,6 +44,13 @@ type NotBlank = Text where not is_blank(it), "can't be blank, since a blank is a
 // unexplained rate.
 //
 // For example, to find up to three causes: badparts --causes --top 3 --ignore serial parts.csv
+//
+// --only chooses the parts that have a value in a column, and skips the others. The report is then
+// about the chosen parts, and says how many were skipped. It's split at the first =, and the column
+// may be an ignored one, but not the column of results. The value's case matters, and missing
+// information never matches. Repeat it for different columns, and a part must have all the values.
+//
+// For example, to look inside M03's nights: badparts --only machine=M03 --only shift=night parts.csv
 data Options {
   file: cli.FileOrDash?,          // the parts, which are otherwise read from standard input
   min_parts: Positive = 30,       // the fewest parts that a finding may have
@@ -50,6 +58,7 @@ data Options {
   max_size: CombinationSize = 4,  // the most circumstances to combine
   top: Positive = 10,             // how many findings or causes to print
   causes: Bool,                   // tell separate causes apart, and say where the failures are
+  only: List<ColumnAndValue>,     // choose the parts that have this value, and skip the others
   result: Text = "result",        // the column that has the results
   ignored: List<Text>,            // a column not to search
   failed: List<Text>,             // a result that means failure, in place of "fail"
@@ -60,6 +69,7 @@ data Options {
 
 Options is cli.Cli {
   file as "FILE",
+  only as "--only COLUMN=VALUE",
   result as "--result COLUMN",
   ignored as "--ignore COLUMN",
   failed as "--fail WORD",
@@ -84,7 +94,13 @@ fn Options.layout(self) -> Layout {
   if not @failed.is_empty() { vocabulary.failed = @failed.map(word_of) }
   if not @passed.is_empty() { vocabulary.passed = @passed.map(word_of) }
   vocabulary.missing.append(@missing.map(word_of))
-  Layout { result: word_of(@result), ignored: @ignored.map(word_of), vocabulary }
+  only = @only.map(option => wanted_by(option))
+  Layout { result: word_of(@result), ignored: @ignored.map(word_of), only, vocabulary }
+}
+
+fn wanted_by(option: ColumnAndValue) -> Wanted {
+  (column, some(value)) = option.cut('=') else panic("it has an =")
+  Wanted { column: word_of(column), value: word_of(value) }
 }
 
 fn word_of(option: Str) -> Word { unicode.trim(option) }
@@ -101,8 +117,11 @@ fn analyze(text: Str, layout: Layout, goal: Goal, by_cause: Bool = false) -> Tex
 
 fn report_on(header: Header, take blocks: List<Block>, goal: Goal, by_cause: Bool) -> Text {
   index = Index.build(header.headings, blocks, goal.minimum)
-  if by_cause { return report.write_causes(index, causes.find(index, goal)) }
-  report.write(index, search.strongest(index, goal), goal)
+  if by_cause {
+    return report.write_causes(index, header.choices, causes.find(index, goal))
+  }
+
+  report.write(index, header.choices, search.strongest(index, goal), goal)
 }
 
 // Returns none for a pipe or the like, and for a file that can't be opened.
@@ -118,6 +137,7 @@ fn open_file(path: Path?) -> io.File? {
 type NotUtf8 {}
 
 fn analyze_input(path: Path?, layout: Layout, goal: Goal, by_cause: Bool) -> Text {
+  layout.check_choices()
   file = open_file(path)
   if file is some(opened)
       and take reading.read_file(opened, layout, goal.minimum.failures) is some((header, blocks)) {
@@ -150,7 +170,10 @@ fn main() -> u8 {
     return match e {
       io.Error(error) => stop(:cannot_start, "{error}")
       NotUtf8(_) => stop(:invalid_data, "the input isn't UTF-8 text")
-      Problem(problem) => stop(:invalid_data, problem.message())
+      Problem(problem) => {
+        is_bad_option = problem is :chosen_twice(_) | :chosen_by_result(_)
+        stop(if is_bad_option { :cannot_start } else { :invalid_data }, problem.message())
+      }
     }
   }
 

@@ -86,7 +86,7 @@ test "a finding that the search miscounted is never printed" {
   if each(true, false) { counts.failed -= 1 } else { counts.passed -= 1 }
 
   sim.allow_panics(1)
-  output = tasks.isolated(() => report.write(index, findings, goal)) catch _ { "stopped" }
+  output = tasks.isolated(() => report.write(index, [], findings, goal)) catch _ { "stopped" }
   expect output == "stopped"
 }
 
@@ -514,12 +514,16 @@ test "lots that are too rare to search don't add up to a finding" {
 }
 
 // Tries the text as a file and from a pipe.
-fn expect_causes(options: Str, text: Str, expected: Str) {
+fn expect_report(options: Str, text: Str, expected: Str) {
   with_tool(() => {
     write_file("parts.csv", text)
-    expect run_command("--causes {options} parts.csv") == CommandResult { stdout: expected }
-    expect run_command("--causes {options}", input: text) == CommandResult { stdout: expected }
+    expect run_command("{options} parts.csv") == CommandResult { stdout: expected }
+    expect run_command(options, input: text) == CommandResult { stdout: expected }
   })
+}
+
+fn expect_causes(options: Str, text: Str, expected: Str) {
+  expect_report("--causes {options}", text, expected)
 }
 
 const few = "--min-parts 5 --min-failures 2"
@@ -812,5 +816,173 @@ test "a cause's twins and the line that stops can't send control characters" wit
     expect chance.ends_with("Stopped at a\u{fffd}=\u{fffd}, which could be chance.\n")
     twins = full_report("--causes", header + rows.repeat(20))
     expect twins.contains("   Same parts: b\u{fffd}=\u{fffd}\n") and not twins.contains("\u{1b}")
+  })
+}
+
+const worn_tool = "machine,tool,shift,result\n"
+  + "M1,T1,day,fail\n".repeat(7)
+  + "M1,T1,night,fail\n".repeat(6)
+  + "M1,T1,night,pass\n"
+  + "M1,T2,day,pass\n".repeat(11)
+  + "M1,T2,night,fail\n"
+  + "M1,T2,night,pass\n".repeat(10)
+  + "M1,T3,day,fail\n"
+  + "M1,T3,day,pass\n".repeat(10)
+  + "M1,T3,night,fail\n".repeat(7)
+  + "M1,T3,night,pass\n".repeat(2)
+  + "M2,T1,day,pass\n".repeat(12)
+  + "M2,T1,night,fail\n"
+  + "M2,T1,night,pass\n".repeat(11)
+  + "M2,T2,day,pass\n".repeat(10)
+  + "M2,T2,night,pass\n".repeat(9)
+  + "M2,T3,day,pass\n".repeat(9)
+  + "M2,T3,night,pass\n".repeat(11)
+
+test "--only looks inside one group of parts" with scenarios {
+  expected = """
+    56 parts, 22 failed (39.29%)
+    Only machine=M1: 63 other parts skipped
+
+    1. tool=T1
+       strength 24.2, 4.33 times the failure rate of all other parts
+                          failed  parts    rate
+       these parts            13     14  92.86%
+       with another tool       9     42  21.43%
+       all other parts         9     42  21.43%
+
+    2. tool=T1 + shift=day
+       strength 14.7, 3.27 times the failure rate of all other parts
+                           failed  parts     rate
+       these parts              7      7  100.00%
+       with another tool        1     22    4.55%
+       with another shift       6      7   85.71%
+       all other parts         15     49   30.61%
+
+    """
+  expect_report("--only machine=M1 --min-parts 5 --top 2", worn_tool, expected)
+}
+
+test "so it does with --causes" with scenarios {
+  expected = """
+    56 parts, 22 failed (39.29%)
+    Only machine=M1: 63 other parts skipped
+
+    1. tool=T1
+       strength 24.2, 4.33 times the failure rate of all other parts
+                          failed  parts    rate
+       these parts            13     14  92.86%
+       with another tool       9     42  21.43%
+       all other parts         9     42  21.43%
+
+    2. tool=T3 + shift=night
+       among the 42 parts that earlier causes leave
+       strength 19.0, 12.83 times the failure rate of all other parts
+                                   failed  parts    rate
+       these parts                      7      9  77.78%
+       with another tool                1     11   9.09%
+       with another shift               1     11   9.09%
+       all other parts                  2     33   6.06%
+       shared with earlier causes       0      0       -
+
+    Where the failures are
+                    failed  parts    rate  excess
+       cause 1          13     14  92.86%      12
+       cause 2           7      9  77.78%       6
+       unexplained       2     33   6.06%       -
+    Stopped, as no finding is left.
+
+    """
+  expect_report("--only machine=M1 --causes --min-parts 5", worn_tool, expected)
+}
+
+const nights = "machine,shift,lot,result\n"
+  + " M1 ,night,L1,fail\n"
+  + " M1 ,night,L1,pass\n"
+  + "M1,day,,fail\n"
+  + "M1,day,,pass\n".repeat(2)
+  + "M1,day,L1,pass\n".repeat(6)
+  + "M1,day,L2,\n"
+  + "M1,night,L1,\n"
+  + "M1,night,L1,fail\n".repeat(5)
+  + "M1,night,L2,fail\n"
+  + "M1,night,L2,pass\n".repeat(9)
+  + "M1,night,NA,fail\n"
+  + "M1,night,NA,pass\n"
+  + "M10,night,L1,pass\n"
+  + "M2,night,L1,\n"
+  + "M2,night,L2,fail\n".repeat(4)
+  + "M2,night,L2,pass\n".repeat(2)
+  + "m1,night,L1,pass\n".repeat(2)
+
+test "a part must have every value, and the summary goes by those that do" with scenarios {
+  expected = """
+    19 parts, 8 failed (42.11%)
+    Only machine=M1 + shift=night: 20 other parts skipped
+    Left out: 1 part with no result
+    Missing lot: 2 parts
+
+    1. lot=L1
+       strength 9.3, 5.14 times the failure rate of all other parts
+                         failed  parts    rate
+       these parts            6      7  85.71%
+       with another lot       1     10  10.00%
+       all other parts        2     12  16.67%
+       In a search this wide, this could be chance.
+
+    """
+  expect_report(`--only "SHIFT = night " --only machine=M1 --min-parts 5`, nights, expected)
+}
+
+const recipes = "recipe,machine,result\n"
+  + "heat=high,M1,fail\n".repeat(6)
+  + "heat=high,M1,pass\n"
+  + "heat=high,M2,fail\n"
+  + "heat=high,M2,pass\n".repeat(9)
+  + "heat=low,M2,fail\n"
+
+test "--only is split at the first =, and its column may be ignored" with scenarios {
+  expected = """
+    17 parts, 7 failed (41.18%)
+    Only recipe=heat=high: 1 other part skipped
+
+    1. machine=M1
+       strength 10.8, 8.57 times the failure rate of all other parts
+                             failed  parts    rate
+       these parts                6      7  85.71%
+       with another machine       1     10  10.00%
+       all other parts            1     10  10.00%
+
+    """
+  expect_report("--only recipe=heat=high --ignore recipe --min-parts 5", recipes, expected)
+}
+
+const three_parts = "machine,shift,result\n" + "M1,day,pass\n" + "M1,night,fail\n" + "M2,day,pass\n"
+
+test "it's no error if no part has the value" with scenarios {
+  expected = """
+    0 parts, 0 failed
+    Only machine=m1: 3 other parts skipped
+
+    No combination with at least 30 parts and 5 failures fails more often than the other parts.
+
+    """
+  expect_report("--only machine=m1", three_parts, expected)
+}
+
+test "--only needs an =, and a column of its own that isn't the result's" with scenarios {
+  twice = refusal(2, "--only can't be given the column \"machine\" twice")
+  of_results = refusal(2, "--only can't be given \"result\", which is the column of results")
+  with_tool(() => {
+    write_file("parts.csv", three_parts)
+    expect run_command("--only machine=M1 --only MACHINE=M2 parts.csv") == twice
+    expect run_command("--only {each("result", "Result")}=fail parts.csv") == of_results
+    expect run_command("--only oven=V1 parts.csv") == refusal(1, "no column is named \"oven\"")
+
+    bare = run_command("--only machine parts.csv")
+    expect bare.exit_code == 2 and bare.stdout == "" and bare.stderr.contains("COLUMN=VALUE")
+
+    // These are bad options whatever the input is.
+    expect run_command("--only machine=M1 --only machine=M1") == twice
+    expect run_command("--only result=fail") == of_results
   })
 }

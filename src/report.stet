@@ -9,12 +9,13 @@ import ./counts { Counts }
 import ./index { Index }
 import ./ranking { Combination, Finding }
 import ./search { Goal }
+import ./sheet { Choice }
 
-pub fn write(index: Index, findings: [Finding], goal: Goal) -> Text {
+pub fn write(index: Index, choices: [Choice], findings: [Finding], goal: Goal) -> Text {
   // Whatever the search did, no report is written with counts that aren't the parts' own.
   claim every finding in findings { index.are_direct_counts(finding.combination, finding.counts) }
 
-  var report = summary(index)
+  var report = summary(index, choices)
   differing = count_differing(index, findings)
   descriptions = parallel.filled_by(findings.size, i => describe(index, findings[i], differing[i]))
   for i, finding in findings {
@@ -34,8 +35,8 @@ pub fn write(index: Index, findings: [Finding], goal: Goal) -> Text {
   report
 }
 
-pub fn write_causes(index: Index, breakdown: Breakdown) -> Text {
-  var report = summary(index)
+pub fn write_causes(index: Index, choices: [Choice], breakdown: Breakdown) -> Text {
+  var report = summary(index, choices)
   for i, cause in breakdown.causes {
     report.add("\n{i + 1}. {describe_cause(index, cause, i == 0)}")
   }
@@ -55,10 +56,15 @@ pub fn write_causes(index: Index, breakdown: Breakdown) -> Text {
   }
 }
 
-fn summary(index: Index) -> Text {
+fn summary(index: Index, choices: [Choice]) -> Text {
   total = index.total
   var text = "{count_of(total.parts(), "part")}, {total.failed.with_commas()} failed"
   text.add(if total.parts() > 0 { " ({percent(total)})\n" } else { "\n" })
+  if not choices.is_empty() {
+    chosen = title_of(choices.map(choice => (choice.name[..], choice.value[..])))
+    text.add("Only {chosen}: {count_of(index.skipped, "other part")} skipped\n")
+  }
+
   if index.without_result > 0 {
     text.add("Left out: {count_of(index.without_result, "part")} with no result\n")
   }
@@ -123,12 +129,14 @@ fn tabulate(rows: [List<Text>]) -> Text {
 }
 
 fn title(index: Index, combination: Combination) -> Text {
-  names = combination.map(position => {
+  title_of(combination.map(position => {
     circumstance = index.circumstances[position]
-    "{index.attributes[circumstance.attribute].name}={circumstance.value}"
-  })
+    (index.attributes[circumstance.attribute].name[..], circumstance.value[..])
+  }))
+}
 
-  replace_control_chars(names.join(" + "))
+fn title_of(pairs: [(Str, Str)]) -> Text {
+  replace_control_chars(pairs.map(((name, value)) => "{name}={value}").join(" + "))
 }
 
 fn contrast(group: Counts, others: Counts) -> Text {

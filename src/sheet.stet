@@ -200,6 +200,14 @@ fn find_choices(names: [Text], result_cell: Size, only: [Wanted]) -> List<Choice
   choices.sorted_by(choice => choice.cell)
 }
 
+// Refuses the choices that no file could suit, without waiting for one. Whether names in different
+// cases are the same column depends on the header.
+pub fn Layout.check_choices(self) {
+  var names: List<Text> = [@result]
+  for wanted in @only { names.push(wanted.column) }
+  _ = find_choices(names, 0, @only)
+}
+
 pub fn Choice.matches(self, cell: Str, vocabulary: Vocabulary) -> Bool {
   vocabulary.value(cell) == @value
 }

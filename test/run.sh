@@ -48,3 +48,5 @@ expect_text out usage
 expect_text out '--not-missing WORD'
 expect_text out '#DIV/0!'
 expect_text out 'badparts --causes --top 3'
+expect_text out '--only COLUMN=VALUE'
+expect_text out 'badparts --only machine=M03'
