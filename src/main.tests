@@ -4,7 +4,7 @@ import sim
 import tasks
 import server/scenarios { CommandResult, run_command, start_command, write_file }
 import ./model { Factory }
-import ./samples { BlankResult, Export }
+import ./samples { BlankResult, Export, Pick }
 
 // M1 fails at night, and not otherwise.
 const sample = "machine,shift,result\n"
@@ -257,6 +257,22 @@ test "blank rows change nothing in a report but how many parts were left out" (
     expect split_left_out(analyze(padded, layout, loose_goal, by_cause))
       == (left_out + 3 * run, lines)
   }
+}
+
+test "nor do they count among the parts that --only skips" (
+  export: Export,
+  pick: Pick,
+  blank: BlankResult,
+  places: [u16; 3],
+  run: RunLength,
+  has_line_breaks: Bool,
+) {
+  set_time_limit(120s)
+  only = export.only(pick)
+  layout = Layout { ignored: export.ignored(), only, vocabulary: blank.vocabulary() }
+  padded = export.with_blank_rows(places, run, has_line_breaks)
+  (left_out, lines) = split_left_out(analyze(export.text(), layout, loose_goal))
+  expect split_left_out(analyze(padded, layout, loose_goal)) == (left_out + 3 * run, lines)
 }
 
 table Filler | written: Str | is_blank: Bool {
@@ -984,5 +1000,84 @@ test "--only needs an =, and a column of its own that isn't the result's" with s
     // These are bad options whatever the input is.
     expect run_command("--only machine=M1 --only machine=M1") == twice
     expect run_command("--only result=fail") == of_results
+  })
+}
+
+test "--only reports what a file of just the chosen parts would" (
+  export: Export,
+  pick: Pick,
+  blank: BlankResult,
+) {
+  set_time_limit(120s)
+  only = export.only(pick)
+  if only.is_empty() { return }
+
+  layout = Layout { ignored: export.ignored(), vocabulary: blank.vocabulary() }
+  (by_hand, others) = export.filtered(only)
+  for by_cause in [false, true] {
+    output = analyze(export.text(), Layout { ..layout, only }, loose_goal, by_cause)
+    var lines: List<Text> = output.lines().map(line => line)
+    expect lines.remove(1).ends_with(": {others.with_noun("other part", "other parts")} skipped")
+    expect lines.join("\n") + "\n" == analyze(by_hand, layout, loose_goal, by_cause)
+  }
+}
+
+test "--only counts the chosen parts as the plain version does" (factory: Factory, column: u8) {
+  chosen: model.Condition = (Int(column) % 5, 0)
+  parts = factory.parts().filter(part => part.matches([chosen]))
+  layout = Layout { only: [wanted_by("{model.names[chosen.0]}=0")] }
+  goal = Goal { minimum: Minimum { parts: 1, failures: 1 }, max_size: 4, places: 1 }
+  output = analyze(model.csv_of(factory.parts()), layout, goal)
+  first = model.first_finding(parts, 1, 1, 4) else {
+    expect output.ends_with(no_findings)
+    return
+  }
+
+  (_, some(section)) = output.cut_text("\n\n") else panic("a finding follows the summary")
+  lines = section.lines().filter(line => not line.ends_with("this could be chance."))
+  expect lines[0] == "1. {model.describe(first.conditions)}"
+  expect lines[3..].map(printed_counts) == model.comparisons(parts, first.conditions)
+  expect section.contains("could be chance") == model.could_be_chance(parts, first, 4)
+}
+
+test "--only never chooses missing information" with scenarios {
+  text = "lot,result\nNA,fail\nNA,pass\nna,fail\n,fail\ntbd,fail\n,\n"
+  rest = "Left out: 1 part with no result\n{no_findings}"
+  with_tool(() => {
+    for gap in ["NA", "", "tbd"] {
+      expect full_report("--only lot={gap} --missing tbd", text)
+        == "0 parts, 0 failed\nOnly lot={gap}: 5 other parts skipped\n{rest}"
+    }
+
+    expect full_report("--only lot=NA --not-missing na", text)
+      == "2 parts, 1 failed (50.00%)\nOnly lot=NA: 3 other parts skipped\n{rest}"
+  })
+}
+
+test "the choice is written as a title is, and its number as a count is" with scenarios {
+  text = "a\u{1b},result\n\"x\ny\",fail\n"
+  option = "--only 'a\u{1b}=x\ny'"
+  with_tool(() => {
+    expect full_report(option, text).lines()[1]
+      == "Only a\u{fffd}=x\u{fffd}y: 0 other parts skipped"
+    expect full_report(option, text + "x,\n".repeat(1204)).lines()[1]
+      == "Only a\u{fffd}=x\u{fffd}y: 1,204 other parts skipped"
+  })
+}
+
+test "--only goes by the file's own column of results" with scenarios {
+  text = "result,verdict\nA,fail\nB,pass\n"
+  with_tool(() => {
+    expect full_report("--result verdict --only result=A", text)
+      .starts_with("1 part, 1 failed (100.00%)\nOnly result=A: 1 other part skipped\n")
+    expect run_command("--result verdict --only VERDICT=fail parts.csv").exit_code == 2
+  })
+}
+
+test "a mistake in a skipped row is still bad data" with scenarios {
+  input = three_parts + each("M2,day,scrap\n", "M2,pass\n", "M2,5\" bolt,pass\n")
+  with_tool(() => {
+    refused = run_command("", input: input)
+    expect refused.exit_code == 1 and run_command("--only machine=M1", input: input) == refused
   })
 }

@@ -51,6 +51,9 @@ const odd_cells: List<Text> = [
   "#",
 ]
 
+// Those that are missing information, once they're trimmed and in lower case.
+const gaps: List<Text> = ["", "na", "n/a", "unknown", "-", "?", "null", "#n/a", "#name?", "#div/0!"]
+
 const separators: List<Text> = [",", ";", "\t", "|"]
 const results: List<Text> = ["pass", "pass", "pass", "fail", "fail", " FAIL", "\"pass\"", "", "n/a"]
 
@@ -68,13 +71,29 @@ pub fn Export.only(self, pick: Pick) -> List<Wanted> {
   [0, 1, 2].filter(i => pick.columns[i]).map(i => Wanted { column: "c{i}", value: cells[i] })
 }
 
-// Returns what a line has in the columns c0, c1 and c2.
+// Returns the file that you'd make by hand, and how many parts it lacks. Blank rows stay in it.
+pub fn Export.filtered(self, only: [Wanted]) -> (Text, Size) {
+  text = @text()
+  lines = text.lines().filter(line => not line.is_empty())
+  kept = lines[1..].filter(line => {
+    cells = @cells_of(line)
+    cells.all(cell => cell.is_empty()) or only.all(wanted => {
+      cell = cells[Int(wanted.column[1] - '0')]
+      cell == wanted.value and not gaps.has(cell.lower_ascii())
+    })
+  })
+
+  ("{lines[0]}\n{kept.join("\n")}", lines.size - 1 - kept.size)
+}
+
+// Returns what a line has in the columns c0, c1, c2 and result.
 fn Export.cells_of(self, line: Str) -> List<Word> {
   text = "\n{line}"  // Otherwise a byte-order mark would be dropped.
   var reader = csv.reader(text, csv.Separator(separators[@separator].bytes[0]))
   _ = reader.next() catch _ { panic("an export is valid") }
   var cells: List<Word> = reader.row.map(cell => unicode.trim(cell))
-  cells.remove(@result_cell)
+  result = cells.remove(@result_cell)
+  cells.push(result)
   cells
 }
 
