@@ -68,13 +68,14 @@ if not os.path.exists("year.csv"):
         file.writelines(rows())
 
 reports = []
-for options in [], ["--top", "1000"], ["--causes"]:
+for options in [], ["--top", "1000"], ["--causes"], ["--only", "machine=M07"]:
     seconds, megabytes, report = sorted(search(options) for _ in range(RUNS))[RUNS // 2]
     reports.append(report)
     print(f"{' '.join(options) or 'defaults'}: {seconds:.3f} s, {megabytes:.0f} MB")
 
-_, long_list, causes = reports
+_, long_list, causes, inside = reports
 for number, cause in enumerate(CAUSES, 1):
     assert f". {cause}\n" in long_list, f"{cause} wasn't found"
     assert f"\n{number}. {cause}\n" in causes, f"{cause} isn't cause {number}"
 assert "cause 4" not in causes, causes
+assert "\n1. shift=night + supplier=S3\n" in inside, inside

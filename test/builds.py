@@ -14,6 +14,11 @@ import plain
 MISSING = ["", " ", "NA", "n/a", "NULL", "Unknown", "?", "-", '""', '"nan"', "\u00a0"]
 MISSING += ["#N/A", "#ref!", "#VALUE!", "#Name?", "#DIV/0!", "#NUM!", '"#NULL!"']
 
+CHOICES = {
+    "plant": ["machine=M2 + shift=late", "lot=L7", "serial=again", "site=east"],
+    "noise": ["a=1", "b=3 + f=399"],
+}
+
 
 def plant(rng):
     """Has twins, values that come in stretches, and lots that crowd only the later chunks."""
@@ -91,3 +96,8 @@ for make_rows, separator, ending in (plant, ",", "\n"), (noise, ";", "\r\n"):
             report = deleting.run([*command, "--causes", "parts.csv"])
             found = deleting.expect_causes(report, command, header, lines, columns)
             assert len(found) >= 3 if make_rows is plant else not found, report
+
+            for choice in CHOICES[make_rows.__name__]:
+                name = choice.split("=")[0]
+                for options in ["--top", "500"], ["--causes", "--ignore", name]:
+                    deleting.expect_only(command + options, choice, header, lines, columns)

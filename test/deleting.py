@@ -1,4 +1,4 @@
-"""Checks a report of causes against deleting their rows by hand, and running the program again."""
+"""Checks --causes and --only against deleting rows by hand, and running the program again."""
 import fractions
 import itertools
 import math
@@ -66,3 +66,21 @@ def expect_causes(report, command, header, lines, columns):
             assert finding[-1].endswith("this could be chance."), finding
             assert last[-1] == f"Stopped at {finding[0][3:]}, which could be chance.", last
     return titles
+
+
+def expect_only(command, choice, header, lines, columns):
+    """`choice` is written as a title is, and parts.csv has the lines. Returns the report."""
+    pairs = choice.split(" + ")
+    rows = range(len(lines))
+    for name, value in (pair.split("=") for pair in pairs):
+        cells = columns[name]
+        rows = [row for row in rows if cells[row] == value]
+    with open("chosen.csv", "wb") as file:
+        file.write(header + b"".join(lines[row] for row in rows))
+
+    total, rest = run([*command, "chosen.csv"]).split("\n", 1)
+    expected = f"{total}\nOnly {choice}: {len(lines) - len(rows):,} other parts skipped\n{rest}"
+    command = command + [word for pair in reversed(pairs) for word in ("--only", pair)]
+    assert run([*command, "parts.csv"]) == expected, command
+    assert run(["sh", "-c", 'cat parts.csv | "$@"', "sh", *command]) == expected, command
+    return expected

@@ -105,3 +105,8 @@ for options, first_run in ('--pass pass --pass ""', 0), ('--fail fail --fail ""'
     total, rest = search(f"parts.csv {options}").split("\n", 1)
     expected = f"{total}\nLeft out: {sum(runs.values()):,} parts with no result\n{rest}"
     assert search(f"padded.csv {options}") == expected, f"blank rows change the report: {options}"
+
+    options += " --only machine=3"
+    total, only, rest = search(f"parts.csv {options}").split("\n", 2)
+    expected = f"{total}\n{only}\nLeft out: {sum(runs.values()):,} parts with no result\n{rest}"
+    assert search(f"padded.csv {options}") == expected, f"blank rows change the report: {options}"

@@ -1,5 +1,5 @@
 #!/usr/bin/env python3
-"""Has the built program, $PROGRAM, tell ten causes apart in five million parts."""
+"""Has the built program, $PROGRAM, tell ten causes apart in five million parts, and look inside."""
 import os
 import random
 import subprocess
@@ -61,3 +61,11 @@ assert search('cat parts.csv | "$PROGRAM" --causes') == report, "a pipe differs"
 
 found = deleting.expect_causes(report, [os.environ["PROGRAM"]], header, lines, columns)
 assert sorted(found) == sorted(CAUSES) and report.endswith("Stopped at --top 10.\n"), report
+
+start = time.monotonic()
+inside = search('"$PROGRAM" --causes --only machine=7 parts.csv')
+print(f"looked inside one machine in {time.monotonic() - start:.2f} s")
+command = [os.environ["PROGRAM"], "--causes"]
+assert inside == deleting.expect_only(command, "machine=7", header, lines, columns)
+assert "\n1. shift=2 + supplier=3\n" in inside and "\n2. tool=11\n" in inside, inside
+deleting.expect_only([command[0], "--top", "1000"], "shift=1 + oven=2", header, lines, columns)
