@@ -189,6 +189,11 @@ fn find_column(names: [Text], wanted: Str) -> Size {
 }
 
 fn find_choices(names: [Text], result_cell: Size, only: [Wanted]) -> List<Choice> {
+  // Parts are never chosen by their results.
+  claim if succeeds {
+    result.size == only.size and every choice in result { choice.cell != result_cell }
+  }
+
   var choices = List<Choice>()
   for wanted in only {
     cell = find_column(names, wanted.column)
@@ -209,11 +214,25 @@ pub fn Layout.check_choices(self) {
 }
 
 pub fn Choice.matches(self, cell: Str, vocabulary: Vocabulary) -> Bool {
+  // Only spaces around the cell are overlooked, and missing information never matches.
+  spec own = unicode.trim(cell)
+  spec is_missing = own.is_empty()
+    or ((any word in vocabulary.missing { own.equals_no_case_ascii(word) })
+      and not (any word in vocabulary.not_missing { own.equals_no_case_ascii(word) }))
+  claim result == (own == @value and not is_missing)
+
   vocabulary.value(cell) == @value
 }
 
 // Whether a row is a part that isn't chosen. A blank row is no part, so it's left out as usual.
 pub fn Header.skips(self, cells: [Text]) -> Bool {
+  require every choice in @choices { choice.cell < cells.size }
+
+  // No part with all the values is lost, and no other part gets in.
+  spec has_all = every choice in @choices { choice.matches(cells[choice.cell], @vocabulary) }
+  spec is_part = any cell in cells { not unicode.trim(cell).is_empty() }
+  claim result == (is_part and not has_all)
+
   @choices.any(choice => not choice.matches(cells[choice.cell], @vocabulary))
     and not cells.all(cell => is_blank(cell))
 }
