@@ -50,7 +50,7 @@ type ColumnAndValue = Text where it.has('='), "has to be written as COLUMN=VALUE
 // may be an ignored one, but not the column of results. The value's case matters, and missing
 // information never matches. Repeat it for different columns, and a part must have all the values.
 //
-// For example, to look inside M03's nights: badparts --only machine=M03 --only shift=night parts.csv
+// For example, to see M03's nights: badparts --only machine=M03 --only shift=night parts.csv
 data Options {
   file: cli.FileOrDash?,          // the parts, which are otherwise read from standard input
   min_parts: Positive = 30,       // the fewest parts that a finding may have
