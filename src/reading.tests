@@ -90,6 +90,20 @@ fn contents(block: Block) -> (Counts, Size, Size, List<(Size, List<u64>, List<Te
   (block.counts, block.without_result, block.skipped, attributes)
 }
 
+// A crowded attribute's planes stop at the end of some batch, and are never searched. If parts are
+// skipped, even the first chosen ones can come after that.
+fn expect_same_contents(scanned: Block, plain: Block) {
+  var actual = contents(scanned), expected = contents(plain)
+  for i, coded in plain.attributes {
+    if plain.skipped > 0 and (coded.is_crowded or scanned.attributes[i].is_crowded) {
+      actual.3[i].2.clear()
+      expected.3[i].2.clear()
+    }
+  }
+
+  expect actual == expected
+}
+
 type PieceSize = Int where 1 <= it <= 30_000
 
 test "the scanner reads what the CSV library does" (
@@ -116,7 +130,7 @@ test "the scanner reads what the CSV library does" (
     plain = read_rows(sheet, chunk, shortlists)
     scanned = scan_bytes(sheet, shortlists, sheet.chunk(chunk), piece_size) else panic("it gave up")
     if export.has_blank_lines {
-      expect contents(scanned) == contents(plain)
+      expect_same_contents(scanned, plain)
     } else {
       expect scanned == plain
     }
@@ -145,8 +159,7 @@ test "the scanner accepts no damage that the CSV library refuses" (
     scanned = scan_bytes(sheet, shortlists, damaged, 1 << 18) else continue
     text = concat([header, damaged]).into_text() else panic("it isn't UTF-8")
     if damaged.is_empty() { continue }
-    expect contents(scanned)
-      == contents(read_rows(Sheet.open(text, layout, text.size), 0, shortlists))
+    expect_same_contents(scanned, read_rows(Sheet.open(text, layout, text.size), 0, shortlists))
   }
 }
 
@@ -180,4 +193,32 @@ test "a chunk begins after the next line ending, however long the line is" {
     )
     expect starts == [2, size + 3, size + 3, size + 5, text.size]
   }
+}
+
+// Blank lines end the scanner's first batch early, so only the library packs the chosen part's
+// serial number before the attribute becomes crowded.
+test "a chosen part is counted, whether it comes before or after its column becomes crowded" {
+  export = Export {
+    seed: 0,
+    row_count: 252,
+    kinds: [:ignored, :long, :many],
+    result_cell: 0,
+    separator: 0,
+    uses_cr: false,
+    has_blank_lines: true,
+    ends_with_newline: false,
+  }
+
+  text = export.text()
+  only = export.only(Pick { row: 251, columns: [false, false, true] })
+  sheet = Sheet.open(text, Layout { only }, text.size)
+  shortlists = List<Shortlist>.filled(3, none)
+  scanned = scan_bytes(sheet, shortlists, sheet.chunk(0), 1 << 18) else panic("it gave up")
+  plain = read_rows(sheet, 0, shortlists)
+  for one in [scanned, plain] {
+    expect one.attributes[0].is_crowded and one.attributes[0].known == 1
+    expect one.counts == Counts { passed: 1 } and one.skipped == 251
+  }
+
+  expect_same_contents(scanned, plain)
 }
