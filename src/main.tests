@@ -1081,3 +1081,32 @@ test "a mistake in a skipped row is still bad data" with scenarios {
     expect refused.exit_code == 1 and run_command("--only machine=M1", input: input) == refused
   })
 }
+
+fn warning(message: Str) -> Text { "badparts: warning: quotes join {message}\n" }
+
+const nothing_found =
+  "\nNo combination with at least 30 parts and 5 failures fails more often than the other parts.\n"
+
+test "ditto marks that swallow rows get a warning" with scenarios {
+  text = "machine,note,result\nM1,\",fail\nM1,,fail\nM1,,fail\nM2,\",pass\nM2,,pass\n"
+  with_tool(() => {
+    write_file("parts.csv", text)
+    expect run_command("parts.csv") == CommandResult {
+      stdout: "2 parts, 0 failed (0.00%)\nMissing note: 1 part\n{nothing_found}",
+      stderr: warning("4 lines into 1 row, first at line 2"),
+    }
+  })
+}
+
+test "so do quotes in a skipped row or an ignored column" with scenarios {
+  text = "machine,note,result\nM1,\"burr, left\",fail\n\n,,\nM2,\"dent\nsee log\",fail\nM1,,pass\n"
+    + "M1,\"scratch\n\ndeep\",fail\n"
+  summary = "3 parts, 2 failed (66.67%)\nOnly machine=M1: 1 other part skipped\n"
+    + "Left out: 1 part with no result\n"
+  with_tool(() => {
+    expect run_command("--only machine=M1 --ignore note", input: text) == CommandResult {
+      stdout: summary + nothing_found,
+      stderr: warning("5 lines into 2 rows, first at line 5"),
+    }
+  })
+}
