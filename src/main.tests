@@ -1110,3 +1110,52 @@ test "so do quotes in a skipped row or an ignored column" with scenarios {
     }
   })
 }
+
+table Note    | written: Str         | line_breaks: Int {
+  empty       | ""                   | 0
+  plain       | "x"                  | 0
+  quoted      | "\"x,\"\"\""         | 0
+  lone_return | "\"x\ry\""           | 0
+  blank       | "\"\n\""             | 1
+  ditto       | "\",fail\nM1,\""     | 1
+  long        | "\"x\r\n\ny\"\"\n\"" | 3
+}
+
+type EmptyLines = Int where 0 <= it <= 2
+
+// Its notes are in a column that's searched, one that's ignored and one with no name.
+data NotedRow { empty_lines_before: EmptyLines, notes: [Note; 3], is_chosen: Bool }
+
+test "the warning accounts for every line that isn't a row of its own" (
+  top: EmptyLines,
+  has_long_name: Bool,
+  rows: List<NotedRow>,
+  uses_cr: Bool,
+) with scenarios {
+  ending = if uses_cr { "\r\n" } else { "\n" }
+  name = if has_long_name { "\"note\n\"" } else { "note" }
+  var text = "\u{feff}{ending.repeat(top)}{name},id,,machine,result"
+  var joined: List<(Int, Int)> = if has_long_name { [(top + 1, 2)] } else { [] }
+  for row in rows {
+    text.add(ending.repeat(1 + row.empty_lines_before))
+    line_count = 1 + row.notes.sum(note => note.line_breaks)
+    if line_count > 1 { joined.push((text.count("\n") + 1, line_count)) }
+    for note in row.notes { text.add("{note.written},") }
+    text.add(if row.is_chosen { "M1,fail" } else { "," })
+  }
+
+  expected = if joined.first() is some((first, _)) {
+    lines = joined.sum(one => one.1)
+    warning("{lines} lines into {joined.size.with_noun("row", "rows")}, first at line {first}")
+  } else {
+    ""
+  }
+
+  with_tool(() => {
+    result = run_command("--ignore id {each("", "--only machine=M2", "--causes")}", input: text)
+    expect result.exit_code == 0 and result.stderr == expected
+
+    refused = run_command("--ignore id", input: "{text}{ending},,,M1,scrap")
+    expect refused.exit_code == 1 and not refused.stderr.contains("warning")
+  })
+}
