@@ -1,10 +1,7 @@
 # Notes
 
 ## Open questions
-- **Should a mistake in a skipped row still refuse the file?** It does, even if it's only an unknown
-  result, since rule 6 outranks rule 11. A file of just the chosen parts would get a report.
-- **Should `--only` count blank rows as "other parts"?** It doesn't, because of rule 7. They stay under
-  "Left out", so that line can be higher than it is for a file of just the chosen parts.
+None.
 
 ## Rules that must always hold
 1. Every count in the report is what I'd get by counting the parts myself.
@@ -14,6 +11,7 @@
 4. No finding has fewer parts, or fewer failures, than the minimum that I chose.
 5. No shortcut in the search costs me a finding: I get the strongest ones that there are.
 6. A file that can't be understood is refused, and no row is dropped without my being told.
+   If quotes join lines into one row, I'm told, from a file or a pipe of any size.
 7. Adding blank rows anywhere below the header changes nothing in the report but its "Left out" line,
    whatever the options, and however large the file.
 8. Each cause, with its strength and comparisons, is the first finding that I'd get by deleting the
@@ -58,6 +56,8 @@
 - Parts with no result are ignored in deciding whether two combinations select the same parts.
 - Of equally strong findings, the shorter comes first, and then the one whose columns and values do.
   The report doesn't depend on the order of the rows or the number of cores.
+- The warning about quotes comes before the report. A blank row counts towards it if one of its cells
+  has a line ending inside. A CR with no LF after it doesn't end a line.
 - Control characters in names and values are printed as U+FFFD.
 - A file that's rewritten while it's being read is read again, whole.
 - If a check on the search's own work fails, the run stops with no report, and doesn't correct it.

@@ -7,6 +7,7 @@
 import masks
 import ./codes { Codes }
 import ./counts { Counts }
+import ./lines { Lines }
 import ./planes { Batch, Packer, Planes, batch_size }
 import ./vocabulary { Outcome }
 
@@ -29,7 +30,13 @@ pub data Coded {
   is_crowded: Bool,
 }
 
-pub data Block { attributes: List<Coded>, counts: Counts, without_result: Size, skipped: Size }
+pub data Block {
+  attributes: List<Coded>,
+  counts: Counts,
+  without_result: Size,
+  skipped: Size,
+  lines: Lines,
+}
 
 // Equal values have the same fingerprint, and others rarely do. No answer depends on that.
 pub fn fingerprint(value: Str) -> u64 {
@@ -280,9 +287,9 @@ spec fn lists_rows(rows: [u8], outcomes: [u32], outcome: u32) -> Bool {
   }
 }
 
-pub fn Builder.finish(take self) -> Block {
+pub fn Builder.finish(take self, lines: Lines) -> Block {
   Builder { coders, counts, without_result, skipped, .. } = take self
   var attributes = List<Coded>()
   for coder in take coders { attributes.push(coder.finish()) }
-  Block { attributes, counts, without_result, skipped }
+  Block { attributes, counts, without_result, skipped, lines }
 }

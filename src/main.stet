@@ -35,6 +35,9 @@ type ColumnAndValue = Text where it.has('='), "has to be written as COLUMN=VALUE
 // A row in which every cell is blank is left out, whatever --pass and --fail say. Anything but
 // spaces in any cell, even an ignored one, makes it an ordinary row.
 //
+// If quotes join several lines into one row, there's a warning. It may be a real note, or two stray
+// quotes may have swallowed the rows between them.
+//
 // The strongest findings are often variations on one cause, and --causes tells causes apart. Cause
 // 1 is the first finding. Its parts are set aside, cause 2 is the first finding among those that
 // are left, and so on. It stops at --top causes, when no finding is left, or at one that could be
@@ -110,9 +113,9 @@ fn Options.goal(self) -> Goal {
   Goal { minimum, max_size: @max_size, places: @top }
 }
 
-fn analyze(text: Str, layout: Layout, goal: Goal, by_cause: Bool = false) -> Text {
+fn read_text(text: Str, layout: Layout, min_failures: Int) -> (Header, List<Block>) {
   sheet = Sheet.open(text, layout)
-  report_on(sheet.header, reading.read_blocks(sheet, goal.minimum.failures), goal, by_cause)
+  (sheet.header, reading.read_blocks(sheet, min_failures))
 }
 
 fn report_on(header: Header, take blocks: List<Block>, goal: Goal, by_cause: Bool) -> Text {
@@ -136,17 +139,16 @@ fn open_file(path: Path?) -> io.File? {
 
 type NotUtf8 {}
 
-fn analyze_input(path: Path?, layout: Layout, goal: Goal, by_cause: Bool) -> Text {
+fn read_input(path: Path?, layout: Layout, min_failures: Int) -> (Header, List<Block>) {
   layout.check_choices()
   file = open_file(path)
-  if file is some(opened)
-      and take reading.read_file(opened, layout, goal.minimum.failures) is some((header, blocks)) {
-    return report_on(header, blocks, goal, by_cause)
+  if file is some(opened) and take reading.read_file(opened, layout, min_failures) is some(parts) {
+    return parts
   }
 
   // Unlike a Reader, a File starts again if it's rewritten while it's being read.
   input = if file is some(opened) { opened.read_all() } else { io.reader_or_stdin(path).read_all() }
-  analyze(input.utf8() else fail NotUtf8 {}, layout, goal, by_cause)
+  read_text(input.utf8() else fail NotUtf8 {}, layout, min_failures)
 }
 
 table Failure  | exit_code: u8 {
@@ -166,7 +168,7 @@ fn main() -> u8 {
     return stop(:cannot_start, "\"{word}\" can't mean both a pass and a failure")
   }
 
-  output = analyze_input(options.file?.path(), layout, options.goal(), options.causes) catch e {
+  (header, blocks) = read_input(options.file?.path(), layout, options.min_failures) catch e {
     return match e {
       io.Error(error) => stop(:cannot_start, "{error}")
       NotUtf8(_) => stop(:invalid_data, "the input isn't UTF-8 text")
@@ -177,6 +179,12 @@ fn main() -> u8 {
     }
   }
 
+  // This comes first, so that it's given even if only the start of the report is read.
+  if reading.joined_rows(header, blocks) is some(joined) {
+    io.print_error("badparts: {report.write_warning(joined)}")
+  }
+
+  output = report_on(header, blocks, options.goal(), options.causes)
   io.with_stdout(add => add(output)) catch e {
     return stop(:output_lost, "the output is incomplete: {e}")
   }

@@ -31,13 +31,18 @@ const sample_report = """
 
   """
 
+fn analyze(text: Str, layout: Layout, goal: Goal, by_cause: Bool = false) -> Text {
+  (header, blocks) = read_text(text, layout, goal.minimum.failures)
+  report_on(header, blocks, goal, by_cause)
+}
+
 fn with_tool(scene: fn()) {
   scenarios.run(main, autostart: false, files: [("parts.csv", sample)], scene)
 }
 
-fn titles(arguments: Str, input: Str = "") -> List<Text> {
+fn titles(arguments: Str, input: Str = "", stderr: Str = "") -> List<Text> {
   result = run_command(arguments, input: input)
-  expect result.exit_code == 0 and result.stderr == ""
+  expect result.exit_code == 0 and result.stderr == stderr
   result.stdout.lines().filter_map(line => line.cut_text(". ").1.map(title => "{title}"))
 }
 
@@ -165,10 +170,10 @@ test "an option can be copied from a file whose cells are padded" with scenarios
 }
 
 // Returns the report on a file, with both minimums at 1.
-fn full_report(options: Str, text: Str) -> Text {
+fn full_report(options: Str, text: Str, stderr: Str = "") -> Text {
   write_file("parts.csv", text)
   result = run_command("--min-parts 1 --min-failures 1 {options} parts.csv")
-  expect result.exit_code == 0 and result.stderr == ""
+  expect result.exit_code == 0 and result.stderr == stderr
   result.stdout
 }
 
@@ -398,8 +403,9 @@ test "each usual word counts as a blank does, unless it's given to --not-missing
 
 test "a cell can't send control characters to the terminal" with scenarios {
   input = "a,result\n\"\u{1b}[2J\nx\",fail\ny,pass\n"
+  stderr = warning("2 lines into 1 row, first at line 2")
   with_tool(() => {
-    expect titles("--min-parts 1 --min-failures 1", input) == ["a=\u{fffd}[2J\u{fffd}x"]
+    expect titles("--min-parts 1 --min-failures 1", input, stderr) == ["a=\u{fffd}[2J\u{fffd}x"]
   })
 }
 
@@ -1057,10 +1063,11 @@ test "--only never chooses missing information" with scenarios {
 test "the choice is written as a title is, and its number as a count is" with scenarios {
   text = "a\u{1b},result\n\"x\ny\",fail\n"
   option = "--only 'a\u{1b}=x\ny'"
+  stderr = warning("2 lines into 1 row, first at line 2")
   with_tool(() => {
-    expect full_report(option, text).lines()[1]
+    expect full_report(option, text, stderr).lines()[1]
       == "Only a\u{fffd}=x\u{fffd}y: 0 other parts skipped"
-    expect full_report(option, text + "x,\n".repeat(1204)).lines()[1]
+    expect full_report(option, text + "x,\n".repeat(1204), stderr).lines()[1]
       == "Only a\u{fffd}=x\u{fffd}y: 1,204 other parts skipped"
   })
 }

@@ -3,6 +3,7 @@ import cores
 import io
 import parallel
 import ./block { Block, Builder, Coded, Shortlist, fingerprint, outcome_code }
+import ./lines { Joined }
 import ./planes { batch_size }
 import ./scanner { default_piece_size, scan }
 import ./sheet { Header, Layout, Sheet }
@@ -12,6 +13,17 @@ pub fn read_blocks(sheet: Sheet, min_failures: Int) -> List<Block> {
   read_completely(sheet.header, sheet.chunk_count(), min_failures, (chunks, shortlists) => {
     parallel.map(chunks, chunk => read_chunk(sheet, chunk, shortlists))
   })
+}
+
+// Returns what quotes have joined in a whole file, if anything.
+pub fn joined_rows(header: Header, blocks: [Block]) -> Joined? {
+  // It's never silent about a row that the header or any block has on record.
+  claim (result is none)
+    == (header.lines.joined is none and every block in blocks { block.lines.joined is none })
+
+  var lines = header.lines
+  for block in blocks { lines.append(block.lines) }
+  lines.joined
 }
 
 fn read_chunk(sheet: Sheet, chunk: Size, shortlists: [Shortlist]) -> Block {
@@ -216,7 +228,7 @@ fn is_incomplete(block: Block, shortlists: [Shortlist]) -> Bool {
 // rest.
 fn read_rows(sheet: Sheet, chunk: Size, shortlists: [Shortlist]) -> Block {
   var builder = Builder(shortlists), row = 0
-  sheet.each_row(chunk, (outcome, cells) => {
+  lines = sheet.each_row(chunk, (outcome, cells) => {
     code = if sheet.header.skips(cells) { block.not_chosen } else { outcome_code(outcome) }
     builder.outcomes[row] = code
     for attribute, heading in sheet.header.headings {
@@ -231,5 +243,5 @@ fn read_rows(sheet: Sheet, chunk: Size, shortlists: [Shortlist]) -> Block {
   })
 
   if row > 0 { builder.end_batch(row) }
-  builder.finish()
+  builder.finish(lines)
 }

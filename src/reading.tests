@@ -101,7 +101,7 @@ fn expect_same_contents(scanned: Block, plain: Block) {
     }
   }
 
-  expect actual == expected
+  expect actual == expected and scanned.lines == plain.lines
 }
 
 type PieceSize = Int where 1 <= it <= 30_000

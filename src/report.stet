@@ -7,6 +7,7 @@ import ./chance { could_be_luck }
 import ./comparisons { count_differing }
 import ./counts { Counts }
 import ./index { Index }
+import ./lines { Joined }
 import ./ranking { Combination, Finding }
 import ./search { Goal }
 import ./sheet { Choice }
@@ -54,6 +55,11 @@ pub fn write_causes(index: Index, choices: [Choice], breakdown: Breakdown) -> Te
     :no_finding => "Stopped, as no finding is left.\n"
     :could_be_chance(last) => "Stopped at {title(index, last)}, which could be chance.\n"
   }
+}
+
+pub fn write_warning(joined: Joined) -> Text {
+  (lines, rows) = (count_of(joined.line_count, "line"), count_of(joined.row_count, "row"))
+  "warning: quotes join {lines} into {rows}, first at line {joined.first_line}"
 }
 
 fn summary(index: Index, choices: [Choice]) -> Text {

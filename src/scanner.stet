@@ -9,6 +9,7 @@ import masks
 import ./block { Block, Builder, Coder, Shortlist, all_follow, outcome_code, rows_with }
 import ./cells { Cache, Cutter, RowStarts, Stop, Suspects, find_lines }
 import ./keys { Known, cell_at, is_known }
+import ./lines { Lines }
 import ./planes { Batch, batch_size }
 import ./sheet { Choice, Header }
 import ./short_cells { ShortCache }
@@ -100,6 +101,7 @@ type Scanner {
   fields: List<Field>,
   suspects: Suspects,
   cell: Text = "",  // the last one that was read with plain code
+  line_endings: Size = 0,
 }
   claim @suspects.include(@header.vocabulary.missing)
   // No cache that's in use has a wrong code.
@@ -160,7 +162,7 @@ fn Scanner.new(header: Header, shortlists: [Shortlist]) -> Scanner {
   Scanner { header, builder: Builder(shortlists), fields, suspects }
 }
 
-fn Scanner.finish(take self) -> Block { @builder.finish() }
+fn Scanner.finish(take self) -> Block { @builder.finish(Lines { endings: @line_endings }) }
 
 // Reads the whole batches in `buffer[..size]`, or all its rows if it's the last piece. Returns how
 // many bytes that took.
@@ -179,6 +181,7 @@ fn Scanner.read_piece(edit self, edit buffer: [u8], size: Size, is_last: Bool) -
     if line_count == 0 or (line_count < batch_size and not is_last) { return used }
 
     used = starts[line_count]
+    @line_endings += line_count - Int(used > size)  // The last one may have been added above.
     if not @read_batch(buffer, starts[..line_count + 1]) { return none }
   }
 }

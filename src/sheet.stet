@@ -3,6 +3,7 @@
 import csv
 import unicode
 import csv/split
+import ./lines { Lines }
 import ./vocabulary { Outcome, Vocabulary, Word, is_blank }
 
 const min_chunk_rows = 4096
@@ -62,6 +63,7 @@ pub type Header {
   pub readonly cell_count: Size,
   pub readonly result_cell: Size,
   pub readonly size: Size,  // where the rows begin
+  pub readonly lines: Lines,
 }
 
 fn Header.read(text: Str, layout: Layout) -> Header {
@@ -85,7 +87,15 @@ fn Header.read(text: Str, layout: Layout) -> Header {
     cell_count: names.size,
     result_cell,
     size: first_row_end(text),
+    lines: first_row_lines(text),
   }
+}
+
+fn first_row_lines(text: Str) -> Lines {
+  (start, end) = (first_row_start(text), first_row_end(text))
+  var lines = Lines { endings: text[..end].count("\n") }
+  lines.add_row(text[..start].count("\n") + 1, text[start..end].trim_suffix("\n").count("\n"))
+  lines
 }
 
 // Reads the header from a file's first lines. Returns none if there's a mistake in it, or if there
@@ -237,10 +247,14 @@ pub fn Header.skips(self, cells: [Text]) -> Bool {
     and not cells.all(cell => is_blank(cell))
 }
 
-// Returns where the rows after a valid first row begin. Empty lines may come before it.
+// Empty lines may come before the first row.
+fn first_row_start(text: Str) -> Size {
+  text.size - text.trim_prefix("\u{feff}").trim_start_chars(line_endings).size
+}
+
+// Returns where the rows after a valid first row begin.
 fn first_row_end(text: Str) -> Size {
-  var at = text.size - text.trim_prefix("\u{feff}").trim_start_chars(line_endings).size
-  var is_quoted = false
+  var at = first_row_start(text), is_quoted = false
   for byte in text.bytes[at..] {
     at += 1
     if byte == '"' { is_quoted = not is_quoted }
@@ -256,15 +270,17 @@ pub fn Sheet.chunk(self, chunk: Size) -> Str {
   @text[@chunk_bounds[chunk]..@chunk_bounds[chunk + 1]]
 }
 
-// Visits each row of a chunk in order, with its outcome if it has one.
-pub inline fn Sheet.each_row(self, chunk: Size, visit: fn(Outcome?, [Text])) {
+// Visits each row of a chunk in order, with its outcome if it has one, and returns the chunk's
+// lines.
+pub inline fn Sheet.each_row(self, chunk: Size, visit: fn(Outcome?, [Text])) -> Lines {
   // A chunk begins with the line ending before it, which the reader skips as a blank line.
   // Otherwise it would drop a byte-order mark there, and a cell would depend on where chunks begin.
   start = @chunk_bounds[chunk] - 1
   var reader = csv.reader(@text[start..@chunk_bounds[chunk + 1]], @header.separator)
+  var lines = Lines { endings: @chunk(chunk).count("\n") }
   loop {
     has_row = reader.next() catch e { fail Problem.bad_row(@lines_before(start) + e.line, e.kind) }
-    if not has_row { return }
+    if not has_row { return lines }
     if reader.row.size != @header.cell_count {
       fail Problem.bad_row(@lines_before(start) + reader.line, :wrong_cell_count)
     }
@@ -273,6 +289,7 @@ pub inline fn Sheet.each_row(self, chunk: Size, visit: fn(Outcome?, [Text])) {
       fail Problem.unknown_result(@lines_before(start) + reader.line, e.word)
     }
 
+    lines.add_row(reader.line - 1, reader.row.sum(cell => cell.count("\n")))
     visit(outcome, reader.row)
   }
 }

@@ -3,7 +3,7 @@ fn rows_of(text: Str, layout: Layout = Layout {}) -> List<Text> {
   sheet = Sheet.open(text, layout, text.size / 16 + 1)
   var rows = List<Text>()
   for chunk in 0..sheet.chunk_count() {
-    sheet.each_row(chunk, (outcome, cells) => {
+    _ = sheet.each_row(chunk, (outcome, cells) => {
       named = sheet.header.headings.map(heading => "{heading.name}={cells[heading.cell]}")
       rows.push("{outcome?.name else "no result"}: {named.join(" ")}")
     })
