@@ -1166,3 +1166,93 @@ test "the warning accounts for every line that isn't a row of its own" (
     expect refused.exit_code == 1 and not refused.stderr.contains("warning")
   })
 }
+
+// L2 is the first finding, but has too few parts to be more than chance.
+const lucky_lot = "M1,L1,fail\n".repeat(33)
+  + "M1,L1,pass\n".repeat(64)
+  + "M1,L2,fail\n".repeat(3)
+  + "M2,L1,fail\n".repeat(13)
+  + "M2,L1,pass\n".repeat(85)
+  + "M2,L2,fail\n".repeat(2)
+
+test "--causes passes over a finding that could be chance" with scenarios {
+  expected = """
+    200 parts, 51 failed (25.50%)
+
+    1. machine=M1
+       strength 11.9, 2.40 times the failure rate of all other parts
+                             failed  parts    rate
+       these parts               36    100  36.00%
+       with another machine      15    100  15.00%
+       all other parts           15    100  15.00%
+
+    Where the failures are
+                    failed  parts    rate  excess
+       cause 1          36    100  36.00%      21
+       unexplained      15    100  15.00%       -
+    Stopped, as no finding is left.
+
+    """
+  expect_causes("--min-parts 5", "machine,lot,result\n" + lucky_lot, expected)
+}
+
+test "so it does for a later cause" with scenarios {
+  expected = """
+    240 parts, 91 failed (37.92%)
+
+    1. machine=M3
+       strength 91.4, 3.92 times the failure rate of all other parts
+                             failed  parts     rate
+       these parts               40     40  100.00%
+       with another machine      51    200   25.50%
+       all other parts           51    200   25.50%
+
+    2. machine=M1
+       among the 200 parts that earlier causes leave
+       strength 11.9, 2.40 times the failure rate of all other parts
+                                   failed  parts    rate
+       these parts                     36    100  36.00%
+       with another machine            15    100  15.00%
+       all other parts                 15    100  15.00%
+       shared with earlier causes       0      0       -
+
+    Where the failures are
+                    failed  parts     rate  excess
+       cause 1          40     40  100.00%      34
+       cause 2          36    100   36.00%      21
+       unexplained      15    100   15.00%       -
+    Stopped at --top 2.
+
+    """
+  text = "machine,lot,result\n" + "M3,L1,fail\n".repeat(40) + lucky_lot
+  expect_causes("--min-parts 5 --top 2", text, expected)
+}
+
+test "it passes over more findings than --top would list" with scenarios {
+  var text = "machine,lot,result\n"
+  for lot in 10..22 {
+    text.add("M1,L{lot},fail\n".repeat(3) + "M2,L{lot},fail\n".repeat(2))
+  }
+
+  text.add("M1,,fail\n".repeat(117) + "M1,,pass\n".repeat(347))
+  text.add("M2,,fail\n".repeat(83) + "M2,,pass\n".repeat(393))
+  expected = """
+    1,000 parts, 260 failed (26.00%)
+    Missing lot: 940 parts
+
+    1. machine=M1
+       strength 11.0, 1.43 times the failure rate of all other parts
+                             failed  parts    rate
+       these parts              153    500  30.60%
+       with another machine     107    500  21.40%
+       all other parts          107    500  21.40%
+
+    Where the failures are
+                    failed  parts    rate  excess
+       cause 1         153    500  30.60%      46
+       unexplained     107    500  21.40%       -
+    Stopped at --top 1.
+
+    """
+  expect_causes("--min-parts 5 --top 1", text, expected)
+}
