@@ -1,3 +1,4 @@
+import random
 import ./counts { Minimum }
 import ./model { Condition, Factory, Part }
 import ./reading { read_blocks }
@@ -21,7 +22,7 @@ fn expect_plain_causes(all: [Part], goal: Goal) -> Size {
 
   var left = copy all, aside = List<Part>()
   for cause in breakdown.causes {
-    expected = model.first_finding(left, minimum.parts, minimum.failures, goal.max_size)
+    expected = model.next_cause(left, minimum.parts, minimum.failures, goal.max_size)
       else panic("there's a cause too many")
     conditions = expected.conditions
     expect index.conditions(cause.finding.combination) == conditions
@@ -49,7 +50,7 @@ fn expect_plain_causes(all: [Part], goal: Goal) -> Size {
     :could_be_chance(combination) => {
       expected = next else panic("no finding is left")
       expect index.conditions(combination) == expected.conditions
-      expect model.could_be_chance(left, expected, goal.max_size)
+      expect model.next_cause(left, minimum.parts, minimum.failures, goal.max_size) is none
     }
   }
 
@@ -59,7 +60,7 @@ fn expect_plain_causes(all: [Part], goal: Goal) -> Size {
 type Small = Int where 1 <= it <= 12
 type Shortfall = Int where 0 <= it <= 3
 
-test "each cause is the first finding once the earlier ones' rows are deleted" (
+test "each cause is the first finding with no warning once the earlier ones' rows are deleted" (
   factory: Factory,
   parts: Small,
   failures: Small,
@@ -82,6 +83,30 @@ test "so it is when there are several, which overlap and have twins" {
 
   goal = Goal { minimum: Minimum { parts: 2, failures: 2 }, max_size: 4, places: 10 }
   expect expect_plain_causes(factory.parts_with_causes(), goal) >= 3
+}
+
+// A broad cause needs less strength than a small lot does, and both are near what they need.
+test "so it is when small lots that could be chance outrank a faint cause" (
+  seed: u64,
+  lot_count: Small,
+  lot_size: Small,
+  shorter_by: Shortfall,
+) {
+  set_time_limit(120s)
+  var rng = random.new(seed)
+  parts = List.filled_by(600, part => {
+    (machine, shift, lot) = (rng.below(2), rng.below(2), part / lot_size)
+    is_in_lot = lot < lot_count
+    percent = if is_in_lot { 80 } else if machine == 1 and shift == Int(seed % 2) { 36 } else { 18 }
+    Part {
+      // Lots have two digits, since values are in order as text.
+      values: [machine, shift, if is_in_lot { 10 + lot } else { none }, none, none],
+      has_failed: rng.below(100) < percent,
+    }
+  })
+
+  goal = Goal { minimum: Minimum { parts: 2, failures: 2 }, max_size: 4 - shorter_by, places: 3 }
+  _ = expect_plain_causes(parts, goal)
 }
 
 test "excess is rounded to the nearest whole number, and a half goes up" {

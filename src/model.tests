@@ -105,10 +105,19 @@ pub fn findings(all: [Part], min_parts: Int, min_failures: Int, max_size: Int) -
   found
 }
 
+pub fn first_finding(all: [Part], min_parts: Int, min_failures: Int, max_size: Int) -> Expected? {
+  first_of(findings(all, min_parts, min_failures, max_size))
+}
+
+// A cause is the first finding that has no warning about chance.
+pub fn next_cause(all: [Part], min_parts: Int, min_failures: Int, max_size: Int) -> Expected? {
+  found = findings(all, min_parts, min_failures, max_size)
+  first_of(found.filter(one => not could_be_chance(all, one, max_size)))
+}
+
 // Of equally strong findings, the shorter comes first, and then the one whose columns and values
 // do.
-pub fn first_finding(all: [Part], min_parts: Int, min_failures: Int, max_size: Int) -> Expected? {
-  found = findings(all, min_parts, min_failures, max_size)
+fn first_of(found: [Expected]) -> Expected? {
   best = try found.max_by(one => one.strength)
   tied = found.filter(one => one.strength > best.strength - 1e-9)
   copy try tied.min_by(one => (one.conditions.size, one.conditions[..]))

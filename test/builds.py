@@ -17,6 +17,7 @@ MISSING += ["#N/A", "#ref!", "#VALUE!", "#Name?", "#DIV/0!", "#NUM!", '"#NULL!"'
 CHOICES = {
     "plant": ["machine=M2 + shift=late", "lot=L7", "serial=again", "site=east"],
     "noise": ["a=1", "b=3 + f=399"],
+    "lucky": ["machine=M1"],
 }
 
 
@@ -50,6 +51,15 @@ def noise(rng):
         yield {name: "" if rng.random() < 0.02 else cell for name, cell in cells.items()}, 0.4
 
 
+def lucky(rng):
+    """Has a faint cause that isn't chance, behind many stronger lots that could be."""
+    for part in range(80_000):
+        lot, place = divmod(part, 40)
+        is_bad_lot = lot % 50 == 0
+        cells = {"machine": f"M{part % 2}", "lot": f"L{lot}", "tool": f"T{rng.randrange(9)}"}
+        yield cells, float(place < 14) if is_bad_lot else 0.1 + 0.011 * (part % 2)
+
+
 def spell(rng, cell):
     if not cell:
         return rng.choice(MISSING)
@@ -77,7 +87,7 @@ if platform.machine() == "x86_64":
     build = ["stet", "build", "--no-avx512", "-o", programs[1]]
     subprocess.run(build, cwd=os.environ["TREE"], check=True)
 
-for make_rows, separator, ending in (plant, ",", "\n"), (noise, ";", "\r\n"):
+for make_rows, separator, ending in (plant, ",", "\n"), (noise, ";", "\r\n"), (lucky, "|", "\n"):
     columns = write_file(make_rows, separator, ending)
     parts = plain.Parts(columns)
     with open("parts.csv", "rb") as file:
@@ -95,7 +105,8 @@ for make_rows, separator, ending in (plant, ",", "\n"), (noise, ";", "\r\n"):
             command = [program, *limits.split()]
             report = deleting.run([*command, "--causes", "parts.csv"])
             found = deleting.expect_causes(report, command, header, lines, columns)
-            assert len(found) >= 3 if make_rows is plant else not found, report
+            expected_causes = ["machine=M1"] if make_rows is lucky else []
+            assert len(found) >= 3 if make_rows is plant else found == expected_causes, report
 
             for choice in CHOICES[make_rows.__name__]:
                 name = choice.split("=")[0]

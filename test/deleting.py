@@ -24,11 +24,17 @@ def expect_causes(report, command, header, lines, columns):
         results = [columns["result"][row] for row in rows]
         return results.count("fail"), len(results) - results.count("")
 
-    def first_finding():
+    def findings_left():
+        """Returns the summary, the first finding, and the first that has no warning, if any."""
         with open("left.csv", "wb") as file:
             file.write(header + b"".join(itertools.compress(lines, is_left)))
-        top, finding = run([*command, "--top", "1", "left.csv"]).split("\n\n")
-        return top.splitlines(), finding.splitlines()
+        for places in "1", "2000":
+            text = run([*command, "--top", places, "left.csv"])
+            top, *findings = [section.splitlines() for section in text.split("\n\n")]
+            unwarned = [one for one in findings if not one[-1].endswith("this could be chance.")]
+            if unwarned:
+                return top, findings[0], unwarned[0]
+        return top, findings[0], None
 
     is_left = [True] * len(lines)
     titles, table = [], []
@@ -39,14 +45,15 @@ def expect_causes(report, command, header, lines, columns):
             cells = columns[name]
             rows = [row for row in rows if cells[row] == value]
 
-        top, finding = first_finding()
+        top, _, finding = findings_left()
+        finding[0] = finding[0].split(". ", 1)[1]
         cause = [line for line in cause if not line.startswith("   Same parts: ")]
         if number == 1:
             assert summary == top, summary
         else:
             assert cause.pop(0) == f"   among the {top[0].split()[0]} parts that earlier causes leave"
             assert counts_in(cause.pop()) == count(row for row in rows if not is_left[row]), title
-        assert [line.split() for line in [f"1. {titles[-1]}", *cause]] == [*map(str.split, finding)]
+        assert [line.split() for line in [titles[-1], *cause]] == [*map(str.split, finding)]
 
         table.append(count(row for row in rows if is_left[row]))
         for row in rows:
@@ -59,11 +66,11 @@ def expect_causes(report, command, header, lines, columns):
         assert line.endswith(f" {math.floor(excess + fractions.Fraction(1, 2)):,}"), line
 
     if last[-1] != f"Stopped at --top {len(causes)}.":
-        _, finding = first_finding()
+        _, finding, unwarned = findings_left()
         if finding[0].startswith("No combination"):
             assert last[-1] == "Stopped, as no finding is left.", last
         else:
-            assert finding[-1].endswith("this could be chance."), finding
+            assert unwarned is None, unwarned
             assert last[-1] == f"Stopped at {finding[0][3:]}, which could be chance.", last
     return titles
 
