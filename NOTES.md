@@ -14,8 +14,10 @@ None.
    If quotes join lines into one row, I'm told, from a file or a pipe of any size.
 7. Adding blank rows anywhere below the header changes nothing in the report but its "Left out" line,
    whatever the options, and however large the file.
-8. Each cause, with its strength and comparisons, is the first finding that I'd get by deleting the
-   earlier causes' rows from the file and running again with the same options, less `--causes`.
+8. Each cause, with its strength and comparisons, is the first finding with no warning about chance
+   that I'd get by deleting the earlier causes' rows from the file and running again with the same
+   options, less `--causes`, however far down the list it is and whatever `--top` is. So `--causes`
+   never stops for chance while a finding without that warning is left.
 9. With `--causes`, every part with a result is in exactly one row of the last table, unless `--only`
    skips it, so its failures and parts add up to the summary's.
 10. A file like a year's five million parts takes only seconds, with ten causes or with `--only`, and

@@ -1,5 +1,5 @@
-// Tells separate causes apart. Each is the strongest finding among the parts that the earlier ones
-// leave.
+// Tells separate causes apart. Each is the strongest finding with no warning about chance, among
+// the parts that the earlier ones leave.
 import ./chance { could_be_luck }
 import ./comparisons { count_differing, has_rest }
 import ./counts { Counts }
@@ -38,6 +38,10 @@ pub fn find(whole: Index, goal: Goal) -> Breakdown {
 
   claim every cause in result.causes { qualifies(cause.finding.counts, goal.minimum, cause.among) }
   claim every cause in result.causes {
+    not could_be_luck(cause.finding.counts, cause.among, goal.breadth(whole))
+  }
+
+  claim every cause in result.causes {
     has_rest(whole, cause.finding.combination, cause.finding.counts, cause.shared)
   }
 
@@ -46,14 +50,14 @@ pub fn find(whole: Index, goal: Goal) -> Breakdown {
 
   var left = copy whole, causes = List<Cause>(), ending = Ending.reached_top
   while causes.size < goal.places {
-    findings = search.strongest(left, Goal { ..goal, places: 1 })
+    findings = search.strongest(left, Goal { ..goal, places: 1, demotes_chance: true })
     if findings.is_empty() {
       ending = :no_finding
       break
     }
 
     (finding, differing) = (findings[0], count_differing(left, findings)[0])
-    if could_be_luck(finding.counts, left.total, left.attributes.size, goal.max_size) {
+    if could_be_luck(finding.counts, left.total, goal.breadth(whole)) {
       ending = :could_be_chance(finding.combination)
       break
     }

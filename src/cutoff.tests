@@ -1,18 +1,30 @@
 import random
+import ./chance { Breadth }
 import ./counts { Minimum }
 
-fn ranking_led_by(leader: Counts, total: Counts, min_parts: Int) -> Ranking {
-  var ranking = Ranking(total, Minimum { parts: min_parts, failures: 1 }, 1)
+fn ranking_led_by(
+  leader: Counts,
+  total: Counts,
+  min_parts: Int,
+  breadth: Breadth? = none,
+) -> Ranking {
+  var ranking = Ranking(total, Minimum { parts: min_parts, failures: 1 }, 1, breadth)
   ranking.offer([0], leader)
   ranking.merge([])
   ranking
+}
+
+fn any_breadth() -> Breadth? {
+  attribute_count = each(0, 1, 5)
+  if attribute_count == 0 { none } else { Breadth { attribute_count, max_size: 4 } }
 }
 
 type Few = Int where 0 <= it <= 20
 
 test "no group that the ranking admits is cut off" (leader: [Few; 2], rest: [Few; 2], parts: Few) {
   total = Counts { failed: leader[0] + rest[0], passed: leader[1] + rest[1] }
-  ranking = ranking_led_by(Counts { failed: leader[0], passed: leader[1] }, total, parts)
+  ranking =
+    ranking_led_by(Counts { failed: leader[0], passed: leader[1] }, total, parts, any_breadth())
   cutoff = Cutoff(ranking)
   for failed in 0..=total.failed {
     for passed in 0..=total.passed {
@@ -38,6 +50,20 @@ test "among a million parts, the limits are safe and a tie is still counted" {
   }
 }
 
+test "nor is a group that's weaker than a lucky leader, but is no luck itself" {
+  (total, leader) = (Counts { failed: 1085, passed: 98_955 }, Counts { failed: 5, passed: 35 })
+  ranking = ranking_led_by(leader, total, 1, Breadth { attribute_count: 2, max_size: 4 })
+  expect ranking.admits(Counts { failed: 603, passed: 49_417 })
+
+  cutoff = Cutoff(ranking)
+  for failed in 0..=total.failed {
+    limit = if failed < cutoff.min_failures { 0 } else { cutoff.passed_limit(failed) }
+    for passed in limit..min(limit + 20, total.passed + 1) {
+      expect not ranking.admits(Counts { failed, passed })
+    }
+  }
+}
+
 type Bits = Int where 0 <= it <= 27
 
 // The proof of `Cutoff.new` assumes this.
@@ -52,9 +78,10 @@ test "a group that's admitted only gets stronger as it gains failures or loses p
     passed: 1 + rng.below(1 << passed_bits),
   }
 
+  breadth = any_breadth()
   for _ in 0..100 {
     group = Counts { failed: rng.below(total.failed + 1), passed: rng.below(total.passed + 1) }
-    ranking = ranking_led_by(group, total, 1)
+    ranking = ranking_led_by(group, total, 1, breadth)
     if not ranking.admits(group) { continue }
 
     step = 1 << rng.below(28)

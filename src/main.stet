@@ -39,12 +39,12 @@ type ColumnAndValue = Text where it.has('='), "has to be written as COLUMN=VALUE
 // quotes may have swallowed the rows between them.
 //
 // The strongest findings are often variations on one cause, and --causes tells causes apart. Cause
-// 1 is the first finding. Its parts are set aside, cause 2 is the first finding among those that
-// are left, and so on. It stops at --top causes, when no finding is left, or at one that could be
-// chance. "Shared with earlier causes" counts a cause's parts that were already set aside, and
-// "Same parts" names an equally short combination that could be the real cause. The last table
-// gives each cause's excess, which is its failures less those that its parts would have at the
-// unexplained rate.
+// 1 is the first finding with no warning about chance. Its parts are set aside, cause 2 is found in
+// the same way among those that are left, and so on. It stops at --top causes, when no finding is
+// left, or when all that are left could be chance. "Shared with earlier causes" counts a cause's
+// parts that were already set aside, and "Same parts" names an equally short combination that could
+// be the real cause. The last table gives each cause's excess, which is its failures less those
+// that its parts would have at the unexplained rate.
 //
 // For example, to find up to three causes: badparts --causes --top 3 --ignore serial parts.csv
 //

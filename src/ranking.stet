@@ -1,11 +1,17 @@
 // Keeps the strongest findings. Every finding gets into the report through here, so the minimum
 // sample size holds whatever the search does.
+import ./chance { Breadth, could_be_luck }
 import ./counts { Counts, Minimum, strength_tolerance }
 
 // Positions in the index's list of circumstances, in rising order.
 pub type Combination = List<Size>
 
-pub data Finding { combination: Combination, counts: Counts, strength: F64 }
+pub data Finding {
+  combination: Combination,
+  counts: Counts,
+  strength: F64,
+  is_demoted: Bool = false,  // It comes after all that aren't, however strong it is.
+}
   where 1 <= combination.size <= 4 and every j in 0..combination.size {
     every i in 0..j { combination[i] < combination[j] }
   }
@@ -16,8 +22,10 @@ pub type Ranking {
   pub readonly total: Counts,
   pub readonly minimum: Minimum,
   pub readonly places: Places,
-  // Every place is known to be filled by one at least this strong.
-  pub readonly floor: F64? = none,
+  // If this is given, findings that could be chance in so wide a search are demoted.
+  pub readonly breadth: Breadth? = none,
+  // Every place is known to be filled by one that ranks at least this high.
+  pub readonly floor: Finding? = none,
   // These are unsorted, and may be too many, until `settle`.
   pub readonly findings: List<Finding> = [],
 }
@@ -36,22 +44,41 @@ pub spec fn Ranking.holds(self, finding: Finding) -> Bool {
   }
 }
 
-pub fn Ranking.new(total: Counts, minimum: Minimum, places: Places) -> Ranking {
-  Ranking { total, minimum, places }
+pub fn Ranking.new(
+  total: Counts,
+  minimum: Minimum,
+  places: Places,
+  breadth: Breadth? = none,
+) -> Ranking {
+  Ranking { total, minimum, places, breadth }
 }
 
 // Returns an empty ranking for one branch of a search, to be merged into this one afterward.
 pub fn Ranking.branch(self) -> Ranking {
-  Ranking { total: @total, minimum: @minimum, places: @places, floor: @floor }
+  Ranking { total: @total, minimum: @minimum, places: @places, breadth: @breadth, floor: @floor }
 }
 
-pub fn Ranking.without_floor(self) -> Ranking { Ranking(@total, @minimum, @places) }
+pub fn Ranking.without_floor(self) -> Ranking { Ranking(@total, @minimum, @places, @breadth) }
+
+pub fn Ranking.weigh(self, take combination: Combination, counts: Counts) -> Finding {
+  Finding { combination, counts, strength: counts.strength(@total), is_demoted: @demotes(counts) }
+}
+
+fn Ranking.demotes(self, counts: Counts) -> Bool {
+  @breadth is some(breadth) and could_be_luck(counts, @total, breadth)
+}
 
 // Whether a group with these counts could take a place.
 pub fn Ranking.admits(self, counts: Counts) -> Bool {
   if not counts.meets(@minimum) or not counts.is_worse_than(@total) { return false }
   floor = @floor else return true
-  counts.strength(@total) >= floor
+  @reaches(counts, floor)
+}
+
+// A group that ties with the floor reaches it, even if it's rounded the other way.
+fn Ranking.reaches(self, counts: Counts, floor: Finding) -> Bool {
+  if @demotes(counts) != floor.is_demoted { return floor.is_demoted }
+  counts.strength(@total) >= floor.strength - strength_tolerance(@total)
 }
 
 pub fn Ranking.offer(edit self, take combination: Combination, counts: Counts) {
@@ -61,12 +88,12 @@ pub fn Ranking.offer(edit self, take combination: Combination, counts: Counts) {
   }
 
   if not @admits(counts) { return }
-  @findings.push(Finding { combination, counts, strength: counts.strength(@total) })
+  @findings.push(@weigh(combination, counts))
   if @findings.size / 2 >= @places { @settle() }
 }
 
 // A branch passes over whatever is below its floor. That loses nothing if every place ends up
-// filled by a finding that's at least as strong, so this checks that, wherever the floor came from.
+// filled by a finding that reaches the floor, so this checks that, wherever the floor came from.
 pub fn Ranking.merge(edit self, branches: [Ranking]) {
   claim every own in @findings {
     (old self).holds(own) or any source in branches { source.holds(own) }
@@ -83,7 +110,7 @@ pub fn Ranking.merge(edit self, branches: [Ranking]) {
   @settle()
   for branch in branches {
     floor = branch.floor else continue
-    if not @findings.all(found => found.strength >= floor) or @findings.size < @places {
+    if not @findings.all(found => @reaches(found.counts, floor)) or @findings.size < @places {
       panic("the search had a cutoff that its findings don't justify")
     }
   }
@@ -101,6 +128,8 @@ pub fn Ranking.finish(take self) -> List<Finding> {
 
 // A tie goes to the shorter combination, and then to the one whose circumstances come first.
 pub fn Finding.outranks(self, other: Finding, total: Counts) -> Bool {
+  if @is_demoted != other.is_demoted { return other.is_demoted }
+
   gap = @strength - other.strength
   is_tie = gap == 0.0
     or (gap.abs() <= strength_tolerance(total) and @counts.ties_with(other.counts, total))
@@ -114,8 +143,5 @@ pub fn Ranking.settle(edit self) {
 
   @findings.sort_with((a, b) => a.outranks(b, @total))
   @findings.truncate(@places)
-  if @findings.size < @places { return }
-
-  // A group that ties with the last has to be admitted, even if it's rounded the other way.
-  @floor = @findings[@places - 1].strength - strength_tolerance(@total)
+  if @findings.size == @places { @floor = @findings[@places - 1] }
 }

@@ -21,7 +21,7 @@ pub fn write(index: Index, choices: [Choice], findings: [Finding], goal: Goal) -
   descriptions = parallel.filled_by(findings.size, i => describe(index, findings[i], differing[i]))
   for i, finding in findings {
     report.add("\n{i + 1}. {descriptions[i]}")
-    if could_be_luck(finding.counts, index.total, index.attributes.size, goal.max_size) {
+    if could_be_luck(finding.counts, index.total, goal.breadth(index)) {
       report.add("   In a search this wide, this could be chance.\n")
     }
   }

@@ -19,7 +19,7 @@ pub fn singles(index: Index, ranking: Ranking) -> List<Finding> {
   for position, circumstance in index.circumstances {
     counts = circumstance.counts
     if not ranking.admits(counts) { continue }
-    found.push(Finding { combination: [position], counts, strength: counts.strength(index.total) })
+    found.push(ranking.weigh([position], counts))
   }
 
   found
@@ -39,7 +39,7 @@ pub fn scout(index: Index, take ranking: Ranking, max_size: Size) -> Ranking {
     leads = []
     for i, counts in index.count(tried) {
       if not counts.meets(ranking.minimum) or not counts.is_worse_than(index.total) { continue }
-      leads.push(Finding { combination: tried[i], counts, strength: counts.strength(index.total) })
+      leads.push(ranking.weigh(tried[i], counts))
     }
 
     offer_unless_redundant(index, edit ranking, leads.filter(lead => ranking.admits(lead.counts)))

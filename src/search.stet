@@ -7,6 +7,7 @@
 // A combination is explored from its rarest circumstance. Those branches are divided into jobs that
 // share nothing, so jobs run on all cores, and the findings are the same on any number of them.
 import parallel
+import ./chance { Breadth }
 import ./counts { Counts, Minimum }
 import ./cutoff { Cutoff }
 import ./failures { Failures, Step }
@@ -23,8 +24,17 @@ pub data Goal {
   minimum: Minimum,
   max_size: CombinationSize,
   places: Places,
+  demotes_chance: Bool = false,  // Findings that could be chance come after all the others.
   // A job counts its combinations once it has this many. It only affects time and memory.
   batch_size: Size = 1 << 17,
+}
+
+pub fn Goal.breadth(self, index: Index) -> Breadth {
+  Breadth { attribute_count: index.attributes.size, max_size: @max_size }
+}
+
+fn Goal.ranking(self, index: Index) -> Ranking {
+  Ranking(index.total, @minimum, @places, if @demotes_chance { @breadth(index) } else { none })
 }
 
 const min_job_count = 12  // If there are fewer attributes, each has several jobs.
@@ -35,7 +45,7 @@ pub fn strongest(index: Index, goal: Goal) -> List<Finding> {
   claim result.size <= goal.places
   claim are_simplest(index, result)
 
-  var ranking = Ranking(index.total, goal.minimum, goal.places)
+  var ranking = goal.ranking(index)
   ranking.merge(search_all(index, goal))
   ranking.finish()
 }
@@ -44,7 +54,7 @@ pub fn strongest(index: Index, goal: Goal) -> List<Finding> {
 fn search_all(index: Index, goal: Goal) -> List<Ranking> {
   claim every ranking in result { are_simplest(index, ranking.findings) }
 
-  var singles = Ranking(index.total, goal.minimum, goal.places)
+  var singles = goal.ranking(index)
   offer_unless_redundant(index, edit singles, scouting.singles(index, singles))
   if goal.max_size == 1 { return [singles] }
 
@@ -195,7 +205,7 @@ fn Job.count_pending(edit self) {
 
       var combination = (query.others.list() + [branch.first]).map(term => Size(term)).sorted()
       combination.dedup()
-      findings.push(Finding { combination, counts, strength: counts.strength(@index.total) })
+      findings.push(@ranking.weigh(combination, counts))
     }
   }
 
