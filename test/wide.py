@@ -1,0 +1,131 @@
+#!/usr/bin/env python3
+"""Times the built program, $PROGRAM, on files whose many columns hardly narrow each other down."""
+import os
+import random
+import subprocess
+import time
+
+# On an idle machine, each takes under a tenth of its limit.
+SMALL_SECONDS = 4
+LARGE_SECONDS = 30
+
+
+def write(names, rows):
+    """Each row is its cells, which may be joined already, and whether the part failed."""
+    with open("parts.csv", "w") as file:
+        print(*names, "result", sep=",", file=file)
+        file.writelines(f"{cells},{'fail' if has_failed else 'pass'}\n" for cells, has_failed in rows)
+
+
+def search(options, seconds):
+    start = time.monotonic()
+    command = [os.environ["PROGRAM"], *options.split(), "parts.csv"]
+    report = subprocess.check_output(command, text=True, timeout=seconds)
+    print(f"{time.monotonic() - start:.2f} s for {report.split()[0]} parts {options}")
+    return report
+
+
+def numbered(name, count):
+    return [f"{name}{i}" for i in range(count)]
+
+
+def draw_options(rng, model_count, option_count):
+    return [
+        ",".join("ny"[rng.random() < 0.3] for _ in range(option_count)) for _ in range(model_count)
+    ]
+
+
+def draw_alarms(rng, count, rate):
+    """Yields each part's alarms. It draws the gaps between those that go off, which is quicker."""
+    at = int(rng.expovariate(rate))
+    while True:
+        cells = bytearray(b"n," * count)
+        while at < count:
+            cells[2 * at] = ord("y")
+            at += 1 + int(rng.expovariate(rate))
+        at -= count
+        yield cells[:-1].decode()
+
+
+def cars(rng, count, model_count=12, option_count=100):
+    options = draw_options(rng, model_count, option_count)
+
+    def row():
+        model, machine, shift = rng.randrange(model_count), rng.randrange(8), rng.randrange(3)
+        risk = 0.1 if model == 7 else 0.01
+        return f"V{model},M{machine},S{shift},{options[model]}", rng.random() < risk
+
+    write(["model", "machine", "shift", *numbered("o", option_count)], (row() for _ in range(count)))
+
+
+def lots(rng, count, alarm_count, rate=0.001, lot_size=50, bad_risk=0.9):
+    def row(part, alarms):
+        risk = bad_risk if part // lot_size == 7 else 0.02
+        return f"L{part // lot_size},M{rng.randrange(8)},{alarms}", rng.random() < risk
+
+    rows = map(row, range(count), draw_alarms(rng, alarm_count, rate))
+    write(["lot", "machine", *numbered("alarm", alarm_count)], rows)
+
+
+def expect_first(title, seconds, options=""):
+    for mode in "", "--causes":
+        report = search(f"{options} {mode}", seconds)
+        assert report.split("\n\n")[1].startswith(f"1. {title}"), report
+
+
+options = draw_options(random.Random(1), 12, 100)
+write(
+    ["model", "machine", *numbered("o", 100)],
+    (
+        (f"V{model},M{turn % 2},{options[model]}", turn < (16 if model == 7 else 1))
+        for turn in range(20)
+        for model in range(12)
+    ),
+)
+assert search("--min-parts 10 --top 2", SMALL_SECONDS) == """\
+240 parts, 27 failed (11.25%)
+
+1. model=V7
+   strength 61.5, 16.00 times the failure rate of all other parts
+                       failed  parts    rate
+   these parts             16     20  80.00%
+   with another model      11    220   5.00%
+   all other parts         11    220   5.00%
+
+2. o7=y
+   strength 61.5, 16.00 times the failure rate of all other parts
+                    failed  parts    rate
+   these parts          16     20  80.00%
+   with another o7      11    220   5.00%
+   all other parts      11    220   5.00%
+"""
+
+write(
+    ["lot", *numbered("a", 150)],
+    (
+        (
+            f"L{part // 50}," + ",".join("ny"[alarm == part - 50] for alarm in range(150)),
+            part < 45 or (part >= 50 and part % 50 == 49),
+        )
+        for part in range(200)
+    ),
+)
+assert search("--top 1", SMALL_SECONDS) == """\
+200 parts, 48 failed (24.00%)
+
+1. lot=L0
+   strength 158.5, 45.00 times the failure rate of all other parts
+                     failed  parts    rate
+   these parts           45     50  90.00%
+   with another lot       3    150   2.00%
+   all other parts        3    150   2.00%
+"""
+
+cars(random.Random(1), 1_000_000)
+expect_first("model=V7\n", LARGE_SECONDS)
+
+lots(random.Random(1), 2000, 150)
+expect_first("lot=L7", SMALL_SECONDS)
+
+lots(random.Random(1), 1_000_000, 100)
+expect_first("lot=L7", LARGE_SECONDS)
