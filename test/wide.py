@@ -1,12 +1,17 @@
 #!/usr/bin/env python3
-"""Times the built program, $PROGRAM, on files whose many columns hardly narrow each other down."""
+"""Times and checks the built program, $PROGRAM, on files whose columns hardly narrow each other down."""
+import csv
 import os
 import random
 import subprocess
 import time
 
+import deleting
+import plain
+
 # On an idle machine, each takes under a tenth of its limit.
 SMALL_SECONDS = 4
+DRAWN_SECONDS = 15
 LARGE_SECONDS = 30
 
 
@@ -129,3 +134,38 @@ expect_first("lot=L7", SMALL_SECONDS)
 
 lots(random.Random(1), 1_000_000, 100)
 expect_first("lot=L7", LARGE_SECONDS)
+
+# No file of either kind is slow, whether or not it has a cause, and whatever the options are.
+for seed in range(8):
+    rng = random.Random(seed)
+    part_count = rng.choice([300, 3000, 30_000])
+    if seed % 2 == 0:
+        cars(rng, part_count, rng.randint(4, 16), rng.randint(60, 110))
+    else:
+        rate, lot_size = rng.choice([0.0003, 0.001, 0.003]), rng.choice([35, 200])
+        lots(rng, part_count, rng.randint(100, 160), rate, lot_size, rng.choice([0.5, 0.9]))
+
+    group = "lot" if seed % 2 else "model"
+    for options in "--top 100", "--causes", f"--ignore {group}", "--only machine=M1 --min-parts 5":
+        search(options, DRAWN_SECONDS)
+
+# These have few enough columns for the plain search.
+for seed in range(4):
+    rng = random.Random(seed)
+    if seed % 2 == 0:
+        cars(rng, 600, rng.randint(8, 12), 28)
+    else:
+        lots(rng, 400, 28, 0.01, 40, 0.6)
+
+    with open("parts.csv", "rb") as file:
+        header, *lines = file
+    with open("parts.csv") as file:
+        columns = {name: cells for name, *cells in zip(*csv.reader(file))}
+    expected = plain.Parts(columns).report(300, min_parts=5, min_failures=3)
+    command = [os.environ["PROGRAM"], "--min-parts", "5", "--min-failures", "3"]
+    for top in 1, 10, 300:
+        report = deleting.run([*command, "--top", str(top), "parts.csv"])
+        plain.expect_report(report, expected[: top + 1], f"seed {seed}, top {top}")
+
+    report = deleting.run([*command, "--causes", "parts.csv"])
+    deleting.expect_causes(report, command, header, lines, columns)
