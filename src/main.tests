@@ -1152,8 +1152,9 @@ test "the warning accounts for every line that isn't a row of its own" (
   }
 
   expected = if joined.first() is some((first, _)) {
-    lines = joined.sum(one => one.1)
-    warning("{lines} lines into {joined.size.with_noun("row", "rows")}, first at line {first}")
+    lines = joined.sum(one => one.1).with_commas()
+    row_count = "{joined.size.with_commas()} {if joined.size == 1 { "row" } else { "rows" }}"
+    warning("{lines} lines into {row_count}, first at line {first}")
   } else {
     ""
   }
