@@ -11,6 +11,12 @@ const max_compared_values = 48
 // A circumstance that can be added to a combination, and the failures that are left if it is.
 pub data Step { circumstance: Term, attribute: u32, column: Size, failed: Size }
 
+// Skips the rest of a step's own attribute, since no part has two values of one.
+pub inline fn steps_after(steps: [Step], i: Size) -> [Step] {
+  rest = steps[i..]
+  rest[rest.partition_point(step => step.attribute == steps[i].attribute)..]
+}
+
 // Each column is `length` vectors long, and starts where its step says. The first has no step.
 pub type Failures {
   pub readonly length: Size = 0,

@@ -81,6 +81,11 @@ fn Ranking.reaches(self, counts: Counts, floor: Finding) -> Bool {
   counts.strength(@total) >= floor.strength - strength_tolerance(@total)
 }
 
+// A group that ties with the floor is admitted, but it may still lose the tie.
+pub fn Ranking.is_too_late(self, finding: Finding) -> Bool {
+  @floor is some(floor) and floor.outranks(finding, @total)
+}
+
 pub fn Ranking.offer(edit self, take combination: Combination, counts: Counts) {
   claim every finding in @findings {
     (old self).holds(finding)

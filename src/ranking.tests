@@ -20,6 +20,16 @@ test "a tie goes to the shorter combination, and then the earlier, even if it's 
   expect ranking.finish().map(finding => finding.combination) == [[9], [1, 3]]
 }
 
+test "a finding is only too late if the last place outranks it" {
+  counts = Counts { failed: 10, passed: 0 }
+  var ranking = Ranking(total, minimum, 1)
+  ranking.offer([1, 4], counts)
+  ranking.settle()
+  rivals: List<Combination> = [[9], [1, 3], [1, 4], [1, 5], [0, 1, 2]]
+  expect rivals.map(rival => ranking.branch().is_too_late(ranking.weigh(rival, counts)))
+    == [false, false, false, true, true]
+}
+
 // Strength rises with this fraction, which is the likelihood of the results if the group and the
 // other parts each fail at their own rate.
 fn likelihood(group: Counts, all: Counts) -> (i128, i128) {

@@ -82,14 +82,7 @@ pub fn equal_twins(index: Index, finding: Finding) -> List<Combination> {
   }
 
   (combination, counts) = (finding.combination, finding.counts)
-  candidates = covering_failures(index, finding)
-  joined = index.count(candidates.map(other => combination + [other]))
-  var covering = List<Size>()
-  for i, other in candidates {
-    proof compares_extension(index, finding, other, joined[i])
-    if joined[i] == counts { covering.push(other) }
-  }
-
+  covering = covering_among(index, finding, covering_failures(index, finding))
   rivals = choices(covering, combination.size)
     .filter(rival => rival != combination and has_no_other_failure(index, rival, combination))
   var twins = List<Combination>()
@@ -99,6 +92,36 @@ pub fn equal_twins(index: Index, finding: Finding) -> List<Combination> {
   }
 
   twins.sorted()
+}
+
+// Returns the candidates that all of a finding's parts have.
+fn covering_among(index: Index, finding: Finding, candidates: [Size]) -> List<Size> {
+  joined = index.count(candidates.map(other => finding.combination + [other]))
+  var covering = List<Size>()
+  for i, other in candidates {
+    proof compares_extension(index, finding, other, joined[i])
+    if joined[i] == finding.counts { covering.push(other) }
+  }
+
+  covering
+}
+
+// Recognizes the combinations that select the same parts as some findings, with nothing to count.
+pub type KnownParts { covering: Map<Counts, List<List<Size>>> }
+
+pub fn KnownParts.new(index: Index, findings: [Finding]) -> KnownParts {
+  all = parallel.map(findings, own => covering_among(index, own, covering_failures(index, own)))
+  var covering = Map<Counts, List<List<Size>>>()
+  for i, finding in findings {
+    covering.get_or_insert(finding.counts, []).push_unique(all[i])
+  }
+
+  KnownParts { covering }
+}
+
+pub fn KnownParts.has_parts_of(self, combination: [Size], counts: Counts) -> Bool {
+  lists = @covering.get(counts) else return false
+  lists.any(covering => combination.all(own => covering.has(own)))
 }
 
 // Says so for each finding. A rival is a choice among the circumstances that cover the finding, so

@@ -6,17 +6,22 @@
 //
 // A combination is explored from its rarest circumstance. Those branches are divided into jobs that
 // share nothing, so jobs run on all cores, and the findings are the same on any number of them.
+//
+// If some branches are tangled, a great many combinations may select the same parts. Then the
+// search takes one size at a time, so that the shorter findings raise the cutoff and give away
+// their twins.
 import parallel
 import ./chance { Breadth }
 import ./counts { Counts, Minimum }
 import ./cutoff { Cutoff }
-import ./failures { Failures, Step }
+import ./failures { Failures, Step, steps_after }
 import ./index { Index }
 import ./planes { no_bits }
 import ./ranking { Finding, Places, Ranking, qualifies }
-import ./redundancy { are_simplest, offer_unless_redundant }
+import ./redundancy { KnownParts, are_simplest, offer_unless_redundant }
 import ./scouting
 import ./tally { Branch, Query, Term }
+import ./tangle { Tangle, is_tangled }
 
 pub type CombinationSize = Int where 1 <= it <= 4
 
@@ -27,6 +32,8 @@ pub data Goal {
   demotes_chance: Bool = false,  // Findings that could be chance come after all the others.
   // A job counts its combinations once it has this many. It only affects time and memory.
   batch_size: Size = 1 << 17,
+  // How many shared circumstances make a branch tangled. It only affects time.
+  min_shared: Size = 24,
 }
 
 pub fn Goal.breadth(self, index: Index) -> Breadth {
@@ -59,14 +66,91 @@ fn search_all(index: Index, goal: Goal) -> List<Ranking> {
   if goal.max_size == 1 { return [singles] }
 
   empty = scouting.scout(index, singles, goal.max_size).branch()
-  (order, cutoff) = (Order(index), Cutoff(empty))
-  var rankings = parallel.map(jobs(index, order, cutoff), firsts => {
-    Job { index, order, goal, ranking: copy empty, cutoff: copy cutoff }.run(firsts)
-  })
+  order = Order(index)
+  tangled = tangled_branches(index, order, Cutoff(empty), goal)
+  var rankings: List<Ranking> = [singles]
+  if tangled.is_empty() {
+    round = Round { shortest: 2, longest: goal.max_size, tangled, shorter: KnownParts(index, []) }
+    rankings.append(search_round(index, order, goal, round, empty))
+  } else {
+    for size in 2..=goal.max_size {
+      leaders = leaders_of(rankings, empty)
+      shorter = KnownParts(index, leaders.findings)
+      round = Round { shortest: size, longest: size, tangled, shorter }
+      rankings.append(search_round(index, order, goal, round, leaders.branch()))
+    }
+  }
 
-  rankings.push(singles)
   rankings.push(empty)  // Its floor has to be checked even if it ruled out every job.
   rankings
+}
+
+// One pass over the branches, for the combinations of some sizes.
+type Round { shortest: Size, longest: Size, tangled: read Set<Size>, shorter: KnownParts }
+
+// Returns a ranking for each job.
+fn search_round(
+  index: Index,
+  order: Order,
+  goal: Goal,
+  round: Round,
+  empty: Ranking,
+) -> List<Ranking> {
+  proved require are_simplest(index, empty.findings)
+  claim every ranking in result { are_simplest(index, ranking.findings) }
+
+  cutoff = Cutoff(empty)
+  parallel.map(jobs(index, order, cutoff), firsts => {
+    Job { index, order, goal, round, ranking: copy empty, cutoff: copy cutoff }.run(firsts)
+  })
+}
+
+// Returns the strongest findings so far, of those that reach the scouts' floor.
+fn leaders_of(rankings: [Ranking], scouted: Ranking) -> Ranking {
+  var leaders = scouted.branch()
+  for ranking in rankings {
+    for finding in ranking.findings { leaders.offer(finding.combination, finding.counts) }
+  }
+
+  leaders.settle()
+  leaders
+}
+
+// Returns their first circumstances.
+fn tangled_branches(index: Index, order: Order, cutoff: Cutoff, goal: Goal) -> Set<Size> {
+  if goal.max_size == 2 or index.attributes.size <= goal.min_shared { return Set() }
+
+  by_job = parallel.map(jobs(index, order, cutoff), firsts => {
+    var failures = Failures(), tangled = List<Size>()
+    for first in firsts {
+      start_branch(edit failures, index, order, first, cutoff.min_failures)
+      failed = index.circumstances[first].counts.failed
+      if is_tangled(failures, failed, goal.min_shared) { tangled.push(first) }
+    }
+
+    tangled
+  })
+
+  Set.of(by_job.flatten())
+}
+
+// Finds the steps that a branch can take.
+fn start_branch(
+  edit failures: Failures,
+  index: Index,
+  order: Order,
+  first: Size,
+  min_failures: Int,
+) {
+  rank = order.ranks[first]
+  failures.start(index.failures[first].parts.list())
+  for position in order.attributes {
+    is_own = position == index.circumstances[first].attribute
+    if is_own or order.last_ranks[position] <= rank { continue }
+    failures.add_steps(position, index.attributes[position], min_failures, other => {
+      order.ranks[other] > rank
+    })
+  }
 }
 
 // `ranks` puts the circumstances in order from the rarest, counting from 1. One that every part has
@@ -122,6 +206,7 @@ type Job {
   index: read Index,
   order: read Order,
   goal: Goal,
+  round: read Round,
   ranking: Ranking,
   cutoff: Cutoff,
   pending: List<Branch> = [],
@@ -133,53 +218,55 @@ fn Job.run(take self, firsts: [Size]) -> Ranking {
   claim are_simplest(old @index, result.findings)
 
   var failures = Failures()
-  for first in firsts { @explore(first, edit failures) }
+  for first in firsts {
+    if @index.circumstances[first].counts.failed < @cutoff.min_failures { continue }
+
+    start_branch(edit failures, @index, @order, first, @cutoff.min_failures)
+    @pending.push(Branch(Term(first)))
+    if @round.shortest >= 3 and @round.tangled.has(first) {
+      @explore_tangled(first, failures)
+    } else {
+      @explore(failures)
+    }
+
+    @pending[@pending.size - 1].queries.shrink_to_fit()
+  }
+
   @count_pending()
   @ranking
 }
 
-fn Job.explore(edit self, first: Size, edit failures: Failures) {
-  if @index.circumstances[first].counts.failed < @cutoff.min_failures { return }
+fn Job.explore_tangled(edit self, first: Size, failures: Failures) {
+  var tangle = Tangle(@index, first, failures, @cutoff.min_failures)
+  tangle.explore(@round.longest, (second, third, last, least_parts) => {
+    if least_parts < @room_for(last) { @add_pending(second, third, last) }
+  })
+}
 
-  rank = @order.ranks[first]
-  failures.start(@index.failures[first].parts.list())
-  for position in @order.attributes {
-    is_own = position == @index.circumstances[first].attribute
-    if is_own or @order.last_ranks[position] <= rank { continue }
-    failures.add_steps(position, @index.attributes[position], @cutoff.min_failures, other => {
-      @order.ranks[other] > rank
-    })
-  }
-
+fn Job.explore(edit self, failures: Failures) {
   // A step that leaves too few failures isn't tried again further down.
   var thirds = List<Step>(), fourths = List<Step>()
   var shared = List.filled(failures.length, no_bits)
-  @pending.push(Branch(Term(first)))
   for i, second in failures.steps {
-    @add_pending(second, second, second)
-    if @goal.max_size == 2 { continue }
+    if @round.shortest == 2 { @add_pending(second, second, second) }
+    if @round.longest == 2 { continue }
 
     pair = failures.column(second)
     failures.keep_viable(edit thirds, pair, steps_after(failures.steps, i), @cutoff.min_failures)
     for j, third in thirds {
-      @add_pending(second, third, third)
+      if @round.shortest <= 3 { @add_pending(second, third, third) }
       candidates = steps_after(thirds, j)
-      if @goal.max_size == 3 or candidates.is_empty() { continue }
+      if @round.longest == 3 or candidates.is_empty() { continue }
 
       _ = planes.intersect(edit shared, pair, failures.column(third))
       failures.keep_viable(edit fourths, shared, candidates, @cutoff.min_failures)
       for fourth in fourths { @add_pending(second, third, fourth) }
     }
   }
-
-  @pending[@pending.size - 1].queries.shrink_to_fit()
 }
 
-// Skips the rest of a step's own attribute, since no part has two values of one.
-inline fn steps_after(steps: [Step], i: Size) -> [Step] {
-  rest = steps[i..]
-  rest[rest.partition_point(step => step.attribute == steps[i].attribute)..]
-}
+// Returns a number of parts at which a combination that ends with this step can't take a place.
+inline fn Job.room_for(self, last: Step) -> Int { last.failed + @cutoff.passed_limit(last.failed) }
 
 // Adds a combination to the branch that's being explored. A short one repeats its last step.
 inline fn Job.add_pending(edit self, second: Step, third: Step, last: Step) {
@@ -190,7 +277,7 @@ inline fn Job.add_pending(edit self, second: Step, third: Step, last: Step) {
   }
 
   others = [second.circumstance, third.circumstance, last.circumstance, last.circumstance]
-  room = last.failed + @cutoff.passed_limit(last.failed)
+  room = @room_for(last)
   @pending[@pending.size - 1].queries.push(Query { others, tag: last.failed, room })
   @pending_count += 1
 }
@@ -205,7 +292,10 @@ fn Job.count_pending(edit self) {
 
       var combination = (query.others.list() + [branch.first]).map(term => Size(term)).sorted()
       combination.dedup()
-      findings.push(@ranking.weigh(combination, counts))
+      if @round.shorter.has_parts_of(combination, counts) { continue }
+
+      finding = @ranking.weigh(combination, counts)
+      if not @ranking.is_too_late(finding) { findings.push(finding) }
     }
   }
 

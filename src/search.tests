@@ -77,6 +77,28 @@ test "counting a few combinations at a time changes nothing" (factory: Factory, 
   expect found_in(text, Goal { ..goal, batch_size: 7 }) == found_in(text, goal)
 }
 
+test "nor does treating branches as tangled" (
+  factory: Factory,
+  parts: Small,
+  failures: Small,
+  shorter_by: Shortfall,
+  places: Small?,
+  demotes_chance: Bool,
+) {
+  set_time_limit(120s)
+  goal = Goal {
+    minimum: Minimum { parts, failures },
+    max_size: 4 - shorter_by,
+    places: places else everything.places,
+    demotes_chance,
+  }
+
+  // At 3, only some of the branches are.
+  index = index_of(model.csv_of(factory.parts()), goal.minimum)
+  expect found_by(index, Goal { ..goal, min_shared: each(0, 3), batch_size: 7 })
+    == found_by(index, goal)
+}
+
 // Returns every combination of up to three that fails too often, whether or not it has a twin.
 fn all_findings(index: Index) -> List<Finding> {
   var all: List<List<Size>> = [[]]
@@ -121,7 +143,9 @@ test "setting parts aside gives the findings that deleting their rows does" (
     wanted = combination.map(position => index.circumstances[position])
     rows.retain(row => wanted.any(own => row.values[own.attribute] != own.value.to_int()))
     index.set_aside(combination)
-    expect found_by(index, goal) == found_in(model.csv_of(rows), goal)
+    expected = found_in(model.csv_of(rows), goal)
+    expect found_by(index, goal) == expected
+    expect found_by(index, Goal { ..goal, min_shared: 0 }) == expected
   }
 }
 

@@ -1,0 +1,118 @@
+// Explores a branch whose circumstances hardly narrow each other down, such as the options that
+// come with a model, or rare alarms that didn't go off. Millions of its combinations have enough
+// failures.
+//
+// So its shorter combinations are counted among all the parts first. One with a circumstance that
+// rules out no part isn't extended, since whatever contains it has a simpler twin too. The others'
+// counts show how few parts a longer one can have, which is usually too many to take a place.
+import ./failures { Failures, Step, steps_after }
+import ./index { Index }
+import ./planes { no_bits }
+import ./tally { Term, Terms }
+
+// Whether the failures of some step nearly all share this many circumstances. It only affects time,
+// so it only looks at those that are common among the branch's failures.
+pub fn is_tangled(failures: Failures, failed: Size, min_shared: Size) -> Bool {
+  common = failures.steps.filter(step => 4 * step.failed >= failed)
+  if common.size < min_shared { return false }
+
+  var shared = List<Step>()
+  failures.steps.any(step => {
+    failures.keep_viable(edit shared, failures.column(step), common, step.failed - step.failed / 16)
+    shared.size >= min_shared
+  })
+}
+
+// `parts` has the number of parts with the first circumstance and each two others that have been
+// counted. A pair repeats its second.
+pub type Tangle {
+  index: read Index,
+  first: Size,
+  failures: read Failures,
+  min_failures: Int,
+  parts: Map<(Term, Term), Size> = Map(),
+}
+
+pub fn Tangle.new(index: Index, first: Size, failures: Failures, min_failures: Int) -> Tangle {
+  Tangle { index, first, failures, min_failures }
+}
+
+// Visits the combinations of one size that have enough failures, apart from some that have a
+// simpler twin. Each comes with a number of parts that it has at least. A short one repeats its
+// last step.
+pub inline fn Tangle.explore(edit self, size: Size, visit: fn(Step, Step, Step, Int)) {
+  require 3 <= size <= 4
+
+  seconds = @narrowing_seconds()
+  var thirds = List.filled(seconds.size, List<Step>())
+  for i, second in seconds {
+    pair = @failures.column(second)
+    @failures.keep_viable(edit thirds[i], pair, steps_after(seconds, i), @min_failures)
+  }
+
+  if size == 3 {
+    for i, second in seconds {
+      for third in thirds[i] { visit(second, third, third, 0) }
+    }
+
+    return
+  }
+
+  @keep_narrowing_thirds(seconds, edit thirds)
+  var fourths = List<Step>(), shared = List.filled(@failures.length, no_bits)
+  for i, second in seconds {
+    for j, third in thirds[i] {
+      _ = planes.intersect(edit shared, @failures.column(second), @failures.column(third))
+      @failures.keep_viable(edit fourths, shared, steps_after(thirds[i], j), @min_failures)
+      for fourth in fourths {
+        least =
+          @least_parts(second.circumstance, third.circumstance, fourth.circumstance) else continue
+        visit(second, third, fourth, least)
+      }
+    }
+  }
+}
+
+fn Tangle.narrowing_seconds(edit self) -> List<Step> {
+  steps = @failures.steps
+  all = @index.circumstances[@first].counts.parts()
+  var seconds = List<Step>()
+  for i, parts in @index.table.count_parts(steps.map(step => @terms_of(step, step))) {
+    if parts == all { continue }
+    @parts[(steps[i].circumstance, steps[i].circumstance)] = parts
+    seconds.push(steps[i])
+  }
+
+  seconds
+}
+
+fn Tangle.keep_narrowing_thirds(edit self, seconds: [Step], edit thirds: [List<Step>]) {
+  var triples = List<Terms>()
+  for i, second in seconds {
+    triples.append(thirds[i].map(third => @terms_of(second, third)))
+  }
+
+  for i, parts in @index.table.count_parts(triples) {
+    (a, b) = (triples[i][1], triples[i][2])
+    if parts < min(@parts[(a, a)], @parts[(b, b)]) { @parts[(a, b)] = parts }
+  }
+
+  for i, second in seconds {
+    thirds[i].retain(third => @parts.has((second.circumstance, third.circumstance)))
+  }
+}
+
+fn Tangle.terms_of(self, second: Step, third: Step) -> Terms {
+  last = third.circumstance
+  [Term(@first), second.circumstance, last, last, last]
+}
+
+// Returns none if the first circumstance and these three are known to have a simpler twin.
+inline fn Tangle.least_parts(self, a: Term, b: Term, c: Term) -> Int? {
+  bc = try @parts.get((b, c))
+  (ab, ac) = (@parts[(a, b)], @parts[(a, c)])
+
+  // Among the parts with any one, the other two together rule out no more than they do apart.
+  least = max(ab + ac - @parts[(a, a)], max(ab + bc - @parts[(b, b)], ac + bc - @parts[(c, c)]))
+  if least == min(ab, min(ac, bc)) { none } else { least }
+}
