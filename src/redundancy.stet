@@ -13,6 +13,7 @@ import ./ranking { Combination, Finding, Ranking }
 
 const max_checked_at_once = 4096
 const max_quickly_checked = 8  // covering circumstances
+const max_with_spares = 24     // Among this few, it's quicker to try spares than to find them.
 
 // Whether fewer circumstances select exactly the same parts.
 pub spec fn has_simpler_twin(index: Index, combination: [Size]) -> Bool {
@@ -82,7 +83,8 @@ pub fn equal_twins(index: Index, finding: Finding) -> List<Combination> {
   }
 
   (combination, counts) = (finding.combination, finding.counts)
-  covering = covering_among(index, finding, covering_failures(index, finding))
+  candidates = without_spares(index, finding, covering_failures(index, finding))
+  covering = covering_among(index, finding, candidates)
   rivals = choices(covering, combination.size)
     .filter(rival => rival != combination and has_no_other_failure(index, rival, combination))
   var twins = List<Combination>()
@@ -96,6 +98,13 @@ pub fn equal_twins(index: Index, finding: Finding) -> List<Combination> {
 
 // Returns the candidates that all of a finding's parts have.
 fn covering_among(index: Index, finding: Finding, candidates: [Size]) -> List<Size> {
+  proved require every other in candidates { other < index.circumstances.size }
+  claim if is_genuine(index, finding.combination, finding.counts) {
+    every own in result {
+      own < index.circumstances.size and index.implies(finding.combination, [own])
+    }
+  }
+
   joined = index.count(candidates.map(other => finding.combination + [other]))
   var covering = List<Size>()
   for i, other in candidates {
@@ -314,7 +323,7 @@ fn covering_candidates(index: Index, finding: Finding) -> List<Size> {
   if finding.combination.size == 1 { return [] }
 
   candidates = covering_failures(index, finding)
-  if candidates.size > max_quickly_checked { return candidates }
+  if candidates.size > max_quickly_checked { return without_spares(index, finding, candidates) }
 
   rivals = choices(candidates, finding.combination.size - 1)
   proof lists_rival(index, finding, candidates, rivals)
@@ -323,6 +332,53 @@ fn covering_candidates(index: Index, finding: Finding) -> List<Size> {
   } else {
     []
   }
+}
+
+// A twin needs any of a finding's circumstances that the other candidates can't make up for, such
+// as its lot. So it has no use for one that all of that lot's parts have, such as a silent alarm.
+fn without_spares(index: Index, finding: Finding, candidates: [Size]) -> List<Size> {
+  proved require are_distinct(candidates)
+    and every own in candidates { own < index.circumstances.size }
+  claim are_distinct(result) and every own in result { candidates.has(own) }
+  claim if is_genuine(index, finding.combination, finding.counts)
+      and misses_none(index, finding.combination, candidates) {
+    misses_only_spares(index, finding.combination, result)
+  }
+
+  combination = finding.combination
+  if candidates.size <= max_with_spares or combination.size <= 2 { return candidates }
+
+  var needed = List<Size>()
+  for own in combination {
+    invariant every one in needed { combination.has(one) }
+    invariant if is_genuine(index, combination, finding.counts)
+        and misses_none(index, combination, candidates) {
+      every one in needed { is_needed(index, combination, one) }
+    }
+
+    rest = candidates.filter(other => other != own)
+    if has_no_other_failure(index, rest, combination) { continue }
+    proof needs_own(index, finding, candidates, own, rest)
+    needed.push(own)
+  }
+
+  if needed.is_empty() { return candidates }
+
+  alone = index.count([copy needed])[0]
+  joined = index.count(candidates.map(other => needed + [other]))
+  var kept = List<Size>()
+  for i, other in candidates {
+    invariant are_distinct(kept) and every own in kept { candidates[..i].has(own) }
+    invariant if is_genuine(index, combination, finding.counts)
+        and misses_none(index, combination, candidates) {
+      every seen in candidates[..i] { kept.has(seen) or is_spare(index, combination, seen) }
+    }
+
+    proof finds_spare(index, finding, needed, alone, other, joined[i])
+    if combination.has(other) or joined[i] != alone { kept.push(other) }
+  }
+
+  kept
 }
 
 // Returns the circumstances that all of a finding's failed parts have. One that every part has

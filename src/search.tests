@@ -269,3 +269,25 @@ test "a finding with thousands of rivals is omitted if only the last is its twin
   offer_unless_redundant(index, edit ranking, [finding])
   expect ranking.finish().is_empty()
 }
+
+test "alarms that are silent in a lot hide none of its twins, and make none up" {
+  // Thirty alarms only go off in L2. In L1, a and x go off together, as do b and y, and both pairs
+  // set off `either`.
+  (names, silent) = (List.filled_by(30, i => "n{i}").join(","), "n,".repeat(30))
+  has_either = each(false, true)
+  either = if has_either { "y" } else { "n" }
+  var text = "{names},lot,a,b,x,y,either,result\n{silent}L1,n,n,n,n,n,fail\n"
+  text.add("{silent}L1,y,n,y,n,{either},pass\n{silent}L1,n,y,n,y,{either},pass\n")
+  text.add("{silent}L2,n,n,n,n,n,fail\n{"y,".repeat(30)}L2,y,y,y,y,y,pass\n")
+
+  index = index_of(text, any_size)
+  combination: List<Size> = [30, 31, 32].map(attribute => index.attributes[attribute].first)
+  finding = Finding { combination, counts: Counts { failed: 1 }, strength: 1.0 }
+  var ranking = Ranking(index.total, any_size, 1)
+  offer_unless_redundant(index, edit ranking, [finding])
+  expect ranking.finish().is_empty() == has_either
+  if has_either { return }
+
+  expect redundancy.equal_twins(index, finding).map(twin => title_of(index, twin))
+    == ["lot=L1 + a=n + y=n", "lot=L1 + b=n + x=n", "lot=L1 + x=n + y=n"]
+}

@@ -79,6 +79,78 @@ spec fn misses_none(index: Index, combination: [Size], circumstances: [Size]) ->
   }
 }
 
+// Whether every simpler twin has this circumstance.
+spec fn is_needed(index: Index, combination: [Size], term: Size) -> Bool {
+  every twin: List<Size> {
+    not is_simpler_twin(index, twin, combination) or twin.has(term)
+  }
+}
+
+// Whether it adds nothing to some of the combination's circumstances that every simpler twin has.
+spec fn is_spare(index: Index, combination: [Size], term: Size) -> Bool {
+  not combination.has(term) and any needed: List<Size> {
+    index.implies(needed, [term])
+      and every own in needed { combination.has(own) and is_needed(index, combination, own) }
+  }
+}
+
+spec fn misses_only_spares(index: Index, combination: [Size], circumstances: [Size]) -> Bool {
+  every term: Size {
+    if is_useful(index, combination, term) and index.implies(combination, [term]) {
+      circumstances.has(term) or is_spare(index, combination, term)
+    }
+  }
+}
+
+proof fn needs_own(index: Index, finding: Finding, candidates: [Size], own: Size, rest: [Size]) {
+  spec combination = finding.combination
+
+  require are_distinct(candidates), candidates.size >= 2
+  require every term in candidates {
+    term < index.circumstances.size and (term == own or rest.has(term))
+  }
+
+  require every term in rest { candidates.has(term) }
+  require rest.size == 0 or not index.failures_imply(rest, combination)
+
+  claim if is_genuine(index, combination, finding.counts)
+      and misses_none(index, combination, candidates) {
+    is_needed(index, combination, own)
+  } by {
+    prove rest.has(candidates[0]) or rest.has(candidates[1])
+    prove every twin: List<Size> {
+      if is_simpler_twin(index, twin, combination) and not twin.has(own) { false }
+    } by {
+      prove every term in twin { index.implies(rest, [term]) } by {
+        prove index.implies(combination, [term])
+        index.has_true_total(term)
+        prove rest.has(term) or index.implies([rest[0]], [term])
+      }
+
+      index.implies_each(rest, twin)
+      index.implies_failures(rest, combination)
+    }
+  }
+}
+
+proof fn finds_spare(
+  index: Index,
+  finding: Finding,
+  needed: [Size],
+  counts: Counts,
+  other: Size,
+  joined: Counts,
+) {
+  require 0 < needed.size <= 4, every own in needed { finding.combination.has(own) }
+  require other < index.circumstances.size
+  require index.are_direct_counts(needed, counts), index.are_direct_counts(needed + [other], joined)
+  claim if is_genuine(index, finding.combination, finding.counts) {
+    (joined == counts) == index.implies(needed, [other])
+  } by {
+    index.compares_counts(needed + [other], joined, needed, counts)
+  }
+}
+
 spec fn all_cover(index: Index, finding: Finding, circumstances: [Size]) -> Bool {
   not is_genuine(index, finding.combination, finding.counts) or every term in circumstances {
     finding.combination.size > 1
@@ -94,7 +166,7 @@ spec fn are_candidates(index: Index, finding: Finding, candidates: [Size]) -> Bo
     })
     and if is_genuine(index, finding.combination, finding.counts)
         and has_simpler_twin(index, finding.combination) {
-          misses_none(index, finding.combination, candidates)
+          misses_only_spares(index, finding.combination, candidates)
         }
 }
 
@@ -121,6 +193,12 @@ proof fn has_no_more(distinct: [Size], all: [Size]) {
   }
 }
 
+proof fn implies_spare(index: Index, combination: [Size], twin: [Size], rival: [Size], term: Size) {
+  require is_spare(index, combination, term), is_simpler_twin(index, twin, combination)
+  require every own in combination { rival.has(own) or not twin.has(own) }
+  claim index.implies(rival, [term])
+}
+
 proof fn turns_twin_into_rival(
   index: Index,
   combination: [Size],
@@ -133,7 +211,8 @@ proof fn turns_twin_into_rival(
     combination.size <= Size.max_items()
   require are_distinct(circumstances),
     every term in circumstances { term < index.circumstances.size }
-  require misses_none(index, combination, circumstances), is_simpler_twin(index, twin, combination)
+  require misses_only_spares(index, combination, circumstances),
+    is_simpler_twin(index, twin, combination)
   claim has_rival(index, combination, circumstances)
 
   prove every own in combination { circumstances.has(own) }
@@ -144,7 +223,11 @@ proof fn turns_twin_into_rival(
   prove every term in twin { index.implies(rival, [term]) } by {
     prove index.implies(combination, [term])
     index.has_true_total(term)
-    prove rival.has(term) or index.implies([rival[0]], [term])
+    if is_spare(index, combination, term) {
+      implies_spare(index, combination, twin, rival, term)
+    } else {
+      prove rival.has(term) or index.implies([rival[0]], [term])
+    }
   }
 
   index.implies_each(rival, twin)
