@@ -22,6 +22,7 @@ None.
    skips it, so its failures and parts add up to the summary's.
 10. A file like a year's five million parts takes only seconds, with ten causes or with `--only`, and
     no records are copied. Half a minute for ten causes is fine if one search takes several seconds.
+    A million parts with 100 options that follow the model, or 100 rare alarms, take seconds at most.
 11. With `--only`, each finding and cause, with its counts, is what I'd get from a file of just the
     chosen parts.
 
