@@ -1257,3 +1257,13 @@ test "it passes over more findings than --top would list" with scenarios {
     """
   expect_causes("--min-parts 5 --top 1", text, expected)
 }
+
+test "an unknown result's message says how to leave out just those parts" with scenarios {
+  advice = "name it with --pass or --fail, or with both --missing and --not-missing to leave those"
+    + " parts out"
+  with_tool(() => {
+    write_file("parts.csv", "machine,result\n1,0\n2,1\n1,2\n")
+    expect run_command("--pass 0 --fail 1 parts.csv")
+      == refusal(1, "line 4: unknown result \"2\" ({advice})")
+  })
+}
