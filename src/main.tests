@@ -1267,3 +1267,31 @@ test "an unknown result's message says how to leave out just those parts" with s
       == refusal(1, "line 4: unknown result \"2\" ({advice})")
   })
 }
+
+// Each choice in the advice is some options, which are all given the word.
+fn advised_choices(message: Str) -> List<List<Text>> {
+  (_, some(advice)) = message.trim_suffix(")\n").cut_last('(') else panic("there's advice")
+  advice.split_text(" or ")
+    .flat_map(choice => choice.split_text(", ").list())
+    .map(choice => choice.words().filter(word => word.starts_with("--")).map(word => "{word}"))
+    .filter(options => not options.is_empty())
+}
+
+test "no advice about an unknown result changes another column" (factory: Factory) with scenarios {
+  // The stray result is also a value, in any of the columns.
+  word = each("0", "1")
+  text = model.csv_of(factory.parts())
+  usual = "--min-parts 1 --min-failures 1 --pass pass --fail fail"
+  with_tool(() => {
+    input = text + "1,0,1,0,1,{word}\n"
+    reports = advised_choices(run_command(usual, input: input).stderr).map(options => {
+      run_command("{usual} {options.map(option => "{option} {word}").join(" ")}", input: input)
+    })
+
+    mended = ["pass", "fail", ""].map(result => {
+      run_command(usual, input: text + "1,0,1,0,1,{result}\n")
+    })
+
+    expect reports == mended
+  })
+}
