@@ -409,12 +409,15 @@ test "a cell can't send control characters to the terminal" with scenarios {
   })
 }
 
+const usual_advice =
+  "name it with --pass or --fail, or with both --missing and --not-missing to leave those parts out"
+
 test "bad data exits with 1, and prints no findings" with scenarios {
   with_tool(() => {
     expect run_command("") == refusal(1, "the input is empty")
     expect run_command("parts.csv --result leak") == refusal(1, "no column is named \"leak\"")
     expect run_command("", input: sample + "M1,day,scrap\n")
-      == refusal(1, "line 125: unknown result \"scrap\" (name it with --pass, --fail or --missing)")
+      == refusal(1, "line 125: unknown result \"scrap\" ({usual_advice})")
   })
 }
 
@@ -1259,12 +1262,10 @@ test "it passes over more findings than --top would list" with scenarios {
 }
 
 test "an unknown result's message says how to leave out just those parts" with scenarios {
-  advice = "name it with --pass or --fail, or with both --missing and --not-missing to leave those"
-    + " parts out"
   with_tool(() => {
     write_file("parts.csv", "machine,result\n1,0\n2,1\n1,2\n")
     expect run_command("--pass 0 --fail 1 parts.csv")
-      == refusal(1, "line 4: unknown result \"2\" ({advice})")
+      == refusal(1, "line 4: unknown result \"2\" ({usual_advice})")
   })
 }
 
@@ -1272,7 +1273,7 @@ test "an unknown result's message says how to leave out just those parts" with s
 fn advised_choices(message: Str) -> List<List<Text>> {
   (_, some(advice)) = message.trim_suffix(")\n").cut_last('(') else panic("there's advice")
   advice.split_text(" or ")
-    .flat_map(choice => choice.split_text(", ").list())
+    .flat_map(choice => choice.split(',').list())
     .map(choice => choice.words().filter(word => word.starts_with("--")).map(word => "{word}"))
     .filter(options => not options.is_empty())
 }

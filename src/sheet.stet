@@ -45,7 +45,8 @@ pub fn Problem.message(self) -> Text {
     :chosen_by_result(name) => "--only can't be given \"{name}\", which is the column of results"
     :bad_row(line, kind) => "line {line}: {kind.message()}"
     :unknown_result(line, word) =>
-      "line {line}: unknown result \"{word}\" (name it with --pass, --fail or --missing)"
+      "line {line}: unknown result \"{word}\" (name it with --pass or --fail, or with both"
+        + " --missing and --not-missing to leave those parts out)"
   }
 }
 

@@ -48,11 +48,13 @@ test "the first bad row is reported by its line, whichever chunk it's in" {
   good_rows = each(0..40)
   before = "a,result\n" + "\"two\nlines\",pass\n".repeat(good_rows)
   after = "1,pass\n".repeat(20) + "1,worse\n"
+  advice = "name it with --pass or --fail, or with both --missing and --not-missing to leave those"
+    + " parts out"
   (row, message) = each(
     ("1,pass,2\n", "{csv.ErrorKind.wrong_cell_count.message()}"),
     ("1\n", "{csv.ErrorKind.wrong_cell_count.message()}"),
     ("5\" bolt,pass\n", "{csv.ErrorKind.bare_quote.message()}"),
-    ("1,bad\n", "unknown result \"bad\" (name it with --pass, --fail or --missing)"),
+    ("1,bad\n", "unknown result \"bad\" ({advice})"),
   )
   messages = rows_of(before + row + after) catch e { [e.message()] }
   expect messages == ["line {2 + 2 * good_rows}: {message}"]
