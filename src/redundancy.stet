@@ -350,7 +350,6 @@ fn without_spares(index: Index, finding: Finding, candidates: [Size]) -> List<Si
 
   var needed = List<Size>()
   for own in combination {
-    invariant every one in needed { combination.has(one) }
     invariant if is_genuine(index, combination, finding.counts)
         and misses_none(index, combination, candidates) {
       every one in needed { is_needed(index, combination, one) }

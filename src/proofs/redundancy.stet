@@ -123,11 +123,9 @@ proof fn needs_own(index: Index, finding: Finding, candidates: [Size], own: Size
     } by {
       prove every term in twin { index.implies(rest, [term]) } by {
         prove index.implies(combination, [term])
-        index.has_true_total(term)
         prove rest.has(term) or index.implies([rest[0]], [term])
       }
 
-      index.implies_each(rest, twin)
       index.implies_failures(rest, combination)
     }
   }
