@@ -1,8 +1,7 @@
 import random
 import ./counts { Minimum }
-import ./model { Condition, Factory, Part }
-import ./reading { read_blocks }
-import ./sheet { Layout, Sheet }
+import ./index { index_of }
+import ./model { Condition, Factory, Part, Shortfall, Small }
 
 fn Index.conditions(self, combination: [Size]) -> List<Condition> {
   combination.map(position => {
@@ -15,9 +14,8 @@ fn pair(counts: Counts) -> (Int, Int) { (counts.failed, counts.parts()) }
 
 // Follows the plain version, which deletes each cause's rows. Returns how many causes there are.
 fn expect_plain_causes(all: [Part], goal: Goal) -> Size {
-  text = model.csv_of(all)
-  (sheet, minimum) = (Sheet.open(text, Layout {}, text.size / 4 + 1), goal.minimum)
-  index = Index.build(sheet.header.headings, read_blocks(sheet, minimum.failures), minimum)
+  minimum = goal.minimum
+  index = index_of(model.csv_of(all), minimum, chunk_count: 4)
   breakdown = find(index, goal)
 
   var left = copy all, aside = List<Part>()
@@ -56,9 +54,6 @@ fn expect_plain_causes(all: [Part], goal: Goal) -> Size {
 
   breakdown.causes.size
 }
-
-type Small = Int where 1 <= it <= 12
-type Shortfall = Int where 0 <= it <= 3
 
 test "each cause is the first finding with no warning once the earlier ones' rows are deleted" (
   factory: Factory,

@@ -3,8 +3,17 @@ import ./model { Factory }
 import ./reading { read_blocks }
 import ./sheet { Layout, Sheet }
 
-fn index_of(text: Str, minimum: Minimum = Minimum { parts: 1, failures: 1 }) -> Index {
-  sheet = Sheet.open(text, Layout {}, text.size / 16 + 1)
+pub const any_size = Minimum { parts: 1, failures: 1 }
+
+fn sheet_of(text: Str, chunk_count: Size) -> Sheet {
+  from text
+
+  Sheet.open(text, Layout {}, text.size / chunk_count + 1)
+}
+
+// Reads even a small file in several chunks.
+pub fn index_of(text: Str, minimum: Minimum = any_size, chunk_count: Size = 16) -> Index {
+  sheet = sheet_of(text, chunk_count)
   Index.build(sheet.header.headings, read_blocks(sheet, minimum.failures), minimum)
 }
 
@@ -161,10 +170,8 @@ test "an index's totals, columns and slots all describe the file's parts" (facto
   parts = factory.parts().filter(part => part.has_failed is not none)
   failed = parts.filter(part => part.has_failed == true)
   text = model.csv_of(parts)
-  sheet = Sheet.open(text, Layout {}, text.size / 3)
-  blocks = read_blocks(sheet, 1)
-  block_sizes = blocks.map(block => block.counts.parts())
-  index = Index.build(sheet.header.headings, blocks, Minimum { parts: 1, failures: 1 })
+  index = index_of(text, chunk_count: 3)
+  block_sizes = read_blocks(sheet_of(text, 3), 1).map(block => block.counts.parts())
   codes = index.table.blocks.map(block => block.attributes.map(packed => packed.planes.codes()))
   expect index.total == Counts { failed: failed.size, passed: parts.size - failed.size }
   for term, found in index.circumstances {

@@ -3,6 +3,7 @@ import random
 import sim
 import tasks
 import server/scenarios { CommandResult, run_command, start_command, write_file }
+import ./index { index_of }
 import ./model { Factory }
 import ./samples { BlankResult, Export, Pick }
 
@@ -84,8 +85,7 @@ test "every printed count is a direct count of the parts" (factory: Factory) {
 
 test "a finding that the search miscounted is never printed" {
   goal = Goal { minimum: Minimum { parts: 1, failures: 1 }, max_size: 4, places: 3 }
-  sheet = Sheet.open(sample, Layout {})
-  index = Index.build(sheet.header.headings, reading.read_blocks(sheet, 1), goal.minimum)
+  index = index_of(sample, chunk_count: 1)
   var findings = search.strongest(index, goal)
   edit counts = findings[each(0..3)].counts
   if each(true, false) { counts.failed -= 1 } else { counts.passed -= 1 }

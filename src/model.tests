@@ -24,6 +24,9 @@ pub data Factory {
   failure_tenths: Int where 0 <= it <= 9,
 }
 
+pub type Small = Int where 1 <= it <= 12     // for a minimum, or a number of places
+pub type Shortfall = Int where 0 <= it <= 3  // how far the largest size is below four
+
 pub fn Factory.parts(self) -> List<Part> {
   var rng = random.new(@seed), parts = List<Part>()
   for _ in 0..8 + 24 * @size {

@@ -1,15 +1,5 @@
 import random
-import ./planes { Packer, batch_size }
-
-fn planes_of(codes: [u32], width: Size) -> Planes {
-  var packer = Packer(), batch = [u32(0); batch_size]
-  for some_of in codes.chunks(batch_size) {
-    batch[..].copy_from(some_of)
-    packer.add(batch, width)
-  }
-
-  packer.finish()
-}
+import ./planes { batch_size, planes_of }
 
 test "a value's planes have the codes of just its parts, in one layer or several" {
   (key_width, other_width) = (each(1, 4, 7), each(0, 5, 28, 32))

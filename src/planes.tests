@@ -11,11 +11,13 @@ fn random_codes(seed: u64, batch_count: BatchCount, width: Width) -> List<u32> {
   })
 }
 
-fn planes_of(codes: [u32]) -> Planes {
-  var packer = Packer(), batch = [u32(0); batch_size]
+// The planes get wider as the codes need them to.
+pub fn planes_of(codes: [u32], min_width: Size = 0) -> Planes {
+  var packer = Packer(), batch = [u32(0); batch_size], width = min_width
   for part in codes.chunks(batch_size) {
     batch[..].copy_from(part)
-    packer.add(batch, u64(part.max() else 0).bit_width())
+    width = max(width, u64(part.max() else 0).bit_width())
+    packer.add(batch, width)
   }
 
   packer.finish()

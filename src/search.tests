@@ -1,15 +1,8 @@
 import random
-import ./model { Factory, Part }
-import ./reading { read_blocks }
-import ./sheet { Layout, Sheet }
+import ./index { any_size, index_of }
+import ./model { Factory, Part, Shortfall, Small }
 
-const any_size = Minimum { parts: 1, failures: 1 }
 const everything = Goal { minimum: any_size, max_size: 4, places: 10_000 }
-
-fn index_of(text: Str, minimum: Minimum) -> Index {
-  sheet = Sheet.open(text, Layout {}, text.size / 16 + 1)
-  Index.build(sheet.header.headings, read_blocks(sheet, minimum.failures), minimum)
-}
 
 fn found_in(text: Str, goal: Goal = everything) -> List<Text> {
   found_by(index_of(text, goal.minimum), goal)
@@ -29,9 +22,6 @@ fn title_of(index: Index, combination: [Size]) -> Text {
 
   names.join(" + ")
 }
-
-type Small = Int where 1 <= it <= 12
-type Shortfall = Int where 0 <= it <= 3
 
 test "it finds what the plain version does, strongest first" (
   factory: Factory,

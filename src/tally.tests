@@ -1,5 +1,5 @@
 import random
-import ./planes { Packer, batch_size }
+import ./planes { batch_size, planes_of }
 
 // The last attribute runs in stretches. Each attribute's highest value isn't searched.
 const value_counts: List<Int> = [3, 40, 5, 700, 9, 300, 30]
@@ -43,17 +43,12 @@ fn random_plant(seed: u64, batch_counts: [Int]) -> Plant {
 }
 
 fn pack(values: [Term?], unsearched: Size) -> Packed {
-  var codes = Map<Term, u32>(), packer = Packer(), batch = [u32(0); batch_size]
-  for some_of in values.chunks(batch_size) {
-    for row, value in some_of {
-      next_code = u32(codes.size + 1)
-      batch[row] = if value is some(term) { codes.get_or_insert(term, next_code) } else { 0 }
-    }
+  var codes = Map<Term, u32>()
+  planes = planes_of(values.map(value => {
+    next_code = u32(codes.size + 1)
+    if value is some(term) { codes.get_or_insert(term, next_code) } else { 0 }
+  }))
 
-    packer.add(batch, u64(codes.size).bit_width())
-  }
-
-  planes = packer.finish()
   terms: List<Term> = [Term(unsearched)]
   Packed { part_counts: planes.count_codes(codes.size + 1), planes, terms: terms + codes.keys() }
 }
