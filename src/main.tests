@@ -125,11 +125,9 @@ test "a limit can be as large as any number" with scenarios {
 }
 
 test "it says when there's nothing to report" with scenarios {
-  nothing =
-    "No combination with at least 30 parts and 5 failures fails more often than the other parts."
   with_tool(() => {
     expect run_command("", input: "a,result\n")
-      == CommandResult { stdout: "0 parts, 0 failed\n\n{nothing}\n" }
+      == CommandResult { stdout: "0 parts, 0 failed\n" + no_findings() }
   })
 }
 
@@ -177,14 +175,17 @@ fn full_report(options: Str, text: Str, stderr: Str = "") -> Text {
   result.stdout
 }
 
-const no_findings =
-  "\nNo combination with at least 1 part and 1 failure fails more often than the other parts.\n"
+// How a report ends if it has no findings. `minimums` is written as it is there.
+fn no_findings(minimums: Str = "30 parts and 5 failures") -> Text {
+  "\nNo combination with at least {minimums} fails more often than the other parts.\n"
+}
 
 test "rows of commas don't pass when only defects are written down" with scenarios {
   input = "plant,machine,result\nLeeds,M1,fail\nLeeds,M1,\nLeeds,M2,fail\nLeeds,M2,\n,,\n,,\n,,\n"
   with_tool(() => {
     expect full_report(`--pass ""`, input)
-      == "4 parts, 2 failed (50.00%)\nLeft out: 3 parts with no result\n" + no_findings
+      == "4 parts, 2 failed (50.00%)\nLeft out: 3 parts with no result\n"
+        + no_findings("1 part and 1 failure")
   })
 }
 
@@ -312,7 +313,7 @@ test "naming an unknown result with --missing doesn't make N/A a lot" with scena
   input = "lot,result\nN/A,fail\nN/A,fail\nL1,pass\nL1,pass\nL1,rework\n"
   summary = "4 parts, 2 failed (50.00%)\nLeft out: 1 part with no result\nMissing lot: 2 parts\n"
   with_tool(() => {
-    expect full_report("--missing rework", input) == summary + no_findings
+    expect full_report("--missing rework", input) == summary + no_findings("1 part and 1 failure")
   })
 }
 
@@ -348,7 +349,9 @@ test "--not-missing outranks --missing, except in the column of results" with sc
 test "a failed lookup isn't a lot" with scenarios {
   input = "lot,result\n#N/A,fail\n#N/A,fail\nL1,pass\nL1,pass\nL1,pass\n"
   summary = "5 parts, 2 failed (40.00%)\nMissing lot: 2 parts\n"
-  with_tool(() => { expect full_report("", input) == summary + no_findings })
+  with_tool(() => {
+    expect full_report("", input) == summary + no_findings("1 part and 1 failure")
+  })
 }
 
 test "a spreadsheet's errors are missing, and other text that begins with # isn't" with scenarios {
@@ -573,7 +576,7 @@ const two_causes = "machine,shift,lot,result\n"
   + "M2,night,L3,fail\n".repeat(4)
   + "M2,night,L3,pass\n".repeat(2)
 
-test "--causes stops at a finding that could be chance" with scenarios {
+test "--causes stops when all the findings that are left could be chance" with scenarios {
   expected = """
     119 parts, 35 failed (29.41%)
 
@@ -984,13 +987,7 @@ test "--only is split at the first =, and its column may be ignored" with scenar
 const three_parts = "machine,shift,result\n" + "M1,day,pass\n" + "M1,night,fail\n" + "M2,day,pass\n"
 
 test "it's no error if no part has the value" with scenarios {
-  expected = """
-    0 parts, 0 failed
-    Only machine=m1: 3 other parts skipped
-
-    No combination with at least 30 parts and 5 failures fails more often than the other parts.
-
-    """
+  expected = "0 parts, 0 failed\nOnly machine=m1: 3 other parts skipped\n" + no_findings()
   expect_report("--only machine=m1", three_parts, expected)
 }
 
@@ -1038,7 +1035,7 @@ test "--only counts the chosen parts as the plain version does" (factory: Factor
   goal = Goal { minimum: Minimum { parts: 1, failures: 1 }, max_size: 4, places: 1 }
   output = analyze(model.csv_of(factory.parts()), layout, goal)
   first = model.first_finding(parts, 1, 1, 4) else {
-    expect output.ends_with(no_findings)
+    expect output.ends_with(no_findings("1 part and 1 failure"))
     return
   }
 
@@ -1051,7 +1048,7 @@ test "--only counts the chosen parts as the plain version does" (factory: Factor
 
 test "--only never chooses missing information" with scenarios {
   text = "lot,result\nNA,fail\nNA,pass\nna,fail\n,fail\ntbd,fail\n,\n"
-  rest = "Left out: 1 part with no result\n{no_findings}"
+  rest = "Left out: 1 part with no result\n" + no_findings("1 part and 1 failure")
   with_tool(() => {
     for gap in ["NA", "", "tbd"] {
       expect full_report("--only lot={gap} --missing tbd", text)
@@ -1094,15 +1091,12 @@ test "a mistake in a skipped row is still bad data" with scenarios {
 
 fn warning(message: Str) -> Text { "badparts: warning: quotes join {message}\n" }
 
-const nothing_found =
-  "\nNo combination with at least 30 parts and 5 failures fails more often than the other parts.\n"
-
 test "ditto marks that swallow rows get a warning" with scenarios {
   text = "machine,note,result\nM1,\",fail\nM1,,fail\nM1,,fail\nM2,\",pass\nM2,,pass\n"
   with_tool(() => {
     write_file("parts.csv", text)
     expect run_command("parts.csv") == CommandResult {
-      stdout: "2 parts, 0 failed (0.00%)\nMissing note: 1 part\n{nothing_found}",
+      stdout: "2 parts, 0 failed (0.00%)\nMissing note: 1 part\n" + no_findings(),
       stderr: warning("4 lines into 1 row, first at line 2"),
     }
   })
@@ -1115,7 +1109,7 @@ test "so do quotes in a skipped row or an ignored column" with scenarios {
     + "Left out: 1 part with no result\n"
   with_tool(() => {
     expect run_command("--only machine=M1 --ignore note", input: text) == CommandResult {
-      stdout: summary + nothing_found,
+      stdout: summary + no_findings(),
       stderr: warning("5 lines into 2 rows, first at line 5"),
     }
   })
