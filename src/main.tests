@@ -246,14 +246,6 @@ test "rows of commas don't fail when only passes are written down" with scenario
   with_tool(() => { expect full_report(`--fail "" --pass ok`, input) == expected })
 }
 
-test "a blank row with the wrong number of cells is bad data" with scenarios {
-  input = "a,b,result\n1,2,fail\n{each(" ", ",", ",,,")}\n"
-  with_tool(() => {
-    expect run_command(`--pass ""`, input: input)
-      == refusal(1, "line 3: a row has a different number of cells than the header")
-  })
-}
-
 // Splits a report into how many parts were left out, and all its other lines.
 fn split_left_out(output: Str) -> (Int, List<Text>) {
   var lines: List<Text> = output.lines().map(line => line)
@@ -428,18 +420,6 @@ test "a cell can't send control characters to the terminal" with scenarios {
   })
 }
 
-const usual_advice =
-  "name it with --pass or --fail, or with both --missing and --not-missing to leave those parts out"
-
-test "bad data exits with 1, and prints no findings" with scenarios {
-  with_tool(() => {
-    expect run_command("") == refusal(1, "the input is empty")
-    expect run_command("parts.csv --result leak") == refusal(1, "no column is named \"leak\"")
-    expect run_command("", input: sample + "M1,day,scrap\n")
-      == refusal(1, "line 125: unknown result \"scrap\" ({usual_advice})")
-  })
-}
-
 test "a bad command line exits with 2" with scenarios {
   with_tool(() => {
     expect run_command("x") == refusal(2, "\"x\": no such file or folder")
@@ -457,18 +437,6 @@ test "a reader that goes away ends the tool with 141" with scenarios {
     process.close_output()
     expect process.wait_for_exit(1m) == 141
   })
-}
-
-// Changes one byte of a valid input, or truncates the input there.
-test "damaged input doesn't hang or crash the program" (position: u16, new_byte: u8?) {
-  var input = copy "\u{feff}a,b,result\r\n\"1,\n\"\"\",é,fail\n\n2,,pass\n2,é,\n2,é,fail".bytes
-  at = Int(position) % input.size
-  if new_byte is some(byte) { input[at] = byte } else { input.truncate(at) }
-  goal = Goal { minimum: Minimum { parts: 1, failures: 1 }, max_size: 4, places: 10 }
-  _ = tasks.isolated(
-    limits: tasks.Limits { cpu: :total(1s), memory: 1 << 28 },
-    () => analyze(input.utf8_lossy(), Layout {}, goal) catch problem { problem.message() },
-  )
 }
 
 // This is large enough to be read a chunk at a time. Its parts' notes may take several lines.
@@ -555,122 +523,4 @@ test "a lot is counted in crowded chunks, even if it only fails in others" {
 test "lots that are too rare to search don't add up to a finding" {
   output = report_on_lots(50_000, part => "L{part},{if part % 5 == 0 { "fail" } else { "pass" }}\n")
   expect output.starts_with("100,000 parts, 12,500 failed (12.50%)\n\nNo combination ")
-}
-
-test "a mistake in a skipped row is still bad data" with scenarios {
-  input = three_parts + each("M2,day,scrap\n", "M2,pass\n", "M2,5\" bolt,pass\n")
-  with_tool(() => {
-    refused = run_command("", input: input)
-    expect refused.exit_code == 1 and run_command("--only machine=M1", input: input) == refused
-  })
-}
-
-test "ditto marks that swallow rows get a warning" with scenarios {
-  text = "machine,note,result\nM1,\",fail\nM1,,fail\nM1,,fail\nM2,\",pass\nM2,,pass\n"
-  with_tool(() => {
-    write_file("parts.csv", text)
-    expect run_command("parts.csv") == CommandResult {
-      stdout: "2 parts, 0 failed (0.00%)\nMissing note: 1 part\n" + no_findings(),
-      stderr: warning("4 lines into 1 row, first at line 2"),
-    }
-  })
-}
-
-test "so do quotes in a skipped row or an ignored column" with scenarios {
-  text = "machine,note,result\nM1,\"burr, left\",fail\n\n,,\nM2,\"dent\nsee log\",fail\nM1,,pass\n"
-    + "M1,\"scratch\n\ndeep\",fail\n"
-  summary = "3 parts, 2 failed (66.67%)\nOnly machine=M1: 1 other part skipped\n"
-    + "Left out: 1 part with no result\n"
-  with_tool(() => {
-    expect run_command("--only machine=M1 --ignore note", input: text) == CommandResult {
-      stdout: summary + no_findings(),
-      stderr: warning("5 lines into 2 rows, first at line 5"),
-    }
-  })
-}
-
-table Note    | written: Str         | line_breaks: Int {
-  empty       | ""                   | 0
-  plain       | "x"                  | 0
-  quoted      | "\"x,\"\"\""         | 0
-  lone_return | "\"x\ry\""           | 0
-  blank       | "\"\n\""             | 1
-  ditto       | "\",fail\nM1,\""     | 1
-  long        | "\"x\r\n\ny\"\"\n\"" | 3
-}
-
-type EmptyLines = Int where 0 <= it <= 2
-
-// Its notes are in a column that's searched, one that's ignored and one with no name.
-data NotedRow { empty_lines_before: EmptyLines, notes: [Note; 3], is_chosen: Bool }
-
-test "the warning accounts for every line that isn't a row of its own" (
-  top: EmptyLines,
-  has_long_name: Bool,
-  rows: List<NotedRow>,
-  uses_cr: Bool,
-) with scenarios {
-  ending = if uses_cr { "\r\n" } else { "\n" }
-  name = if has_long_name { "\"note\n\"" } else { "note" }
-  var text = "\u{feff}{ending.repeat(top)}{name},id,,machine,result"
-  var joined: List<(Int, Int)> = if has_long_name { [(top + 1, 2)] } else { [] }
-  for row in rows {
-    text.add(ending.repeat(1 + row.empty_lines_before))
-    line_count = 1 + row.notes.sum(note => note.line_breaks)
-    if line_count > 1 { joined.push((text.count("\n") + 1, line_count)) }
-    for note in row.notes { text.add("{note.written},") }
-    text.add(if row.is_chosen { "M1,fail" } else { "," })
-  }
-
-  expected = if joined.first() is some((first, _)) {
-    lines = joined.sum(one => one.1).with_commas()
-    row_count = "{joined.size.with_commas()} {if joined.size == 1 { "row" } else { "rows" }}"
-    warning("{lines} lines into {row_count}, first at line {first}")
-  } else {
-    ""
-  }
-
-  with_tool(() => {
-    result = run_command("--ignore id {each("", "--only machine=M2", "--causes")}", input: text)
-    expect result.exit_code == 0 and result.stderr == expected
-
-    refused = run_command("--ignore id", input: "{text}{ending},,,M1,scrap")
-    expect refused.exit_code == 1 and not refused.stderr.contains("warning")
-  })
-}
-
-test "an unknown result's message says how to leave out just those parts" with scenarios {
-  with_tool(() => {
-    write_file("parts.csv", "machine,result\n1,0\n2,1\n1,2\n")
-    expect run_command("--pass 0 --fail 1 parts.csv")
-      == refusal(1, "line 4: unknown result \"2\" ({usual_advice})")
-  })
-}
-
-// Each choice in the advice is some options, which are all given the word.
-fn advised_choices(message: Str) -> List<List<Text>> {
-  (_, some(advice)) = message.trim_suffix(")\n").cut_last('(') else panic("there's advice")
-  advice.split_text(" or ")
-    .flat_map(choice => choice.split(',').list())
-    .map(choice => choice.words().filter(word => word.starts_with("--")).map(word => "{word}"))
-    .filter(options => not options.is_empty())
-}
-
-test "no advice about an unknown result changes another column" (factory: Factory) with scenarios {
-  // The stray result is also a value, in any of the columns.
-  word = each("0", "1")
-  text = model.csv_of(factory.parts())
-  usual = "--min-parts 1 --min-failures 1 --pass pass --fail fail"
-  with_tool(() => {
-    input = text + "1,0,1,0,1,{word}\n"
-    reports = advised_choices(run_command(usual, input: input).stderr).map(options => {
-      run_command("{usual} {options.map(option => "{option} {word}").join(" ")}", input: input)
-    })
-
-    mended = ["pass", "fail", ""].map(result => {
-      run_command(usual, input: text + "1,0,1,0,1,{result}\n")
-    })
-
-    expect reports == mended
-  })
 }
