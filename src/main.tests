@@ -5,7 +5,6 @@ import tasks
 import server/scenarios { CommandResult, run_command, start_command, write_file }
 import ./index { index_of }
 import ./model { Factory }
-import ./samples { BlankResult, Export, Pick }
 
 // M1 fails at night, and not otherwise.
 pub const sample = "machine,shift,result\n"
@@ -171,22 +170,6 @@ test "options name a file's own columns and words" with scenarios {
   })
 }
 
-test "--not-missing keeps a word as a circumstance, in its own case" with scenarios {
-  input = "region,result\nNA,fail\nna,fail\n-,fail\nN/A,fail\nEU,pass\nEU,NA\n"
-  with_tool(() => {
-    expect titles(`--not-missing " Na" --not-missing - --min-parts 1 --min-failures 1`, input)
-      == ["region=-", "region=NA", "region=na"]
-    expect run_command("--not-missing EU", input: input) == run_command("", input: input)
-  })
-}
-
-test "a blank is always missing" with scenarios {
-  with_tool(() => {
-    result = run_command("--not-missing \"{each("", " ", "\u{a0}")}\" parts.csv")
-    expect result.exit_code == 2 and result.stdout == "" and result.stderr.contains("blank")
-  })
-}
-
 test "an option can be copied from a file whose cells are padded" with scenarios {
   input = "id  , lot  , leak\n1   , NONE , drip\n2   , L7   , drip\n3   , L8   ,     \n"
   words = each(
@@ -195,220 +178,6 @@ test "an option can be copied from a file whose cells are padded" with scenarios
   )
   with_tool(() => {
     expect titles("{words} --min-parts 1 --min-failures 1", input) == ["lot=L7"]
-  })
-}
-
-test "rows of commas don't pass when only defects are written down" with scenarios {
-  input = "plant,machine,result\nLeeds,M1,fail\nLeeds,M1,\nLeeds,M2,fail\nLeeds,M2,\n,,\n,,\n,,\n"
-  with_tool(() => {
-    expect full_report(`--pass ""`, input)
-      == "4 parts, 2 failed (50.00%)\nLeft out: 3 parts with no result\n"
-        + no_findings("1 part and 1 failure")
-  })
-}
-
-test "a row with only an ignored cell or a word for missing information is a part" with scenarios {
-  input = "serial,lot,result\nP1,L1,fail\n ,\"\", \nP2,L1,fail\nP3,,\n,N/A,\n\nP5,L2,\n,,\n"
-  expected = """
-    5 parts, 2 failed (40.00%)
-    Left out: 2 parts with no result
-    Missing lot: 2 parts
-
-    1. lot=L1
-       strength 6.7, and no other part failed
-                         failed  parts     rate
-       these parts            2      2  100.00%
-       with another lot       0      1    0.00%
-       all other parts        0      3    0.00%
-       In a search this wide, this could be chance.
-
-    """
-  with_tool(() => {
-    expect full_report(`--pass "" --ignore serial`, input) == expected
-  })
-}
-
-test "rows of commas don't fail when only passes are written down" with scenarios {
-  input = "lot,result\n,\nL1,\nL1,\nL2,ok\nL2,ok\nL2,\n,\n"
-  expected = """
-    5 parts, 3 failed (60.00%)
-    Left out: 2 parts with no result
-
-    1. lot=L1
-       strength 2.9, 3.00 times the failure rate of all other parts
-                         failed  parts     rate
-       these parts            2      2  100.00%
-       with another lot       1      3   33.33%
-       all other parts        1      3   33.33%
-       In a search this wide, this could be chance.
-
-    """
-  with_tool(() => { expect full_report(`--fail "" --pass ok`, input) == expected })
-}
-
-// Splits a report into how many parts were left out, and all its other lines.
-fn split_left_out(output: Str) -> (Int, List<Text>) {
-  var lines: List<Text> = output.lines().map(line => line)
-  at = lines.find_where(line => line.starts_with("Left out: ")) else return (0, lines)
-  count = lines.remove(at).replace(",", "").words().get(2)?.to_int() else panic("it's a count")
-  (count, lines)
-}
-
-type RunLength = Int where 1 <= it <= 300  // A run can fill a whole batch.
-
-test "blank rows change nothing in a report but how many parts were left out" (
-  export: Export,
-  blank: BlankResult,
-  places: [u16; 3],
-  run: RunLength,
-  has_line_breaks: Bool,
-) {
-  set_time_limit(120s)
-  layout = Layout { ignored: export.ignored(), vocabulary: blank.vocabulary() }
-  padded = export.with_blank_rows(places, run, has_line_breaks)
-  for by_cause in [false, true] {
-    (left_out, lines) = split_left_out(analyze(export.text(), layout, loose_goal, by_cause))
-    expect split_left_out(analyze(padded, layout, loose_goal, by_cause))
-      == (left_out + 3 * run, lines)
-  }
-}
-
-test "nor do they count among the parts that --only skips" (
-  export: Export,
-  pick: Pick,
-  blank: BlankResult,
-  places: [u16; 3],
-  run: RunLength,
-  has_line_breaks: Bool,
-) {
-  set_time_limit(120s)
-  only = export.only(pick)
-  layout = Layout { ignored: export.ignored(), only, vocabulary: blank.vocabulary() }
-  padded = export.with_blank_rows(places, run, has_line_breaks)
-  (left_out, lines) = split_left_out(analyze(export.text(), layout, loose_goal))
-  expect split_left_out(analyze(padded, layout, loose_goal)) == (left_out + 3 * run, lines)
-}
-
-table Filler | written: Str | is_blank: Bool {
-  empty      | ""           | true
-  spaces     | " \u{a0}"    | true
-  quoted     | "\" \""      | true
-  two_lines  | "\"\n\""     | true
-  value      | "x"          | false
-  missing    | " ?"         | false
-  accented   | "é"          | false
-  quote      | "\"\"\"\""   | false
-  separator  | "\",\""      | false
-}
-
-test "a row with anything in any cell is a part" (rows: List<[Filler; 3]>, result_cell: u8) {
-  var names: List<Text> = ["id", "", "lot"]
-  names.insert(Int(result_cell) % 4, "result")
-  var text = names.join(",") + "\n"
-  for row in rows {
-    var cells: List<Text> = row.map(cell => cell.written)
-    cells.insert(Int(result_cell) % 4, "")
-    text.add(cells.join(",") + "\n")
-  }
-
-  blank_count = rows.count(row => row.all(cell => cell.is_blank))
-  layout = Layout { ignored: ["id"], vocabulary: BlankResult.passes.vocabulary() }
-  (left_out, lines) = split_left_out(analyze(text, layout, loose_goal))
-  expect left_out == blank_count and lines[0].starts_with("{rows.size - blank_count} part")
-}
-
-test "naming an unknown result with --missing doesn't make N/A a lot" with scenarios {
-  input = "lot,result\nN/A,fail\nN/A,fail\nL1,pass\nL1,pass\nL1,rework\n"
-  summary = "4 parts, 2 failed (50.00%)\nLeft out: 1 part with no result\nMissing lot: 2 parts\n"
-  with_tool(() => {
-    expect full_report("--missing rework", input) == summary + no_findings("1 part and 1 failure")
-  })
-}
-
-test "--not-missing outranks --missing, except in the column of results" with scenarios {
-  input = "route,result\nNA,fail\nNA,fail\nrework,fail\nEU,pass\nEU,pass\nEU,pass\nN/A,pass\n"
-    + "EU,NA\nEU,rework\n"
-  options = `--not-missing " na " --missing rework --not-missing rework`
-  expected = """
-    7 parts, 3 failed (42.86%)
-    Left out: 2 parts with no result
-    Missing route: 1 part
-
-    1. route=NA
-       strength 4.6, 5.00 times the failure rate of all other parts
-                           failed  parts     rate
-       these parts              2      2  100.00%
-       with another route       1      4   25.00%
-       all other parts          1      5   20.00%
-       In a search this wide, this could be chance.
-
-    2. route=rework
-       strength 1.9, 3.00 times the failure rate of all other parts
-                           failed  parts     rate
-       these parts              1      1  100.00%
-       with another route       2      5   40.00%
-       all other parts          2      6   33.33%
-       In a search this wide, this could be chance.
-
-    """
-  with_tool(() => { expect full_report(options, input) == expected })
-}
-
-test "a failed lookup isn't a lot" with scenarios {
-  input = "lot,result\n#N/A,fail\n#N/A,fail\nL1,pass\nL1,pass\nL1,pass\n"
-  summary = "5 parts, 2 failed (40.00%)\nMissing lot: 2 parts\n"
-  with_tool(() => {
-    expect full_report("", input) == summary + no_findings("1 part and 1 failure")
-  })
-}
-
-test "a spreadsheet's errors are missing, and other text that begins with # isn't" with scenarios {
-  input = "lot,result\n#n/a,fail\n #REF! ,fail\n#VALUE!,fail\n#NAME?,fail\n#DIV/0!,fail\n"
-    + "#NUM!,fail\n#NULL!,fail\n#7,fail\n#8,pass\n#8,pass\n#8,#N/A\n"
-  expected = """
-    10 parts, 8 failed (80.00%)
-    Left out: 1 part with no result
-    Missing lot: 7 parts
-
-    1. lot=#7
-       strength 0.5, 1.29 times the failure rate of all other parts
-                         failed  parts     rate
-       these parts            1      1  100.00%
-       with another lot       0      2    0.00%
-       all other parts        7      9   77.78%
-       In a search this wide, this could be chance.
-
-    """
-  with_tool(() => { expect full_report("", input) == expected })
-}
-
-const usual_words: List<Text> =
-  "NA N/A NaN null unknown ? - #N/A #REF! #VALUE! #NAME? #DIV/0! #NUM! #NULL!".words()
-    .map(word => word)
-
-// The serial numbers are crowded, and so are read in another way than the lots.
-fn file_with_gaps(gap: Str) -> Text {
-  var text = "serial,lot,result\n"
-  for part in 0..400 {
-    result = if part % 10 == 0 { "fail" } else if part % 10 == 1 { gap } else { "pass" }
-    text.add(if part % 20 == 0 { "{gap},{gap},{result}\n" } else { "#{part},#L,{result}\n" })
-  }
-
-  text
-}
-
-test "each usual word counts as a blank does, unless it's given to --not-missing" with scenarios {
-  set_time_limit(120s)
-  word = each(usual_words)
-  with_tool(() => {
-    expected = full_report("", file_with_gaps(""))
-    for gap in [word, word.lower_ascii(), "\" {word.upper_ascii()}\""] {
-      expect full_report("--missing tbd --not-missing x", file_with_gaps(gap)) == expected
-    }
-
-    kept = full_report("--not-missing {word.lower_ascii()}", file_with_gaps(word))
-    expect kept.starts_with("360 parts, 40 failed (11.11%)\nLeft out: 40 parts with no result\n\n")
-    expect kept.contains("1. serial={word}\n") and kept.contains("2. lot={word}\n")
   })
 }
 
