@@ -28,11 +28,24 @@ test "bad data exits with 1, and prints no findings" with scenarios {
   })
 }
 
+test "a row with too few cells is refused by its line, counting empty ones" with scenarios {
+  with_tool(text: "machine,shift,result\nM1,day,pass\n\nM2,fail\nM1,night,fail\n", scene: () => {
+    expect run_command("parts.csv")
+      == refusal(1, "line 4: a row has a different number of cells than the header")
+  })
+}
+
 test "a blank row with the wrong number of cells is bad data" with scenarios {
   input = "a,b,result\n1,2,fail\n{each(" ", ",", ",,,")}\n"
   with_tool(() => {
     expect run_command(`--pass ""`, input: input)
       == refusal(1, "line 3: a row has a different number of cells than the header")
+  })
+}
+
+test "a column's name can't be repeated, even with spaces around it" with scenarios {
+  with_tool(text: "lot,machine, lot ,result\nL1,M1,L2,pass\n", scene: () => {
+    expect run_command("parts.csv") == refusal(1, "line 1: two columns have the same name")
   })
 }
 

@@ -5,7 +5,9 @@ import tasks
 import server/scenarios { CommandResult, run_command, start_command }
 import /src/counts { Minimum }
 import /src/index { index_of }
-import /src/main { analyze, no_findings, printed_counts, sample, titles, warning, with_tool }
+import /src/main {
+  analyze, expect_report, no_findings, printed_counts, sample, titles, warning, with_tool,
+}
 import /src/model { Factory }
 import /src/report
 import /src/search { Goal }
@@ -32,6 +34,103 @@ test "it reports on a file or on standard input" with scenarios {
     expect run_command("--top 1", input: sample) == CommandResult { stdout: sample_report }
     expect run_command("--top 1 -", input: sample) == CommandResult { stdout: sample_report }
   })
+}
+
+test "a small rate gets more places, and a large count gets commas" with scenarios {
+  text = "m\tresult\n"
+    + "A\tfail\n".repeat(6)
+    + "A\tpass\n".repeat(34)
+    + "B\tfail\n"
+    + "B\tpass\n".repeat(1299)
+  expected = """
+    1,340 parts, 7 failed (0.52%)
+
+    1. m=A
+       strength 37.4, 195.00 times the failure rate of all other parts
+                        failed  parts    rate
+       these parts           6     40  15.00%
+       with another m        1  1,300  0.077%
+       all other parts       1  1,300  0.077%
+
+    """
+  expect_report("", text, expected)
+}
+
+test "a pair isn't listed if one lot has just its parts" with scenarios {
+  text = "machine,shift,lot,result\n"
+    + "M1,day,L8,pass\n".repeat(10)
+    + "M1,night,L7,fail\n".repeat(8)
+    + "M1,night,L7,pass\n".repeat(2)
+    + "M2,day,L8,fail\n"
+    + "M2,day,L8,pass\n".repeat(9)
+    + "M2,night,L8,pass\n".repeat(10)
+  expected = """
+    40 parts, 9 failed (22.50%)
+
+    1. lot=L7
+       strength 23.9, 24.00 times the failure rate of all other parts
+                         failed  parts    rate
+       these parts            8     10  80.00%
+       with another lot       1     30   3.33%
+       all other parts        1     30   3.33%
+
+    2. machine=M1
+       strength 7.8, 8.00 times the failure rate of all other parts
+                             failed  parts    rate
+       these parts                8     20  40.00%
+       with another machine       1     20   5.00%
+       all other parts            1     20   5.00%
+       In a search this wide, this could be chance.
+
+    3. shift=night
+       strength 7.8, 8.00 times the failure rate of all other parts
+                           failed  parts    rate
+       these parts              8     20  40.00%
+       with another shift       1     20   5.00%
+       all other parts          1     20   5.00%
+       In a search this wide, this could be chance.
+
+    """
+  expect_report("--min-parts 5", text, expected)
+}
+
+test "a cause that takes four circumstances shows nothing at --max-size 3" with scenarios {
+  var text = "machine,shift,lot,tool,result\n"
+  for n in 0..16 {
+    shift = if n / 4 % 2 == 0 { "day" } else { "night" }
+    result = if u8(n).count_ones() % 2 == 0 { "fail" } else { "pass" }
+    text.add("M{1 + n / 8},{shift},L{1 + n / 2 % 2},T{1 + n % 2},{result}\n".repeat(5))
+  }
+
+  expected = """
+    80 parts, 40 failed (50.00%)
+
+    1. machine=M1 + shift=day + lot=L1 + tool=T1
+       strength 7.3, 2.14 times the failure rate of all other parts
+                             failed  parts     rate
+       these parts                5      5  100.00%
+       with another machine       0      5    0.00%
+       with another shift         0      5    0.00%
+       with another lot           0      5    0.00%
+       with another tool          0      5    0.00%
+       all other parts           35     75   46.67%
+       In a search this wide, this could be chance.
+
+    2. machine=M1 + shift=day + lot=L2 + tool=T2
+       strength 7.3, 2.14 times the failure rate of all other parts
+                             failed  parts     rate
+       these parts                5      5  100.00%
+       with another machine       0      5    0.00%
+       with another shift         0      5    0.00%
+       with another lot           0      5    0.00%
+       with another tool          0      5    0.00%
+       all other parts           35     75   46.67%
+       In a search this wide, this could be chance.
+
+    """
+  nothing = "80 parts, 40 failed (50.00%)\n" + no_findings("5 parts and 5 failures")
+  (option, output) = each(("--top 2", expected), ("--max-size 3", nothing))
+  expect_report("--min-parts 5 {option}", text, output)
 }
 
 test "every printed count is a direct count of the parts" (factory: Factory) {
