@@ -10,6 +10,7 @@ import subprocess
 
 import deleting
 import plain
+from program import PROGRAM, search
 
 MISSING = ["", " ", "NA", "n/a", "NULL", "Unknown", "?", "-", '""', '"nan"', "\u00a0"]
 MISSING += ["#N/A", "#ref!", "#VALUE!", "#Name?", "#DIV/0!", "#NUM!", '"#NULL!"']
@@ -81,7 +82,7 @@ def write_file(make_rows, separator, ending):
     return {name: [row[name] for row in rows] for name in rows[0]}
 
 
-programs = [os.environ["PROGRAM"]]
+programs = [PROGRAM]
 if platform.machine() == "x86_64":
     programs.append(os.path.abspath("without-avx512"))
     build = ["stet", "build", "--no-avx512", "-o", programs[1]]
@@ -98,17 +99,15 @@ for make_rows, separator, ending in (plant, ",", "\n"), (noise, ";", "\r\n"), (l
         limits = f"--min-parts {min_parts} --min-failures {min_failures} --max-size {max_size}"
         for program in programs:
             for top in 1, 10, 500:
-                command = [program, "parts.csv", "--top", str(top), *limits.split()]
-                report = subprocess.check_output(command, encoding="utf-8", timeout=60)
-                plain.expect_report(report, expected[: top + 1], f"{make_rows.__name__}: {command}")
+                report = search(f"{limits} --top {top}", program=program)
+                plain.expect_report(report, expected[: top + 1])
 
-            command = [program, *limits.split()]
-            report = deleting.run([*command, "--causes", "parts.csv"])
-            found = deleting.expect_causes(report, command, header, lines, columns)
+            report = search(f"{limits} --causes", program=program)
+            found = deleting.expect_causes(report, limits, header, lines, columns, program)
             expected_causes = ["machine=M1"] if make_rows is lucky else []
             assert len(found) >= 3 if make_rows is plant else found == expected_causes, report
 
             for choice in CHOICES[make_rows.__name__]:
                 name = choice.split("=")[0]
-                for options in ["--top", "500"], ["--causes", "--ignore", name]:
-                    deleting.expect_only(command + options, choice, header, lines, columns)
+                for options in f"{limits} --top 500", f"{limits} --causes --ignore {name}":
+                    deleting.expect_only(options, choice, header, lines, columns, program)

@@ -3,11 +3,8 @@ import fractions
 import itertools
 import math
 import re
-import subprocess
 
-
-def run(command):
-    return subprocess.check_output(command, encoding="utf-8", timeout=60)
+from program import PIPED, PROGRAM, search
 
 
 def counts_in(line):
@@ -15,7 +12,7 @@ def counts_in(line):
     return int(failed), int(parts)
 
 
-def expect_causes(report, command, header, lines, columns):
+def expect_causes(report, options, header, lines, columns, program=PROGRAM):
     """Returns the causes' titles. `columns` has each line's cells, with "" for a missing one."""
     summary, *causes, last = [section.splitlines() for section in report.split("\n\n")]
     assert len(last) == len(causes) + 4, last
@@ -29,7 +26,7 @@ def expect_causes(report, command, header, lines, columns):
         with open("left.csv", "wb") as file:
             file.write(header + b"".join(itertools.compress(lines, is_left)))
         for places in "1", "2000":
-            text = run([*command, "--top", places, "left.csv"])
+            text = search(f"{options} --top {places}", "left.csv", program=program)
             top, *findings = [section.splitlines() for section in text.split("\n\n")]
             unwarned = [one for one in findings if not one[-1].endswith("this could be chance.")]
             if unwarned:
@@ -75,7 +72,7 @@ def expect_causes(report, command, header, lines, columns):
     return titles
 
 
-def expect_only(command, choice, header, lines, columns):
+def expect_only(options, choice, header, lines, columns, program=PROGRAM):
     """`choice` is written as a title is, and parts.csv has the lines. Returns the report."""
     pairs = choice.split(" + ")
     rows = range(len(lines))
@@ -85,9 +82,9 @@ def expect_only(command, choice, header, lines, columns):
     with open("chosen.csv", "wb") as file:
         file.write(header + b"".join(lines[row] for row in rows))
 
-    total, rest = run([*command, "chosen.csv"]).split("\n", 1)
+    total, rest = search(options, "chosen.csv", program=program).split("\n", 1)
     expected = f"{total}\nOnly {choice}: {len(lines) - len(rows):,} other parts skipped\n{rest}"
-    command = command + [word for pair in reversed(pairs) for word in ("--only", pair)]
-    assert run([*command, "parts.csv"]) == expected, command
-    assert run(["sh", "-c", 'cat parts.csv | "$@"', "sh", *command]) == expected, command
+    options += "".join(f" --only {pair}" for pair in reversed(pairs))
+    assert search(options, program=program) == expected, options
+    assert search(options, way=PIPED, program=program) == expected, options
     return expected

@@ -5,15 +5,12 @@ Python's CSV reader says which lines each row has. The notes fall in any chunk, 
 """
 import csv
 import random
-import subprocess
+
+from program import NAMED, PIPED, REDIRECTED, run
 
 PARTS = 200_000
 NOTES = ['"two\nlines"', '"\r\n\n"', '"' + "x,,M1,fail\n" * 40_000 + '"']
-COMMANDS = [
-    '"$PROGRAM" parts.csv',
-    '"$PROGRAM" --ignore note --only machine=M0 --causes < parts.csv',
-    'cat parts.csv | "$PROGRAM"',
-]
+RUNS = [("", NAMED), ("--ignore note --only machine=M0 --causes", REDIRECTED), ("", PIPED)]
 csv.field_size_limit(1 << 30)
 
 
@@ -54,6 +51,6 @@ for seed in range(24):
             file.write(ending * (rng.random() < 0.01) + ",".join(row) + ending * (row is not rows[-1]))
 
     expected = expected_warning()
-    for command in COMMANDS:
-        run = subprocess.run(command, shell=True, text=True, capture_output=True, timeout=60)
-        assert (run.returncode, run.stderr) == (0, expected), (seed, command, run.stderr, expected)
+    for options, way in RUNS:
+        _, warning = run(options, way=way)
+        assert warning == expected, (seed, warning, expected)

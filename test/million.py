@@ -1,18 +1,19 @@
 #!/usr/bin/env python3
 """Searches a million parts with the built program, $PROGRAM, and checks its whole report."""
 import collections
-import os
+import functools
 import random
-import subprocess
-import time
 
 import plain
+import program
 
 PARTS = 1_000_000
 VALUE_COUNTS = {"machine": 12, "shift": 3, "lot": 2000, "supplier": 6, "tool": 8, "operator": 60}
 COMMON_CAUSE = {"machine": "3", "shift": "2", "supplier": "5", "tool": "0"}
 RARE_CAUSE = {"lot": "1234"}  # A lot is small enough to get a sparse column.
 MAX_SECONDS = 30  # It takes under one, on an idle machine.
+
+search = functools.partial(program.search, seconds=MAX_SECONDS)
 
 
 def make_columns():
@@ -55,33 +56,24 @@ def read_finding(section):
     return finding, {label: [int(failed), int(parts)] for label, failed, parts, _ in rows}
 
 
-def search(arguments="parts.csv", before="", **environment):
-    return subprocess.check_output(
-        f'{before} "$PROGRAM" {arguments}',
-        shell=True, text=True, timeout=MAX_SECONDS, env={**os.environ, **environment},
-    )
-
-
 columns = make_columns()
 with open("parts.csv", "w") as file:
     file.write(",".join(columns) + "\n")
     file.writelines(",".join(row) + "\n" for row in zip(*columns.values()))
 
-start = time.monotonic()
 report = search()
-print(f"searched {PARTS:,} parts in {time.monotonic() - start:.2f} s")
 assert search(STET_CORES="1") == report, "one core gives a different report"
-assert search("< parts.csv") == report, "a redirected file gives a different report"
-assert search("", before="cat parts.csv |") == report, "a pipe gives a different report"
+assert search(way=program.REDIRECTED) == report, "a redirected file gives a different report"
+assert search(way=program.PIPED) == report, "a pipe gives a different report"
 
 # A long list has a low cutoff, so there are enough combinations to narrow the blocks for.
-long_report = search("parts.csv --top 1000")
+long_report = search("--top 1000")
 assert long_report.startswith(report), "a long list starts differently"
 for section in long_report.split("\n\n")[100::300]:
     finding, table = read_finding(section)
     assert table == direct_counts(columns, finding), finding
 
-plain.expect_report(long_report, plain.Parts(columns).report(top=1000), "a million parts")
+plain.expect_report(long_report, plain.Parts(columns).report(top=1000))
 
 findings = [read_finding(section) for section in report.split("\n\n")[1:]]
 assert len(findings) == 10, report
@@ -102,11 +94,11 @@ for options, first_run in ('--pass pass --pass ""', 0), ('--fail fail --fail ""'
         for i, line in enumerate(lines):
             file.write(line + blank_rows[i % 2] * runs.get(i, 0))
 
-    total, rest = search(f"parts.csv {options}").split("\n", 1)
+    total, rest = search(options).split("\n", 1)
     expected = f"{total}\nLeft out: {sum(runs.values()):,} parts with no result\n{rest}"
-    assert search(f"padded.csv {options}") == expected, f"blank rows change the report: {options}"
+    assert search(options, "padded.csv") == expected, f"blank rows change the report: {options}"
 
     options += " --only machine=3"
-    total, only, rest = search(f"parts.csv {options}").split("\n", 2)
+    total, only, rest = search(options).split("\n", 2)
     expected = f"{total}\n{only}\nLeft out: {sum(runs.values()):,} parts with no result\n{rest}"
-    assert search(f"padded.csv {options}") == expected, f"blank rows change the report: {options}"
+    assert search(options, "padded.csv") == expected, f"blank rows change the report: {options}"

@@ -123,6 +123,6 @@ def read_report(text):
     return sections
 
 
-def expect_report(text, expected, context):
+def expect_report(text, expected):
     for place, (actual, wanted) in enumerate(itertools.zip_longest(read_report(text), expected)):
-        assert actual == wanted, f"{context}, place {place}: got {actual}, but expected {wanted}"
+        assert actual == wanted, f"place {place}: got {actual}, but expected {wanted}"

@@ -1,11 +1,9 @@
 #!/usr/bin/env python3
 """Has the built program, $PROGRAM, tell ten causes apart in five million parts, and look inside."""
-import os
 import random
-import subprocess
-import time
 
 import deleting
+from program import PIPED, search
 
 PARTS = 5_000_000
 VALUE_COUNTS = {"machine": 24, "shift": 3, "lot": 250, "supplier": 8, "tool": 40, "oven": 5}
@@ -46,26 +44,14 @@ lines = ("\n".join(map(",".join, zip(*columns.values()))) + "\n").encode().split
 with open("parts.csv", "wb") as file:
     file.write(header + b"".join(lines))
 
+report = search("--causes", seconds=MAX_SECONDS)
+assert search("--causes", seconds=MAX_SECONDS, STET_CORES="1") == report, "one core differs"
+assert search("--causes", seconds=MAX_SECONDS, way=PIPED) == report, "a pipe differs"
 
-def search(command, **environment):
-    return subprocess.check_output(
-        command, shell=True, text=True, timeout=MAX_SECONDS, env={**os.environ, **environment}
-    )
-
-
-start = time.monotonic()
-report = search('"$PROGRAM" --causes parts.csv')
-print(f"found the causes in {PARTS:,} parts in {time.monotonic() - start:.2f} s")
-assert search('"$PROGRAM" --causes parts.csv', STET_CORES="1") == report, "one core differs"
-assert search('cat parts.csv | "$PROGRAM" --causes') == report, "a pipe differs"
-
-found = deleting.expect_causes(report, [os.environ["PROGRAM"]], header, lines, columns)
+found = deleting.expect_causes(report, "", header, lines, columns)
 assert sorted(found) == sorted(CAUSES) and report.endswith("Stopped at --top 10.\n"), report
 
-start = time.monotonic()
-inside = search('"$PROGRAM" --causes --only machine=7 parts.csv')
-print(f"looked inside one machine in {time.monotonic() - start:.2f} s")
-command = [os.environ["PROGRAM"], "--causes"]
-assert inside == deleting.expect_only(command, "machine=7", header, lines, columns)
+inside = search("--causes --only machine=7", seconds=MAX_SECONDS)
+assert inside == deleting.expect_only("--causes", "machine=7", header, lines, columns)
 assert "\n1. shift=2 + supplier=3\n" in inside and "\n2. tool=11\n" in inside, inside
-deleting.expect_only([command[0], "--top", "1000"], "shift=1 + oven=2", header, lines, columns)
+deleting.expect_only("--top 1000", "shift=1 + oven=2", header, lines, columns)

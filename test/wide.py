@@ -1,13 +1,11 @@
 #!/usr/bin/env python3
 """Times and checks the built program, $PROGRAM, on files whose columns hardly narrow each other down."""
 import csv
-import os
 import random
-import subprocess
-import time
 
 import deleting
 import plain
+from program import search
 
 # On an idle machine, each takes under a tenth of its limit.
 SMALL_SECONDS = 4
@@ -20,14 +18,6 @@ def write(names, rows):
     with open("parts.csv", "w") as file:
         print(*names, "result", sep=",", file=file)
         file.writelines(f"{cells},{'fail' if has_failed else 'pass'}\n" for cells, has_failed in rows)
-
-
-def search(options, seconds):
-    start = time.monotonic()
-    command = [os.environ["PROGRAM"], *options.split(), "parts.csv"]
-    report = subprocess.check_output(command, text=True, timeout=seconds)
-    print(f"{time.monotonic() - start:.2f} s for {report.split()[0]} parts {options}")
-    return report
 
 
 def numbered(name, count):
@@ -74,7 +64,7 @@ def lots(rng, count, alarm_count, rate=0.001, lot_size=50, bad_risk=0.9):
 
 def expect_first(title, seconds, options=""):
     for mode in "", "--causes":
-        report = search(f"{options} {mode}", seconds)
+        report = search(f"{options} {mode}", seconds=seconds)
         assert report.split("\n\n")[1].startswith(f"1. {title}"), report
 
 
@@ -87,7 +77,7 @@ write(
         for model in range(12)
     ),
 )
-assert search("--min-parts 10 --top 2", SMALL_SECONDS) == """\
+assert search("--min-parts 10 --top 2", seconds=SMALL_SECONDS) == """\
 240 parts, 27 failed (11.25%)
 
 1. model=V7
@@ -115,7 +105,7 @@ write(
         for part in range(200)
     ),
 )
-assert search("--top 1", SMALL_SECONDS) == """\
+assert search("--top 1", seconds=SMALL_SECONDS) == """\
 200 parts, 48 failed (24.00%)
 
 1. lot=L0
@@ -147,7 +137,7 @@ for seed in range(8):
 
     group = "lot" if seed % 2 else "model"
     for options in "--top 100", "--causes", f"--ignore {group}", "--only machine=M1 --min-parts 5":
-        search(options, DRAWN_SECONDS)
+        search(options, seconds=DRAWN_SECONDS)
 
 # These have few enough columns for the plain search.
 for seed in range(4):
@@ -162,10 +152,8 @@ for seed in range(4):
     with open("parts.csv") as file:
         columns = {name: cells for name, *cells in zip(*csv.reader(file))}
     expected = plain.Parts(columns).report(300, min_parts=5, min_failures=3)
-    command = [os.environ["PROGRAM"], "--min-parts", "5", "--min-failures", "3"]
+    limits = "--min-parts 5 --min-failures 3"
     for top in 1, 10, 300:
-        report = deleting.run([*command, "--top", str(top), "parts.csv"])
-        plain.expect_report(report, expected[: top + 1], f"seed {seed}, top {top}")
+        plain.expect_report(search(f"{limits} --top {top}"), expected[: top + 1])
 
-    report = deleting.run([*command, "--causes", "parts.csv"])
-    deleting.expect_causes(report, command, header, lines, columns)
+    deleting.expect_causes(search(f"{limits} --causes"), limits, header, lines, columns)
