@@ -91,8 +91,7 @@ if platform.machine() == "x86_64":
 for make_rows, separator, ending in (plant, ",", "\n"), (noise, ";", "\r\n"), (lucky, "|", "\n"):
     columns = write_file(make_rows, separator, ending)
     parts = plain.Parts(columns)
-    with open("parts.csv", "rb") as file:
-        header, *lines = file
+    file = deleting.PartsFile(columns)
     for min_parts, min_failures, max_size in (30, 5, 4), (2, 2, 3):
         expected = parts.report(500, min_parts, min_failures, max_size)
         assert len(expected) == 501, "there should be enough findings to need a cutoff"
@@ -103,11 +102,11 @@ for make_rows, separator, ending in (plant, ",", "\n"), (noise, ";", "\r\n"), (l
                 plain.expect_report(report, expected[: top + 1])
 
             report = search(f"{limits} --causes", program=program)
-            found = deleting.expect_causes(report, limits, header, lines, columns, program)
+            found = deleting.expect_causes(report, file, limits, program)
             expected_causes = ["machine=M1"] if make_rows is lucky else []
             assert len(found) >= 3 if make_rows is plant else found == expected_causes, report
 
             for choice in CHOICES[make_rows.__name__]:
                 name = choice.split("=")[0]
                 for options in f"{limits} --top 500", f"{limits} --causes --ignore {name}":
-                    deleting.expect_only(options, choice, header, lines, columns, program)
+                    deleting.expect_only(choice, file, options, program)

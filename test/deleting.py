@@ -2,89 +2,104 @@
 import fractions
 import itertools
 import math
-import re
 
 from program import PIPED, PROGRAM, search
+from reports import read_sections, read_title
 
 
-def counts_in(line):
-    failed, parts = re.search(r"(\d+) +(\d+) +(?:\S+%|-)", line.replace(",", "")).groups()
-    return int(failed), int(parts)
+def rows_matching(columns, title):
+    rows = range(len(columns["result"]))
+    for name, value in read_title(title).items():
+        cells = columns[name]
+        rows = [row for row in rows if cells[row] == value]
+    return rows
 
 
-def expect_causes(report, options, header, lines, columns, program=PROGRAM):
-    """Returns the causes' titles. `columns` has each line's cells, with "" for a missing one."""
-    summary, *causes, last = [section.splitlines() for section in report.split("\n\n")]
-    assert len(last) == len(causes) + 4, last
+class PartsFile:
+    """What's in parts.csv. `columns` has each row's cells, with "" for a missing one."""
 
-    def count(rows):
-        results = [columns["result"][row] for row in rows]
+    def __init__(self, columns):
+        self.columns = columns
+        with open("parts.csv", "rb") as file:
+            self.header, *self.lines = file
+
+    def write_some(self, name, lines):
+        with open(name, "wb") as file:
+            file.write(self.header + b"".join(lines))
+
+    def count(self, rows):
+        """Returns the failures and the parts."""
+        results = [self.columns["result"][row] for row in rows]
         return results.count("fail"), len(results) - results.count("")
+
+
+def expect_causes(report, file, options="", program=PROGRAM):
+    """Returns the causes' titles. `options` are those of the report, less --causes."""
+    summary, *causes, last = read_sections(report)
+    assert len(last.lines) == len(causes) + 4, last.lines
+    is_left = [True] * len(file.lines)
 
     def findings_left():
         """Returns the summary, the first finding, and the first that has no warning, if any."""
-        with open("left.csv", "wb") as file:
-            file.write(header + b"".join(itertools.compress(lines, is_left)))
-        for places in "1", "2000":
+        file.write_some("left.csv", itertools.compress(file.lines, is_left))
+        for places in 1, 2000:
             text = search(f"{options} --top {places}", "left.csv", program=program)
-            top, *findings = [section.splitlines() for section in text.split("\n\n")]
-            unwarned = [one for one in findings if not one[-1].endswith("this could be chance.")]
+            top, *findings = read_sections(text)
+            unwarned = [one for one in findings if not one.could_be_chance]
             if unwarned:
                 return top, findings[0], unwarned[0]
         return top, findings[0], None
 
-    is_left = [True] * len(lines)
-    titles, table = [], []
-    for number, (title, *cause) in enumerate(causes, 1):
-        titles.append(title.removeprefix(f"{number}. "))
-        rows = range(len(lines))
-        for name, value in (pair.split("=") for pair in titles[-1].split(" + ")):
-            cells = columns[name]
-            rows = [row for row in rows if cells[row] == value]
-
+    table = []
+    for number, cause in enumerate(causes, 1):
+        rows = rows_matching(file.columns, cause.title)
         top, _, finding = findings_left()
-        finding[0] = finding[0].split(". ", 1)[1]
-        cause = [line for line in cause if not line.startswith("   Same parts: ")]
-        if number == 1:
-            assert summary == top, summary
-        else:
-            assert cause.pop(0) == f"   among the {top[0].split()[0]} parts that earlier causes leave"
-            assert counts_in(cause.pop()) == count(row for row in rows if not is_left[row]), title
-        assert [line.split() for line in [titles[-1], *cause]] == [*map(str.split, finding)]
+        assert (cause.number, cause.title) == (number, finding.title), (cause.lines, finding.lines)
 
-        table.append(count(row for row in rows if is_left[row]))
+        body = [line for line in cause.lines[1:] if not line.startswith("   Same parts: ")]
+        if number == 1:
+            assert summary.lines == top.lines, summary.lines
+        else:
+            among, *body, _ = body
+            assert among == f"   among the {top.lines[0].split()[0]} parts that earlier causes leave"
+            shared = file.count(row for row in rows if not is_left[row])
+            assert cause.rows[-1] == ("shared with earlier causes", *shared), cause.lines
+        assert [*map(str.split, body)] == [*map(str.split, finding.lines[1:])], cause.lines
+
+        table.append(file.count(row for row in rows if is_left[row]))
         for row in rows:
             is_left[row] = False
 
-    unexplained = count(itertools.compress(range(len(lines)), is_left))
-    assert [counts_in(line) for line in last[2:-1]] == [*table, unexplained], last
-    for line, (failed, parts) in zip(last[2:], table):
+    unexplained = file.count(itertools.compress(range(len(file.lines)), is_left))
+    expect_last_table(last, table, unexplained)
+
+    ending = last.lines[-1]
+    if ending != f"Stopped at --top {len(causes)}.":
+        _, finding, unwarned = findings_left()
+        if finding.lines[0].startswith("No combination"):
+            assert ending == "Stopped, as no finding is left.", ending
+        else:
+            assert unwarned is None, unwarned.lines
+            assert ending == f"Stopped at {finding.title}, which could be chance.", ending
+    return [cause.title for cause in causes]
+
+
+def expect_last_table(last, causes, unexplained):
+    assert [(row.failed, row.parts) for row in last.rows] == [*causes, unexplained], last.lines
+    for line, (failed, parts) in zip(last.lines[2:], causes):
         excess = failed - parts * fractions.Fraction(*unexplained)
         assert line.endswith(f" {math.floor(excess + fractions.Fraction(1, 2)):,}"), line
 
-    if last[-1] != f"Stopped at --top {len(causes)}.":
-        _, finding, unwarned = findings_left()
-        if finding[0].startswith("No combination"):
-            assert last[-1] == "Stopped, as no finding is left.", last
-        else:
-            assert unwarned is None, unwarned
-            assert last[-1] == f"Stopped at {finding[0][3:]}, which could be chance.", last
-    return titles
 
-
-def expect_only(options, choice, header, lines, columns, program=PROGRAM):
-    """`choice` is written as a title is, and parts.csv has the lines. Returns the report."""
-    pairs = choice.split(" + ")
-    rows = range(len(lines))
-    for name, value in (pair.split("=") for pair in pairs):
-        cells = columns[name]
-        rows = [row for row in rows if cells[row] == value]
-    with open("chosen.csv", "wb") as file:
-        file.write(header + b"".join(lines[row] for row in rows))
-
+def expect_only(choice, file, options, program=PROGRAM):
+    """`choice` is written as a title is. Returns the report."""
+    rows = rows_matching(file.columns, choice)
+    file.write_some("chosen.csv", (file.lines[row] for row in rows))
     total, rest = search(options, "chosen.csv", program=program).split("\n", 1)
-    expected = f"{total}\nOnly {choice}: {len(lines) - len(rows):,} other parts skipped\n{rest}"
-    options += "".join(f" --only {pair}" for pair in reversed(pairs))
+    skipped = len(file.lines) - len(rows)
+    expected = f"{total}\nOnly {choice}: {skipped:,} other parts skipped\n{rest}"
+
+    options += "".join(f" --only {pair}" for pair in reversed(choice.split(" + ")))
     assert search(options, program=program) == expected, options
     assert search(options, way=PIPED, program=program) == expected, options
     return expected

@@ -6,11 +6,13 @@ import random
 
 import plain
 import program
+from deleting import rows_matching
+from reports import read_findings, read_title
 
 PARTS = 1_000_000
 VALUE_COUNTS = {"machine": 12, "shift": 3, "lot": 2000, "supplier": 6, "tool": 8, "operator": 60}
-COMMON_CAUSE = {"machine": "3", "shift": "2", "supplier": "5", "tool": "0"}
-RARE_CAUSE = {"lot": "1234"}  # A lot is small enough to get a sparse column.
+COMMON_CAUSE = "machine=3 + shift=2 + supplier=5 + tool=0"
+RARE_CAUSE = "lot=1234"  # A lot is small enough to get a sparse column.
 MAX_SECONDS = 30  # It takes under one, on an idle machine.
 
 search = functools.partial(program.search, seconds=MAX_SECONDS)
@@ -25,9 +27,8 @@ def make_columns():
 
     columns["result"] = rng.choices(["pass", "fail", ""], [97, 2, 1], k=PARTS)
     for cause in COMMON_CAUSE, RARE_CAUSE:
-        wanted = tuple(cause.values())
-        for part, values in enumerate(zip(*(columns[name] for name in cause))):
-            if values == wanted and rng.random() < 0.6:
+        for part in rows_matching(columns, cause):
+            if rng.random() < 0.6:
                 columns["result"][part] = "fail"
     return columns
 
@@ -49,11 +50,9 @@ def direct_counts(columns, finding):
     return table
 
 
-def read_finding(section):
-    title, *lines = section.splitlines()
-    finding = dict(pair.split("=") for pair in title.split(". ")[1].split(" + "))
-    rows = [line.replace(",", "").strip().rsplit(None, 3) for line in lines if line.endswith("%")]
-    return finding, {label: [int(failed), int(parts)] for label, failed, parts, _ in rows}
+def expect_direct_counts(columns, finding):
+    table = {row.label: [row.failed, row.parts] for row in finding.rows if row.parts}
+    assert table == direct_counts(columns, read_title(finding.title)), finding.lines
 
 
 columns = make_columns()
@@ -69,20 +68,18 @@ assert search(way=program.PIPED) == report, "a pipe gives a different report"
 # A long list has a low cutoff, so there are enough combinations to narrow the blocks for.
 long_report = search("--top 1000")
 assert long_report.startswith(report), "a long list starts differently"
-for section in long_report.split("\n\n")[100::300]:
-    finding, table = read_finding(section)
-    assert table == direct_counts(columns, finding), finding
+for finding in read_findings(long_report)[99::300]:
+    expect_direct_counts(columns, finding)
 
 plain.expect_report(long_report, plain.Parts(columns).report(top=1000))
 
-findings = [read_finding(section) for section in report.split("\n\n")[1:]]
+findings = read_findings(report)
 assert len(findings) == 10, report
-strongest = [finding for finding, _ in findings[:2]]
-assert COMMON_CAUSE in strongest and RARE_CAUSE in strongest, report
-for finding, table in findings:
-    assert table == direct_counts(columns, finding), finding
-    failed, parts = table["these parts"]
-    assert failed >= 5 and parts >= 30, finding
+assert {finding.title for finding in findings[:2]} == {COMMON_CAUSE, RARE_CAUSE}, report
+for finding in findings:
+    expect_direct_counts(columns, finding)
+    label, failed, parts = finding.rows[0]
+    assert label == "these parts" and failed >= 5 and parts >= 30, finding.lines
 
 # Blank rows come alone, and in runs that fill whole chunks. A run at the top gets the file read whole.
 with open("parts.csv") as file:

@@ -7,7 +7,8 @@ import collections
 import functools
 import itertools
 import math
-import re
+
+from reports import read_findings, read_summary
 
 
 class Parts:
@@ -97,7 +98,7 @@ class Parts:
         return [(label, *self.count(parts)) for label, parts in rows]
 
     def report(self, top, min_parts=30, min_failures=5, max_size=4):
-        """Returns what `read_report` should."""
+        """Returns the counts in the summary, and then each finding's title and counts."""
         summary = [("", self.total[1], self.total[0]), ("Left out", self.without_result)]
         summary += [(f"Missing {name}", self.columns[name].count("")) for name in self.names]
         sections = [[line for line in summary if line[1]]]
@@ -110,19 +111,7 @@ def log_likelihood(failed, parts):
     return sum(count * math.log(count / parts) for count in (failed, parts - failed) if count)
 
 
-def read_report(text):
-    """Returns the counts in the summary, and then each finding's title and counts."""
-    summary, *findings = text.replace(",", "").split("\n\n")
-    parts, failed = re.match(r"(\d+) parts (\d+) failed", summary).groups()
-    others = re.findall(r"^(.+): (\d+) part", summary, re.MULTILINE)
-    sections = [[("", int(parts), int(failed)), *((label, int(count)) for label, count in others)]]
-    for finding in findings:
-        if title := re.match(r"\d+\. (.*)", finding):
-            rows = re.findall(r"^ +(\S.*?) +(\d+) +(\d+) +\S+$", finding, re.MULTILINE)
-            sections.append([title[1], *((label, int(a), int(b)) for label, a, b in rows)])
-    return sections
-
-
-def expect_report(text, expected):
-    for place, (actual, wanted) in enumerate(itertools.zip_longest(read_report(text), expected)):
+def expect_report(report, expected):
+    sections = [read_summary(report), *([one.title, *one.rows] for one in read_findings(report))]
+    for place, (actual, wanted) in enumerate(itertools.zip_longest(sections, expected)):
         assert actual == wanted, f"place {place}: got {actual}, but expected {wanted}"

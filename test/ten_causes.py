@@ -32,26 +32,23 @@ rng = random.Random(1)
 columns = {name: draw(rng, [*map(str, range(count))]) for name, count in VALUE_COUNTS.items()}
 columns["result"] = draw(rng, ["fail"] + ["pass"] * 50)
 for cause in CAUSES:
-    rows = range(PARTS)
-    for name, value in (pair.split("=") for pair in cause.split(" + ")):
-        cells = columns[name]
-        rows = [row for row in rows if cells[row] == value]
+    rows = deleting.rows_matching(columns, cause)
     for row in rng.sample(rows, len(rows) // 3):
         columns["result"][row] = "fail"
 
-header = (",".join(columns) + "\n").encode()
-lines = ("\n".join(map(",".join, zip(*columns.values()))) + "\n").encode().splitlines(True)
-with open("parts.csv", "wb") as file:
-    file.write(header + b"".join(lines))
+with open("parts.csv", "w") as output:
+    output.write(",".join(columns) + "\n")
+    output.write("\n".join(map(",".join, zip(*columns.values()))) + "\n")
+file = deleting.PartsFile(columns)
 
 report = search("--causes", seconds=MAX_SECONDS)
 assert search("--causes", seconds=MAX_SECONDS, STET_CORES="1") == report, "one core differs"
 assert search("--causes", seconds=MAX_SECONDS, way=PIPED) == report, "a pipe differs"
 
-found = deleting.expect_causes(report, "", header, lines, columns)
+found = deleting.expect_causes(report, file)
 assert sorted(found) == sorted(CAUSES) and report.endswith("Stopped at --top 10.\n"), report
 
 inside = search("--causes --only machine=7", seconds=MAX_SECONDS)
-assert inside == deleting.expect_only("--causes", "machine=7", header, lines, columns)
+assert inside == deleting.expect_only("machine=7", file, "--causes")
 assert "\n1. shift=2 + supplier=3\n" in inside and "\n2. tool=11\n" in inside, inside
-deleting.expect_only("--top 1000", "shift=1 + oven=2", header, lines, columns)
+deleting.expect_only("shift=1 + oven=2", file, "--top 1000")

@@ -147,8 +147,6 @@ for seed in range(4):
     else:
         lots(rng, 400, 28, 0.01, 40, 0.6)
 
-    with open("parts.csv", "rb") as file:
-        header, *lines = file
     with open("parts.csv") as file:
         columns = {name: cells for name, *cells in zip(*csv.reader(file))}
     expected = plain.Parts(columns).report(300, min_parts=5, min_failures=3)
@@ -156,4 +154,4 @@ for seed in range(4):
     for top in 1, 10, 300:
         plain.expect_report(search(f"{limits} --top {top}"), expected[: top + 1])
 
-    deleting.expect_causes(search(f"{limits} --causes"), limits, header, lines, columns)
+    deleting.expect_causes(search(f"{limits} --causes"), deleting.PartsFile(columns), limits)
