@@ -55,47 +55,66 @@ def expect_direct_counts(columns, finding):
     assert table == direct_counts(columns, read_title(finding.title)), finding.lines
 
 
-columns = make_columns()
-with open("parts.csv", "w") as file:
-    file.write(",".join(columns) + "\n")
-    file.writelines(",".join(row) + "\n" for row in zip(*columns.values()))
+def check_every_way_of_running_agrees(report):
+    assert search(STET_CORES="1") == report, "one core gives a different report"
+    assert search(way=program.REDIRECTED) == report, "a redirected file gives a different report"
+    assert search(way=program.PIPED) == report, "a pipe gives a different report"
 
-report = search()
-assert search(STET_CORES="1") == report, "one core gives a different report"
-assert search(way=program.REDIRECTED) == report, "a redirected file gives a different report"
-assert search(way=program.PIPED) == report, "a pipe gives a different report"
 
-# A long list has a low cutoff, so there are enough combinations to narrow the blocks for.
-long_report = search("--top 1000")
-assert long_report.startswith(report), "a long list starts differently"
-for finding in read_findings(long_report)[99::300]:
-    expect_direct_counts(columns, finding)
+def check_the_causes_lead_and_the_counts_are_right(columns, report):
+    findings = read_findings(report)
+    assert len(findings) == 10, report
+    assert {finding.title for finding in findings[:2]} == {COMMON_CAUSE, RARE_CAUSE}, report
+    for finding in findings:
+        expect_direct_counts(columns, finding)
+        label, failed, parts = finding.rows[0]
+        assert label == "these parts" and failed >= 5 and parts >= 30, finding.lines
 
-plain.expect_report(long_report, plain.Parts(columns).report(top=1000))
 
-findings = read_findings(report)
-assert len(findings) == 10, report
-assert {finding.title for finding in findings[:2]} == {COMMON_CAUSE, RARE_CAUSE}, report
-for finding in findings:
-    expect_direct_counts(columns, finding)
-    label, failed, parts = finding.rows[0]
-    assert label == "these parts" and failed >= 5 and parts >= 30, finding.lines
+def check_a_long_list_matches_the_plain_search(columns, report):
+    """A long list has a low cutoff, so there are enough combinations to narrow the blocks for."""
+    long_report = search("--top 1000")
+    assert long_report.startswith(report), "a long list starts differently"
+    for finding in read_findings(long_report)[99::300]:
+        expect_direct_counts(columns, finding)
 
-# Blank rows come alone, and in runs that fill whole chunks. A run at the top gets the file read whole.
-with open("parts.csv") as file:
-    lines = file.readlines()
-blank_rows = ["," * (len(columns) - 1) + "\n", " ," * (len(columns) - 1) + '""\r\n']
-for options, first_run in ('--pass pass --pass ""', 0), ('--fail fail --fail ""', 50_000):
+    plain.expect_report(long_report, plain.Parts(columns).report(top=1000))
+
+
+def write_with_blank_rows(first_run):
+    """Copies parts.csv to padded.csv, and returns how many blank rows it added.
+
+    They come alone, and in runs that fill whole chunks. A run at the top gets the file read whole.
+    """
     runs = {line: 1 for line in range(1, PARTS, 997)} | {0: first_run, 5000: 600_000, PARTS: 9000}
-    with open("padded.csv", "w", newline="") as file:
-        for i, line in enumerate(lines):
-            file.write(line + blank_rows[i % 2] * runs.get(i, 0))
+    with open("parts.csv") as source, open("padded.csv", "w", newline="") as padded:
+        for i, line in enumerate(source):
+            commas = line.count(",")
+            blank_row = " ," * commas + '""\r\n' if i % 2 else "," * commas + "\n"
+            padded.write(line + blank_row * runs.get(i, 0))
+    return sum(runs.values())
 
-    total, rest = search(options).split("\n", 1)
-    expected = f"{total}\nLeft out: {sum(runs.values()):,} parts with no result\n{rest}"
-    assert search(options, "padded.csv") == expected, f"blank rows change the report: {options}"
 
-    options += " --only machine=3"
-    total, only, rest = search(options).split("\n", 2)
-    expected = f"{total}\n{only}\nLeft out: {sum(runs.values()):,} parts with no result\n{rest}"
-    assert search(options, "padded.csv") == expected, f"blank rows change the report: {options}"
+def check_blank_rows_are_only_left_out():
+    for words, first_run in ('--pass pass --pass ""', 0), ('--fail fail --fail ""', 50_000):
+        left_out = f"Left out: {write_with_blank_rows(first_run):,} parts with no result"
+        for options, lines_above in (words, 1), (f"{words} --only machine=3", 2):
+            expected = search(options).split("\n")
+            expected.insert(lines_above, left_out)
+            assert search(options, "padded.csv") == "\n".join(expected), options
+
+
+def main():
+    columns = make_columns()
+    with open("parts.csv", "w") as file:
+        file.write(",".join(columns) + "\n")
+        file.writelines(",".join(row) + "\n" for row in zip(*columns.values()))
+
+    report = search()
+    check_every_way_of_running_agrees(report)
+    check_the_causes_lead_and_the_counts_are_right(columns, report)
+    check_a_long_list_matches_the_plain_search(columns, report)
+    check_blank_rows_are_only_left_out()
+
+
+main()
