@@ -50,7 +50,8 @@ pub fn find(whole: Index, goal: Goal) -> Breakdown {
 
   var left = copy whole, causes = List<Cause>(), ending = Ending.reached_top
   while causes.size < goal.places {
-    findings = search.strongest(left, Goal { ..goal, places: 1, demotes_chance: true })
+    findings =
+      search.top_findings(left, Goal { ..goal, places: 1 }, :chance_last(goal.breadth(whole)))
     if findings.is_empty() {
       ending = :no_finding
       break

@@ -24,7 +24,7 @@ fn expect_plain_causes(all: [Part], goal: Goal) -> Size {
       else panic("there's a cause too many")
     conditions = expected.conditions
     expect index.conditions(cause.finding.combination) == conditions
-    expect cause.finding.strength.is_near(expected.strength, 1e-9)
+    expect cause.finding.standing.strength.is_near(expected.strength, 1e-9)
     expect not model.could_be_chance(left, expected, goal.max_size)
 
     own = cause.finding.counts

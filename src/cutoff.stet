@@ -3,8 +3,7 @@
 // With a given number of failures, each passed part makes a group weaker. So the search can stop
 // counting passed parts once there are too many, which is usually after a small share of them. The
 // cutoff errs toward counting on, and the ranking makes the exact decision.
-import ./chance { least_sure_strength }
-import ./counts { Counts, strength_tolerance }
+import ./counts { Counts }
 import ./ranking { Ranking }
 
 // A large limit may overshoot by one part in this many, which makes the table quick to fill.
@@ -95,12 +94,9 @@ pub fn Cutoff.new(ranking: Ranking) -> Cutoff {
   Cutoff { min_failures, too_many_passed }
 }
 
+// Whether a group would reach the floor, given the benefit of every doubt.
 fn may_be_strong_enough(ranking: Ranking, counts: Counts) -> Bool {
   if not counts.is_worse_than(ranking.total) { return false }
   floor = ranking.floor else return true
-  strength = counts.strength(ranking.total) + 2.0 * strength_tolerance(ranking.total)
-  is_strong = strength >= floor.strength
-  breadth = ranking.breadth else return is_strong
-  may_be_sure = strength >= least_sure_strength(counts.failed, ranking.total, breadth)
-  if floor.is_demoted { is_strong or may_be_sure } else { is_strong and may_be_sure }
+  ranking.order.best_standing(counts, ranking.total).lead_over(floor.standing) >= 0.0
 }

@@ -1,22 +1,24 @@
 import random
 import ./chance { Breadth }
 import ./counts { Minimum }
+import ./order { Order }
 
 fn ranking_led_by(
   leader: Counts,
   total: Counts,
   min_parts: Int,
-  breadth: Breadth? = none,
+  order: Order = :strongest_first,
 ) -> Ranking {
-  var ranking = Ranking(total, Minimum { parts: min_parts, failures: 1 }, 1, breadth)
+  var ranking = Ranking(total, Minimum { parts: min_parts, failures: 1 }, 1, order)
   ranking.offer([0], leader)
   ranking.merge([])
   ranking
 }
 
-fn any_breadth() -> Breadth? {
+fn any_order() -> Order {
   attribute_count = each(0, 1, 5)
-  if attribute_count == 0 { none } else { Breadth { attribute_count, max_size: 4 } }
+  if attribute_count == 0 { return :strongest_first }
+  :chance_last(Breadth { attribute_count, max_size: 4 })
 }
 
 type Few = Int where 0 <= it <= 20
@@ -24,7 +26,7 @@ type Few = Int where 0 <= it <= 20
 test "no group that the ranking admits is cut off" (leader: [Few; 2], rest: [Few; 2], parts: Few) {
   total = Counts { failed: leader[0] + rest[0], passed: leader[1] + rest[1] }
   ranking =
-    ranking_led_by(Counts { failed: leader[0], passed: leader[1] }, total, parts, any_breadth())
+    ranking_led_by(Counts { failed: leader[0], passed: leader[1] }, total, parts, any_order())
   cutoff = Cutoff(ranking)
   for failed in 0..=total.failed {
     for passed in 0..=total.passed {
@@ -52,7 +54,8 @@ test "among a million parts, the limits are safe and a tie is still counted" {
 
 test "nor is a group that's weaker than a lucky leader, but is no luck itself" {
   (total, leader) = (Counts { failed: 1085, passed: 98_955 }, Counts { failed: 5, passed: 35 })
-  ranking = ranking_led_by(leader, total, 1, Breadth { attribute_count: 2, max_size: 4 })
+  breadth = Breadth { attribute_count: 2, max_size: 4 }
+  ranking = ranking_led_by(leader, total, 1, :chance_last(breadth))
   expect ranking.admits(Counts { failed: 603, passed: 49_417 })
 
   cutoff = Cutoff(ranking)
@@ -78,10 +81,10 @@ test "a group that's admitted only gets stronger as it gains failures or loses p
     passed: 1 + rng.below(1 << passed_bits),
   }
 
-  breadth = any_breadth()
+  order = any_order()
   for _ in 0..100 {
     group = Counts { failed: rng.below(total.failed + 1), passed: rng.below(total.passed + 1) }
-    ranking = ranking_led_by(group, total, 1, breadth)
+    ranking = ranking_led_by(group, total, 1, order)
     if not ranking.admits(group) { continue }
 
     step = 1 << rng.below(28)

@@ -124,7 +124,7 @@ fn report_on(header: Header, take blocks: List<Block>, goal: Goal, by_cause: Boo
     return report.write_causes(index, header.choices, causes.find(index, goal))
   }
 
-  report.write(index, header.choices, search.strongest(index, goal), goal)
+  report.write(index, header.choices, search.top_findings(index, goal), goal)
 }
 
 // Returns none for a pipe or the like, and for a file that can't be opened.

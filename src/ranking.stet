@@ -1,17 +1,12 @@
-// Keeps the strongest findings. Every finding gets into the report through here, so the minimum
-// sample size holds whatever the search does.
-import ./chance { Breadth, could_be_luck }
+// Keeps the findings that come first in some order. Every finding gets into the report through
+// here, so the minimum sample size holds whatever the search does.
 import ./counts { Counts, Minimum, strength_tolerance }
+import ./order { Order, Standing }
 
 // Positions in the index's list of circumstances, in rising order.
 pub type Combination = List<Size>
 
-pub data Finding {
-  combination: Combination,
-  counts: Counts,
-  strength: F64,
-  is_demoted: Bool = false,  // It comes after all that aren't, however strong it is.
-}
+pub data Finding { combination: Combination, counts: Counts, standing: Standing }
   where 1 <= combination.size <= 4 and every j in 0..combination.size {
     every i in 0..j { combination[i] < combination[j] }
   }
@@ -22,8 +17,7 @@ pub type Ranking {
   pub readonly total: Counts,
   pub readonly minimum: Minimum,
   pub readonly places: Places,
-  // If this is given, findings that could be chance in so wide a search are demoted.
-  pub readonly breadth: Breadth? = none,
+  pub readonly order: Order,
   // Every place is known to be filled by one that ranks at least this high.
   pub readonly floor: Finding? = none,
   // These are unsorted, and may be too many, until `settle`.
@@ -48,24 +42,20 @@ pub fn Ranking.new(
   total: Counts,
   minimum: Minimum,
   places: Places,
-  breadth: Breadth? = none,
+  order: Order = :strongest_first,
 ) -> Ranking {
-  Ranking { total, minimum, places, breadth }
+  Ranking { total, minimum, places, order }
 }
 
 // Returns an empty ranking for one branch of a search, to be merged into this one afterward.
 pub fn Ranking.branch(self) -> Ranking {
-  Ranking { total: @total, minimum: @minimum, places: @places, breadth: @breadth, floor: @floor }
+  Ranking { total: @total, minimum: @minimum, places: @places, order: @order, floor: @floor }
 }
 
-pub fn Ranking.without_floor(self) -> Ranking { Ranking(@total, @minimum, @places, @breadth) }
+pub fn Ranking.without_floor(self) -> Ranking { Ranking(@total, @minimum, @places, @order) }
 
 pub fn Ranking.weigh(self, take combination: Combination, counts: Counts) -> Finding {
-  Finding { combination, counts, strength: counts.strength(@total), is_demoted: @demotes(counts) }
-}
-
-fn Ranking.demotes(self, counts: Counts) -> Bool {
-  @breadth is some(breadth) and could_be_luck(counts, @total, breadth)
+  Finding { combination, counts, standing: @order.standing(counts, @total) }
 }
 
 // Whether a group with these counts could take a place.
@@ -77,8 +67,7 @@ pub fn Ranking.admits(self, counts: Counts) -> Bool {
 
 // A group that ties with the floor reaches it, even if it's rounded the other way.
 fn Ranking.reaches(self, counts: Counts, floor: Finding) -> Bool {
-  if @demotes(counts) != floor.is_demoted { return floor.is_demoted }
-  counts.strength(@total) >= floor.strength - strength_tolerance(@total)
+  @order.standing(counts, @total).lead_over(floor.standing) >= -strength_tolerance(@total)
 }
 
 // A group that ties with the floor is admitted, but it may still lose the tie.
@@ -121,7 +110,7 @@ pub fn Ranking.merge(edit self, branches: [Ranking]) {
   }
 }
 
-// Returns the findings that have a place, strongest first.
+// Returns the findings that have a place, in the ranking's order.
 pub fn Ranking.finish(take self) -> List<Finding> {
   claim every finding in result { qualifies(finding.counts, old @minimum, old @total) }
   claim result.size <= old @places
@@ -133,9 +122,7 @@ pub fn Ranking.finish(take self) -> List<Finding> {
 
 // A tie goes to the shorter combination, and then to the one whose circumstances come first.
 pub fn Finding.outranks(self, other: Finding, total: Counts) -> Bool {
-  if @is_demoted != other.is_demoted { return other.is_demoted }
-
-  gap = @strength - other.strength
+  gap = @standing.lead_over(other.standing)
   is_tie = gap == 0.0
     or (gap.abs() <= strength_tolerance(total) and @counts.ties_with(other.counts, total))
   if not is_tie { return gap > 0.0 }

@@ -106,7 +106,7 @@ fn describe_cause(index: Index, cause: Cause, is_first: Bool) -> Text {
 }
 
 fn strength_line(finding: Finding, others: Counts) -> Text {
-  "   strength {finding.strength.to_fixed(1)}, {contrast(finding.counts, others)}\n"
+  "   strength {finding.standing.strength.to_fixed(1)}, {contrast(finding.counts, others)}\n"
 }
 
 fn comparison_rows(

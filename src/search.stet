@@ -16,6 +16,7 @@ import ./counts { Counts, Minimum }
 import ./cutoff { Cutoff }
 import ./failures { Failures, Step, steps_after }
 import ./index { Index }
+import ./order { Order }
 import ./planes { no_bits }
 import ./ranking { Finding, Places, Ranking, qualifies }
 import ./redundancy { KnownParts, are_simplest, offer_unless_redundant }
@@ -29,7 +30,6 @@ pub data Goal {
   minimum: Minimum,
   max_size: CombinationSize,
   places: Places,
-  demotes_chance: Bool = false,  // Findings that could be chance come after all the others.
   // A job counts its combinations once it has this many. It only affects time and memory.
   batch_size: Size = 1 << 17,
   // How many shared circumstances make a branch tangled. It only affects time.
@@ -40,44 +40,40 @@ pub fn Goal.breadth(self, index: Index) -> Breadth {
   Breadth { attribute_count: index.attributes.size, max_size: @max_size }
 }
 
-fn Goal.ranking(self, index: Index) -> Ranking {
-  Ranking(index.total, @minimum, @places, if @demotes_chance { @breadth(index) } else { none })
-}
-
 const min_job_count = 12  // If there are fewer attributes, each has several jobs.
 
-// Returns the strongest combinations, in order.
-pub fn strongest(index: Index, goal: Goal) -> List<Finding> {
+// Returns the findings that come first in this order.
+pub fn top_findings(index: Index, goal: Goal, order: Order = :strongest_first) -> List<Finding> {
   claim every finding in result { qualifies(finding.counts, goal.minimum, index.total) }
   claim result.size <= goal.places
   claim are_simplest(index, result)
 
-  var ranking = goal.ranking(index)
-  ranking.merge(search_all(index, goal))
+  var ranking = Ranking(index.total, goal.minimum, goal.places, order)
+  ranking.merge(search_all(index, goal, ranking.branch()))
   ranking.finish()
 }
 
 // Returns a ranking of single circumstances, and one for each job's longer combinations.
-fn search_all(index: Index, goal: Goal) -> List<Ranking> {
+fn search_all(index: Index, goal: Goal, take singles: Ranking) -> List<Ranking> {
+  proved require are_simplest(index, singles.findings)
   claim every ranking in result { are_simplest(index, ranking.findings) }
 
-  var singles = goal.ranking(index)
   offer_unless_redundant(index, edit singles, scouting.singles(index, singles))
   if goal.max_size == 1 { return [singles] }
 
   empty = scouting.scout(index, singles, goal.max_size).branch()
-  order = Order(index)
-  tangled = tangled_branches(index, order, Cutoff(empty), goal)
+  rarity = Rarity(index)
+  tangled = tangled_branches(index, rarity, Cutoff(empty), goal)
   var rankings: List<Ranking> = [singles]
   if tangled.is_empty() {
     round = Round { shortest: 2, longest: goal.max_size, tangled, shorter: KnownParts(index, []) }
-    rankings.append(search_round(index, order, goal, round, empty))
+    rankings.append(search_round(index, rarity, goal, round, empty))
   } else {
     for size in 2..=goal.max_size {
       leaders = leaders_of(rankings, empty)
       shorter = KnownParts(index, leaders.findings)
       round = Round { shortest: size, longest: size, tangled, shorter }
-      rankings.append(search_round(index, order, goal, round, leaders.branch()))
+      rankings.append(search_round(index, rarity, goal, round, leaders.branch()))
     }
   }
 
@@ -91,7 +87,7 @@ type Round { shortest: Size, longest: Size, tangled: read Set<Size>, shorter: Kn
 // Returns a ranking for each job.
 fn search_round(
   index: Index,
-  order: Order,
+  rarity: Rarity,
   goal: Goal,
   round: Round,
   empty: Ranking,
@@ -100,8 +96,8 @@ fn search_round(
   claim every ranking in result { are_simplest(index, ranking.findings) }
 
   cutoff = Cutoff(empty)
-  parallel.map(jobs(index, order, cutoff), firsts => {
-    Job { index, order, goal, round, ranking: copy empty, cutoff: copy cutoff }.run(firsts)
+  parallel.map(jobs(index, rarity, cutoff), firsts => {
+    Job { index, rarity, goal, round, ranking: copy empty, cutoff: copy cutoff }.run(firsts)
   })
 }
 
@@ -117,13 +113,13 @@ fn leaders_of(rankings: [Ranking], scouted: Ranking) -> Ranking {
 }
 
 // Returns their first circumstances.
-fn tangled_branches(index: Index, order: Order, cutoff: Cutoff, goal: Goal) -> Set<Size> {
+fn tangled_branches(index: Index, rarity: Rarity, cutoff: Cutoff, goal: Goal) -> Set<Size> {
   if goal.max_size == 2 or index.attributes.size <= goal.min_shared { return Set() }
 
-  by_job = parallel.map(jobs(index, order, cutoff), firsts => {
+  by_job = parallel.map(jobs(index, rarity, cutoff), firsts => {
     var failures = Failures(), tangled = List<Size>()
     for first in firsts {
-      start_branch(edit failures, index, order, first, cutoff.min_failures)
+      start_branch(edit failures, index, rarity, first, cutoff.min_failures)
       failed = index.circumstances[first].counts.failed
       if is_tangled(failures, failed, goal.min_shared) { tangled.push(first) }
     }
@@ -138,30 +134,30 @@ fn tangled_branches(index: Index, order: Order, cutoff: Cutoff, goal: Goal) -> S
 fn start_branch(
   edit failures: Failures,
   index: Index,
-  order: Order,
+  rarity: Rarity,
   first: Size,
   min_failures: Int,
 ) {
-  rank = order.ranks[first]
+  rank = rarity.ranks[first]
   failures.start(index.failures[first].parts.list())
-  for position in order.attributes {
+  for position in rarity.attributes {
     is_own = position == index.circumstances[first].attribute
-    if is_own or order.last_ranks[position] <= rank { continue }
+    if is_own or rarity.last_ranks[position] <= rank { continue }
     failures.add_steps(position, index.attributes[position], min_failures, other => {
-      order.ranks[other] > rank
+      rarity.ranks[other] > rank
     })
   }
 }
 
 // `ranks` puts the circumstances in order from the rarest, counting from 1. One that every part has
 // gets 0, and is never explored, since anything with it has a simpler twin without it.
-type Order {
+type Rarity {
   ranks: List<Size>,
   last_ranks: List<Size>,  // the highest of each attribute
   attributes: List<Size>,  // those with the most values first
 }
 
-fn Order.new(index: Index) -> Order {
+fn Rarity.new(index: Index) -> Rarity {
   var by_size = List.filled_by(index.circumstances.size, circumstance => circumstance)
   by_size.sort_by_int(circumstance => index.circumstances[circumstance].counts.parts())
 
@@ -177,18 +173,18 @@ fn Order.new(index: Index) -> Order {
   attributes = List<Size>
     .filled_by(index.attributes.size, attribute => attribute)
     .sorted_by(attribute => -index.attributes[attribute].circumstance_count)
-  Order { ranks, last_ranks, attributes }
+  Rarity { ranks, last_ranks, attributes }
 }
 
 // Lists each job's first circumstances. They're of one attribute, so they can be counted together.
-fn jobs(index: Index, order: Order, cutoff: Cutoff) -> List<List<Size>> {
+fn jobs(index: Index, rarity: Rarity, cutoff: Cutoff) -> List<List<Size>> {
   var all = List<List<Size>>()
-  for position in order.attributes {
+  for position in rarity.attributes {
     attribute = index.attributes[position]
     firsts = List<Size>
       .filled_by(attribute.circumstance_count, i => attribute.first + i)
       .filter(first => {
-        order.ranks[first] > 0 and index.circumstances[first].counts.failed >= cutoff.min_failures
+        rarity.ranks[first] > 0 and index.circumstances[first].counts.failed >= cutoff.min_failures
       })
 
     job_count = min(min_job_count.ceil_div(index.attributes.size), firsts.size)
@@ -204,7 +200,7 @@ fn jobs(index: Index, order: Order, cutoff: Cutoff) -> List<List<Size>> {
 // tagged with its failures.
 type Job {
   index: read Index,
-  order: read Order,
+  rarity: read Rarity,
   goal: Goal,
   round: read Round,
   ranking: Ranking,
@@ -221,7 +217,7 @@ fn Job.run(take self, firsts: [Size]) -> Ranking {
   for first in firsts {
     if @index.circumstances[first].counts.failed < @cutoff.min_failures { continue }
 
-    start_branch(edit failures, @index, @order, first, @cutoff.min_failures)
+    start_branch(edit failures, @index, @rarity, first, @cutoff.min_failures)
     @pending.push(Branch(Term(first)))
     if @round.shortest >= 3 and @round.tangled.has(first) {
       @explore_tangled(first, failures)

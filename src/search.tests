@@ -8,10 +8,14 @@ fn found_in(text: Str, goal: Goal = everything) -> List<Text> {
   found_by(index_of(text, goal.minimum), goal)
 }
 
-fn found_by(index: Index, goal: Goal) -> List<Text> {
-  strongest(index, goal).map(finding => {
+fn found_by(index: Index, goal: Goal, order: Order = :strongest_first) -> List<Text> {
+  top_findings(index, goal, order).map(finding => {
     "{title_of(index, finding.combination)}: {finding.counts.failed}/{finding.counts.parts()}"
   })
+}
+
+fn Index.finding(self, take combination: List<Size>, counts: Counts) -> Finding {
+  Ranking(@total, any_size, 1).weigh(combination, counts)
 }
 
 fn title_of(index: Index, combination: [Size]) -> Text {
@@ -73,20 +77,20 @@ test "nor does treating branches as tangled" (
   failures: Small,
   shorter_by: Shortfall,
   places: Small?,
-  demotes_chance: Bool,
+  puts_chance_last: Bool,
 ) {
   set_time_limit(120s)
   goal = Goal {
     minimum: Minimum { parts, failures },
     max_size: 4 - shorter_by,
     places: places else everything.places,
-    demotes_chance,
   }
 
   // At 3, only some of the branches are.
   index = index_of(model.csv_of(factory.parts()), goal.minimum)
-  expect found_by(index, Goal { ..goal, min_shared: each(0, 3), batch_size: 7 })
-    == found_by(index, goal)
+  order: Order = if puts_chance_last { :chance_last(goal.breadth(index)) } else { :strongest_first }
+  expect found_by(index, Goal { ..goal, min_shared: each(0, 3), batch_size: 7 }, order)
+    == found_by(index, goal, order)
 }
 
 // Returns every combination of up to three that fails too often, whether or not it has a twin.
@@ -99,11 +103,7 @@ fn all_findings(index: Index) -> List<Finding> {
   var findings = List<Finding>()
   for i, counts in index.count(all[1..]) {
     if not counts.is_worse_than(index.total) { continue }
-    findings.push(Finding {
-      combination: all[i + 1],
-      counts,
-      strength: counts.strength(index.total),
-    })
+    findings.push(index.finding(all[i + 1], counts))
   }
 
   findings
@@ -114,7 +114,7 @@ test "a twin never uses up a place, however many come first" (factory: Factory, 
   var ranking = Ranking(index.total, any_size, places)
   offer_unless_redundant(index, edit ranking, all_findings(index))
   expect ranking.finish()
-    == strongest(index, Goal { ..everything, max_size: 3 }).first_items(places)
+    == top_findings(index, Goal { ..everything, max_size: 3 }).first_items(places)
 }
 
 test "setting parts aside gives the findings that deleting their rows does" (
@@ -126,7 +126,7 @@ test "setting parts aside gives the findings that deleting their rows does" (
   goal = Goal { ..everything, minimum: Minimum { parts, failures } }
   var rows = factory.parts(), index = index_of(model.csv_of(rows), goal.minimum)
   for choice in choices {
-    findings = strongest(index, goal)
+    findings = top_findings(index, goal)
     if findings.is_empty() { return }
 
     combination = findings[Int(choice) % findings.size].combination
@@ -208,7 +208,7 @@ test "a finding's equal twins are those of the plain version" (
     (model.describe(found.conditions), found.conditions)
   })
 
-  findings = strongest(index, everything)
+  findings = top_findings(index, everything)
   if findings.is_empty() { return }
   for choice in choices {
     finding = findings[Int(choice) % findings.size]
@@ -222,7 +222,7 @@ test "an equal twin has the same passed parts too, and twins are in the order of
   // a + e has the same failure as a + b, and as many parts, but not the same ones.
   rows = "1,1,1,1,1,fail\n1,1,1,1,0,pass\n1,0,0,1,1,pass\n0,1,1,0,0,pass\n0,0,0,0,1,pass\n"
   index = index_of("a,b,c,d,e,result\n" + rows, any_size)
-  finding = Finding { combination: [0, 1], counts: Counts { failed: 1, passed: 1 }, strength: 1.0 }
+  finding = index.finding([0, 1], Counts { failed: 1, passed: 1 })
   expect redundancy.equal_twins(index, finding).map(twin => title_of(index, twin))
     == ["a=1 + c=1", "b=1 + d=1", "c=1 + d=1"]
 }
@@ -254,7 +254,7 @@ test "a finding with thousands of rivals is omitted if only the last is its twin
   text.add("{"0,".repeat(39)}pass\n")
 
   index = index_of(text, any_size)
-  finding = Finding { combination: [32, 33, 34, 35], counts: Counts { failed: 1 }, strength: 1.0 }
+  finding = index.finding([32, 33, 34, 35], Counts { failed: 1 })
   var ranking = Ranking(index.total, any_size, 1)
   offer_unless_redundant(index, edit ranking, [finding])
   expect ranking.finish().is_empty()
@@ -272,7 +272,7 @@ test "alarms that are silent in a lot hide none of its twins, and make none up" 
 
   index = index_of(text, any_size)
   combination: List<Size> = [30, 31, 32].map(attribute => index.attributes[attribute].first)
-  finding = Finding { combination, counts: Counts { failed: 1 }, strength: 1.0 }
+  finding = index.finding(combination, Counts { failed: 1 })
   var ranking = Ranking(index.total, any_size, 1)
   offer_unless_redundant(index, edit ranking, [finding])
   expect ranking.finish().is_empty() == has_either

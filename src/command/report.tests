@@ -153,7 +153,7 @@ test "every printed count is a direct count of the parts" (factory: Factory) {
 test "a finding that the search miscounted is never printed" {
   goal = Goal { minimum: Minimum { parts: 1, failures: 1 }, max_size: 4, places: 3 }
   index = index_of(sample, chunk_count: 1)
-  var findings = search.strongest(index, goal)
+  var findings = search.top_findings(index, goal)
   edit counts = findings[each(0..3)].counts
   if each(true, false) { counts.failed -= 1 } else { counts.passed -= 1 }
 
