@@ -272,7 +272,7 @@ inline fn Job.add_pending(edit self, second: Step, third: Step, last: Step) {
     @pending.push(Branch(first))
   }
 
-  others = [second.circumstance, third.circumstance, last.circumstance, last.circumstance]
+  others = [second.circumstance, third.circumstance, last.circumstance]
   room = @room_for(last)
   @pending[@pending.size - 1].queries.push(Query { others, tag: last.failed, room })
   @pending_count += 1

@@ -64,7 +64,7 @@ pub fn length_of(block: PackedBlock) -> Size {
 
 // Counts the parts that have its branch's first term and all of these others, which may be
 // repeated. Each part uses up some `room`. The `tag` is for the caller.
-pub data Query { others: [Term; 4], tag: Size, room: Int }
+pub data Query { others: [Term; 3], tag: Size, room: Int }
 
 // `terms` has all the other terms of the queries, as they were when there were `listed_count`.
 pub type Branch {
@@ -72,7 +72,6 @@ pub type Branch {
   pub queries: List<Query> = [],
   terms: List<Term> = [],
   listed_count: Size = 0,
-  has_fifth_term: Bool = false,
 }
 
 pub fn Branch.new(first: Term) -> Branch { Branch { first } }
@@ -466,7 +465,6 @@ fn Counter.list_terms(edit self, edit branch: Branch) {
 
   branch.terms.clear()
   branch.listed_count = branch.queries.size
-  branch.has_fifth_term = branch.queries.any(query => query.others[3] != query.others[2])
   for query in branch.queries {
     for term in query.others {
       if not replace(edit @is_listed[term], true) { branch.terms.push(term) }
@@ -491,7 +489,9 @@ simd fn Counter.count_tile(edit self, block: PackedBlock, tile_start: Size, edit
   }
 
   (columns, stretches) = (@columns, @stretches[..])
-  use_room(edit branch.queries, others => columns.count_shared(stretches, first, others))
+  use_room(edit branch.queries, others => {
+    columns.count_shared(stretches, first, [others[0], others[1], others[2], others[2]])
+  })
 }
 
 // Counts the parts of the current tile that have all these terms.
@@ -652,9 +652,7 @@ fn Counter.is_worth_narrowing(
   branches: [Branch],
   siblings: [Size],
 ) -> Bool {
-  if siblings.any(i => @codes[branches[i].first] == any_value or branches[i].has_fifth_term) {
-    return false
-  }
+  if siblings.any(i => @codes[branches[i].first] == any_value) { return false }
 
   key = block.attributes[@table.attribute_of[branches[siblings[0]].first]]
   saved = siblings.sum(i => {
@@ -729,7 +727,7 @@ simd fn Counter.count_narrowed(
   }
 }
 
-// Every part here has the branch's first term, and no query has a fifth.
+// Every part here has the branch's first term.
 simd fn count_all_of(columns: Columns, edit queries: List<Query>) {
   simd512.enable()
   length = columns.length
@@ -741,7 +739,7 @@ simd fn count_all_of(columns: Columns, edit queries: List<Query>) {
   })
 }
 
-inline fn use_room(edit queries: List<Query>, count: fn([Term; 4]) -> Size) {
+inline fn use_room(edit queries: List<Query>, count: fn([Term; 3]) -> Size) {
   var least_room = Int.max_value()
   for edit query in queries {
     query.room -= count(query.others)

@@ -67,9 +67,14 @@ fn Plant.count(self, terms: [Term]) -> Size {
 }
 
 // Takes most terms from one part, so that the combination is seldom empty.
-fn Plant.random_terms(self, edit rng: random.Rng, first_attribute: Size) -> List<Term> {
+fn Plant.random_terms(
+  self,
+  edit rng: random.Rng,
+  first_attribute: Size,
+  max_size: Size = 5,
+) -> List<Term> {
   part = rng.below(@values[0].size)
-  List.filled_by(1 + rng.below(5), i => {
+  List.filled_by(1 + rng.below(max_size), i => {
     attribute = if i == 0 { first_attribute } else { rng.below(value_counts.size) }
     value = @values[attribute][if rng.below(8) == 0 { 0 } else { part }]
     if value is some(term) and term < @table.circumstance_count and rng.below(6) != 0 {
@@ -87,13 +92,14 @@ fn padded(terms: [Term]) -> Terms {
 
 const unlimited = Int.max_value()
 
-// Each query is tagged with its combination's position.
+// Each query is tagged with its combination's position. Only a report counts five terms.
 fn Table.branches_of(self, combinations: [List<Term>]) -> List<Branch> {
   var branches = Map<Term, Branch>()
   for tag, terms in combinations {
-    [first, a, b, c, d] = padded(terms)
+    if terms.size == 5 { continue }
+    [first, a, b, c, _] = padded(terms)
     branches.get_or_insert(first, Branch(first)).queries
-      .push(Query { others: [a, b, c, d], tag, room: unlimited })
+      .push(Query { others: [a, b, c], tag, room: unlimited })
   }
 
   branches.values().sorted_by(branch => @attribute_of[branch.first])
@@ -107,7 +113,8 @@ fn Table.expect_counts(self, combinations: [List<Term>], expected: [Size]) {
   @count_while_room(edit branches)
   counts =
     branches.flat_map(branch => branch.queries.map(query => (query.tag, unlimited - query.room)))
-  expect counts.sorted().map(((_, count)) => Size(count)) == expected
+  searched = List<Size>.filled_by(expected.size, i => i).filter(i => combinations[i].size < 5)
+  expect counts.sorted() == searched.map(i => (i, Int(expected[i])))
 }
 
 test "every combination's parts are counted" {
@@ -126,12 +133,12 @@ test "so are those in a block of several tiles" {
 }
 
 test "so are those of branches that are worth narrowing to" {
-  (attribute, max_size) = (each(0..value_counts.size), each(4, 5))
+  attribute = each(0..value_counts.size)
   plant = random_plant(3, [7, 1])
   var rng = random.new(4)
   distinct = List
     .filled_by(60, _ => plant.random_terms(edit rng, attribute))
-    .filter(terms => terms[0] < plant.table.circumstance_count and terms.size <= max_size)
+    .filter(terms => terms[0] < plant.table.circumstance_count)
   counts = distinct.map(terms => plant.count(terms))
   plant.table.expect_counts(distinct.repeat(100), counts.repeat(100))
 }
@@ -174,7 +181,7 @@ test "a query is dropped exactly when its parts use up its room" {
   attribute = each(0..value_counts.size)
   plant = random_plant(1, [5, 1, 2])
   var rng = random.new(2)
-  combinations = List.filled_by(100, _ => plant.random_terms(edit rng, attribute))
+  combinations = List.filled_by(100, _ => plant.random_terms(edit rng, attribute, 4))
   var branches = plant.table.branches_of(combinations)
   for edit branch in branches {
     for edit query in branch.queries {
