@@ -3,10 +3,11 @@
 import ./chance { could_be_luck }
 import ./comparisons { count_differing, has_rest }
 import ./counts { Counts }
+import ./goal { Goal }
 import ./index { Index }
 import ./ranking { Combination, Finding, qualifies }
 import ./redundancy { equal_twins }
-import ./search { Goal }
+import ./search
 
 // All but `shared` go by the parts that the earlier causes leave.
 pub data Cause {

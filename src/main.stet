@@ -9,10 +9,11 @@ import unicode
 import ./block { Block }
 import ./causes
 import ./counts { Minimum }
+import ./goal { CombinationSize, Goal }
 import ./index { Index }
 import ./reading
 import ./report
-import ./search { CombinationSize, Goal }
+import ./search
 import ./sheet { Header, Layout, Problem, Sheet, Wanted }
 import ./vocabulary { Vocabulary, Word, is_blank }
 

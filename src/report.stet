@@ -6,10 +6,10 @@ import ./causes { Breakdown, Cause, excess }
 import ./chance { could_be_luck }
 import ./comparisons { count_differing }
 import ./counts { Counts }
+import ./goal { Goal }
 import ./index { Index }
 import ./lines { Joined }
 import ./ranking { Combination, Finding }
-import ./search { Goal }
 import ./sheet { Choice }
 
 pub fn write(index: Index, choices: [Choice], findings: [Finding], goal: Goal) -> Text {

@@ -11,36 +11,19 @@
 // search takes one size at a time, so that the shorter findings raise the cutoff and give away
 // their twins.
 import parallel
-import ./chance { Breadth }
-import ./counts { Counts, Minimum }
+import ./branches { Branches }
+import ./counts { Counts }
 import ./cutoff { Cutoff }
 import ./failures { Failures, Step, steps_after }
+import ./goal { Goal }
 import ./index { Index }
 import ./order { Order }
 import ./planes { no_bits }
-import ./ranking { Finding, Places, Ranking, qualifies }
+import ./ranking { Finding, Ranking, qualifies }
 import ./redundancy { KnownParts, are_simplest, offer_unless_redundant }
 import ./scouting
 import ./tally { Branch, Query, Term }
 import ./tangle { Tangle, is_tangled }
-
-pub type CombinationSize = Int where 1 <= it <= 4
-
-pub data Goal {
-  minimum: Minimum,
-  max_size: CombinationSize,
-  places: Places,
-  // A job counts its combinations once it has this many. It only affects time and memory.
-  batch_size: Size = 1 << 17,
-  // How many shared circumstances make a branch tangled. It only affects time.
-  min_shared: Size = 24,
-}
-
-pub fn Goal.breadth(self, index: Index) -> Breadth {
-  Breadth { attribute_count: index.attributes.size, max_size: @max_size }
-}
-
-const min_job_count = 12  // If there are fewer attributes, each has several jobs.
 
 // Returns the findings that come first in this order.
 pub fn top_findings(index: Index, goal: Goal, order: Order = :strongest_first) -> List<Finding> {
@@ -62,18 +45,18 @@ fn search_all(index: Index, goal: Goal, take singles: Ranking) -> List<Ranking> 
   if goal.max_size == 1 { return [singles] }
 
   empty = scouting.scout(index, singles, goal.max_size).branch()
-  rarity = Rarity(index)
-  tangled = tangled_branches(index, rarity, Cutoff(empty), goal)
+  branches = Branches(index)
+  tangled = tangled_branches(index, branches, Cutoff(empty), goal)
   var rankings: List<Ranking> = [singles]
   if tangled.is_empty() {
     round = Round { shortest: 2, longest: goal.max_size, tangled, shorter: KnownParts(index, []) }
-    rankings.append(search_round(index, rarity, goal, round, empty))
+    rankings.append(search_round(index, branches, goal, round, empty))
   } else {
     for size in 2..=goal.max_size {
       leaders = leaders_of(rankings, empty)
       shorter = KnownParts(index, leaders.findings)
       round = Round { shortest: size, longest: size, tangled, shorter }
-      rankings.append(search_round(index, rarity, goal, round, leaders.branch()))
+      rankings.append(search_round(index, branches, goal, round, leaders.branch()))
     }
   }
 
@@ -87,7 +70,7 @@ type Round { shortest: Size, longest: Size, tangled: read Set<Size>, shorter: Kn
 // Returns a ranking for each job.
 fn search_round(
   index: Index,
-  rarity: Rarity,
+  branches: Branches,
   goal: Goal,
   round: Round,
   empty: Ranking,
@@ -96,8 +79,8 @@ fn search_round(
   claim every ranking in result { are_simplest(index, ranking.findings) }
 
   cutoff = Cutoff(empty)
-  parallel.map(jobs(index, rarity, cutoff), firsts => {
-    Job { index, rarity, goal, round, ranking: copy empty, cutoff: copy cutoff }.run(firsts)
+  parallel.map(branches.by_job(cutoff.min_failures), firsts => {
+    Job { index, branches, goal, round, ranking: copy empty, cutoff: copy cutoff }.run(firsts)
   })
 }
 
@@ -113,15 +96,14 @@ fn leaders_of(rankings: [Ranking], scouted: Ranking) -> Ranking {
 }
 
 // Returns their first circumstances.
-fn tangled_branches(index: Index, rarity: Rarity, cutoff: Cutoff, goal: Goal) -> Set<Size> {
+fn tangled_branches(index: Index, branches: Branches, cutoff: Cutoff, goal: Goal) -> Set<Size> {
   if goal.max_size == 2 or index.attributes.size <= goal.min_shared { return Set() }
 
-  by_job = parallel.map(jobs(index, rarity, cutoff), firsts => {
+  by_job = parallel.map(branches.by_job(cutoff.min_failures), firsts => {
     var failures = Failures(), tangled = List<Size>()
     for first in firsts {
-      start_branch(edit failures, index, rarity, first, cutoff.min_failures)
-      failed = index.circumstances[first].counts.failed
-      if is_tangled(failures, failed, goal.min_shared) { tangled.push(first) }
+      branches.load(first, edit failures, cutoff.min_failures)
+      if is_tangled(failures, branches.failed(first), goal.min_shared) { tangled.push(first) }
     }
 
     tangled
@@ -130,77 +112,11 @@ fn tangled_branches(index: Index, rarity: Rarity, cutoff: Cutoff, goal: Goal) ->
   Set.of(by_job.flatten())
 }
 
-// Finds the steps that a branch can take.
-fn start_branch(
-  edit failures: Failures,
-  index: Index,
-  rarity: Rarity,
-  first: Size,
-  min_failures: Int,
-) {
-  rank = rarity.ranks[first]
-  failures.start(index.failures[first].parts.list())
-  for position in rarity.attributes {
-    is_own = position == index.circumstances[first].attribute
-    if is_own or rarity.last_ranks[position] <= rank { continue }
-    failures.add_steps(position, index.attributes[position], min_failures, other => {
-      rarity.ranks[other] > rank
-    })
-  }
-}
-
-// `ranks` puts the circumstances in order from the rarest, counting from 1. One that every part has
-// gets 0, and is never explored, since anything with it has a simpler twin without it.
-type Rarity {
-  ranks: List<Size>,
-  last_ranks: List<Size>,  // the highest of each attribute
-  attributes: List<Size>,  // those with the most values first
-}
-
-fn Rarity.new(index: Index) -> Rarity {
-  var by_size = List.filled_by(index.circumstances.size, circumstance => circumstance)
-  by_size.sort_by_int(circumstance => index.circumstances[circumstance].counts.parts())
-
-  var ranks = List<Size>.filled(by_size.size, 0)
-  var last_ranks = List<Size>.filled(index.attributes.size, 0)
-  for i, circumstance in by_size {
-    found = index.circumstances[circumstance]
-    if found.counts == index.total { continue }
-    ranks[circumstance] = i + 1
-    last_ranks[found.attribute] = i + 1
-  }
-
-  attributes = List<Size>
-    .filled_by(index.attributes.size, attribute => attribute)
-    .sorted_by(attribute => -index.attributes[attribute].circumstance_count)
-  Rarity { ranks, last_ranks, attributes }
-}
-
-// Lists each job's first circumstances. They're of one attribute, so they can be counted together.
-fn jobs(index: Index, rarity: Rarity, cutoff: Cutoff) -> List<List<Size>> {
-  var all = List<List<Size>>()
-  for position in rarity.attributes {
-    attribute = index.attributes[position]
-    firsts = List<Size>
-      .filled_by(attribute.circumstance_count, i => attribute.first + i)
-      .filter(first => {
-        rarity.ranks[first] > 0 and index.circumstances[first].counts.failed >= cutoff.min_failures
-      })
-
-    job_count = min(min_job_count.ceil_div(index.attributes.size), firsts.size)
-    for job in 0..job_count {
-      all.push(copy firsts[firsts.size * job / job_count..firsts.size * (job + 1) / job_count])
-    }
-  }
-
-  all
-}
-
 // `pending` has the combinations that have enough failures and haven't been counted yet. Each is
 // tagged with its failures.
 type Job {
   index: read Index,
-  rarity: read Rarity,
+  branches: read Branches,
   goal: Goal,
   round: read Round,
   ranking: Ranking,
@@ -215,9 +131,9 @@ fn Job.run(take self, firsts: [Size]) -> Ranking {
 
   var failures = Failures()
   for first in firsts {
-    if @index.circumstances[first].counts.failed < @cutoff.min_failures { continue }
+    if @branches.failed(first) < @cutoff.min_failures { continue }
 
-    start_branch(edit failures, @index, @rarity, first, @cutoff.min_failures)
+    @branches.load(first, edit failures, @cutoff.min_failures)
     @pending.push(Branch(Term(first)))
     if @round.shortest >= 3 and @round.tangled.has(first) {
       @explore_tangled(first, failures)

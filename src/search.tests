@@ -1,4 +1,5 @@
 import random
+import ./counts { Minimum }
 import ./index { any_size, index_of }
 import ./model { Factory, Part, Shortfall, Small }
 

@@ -2,9 +2,9 @@
 import tasks
 import server/scenarios { run_command, write_file }
 import /src/counts { Minimum }
+import /src/goal { Goal }
 import /src/main { analyze, refusal, sample, three_parts, with_tool }
 import /src/model { Factory }
-import /src/search { Goal }
 import /src/sheet { Layout }
 
 const usual_advice =

@@ -1,13 +1,13 @@
 // Choosing parts with --only.
 import server/scenarios { run_command, write_file }
 import /src/counts { Minimum }
+import /src/goal { Goal }
 import /src/main {
   analyze, expect_report, full_report, loose_goal, no_findings, printed_counts, refusal,
   three_parts, warning, with_tool,
 }
 import /src/model { Factory }
 import /src/samples { BlankResult, Export, Pick }
-import /src/search { Goal }
 import /src/sheet { Layout, Wanted }
 
 const worn_tool = "machine,tool,shift,result\n"

@@ -4,13 +4,14 @@ import sim
 import tasks
 import server/scenarios { CommandResult, run_command, start_command }
 import /src/counts { Minimum }
+import /src/goal { Goal }
 import /src/index { index_of }
 import /src/main {
   analyze, expect_report, no_findings, printed_counts, sample, titles, warning, with_tool,
 }
 import /src/model { Factory }
 import /src/report
-import /src/search { Goal }
+import /src/search
 import /src/sheet { Layout }
 
 const sample_report = """
