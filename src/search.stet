@@ -1,5 +1,4 @@
-// Explores combinations depth first among the failed parts. Each step intersects the failures that
-// are selected so far with one more column, and a branch is abandoned as soon as it has too few.
+// Walks through the combinations that have enough failures, looking only at the failed parts.
 //
 // The combinations that remain are counted among all the parts, many at a time, and each is dropped
 // once it has too many parts to take a place. Scouting sets the cutoff for that beforehand.
@@ -18,12 +17,12 @@ import ./failures { Failures, Step, steps_after }
 import ./goal { Goal }
 import ./index { Index }
 import ./order { Order }
-import ./planes { no_bits }
 import ./ranking { Finding, Ranking, qualifies }
 import ./redundancy { KnownParts, are_simplest, offer_unless_redundant }
 import ./scouting
 import ./tally { Branch, Query, Term }
 import ./tangle { Tangle, is_tangled }
+import ./walker { Path, Walker }
 
 // Returns the findings that come first in this order.
 pub fn top_findings(index: Index, goal: Goal, order: Order = :strongest_first) -> List<Finding> {
@@ -138,7 +137,7 @@ fn Job.run(take self, firsts: [Size]) -> Ranking {
     if @round.shortest >= 3 and @round.tangled.has(first) {
       @explore_tangled(first, failures)
     } else {
-      @explore(failures)
+      @explore(failures, failures.steps)
     }
 
     @pending[@pending.size - 1].queries.shrink_to_fit()
@@ -149,48 +148,42 @@ fn Job.run(take self, firsts: [Size]) -> Ranking {
 }
 
 fn Job.explore_tangled(edit self, first: Size, failures: Failures) {
-  var tangle = Tangle(@index, first, failures, @cutoff.min_failures)
-  tangle.explore(@round.longest, (second, third, last, least_parts) => {
-    if least_parts < @room_for(last) { @add_pending(second, third, last) }
-  })
-}
+  var tangle = Tangle(@index, first), walker = Walker()
+  seconds = tangle.narrowing_seconds(failures.steps)
+  if @round.longest == 3 { return @explore(failures, seconds) }
 
-fn Job.explore(edit self, failures: Failures) {
-  // A step that leaves too few failures isn't tried again further down.
-  var thirds = List<Step>(), fourths = List<Step>()
-  var shared = List.filled(failures.length, no_bits)
-  for i, second in failures.steps {
-    if @round.shortest == 2 { @add_pending(second, second, second) }
-    if @round.longest == 2 { continue }
-
-    pair = failures.column(second)
-    failures.keep_viable(edit thirds, pair, steps_after(failures.steps, i), @cutoff.min_failures)
-    for j, third in thirds {
-      if @round.shortest <= 3 { @add_pending(second, third, third) }
-      candidates = steps_after(thirds, j)
-      if @round.longest == 3 or candidates.is_empty() { continue }
-
-      _ = planes.intersect(edit shared, pair, failures.column(third))
-      failures.keep_viable(edit fourths, shared, candidates, @cutoff.min_failures)
-      for fourth in fourths { @add_pending(second, third, fourth) }
-    }
+  for i, thirds in tangle.narrowing_thirds(failures, seconds, @cutoff.min_failures) {
+    walker.walk(failures, seconds[i], thirds, 4, @cutoff.min_failures, path => {
+      if path.size == 4 and tangle.least_parts(path) is some(least) and least < @room_for(path) {
+        @add_pending(path)
+      }
+    })
   }
 }
 
-// Returns a number of parts at which a combination that ends with this step can't take a place.
-inline fn Job.room_for(self, last: Step) -> Int { last.failed + @cutoff.passed_limit(last.failed) }
+fn Job.explore(edit self, failures: Failures, seconds: [Step]) {
+  var walker = Walker()
+  for i, second in seconds {
+    thirds = steps_after(seconds, i)
+    walker.walk(failures, second, thirds, @round.longest, @cutoff.min_failures, path => {
+      if path.size >= @round.shortest { @add_pending(path) }
+    })
+  }
+}
 
-// Adds a combination to the branch that's being explored. A short one repeats its last step.
-inline fn Job.add_pending(edit self, second: Step, third: Step, last: Step) {
+// Returns a number of parts at which a path can't take a place.
+inline fn Job.room_for(self, path: Path) -> Int { path.failed + @cutoff.passed_limit(path.failed) }
+
+// Adds a combination to the branch that's being explored.
+inline fn Job.add_pending(edit self, path: Path) {
   if @pending_count >= @goal.batch_size {
     first = @pending[@pending.size - 1].first
     @count_pending()
     @pending.push(Branch(first))
   }
 
-  others = [second.circumstance, third.circumstance, last.circumstance]
-  room = @room_for(last)
-  @pending[@pending.size - 1].queries.push(Query { others, tag: last.failed, room })
+  query = Query { others: path.others, tag: path.failed, room: @room_for(path) }
+  @pending[@pending.size - 1].queries.push(query)
   @pending_count += 1
 }
 

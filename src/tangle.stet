@@ -7,8 +7,8 @@
 // counts show how few parts a longer one can have, which is usually too many to take a place.
 import ./failures { Failures, Step, steps_after }
 import ./index { Index }
-import ./planes { no_bits }
 import ./tally { Term, Terms }
+import ./walker { Path }
 
 // Whether the failures of some step nearly all share this many circumstances. It only affects time,
 // so it only looks at those that are common among the branch's failures.
@@ -25,56 +25,12 @@ pub fn is_tangled(failures: Failures, failed: Size, min_shared: Size) -> Bool {
 
 // `parts` has the number of parts with the first circumstance and each two others that have been
 // counted. A pair repeats its second.
-pub type Tangle {
-  index: read Index,
-  first: Size,
-  failures: read Failures,
-  min_failures: Int,
-  parts: Map<(Term, Term), Size> = Map(),
-}
+pub type Tangle { index: read Index, first: Size, parts: Map<(Term, Term), Size> = Map() }
 
-pub fn Tangle.new(index: Index, first: Size, failures: Failures, min_failures: Int) -> Tangle {
-  Tangle { index, first, failures, min_failures }
-}
+pub fn Tangle.new(index: Index, first: Size) -> Tangle { Tangle { index, first } }
 
-// Visits the combinations of one size that have enough failures, apart from some that have a
-// simpler twin. Each comes with a number of parts that it has at least. A short one repeats its
-// last step.
-pub inline fn Tangle.explore(edit self, size: Size, visit: fn(Step, Step, Step, Int)) {
-  require 3 <= size <= 4
-
-  seconds = @narrowing_seconds()
-  var thirds = List.filled(seconds.size, List<Step>())
-  for i, second in seconds {
-    pair = @failures.column(second)
-    @failures.keep_viable(edit thirds[i], pair, steps_after(seconds, i), @min_failures)
-  }
-
-  if size == 3 {
-    for i, second in seconds {
-      for third in thirds[i] { visit(second, third, third, 0) }
-    }
-
-    return
-  }
-
-  @keep_narrowing_thirds(seconds, edit thirds)
-  var fourths = List<Step>(), shared = List.filled(@failures.length, no_bits)
-  for i, second in seconds {
-    for j, third in thirds[i] {
-      _ = planes.intersect(edit shared, @failures.column(second), @failures.column(third))
-      @failures.keep_viable(edit fourths, shared, steps_after(thirds[i], j), @min_failures)
-      for fourth in fourths {
-        least =
-          @least_parts(second.circumstance, third.circumstance, fourth.circumstance) else continue
-        visit(second, third, fourth, least)
-      }
-    }
-  }
-}
-
-fn Tangle.narrowing_seconds(edit self) -> List<Step> {
-  steps = @failures.steps
+// Counts the branch's pairs, and returns the steps that rule out some part.
+pub fn Tangle.narrowing_seconds(edit self, steps: [Step]) -> List<Step> {
   all = @index.circumstances[@first].counts.parts()
   var seconds = List<Step>()
   for i, parts in @index.table.count_parts(steps.map(step => @terms_of(step, step))) {
@@ -86,9 +42,18 @@ fn Tangle.narrowing_seconds(edit self) -> List<Step> {
   seconds
 }
 
-fn Tangle.keep_narrowing_thirds(edit self, seconds: [Step], edit thirds: [List<Step>]) {
-  var triples = List<Terms>()
+// Counts the triples that have enough failures. For each of the narrowing seconds, returns the
+// steps that make one with fewer parts than either of its pairs.
+pub fn Tangle.narrowing_thirds(
+  edit self,
+  failures: Failures,
+  seconds: [Step],
+  min_failures: Int,
+) -> List<List<Step>> {
+  var thirds = List.filled(seconds.size, List<Step>()), triples = List<Terms>()
   for i, second in seconds {
+    pair = failures.column(second)
+    failures.keep_viable(edit thirds[i], pair, steps_after(seconds, i), min_failures)
     triples.append(thirds[i].map(third => @terms_of(second, third)))
   }
 
@@ -100,6 +65,8 @@ fn Tangle.keep_narrowing_thirds(edit self, seconds: [Step], edit thirds: [List<S
   for i, second in seconds {
     thirds[i].retain(third => @parts.has((second.circumstance, third.circumstance)))
   }
+
+  thirds
 }
 
 fn Tangle.terms_of(self, second: Step, third: Step) -> Terms {
@@ -107,8 +74,10 @@ fn Tangle.terms_of(self, second: Step, third: Step) -> Terms {
   [Term(@first), second.circumstance, last, last, last]
 }
 
-// Returns none if the first circumstance and these three are known to have a simpler twin.
-inline fn Tangle.least_parts(self, a: Term, b: Term, c: Term) -> Int? {
+// Returns a number of parts that a path of four has at least, or none if it's known to have a
+// simpler twin. It has to go by narrowing seconds and thirds.
+pub inline fn Tangle.least_parts(self, path: Path) -> Int? {
+  [a, b, c] = path.others
   bc = try @parts.get((b, c))
   (ab, ac) = (@parts[(a, b)], @parts[(a, c)])
 
