@@ -48,11 +48,11 @@ pub fn Ranking.new(
 }
 
 // Returns an empty ranking for one branch of a search, to be merged into this one afterward.
-pub fn Ranking.branch(self) -> Ranking {
-  Ranking { total: @total, minimum: @minimum, places: @places, order: @order, floor: @floor }
-}
+pub fn Ranking.branch(self) -> Ranking { @empty_with_floor(@floor) }
 
-pub fn Ranking.without_floor(self) -> Ranking { Ranking(@total, @minimum, @places, @order) }
+pub fn Ranking.empty_with_floor(self, take floor: Finding?) -> Ranking {
+  Ranking { total: @total, minimum: @minimum, places: @places, order: @order, floor }
+}
 
 pub fn Ranking.weigh(self, take combination: Combination, counts: Counts) -> Finding {
   Finding { combination, counts, standing: @order.standing(counts, @total) }
@@ -86,9 +86,7 @@ pub fn Ranking.offer(edit self, take combination: Combination, counts: Counts) {
   if @findings.size / 2 >= @places { @settle() }
 }
 
-// A branch passes over whatever is below its floor. That loses nothing if every place ends up
-// filled by a finding that reaches the floor, so this checks that, wherever the floor came from.
-pub fn Ranking.merge(edit self, branches: [Ranking]) {
+pub fn Ranking.offer_all(edit self, branches: [Ranking]) {
   claim every own in @findings {
     (old self).holds(own) or any source in branches { source.holds(own) }
   }
@@ -102,11 +100,24 @@ pub fn Ranking.merge(edit self, branches: [Ranking]) {
   }
 
   @settle()
-  for branch in branches {
-    floor = branch.floor else continue
-    if not @findings.all(found => @reaches(found.counts, floor)) or @findings.size < @places {
-      panic("the search had a cutoff that its findings don't justify")
-    }
+}
+
+// Takes in the last findings of a search, and checks the floor of each branch.
+pub fn Ranking.merge(edit self, branches: [Ranking]) {
+  claim every own in @findings {
+    (old self).holds(own) or any source in branches { source.holds(own) }
+  }
+
+  @offer_all(branches)
+  for branch in branches { @check_floor(branch.floor) }
+}
+
+// A search passes over whatever is below its floor. That loses nothing if every place ends up
+// filled by a finding that reaches the floor, so this checks that, wherever the floor came from.
+pub fn Ranking.check_floor(self, used: Finding?) {
+  floor = used else return
+  if not @findings.all(found => @reaches(found.counts, floor)) or @findings.size < @places {
+    panic("the search had a cutoff that its findings don't justify")
   }
 }
 

@@ -10,6 +10,7 @@ import ./bits
 import ./counts { Counts }
 import ./index { Attribute, Index }
 import ./ranking { Combination, Finding, Ranking }
+import ./tally { Term }
 
 const max_checked_at_once = 4096
 const max_quickly_checked = 8  // covering circumstances
@@ -128,9 +129,9 @@ pub fn KnownParts.new(index: Index, findings: [Finding]) -> KnownParts {
   KnownParts { covering }
 }
 
-pub fn KnownParts.has_parts_of(self, combination: [Size], counts: Counts) -> Bool {
+pub fn KnownParts.has_parts_of(self, terms: [Term], counts: Counts) -> Bool {
   lists = @covering.get(counts) else return false
-  lists.any(covering => combination.all(own => covering.has(own)))
+  lists.any(covering => terms.all(term => covering.has(term)))
 }
 
 // Says so for each finding. A rival is a choice among the circumstances that cover the finding, so

@@ -25,10 +25,11 @@ pub fn singles(index: Index, ranking: Ranking) -> List<Finding> {
   found
 }
 
-// Adds some longer combinations to a ranking of the single ones.
-pub fn scout(index: Index, take ranking: Ranking, max_size: Size) -> Ranking {
+// Adds some longer combinations to a ranking of the single ones, and returns the finding in its
+// last place, if they fill every place.
+pub fn find_floor(index: Index, take ranking: Ranking, max_size: Size) -> Finding? {
   places = min(ranking.places, max_places)
-  var leads = singles(index, ranking.without_floor())
+  var leads = singles(index, ranking.empty_with_floor(none))
   for size in 2..=max_size {
     leads.sort_with((a, b) => a.outranks(b, index.total))
 
@@ -45,7 +46,7 @@ pub fn scout(index: Index, take ranking: Ranking, max_size: Size) -> Ranking {
     offer_unless_redundant(index, edit ranking, leads.filter(lead => ranking.admits(lead.counts)))
   }
 
-  ranking
+  ranking.floor
 }
 
 type Guess { lead: Size, added: Size, strength: F64 }

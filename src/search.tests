@@ -1,5 +1,5 @@
 import random
-import ./counts { Minimum }
+import ./counts { Counts, Minimum }
 import ./index { any_size, index_of }
 import ./model { Factory, Part, Shortfall, Small }
 

@@ -1,18 +1,43 @@
-// Explores a branch whose circumstances hardly narrow each other down, such as the options that
+// A branch is tangled if its circumstances hardly narrow each other down, such as the options that
 // come with a model, or rare alarms that didn't go off. Millions of its combinations have enough
 // failures.
 //
 // So its shorter combinations are counted among all the parts first. One with a circumstance that
 // rules out no part isn't extended, since whatever contains it has a simpler twin too. The others'
 // counts show how few parts a longer one can have, which is usually too many to take a place.
+import parallel
+import ./branches { Branches }
 import ./failures { Failures, Step, steps_after }
+import ./goal { Goal }
 import ./index { Index }
 import ./tally { Term, Terms }
 import ./walker { Path }
 
+// Returns their first circumstances.
+pub fn tangled_branches(
+  index: Index,
+  goal: Goal,
+  branches: Branches,
+  min_failures: Int,
+) -> Set<Size> {
+  if goal.max_size == 2 or index.attributes.size <= goal.min_shared { return Set() }
+
+  by_job = parallel.map(branches.by_job(min_failures), firsts => {
+    var failures = Failures(), tangled = List<Size>()
+    for first in firsts {
+      branches.load(first, edit failures, min_failures)
+      if is_tangled(failures, branches.failed(first), goal.min_shared) { tangled.push(first) }
+    }
+
+    tangled
+  })
+
+  Set.of(by_job.flatten())
+}
+
 // Whether the failures of some step nearly all share this many circumstances. It only affects time,
 // so it only looks at those that are common among the branch's failures.
-pub fn is_tangled(failures: Failures, failed: Size, min_shared: Size) -> Bool {
+fn is_tangled(failures: Failures, failed: Size, min_shared: Size) -> Bool {
   common = failures.steps.filter(step => 4 * step.failed >= failed)
   if common.size < min_shared { return false }
 
