@@ -1,8 +1,11 @@
 // Decides whether fewer circumstances select exactly the same parts as a combination does.
 //
 // They needn't be some of its own: one lot may have gone to just the parts that one machine made at
-// night. The failed parts rule out nearly every rival, and the few that have the same failures are
-// then counted together.
+// night. But each has to *cover* the finding, which means that all of its parts have it. So:
+// 1. `shared_by_failures` lists the circumstances that all of its failed parts have.
+// 2. `worth_counting` drops those candidates that can't help to make a twin.
+// 3. `keep_covering` counts the rest among all the parts, and keeps those that cover it.
+// 4. `have_simpler_twins` tries each shorter choice of those, which is called a rival.
 part proofs/redundancy
 
 import parallel
@@ -10,7 +13,6 @@ import ./bits
 import ./counts { Counts }
 import ./index { Attribute, Index }
 import ./ranking { Combination, Finding, Ranking }
-import ./tally { Term }
 
 const max_checked_at_once = 4096
 const max_quickly_checked = 8  // covering circumstances
@@ -84,8 +86,8 @@ pub fn equal_twins(index: Index, finding: Finding) -> List<Combination> {
   }
 
   (combination, counts) = (finding.combination, finding.counts)
-  candidates = without_spares(index, finding, covering_failures(index, finding))
-  covering = covering_among(index, finding, candidates)
+  candidates = without_spares(index, finding, shared_by_failures(index, finding))
+  covering = keep_covering(index, [copy finding], [candidates])[0]
   rivals = choices(covering, combination.size)
     .filter(rival => rival != combination and has_no_other_failure(index, rival, combination))
   var twins = List<Combination>()
@@ -97,45 +99,171 @@ pub fn equal_twins(index: Index, finding: Finding) -> List<Combination> {
   twins.sorted()
 }
 
-// Returns the candidates that all of a finding's parts have.
-fn covering_among(index: Index, finding: Finding, candidates: [Size]) -> List<Size> {
-  proved require every other in candidates { other < index.circumstances.size }
+// Returns the circumstances that all of a finding's failed parts have. One that every part has
+// is no use to a rival, so it's left out unless it's the finding's own.
+pub fn shared_by_failures(index: Index, finding: Finding) -> List<Size> {
+  claim are_distinct(result) and every own in result { own < index.circumstances.size }
   claim if is_genuine(index, finding.combination, finding.counts) {
-    every own in result {
-      own < index.circumstances.size and index.implies(finding.combination, [own])
+    misses_none(index, finding.combination, result)
+  }
+
+  failed = index.select_failed(finding.combination)
+  part = failed.first() else panic("a finding has failures")
+  var covering = List<Size>()
+  for attribute in index.attributes {
+    if attribute.circumstance_count == 0 or attribute.failed_slots.at(part) == 0 { continue }
+    circumstance = attribute.first + attribute.failed_slots.at(part) - 1
+    is_universal = index.circumstances[circumstance].counts == index.total
+    if finding.combination.has(circumstance)
+        or (not is_universal and failed.is_within(index.failures[circumstance])) {
+      covering.push_unique(circumstance)
     }
   }
 
-  joined = index.count(candidates.map(other => finding.combination + [other]))
-  var covering = List<Size>()
+  proof considers_all(index, finding, part, covering)
+  covering
+}
+
+// Returns the candidates for a simpler twin, or none if the finding surely has no such twin. If
+// there are few rivals, their failures nearly always rule them all out, with nothing to count.
+fn worth_counting(index: Index, finding: Finding) -> List<Size> {
+  claim are_candidates(index, finding, result)
+
+  if finding.combination.size == 1 { return [] }
+
+  candidates = shared_by_failures(index, finding)
+  if candidates.size > max_quickly_checked { return without_spares(index, finding, candidates) }
+
+  rivals = choices(candidates, finding.combination.size - 1)
+  proof lists_rival(index, finding, candidates, rivals)
+  if rivals.any(rival => has_no_other_failure(index, rival, finding.combination)) {
+    candidates
+  } else {
+    []
+  }
+}
+
+// A twin needs any of a finding's circumstances that the other candidates can't make up for, such
+// as its lot. So it has no use for one that all of that lot's parts have, such as a silent alarm.
+fn without_spares(index: Index, finding: Finding, candidates: [Size]) -> List<Size> {
+  proved require are_distinct(candidates)
+    and every own in candidates { own < index.circumstances.size }
+  claim are_distinct(result) and every own in result { candidates.has(own) }
+  claim if is_genuine(index, finding.combination, finding.counts)
+      and misses_none(index, finding.combination, candidates) {
+    misses_only_spares(index, finding.combination, result)
+  }
+
+  combination = finding.combination
+  if candidates.size <= max_with_spares or combination.size <= 2 { return candidates }
+
+  var needed = List<Size>()
+  for own in combination {
+    invariant if is_genuine(index, combination, finding.counts)
+        and misses_none(index, combination, candidates) {
+      every one in needed { is_needed(index, combination, one) }
+    }
+
+    rest = candidates.filter(other => other != own)
+    if has_no_other_failure(index, rest, combination) { continue }
+    proof needs_own(index, finding, candidates, own, rest)
+    needed.push(own)
+  }
+
+  if needed.is_empty() { return candidates }
+
+  alone = index.count([copy needed])[0]
+  joined = index.count(candidates.map(other => needed + [other]))
+  var kept = List<Size>()
   for i, other in candidates {
-    proof compares_extension(index, finding, other, joined[i])
-    if joined[i] == finding.counts { covering.push(other) }
+    invariant are_distinct(kept) and every own in kept { candidates[..i].has(own) }
+    invariant if is_genuine(index, combination, finding.counts)
+        and misses_none(index, combination, candidates) {
+      every seen in candidates[..i] { kept.has(seen) or is_spare(index, combination, seen) }
+    }
+
+    proof finds_spare(index, finding, needed, alone, other, joined[i])
+    if combination.has(other) or joined[i] != alone { kept.push(other) }
+  }
+
+  kept
+}
+
+// Returns, of each finding's candidates, those that all of its parts have. They're all counted
+// together, each joined to its finding.
+pub fn keep_covering(
+  index: Index,
+  findings: [Finding],
+  candidates: [List<Size>],
+) -> List<List<Size>> {
+  proved require candidates.size == findings.size
+    and every own in candidates { are_distinct_circumstances(index, own) }
+  claim result.size == findings.size and every i, finding in findings {
+    are_all_that_cover(index, finding, candidates[i], result[i])
+  }
+
+  var extended = List<Combination>(), starts = List<Size>()
+  for i, finding in findings {
+    invariant starts.size == i and every j, start in starts {
+      lists_extensions(extended, start, findings[j].combination, candidates[j])
+    }
+
+    starts.push(extended.size)
+    extended.append(
+      others_among(candidates[i], finding.combination).map(other => finding.combination + [other])
+    )
+  }
+
+  counts = index.count(extended)
+  List.filled_by(findings.size, i => {
+    prove are_extended_counts(index, findings[i].combination, candidates[i], counts[starts[i]..])
+    with_same_counts(index, findings[i], candidates[i], counts[starts[i]..])
+  })
+}
+
+fn others_among(candidates: [Size], combination: [Size]) -> List<Size> {
+  claim result == others_of(candidates, combination)
+
+  candidates.filter(other => not combination.has(other))
+}
+
+// `counts` begins with those of the finding joined by each of the other candidates in turn.
+fn with_same_counts(
+  index: Index,
+  finding: Finding,
+  candidates: [Size],
+  counts: [Counts],
+) -> List<Size> {
+  proved require are_distinct_circumstances(index, candidates)
+    and are_extended_counts(index, finding.combination, candidates, counts)
+  claim are_all_that_cover(index, finding, candidates, result)
+
+  var covering = List<Size>(), next = 0
+  for done, other in candidates {
+    invariant next == others_of(candidates[..done], finding.combination).size
+    invariant are_distinct(covering) and every kept in covering { candidates[..done].has(kept) }
+    invariant if is_genuine(index, finding.combination, finding.counts) {
+      every seen in candidates[..done] {
+        covering.has(seen) == index.implies(finding.combination, [seen])
+      }
+    }
+
+    if finding.combination.has(other) {
+      covering.push(other)
+      continue
+    }
+
+    proof is_next_other(candidates, finding.combination, done)
+    proof compares_extension(index, finding, other, counts[next])
+    if counts[next] == finding.counts { covering.push(other) }
+    next += 1
   }
 
   covering
 }
 
-// Recognizes the combinations that select the same parts as some findings, with nothing to count.
-pub type KnownParts { covering: Map<Counts, List<List<Size>>> }
-
-pub fn KnownParts.new(index: Index, findings: [Finding]) -> KnownParts {
-  all = parallel.map(findings, own => covering_among(index, own, covering_failures(index, own)))
-  var covering = Map<Counts, List<List<Size>>>()
-  for i, finding in findings {
-    covering.get_or_insert(finding.counts, []).push_unique(all[i])
-  }
-
-  KnownParts { covering }
-}
-
-pub fn KnownParts.has_parts_of(self, terms: [Term], counts: Counts) -> Bool {
-  lists = @covering.get(counts) else return false
-  lists.any(covering => terms.all(term => covering.has(term)))
-}
-
-// Says so for each finding. A rival is a choice among the circumstances that cover the finding, so
-// it selects at least the same parts, and selects exactly them if its counts are the same.
+// Says for each finding whether it has a simpler twin. A rival selects at least the same parts, and
+// selects exactly them if its counts are the same.
 fn have_simpler_twins(index: Index, findings: [Finding]) -> List<Bool> {
   claim result.size == findings.size
   claim every i, finding in findings {
@@ -144,7 +272,12 @@ fn have_simpler_twins(index: Index, findings: [Finding]) -> List<Bool> {
     }
   }
 
-  covering = covering_circumstances(index, findings)
+  candidates = parallel.map(findings, finding => worth_counting(index, finding))
+  covering = keep_covering(index, findings, candidates)
+  prove every i, finding in findings { is_covered(index, finding, covering[i]) } by {
+    finds_rival(index, finding, covering[i])
+  }
+
   var has_twin =
     List.filled_by(findings.size, i => has_single_twin(index, findings[i], covering[i]))
 
@@ -246,164 +379,6 @@ fn mark_twins(index: Index, findings: [Finding], rivals: [Rival], edit has_twin:
     proof compares_rival(index, findings[finding], rivals[i].combination, counts)
     if counts == findings[finding].counts { has_twin[finding] = true }
   }
-}
-
-// Returns the circumstances that all of each finding's parts have, or none if it surely has no
-// twin.
-fn covering_circumstances(index: Index, findings: [Finding]) -> List<List<Size>> {
-  claim result.size == findings.size
-    and every i, finding in findings { is_covered(index, finding, result[i]) }
-
-  candidates = parallel.map(findings, finding => covering_candidates(index, finding))
-  var extended = List<Combination>(), starts = List<Size>()
-  for i, finding in findings {
-    invariant starts.size == i and every j, start in starts {
-      lists_extensions(extended, start, findings[j].combination, candidates[j])
-    }
-
-    starts.push(extended.size)
-    extended.append(
-      others_among(candidates[i], finding.combination).map(other => finding.combination + [other])
-    )
-  }
-
-  counts = index.count(extended)
-  List.filled_by(findings.size, i => {
-    prove are_extended_counts(index, findings[i].combination, candidates[i], counts[starts[i]..])
-    keep_covering(index, findings[i], candidates[i], counts[starts[i]..])
-  })
-}
-
-fn others_among(candidates: [Size], combination: [Size]) -> List<Size> {
-  claim result == others_of(candidates, combination)
-
-  candidates.filter(other => not combination.has(other))
-}
-
-// `counts` begins with those of the finding joined by each of the other candidates in turn.
-fn keep_covering(
-  index: Index,
-  finding: Finding,
-  candidates: [Size],
-  counts: [Counts],
-) -> List<Size> {
-  proved require are_candidates(index, finding, candidates)
-    and are_extended_counts(index, finding.combination, candidates, counts)
-  claim is_covered(index, finding, result)
-
-  var covering = List<Size>(), next = 0
-  for done, other in candidates {
-    invariant next == others_of(candidates[..done], finding.combination).size
-    invariant are_distinct(covering) and every kept in covering { candidates[..done].has(kept) }
-    invariant if is_genuine(index, finding.combination, finding.counts) {
-      every seen in candidates[..done] {
-        covering.has(seen) == index.implies(finding.combination, [seen])
-      }
-    }
-
-    if finding.combination.has(other) {
-      covering.push(other)
-      continue
-    }
-
-    proof is_next_other(candidates, finding.combination, done)
-    proof compares_extension(index, finding, other, counts[next])
-    if counts[next] == finding.counts { covering.push(other) }
-    next += 1
-  }
-
-  proof finds_rival(index, finding, covering)
-  covering
-}
-
-// Returns the circumstances that may cover a finding, or none if it surely has no twin. If there
-// are few rivals, their failures nearly always rule them all out, with nothing to count.
-fn covering_candidates(index: Index, finding: Finding) -> List<Size> {
-  claim are_candidates(index, finding, result)
-
-  if finding.combination.size == 1 { return [] }
-
-  candidates = covering_failures(index, finding)
-  if candidates.size > max_quickly_checked { return without_spares(index, finding, candidates) }
-
-  rivals = choices(candidates, finding.combination.size - 1)
-  proof lists_rival(index, finding, candidates, rivals)
-  if rivals.any(rival => has_no_other_failure(index, rival, finding.combination)) {
-    candidates
-  } else {
-    []
-  }
-}
-
-// A twin needs any of a finding's circumstances that the other candidates can't make up for, such
-// as its lot. So it has no use for one that all of that lot's parts have, such as a silent alarm.
-fn without_spares(index: Index, finding: Finding, candidates: [Size]) -> List<Size> {
-  proved require are_distinct(candidates)
-    and every own in candidates { own < index.circumstances.size }
-  claim are_distinct(result) and every own in result { candidates.has(own) }
-  claim if is_genuine(index, finding.combination, finding.counts)
-      and misses_none(index, finding.combination, candidates) {
-    misses_only_spares(index, finding.combination, result)
-  }
-
-  combination = finding.combination
-  if candidates.size <= max_with_spares or combination.size <= 2 { return candidates }
-
-  var needed = List<Size>()
-  for own in combination {
-    invariant if is_genuine(index, combination, finding.counts)
-        and misses_none(index, combination, candidates) {
-      every one in needed { is_needed(index, combination, one) }
-    }
-
-    rest = candidates.filter(other => other != own)
-    if has_no_other_failure(index, rest, combination) { continue }
-    proof needs_own(index, finding, candidates, own, rest)
-    needed.push(own)
-  }
-
-  if needed.is_empty() { return candidates }
-
-  alone = index.count([copy needed])[0]
-  joined = index.count(candidates.map(other => needed + [other]))
-  var kept = List<Size>()
-  for i, other in candidates {
-    invariant are_distinct(kept) and every own in kept { candidates[..i].has(own) }
-    invariant if is_genuine(index, combination, finding.counts)
-        and misses_none(index, combination, candidates) {
-      every seen in candidates[..i] { kept.has(seen) or is_spare(index, combination, seen) }
-    }
-
-    proof finds_spare(index, finding, needed, alone, other, joined[i])
-    if combination.has(other) or joined[i] != alone { kept.push(other) }
-  }
-
-  kept
-}
-
-// Returns the circumstances that all of a finding's failed parts have. One that every part has
-// is no use to a rival, so it's left out unless it's the finding's own.
-fn covering_failures(index: Index, finding: Finding) -> List<Size> {
-  claim are_distinct(result) and every own in result { own < index.circumstances.size }
-  claim if is_genuine(index, finding.combination, finding.counts) {
-    misses_none(index, finding.combination, result)
-  }
-
-  failed = index.select_failed(finding.combination)
-  part = failed.first() else panic("a finding has failures")
-  var covering = List<Size>()
-  for attribute in index.attributes {
-    if attribute.circumstance_count == 0 or attribute.failed_slots.at(part) == 0 { continue }
-    circumstance = attribute.first + attribute.failed_slots.at(part) - 1
-    is_universal = index.circumstances[circumstance].counts == index.total
-    if finding.combination.has(circumstance)
-        or (not is_universal and failed.is_within(index.failures[circumstance])) {
-      covering.push_unique(circumstance)
-    }
-  }
-
-  proof considers_all(index, finding, part, covering)
-  covering
 }
 
 // Returns every way to choose this many of the circumstances.

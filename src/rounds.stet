@@ -10,8 +10,9 @@ import ./failures { Failures, Step, steps_after }
 import ./goal { Goal }
 import ./index { Index }
 import ./job { Counted, Job }
+import ./known_parts { KnownParts }
 import ./ranking { Finding, Ranking }
-import ./redundancy { KnownParts, are_simplest }
+import ./redundancy { are_simplest }
 import ./tangle { Tangle }
 import ./walker { Path, Walker }
 

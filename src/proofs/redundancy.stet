@@ -6,6 +6,26 @@ spec fn are_distinct(terms: [Size]) -> Bool {
   }
 }
 
+spec fn are_distinct_circumstances(index: Index, terms: [Size]) -> Bool {
+  are_distinct(terms) and every term in terms { term < index.circumstances.size }
+}
+
+// Whether `covering` is exactly the candidates that all of a genuine finding's parts have.
+spec fn are_all_that_cover(
+  index: Index,
+  finding: Finding,
+  candidates: [Size],
+  covering: [Size],
+) -> Bool {
+  are_distinct(covering)
+    and (every term in covering { candidates.has(term) })
+    and if is_genuine(index, finding.combination, finding.counts) {
+      every term in candidates {
+        covering.has(term) == index.implies(finding.combination, [term])
+      }
+    }
+}
+
 // Whether it's some of the circumstances, in the same order.
 spec fn is_choice(choice: [Size], circumstances: [Size]) -> Bool {
   decreases circumstances.size
