@@ -11,7 +11,7 @@ import ./cells { Cache, Cutter, RowStarts, Stop, Suspects, find_lines }
 import ./keys { Known, cell_at, is_known }
 import ./lines { Lines }
 import ./planes { Batch, batch_size }
-import ./sheet { Choice, Header }
+import ./sheet { Header }
 import ./short_cells { ShortCache }
 import ./vocabulary { Vocabulary, is_blank }
 
@@ -100,7 +100,8 @@ type Scanner {
   builder: Builder,
   fields: List<Field>,
   suspects: Suspects,
-  cell: Text = "",  // the last one that was read with plain code
+  choice_starts: List<Batch>,  // where each row's cell begins, for each of the header's choices
+  cell: Text = "",             // the last one that was read with plain code
   line_endings: Size = 0,
 }
   claim @suspects.include(@header.vocabulary.missing)
@@ -159,7 +160,8 @@ fn Scanner.new(header: Header, shortlists: [Shortlist]) -> Scanner {
   fields[header.result_cell].role = :result
   for attribute, heading in header.headings { fields[heading.cell].role = :attribute(attribute) }
   suspects = Suspects(u8(header.separator), header.vocabulary.missing)
-  Scanner { header, builder: Builder(shortlists), fields, suspects }
+  choice_starts = List<Batch>.filled(header.choices.size, [0; batch_size])
+  Scanner { header, builder: Builder(shortlists), fields, suspects, choice_starts }
 }
 
 fn Scanner.finish(take self) -> Block { @builder.finish(Lines { endings: @line_endings }) }
@@ -188,42 +190,64 @@ fn Scanner.read_piece(edit self, edit buffer: [u8], size: Size, is_last: Bool) -
 
 // `starts` has the start of each line, and the end of the last.
 fn Scanner.read_batch(edit self, text: [u8], starts: [u32]) -> Bool {
-  var cursors = [u32(0); batch_size]
-  row_count = skip_blank_lines(text, starts, edit cursors)
+  var row_starts = [u32(0); batch_size]
+  row_count = skip_blank_lines(text, starts, edit row_starts)
   if row_count == 0 { return true }
 
   // Spare lanes repeat the first row.
-  first_row = cursors[0]
-  cursors[row_count..].fill(first_row)
-  row_starts = cursors
-  var is_chosen = [true; batch_size]
-  for field in 0..@fields.size {
-    if @header.choices.first_where(choice => choice.cell == field) is some(choice) {
-      if not keep_matching(edit is_chosen, choice, @header, text, cursors, edit @cell) {
-        return false
-      }
-    }
+  first_row = row_starts[0]
+  row_starts[row_count..].fill(first_row)
+  if not @read_columns(text, row_starts) { return false }
 
-    if not @read_column(text, field, edit cursors) { return false }
-  }
-
-  has_choices = not @header.choices.is_empty()
-  if has_choices {
-    for row, edit outcome in @builder.outcomes {
-      if not is_chosen[row] { outcome = block.not_chosen }
-    }
-  }
-
-  // A blank row has no outcome, whatever a blank in the column of results means, and isn't skipped.
-  if has_choices or @header.vocabulary.has_blank_result() {
-    for row in @builder.rows_without_values() {
-      if is_blank_row(text, row_starts[row], u8(@header.separator), edit @cell) {
-        @builder.outcomes[row] = block.no_result
-      }
-    }
-  }
+  @skip_unchosen_rows(text)
+  @leave_out_blank_rows(text, row_starts)
+  @note_crowded_failures(text, row_count)
 
   spec coders = @builder.coders
+  @builder.end_batch(row_count)
+  proof stays_reliable(@fields, @header.vocabulary, coders, @builder.coders)
+  true
+}
+
+// Gives each row its codes and its outcome. Returns false if a cell can't be read.
+fn Scanner.read_columns(edit self, text: [u8], row_starts: Batch) -> Bool {
+  var cursors = row_starts
+  for position in 0..@fields.size {
+    if @header.choices.find_where(choice => choice.cell == position) is some(i) {
+      @choice_starts[i] = cursors
+    }
+
+    if not @read_column(text, position, edit cursors) { return false }
+  }
+
+  true
+}
+
+// It goes by the cells themselves, since a crowded or ignored column has no codes for its values.
+fn Scanner.skip_unchosen_rows(edit self, text: [u8]) {
+  for i, choice in @header.choices {
+    for row, edit outcome in @builder.outcomes {
+      if outcome == block.not_chosen { continue }
+      _ = read_cell(text, @choice_starts[i][row], u8(@header.separator), edit @cell)
+        else panic("the row is valid")
+      if not choice.matches(@cell, @header.vocabulary) { outcome = block.not_chosen }
+    }
+  }
+}
+
+// A blank row has no outcome, whatever a blank in the column of results means, and isn't skipped.
+fn Scanner.leave_out_blank_rows(edit self, text: [u8], row_starts: Batch) {
+  if @header.choices.is_empty() and not @header.vocabulary.has_blank_result() { return }
+
+  for row in @builder.rows_without_values() {
+    if is_blank_row(text, row_starts[row], u8(@header.separator), edit @cell) {
+      @builder.outcomes[row] = block.no_result
+    }
+  }
+}
+
+// A crowded attribute's cells were only skipped, so those of the failed parts are read now.
+fn Scanner.note_crowded_failures(edit self, text: [u8], row_count: Size) {
   for field in @fields {
     :attribute(attribute) = field.role else continue
     edit coder = @builder.coders[attribute]
@@ -234,29 +258,6 @@ fn Scanner.read_batch(edit self, text: [u8], starts: [u32]) -> Bool {
       coder.note_failure(@header.vocabulary.value(@cell))
     }
   }
-
-  @builder.end_batch(row_count)
-  proof stays_reliable(@fields, @header.vocabulary, coders, @builder.coders)
-  true
-}
-
-// Leaves a row chosen only if the cell at its cursor matches. Returns false if one can't be read.
-// It goes by the cells themselves, since a crowded or ignored column has no codes for its values.
-fn keep_matching(
-  edit is_chosen: [Bool; batch_size],
-  choice: Choice,
-  header: Header,
-  text: [u8],
-  cursors: Batch,
-  edit cell: Text,
-) -> Bool {
-  for row in 0..batch_size {
-    if not is_chosen[row] { continue }
-    _ = read_cell(text, cursors[row], u8(header.separator), edit cell) else return false
-    is_chosen[row] = choice.matches(cell, header.vocabulary)
-  }
-
-  true
 }
 
 // Puts a cursor at the start of each line that isn't blank, and returns how many there are.
