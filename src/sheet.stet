@@ -177,8 +177,9 @@ fn rows_to_guess_from(text: Str) -> List<Text> {
 }
 
 fn is_blank_row(row: Str, separator: csv.Separator) -> Bool {
-  cells = column_names(row, separator) catch _ { return false }
-  cells.all(cell => cell.is_empty())
+  var reader = csv.reader(row, separator)
+  has_row = reader.next() catch _ { false }
+  has_row and reader.row.all(cell => is_blank(cell))
 }
 
 // Any number of columns may have no name.
@@ -219,9 +220,11 @@ fn find_choices(names: [Text], result_cell: Size, only: [Wanted]) -> List<Choice
 // Refuses the choices that no file could suit, without waiting for one. Whether names in different
 // cases are the same column depends on the header.
 pub fn Layout.check_choices(self) {
-  var names: List<Text> = [@result]
-  for wanted in @only { names.push(wanted.column) }
-  _ = find_choices(names, 0, @only)
+  for i, wanted in @only {
+    column = wanted.column
+    if column == @result { fail Problem.chosen_by_result(column) }
+    if @only[..i].any(earlier => earlier.column == column) { fail Problem.chosen_twice(column) }
+  }
 }
 
 pub fn Choice.matches(self, cell: Str, vocabulary: Vocabulary) -> Bool {
