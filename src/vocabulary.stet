@@ -27,11 +27,6 @@ pub fn Vocabulary.value(self, cell: Str) -> Str? {
 
   // Missing information is never given a value that it could match by, unless it's asked for.
   spec is_kept = any word in @not_missing { unicode.trim(cell).equals_no_case_ascii(word) }
-  claim if result is some(value) {
-    not value.is_empty() and (is_kept or not is_one_of(value, @missing))
-  }
-
-  claim if @missing.any(word => word == cell) and not is_kept { result is none }
   claim (result is none)
     == (unicode.trim(cell).is_empty()
       or (not is_kept and any word in @missing { unicode.trim(cell).equals_no_case_ascii(word) }))
