@@ -1,13 +1,11 @@
 # Notes
 
-## Open questions
-None.
-
 ## Rules that must always hold
 1. Every count in the report is what I'd get by counting the parts myself.
-2. Missing information never counts as a match, and a missing result is never a pass or a failure.
-   A word stops being missing only if I say so.
-3. I'm never shown a combination when a simpler one selects exactly the same parts.
+2. Missing information never counts as a match, even for `--only`, and a missing result is never a pass
+   or a failure. A word stops being missing only if I say so.
+3. I'm never shown a combination when any other with fewer circumstances, even different ones, selects
+   exactly the same parts, of those that have a result.
 4. No finding has fewer parts, or fewer failures, than the minimum that I chose.
 5. No shortcut in the search costs me a finding: I get the strongest ones that there are.
 6. A file that can't be understood is refused, and no row is dropped without my being told.
@@ -27,40 +25,53 @@ None.
     chosen parts.
 
 ## Other rules
-- Strength is the G statistic, and findings are ranked by it.
-- "Simpler" means any combination with fewer circumstances. If lot L7 went to exactly the parts that
-  machine M1 made at night, L7 is reported and the pair isn't. Two equally short combinations that
-  select the same parts are both reported, as either could be the cause.
-- The ordinary report keeps a finding's near-copies. `--causes` is the way to see past them.
-- A part that matches several causes belongs to the first. In a later one's table, it's counted only
-  under "shared with earlier causes".
+
+### The report
+- Of equally strong findings, the shorter comes first, and then the one whose columns and values do.
+  The report doesn't depend on the order of the rows or the number of cores.
+- Two equally short combinations that select the same parts are both reported.
+- "All other parts" is every other part with a result, including those with missing values.
+- Control characters in names and values are printed as U+FFFD.
+
+### Causes
+- Every combination that qualifies is listed under "Same parts", and none counts towards `--top`.
+- Excess is rounded to the nearest whole number, and a half goes up.
+- The last line says why it stopped: there are `--top` causes, no finding is left, or all that are left
+  could be chance. In that case it names the first, whose parts stay unexplained. No other finding that
+  could be chance is mentioned.
 - `Stopped at --top 1000.` and `cause 1000` have no comma, as an option and a finding's number don't.
-- The warning about chance assumes that parts fail independently.
-- `--only lot=NA` and `--only lot=` choose no parts, by rule 2. With `--not-missing NA`, the first does.
-- The "Only" line has the file's own names for its columns, in the file's order.
-- `--only` gives a column twice if two names lead to the same one, even with the same value. So
-  `machine` and `MACHINE` are only allowed together if the file has both.
-- A column that `--only` names still counts towards the warning about chance, unless it's ignored.
-- Spaces around a cell, a column's name or an option's word don't matter. Values are otherwise
-  compared exactly, as text, so `m1` isn't `M1`, `7` isn't `7.0`, and measurements aren't grouped
-  into ranges. A quoted cell's spaces have to be inside its quotes, or the file is bad data.
-- Tabs and Unicode's other white space count as spaces, around a cell and in a blank row.
-- Words for results and for missing information, and columns named in options, match in any ASCII case.
-  If several columns match, an option names the one with its own case, or else the first.
+
+### `--only`
+- It's split at its first `=`, and may name an ignored column. A part needs every value that's given,
+  and it's no error if none has them.
+- It's a bad option to leave out the `=`, to give the column of results, or to give two names that lead
+  to the same column, even with the same value. A column that the file lacks is bad data, as for
+  `--ignore`.
+- The "Only" line has the file's own names for its columns, in the file's order. It counts the parts
+  that weren't chosen, with a result or without.
+- A column that it names still counts towards the warning about chance, unless it's ignored.
+
+### Words and values
+- Spaces around a cell, a column's name or an option's word don't matter, and tabs and Unicode's other
+  white space count as spaces. A quoted cell's spaces have to be inside its quotes, or it's bad data.
+- Values are otherwise compared exactly, as text, so `m1` isn't `M1`, `7` isn't `7.0`, and measurements
+  aren't grouped into ranges.
+- Words and columns that are named in options match in any ASCII case. If several columns match, an
+  option names the one with its own case, or else the first.
 - In the result column, a word given to `--pass` or `--fail` is never missing. So `--pass ""` reads a
-  file in which only defects are written down, though a blank row still has no result. A word can't
-  be both a pass and a failure.
-- Repeated serial numbers are separate parts, and a last row with no line ending is accepted.
+  file in which only defects are written down. A word can't be both a pass and a failure.
+- `--not-missing` outranks `--missing`, and has no effect on the column of results. A blank is always
+  missing as a circumstance, so giving one to `--not-missing` is a bad option.
+
+### Reading the file
+- A row is blank only if every cell has nothing but spaces, quoted or not, even in ignored and unnamed
+  columns. It still needs the right number of cells, but empty lines are skipped.
 - A column with no name isn't searched.
 - The separator has to be one that gives a column of results. If several do, it's guessed from the
   first rows that aren't blank. It's chosen once, and neither `--only` nor setting a cause's parts
   aside changes it.
-- A row with too many or too few cells, or a repeated column name, makes the whole file bad data.
-- Parts with no result are ignored in deciding whether two combinations select the same parts.
-- Of equally strong findings, the shorter comes first, and then the one whose columns and values do.
-  The report doesn't depend on the order of the rows or the number of cores.
-- The warning about quotes comes before the report. A blank row counts towards it if one of its cells
-  has a line ending inside. A CR with no LF after it doesn't end a line.
-- Control characters in names and values are printed as U+FFFD.
+- The warning about quotes comes before the report, and doesn't change the exit status. A file that's
+  refused gets none. It gives the first row of several lines, and counts all such rows and their lines,
+  including the header, blank and skipped rows, and quotes in ignored columns. A CR with no LF after it
+  doesn't end a line.
 - A file that's rewritten while it's being read is read again, whole.
-- If a check on the search's own work fails, the run stops with no report, and doesn't correct it.
