@@ -92,10 +92,6 @@ pub fn Ranking.offer_all(edit self, branches: [Ranking]) {
   }
 
   for branch in branches {
-    invariant every own in @findings {
-      (old self).holds(own) or any source in branches { source.holds(own) }
-    }
-
     for finding in branch.findings { @offer(finding.combination, finding.counts) }
   }
 

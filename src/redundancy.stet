@@ -216,7 +216,6 @@ pub fn keep_covering(
 
   counts = index.count(extended)
   List.filled_by(findings.size, i => {
-    prove are_extended_counts(index, findings[i].combination, candidates[i], counts[starts[i]..])
     with_same_counts(index, findings[i], candidates[i], counts[starts[i]..])
   })
 }

@@ -440,7 +440,6 @@ inline fn Scanner.read_any_cell(
   }
 
   proof stays_reliable(@fields, @header.vocabulary, old @builder.coders, @builder.coders)
-  prove is_code_for(text[start..end], code, role, @header.vocabulary, @builder.coders)
 
   if is_skipped(role, @builder.coders) {
     _ = @fields[position].cutter.widen_for(end - start)

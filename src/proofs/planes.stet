@@ -83,6 +83,7 @@ proof fn flips_lane(lane: u32, code: u32, bit: Int) {
   } by bits
 }
 
+// The prover can do without this, but it shows why a lane's bit says whether a part's code agrees.
 proof fn agrees(view: View, part: Int, bit: Int, code: u32) {
   require 0 <= part, 0 <= bit < view.width <= lane_bits
 

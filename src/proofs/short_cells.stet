@@ -179,10 +179,6 @@ proof fn is_recalled(cache: ShortCache, words: [Lanes], k: Int, last: u32, cell:
       if cache.known.first_where(one => entry.stands_for(one, terminator, words.size))
           is some(one) {
         adds_code(entry.words[words.size - 1], entry.code)
-        prove every i in 0..4 * words.size {
-          key_byte(cell, terminator, i) == key_byte(one.written, terminator, i)
-        }
-
         keys.key_identifies_cell(cell, one.written, terminator, 4 * words.size)
       }
     }
